@@ -1,0 +1,127 @@
+// Reads the rows of the log's CSV file, and checks each one by itself.
+import csv
+import unicode
+import ./ranges { Range }
+import ./when { When }
+
+pub table Event | word: Str {
+  passed        | "pass"
+  failed        | "fail"
+  adjusted      | "adjust"
+  dropped       | "drop"
+  used          | "use"
+}
+
+pub fn Event.is_check(self) -> Bool { self is :passed | :failed }
+
+pub data Extent { range: Range, unit: Text }
+
+pub data Row {
+  line: Size,
+  when: When,
+  gauge: Text,
+  event: Event,
+  extent: Extent?,  // none for a drop or an adjustment of the whole gauge
+  references: List<Text>,
+  job: Text?,
+}
+
+pub data BadLog { line: Size, reason: Text }
+
+// All are required, since a misspelled `against` would otherwise cut every chain without a word.
+const columns = ["date", "gauge", "event", "range", "against", "job"]
+
+// Calls `handle` on each row that isn't blank, and stops at the first one that's wrong.
+pub fn each_row(text: Str, handle: fn(Row) fails BadLog) {
+  {
+    var reader = csv.named_reader(text, ',')
+    reader.rename_columns(name => name.trim().lower_ascii())
+    for column in columns {
+      if not reader.names.has(column) {
+        fail BadLog { line: 1, reason: "the header has no column named \"{column}\"" }
+      }
+    }
+
+    while reader.next() {
+      if not reader.row.all(each_cell => each_cell.is_blank()) { handle(read_row(reader)) }
+    }
+  } catch csv.ParseError(e) {
+    fail BadLog { line: e.line, reason: "{e.kind.message()}" }
+  }
+}
+
+fn read_row(reader: csv.Reader) -> Row {
+  line = reader.line
+  date = cell(reader, "date")
+  when = When.parse(date) else fail BadLog {
+    line,
+    reason: "\"{date}\" isn't a date such as 2026-03-01 or 2026-03-01 14:30",
+  }
+
+  word = cell(reader, "event")
+  event = Event.all.first_where(known => known.word.equals_no_case_ascii(word)) else fail BadLog {
+    line,
+    reason: "\"{word}\" isn't one of the events pass, fail, adjust, drop and use",
+  }
+
+  range = cell(reader, "range")
+  against = cell(reader, "against")
+  job = cell(reader, "job")
+  row = Row {
+    line,
+    when,
+    gauge: cell(reader, "gauge"),
+    event,
+    extent: if range.is_empty() { none } else { read_extent(range, line) },
+    references: if against.is_empty() { [] } else { split_names(against) },
+    job: if job.is_empty() { none } else { job },
+  }
+
+  if row.mistake() is some(reason) { fail BadLog { line, reason } }
+  row
+}
+
+// Names are printed in reports, so they may hold nothing that could forge or hide a line there.
+fn cell(reader: csv.Reader, column: Str) -> Str {
+  text = unicode.trim(reader.get(column) else panic("the header was checked"))
+  if text.chars.any(char => char.is_unsafe_to_print()) {
+    fail BadLog { line: reader.line, reason: "\"{column}\" has a control character in it" }
+  }
+
+  text
+}
+
+fn split_names(text: Str) -> List<Text> { text.split(';').map(name => "{unicode.trim(name)}") }
+
+fn read_extent(text: Str, line: Size) -> Extent {
+  // Without the last test, "1 000" would be read as 1, in a unit named "000".
+  if text.cut_last(' ') is (numbers, some(unit))
+      and Range.parse(numbers) is some(range)
+      and unit.to_float() is none {
+    return Extent { range, unit }
+  }
+
+  fail BadLog {
+    line,
+    reason: "\"{text}\" isn't a range such as 0..25 mm, or a value such as 12.5 mm",
+  }
+}
+
+// Says which cell is missing or out of place for the row's event.
+fn Row.mistake(self) -> Str? {
+  has_references = not @references.is_empty()
+  if @gauge.is_empty() { return "the gauge is missing" }
+  if @gauge.has(';') { return "a gauge's name can't have a semicolon in it" }
+  if @references.has("") { return "a name is missing from \"against\"" }
+  if @event == :used and @job is none { return "a use needs a job" }
+  if @event != :used and @job is not none { return "only a use can have a job" }
+  if @event is :used | :dropped and has_references {
+    return "only a check or an adjustment can be made against a reference"
+  }
+
+  if @extent is none and (@event.is_check() or @event == :used or has_references) {
+    return "the range is missing"
+  }
+
+  none
+}
