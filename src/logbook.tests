@@ -1,0 +1,51 @@
+import ./samples { log_of }
+
+test "a gauge's entries are sorted by time, and then by row" {
+  log = log_of("""
+    2026-03-01,A,fail,0..10 mm,,
+    2026-03-01,A,adjust,,,
+    2026-02-02,A,use,5 mm,,J1
+    2026-03-01,A,pass,0..10 mm,,
+    2026-01-01,A,pass,0..10 mm,,
+    2026-02-01,A,use,5 mm,,J1
+    2026-04-01,A,drop,,,
+    """)
+  expect log.gauges[0].history.map(id => log.entries[id].line) == [6, 2, 3, 5, 8]
+  expect log.gauges[0].uses.map(id => log.entries[id].line) == [7, 4]
+}
+
+test "names that differ only in case are the same, and keep their first spelling" {
+  log = log_of("""
+    2026-01-01,Mic-7,use,5 mm,,Job-1
+    2026-01-02,MIC-7,use,5 mm,,JOB-1
+    2026-01-03,B,pass,0..25 mm,mic-7,
+    """)
+  expect log.gauges.map(gauge => gauge.name) == ["Mic-7", "B"] and log.jobs == ["Job-1"]
+  expect log.find_gauge("mIC-7") == log.entries[2].references[0] and log.find_gauge("C") is none
+  expect log.gauges[0].extent is some(extent) and "{extent.range}" == "0..25"
+  expect log.unchecked_gauges().map(gauge => gauge.name) == ["Mic-7"]
+}
+
+test "a gauge has one unit, which it shares with its references" {
+  second = each("2026-01-02,A,use,1 cm,,J1", "2026-01-02,B,pass,1 cm,A,")
+  expect log_of("2026-01-01,A,fail,0..50 mm,,\n{second}") fails BadLog {
+    line: 3,
+    reason: "A has the unit mm on an earlier line, but cm here",
+  }
+}
+
+test "a gauge can't vouch for itself" {
+  expect log_of("2026-01-01,A,pass,1 mm,B;a,") fails BadLog { line: 2, .. }
+}
+
+test "a gauge's history can't mix times with bare dates on one day, though its uses can" {
+  first = "2026-01-01 {each("00:00", "09:00")},A,fail,1 mm,,\n"
+  expect log_of("{first}2026-01-01,A,adjust,,,") fails BadLog { .. }
+  expect log_of("{first}2026-01-01,A,use,1 mm,,J1").entries.size == 2
+}
+
+test "a log that's newest first is refused only where the order of its rows would decide" {
+  rest = "2026-03-01,A,adjust,,,\n2026-01-01,A,pass,1 mm,,"
+  expect log_of("2026-03-01,A,pass,1 mm,,\n{rest}") fails BadLog { line: 3, .. }
+  expect log_of("2026-03-02,A,pass,1 mm,,\n{rest}").entries.size == 3
+}
