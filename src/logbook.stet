@@ -23,7 +23,7 @@ pub data Gauge {
   first_line: Size,
   extent: Extent? = none,  // its unit, and the span of all the ranges that the log gives for it
   history: List<EntryId> = [],  // its checks, adjustments and drops
-  uses: List<EntryId> = [],
+  work: List<EntryId> = [],  // its uses, and the calibrations that were made against it
 }
 
 pub type Logbook {
@@ -68,7 +68,8 @@ fn Logbook.add(edit self, row: Row) {
     job,
   })
 
-  if row.event == :used { @gauges[gauge].uses.push(id) } else { @gauges[gauge].history.push(id) }
+  if row.event == :used { @gauges[gauge].work.push(id) } else { @gauges[gauge].history.push(id) }
+  for reference in references { @gauges[reference].work.push(id) }
 }
 
 // Units are never converted, so a second unit for a gauge is refused: doubt couldn't cross to it.
@@ -102,7 +103,7 @@ fn put_in_order(edit gauge: Gauge, entries: [Entry]) {
   listed = gauge.history.map(id => entries[Int(id)].when.earliest())
   is_newest_first = not listed.is_sorted() and listed.reversed().is_sorted()
   gauge.history.sort_by_int(id => entries[Int(id)].when.earliest())
-  gauge.uses.sort_by_int(id => entries[Int(id)].when.earliest())
+  gauge.work.sort_by_int(id => entries[Int(id)].when.earliest())
 
   for at in 1..gauge.history.size {
     earlier = entries[Int(gauge.history[at - 1])]

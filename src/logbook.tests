@@ -11,7 +11,7 @@ test "a gauge's entries are sorted by time, and then by row" {
     2026-04-01,A,drop,,,
     """)
   expect log.gauges[0].history.map(id => log.entries[id].line) == [6, 2, 3, 5, 8]
-  expect log.gauges[0].uses.map(id => log.entries[id].line) == [7, 4]
+  expect log.gauges[0].work.map(id => log.entries[id].line) == [7, 4]
 }
 
 test "names that differ only in case are the same, and keep their first spelling" {

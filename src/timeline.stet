@@ -5,10 +5,11 @@
 
 pub type Role =
   | good_pass
-  | discounted_pass  // a pass that shows nothing, such as one against a doubtful reference
+  | unproven_pass      // one against a reference that can't be shown to have been free of doubt
+  | contradicted_pass  // one that was recorded together with a failure
   | failure
   | drop
-  | adjustment        // one that came after a check on the same day
+  | adjustment        // one that came straight after a check
   | blind_adjustment  // one that didn't, so nobody knows how the gauge read before it
 
 pub data Step {
@@ -29,7 +30,7 @@ pub fn confirmed_periods(steps: [Step]) -> List<Bool> {
   for at in reverse 0..steps.size {
     confirmed[at] = match steps[at].role {
       :good_pass => true
-      :discounted_pass | :drop => confirmed[at + 1]
+      :unproven_pass | :contradicted_pass | :drop => confirmed[at + 1]
       :failure | :adjustment | :blind_adjustment => false
     }
   }

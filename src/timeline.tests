@@ -7,7 +7,7 @@ fn doubt(roles: [Role]) -> Text { drawn(roles.map(role => Step { role })) }
 
 test "a failure casts doubt from the last good check to the next" {
   expect doubt([:good_pass, :good_pass, :failure, :adjustment, :good_pass]) == "..???."
-  expect doubt([:good_pass, :discounted_pass, :failure, :discounted_pass]) == ".????"
+  expect doubt([:good_pass, :unproven_pass, :failure, :unproven_pass]) == ".????"
   expect doubt([:failure]) == "??" and doubt([]) == "."
 }
 
@@ -18,7 +18,7 @@ test "a drop doesn't shorten the doubt before a failure" {
 test "a drop is cleared by a good pass, unless the gauge was adjusted first" {
   expect doubt([:good_pass, :drop]) == "..?"
   expect doubt([:good_pass, :drop, :good_pass]) == "...."
-  expect doubt([:good_pass, :drop, :discounted_pass]) == "..??"
+  expect doubt([:good_pass, :drop, :unproven_pass]) == "..??"
   expect doubt([:good_pass, :drop, :adjustment, :good_pass]) == "..??."
 }
 
@@ -31,7 +31,7 @@ test "an adjustment casts doubt on earlier work only if no check came first" {
 
 test "inherited doubt runs from the calibration to the next good check" {
   good = Step { role: :good_pass }
-  steps = [good, Step { role: :discounted_pass, has_inherited: true }, good]
+  steps = [good, Step { role: :unproven_pass, has_inherited: true }, good]
   expect drawn(steps) == "..?." and causes(steps)[2] == Cause { step: 1, is_inherited: true }
 }
 
