@@ -26,6 +26,8 @@ pub data Gauge {
   work: List<EntryId> = [],  // its uses, and the calibrations that were made against it
 }
 
+pub fn Gauge.scale(self) -> Range { @extent?.range else ranges.whole_scale }
+
 pub type Logbook {
   pub readonly entries: List<Entry> = [],
   pub readonly gauges: List<Gauge> = [],

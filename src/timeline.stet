@@ -21,6 +21,8 @@ pub data Step {
 // The step that puts a period in doubt.
 pub data Cause { step: Size, is_inherited: Bool }
 
+pub fn Role.raises_doubt(self) -> Bool { self is :failure | :drop | :blind_adjustment }
+
 // Returns true if what's found after this step says nothing about the work before it.
 pub fn Role.shields_earlier_work(self) -> Bool { self is :good_pass | :adjustment }
 

@@ -1,0 +1,167 @@
+// Follows doubt from gauge to gauge, within one band of one unit's scale.
+import ./history { History }
+import ./logbook { Entry, EntryId, GaugeId, Logbook }
+import ./ranges { Range }
+import ./timeline { Cause, Step }
+import ./when { When }
+
+// A step in some gauge's history.
+data Place { gauge: GaugeId, step: Size }
+
+pub type Band {
+  pub readonly range: Range,
+  pub readonly gauges: List<GaugeId>,  // those whose scale reaches into the band
+  pub readonly histories: SideTable<GaugeId, History>,
+  calibrations: SideTable<GaugeId, List<Place>>,  // the passes and adjustments made against each
+}
+
+// A cause of doubt, and the gauge whose history it's in.
+pub data Doubt { gauge: GaugeId, cause: Cause }
+
+// How far the doubt from some chosen entries reaches.
+pub type Spread {
+  causes: SideTable<GaugeId, List<Cause?>>,  // for each period, or empty if the doubt never came
+  // The doubt that each calibration took from its reference. It's set once, to a doubt that was
+  // found earlier, so following these always ends at a chosen entry.
+  inherited: Map<EntryId, Doubt>,
+}
+
+// Calls `visit` on each band of each unit. A unit's bands come in order, from the lowest.
+pub fn each_band(log: Logbook, visit: fn(Band)) {
+  var by_unit = Map<Text?, List<GaugeId>>()
+  for id: GaugeId, gauge in log.gauges { by_unit.get_or_insert(gauge.extent?.unit, []).push(id) }
+
+  for _, gauges in by_unit {
+    cuts = gauges.flat_map(id => log.gauges[id].history.map(entry => log.entries[entry].range))
+    for range in ranges.bands(cuts) {
+      visit(Band.of(log, gauges.filter(id => log.gauges[id].scale().overlaps(range)), range))
+    }
+  }
+}
+
+fn Band.of(log: Logbook, take gauges: List<GaugeId>, range: Range) -> Band {
+  var histories = SideTable<GaugeId, History>.filled(log.gauges, History.empty())
+  var calibrations = SideTable<GaugeId, List<Place>>.filled(log.gauges, [])
+  for gauge in gauges {
+    histories[gauge] = History.of(log, log.gauges[gauge], range)
+    for step, id in histories[gauge].entries {
+      // A failure is a cause of its own, whatever it was measured against.
+      if id.event == :failed { continue }
+      for reference in id.references { calibrations[reference].push(Place { gauge, step }) }
+    }
+  }
+
+  var band = Band { range, gauges, histories, calibrations }
+  band.settle_passes(log)
+  band
+}
+
+// Whether a pass is good depends on its reference's doubt, which depends on that gauge's own good
+// passes. Trust is built up from the passes that need no reference, a round at a time. Starting
+// from the other end would let two gauges clear each other, with nothing else to show for it.
+fn Band.settle_passes(edit self, log: Logbook) {
+  var unproven = List<Place>()
+  for gauge in @gauges {
+    for step, role in @histories[gauge].roles {
+      if role == :unproven_pass { unproven.push(Place { gauge, step }) }
+    }
+  }
+
+  while not unproven.is_empty() {
+    spread = @spread(log, _ => true)
+    var remaining = List<Place>()
+    for place in unproven {
+      if spread.inherited.has(@entry_at(place)) {
+        remaining.push(place)
+      } else {
+        @histories[place.gauge].trust(place.step)
+      }
+    }
+
+    if remaining.size == unproven.size { return }
+    unproven = remaining
+  }
+}
+
+fn Band.entry_at(self, place: Place) -> EntryId { @histories[place.gauge].entries[place.step] }
+
+// Follows the doubt from each failure, drop and blind adjustment that `is_followed` accepts.
+pub fn Band.spread(self, log: Logbook, is_followed: fn(Entry) -> Bool) -> Spread {
+  var spread = Spread { causes: SideTable.filled(log.gauges, []), inherited: Map() }
+  var steps = SideTable<GaugeId, List<Step>>.filled(log.gauges, [])
+  var waiting = Deque<GaugeId>(), is_waiting = SideTable<GaugeId, Bool>.filled(log.gauges, false)
+  for gauge in @gauges {
+    history = @histories[gauge]
+    steps[gauge] = List.filled_by(history.roles.size, at => Step {
+      role: history.roles[at],
+      is_followed: history.roles[at].raises_doubt()
+        and is_followed(log.entries[history.entries[at]]),
+    })
+
+    is_waiting[gauge] = steps[gauge].any(step => step.is_followed)
+    if is_waiting[gauge] { waiting.push_back(gauge) }
+  }
+
+  while waiting.pop_front() is some(reference) {
+    is_waiting[reference] = false
+    spread.causes[reference] = timeline.causes(steps[reference])
+    for place in @calibrations[reference] {
+      if steps[place.gauge][place.step].has_inherited { continue }
+      calibration = @entry_at(place)
+      doubt = spread.doubt_at(self, log, reference, calibration.when) else continue
+      steps[place.gauge][place.step].has_inherited = true
+      spread.inherited[calibration] = doubt
+      if not replace(edit is_waiting[place.gauge], true) { waiting.push_back(place.gauge) }
+    }
+  }
+
+  spread
+}
+
+pub fn Spread.reaches(self, gauge: GaugeId) -> Bool { not @causes[gauge].is_empty() }
+
+pub fn Spread.doubt_in(self, gauge: GaugeId, period: Size) -> Doubt? {
+  if not @reaches(gauge) { return none }
+  Doubt { gauge, cause: try @causes[gauge][period] }
+}
+
+// Returns a doubt that the gauge was under, or may have been under, at this time.
+pub fn Spread.doubt_at(self, band: Band, log: Logbook, gauge: GaugeId, when: When) -> Doubt? {
+  (first, last) = band.histories[gauge].periods_at(log, when)
+  for period in first..=last {
+    if @doubt_in(gauge, period) is some(doubt) { return doubt }
+  }
+
+  none
+}
+
+// The evidence for a doubt, from its first cause onward.
+pub data Chain {
+  since: EntryId?,  // where the doubt before a failure or an adjustment stops, if anywhere
+  origin: EntryId,  // a failure, a drop or a blind adjustment
+  calibrations: List<EntryId>,  // each made against the gauge of the entry before it
+}
+
+pub fn Spread.chain(self, band: Band, last: Doubt) -> Chain {
+  var doubt = last, calibrations = List<EntryId>()
+  while doubt.cause.is_inherited {
+    calibration = band.entry_at(Place { gauge: doubt.gauge, step: doubt.cause.step })
+    calibrations.push(calibration)
+    doubt = @inherited.get(calibration) else panic("an inherited doubt has its source on record")
+  }
+
+  calibrations.reverse()
+  history = band.histories[doubt.gauge]
+  step = doubt.cause.step
+  shield = if history.roles[step] == :drop {
+    none
+  } else {
+    history.roles[..step].find_last_where(role => role.shields_earlier_work())
+  }
+
+  Chain {
+    since: shield.map(at => history.entries[at]),
+    origin: history.entries[step],
+    calibrations,
+  }
+}
