@@ -147,7 +147,7 @@ pub fn Spread.chain(self, band: Band, last: Doubt) -> Chain {
   while doubt.cause.is_inherited {
     calibration = band.entry_at(Place { gauge: doubt.gauge, step: doubt.cause.step })
     calibrations.push(calibration)
-    doubt = @inherited.get(calibration) else panic("an inherited doubt has its source on record")
+    doubt = @source_of(calibration)
   }
 
   calibrations.reverse()
@@ -164,4 +164,16 @@ pub fn Spread.chain(self, band: Band, last: Doubt) -> Chain {
     origin: history.entries[step],
     calibrations,
   }
+}
+
+// The entry behind a doubt, and the reference that the doubt came from if it's inherited.
+pub data Reason { entry: EntryId, reference: GaugeId? }
+
+pub fn Spread.reason(self, band: Band, doubt: Doubt) -> Reason {
+  entry = band.entry_at(Place { gauge: doubt.gauge, step: doubt.cause.step })
+  Reason { entry, reference: if doubt.cause.is_inherited { @source_of(entry).gauge } else { none } }
+}
+
+fn Spread.source_of(self, calibration: EntryId) -> Doubt {
+  @inherited.get(calibration) else panic("an inherited doubt has its source on record")
 }
