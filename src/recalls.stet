@@ -1,0 +1,73 @@
+// Finds the jobs that relied on a doubtful gauge.
+import ./band as bands { Band, Chain, Spread }
+import ./logbook { EntryId, GaugeId, JobId, Logbook }
+import ./ranges { Range }
+import ./verdicts { Verdict }
+
+// A use of a gauge, and the chain that put the gauge in doubt.
+pub data Evidence { verdict: Verdict, use: EntryId, chain: Chain }
+
+pub data Recall {
+  job: JobId,
+  evidence: Evidence,  // for the job's earliest use with its most serious verdict
+  measurements: Map<EntryId, List<Range>>,  // each of its doubtful uses, and the values in doubt
+}
+
+// Collects jobs from one band after another. A job has one slot, however many chains reach it.
+pub type Collector { slots: SideTable<JobId, Recall?> }
+
+pub fn Collector.new(log: Logbook) -> Collector {
+  Collector { slots: SideTable.filled(log.jobs, none) }
+}
+
+pub fn Collector.add_band(edit self, log: Logbook, band: Band, spreads: [(Verdict, Spread)]) {
+  for gauge in band.gauges {
+    if not spreads.any(((_, spread)) => spread.reaches(gauge)) { continue }
+    for use in gauge.work {
+      if use.event == :used { @add_use(log, band, spreads, use) }
+    }
+  }
+}
+
+fn Collector.add_use(
+  edit self,
+  log: Logbook,
+  band: Band,
+  spreads: [(Verdict, Spread)],
+  use: EntryId,
+) {
+  values = use.range.shared_with(band.range) else return
+  job = use.job else panic("a use has a job")
+  for (verdict, spread) in spreads {
+    doubt = spread.doubt_at(band, log, use.gauge, use.when) else continue
+    if edit @slots[job] is some(recall) {
+      if rank(log, verdict, use) < rank(log, recall.evidence.verdict, recall.evidence.use) {
+        recall.evidence = Evidence { verdict, use, chain: spread.chain(band, doubt) }
+      }
+
+      ranges.append(edit recall.measurements.get_or_insert(use, []), values)
+    } else {
+      evidence = Evidence { verdict, use, chain: spread.chain(band, doubt) }
+      @slots[job] = Recall { job, evidence, measurements: Map.of_pairs([(use, [values])]) }
+    }
+
+    return
+  }
+}
+
+fn rank(log: Logbook, verdict: Verdict, use: EntryId) -> (Int, (Int, Int)) {
+  (Int(verdict), log.place_in_time(use))
+}
+
+// Returns the jobs to recall and then those to review, each in the order that the log names them.
+pub fn Collector.finish(take self) -> List<Recall> {
+  var found = (take self).slots.items.filter_map(slot => slot)
+  found.sort_by_int(recall => Int(recall.evidence.verdict))
+  found
+}
+
+pub fn find_recalls(log: Logbook) -> List<Recall> {
+  var jobs = Collector.new(log)
+  bands.each_band(log, band => jobs.add_band(log, band, verdicts.spreads(log, band)))
+  jobs.finish()
+}
