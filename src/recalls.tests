@@ -1,4 +1,5 @@
-import ./samples { log_of }
+import ./model { Line, World }
+import ./samples { log_of, range }
 
 // Describes each listed job by its verdict, and the lines of its first cause and its cited use.
 fn listed(rows: Str) -> List<Text> {
@@ -59,3 +60,74 @@ test "a gauge that's still failed is in doubt for ever" {
 }
 
 expect listed("") == []
+
+fn log_from(lines: [Line]) -> Logbook { log_of(lines.map(line => line.row()).join("\n")) }
+
+fn half_units(value: Int) -> Range { range("{value / 2}.{value % 2 * 5}") }
+
+test "the jobs, their verdicts and the values in doubt match a plain model" (seed: u64) {
+  lines = model.random_log(seed)
+  log = log_from(lines)
+  recalls = find_recalls(log)
+  var expected = Map<Text, Verdict>()
+  for value in 0..=model.max_value {
+    world = World.at(lines, value)
+    for at, line in lines {
+      if line.kind != :use { continue }
+      is_doubted = line.covers(value) and world.doubts(line, _ => true)
+      is_listed = recalls.any(recall => {
+        recall.measurements.get(EntryId(at)) is some(list)
+          and list.any(values => values.overlaps(half_units(value)))
+      })
+
+      expect is_listed == is_doubted
+      if not is_doubted { continue }
+      edit verdict = expected.get_or_insert("J{line.job}", :review)
+      if world.doubts(line, cause => cause.kind == :failure) { verdict = :recall }
+    }
+  }
+
+  expect recalls.size == expected.size
+  expect Map.of(recalls, recall => (log.jobs[recall.job], recall.evidence.verdict)) == expected
+}
+
+test "each chain is linked, runs forward in time and has a value in common" (seed: u64) {
+  lines = model.random_log(seed)
+  log = log_from(lines)
+  for recall in find_recalls(log) {
+    Evidence { verdict, use, chain } = recall.evidence
+    links = ([chain.origin] + chain.calibrations + [use]).map(id => lines[Int(id)])
+    (origin, last) = (links[0], links[links.size - 1])
+    expect if verdict == :recall { origin.kind == :failure } else { origin.kind is :drop | :adjust }
+    expect last.kind == :use and "J{last.job}" == log.jobs[recall.job]
+    expect last.gauge == links[links.size - 2].gauge
+    for at in 1..links.size - 1 {
+      expect links[at].references.has(links[at - 1].gauge)
+        and not links[at + 1].is_before(links[at])
+    }
+
+    if origin.kind == :drop { expect not links[1].is_before(origin) }
+    if chain.since is some(since) { expect not links[1].is_before(lines[Int(since)]) }
+    values = List.filled_by(model.max_value + 1, value => value)
+    expect values.any(value => links.all(link => link.covers(value)))
+  }
+}
+
+// This one doesn't rest on the model's rules.
+test "adjusting every gauge and passing it afterward takes no job off the list" (seed: u64) {
+  var lines = model.random_log(seed)
+  before = find_recalls(log_from(lines))
+  for gauge in 0..4 {
+    for kind in [model.Kind.adjust, :pass] {
+      range = (0, model.max_value)
+      lines.push(Line { day: 20, hour: none, gauge, kind, range, references: [], job: 0 })
+    }
+  }
+
+  after = find_recalls(log_from(lines))
+  for was in before {
+    expect after.any(
+      now => now.job == was.job and Int(now.evidence.verdict) <= Int(was.evidence.verdict)
+    )
+  }
+}

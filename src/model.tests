@@ -1,0 +1,178 @@
+// A slow, plain version of the rules, for small logs. It looks at one value at a time, and calls
+// nothing of the program's.
+import random
+
+pub type Kind = pass | failure | adjust | drop | use
+
+// Ranges are in half units, and end on whole ones, so an odd value lies between two possible ends.
+pub data Line {
+  day: Int,
+  hour: Int?,
+  gauge: Int,
+  kind: Kind,
+  range: (Int, Int)?,
+  references: List<Int>,
+  job: Int,
+}
+
+pub const max_value = 6
+
+// Makes a log that's busy enough for chains, cycles and ties. A gauge's rows are in time order.
+pub fn random_log(seed: u64) -> List<Line> {
+  var rng = random.new(seed), lines = List<Line>()
+  kinds: List<Kind> = [:pass, :pass, :pass, :pass, :failure, :adjust, :drop, :use, :use, :use]
+  gauges = 2 + rng.below(3)
+  for day in 1..=1 + rng.below(12) {
+    has_times = List.filled_by(gauges, _ => rng.below(3) == 0)
+    var hour = 10
+    for _ in 0..rng.below(6) {
+      hour += rng.below(2)
+      gauge = rng.below(gauges)
+      kind = kinds[rng.below(kinds.size)]
+      can_have_references = kind is :pass | :failure | :adjust
+      references = List
+        .filled_by(gauges, other => other)
+        .filter(other => can_have_references and other != gauge and rng.below(3) == 0)
+      ends = if rng.below(2) == 0 { [0, max_value] } else { [2 * rng.below(4), 2 * rng.below(4)] }
+      is_whole = kind is :drop | :adjust and references.is_empty() and rng.below(2) == 0
+      is_timed = if kind == :use { rng.below(2) == 0 } else { has_times[gauge] }
+      lines.push(Line {
+        day,
+        hour: if is_timed { hour } else { none },
+        gauge,
+        kind,
+        range: if is_whole { none } else { (min(ends[0], ends[1]), max(ends[0], ends[1])) },
+        references,
+        job: rng.below(6),
+      })
+    }
+  }
+
+  lines
+}
+
+pub fn Line.row(self) -> Text {
+  time = @hour.map(hour => " {hour}:00") else ""
+  event = if @kind == :failure { "fail" } else { @kind.name }
+  range = @range.map(((low, high)) => "{low / 2}..{high / 2} mm") else ""
+  against = @references.map(gauge => "G{gauge}").join(";")
+  job = if @kind == :use { "J{@job}" } else { "" }
+  "2026-01-{@day.zero_pad(2)}{time},G{@gauge},{event},{range},{against},{job}"
+}
+
+pub fn Line.covers(self, value: Int) -> Bool {
+  @range is not some((low, high)) or low <= value <= high
+}
+
+pub fn Line.is_before(self, other: Line) -> Bool {
+  @day < other.day
+    or (@day == other.day and @hour is some(mine) and other.hour is some(theirs) and mine < theirs)
+}
+
+// The rows that cover one value, and which of them are good passes.
+pub type World { lines: List<Line>, good: Set<Int> }
+
+pub fn World.at(lines: [Line], value: Int) -> World {
+  var world = World { lines: lines.filter(line => line.covers(value)), good: Set() }
+  loop {
+    tainted = world.tainted(_ => true)
+    newly_good = world.all().filter(at => {
+      world.lines[at].kind == :pass
+        and not world.good.has(at)
+        and not tainted.has(at)
+        and not world.is_contradicted(at)
+    })
+
+    if newly_good.is_empty() { return world }
+    world.good.extend(newly_good)
+  }
+}
+
+// Says whether a use relied on a gauge in doubt, for a cause that `counts` accepts.
+pub fn World.doubts(self, use: Line, counts: fn(Line) -> Bool) -> Bool {
+  @is_in_doubt(use.gauge, use, @tainted(counts), counts)
+}
+
+fn World.all(self) -> List<Int> { List.filled_by(@lines.size, at => at) }
+
+fn World.history(self, gauge: Int) -> List<Int> {
+  @all().filter(at => @lines[at].gauge == gauge and @lines[at].kind != :use)
+}
+
+fn World.is_contradicted(self, pass: Int) -> Bool {
+  line = @lines[pass]
+  history = @history(line.gauge)
+  history.any(other => {
+    between = history.filter(at => min(pass, other) < at < max(pass, other))
+    @lines[other].kind == :failure
+      and (@lines[other].day, @lines[other].hour) == (line.day, line.hour)
+      and between.all(at => @lines[at].kind is :pass | :failure)
+  })
+}
+
+fn World.is_blind(self, at: Int) -> Bool {
+  line = @lines[at]
+  line.kind == :adjust and not @history(line.gauge).any(earlier => {
+    check = @lines[earlier]
+    has_worked = @lines.any(work => {
+      (work.references.has(line.gauge) or (work.kind == :use and work.gauge == line.gauge))
+        and check.is_before(work)
+        and work.is_before(line)
+    })
+
+    earlier < at and check.kind is :pass | :failure and check.day == line.day and not has_worked
+  })
+}
+
+fn World.is_cleared_drop(self, drop: Int) -> Bool {
+  next = @history(@lines[drop].gauge)
+    .first_where(at => at > drop and (@good.has(at) or @lines[at].kind is :failure | :adjust))
+  next is some(at) and @good.has(at)
+}
+
+// Returns the passes and adjustments that were made against a reference in doubt.
+fn World.tainted(self, counts: fn(Line) -> Bool) -> Set<Int> {
+  var found = Set<Int>()
+  loop {
+    more = @all().filter(at => {
+      line = @lines[at]
+      line.kind != :failure
+        and not found.has(at)
+        and line.references.any(reference => @is_in_doubt(reference, line, found, counts))
+    })
+
+    if more.is_empty() { return found }
+    found.extend(more)
+  }
+}
+
+// Tries the work at each place in the gauge's history where it could have happened.
+fn World.is_in_doubt(
+  self,
+  gauge: Int,
+  work: Line,
+  tainted: Set<Int>,
+  counts: fn(Line) -> Bool,
+) -> Bool {
+  history = @history(gauge)
+  for place in 0..=history.size {
+    (past, future) = (history[..place], history[place..])
+    if past.any(at => work.is_before(@lines[at])) { continue }
+    if future.any(at => @lines[at].is_before(work)) { continue }
+
+    for at in reverse past {
+      line = @lines[at]
+      if @good.has(at) { break }
+      is_cause = line.kind == :failure or (line.kind == :drop and not @is_cleared_drop(at))
+      if tainted.has(at) or (is_cause and counts(line)) { return true }
+    }
+
+    for at in future {
+      line = @lines[at]
+      if @good.has(at) or (line.kind == :adjust and not @is_blind(at)) { break }
+      if line.kind is :failure | :adjust and counts(line) { return true }
+    }
+  }
+
+  false
+}
