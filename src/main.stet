@@ -4,6 +4,7 @@ import io
 import system
 import ./logbook { Logbook }
 import ./periods
+import ./recalls
 import ./report
 
 // Follows a failed calibration through every instrument and job that relied on it.
@@ -12,6 +13,7 @@ import ./report
 data Options { command: Command }
 
 type Command =
+  | recall(log: cli.FileOrDash)   // list the affected jobs, each with its chain of evidence
   | periods(log: cli.FileOrDash)  // list each gauge's service periods
 
 Options is cli.Cli { command as "COMMAND" }
@@ -37,6 +39,10 @@ fn read_log(file: cli.FileOrDash) -> Logbook {
 
 fn run(command: Command) {
   output = match command {
+    :recall(file) => {
+      log = read_log(file)
+      report.findings_text(log, recalls.investigate(log))
+    }
     :periods(file) => {
       log = read_log(file)
       report.periods_text(log, periods.all_periods(log))

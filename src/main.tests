@@ -3,6 +3,7 @@ import server/scenarios { CommandResult, run_command, start_command, write_file 
 
 const lab: Str = embed "../examples/lab.csv"
 const lab_periods: Str = embed "../test/expected/periods.txt"
+const lab_recall: Str = embed "../test/expected/recall.txt"
 const header = "date,gauge,event,range,against,job\n"
 
 fn with_tool(scene: fn()) {
@@ -13,6 +14,40 @@ test "periods lists the example's service periods, from a file or standard input
   with_tool(() => {
     expect run_command("periods lab.csv") == CommandResult { stdout: lab_periods }
     expect run_command("periods -", input: lab) == CommandResult { stdout: lab_periods }
+  })
+}
+
+test "recall lists the example's gauges and jobs" with scenarios {
+  with_tool(() => {
+    expect run_command("recall lab.csv") == CommandResult { stdout: lab_recall }
+  })
+}
+
+test "recall says so when nothing is in doubt" with scenarios {
+  with_tool(() => {
+    input = "{header}2026-01-01,A,pass,1 V,,\n2026-01-02,A,use,1 V,,J1\n"
+    expect run_command("recall -", input: input)
+      == CommandResult { stdout: "Of 1 job, 0 to recall and 0 to review.\n" }
+  })
+}
+
+test "a chain names an adjustment wherever one is part of it" with scenarios {
+  input = """
+    {header}2026-01-01,A,pass,0..9 V,,
+    2026-01-01,A,adjust,,,
+    2026-02-01 09:30,B,adjust,1..5 V,A,
+    2026-03-01,B,use,5 V,,J1
+    2026-04-01,A,adjust,,,
+    """
+  chain = """
+    REVIEW J1
+      line 3  2026-01-01        A was last adjusted
+      line 6  2026-04-01        A was adjusted with no check first
+      line 4  2026-02-01 09:30  B was adjusted against A, 1..5 V
+      line 5  2026-03-01        B was used on the job, 5 V
+    """
+  with_tool(() => {
+    expect run_command("recall -", input: input).stdout.contains(chain)
   })
 }
 

@@ -71,6 +71,18 @@ fn first_doubt(
   none
 }
 
+// Adds only the doubtful periods, and joins those in a row that have the same reason.
+pub fn Collector.add_doubts(edit self, log: Logbook, band: Band, spreads: [(Verdict, Spread)]) {
+  for gauge in band.gauges {
+    if not spreads.any(((_, spread)) => spread.reaches(gauge)) { continue }
+    for run in periods_of(band, spreads, gauge).chunks_by(period => period.standing) {
+      if run[0].standing is :doubtful(_, _) {
+        @add(log, Period { ..run[0], end: run[run.size - 1].end }, band.range)
+      }
+    }
+  }
+}
+
 // Returns every service period of every gauge.
 pub fn all_periods(log: Logbook) -> List<RangedPeriod> {
   var collector = Collector.new()

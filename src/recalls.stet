@@ -1,6 +1,7 @@
 // Finds the jobs that relied on a doubtful gauge.
 import ./band as bands { Band, Chain, Spread }
 import ./logbook { EntryId, GaugeId, JobId, Logbook }
+import ./periods { RangedPeriod }
 import ./ranges { Range }
 import ./verdicts { Verdict }
 
@@ -14,13 +15,13 @@ pub data Recall {
 }
 
 // Collects jobs from one band after another. A job has one slot, however many chains reach it.
-pub type Collector { slots: SideTable<JobId, Recall?> }
+type Collector { slots: SideTable<JobId, Recall?> }
 
-pub fn Collector.new(log: Logbook) -> Collector {
+fn Collector.new(log: Logbook) -> Collector {
   Collector { slots: SideTable.filled(log.jobs, none) }
 }
 
-pub fn Collector.add_band(edit self, log: Logbook, band: Band, spreads: [(Verdict, Spread)]) {
+fn Collector.add_band(edit self, log: Logbook, band: Band, spreads: [(Verdict, Spread)]) {
   for gauge in band.gauges {
     if not spreads.any(((_, spread)) => spread.reaches(gauge)) { continue }
     for use in gauge.work {
@@ -60,14 +61,21 @@ fn rank(log: Logbook, verdict: Verdict, use: EntryId) -> (Int, (Int, Int)) {
 }
 
 // Returns the jobs to recall and then those to review, each in the order that the log names them.
-pub fn Collector.finish(take self) -> List<Recall> {
+fn Collector.finish(take self) -> List<Recall> {
   var found = (take self).slots.items.filter_map(slot => slot)
   found.sort_by_int(recall => Int(recall.evidence.verdict))
   found
 }
 
-pub fn find_recalls(log: Logbook) -> List<Recall> {
-  var jobs = Collector.new(log)
-  bands.each_band(log, band => jobs.add_band(log, band, verdicts.spreads(log, band)))
-  jobs.finish()
+pub data Findings { doubtful_periods: List<RangedPeriod>, recalls: List<Recall> }
+
+pub fn investigate(log: Logbook) -> Findings {
+  var doubtful = periods.Collector.new(), jobs = Collector.new(log)
+  bands.each_band(log, band => {
+    spreads = verdicts.spreads(log, band)
+    doubtful.add_doubts(log, band, spreads)
+    jobs.add_band(log, band, spreads)
+  })
+
+  Findings { doubtful_periods: doubtful.finish(log), recalls: jobs.finish() }
 }

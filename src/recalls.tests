@@ -1,6 +1,8 @@
 import ./model { Line, World }
 import ./samples { log_of, range }
 
+fn find_recalls(log: Logbook) -> List<Recall> { investigate(log).recalls }
+
 // Describes each listed job by its verdict, and the lines of its first cause and its cited use.
 fn listed(rows: Str) -> List<Text> {
   log = log_of(rows)

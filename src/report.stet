@@ -4,6 +4,7 @@ import ./band { Reason }
 import ./logbook { EntryId, GaugeId, Logbook }
 import ./periods { RangedPeriod }
 import ./ranges { Range }
+import ./recalls { Evidence, Findings, Recall }
 
 fn range_text(log: Logbook, gauge: GaugeId, range: Range) -> Text {
   if gauge.extent is some(extent) and range != ranges.whole_scale {
@@ -60,4 +61,71 @@ fn period_rows(log: Logbook, items: [RangedPeriod]) -> List<List<Text>> {
 
 pub fn periods_text(log: Logbook, items: [RangedPeriod]) -> Text {
   unicode.format_table(period_rows(log, items), [])
+}
+
+// Tells a chain as sentences, each with the entry that it rests on.
+fn evidence_lines(log: Logbook, evidence: Evidence) -> List<(EntryId, Text)> {
+  chain = evidence.chain
+  var lines = List<(EntryId, Text)>()
+  if chain.since is some(since) {
+    what = if since.event == :passed { "had its last good check" } else { "was last adjusted" }
+    lines.push(sentence(log, since, what))
+  }
+
+  lines.push(sentence(log, chain.origin, origin_text(log, chain.origin)))
+  var reference = chain.origin.gauge
+  for calibration in chain.calibrations {
+    verb = if calibration.event == :adjusted { "adjusted" } else { "checked" }
+    lines.push(sentence(log, calibration, "was {verb} against {reference.name}"))
+    reference = calibration.gauge
+  }
+
+  lines.push(sentence(log, evidence.use, "was used on the job"))
+  lines
+}
+
+fn sentence(log: Logbook, id: EntryId, what: Str) -> (EntryId, Text) {
+  range = if id.range == ranges.whole_scale {
+    ""
+  } else {
+    ", {range_text(log, id.gauge, id.range)}"
+  }
+
+  (id, "{id.gauge.name} {what}{range}")
+}
+
+// Describes each of a job's doubtful uses, from the earliest.
+fn measurement_lines(log: Logbook, recall: Recall) -> List<Text> {
+  recall.measurements.entry_list().sorted_by(use => log.place_in_time(use.key)).map(use => {
+    entry = log.entries[use.key]
+    values = use.value.map(range => range_text(log, entry.gauge, range)).join(" and ")
+    "{values} with {entry.gauge.name} on {entry.when} (line {entry.line})"
+  })
+}
+
+fn recall_text(log: Logbook, recall: Recall) -> Text {
+  var text = "{recall.evidence.verdict.name.upper_ascii()} {log.jobs[recall.job]}\n"
+  chain = evidence_lines(log, recall.evidence).map(((id, words)) => {
+    cells: List<Text> = ["  line {id.line}", "{id.when}", words]
+    cells
+  })
+
+  text.add(unicode.format_table(chain, []))
+  for line in measurement_lines(log, recall) { text.add("  in doubt: {line}\n") }
+  text
+}
+
+pub fn findings_text(log: Logbook, findings: Findings) -> Text {
+  var sections = List<Text>()
+  if not findings.doubtful_periods.is_empty() {
+    sections.push("GAUGES IN DOUBT\n{periods_text(log, findings.doubtful_periods)}")
+  }
+
+  for recall in findings.recalls { sections.push(recall_text(log, recall)) }
+
+  to_recall = findings.recalls.count(recall => recall.evidence.verdict == :recall)
+  to_review = findings.recalls.size - to_recall
+  jobs = log.jobs.size.with_noun("job", "jobs")
+  sections.push("Of {jobs}, {to_recall} to recall and {to_review} to review.\n")
+  sections.join("\n")
 }

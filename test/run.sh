@@ -23,6 +23,9 @@ project=$(dirname "$0")/..
 expect_exit 0 "$PROGRAM" periods "$project/examples/lab.csv"
 diff "$project/test/expected/periods.txt" out
 
+expect_exit 0 "$PROGRAM" recall - < "$project/examples/lab.csv"
+diff "$project/test/expected/recall.txt" out
+
 expect_exit 2 "$PROGRAM" periods missing
 expect_text err 'no such file or folder'
 
