@@ -2,10 +2,12 @@
 import cli
 import io
 import system
+import time
 import ./logbook { Logbook }
 import ./periods
 import ./recalls
 import ./report
+import ./verdicts { Scope }
 
 // Follows a failed calibration through every instrument and job that relied on it.
 // LOG is a CSV file with the columns date, gauge, event, range, against and job, or - for standard
@@ -13,10 +15,17 @@ import ./report
 data Options { command: Command }
 
 type Command =
-  | recall(log: cli.FileOrDash)   // list the affected jobs, each with its chain of evidence
+  // list the affected jobs, each with its chain of evidence
+  | recall(log: cli.FileOrDash, Selection)
   | periods(log: cli.FileOrDash)  // list each gauge's service periods
 
+data Selection {
+  from: Text?,        // follow only this gauge's own failures, drops and adjustments
+  since: time.Date?,  // follow only those that are dated this day or later
+}
+
 Options is cli.Cli { command as "COMMAND" }
+Selection is cli.Cli { from as "--from GAUGE", since as "--since DATE" }
 
 type Failure { exit_code: u8, message: Text }
 
@@ -37,11 +46,19 @@ fn read_log(file: cli.FileOrDash) -> Logbook {
   log
 }
 
+fn scope_of(log: Logbook, selection: Selection) -> Scope {
+  name = selection.from else return Scope { since: selection.since }
+  gauge = log.find_gauge(name)
+    else fail Failure { exit_code: 2, message: "the log has no gauge named {name}" }
+  Scope { gauge, since: selection.since }
+}
+
 fn run(command: Command) {
   output = match command {
-    :recall(file) => {
+    :recall(file, selection) => {
       log = read_log(file)
-      report.findings_text(log, recalls.investigate(log))
+      scope = scope_of(log, selection)
+      report.findings_text(log, scope, recalls.investigate(log, scope))
     }
     :periods(file) => {
       log = read_log(file)
@@ -57,7 +74,7 @@ fn run(command: Command) {
 fn say(message: Str) { Log.line("lastgood: {system.unquoted_line(message)}") }
 
 fn main() -> u8 {
-  options = cli.read<Options>("lastgood") catch e { return cli.report(e) }
+  options = cli.read<Options>("lastgood", reject_repeats: true) catch e { return cli.report(e) }
   run(options.command) catch failure {
     say(failure.message)
     return failure.exit_code

@@ -51,6 +51,20 @@ test "a chain names an adjustment wherever one is part of it" with scenarios {
   })
 }
 
+test "--from and --since choose the causes to follow, and the report says so" with scenarios {
+  with_tool(() => {
+    expect run_command("recall lab.csv --from cal-2").stdout
+      .ends_with("0 to recall and 1 to review.\nOnly doubt that began with CAL-2 was followed.\n")
+    expect run_command("recall lab.csv --since 2026-06-01").stdout.ends_with(
+      "2 to recall and 0 to review.\nOnly causes from 2026-06-01 onward were followed.\n"
+    )
+    expect run_command("recall lab.csv --since 2026-06-02").stdout.starts_with("Of 6 jobs, 0 to")
+    expect run_command("recall lab.csv --from X")
+      == CommandResult { exit_code: 2, stderr: "lastgood: the log has no gauge named X\n" }
+    expect run_command("recall lab.csv --from BLOCKS --from CAL-2").exit_code == 2
+  })
+}
+
 test "a log that's wrong gives 1, and no report" with scenarios {
   with_tool(() => {
     expect run_command("periods -", input: "{header}2026-01-01,A,fail,,,\n")

@@ -3,7 +3,7 @@ import ./band as bands { Band, Chain, Spread }
 import ./logbook { EntryId, GaugeId, JobId, Logbook }
 import ./periods { RangedPeriod }
 import ./ranges { Range }
-import ./verdicts { Verdict }
+import ./verdicts { Scope, Verdict }
 
 // A use of a gauge, and the chain that put the gauge in doubt.
 pub data Evidence { verdict: Verdict, use: EntryId, chain: Chain }
@@ -69,10 +69,10 @@ fn Collector.finish(take self) -> List<Recall> {
 
 pub data Findings { doubtful_periods: List<RangedPeriod>, recalls: List<Recall> }
 
-pub fn investigate(log: Logbook) -> Findings {
+pub fn investigate(log: Logbook, scope: Scope) -> Findings {
   var doubtful = periods.Collector.new(), jobs = Collector.new(log)
   bands.each_band(log, band => {
-    spreads = verdicts.spreads(log, band)
+    spreads = verdicts.spreads(log, band, scope)
     doubtful.add_doubts(log, band, spreads)
     jobs.add_band(log, band, spreads)
   })

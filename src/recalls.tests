@@ -1,7 +1,8 @@
+import time
 import ./model { Line, World }
 import ./samples { log_of, range }
 
-fn find_recalls(log: Logbook) -> List<Recall> { investigate(log).recalls }
+fn find_recalls(log: Logbook) -> List<Recall> { investigate(log, Scope {}).recalls }
 
 // Describes each listed job by its verdict, and the lines of its first cause and its cited use.
 fn listed(rows: Str) -> List<Text> {
@@ -132,4 +133,22 @@ test "adjusting every gauge and passing it afterward takes no job off the list" 
       now => now.job == was.job and Int(now.evidence.verdict) <= Int(was.evidence.verdict)
     )
   }
+}
+
+test "following one gauge's recent causes lists the jobs that the model does" (seed: u64) {
+  lines = model.random_log(seed)
+  log = log_from(lines)
+  gauge = log.find_gauge("G0") else return
+  var expected = Set<Text>()
+  for value in 0..=model.max_value {
+    world = World.at(lines, value)
+    for line in lines.filter(row => row.kind == :use and row.covers(value)) {
+      if world.doubts(line, cause => cause.gauge == 0 and cause.day >= 3) {
+        expected.add("J{line.job}")
+      }
+    }
+  }
+
+  found = investigate(log, Scope { gauge, since: time.Date.of(2026, 1, 3) }).recalls
+  expect Set.of(found.map(recall => log.jobs[recall.job])) == expected
 }

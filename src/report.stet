@@ -5,6 +5,7 @@ import ./logbook { EntryId, GaugeId, Logbook }
 import ./periods { RangedPeriod }
 import ./ranges { Range }
 import ./recalls { Evidence, Findings, Recall }
+import ./verdicts { Scope }
 
 fn range_text(log: Logbook, gauge: GaugeId, range: Range) -> Text {
   if gauge.extent is some(extent) and range != ranges.whole_scale {
@@ -115,7 +116,7 @@ fn recall_text(log: Logbook, recall: Recall) -> Text {
   text
 }
 
-pub fn findings_text(log: Logbook, findings: Findings) -> Text {
+pub fn findings_text(log: Logbook, scope: Scope, findings: Findings) -> Text {
   var sections = List<Text>()
   if not findings.doubtful_periods.is_empty() {
     sections.push("GAUGES IN DOUBT\n{periods_text(log, findings.doubtful_periods)}")
@@ -126,6 +127,15 @@ pub fn findings_text(log: Logbook, findings: Findings) -> Text {
   to_recall = findings.recalls.count(recall => recall.evidence.verdict == :recall)
   to_review = findings.recalls.size - to_recall
   jobs = log.jobs.size.with_noun("job", "jobs")
-  sections.push("Of {jobs}, {to_recall} to recall and {to_review} to review.\n")
+  var summary = "Of {jobs}, {to_recall} to recall and {to_review} to review.\n"
+  if scope.gauge is some(gauge) {
+    summary.add("Only doubt that began with {gauge.name} was followed.\n")
+  }
+
+  if scope.since is some(since) {
+    summary.add("Only causes from {since} onward were followed.\n")
+  }
+
+  sections.push(summary)
   sections.join("\n")
 }

@@ -1,6 +1,7 @@
 // Sorts doubt by how serious its first cause is.
+import time
 import ./band { Band, Spread }
-import ./logbook { Logbook }
+import ./logbook { Entry, GaugeId, Logbook }
 import ./rows { Event }
 
 // The more serious comes first.
@@ -12,9 +13,18 @@ fn verdict_for(origin: Event) -> Verdict {
   if origin == :failed { :recall } else { :review }
 }
 
+// Which failures, drops and adjustments to follow. The others still decide which passes are good.
+pub data Scope { gauge: GaugeId? = none, since: time.Date? = none }
+
+fn Scope.has(self, origin: Entry) -> Bool {
+  (@gauge is not some(gauge) or origin.gauge == gauge)
+    and (@since is not some(since) or origin.when.day >= since.day_number())
+}
+
 // Each verdict's doubt is followed by itself, so that a lesser one can never hide a recall.
-pub fn spreads(log: Logbook, band: Band) -> List<(Verdict, Spread)> {
-  Verdict.all.map(
-    verdict => (verdict, band.spread(log, entry => verdict_for(entry.event) == verdict))
-  )
+pub fn spreads(log: Logbook, band: Band, scope: Scope = Scope {}) -> List<(Verdict, Spread)> {
+  Verdict.all.map(verdict => {
+    spread = band.spread(log, origin => scope.has(origin) and verdict_for(origin.event) == verdict)
+    (verdict, spread)
+  })
 }
