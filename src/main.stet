@@ -16,16 +16,17 @@ data Options { command: Command }
 
 type Command =
   // list the affected jobs, each with its chain of evidence
-  | recall(log: cli.FileOrDash, Selection)
+  | recall(log: cli.FileOrDash, RecallOptions)
   | periods(log: cli.FileOrDash)  // list each gauge's service periods
 
-data Selection {
+data RecallOptions {
   from: Text?,        // follow only this gauge's own failures, drops and adjustments
   since: time.Date?,  // follow only those that are dated this day or later
+  csv: Bool,          // print just the jobs, as CSV
 }
 
 Options is cli.Cli { command as "COMMAND" }
-Selection is cli.Cli { from as "--from GAUGE", since as "--since DATE" }
+RecallOptions is cli.Cli { from as "--from GAUGE", since as "--since DATE" }
 
 type Failure { exit_code: u8, message: Text }
 
@@ -46,19 +47,24 @@ fn read_log(file: cli.FileOrDash) -> Logbook {
   log
 }
 
-fn scope_of(log: Logbook, selection: Selection) -> Scope {
-  name = selection.from else return Scope { since: selection.since }
+fn scope_of(log: Logbook, options: RecallOptions) -> Scope {
+  name = options.from else return Scope { since: options.since }
   gauge = log.find_gauge(name)
     else fail Failure { exit_code: 2, message: "the log has no gauge named {name}" }
-  Scope { gauge, since: selection.since }
+  Scope { gauge, since: options.since }
 }
 
 fn run(command: Command) {
   output = match command {
-    :recall(file, selection) => {
+    :recall(file, options) => {
       log = read_log(file)
-      scope = scope_of(log, selection)
-      report.findings_text(log, scope, recalls.investigate(log, scope))
+      scope = scope_of(log, options)
+      findings = recalls.investigate(log, scope)
+      if options.csv {
+        report.recalls_csv(log, findings.recalls)
+      } else {
+        report.findings_text(log, scope, findings)
+      }
     }
     :periods(file) => {
       log = read_log(file)

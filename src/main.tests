@@ -1,4 +1,5 @@
 // These tests run the real main on a simulated machine.
+import csv
 import server/scenarios { CommandResult, run_command, start_command, write_file }
 
 const lab: Str = embed "../examples/lab.csv"
@@ -62,6 +63,23 @@ test "--from and --since choose the causes to follow, and the report says so" wi
     expect run_command("recall lab.csv --from X")
       == CommandResult { exit_code: 2, stderr: "lastgood: the log has no gauge named X\n" }
     expect run_command("recall lab.csv --from BLOCKS --from CAL-2").exit_code == 2
+  })
+}
+
+test "--csv gives each job one row, and disarms a formula" with scenarios {
+  input = "{header}2026-01-01,A,fail,0..9 V,,\n2026-01-02,A,use,5..20 V,,=1+1\n"
+  with_tool(() => {
+    result = run_command("recall - --csv", input: input)
+    expect csv.rows(result.stdout, ',') == [
+      ["job", "verdict", "in doubt", "evidence"],
+      [
+        "'=1+1",
+        "recall",
+        "5..9 V with A on 2026-01-02 (line 3)",
+        "2026-01-01: A failed its check, 0..9 V (line 2); "
+          + "2026-01-02: A was used on the job, 5..20 V (line 3)",
+      ],
+    ]
   })
 }
 

@@ -1,4 +1,5 @@
 // Puts the findings into words.
+import csv
 import unicode
 import ./band { Reason }
 import ./logbook { EntryId, GaugeId, Logbook }
@@ -138,4 +139,22 @@ pub fn findings_text(log: Logbook, scope: Scope, findings: Findings) -> Text {
 
   sections.push(summary)
   sections.join("\n")
+}
+
+// One row for each job, in a form that a spreadsheet won't run as a formula.
+pub fn recalls_csv(log: Logbook, listed: [Recall]) -> Text {
+  var writer = csv.Writer.for_people(',', line_ending: :lf)
+  writer.write_row(["job", "verdict", "in doubt", "evidence"])
+  for recall in listed {
+    chain = evidence_lines(log, recall.evidence)
+      .map(((id, words)) => "{id.when}: {words} (line {id.line})")
+    writer.write_row([
+      log.jobs[recall.job],
+      recall.evidence.verdict.name,
+      measurement_lines(log, recall).join("; "),
+      chain.join("; "),
+    ])
+  }
+
+  writer.take_text()
 }
