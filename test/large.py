@@ -1,0 +1,75 @@
+#!/usr/bin/env python3
+"""Runs the built program, $PROGRAM, on logs that are large, deep or tangled."""
+import csv
+import datetime
+import os
+import random
+import subprocess
+import time
+
+HEADER = "date,gauge,event,range,against,job"
+
+
+def day(number):
+    return datetime.date(2016, 1, 1) + datetime.timedelta(days=number)
+
+
+def recall(name, rows):
+    """Returns each listed job's verdict, and checks that no job is listed twice."""
+    with open(f"{name}.csv", "w") as log:
+        log.write("\n".join([HEADER, *rows, ""]))
+    start = time.monotonic()
+    command = [os.environ["PROGRAM"], "recall", f"{name}.csv", "--csv"]
+    output = subprocess.run(command, check=True, capture_output=True, text=True).stdout
+    csv.field_size_limit(len(output))
+    listed = list(csv.DictReader(output.splitlines()))
+    print(f"{name}: {len(rows)} rows, {len(listed)} jobs, {time.monotonic() - start:.1f} s")
+    verdicts = {row["job"]: row["verdict"] for row in listed}
+    assert len(verdicts) == len(listed)
+    return verdicts
+
+
+def ten_years():
+    """5,000 instruments under 50 standards and one master, with a million uses."""
+    rng = random.Random(1)
+    rows, spans, expected = [], [], {}
+    for _ in range(5000):
+        low = 5 * rng.randrange(80)
+        spans.append((low, low + 5 * rng.randrange(1, 21)))
+    for start in range(0, 3600, 180):
+        rows.append(f"{day(start)},MASTER,{'fail' if start == 1800 else 'pass'},400..500 mm,,")
+        rows.append(f"{day(start)},MASTER,pass,0..399 mm,,")
+        rows += [f"{day(start + 1)},S{n},pass,0..500 mm,MASTER," for n in range(50)]
+        for n, (low, high) in enumerate(spans):
+            rows.append(f"{day(start + 2)},G{n},pass,{low}..{high} mm,S{n % 50},")
+    for use in range(1_000_000):
+        n, on = rng.randrange(5000), rng.randrange(3, 3600)
+        low, high = sorted(rng.randint(*spans[n]) for _ in range(2))
+        rows.append(f"{day(on)},G{n},use,{low}..{high} mm,,J{use // 4}")
+        # The master is in doubt from day 1620 to day 1980, and its instruments two days later.
+        if high >= 400 and 1622 <= on <= 1982:
+            expected[f"J{use // 4}"] = "recall"
+    assert recall("ten_years", rows) == expected
+
+
+def deep_chain():
+    """Doubt, and then trust, handed down through 2,000 gauges."""
+    rows = [f"{day(0)},G0,fail,0..9 V,,", f"{day(3000)},G0,pass,0..9 V,,"]
+    for n in range(1, 2000):
+        rows += [f"{day(start + n)},G{n},pass,0..9 V,G{n - 1}," for start in (0, 3000)]
+    rows += [f"{day(2500)},G1999,use,5 V,,during", f"{day(6000)},G1999,use,5 V,,after"]
+    assert recall("deep_chain", rows) == {"during": "recall"}
+
+
+def many_chains():
+    """Each level is checked against both gauges of the one above, so 2^200 chains reach the job."""
+    rows = [f"{day(0)},{side}0,fail,0..9 V,," for side in "AB"]
+    for n in range(1, 200):
+        rows += [f"{day(n)},{side}{n},pass,0..9 V,A{n - 1};B{n - 1}," for side in "AB"]
+    rows += [f"{day(300)},{side}199,use,5 V,,J" for side in "AB"]
+    assert recall("many_chains", rows) == {"J": "recall"}
+
+
+ten_years()
+deep_chain()
+many_chains()
