@@ -26,10 +26,47 @@ pub fn Role.raises_doubt(self) -> Bool { self is :failure | :drop | :blind_adjus
 // Returns true if what's found after this step says nothing about the work before it.
 pub fn Role.shields_earlier_work(self) -> Bool { self is :good_pass | :adjustment }
 
+// The next four functions state the rules, for the claims. They share no code with what they check.
+
+spec fn is_confirmed(steps: [Step], period: Int) -> Bool {
+  if not 0 <= period < steps.size { return false }
+  role = steps[period].role
+  if role is :failure | :adjustment | :blind_adjustment { return false }
+  role == :good_pass or is_confirmed(steps, period + 1)
+}
+
+// A failure or a blind adjustment reaches back to the last good check, or checked adjustment.
+spec fn reaches_back(steps: [Step], from: Int, period: Int) -> Bool {
+  0 <= period <= from < steps.size
+    and steps[from].is_followed
+    and steps[from].role is :failure | :blind_adjustment
+    and every at in period..from { steps[at].role is not :good_pass | :adjustment }
+}
+
+// A failure, a drop that no pass answers and an inherited doubt last until the next good check.
+spec fn reaches_forward(steps: [Step], cause: Cause, period: Int) -> Bool {
+  from = cause.step
+  if not from < period <= steps.size { return false }
+  step = steps[from]
+  is_raised = step.role == :failure or (step.role == :drop and not is_confirmed(steps, from + 1))
+  (if cause.is_inherited { step.has_inherited } else { step.is_followed and is_raised })
+    and every at in from + 1..period { steps[at].role != :good_pass }
+}
+
+spec fn reaches(steps: [Step], cause: Cause, period: Int) -> Bool {
+  reaches_forward(steps, cause, period)
+    or (not cause.is_inherited and reaches_back(steps, cause.step, period))
+}
+
 // Says, for each period, whether a good pass follows it with no failure or adjustment on the way.
 pub fn confirmed_periods(steps: [Step]) -> List<Bool> {
+  claim result.size == steps.size + 1
+  claim every period in 0..=steps.size { result[period] == is_confirmed(steps, period) }
+
   var confirmed = List.filled(steps.size + 1, false)
   for at in reverse 0..steps.size {
+    invariant every period in at..=steps.size { confirmed[period] == is_confirmed(steps, period) }
+
     confirmed[at] = match steps[at].role {
       :good_pass => true
       :unproven_pass | :contradicted_pass | :drop => confirmed[at + 1]
@@ -40,10 +77,23 @@ pub fn confirmed_periods(steps: [Step]) -> List<Bool> {
   confirmed
 }
 
+spec fn is_later_cause(steps: [Step], period: Int, found: Cause?) -> Bool {
+  match found {
+    some(cause) => not cause.is_inherited and reaches_back(steps, cause.step, period)
+    none => every from in 0..steps.size { not reaches_back(steps, from, period) }
+  }
+}
+
 // Gives each period the nearest later failure or blind adjustment that reaches back to it.
 fn later_causes(steps: [Step]) -> List<Cause?> {
+  claim result.size == steps.size + 1
+  claim every period in 0..=steps.size { is_later_cause(steps, period, result[period]) }
+
   var causes = List<Cause?>.filled(steps.size + 1, none)
   for at in reverse 0..steps.size {
+    invariant every period in at..=steps.size { is_later_cause(steps, period, causes[period]) }
+    invariant every period in 0..at { causes[period] is none }
+
     step = steps[at]
     if step.is_followed and step.role is :failure | :blind_adjustment {
       causes[at] = Cause { step: at, is_inherited: false }
@@ -55,11 +105,24 @@ fn later_causes(steps: [Step]) -> List<Cause?> {
   causes
 }
 
+spec fn is_earlier_cause(steps: [Step], period: Int, found: Cause?) -> Bool {
+  match found {
+    some(cause) => reaches_forward(steps, cause, period)
+    none => every cause: Cause { not reaches_forward(steps, cause, period) }
+  }
+}
+
 // Gives each period the latest earlier step whose doubt no good pass has ended.
 fn earlier_causes(steps: [Step]) -> List<Cause?> {
+  claim result.size == steps.size + 1
+  claim every period in 0..=steps.size { is_earlier_cause(steps, period, result[period]) }
+
   confirmed = confirmed_periods(steps)
   var causes = List<Cause?>.filled(steps.size + 1, none)
   for at, step in steps {
+    invariant every period in 0..=at { is_earlier_cause(steps, period, causes[period]) }
+    invariant every period in at + 1..=steps.size { causes[period] is none }
+
     is_unanswered_drop = step.role == :drop and not confirmed[at + 1]
     if step.is_followed and (step.role == :failure or is_unanswered_drop) {
       causes[at + 1] = Cause { step: at, is_inherited: false }
@@ -75,6 +138,16 @@ fn earlier_causes(steps: [Step]) -> List<Cause?> {
 
 // Returns the cause of doubt for each period that has one.
 pub fn causes(steps: [Step]) -> List<Cause?> {
+  claim result.size == steps.size + 1
+
+  // A period is in doubt exactly when some cause reaches it, and the one that's named does.
+  claim every period in 0..=steps.size {
+    match result[period] {
+      some(cause) => reaches(steps, cause, period)
+      none => every cause: Cause { not reaches(steps, cause, period) }
+    }
+  }
+
   earlier = earlier_causes(steps)
   later = later_causes(steps)
   List.filled_by(steps.size + 1, period => earlier[period] else later[period])
