@@ -152,3 +152,74 @@ pub fn causes(steps: [Step]) -> List<Cause?> {
   later = later_causes(steps)
   List.filled_by(steps.size + 1, period => earlier[period] else later[period])
 }
+
+// The rest of this file is about the harms that the rules are there to prevent.
+
+// Whatever the gauge's history holds after an adjustment, the same earlier periods are in doubt.
+pub proof fn nothing_after_an_adjustment_clears_earlier_work(
+  steps: [Step],
+  others: [Step],
+  adjustment: Size,
+  period: Size,
+) {
+  require period <= adjustment < steps.size, adjustment < others.size
+  require every at in 0..=adjustment { steps[at] == others[at] }
+  require steps[adjustment].role is :adjustment | :blind_adjustment
+  require steps[adjustment].role == :adjustment or steps[adjustment].is_followed
+  claim (causes(steps)[period] is none) == (causes(others)[period] is none)
+
+  if causes(steps)[period] is some(cause) {
+    still_reaches(steps, others, adjustment, period, cause)
+  }
+
+  if causes(others)[period] is some(cause) {
+    still_reaches(others, steps, adjustment, period, cause)
+  }
+}
+
+proof fn still_reaches(
+  steps: [Step],
+  others: [Step],
+  adjustment: Size,
+  period: Size,
+  cause: Cause,
+) {
+  require period <= adjustment < steps.size, adjustment < others.size
+  require every at in 0..=adjustment { steps[at] == others[at] }
+  require steps[adjustment].role is :adjustment | :blind_adjustment
+  require steps[adjustment].role == :adjustment or steps[adjustment].is_followed
+  require reaches(steps, cause, period)
+  claim reaches(others, Cause { ..cause, step: min(cause.step, adjustment) }, period)
+
+  if cause.step < period { confirmed_alike(steps, others, adjustment, cause.step + 1) }
+}
+
+proof fn confirmed_alike(steps: [Step], others: [Step], adjustment: Size, period: Size) {
+  require period <= adjustment < steps.size, adjustment < others.size
+  require every at in 0..=adjustment { steps[at] == others[at] }
+  require steps[adjustment].role is :adjustment | :blind_adjustment
+  claim is_confirmed(steps, period) == is_confirmed(others, period)
+
+  if period < adjustment { confirmed_alike(steps, others, adjustment, period + 1) }
+}
+
+// A gauge with no fault of its own is in doubt only after it's calibrated against a doubtful one.
+pub proof fn inherited_doubt_never_goes_back(steps: [Step], period: Size) {
+  require period <= steps.size
+  require every step in steps { step.role is not :failure | :drop | :blind_adjustment }
+  require every at in 0..period { not steps[at].has_inherited }
+  claim causes(steps)[period] is none
+}
+
+// Work on either side of a failed check is in doubt, if only drops and unsound passes come between.
+pub proof fn a_failure_is_never_overlooked(steps: [Step], failure: Size, period: Size) {
+  require period <= steps.size, failure < steps.size
+  require steps[failure].role == :failure and steps[failure].is_followed
+  require every at in min(period, failure)..max(period, failure) {
+    steps[at].role is :failure | :drop | :unproven_pass | :contradicted_pass
+  }
+
+  claim causes(steps)[period] is not none
+
+  prove reaches(steps, Cause { step: failure, is_inherited: false }, period)
+}
