@@ -45,7 +45,11 @@ Range is Shown {
   }
 }
 
-pub fn Range.overlaps(self, other: Range) -> Bool { @low < other.high and other.low < @high }
+pub fn Range.overlaps(self, other: Range) -> Bool {
+  claim result == (max(@low, other.low) < min(@high, other.high))
+
+  @low < other.high and other.low < @high
+}
 
 // Returns the values that are in both ranges.
 pub fn Range.shared_with(self, other: Range) -> Range? {
@@ -65,8 +69,22 @@ pub fn Range.widened_to(self, other: Range) -> Range {
 // Cuts the whole scale at both ends of each range, and returns the pieces from lowest to highest. A
 // range has either all of such a band or none of it, so a band's values all share one history.
 pub fn bands(ranges: [Range]) -> List<Range> {
+  claim every band in result {
+    every range in ranges {
+      if band.overlaps(range) { range.low <= band.low and band.high <= range.high }
+    }
+  }
+
+  // The bands run from one end of the scale to the other, with no gap and no overlap.
+  claim result.size > 0 and result[0].low == whole_scale.low
+  claim result[result.size - 1].high == whole_scale.high
+  claim every at in 1..result.size { result[at - 1].high == result[at].low }
+
   var edges: List<Edge> = [whole_scale.low, whole_scale.high]
-  for range in ranges {
+  for at, range in ranges {
+    invariant edges.has(whole_scale.low) and edges.has(whole_scale.high)
+    invariant every done in ranges[..at] { edges.has(done.low) and edges.has(done.high) }
+
     edges.push(range.low)
     edges.push(range.high)
   }
@@ -74,6 +92,18 @@ pub fn bands(ranges: [Range]) -> List<Range> {
   edges.sort()
   var pieces = List<Range>()
   for at in 1..edges.size {
+    invariant every piece in pieces {
+      every edge in edges { edge <= piece.low or piece.high <= edge }
+    }
+
+    invariant if pieces.is_empty() {
+      edges[at - 1] == edges[0]
+    } else {
+      pieces[0].low == edges[0] and pieces[pieces.size - 1].high == edges[at - 1]
+    }
+
+    invariant every next in 1..pieces.size { pieces[next - 1].high == pieces[next].low }
+
     if edges[at - 1] < edges[at] { pieces.push(Range { low: edges[at - 1], high: edges[at] }) }
   }
 

@@ -16,6 +16,9 @@ pub data Recall {
 
 // Collects jobs from one band after another. A job has one slot, however many chains reach it.
 type Collector { slots: SideTable<JobId, Recall?> }
+  claim every at, slot in @slots.items {
+    if slot is some(recall) { Int(recall.job) == at }
+  }
 
 fn Collector.new(log: Logbook) -> Collector {
   Collector { slots: SideTable.filled(log.jobs, none) }
@@ -61,8 +64,19 @@ fn rank(log: Logbook, verdict: Verdict, use: EntryId) -> (Int, (Int, Int)) {
 }
 
 // Returns the jobs to recall and then those to review, each in the order that the log names them.
-fn Collector.finish(take self) -> List<Recall> {
-  var found = (take self).slots.items.filter_map(slot => slot)
+fn Collector.finish(self) -> List<Recall> {
+  // No job is listed twice, and none that was found is left out.
+  claim every a in 0..result.size {
+    every b in 0..a { result[a].job != result[b].job }
+  }
+
+  claim every slot in @slots.items {
+    if slot is some(recall) {
+      any listed in result { identical(listed, recall) }
+    }
+  }
+
+  var found = @slots.items.filter_map(slot => slot)
   found.sort_by_int(recall => Int(recall.evidence.verdict))
   found
 }
@@ -70,6 +84,10 @@ fn Collector.finish(take self) -> List<Recall> {
 pub data Findings { doubtful_periods: List<RangedPeriod>, recalls: List<Recall> }
 
 pub fn investigate(log: Logbook, scope: Scope) -> Findings {
+  claim every a in 0..result.recalls.size {
+    every b in 0..a { result.recalls[a].job != result.recalls[b].job }
+  }
+
   var doubtful = periods.Collector.new(), jobs = Collector.new(log)
   bands.each_band(log, band => {
     spreads = verdicts.spreads(log, band, scope)
