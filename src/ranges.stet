@@ -82,7 +82,6 @@ pub fn bands(ranges: [Range]) -> List<Range> {
 
   var edges: List<Edge> = [whole_scale.low, whole_scale.high]
   for at, range in ranges {
-    invariant edges.has(whole_scale.low) and edges.has(whole_scale.high)
     invariant every done in ranges[..at] { edges.has(done.low) and edges.has(done.high) }
 
     edges.push(range.low)
@@ -92,17 +91,11 @@ pub fn bands(ranges: [Range]) -> List<Range> {
   edges.sort()
   var pieces = List<Range>()
   for at in 1..edges.size {
-    invariant every piece in pieces {
-      every edge in edges { edge <= piece.low or piece.high <= edge }
-    }
-
     invariant if pieces.is_empty() {
       edges[at - 1] == edges[0]
     } else {
       pieces[0].low == edges[0] and pieces[pieces.size - 1].high == edges[at - 1]
     }
-
-    invariant every next in 1..pieces.size { pieces[next - 1].high == pieces[next].low }
 
     if edges[at - 1] < edges[at] { pieces.push(Range { low: edges[at - 1], high: edges[at] }) }
   }

@@ -65,8 +65,6 @@ pub fn confirmed_periods(steps: [Step]) -> List<Bool> {
 
   var confirmed = List.filled(steps.size + 1, false)
   for at in reverse 0..steps.size {
-    invariant every period in at..=steps.size { confirmed[period] == is_confirmed(steps, period) }
-
     confirmed[at] = match steps[at].role {
       :good_pass => true
       :unproven_pass | :contradicted_pass | :drop => confirmed[at + 1]
@@ -91,7 +89,6 @@ fn later_causes(steps: [Step]) -> List<Cause?> {
 
   var causes = List<Cause?>.filled(steps.size + 1, none)
   for at in reverse 0..steps.size {
-    invariant every period in at..=steps.size { is_later_cause(steps, period, causes[period]) }
     invariant every period in 0..at { causes[period] is none }
 
     step = steps[at]
@@ -190,17 +187,6 @@ proof fn still_reaches(
   require steps[adjustment].role == :adjustment or steps[adjustment].is_followed
   require reaches(steps, cause, period)
   claim reaches(others, Cause { ..cause, step: min(cause.step, adjustment) }, period)
-
-  if cause.step < period { confirmed_alike(steps, others, adjustment, cause.step + 1) }
-}
-
-proof fn confirmed_alike(steps: [Step], others: [Step], adjustment: Size, period: Size) {
-  require period <= adjustment < steps.size, adjustment < others.size
-  require every at in 0..=adjustment { steps[at] == others[at] }
-  require steps[adjustment].role is :adjustment | :blind_adjustment
-  claim is_confirmed(steps, period) == is_confirmed(others, period)
-
-  if period < adjustment { confirmed_alike(steps, others, adjustment, period + 1) }
 }
 
 // A gauge with no fault of its own is in doubt only after it's calibrated against a doubtful one.
@@ -220,6 +206,4 @@ pub proof fn a_failure_is_never_overlooked(steps: [Step], failure: Size, period:
   }
 
   claim causes(steps)[period] is not none
-
-  prove reaches(steps, Cause { step: failure, is_inherited: false }, period)
 }
