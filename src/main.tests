@@ -110,6 +110,13 @@ test "a gauge that's never checked gets a warning" with scenarios {
   })
 }
 
+test "a dropped gauge with no range on record is in doubt over all of it" with scenarios {
+  with_tool(() => {
+    expect run_command("recall -", input: "{header}2026-01-01,A,drop,,,\n").stdout
+      .contains("A      its whole range  2026-01-01 drop  still open  review")
+  })
+}
+
 test "a reader that goes away ends the tool with 141" with scenarios {
   with_tool(() => {
     process = start_command("periods lab.csv")

@@ -29,5 +29,10 @@ diff "$project/test/expected/recall.txt" out
 expect_exit 2 "$PROGRAM" periods missing
 expect_text err 'no such file or folder'
 
+if [ -w /dev/full ]; then
+  expect_exit 3 sh -c '"$0" recall "$1" > /dev/full' "$PROGRAM" "$project/examples/lab.csv"
+  expect_text err 'the output is incomplete'
+fi
+
 expect_exit 0 "$PROGRAM" --help
 expect_text out usage
