@@ -27,3 +27,24 @@ SPEC.md is a brief, so these are decided here. Where in doubt, the choice lists 
 5. Each affected job is listed once, however many chains reach it.
 6. Every listed job comes with a chain of real rows of the log, from the cause to the job.
 7. A row that can't be understood stops the run. It's never skipped or guessed at.
+
+## Other rules
+- An adjustment counts as checked if the gauge passed or failed a check earlier that day, and no
+  timed use of it, or calibration against it, lies in between. Otherwise it's blind.
+- The doubt before a failure or a blind adjustment stops at a checked adjustment, as it does at a
+  good check. It goes on through a blind one, and to the start of the log if nothing stops it.
+- A pass that's recorded at the same time as a failure, with no adjustment or drop between them,
+  isn't good for the values that failed.
+- A later good check ends a failure's doubt even if the gauge wasn't adjusted.
+- A failure counts even if its own reference was in doubt.
+- Gauges can't clear each other: a pass isn't good if its reference is free of doubt only thanks to
+  that pass.
+- A reference is taken to be sound wherever the log casts no doubt on it, even if it was never
+  checked there.
+- A gauge's checks, adjustments and drops on one day must all have a time, or all have none. If they
+  share a time, are of different kinds and the gauge's rows run newest first, the log is refused.
+- A gauge can't be its own reference, and no cell that's read may hold a control character.
+- A job's chain is for its earliest use that has its most serious verdict. Within each verdict, jobs
+  are in the order that the log first names them.
+- `--from` and `--since` only choose which causes to follow. The whole log still decides which
+  passes are good.
