@@ -1,4 +1,5 @@
-import ./samples { log_of }
+import ./model
+import ./samples { log_from, log_of }
 
 test "a gauge's entries are sorted by time, and then by row" {
   log = log_of("""
@@ -48,4 +49,13 @@ test "a log that's newest first is refused only where the order of its rows woul
   rest = "2026-03-01,A,adjust,,,\n2026-01-01,A,pass,1 mm,,"
   expect log_of("2026-03-01,A,pass,1 mm,,\n{rest}") fails BadLog { line: 3, .. }
   expect log_of("2026-03-02,A,pass,1 mm,,\n{rest}").entries.size == 3
+}
+
+test "rows in any order are read, unless that order is unclear" (seed: u64) {
+  lines = model.shuffled_log(seed)
+  if model.has_unclear_order(lines) {
+    expect log_from(lines) fails BadLog { .. }
+  } else {
+    expect log_from(lines).entries.size == lines.size
+  }
 }

@@ -15,27 +15,57 @@ pub data Line {
   job: Int,
 }
 
-pub const max_value = 6
+pub const min_value = -4
+pub const max_value = 2
+pub const values: List<Int> = List.filled_by(max_value - min_value + 1, at => min_value + at)
 
-// Makes a log that's busy enough for chains, cycles and ties. A gauge's rows are in time order.
+// Gauges with numbers from this one upward measure in volts, and the others in millimeters.
+const first_voltmeter = 4
+
+// Makes a log that's busy enough for chains, cycles and ties. Its rows come in any order, which
+// may be one that has to be refused.
+pub fn shuffled_log(seed: u64) -> List<Line> {
+  var rng = random.new(seed)
+  var lines = random_lines(edit rng, 0, 2 + rng.below(3))
+  if rng.below(3) == 0 { lines.append(random_lines(edit rng, first_voltmeter, 2)) }
+  match rng.below(4) {
+    0 => {}
+    1 => lines.reverse()
+    else => rng.shuffle(edit lines)
+  }
+
+  lines
+}
+
+// The same, but put in time order if it would be refused.
 pub fn random_log(seed: u64) -> List<Line> {
-  var rng = random.new(seed), lines = List<Line>()
+  lines = shuffled_log(seed)
+  if has_unclear_order(lines) { lines.sorted_by(line => line.time()) } else { lines }
+}
+
+// Returns rows in time order, for gauges that are calibrated only against each other.
+fn random_lines(edit rng: random.Rng, first_gauge: Int, gauges: Size) -> List<Line> {
+  var lines = List<Line>()
   kinds: List<Kind> = [:pass, :pass, :pass, :pass, :failure, :adjust, :drop, :use, :use, :use]
-  gauges = 2 + rng.below(3)
   for day in 1..=1 + rng.below(12) {
     has_times = List.filled_by(gauges, _ => rng.below(3) == 0)
     var hour = 10
     for _ in 0..rng.below(6) {
       hour += rng.below(2)
-      gauge = rng.below(gauges)
+      gauge = first_gauge + rng.below(gauges)
       kind = kinds[rng.below(kinds.size)]
       can_have_references = kind is :pass | :failure | :adjust
       references = List
-        .filled_by(gauges, other => other)
+        .filled_by(gauges, other => first_gauge + other)
         .filter(other => can_have_references and other != gauge and rng.below(3) == 0)
-      ends = if rng.below(2) == 0 { [0, max_value] } else { [2 * rng.below(4), 2 * rng.below(4)] }
+      ends = if rng.below(2) == 0 {
+        [min_value, max_value]
+      } else {
+        [min_value + 2 * rng.below(4), min_value + 2 * rng.below(4)]
+      }
+
       is_whole = kind is :drop | :adjust and references.is_empty() and rng.below(2) == 0
-      is_timed = if kind == :use { rng.below(2) == 0 } else { has_times[gauge] }
+      is_timed = if kind == :use { rng.below(2) == 0 } else { has_times[gauge - first_gauge] }
       lines.push(Line {
         day,
         hour: if is_timed { hour } else { none },
@@ -51,14 +81,30 @@ pub fn random_log(seed: u64) -> List<Line> {
   lines
 }
 
+// Says whether some gauge's rows run newest first, and two of different kinds share a time.
+pub fn has_unclear_order(lines: [Line]) -> Bool {
+  lines.any(line => {
+    history = lines.filter(other => other.gauge == line.gauge and other.kind != :use)
+    times = history.map(other => other.time())
+    line.kind != :use
+      and history.any(other => other.time() == line.time() and other.kind != line.kind)
+      and times.reversed().is_sorted()
+      and times.first() != times.last()
+  })
+}
+
 pub fn Line.row(self) -> Text {
   time = @hour.map(hour => " {hour}:00") else ""
   event = if @kind == :failure { "fail" } else { @kind.name }
-  range = @range.map(((low, high)) => "{low / 2}..{high / 2} mm") else ""
+  unit = if @gauge < first_voltmeter { "mm" } else { "V" }
+  range = @range.map(((low, high)) => "{low / 2}..{high / 2} {unit}") else ""
   against = @references.map(gauge => "G{gauge}").join(";")
   job = if @kind == :use { "J{@job}" } else { "" }
   "2026-01-{@day.zero_pad(2)}{time},G{@gauge},{event},{range},{against},{job}"
 }
+
+// A key that sorts rows by time, with a bare date first in its day.
+pub fn Line.time(self) -> (Int, Int) { (@day, @hour else 0) }
 
 pub fn Line.covers(self, value: Int) -> Bool {
   @range is not some((low, high)) or low <= value <= high
@@ -69,11 +115,12 @@ pub fn Line.is_before(self, other: Line) -> Bool {
     or (@day == other.day and @hour is some(mine) and other.hour is some(theirs) and mine < theirs)
 }
 
-// The rows that cover one value, and which of them are good passes.
+// The rows that cover one value, in time order, and which of them are good passes.
 pub type World { lines: List<Line>, good: Set<Int> }
 
 pub fn World.at(lines: [Line], value: Int) -> World {
-  var world = World { lines: lines.filter(line => line.covers(value)), good: Set() }
+  covering = lines.filter(line => line.covers(value))
+  var world = World { lines: covering.sorted_by(line => line.time()), good: Set() }
   loop {
     tainted = world.tainted(_ => true)
     newly_good = world.all().filter(at => {

@@ -1,6 +1,6 @@
 import time
 import ./model { Line, World }
-import ./samples { log_of, range }
+import ./samples { half_units, log_from, log_of }
 
 fn find_recalls(log: Logbook) -> List<Recall> { investigate(log, Scope {}).recalls }
 
@@ -64,16 +64,12 @@ test "a gauge that's still failed is in doubt for ever" {
 
 expect listed("") == []
 
-fn log_from(lines: [Line]) -> Logbook { log_of(lines.map(line => line.row()).join("\n")) }
-
-fn half_units(value: Int) -> Range { range("{value / 2}.{value % 2 * 5}") }
-
 test "the jobs, their verdicts and the values in doubt match a plain model" (seed: u64) {
   lines = model.random_log(seed)
   log = log_from(lines)
   recalls = find_recalls(log)
   var expected = Map<Text, Verdict>()
-  for value in 0..=model.max_value {
+  for value in model.values {
     world = World.at(lines, value)
     for at, line in lines {
       if line.kind != :use { continue }
@@ -111,8 +107,7 @@ test "each chain is linked, runs forward in time and has a value in common" (see
 
     if origin.kind == :drop { expect not links[1].is_before(origin) }
     if chain.since is some(since) { expect not links[1].is_before(lines[Int(since)]) }
-    values = List.filled_by(model.max_value + 1, value => value)
-    expect values.any(value => links.all(link => link.covers(value)))
+    expect model.values.any(value => links.all(link => link.covers(value)))
   }
 }
 
@@ -120,9 +115,9 @@ test "each chain is linked, runs forward in time and has a value in common" (see
 test "adjusting every gauge and passing it afterward takes no job off the list" (seed: u64) {
   var lines = model.random_log(seed)
   before = find_recalls(log_from(lines))
-  for gauge in 0..4 {
+  for gauge in 0..6 {
     for kind in [model.Kind.adjust, :pass] {
-      range = (0, model.max_value)
+      range = (model.min_value, model.max_value)
       lines.push(Line { day: 20, hour: none, gauge, kind, range, references: [], job: 0 })
     }
   }
@@ -140,7 +135,7 @@ test "following one gauge's recent causes lists the jobs that the model does" (s
   log = log_from(lines)
   gauge = log.find_gauge("G0") else return
   var expected = Set<Text>()
-  for value in 0..=model.max_value {
+  for value in model.values {
     world = World.at(lines, value)
     for line in lines.filter(row => row.kind == :use and row.covers(value)) {
       if world.doubts(line, cause => cause.gauge == 0 and cause.day >= 3) {
