@@ -21,6 +21,7 @@ pub const values: List<Int> = List.filled_by(max_value - min_value + 1, at => mi
 
 // Gauges with numbers from this one upward measure in volts, and the others in millimeters.
 const first_voltmeter = 4
+pub const gauge_count = first_voltmeter + 2
 
 // Makes a log that's busy enough for chains, cycles and ties. Its rows come in any order, which
 // may be one that has to be refused.
@@ -81,6 +82,14 @@ fn random_lines(edit rng: random.Rng, first_gauge: Int, gauges: Size) -> List<Li
   lines
 }
 
+// Says whether the log names a gauge, and gives it ranges on both sides of a value, or none at all.
+pub fn is_on_scale(lines: [Line], gauge: Int, value: Int) -> Bool {
+  named = lines.filter(line => line.gauge == gauge or line.references.has(gauge))
+  ranges = named.filter_map(line => line.range)
+  if ranges.is_empty() { return not named.is_empty() }
+  ranges.any(((low, _)) => low <= value) and ranges.any(((_, high)) => value <= high)
+}
+
 // Says whether some gauge's rows run newest first, and two of different kinds share a time.
 pub fn has_unclear_order(lines: [Line]) -> Bool {
   lines.any(line => {
@@ -116,11 +125,18 @@ pub fn Line.is_before(self, other: Line) -> Bool {
 }
 
 // The rows that cover one value, in time order, and which of them are good passes.
-pub type World { lines: List<Line>, good: Set<Int> }
+pub type World {
+  rows: List<Int>,  // the position of each in the whole log
+  lines: List<Line>,
+  good: Set<Int>,
+}
 
 pub fn World.at(lines: [Line], value: Int) -> World {
-  covering = lines.filter(line => line.covers(value))
-  var world = World { lines: covering.sorted_by(line => line.time()), good: Set() }
+  rows = List
+    .filled_by(lines.size, row => row)
+    .filter(row => lines[row].covers(value))
+    .sorted_by(row => lines[row].time())
+  var world = World { rows, lines: rows.map(row => lines[row]), good: Set() }
   loop {
     tainted = world.tainted(_ => true)
     newly_good = world.all().filter(at => {
@@ -137,7 +153,45 @@ pub fn World.at(lines: [Line], value: Int) -> World {
 
 // Says whether a use relied on a gauge in doubt, for a cause that `counts` accepts.
 pub fn World.doubts(self, use: Line, counts: fn(Line) -> Bool) -> Bool {
-  @is_in_doubt(use.gauge, use, @tainted(counts), counts)
+  @doubts_gauge(use.gauge, use, counts)
+}
+
+// The same, for any gauge at the time of any row.
+pub fn World.doubts_gauge(self, gauge: Int, work: Line, counts: fn(Line) -> Bool) -> Bool {
+  @is_in_doubt(gauge, work, @tainted(counts), counts)
+}
+
+// A service period, which lies between two rows of the log.
+pub data Span { start: Int?, end: Int?, standing: Text }
+
+// Returns a gauge's periods, with the doubt from the causes that `counts` accepts.
+pub fn World.spans(self, gauge: Int, counts: fn(Line) -> Bool) -> List<Span> {
+  history = @history(gauge)
+  by_failure = @tainted(line => counts(line) and line.kind == :failure)
+  by_any = @tainted(counts)
+  List.filled_by(history.size + 1, place => {
+    failures = @causes(gauge, place, by_failure, line => counts(line) and line.kind == :failure)
+    standing = if not failures.is_empty() {
+      "recall"
+    } else if not @causes(gauge, place, by_any, counts).is_empty() {
+      "review"
+    } else if @is_vouched_for(history[place..]) {
+      "confirmed"
+    } else {
+      "unconfirmed"
+    }
+
+    Span {
+      start: history.get(place - 1).map(at => @rows[at]),
+      end: history.get(place).map(at => @rows[at]),
+      standing,
+    }
+  })
+}
+
+// Returns the rows that put one of a gauge's periods in doubt, for causes that `counts` accepts.
+pub fn World.reasons(self, gauge: Int, place: Int, counts: fn(Line) -> Bool) -> List<Int> {
+  @causes(gauge, place, @tainted(counts), counts).map(at => @rows[at])
 }
 
 fn World.all(self) -> List<Int> { List.filled_by(@lines.size, at => at) }
@@ -171,10 +225,14 @@ fn World.is_blind(self, at: Int) -> Bool {
   })
 }
 
-fn World.is_cleared_drop(self, drop: Int) -> Bool {
-  next = @history(@lines[drop].gauge)
-    .first_where(at => at > drop and (@good.has(at) or @lines[at].kind is :failure | :adjust))
+// Says whether a good pass comes before any failure or adjustment, among a gauge's later rows.
+fn World.is_vouched_for(self, future: [Int]) -> Bool {
+  next = future.first_where(at => @good.has(at) or @lines[at].kind is :failure | :adjust)
   next is some(at) and @good.has(at)
+}
+
+fn World.is_cleared_drop(self, drop: Int) -> Bool {
+  @is_vouched_for(@history(@lines[drop].gauge).filter(at => at > drop))
 }
 
 // Returns the passes and adjustments that were made against a reference in doubt.
@@ -206,20 +264,34 @@ fn World.is_in_doubt(
     (past, future) = (history[..place], history[place..])
     if past.any(at => work.is_before(@lines[at])) { continue }
     if future.any(at => @lines[at].is_before(work)) { continue }
-
-    for at in reverse past {
-      line = @lines[at]
-      if @good.has(at) { break }
-      is_cause = line.kind == :failure or (line.kind == :drop and not @is_cleared_drop(at))
-      if tainted.has(at) or (is_cause and counts(line)) { return true }
-    }
-
-    for at in future {
-      line = @lines[at]
-      if @good.has(at) or (line.kind == :adjust and not @is_blind(at)) { break }
-      if line.kind is :failure | :adjust and counts(line) { return true }
-    }
+    if not @causes(gauge, place, tainted, counts).is_empty() { return true }
   }
 
   false
+}
+
+// Returns the gauge's own rows that cast doubt on one place in its history.
+fn World.causes(
+  self,
+  gauge: Int,
+  place: Int,
+  tainted: Set<Int>,
+  counts: fn(Line) -> Bool,
+) -> List<Int> {
+  history = @history(gauge)
+  var found = List<Int>()
+  for at in reverse history[..place] {
+    line = @lines[at]
+    if @good.has(at) { break }
+    is_cause = line.kind == :failure or (line.kind == :drop and not @is_cleared_drop(at))
+    if tainted.has(at) or (is_cause and counts(line)) { found.push(at) }
+  }
+
+  for at in history[place..] {
+    line = @lines[at]
+    if @good.has(at) or (line.kind == :adjust and not @is_blind(at)) { break }
+    if line.kind is :failure | :adjust and counts(line) { found.push(at) }
+  }
+
+  found
 }

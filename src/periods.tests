@@ -1,4 +1,5 @@
-import ./samples { log_of }
+import ./model { Span, World }
+import ./samples { log_from, log_of, periods_at, span_of }
 
 // Describes each period by its gauge, its range, the lines that bound it and its standing.
 fn described(rows: Str) -> List<Text> {
@@ -44,4 +45,36 @@ test "a drop calls for a review, until a failure makes it a recall" {
 test "gauges in different units have nothing to do with each other" {
   expect described("2026-01-01,B,fail,1 V,,\n2026-01-01,A,pass,1 mm,,")
     == ["A 1 [,3] confirmed", "A 1 [3,] unconfirmed", "B 1 [,2] recall 2", "B 1 [2,] recall 2"]
+}
+
+test "every gauge's periods, and the reasons for their doubt, match a plain model" (seed: u64) {
+  lines = model.random_log(seed)
+  log = log_from(lines)
+  all = all_periods(log)
+  for value in model.values {
+    world = World.at(lines, value)
+    for gauge in 0..model.gauge_count {
+      found = periods_at(log, all, gauge, value)
+      is_on_scale = model.is_on_scale(lines, gauge, value)
+      expected: List<Span> = if is_on_scale { world.spans(gauge, _ => true) } else { [] }
+      expect found.map(period => span_of(period)) == expected
+
+      for place, period in found {
+        :doubtful(verdict, reason) = period.standing else continue
+        is_recall = verdict == :recall
+        reasons = world.reasons(gauge, place, cause => (cause.kind == :failure) == is_recall)
+        expect reasons.has(Int(reason.entry))
+
+        line = lines[Int(reason.entry)]
+        if reason.reference is some(reference) {
+          expect line.references.any(other => {
+            log.gauges[reference].name == "G{other}"
+              and world.doubts_gauge(other, line, cause => (cause.kind == :failure) == is_recall)
+          })
+        } else {
+          expect if is_recall { line.kind == :failure } else { line.kind is :drop | :adjust }
+        }
+      }
+    }
+  }
 }

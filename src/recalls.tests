@@ -1,6 +1,6 @@
 import time
 import ./model { Line, World }
-import ./samples { half_units, log_from, log_of }
+import ./samples { half_units, log_from, log_of, periods_at, span_of }
 
 fn find_recalls(log: Logbook) -> List<Recall> { investigate(log, Scope {}).recalls }
 
@@ -64,6 +64,14 @@ test "a gauge that's still failed is in doubt for ever" {
 
 expect listed("") == []
 
+// Says whether the use in one of the model's rows is listed as in doubt, at one of its values.
+fn is_listed(recalls: [Recall], row: Size, value: Int) -> Bool {
+  recalls.any(recall => {
+    recall.measurements.get(EntryId(row)) is some(list)
+      and list.any(values => values.overlaps(half_units(value)))
+  })
+}
+
 test "the jobs, their verdicts and the values in doubt match a plain model" (seed: u64) {
   lines = model.random_log(seed)
   log = log_from(lines)
@@ -74,12 +82,7 @@ test "the jobs, their verdicts and the values in doubt match a plain model" (see
     for at, line in lines {
       if line.kind != :use { continue }
       is_doubted = line.covers(value) and world.doubts(line, _ => true)
-      is_listed = recalls.any(recall => {
-        recall.measurements.get(EntryId(at)) is some(list)
-          and list.any(values => values.overlaps(half_units(value)))
-      })
-
-      expect is_listed == is_doubted
+      expect is_listed(recalls, at, value) == is_doubted
       if not is_doubted { continue }
       edit verdict = expected.get_or_insert("J{line.job}", :review)
       if world.doubts(line, cause => cause.kind == :failure) { verdict = :recall }
@@ -115,7 +118,7 @@ test "each chain is linked, runs forward in time and has a value in common" (see
 test "adjusting every gauge and passing it afterward takes no job off the list" (seed: u64) {
   var lines = model.random_log(seed)
   before = find_recalls(log_from(lines))
-  for gauge in 0..6 {
+  for gauge in 0..model.gauge_count {
     for kind in [model.Kind.adjust, :pass] {
       range = (model.min_value, model.max_value)
       lines.push(Line { day: 20, hour: none, gauge, kind, range, references: [], job: 0 })
@@ -146,4 +149,48 @@ test "following one gauge's recent causes lists the jobs that the model does" (s
 
   found = investigate(log, Scope { gauge, since: time.Date.of(2026, 1, 3) }).recalls
   expect Set.of(found.map(recall => log.jobs[recall.job])) == expected
+}
+
+test "the table of gauges in doubt has just the periods that the model doubts" (seed: u64) {
+  lines = model.random_log(seed)
+  log = log_from(lines)
+  first_day = each(1, 4)
+  table_rows = investigate(log, Scope { since: time.Date.of(2026, 1, first_day) }).doubtful_periods
+  for value in model.values {
+    world = World.at(lines, value)
+    for gauge in 0..model.gauge_count {
+      spans = world.spans(gauge, cause => cause.day >= first_day)
+
+      // A row of the table may stand for several periods in a row.
+      var found = List<model.Span>()
+      for period in periods_at(log, table_rows, gauge, value) {
+        run = span_of(period)
+        first = spans.find_where(span => span.start == run.start) else panic("no period starts so")
+        last = spans.find_where(span => span.end == run.end) else panic("no period ends so")
+        for span in spans[first..last + 1] {
+          found.push(model.Span { ..span, standing: run.standing })
+        }
+      }
+
+      is_on_scale = model.is_on_scale(lines, gauge, value)
+      expect found == spans.filter(span => is_on_scale and span.standing is "recall" | "review")
+    }
+  }
+}
+
+// This one doesn't rest on the model's rules.
+test "a use is listed exactly when the table has its gauge in doubt then" (seed: u64) {
+  lines = model.random_log(seed)
+  log = log_from(lines)
+  findings = investigate(log, Scope {})
+  for row, use in lines {
+    for value in model.values.filter(value => use.kind == :use and use.covers(value)) {
+      is_in_table = periods_at(log, findings.doubtful_periods, use.gauge, value).any(period => {
+        (period.start is not some(start) or not use.is_before(lines[Int(start)]))
+          and (period.end is not some(end) or not lines[Int(end)].is_before(use))
+      })
+
+      expect is_listed(findings.recalls, row, value) == is_in_table
+    }
+  }
 }
