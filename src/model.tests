@@ -194,6 +194,24 @@ pub fn World.reasons(self, gauge: Int, place: Int, counts: fn(Line) -> Bool) -> 
   @causes(gauge, place, @tainted(counts), counts).map(at => @rows[at])
 }
 
+// Says whether one row of a gauge's history casts doubt on some work that was done with the gauge.
+pub fn World.casts_doubt(self, row: Int, work: Line) -> Bool {
+  at = @rows.find(row) else return false
+  gauge = @lines[at].gauge
+  @places(gauge, work).any(place => @reasons(gauge, place, _ => true).has(row))
+}
+
+// Returns the gauge's last good check, or checked adjustment, before one of its rows.
+pub fn World.last_good_check(self, row: Int) -> Int? {
+  at = try @rows.find(row)
+  earlier = @history(@lines[at].gauge).filter(other => other < at)
+  last = try earlier.last_where(other => {
+    @good.has(other) or (@lines[other].kind == :adjust and not @is_blind(other))
+  })
+
+  @rows[last]
+}
+
 fn World.all(self) -> List<Int> { List.filled_by(@lines.size, at => at) }
 
 fn World.history(self, gauge: Int) -> List<Int> {
@@ -251,7 +269,6 @@ fn World.tainted(self, counts: fn(Line) -> Bool) -> Set<Int> {
   }
 }
 
-// Tries the work at each place in the gauge's history where it could have happened.
 fn World.is_in_doubt(
   self,
   gauge: Int,
@@ -259,15 +276,16 @@ fn World.is_in_doubt(
   tainted: Set<Int>,
   counts: fn(Line) -> Bool,
 ) -> Bool {
-  history = @history(gauge)
-  for place in 0..=history.size {
-    (past, future) = (history[..place], history[place..])
-    if past.any(at => work.is_before(@lines[at])) { continue }
-    if future.any(at => @lines[at].is_before(work)) { continue }
-    if not @causes(gauge, place, tainted, counts).is_empty() { return true }
-  }
+  @places(gauge, work).any(place => not @causes(gauge, place, tainted, counts).is_empty())
+}
 
-  false
+// Returns each place in the gauge's history where the work could have happened.
+fn World.places(self, gauge: Int, work: Line) -> List<Int> {
+  history = @history(gauge)
+  List.filled_by(history.size + 1, place => place).filter(place => {
+    not history[..place].any(at => work.is_before(@lines[at]))
+      and not history[place..].any(at => @lines[at].is_before(work))
+  })
 }
 
 // Returns the gauge's own rows that cast doubt on one place in its history.

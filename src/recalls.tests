@@ -114,6 +114,54 @@ test "each chain is linked, runs forward in time and has a value in common" (see
   }
 }
 
+test "at some value in doubt, a chain's links all hold and its last good check is that" (
+  seed: u64,
+) {
+  lines = model.random_log(seed)
+  worlds = model.values.map(value => (value, World.at(lines, value)))
+  recalls = find_recalls(log_from(lines))
+  for recall in recalls {
+    Evidence { use, chain, .. } = recall.evidence
+    rows = ([chain.origin] + chain.calibrations + [use]).map(id => Int(id))
+    expect worlds.any(((value, world)) => {
+      since = if lines[rows[0]].kind == :drop { none } else { world.last_good_check(rows[0]) }
+      is_listed(recalls, Size(Int(use)), value)
+        and chain.since.map(id => Int(id)) == since
+        and every at in 1..rows.size { world.casts_doubt(rows[at - 1], lines[rows[at]]) }
+    })
+  }
+}
+
+test "jobs are in order, and each cites its earliest use with its worst verdict" (seed: u64) {
+  lines = model.random_log(seed)
+  log = log_from(lines)
+  worlds = model.values.map(value => (value, World.at(lines, value)))
+  uses = List.filled_by(lines.size, row => row).filter(row => lines[row].kind == :use)
+  var jobs = List<Int>()
+  for row in uses { jobs.push_unique(lines[row].job) }
+
+  var expected = List<(Text, Verdict, Int)>()
+  for verdict in [Verdict.recall, :review] {
+    doubted = uses.filter(row => worlds.any(((value, world)) => {
+      lines[row].covers(value)
+        and world.doubts(lines[row], cause => verdict == :review or cause.kind == :failure)
+    }))
+
+    for job in jobs {
+      if expected.any(((name, _, _)) => name == "J{job}") { continue }
+      earliest =
+        doubted.filter(row => lines[row].job == job).min_by(row => (lines[row].time(), row))
+      if earliest is some(row) { expected.push(("J{job}", verdict, row)) }
+    }
+  }
+
+  found = find_recalls(log).map(recall => {
+    (log.jobs[recall.job], recall.evidence.verdict, Int(recall.evidence.use))
+  })
+
+  expect found == expected
+}
+
 // This one doesn't rest on the model's rules.
 test "adjusting every gauge and passing it afterward takes no job off the list" (seed: u64) {
   var lines = model.random_log(seed)
