@@ -42,13 +42,27 @@ test "a chain names an adjustment wherever one is part of it" with scenarios {
     """
   chain = """
     REVIEW J1
-      line 3  2026-01-01        A was last adjusted
+      line 3  2026-01-01        A was last adjusted after a check
       line 6  2026-04-01        A was adjusted with no check first
       line 4  2026-02-01 09:30  B was adjusted against A, 1..5 V
       line 5  2026-03-01        B was used on the job, 5 V
     """
   with_tool(() => {
     expect run_command("recall -", input: input).stdout.contains(chain)
+  })
+}
+
+test "a chain doesn't call an adjustment the last when a blind one followed" with scenarios {
+  input = """
+    {header}2026-01-01,A,pass,1 V,,
+    2026-01-01,A,adjust,,,
+    2026-01-02,A,use,1 V,,J1
+    2026-01-03,A,adjust,,,
+    2026-01-04,A,fail,1 V,,
+    """
+  with_tool(() => {
+    expect run_command("recall -", input: input).stdout
+      .contains("RECALL J1\n  line 3  2026-01-01  A was last adjusted after a check\n")
   })
 }
 

@@ -70,7 +70,13 @@ fn evidence_lines(log: Logbook, evidence: Evidence) -> List<(EntryId, Text)> {
   chain = evidence.chain
   var lines = List<(EntryId, Text)>()
   if chain.since is some(since) {
-    what = if since.event == :passed { "had its last good check" } else { "was last adjusted" }
+    // A blind adjustment may have come later, so this needn't be the gauge's last one.
+    what = if since.event == :passed {
+      "had its last good check"
+    } else {
+      "was last adjusted after a check"
+    }
+
     lines.push(sentence(log, since, what))
   }
 
