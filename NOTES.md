@@ -43,6 +43,8 @@ SPEC.md is a brief, so these are decided here. Where in doubt, the choice lists 
   checked there.
 - A gauge's checks, adjustments and drops on one day must all have a time, or all have none. If they
   share a time, are of different kinds and the gauge's rows run newest first, the log is refused.
+- A unit can't begin like a number, unless it's a reciprocal such as `1/min`. So `0 -25mm` is
+  refused, and not read as the value 0.
 - A gauge can't be its own reference, and no cell that's read may hold a control character.
 - A job's chain is for its earliest use that has its most serious verdict. Within each verdict, jobs
   are in the order that the log first names them.

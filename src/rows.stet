@@ -94,10 +94,9 @@ fn cell(reader: csv.Reader, column: Str) -> Str {
 fn split_names(text: Str) -> List<Text> { text.split(';').map(name => "{unicode.trim(name)}") }
 
 fn read_extent(text: Str, line: Size) -> Extent {
-  // Without the last test, "1 000" would be read as 1, in a unit named "000".
   if text.cut_last(' ') is (numbers, some(unit))
       and Range.parse(numbers) is some(range)
-      and unit.to_float() is none {
+      and not may_be_part_of_a_number(unit) {
     return Extent { range, unit }
   }
 
@@ -105,6 +104,12 @@ fn read_extent(text: Str, line: Size) -> Extent {
     line,
     reason: "\"{text}\" isn't a range such as 0..25 mm, or a value such as 12.5 mm",
   }
+}
+
+// Keeps "0 -25mm" from being read as the value 0, in a unit named "-25mm". "1/min" is a unit.
+fn may_be_part_of_a_number(unit: Str) -> Bool {
+  first = unit.trim_prefix("1/").get(0) else return true
+  first is '0'..='9' | '.' | ',' | '+' | '-' or unit.to_float() is not none
 }
 
 // Says which cell is missing or out of place for the row's event.

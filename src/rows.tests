@@ -21,6 +21,11 @@ test "a drop or an adjustment may leave out its range" {
   expect read_all("{header}2026-03-01,A,{each("drop", "adjust")},,,")[0].extent is none
 }
 
+test "a unit may be a symbol or a reciprocal" {
+  unit = each("%", "°C", "µm", "N.m", "1/min")
+  expect read_all("{header}2026-03-01,A,pass,0..25 {unit},,")[0].extent?.unit == unit
+}
+
 test "a missing column is refused" {
   expect read_all("") fails BadLog { line: 1, .. }
   expect read_all("date,gauge,event,range,aganst,job\n") fails BadLog {
@@ -36,6 +41,10 @@ table Mistake    | row: Str                         | reason: Str {
   two_gauges     | "2026-03-01,A;B,drop,,,"         | "can't have a semicolon"
   no_unit        | "2026-03-01,A,pass,0..25,,"      | "isn't a range"
   spaced_number  | "2026-03-01,A,pass,1 000,,"      | "isn't a range"
+  spaced_digits  | "2026-03-01,A,pass,1 000mm,,"    | "isn't a range"
+  spaced_end     | "2026-03-01,A,fail,0 ..25mm,,"   | "isn't a range"
+  spaced_dash    | "2026-03-01,A,fail,0 -25mm,,"    | "isn't a range"
+  fraction       | "2026-03-01,A,pass,1 1/2in,,"    | "isn't a range"
   reversed       | "2026-03-01,A,pass,25..0 mm,,"   | "isn't a range"
   bare_check     | "2026-03-01,A,fail,,,"           | "the range is missing"
   bare_use       | "2026-03-01,A,use,,,J1"          | "the range is missing"
