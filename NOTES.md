@@ -3,18 +3,26 @@
 ## Open questions
 SPEC.md is a brief, so these are decided here. Where in doubt, the choice lists more work, not less.
 
-1. **Does a later good check of an instrument clear the doubt that it took from its reference?**
+1. **May an adjusted gauge vouch for the reference that it was once calibrated against?** Today it
+   may, and this is the one choice that lists less. B is dropped, A is checked against B, and A does
+   job J. Then A is adjusted, A passes at an outside laboratory, and B, unadjusted, passes against
+   A. That's a good check of B, so B's drop is cleared, and J with it. Without A's pass, J would stay
+   listed. So rule 4 is read as "such a pass says nothing of how the gauge read before", and not as
+   "no such pass can ever help to take a job off the list". The stricter reading would have a failure
+   of B, years later, reach J past all of B's good checks against A. It matters only where gauges
+   are calibrated against each other in a loop.
+2. **Does a later good check of an instrument clear the doubt that it took from its reference?**
    No. The check ends the doubt, but the jobs done in between relied on a failed calibration, and
    stay listed.
-2. **Does a drop shorten the doubt before a failed check?** No. Nothing shows that the drop caused
+3. **Does a drop shorten the doubt before a failed check?** No. Nothing shows that the drop caused
    the failure, so the doubt still goes back to the last good check.
-3. **Are a drop, or an adjustment with no check before it, grounds for a recall?** Nobody found the
+4. **Are a drop, or an adjustment with no check before it, grounds for a recall?** Nobody found the
    gauge wrong, but nobody can show that it was right. Such jobs are listed as `review`, after those
    that trace to a failed check, which are listed as `recall`.
-4. **Is a pass against a doubtful reference a "good check"?** No. It casts no doubt on the
+5. **Is a pass against a doubtful reference a "good check"?** No. It casts no doubt on the
    instrument's earlier work, but it doesn't vouch for that work either. So if the instrument later
    fails, its own doubt goes back past that pass.
-5. **Which came first, a job or a check on the same day?** Unless both rows give a time, nobody
+6. **Which came first, a job or a check on the same day?** Unless both rows give a time, nobody
    knows, so the job counts as done on both sides of the check.
 
 ## Rules that must always hold

@@ -181,6 +181,81 @@ test "adjusting every gauge and passing it afterward takes no job off the list" 
   }
 }
 
+// Returns the rows and values in doubt among one gauge's uses before an adjustment.
+fn doubted_before(lines: [Line], adjustment: Line) -> Set<(Text, Int)> {
+  recalls = find_recalls(log_from(lines))
+  var found = Set<(Text, Int)>()
+  for row, use in lines {
+    if use.kind != :use or use.gauge != adjustment.gauge or not use.is_before(adjustment) {
+      continue
+    }
+
+    for value in model.values {
+      if adjustment.covers(value) and is_listed(recalls, row, value) {
+        found.add((use.row(), value))
+      }
+    }
+  }
+
+  found
+}
+
+// Says whether a gauge is calibrated against itself, by way of others.
+fn is_on_a_loop(lines: [Line], gauge: Int) -> Bool {
+  var above = Set<Int>()
+  for _ in 0..model.gauge_count {
+    for line in lines {
+      if line.kind != :failure and (line.gauge == gauge or above.has(line.gauge)) {
+        above.extend(line.references)
+      }
+    }
+  }
+
+  above.has(gauge)
+}
+
+// Nor does this one.
+test "no pass after an adjustment, anywhere in a log, clears the gauge's earlier work" (seed: u64) {
+  all = model.random_log(seed).sorted_by(line => line.time())
+  for at, adjustment in all {
+    if adjustment.kind != :adjust { continue }
+
+    // On a loop, another gauge's check against the adjusted one may vouch for that other gauge. The
+    // next test shows how, so those checks are left out here.
+    gauge = adjustment.gauge
+    has_loop = is_on_a_loop(all, gauge)
+    [earlier, later] = [all[..at + 1], all[at + 1..]].map(lines => {
+      lines.filter(
+        line => not (has_loop and line.day >= adjustment.day and line.references.has(gauge))
+      )
+    }) else panic("there are two parts")
+
+    no_passes = later.filter(line => line.gauge != gauge or line.kind != :pass)
+    doubted = doubted_before(earlier + no_passes, adjustment)
+    expect doubted_before(earlier + later, adjustment).has_all(doubted)
+
+    range = (model.min_value, model.max_value)
+    outside_pass = Line { ..adjustment, kind: :pass, range, references: [] }
+    expect doubted_before(earlier + [outside_pass] + later, adjustment).has_all(doubted)
+  }
+}
+
+// This is the first open question in NOTES.md.
+test "a reference's own good check counts, even against a gauge that was adjusted meanwhile" {
+  rows = """
+    2026-01-01,B,drop,,,
+    2026-01-02,A,pass,1 mm,B,
+    2026-01-03,A,use,1 mm,,J1
+    2026-01-04,A,pass,1 mm,B,
+    2026-01-04,A,adjust,,,
+    """
+  as_left = "2026-01-05,A,pass,1 mm,,"
+  cross_check = "2026-01-06,B,pass,1 mm,A,"
+  expect listed("{rows}\n{each(as_left, cross_check)}") == ["review J1 2>4"]
+  expect listed("{rows}\n{as_left}\n{cross_check}") == []
+  expect listed("{rows}\n{as_left}\n2026-01-06,B,adjust,,,\n{cross_check}") == ["review J1 2>4"]
+}
+
 test "following one gauge's recent causes lists the jobs that the model does" (seed: u64) {
   lines = model.random_log(seed)
   log = log_from(lines)
