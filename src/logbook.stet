@@ -35,11 +35,67 @@ pub type Logbook {
   gauge_ids: Map<Text, GaugeId> = Map(),
   job_ids: Map<Text, JobId> = Map(),
 }
+  // Each entry is filed under its own gauge, and a history has no other gauge's entries.
+  claim every id: EntryId {
+    if @entries.get(Int(id)) is some(entry) {
+      Int(entry.gauge) < @gauges.size and @gauges[entry.gauge].files(id, entry.event)
+    }
+  }
+  claim every at, gauge in @gauges {
+    every id in gauge.history {
+      Int(id) < @entries.size and Int(@entries[id].gauge) == at and @entries[id].event != :used
+    }
+  }
+
+spec fn Gauge.files(self, id: EntryId, event: Event) -> Bool {
+  if event == :used { @work.has(id) } else { @history.has(id) }
+}
+
+// Says whether one entry of a gauge's history comes before another: by time, and then by row.
+pub spec fn precedes(entries: [Entry], a: EntryId, b: EntryId) -> Bool {
+  entries.get(Int(a)) is some(first)
+    and entries.get(Int(b)) is some(second)
+    and (first.when.is_before(second.when) or (first.when == second.when and a < b))
+}
+
+pub spec fn is_in_order(entries: [Entry], history: [EntryId]) -> Bool {
+  every b in 0..history.size {
+    every a in 0..b { precedes(entries, history[a], history[b]) }
+  }
+}
+
+pub spec fn Logbook.is_in_order(self) -> Bool {
+  every gauge in @gauges { is_in_order(@entries, gauge.history) }
+}
+
+spec fn is_in_row_order(history: [EntryId]) -> Bool {
+  every b in 0..history.size {
+    every a in 0..b { history[a] < history[b] }
+  }
+}
+
+spec fn Logbook.is_in_row_order(self) -> Bool {
+  every gauge in @gauges { is_in_row_order(gauge.history) }
+}
 
 pub fn Logbook.read(text: Str) -> Logbook {
+  // However the rows are shuffled, a log that's accepted has every history in time order.
+  claim if succeeds { result.is_in_order() }
+
   var log = Logbook {}
-  rows.each_row(text, row => log.add(row))
-  for edit gauge in log.gauges { put_in_order(edit gauge, log.entries) }
+  rows.each_row(text, row => {
+    invariant log.is_in_row_order()
+
+    log.add(row)
+  })
+
+  for at, edit gauge in log.gauges {
+    invariant every done in 0..at { is_in_order(log.entries, log.gauges[done].history) }
+    invariant every left in at..log.gauges.size { is_in_row_order(log.gauges[left].history) }
+
+    put_in_order(edit gauge, log.entries)
+  }
+
   log
 }
 
@@ -54,6 +110,8 @@ pub fn Logbook.unchecked_gauges(self) -> List<Gauge> {
 }
 
 fn Logbook.add(edit self, row: Row) {
+  claim if succeeds and (old self).is_in_row_order() { @is_in_row_order() }
+
   gauge = @mention_gauge(row.gauge, row)
   references = row.references.map(name => @mention_gauge(name, row))
   if references.has(gauge) {
@@ -79,6 +137,8 @@ fn Logbook.add(edit self, row: Row) {
 
 // Units are never converted, so a second unit for a gauge is refused: doubt couldn't cross to it.
 fn Logbook.mention_gauge(edit self, name: Str, row: Row) -> GaugeId {
+  claim if (old self).is_in_row_order() { @is_in_row_order() }
+
   id = @gauge_ids.get_or_insert(unicode.name_key(name), GaugeId(@gauges.size))
   if Int(id) == @gauges.size { @gauges.push(Gauge { name, first_line: row.line }) }
 
@@ -105,6 +165,12 @@ fn Logbook.mention_job(edit self, name: Str) -> JobId {
 // Entries that share a time keep the order of their rows. That order decides whether a pass came
 // before or after an adjustment, so this fails where it can't be relied on.
 fn put_in_order(edit gauge: Gauge, entries: [Entry]) {
+  proved require is_in_row_order(gauge.history)
+  claim if succeeds { is_in_order(entries, gauge.history) }
+  claim is_permutation(gauge.history, old gauge.history)
+    and is_permutation(gauge.work, old gauge.work)
+  claim gauge.extent == old gauge.extent
+
   listed = gauge.history.map(id => entries[Int(id)].when.earliest())
   is_newest_first = not listed.is_sorted() and listed.reversed().is_sorted()
   gauge.history.sort_by_int(id => entries[Int(id)].when.earliest())
