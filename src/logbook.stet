@@ -46,6 +46,25 @@ pub type Logbook {
       Int(id) < @entries.size and Int(@entries[id].gauge) == at and @entries[id].event != :used
     }
   }
+  claim every entry in @entries { is_on_scale(@gauges, entry) }
+
+// A use is within its gauge's scale, and a calibration within its references' too, in one unit.
+pub spec fn is_on_scale(gauges: [Gauge], entry: Entry) -> Bool {
+  if entry.event != :used and entry.references.is_empty() { return true }
+  gauges.get(Int(entry.gauge)) is some(gauge)
+    and gauge.extent is some(extent)
+    and extent.range.includes(entry.range)
+    and every reference in entry.references {
+      measures(gauges, reference, entry.range, extent.unit)
+    }
+}
+
+pub spec fn measures(gauges: [Gauge], id: GaugeId, range: Range, unit: Str) -> Bool {
+  gauges.get(Int(id)) is some(gauge)
+    and gauge.extent is some(extent)
+    and extent.unit == unit
+    and extent.range.includes(range)
+}
 
 spec fn Gauge.files(self, id: EntryId, event: Event) -> Bool {
   if event == :used { @work.has(id) } else { @history.has(id) }
@@ -110,10 +129,22 @@ pub fn Logbook.unchecked_gauges(self) -> List<Gauge> {
 }
 
 fn Logbook.add(edit self, row: Row) {
+  require row.extent is not none or (row.event != :used and row.references.is_empty())
   claim if succeeds and (old self).is_in_row_order() { @is_in_row_order() }
 
   gauge = @mention_gauge(row.gauge, row)
-  references = row.references.map(name => @mention_gauge(name, row))
+  var references = List<GaugeId>()
+  for name in row.references {
+    invariant if row.extent is some(given) {
+      measures(@gauges, gauge, given.range, given.unit)
+        and every reference in references { measures(@gauges, reference, given.range, given.unit) }
+    }
+
+    invariant row.extent is not none or references.is_empty()
+
+    references.push(@mention_gauge(name, row))
+  }
+
   if references.has(gauge) {
     fail BadLog { line: row.line, reason: "{row.gauge} can't be its own reference" }
   }
@@ -131,13 +162,28 @@ fn Logbook.add(edit self, row: Row) {
     job,
   })
 
+  prove is_on_scale(@gauges, @entries[id])
+  prove every entry in @entries { is_on_scale(@gauges, entry) }
   if row.event == :used { @gauges[gauge].work.push(id) } else { @gauges[gauge].history.push(id) }
-  for reference in references { @gauges[reference].work.push(id) }
+  for reference in references {
+    invariant every entry in @entries { is_on_scale(@gauges, entry) }
+
+    @gauges[reference].work.push(id)
+  }
 }
 
 // Units are never converted, so a second unit for a gauge is refused: doubt couldn't cross to it.
 fn Logbook.mention_gauge(edit self, name: Str, row: Row) -> GaugeId {
   claim if (old self).is_in_row_order() { @is_in_row_order() }
+  claim if succeeds and row.extent is some(given) {
+    measures(@gauges, result, given.range, given.unit)
+  }
+
+  claim every id: GaugeId {
+    if row.extent is some(given) and measures(old @gauges, id, given.range, given.unit) {
+      measures(@gauges, id, given.range, given.unit)
+    }
+  }
 
   id = @gauge_ids.get_or_insert(unicode.name_key(name), GaugeId(@gauges.size))
   if Int(id) == @gauges.size { @gauges.push(Gauge { name, first_line: row.line }) }

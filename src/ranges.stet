@@ -51,6 +51,8 @@ pub fn Range.overlaps(self, other: Range) -> Bool {
   @low < other.high and other.low < @high
 }
 
+pub spec fn Range.includes(self, other: Range) -> Bool { @low <= other.low and other.high <= @high }
+
 // Returns the values that are in both ranges.
 pub fn Range.shared_with(self, other: Range) -> Range? {
   claim (result is none) == (@high <= other.low or other.high <= @low)
