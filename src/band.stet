@@ -1,5 +1,7 @@
 // Follows doubt from gauge to gauge, within one band of one unit's scale.
-import ./history { History }
+part band_rules
+
+import ./history { History, may_fall_in }
 import ./logbook { Entry, EntryId, GaugeId, Logbook }
 import ./ranges { Range }
 import ./timeline { Cause, Step }
@@ -28,6 +30,8 @@ pub type Spread {
 
 // Calls `visit` on each band of each unit. A unit's bands come in order, from the lowest.
 pub fn each_band(log: Logbook, visit: fn(Band)) {
+  proved require log.is_in_order()
+
   var by_unit = Map<Text?, List<GaugeId>>()
   for id: GaugeId, gauge in log.gauges { by_unit.get_or_insert(gauge.extent?.unit, []).push(id) }
 
@@ -40,26 +44,76 @@ pub fn each_band(log: Logbook, visit: fn(Band)) {
 }
 
 fn Band.of(log: Logbook, take gauges: List<GaugeId>, range: Range) -> Band {
+  proved require log.is_in_order()
+  claim result.is_from(log) and result.gauges == old gauges and result.range == range
+
   var histories = SideTable<GaugeId, History>.filled(log.gauges, History.empty())
-  var calibrations = SideTable<GaugeId, List<Place>>.filled(log.gauges, [])
-  for gauge in gauges {
-    histories[gauge] = History.of(log, log.gauges[gauge], range)
-    for step, id in histories[gauge].entries {
-      // A failure is a cause of its own, whatever it was measured against.
-      if id.event == :failed { continue }
-      for reference in id.references { calibrations[reference].push(Place { gauge, step }) }
-    }
+  for at, gauge in gauges {
+    invariant are_histories(log, histories.items, gauges[..at], range)
+
+    histories[gauge] = History.of(log, gauge, range)
   }
 
+  calibrations = index_calibrations(log, histories)
   var band = Band { range, gauges, histories, calibrations }
   band.settle_passes(log)
   band
+}
+
+fn index_calibrations(
+  log: Logbook,
+  histories: SideTable<GaugeId, History>,
+) -> SideTable<GaugeId, List<Place>> {
+  claim is_index(log, histories.items, result.items)
+
+  var calibrations = SideTable<GaugeId, List<Place>>.filled(log.gauges, [])
+  for number, history in histories.items {
+    invariant calibrations.items.size == log.gauges.size
+    invariant has_only_calibrations(log, histories.items, calibrations.items)
+    invariant every place: Place {
+      if Int(place.gauge) < number { is_indexed(log, histories.items, calibrations.items, place) }
+    }
+
+    gauge = GaugeId(number)
+    for step, id in history.entries {
+      invariant calibrations.items.size == log.gauges.size
+      invariant has_only_calibrations(log, histories.items, calibrations.items)
+      invariant every place: Place {
+        if Int(place.gauge) < number or (place.gauge == gauge and place.step < step) {
+          is_indexed(log, histories.items, calibrations.items, place)
+        }
+      }
+
+      // A failure is a cause of its own, whatever it was measured against.
+      if id.event == :failed { continue }
+      for at, reference in id.references {
+        invariant calibrations.items.size == log.gauges.size
+        invariant has_only_calibrations(log, histories.items, calibrations.items)
+        invariant every place: Place {
+          if Int(place.gauge) < number or (place.gauge == gauge and place.step < step) {
+            is_indexed(log, histories.items, calibrations.items, place)
+          }
+        }
+
+        invariant every done in log.entries[id].references[..at] {
+          Int(done) < calibrations.items.size and calibrations[done].has(Place { gauge, step })
+        }
+
+        calibrations[reference].push(Place { gauge, step })
+      }
+    }
+  }
+
+  calibrations
 }
 
 // Whether a pass is good depends on its reference's doubt, which depends on that gauge's own good
 // passes. Trust is built up from the passes that need no reference, a round at a time. Starting
 // from the other end would let two gauges clear each other, with nothing else to show for it.
 fn Band.settle_passes(edit self, log: Logbook) {
+  proved require @is_from(log)
+  claim @is_from(log) and @gauges == old @gauges and @range == old @range
+
   var unproven = List<Place>()
   for gauge in @gauges {
     for step, role in @histories[gauge].roles {
@@ -68,9 +122,13 @@ fn Band.settle_passes(edit self, log: Logbook) {
   }
 
   while not unproven.is_empty() {
+    invariant @is_from(log)
+
     spread = @spread(log, _ => true)
     var remaining = List<Place>()
     for place in unproven {
+      invariant @is_from(log)
+
       if spread.inherited.has(@entry_at(place)) {
         remaining.push(place)
       } else {
@@ -87,6 +145,8 @@ fn Band.entry_at(self, place: Place) -> EntryId { @histories[place.gauge].entrie
 
 // Follows the doubt from each failure, drop and blind adjustment that `is_followed` accepts.
 pub fn Band.spread(self, log: Logbook, is_followed: fn(Entry) -> Bool) -> Spread {
+  proved require @is_from(log)
+
   var spread = Spread { causes: SideTable.filled(log.gauges, []), inherited: Map() }
   var steps = SideTable<GaugeId, List<Step>>.filled(log.gauges, [])
   var waiting = Deque<GaugeId>(), is_waiting = SideTable<GaugeId, Bool>.filled(log.gauges, false)
@@ -127,6 +187,8 @@ pub fn Spread.doubt_in(self, gauge: GaugeId, period: Size) -> Doubt? {
 
 // Returns a doubt that the gauge was under, or may have been under, at this time.
 pub fn Spread.doubt_at(self, band: Band, log: Logbook, gauge: GaugeId, when: When) -> Doubt? {
+  proved require band.is_from(log)
+
   (first, last) = band.histories[gauge].periods_at(log, when)
   for period in first..=last {
     if @doubt_in(gauge, period) is some(doubt) { return doubt }

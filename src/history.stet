@@ -1,19 +1,95 @@
 // One gauge's checks, adjustments and drops, as they bear on one band of its scale.
-import ./logbook { Entry, EntryId, Gauge, Logbook }
+import ./logbook { Entry, EntryId, GaugeId, Logbook }
 import ./ranges { Range }
+import ./rows { Event }
 import ./timeline { Role }
 import ./when { When }
 
 // The two lists run side by side, in time order.
 pub type History { pub readonly entries: List<EntryId> = [], pub readonly roles: List<Role> = [] }
 
+// Each step is a row of this gauge that reaches into the band, and they're in time order.
+pub spec fn History.is_from(self, log: Logbook, gauge: GaugeId, band: Range) -> Bool {
+  @roles.size == @entries.size
+    and logbook.is_in_order(log.entries, @entries)
+    and every at, id in @entries {
+      log.entries.get(Int(id)) is some(entry)
+        and entry.gauge == gauge
+        and entry.range.overlaps(band)
+        and can_play(entry.event, @roles[at])
+        and (@roles[at] != :adjustment or is_checked_that_day(log, id, band))
+    }
+}
+
+// No check, adjustment or drop of this gauge that reaches into the band is left out.
+pub spec fn History.has_all(self, log: Logbook, gauge: GaugeId, band: Range) -> Bool {
+  every id: EntryId {
+    if log.entries.get(Int(id)) is some(entry)
+        and entry.gauge == gauge
+        and entry.event != :used
+        and entry.range.overlaps(band) {
+      @entries.has(id)
+    }
+  }
+}
+
+pub spec fn can_play(event: Event, role: Role) -> Bool {
+  match role {
+    :good_pass | :unproven_pass | :contradicted_pass => event == :passed
+    :failure => event == :failed
+    :drop => event == :dropped
+    :adjustment | :blind_adjustment => event == :adjusted
+  }
+}
+
+// Says whether the log has a check of the same gauge in this band, earlier on the entry's day.
+pub spec fn is_checked_that_day(log: Logbook, id: EntryId, band: Range) -> Bool {
+  log.entries.get(Int(id)) is some(entry) and any earlier: EntryId {
+    log.entries.get(Int(earlier)) is some(check)
+      and check.event is :passed | :failed
+      and check.gauge == entry.gauge
+      and check.range.overlaps(band)
+      and check.when.day == entry.when.day
+      and logbook.precedes(log.entries, earlier, id)
+  }
+}
+
+// Something at this time could have happened in this period: it isn't known to have come before a
+// step that precedes the period, or after one that follows it.
+pub spec fn may_fall_in(log: Logbook, steps: [EntryId], when: When, period: Int) -> Bool {
+  0 <= period <= steps.size and every at, id in steps {
+    log.entries.get(Int(id)) is some(step)
+      and if at < period { not when.is_before(step.when) } else { not step.when.is_before(when) }
+  }
+}
+
 pub fn History.empty() -> History { History {} }
 
 // A pass against a reference starts out unproven, until `trust` is called for it.
-pub fn History.of(log: Logbook, gauge: Gauge, band: Range) -> History {
+pub fn History.of(log: Logbook, gauge: GaugeId, band: Range) -> History {
+  proved require log.is_in_order()
+  claim result.is_from(log, gauge, band) and result.has_all(log, gauge, band)
+  claim every at, id in result.entries {
+    if result.roles[at] == :good_pass { log.entries[id].references.is_empty() }
+  }
+
   entries = gauge.history.filter(id => id.range.overlaps(band))
   var roles = List<Role>(), latest_check: When? = none
-  for id in entries {
+  for at, id in entries {
+    invariant roles.size == at
+    invariant every done, role in roles {
+      can_play(log.entries[entries[done]].event, role)
+        and (role != :adjustment or is_checked_that_day(log, entries[done], band))
+        and (role != :good_pass or log.entries[entries[done]].references.is_empty())
+    }
+
+    invariant if latest_check is some(when) {
+      any done in 0..at {
+        log.entries[entries[done]].event is :passed | :failed
+          and log.entries[entries[done]].when == when
+      }
+    }
+
     entry = log.entries[id]
     roles.push(match entry.event {
       :passed => if entry.references.is_empty() { :good_pass } else { :unproven_pass }
@@ -26,7 +102,10 @@ pub fn History.of(log: Logbook, gauge: Gauge, band: Range) -> History {
     if entry.event.is_check() { latest_check = entry.when }
   }
 
+  spec first_roles = roles
   for at, role in copy roles {
+    invariant only_passes_differ(log, entries, first_roles, roles)
+
     if role == :failure { contradict_passes(log, entries, at, edit roles) }
   }
 
@@ -46,9 +125,21 @@ fn adjustment_role(log: Logbook, adjustment: Entry, latest_check: When?, band: R
   if has_worked { :blind_adjustment } else { :adjustment }
 }
 
+spec fn only_passes_differ(log: Logbook, entries: [EntryId], was: [Role], now: [Role]) -> Bool {
+  now.size == was.size and every at, role in now {
+    role == was[at]
+      or (role == :contradicted_pass
+        and entries.get(at) is some(id)
+        and log.entries.get(Int(id)) is some(entry)
+        and entry.event == :passed)
+  }
+}
+
 // "Passed 0..100, failed 80..100" may describe a single check. Whichever row comes first, the pass
 // says nothing for the values that failed.
 fn contradict_passes(log: Logbook, entries: [EntryId], failure: Size, edit roles: List<Role>) {
+  claim only_passes_differ(log, entries, old roles, roles)
+
   when = entries[failure].when
   for direction in [-1, 1] {
     var at = failure + direction
@@ -69,6 +160,13 @@ pub fn History.trust(edit self, step: Size) {
 // Returns the first and the last of the periods in which something at this time could have
 // happened. They differ if the gauge has steps that can't be put before or after it.
 pub fn History.periods_at(self, log: Logbook, when: When) -> (Size, Size) {
+  proved require logbook.is_in_order(log.entries, @entries)
+  proved require every id in @entries { Int(id) < log.entries.size }
+  claim result.0 <= result.1 <= @entries.size
+  claim every period in 0..=@entries.size {
+    (result.0 <= period <= result.1) == may_fall_in(log, @entries, when, period)
+  }
+
   first = @entries.partition_point(id => log.entries[id].when.is_before(when))
   var last = first
   while last < @entries.size and not when.is_before(log.entries[@entries[last]].when) { last += 1 }

@@ -3,7 +3,7 @@ import ./samples { log_of, range }
 // Returns the roles in the first gauge's history at one value.
 fn roles_at(value: Str, rows: Str) -> List<Role> {
   log = log_of(rows)
-  History.of(log, log.gauges[0], range(value)).roles
+  History.of(log, GaugeId(0), range(value)).roles
 }
 
 test "a history has only the entries that cover its band" {
@@ -49,6 +49,6 @@ test "a time that can't be told from a step's falls on both sides of it" {
   log = log_of("2026-01-02 08:00,A,drop,,,\n2026-01-02 16:00,A,drop,,,")
   probe = each(Probe.all)
   when = When.parse(probe.time) else panic("the test's time is valid")
-  (first, last) = History.of(log, log.gauges[0], range("1")).periods_at(log, when)
+  (first, last) = History.of(log, GaugeId(0), range("1")).periods_at(log, when)
   expect first == probe.first and last == probe.last
 }

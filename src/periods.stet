@@ -85,6 +85,8 @@ pub fn Collector.add_doubts(edit self, log: Logbook, band: Band, spreads: [(Verd
 
 // Returns every service period of every gauge.
 pub fn all_periods(log: Logbook) -> List<RangedPeriod> {
+  proved require log.is_in_order()
+
   var collector = Collector.new()
   bands.each_band(log, band => {
     spreads = verdicts.spreads(log, band)

@@ -25,6 +25,8 @@ fn Collector.new(log: Logbook) -> Collector {
 }
 
 fn Collector.add_band(edit self, log: Logbook, band: Band, spreads: [(Verdict, Spread)]) {
+  proved require band.is_from(log)
+
   for gauge in band.gauges {
     if not spreads.any(((_, spread)) => spread.reaches(gauge)) { continue }
     for use in gauge.work {
@@ -40,6 +42,8 @@ fn Collector.add_use(
   spreads: [(Verdict, Spread)],
   use: EntryId,
 ) {
+  proved require band.is_from(log)
+
   values = use.range.shared_with(band.range) else return
   job = use.job else panic("a use has a job")
   for (verdict, spread) in spreads {
@@ -84,6 +88,7 @@ fn Collector.finish(self) -> List<Recall> {
 pub data Findings { doubtful_periods: List<RangedPeriod>, recalls: List<Recall> }
 
 pub fn investigate(log: Logbook, scope: Scope) -> Findings {
+  proved require log.is_in_order()
   claim every a in 0..result.recalls.size {
     every b in 0..a { result.recalls[a].job != result.recalls[b].job }
   }

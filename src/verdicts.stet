@@ -23,6 +23,8 @@ fn Scope.has(self, origin: Entry) -> Bool {
 
 // Each verdict's doubt is followed by itself, so that a lesser one can never hide a recall.
 pub fn spreads(log: Logbook, band: Band, scope: Scope = Scope {}) -> List<(Verdict, Spread)> {
+  proved require band.is_from(log)
+
   Verdict.all.map(verdict => {
     spread = band.spread(log, origin => scope.has(origin) and verdict_for(origin.event) == verdict)
     (verdict, spread)
