@@ -1,7 +1,7 @@
 // Follows doubt from gauge to gauge, within one band of one unit's scale.
-part band_rules
+part band_rules, proofs/band
 
-import ./history { History, may_fall_in }
+import ./history as histories { History }
 import ./logbook { Entry, EntryId, GaugeId, Logbook }
 import ./ranges { Range }
 import ./timeline { Cause, Step }
@@ -17,15 +17,18 @@ pub type Band {
   calibrations: SideTable<GaugeId, List<Place>>,  // the passes and adjustments made against each
 }
 
-// A cause of doubt, and the gauge whose history it's in.
-pub data Doubt { gauge: GaugeId, cause: Cause }
+// One of a gauge's periods, and the step in its history that puts it in doubt.
+pub data Doubt { gauge: GaugeId, period: Size, cause: Cause }
+
+fn Doubt.place(self) -> Place { Place { gauge: @gauge, step: @cause.step } }
 
 // How far the doubt from some chosen entries reaches.
 pub type Spread {
   causes: SideTable<GaugeId, List<Cause?>>,  // for each period, or empty if the doubt never came
   // The doubt that each calibration took from its reference. It's set once, to a doubt that was
   // found earlier, so following these always ends at a chosen entry.
-  inherited: Map<EntryId, Doubt>,
+  inherited: Map<Place, Doubt>,
+  paths: ProofOnly<SpecMap<Place, List<Doubt>>>,  // the whole path to each of those doubts
 }
 
 // Calls `visit` on each band of each unit. A unit's bands come in order, from the lowest.
@@ -129,7 +132,7 @@ fn Band.settle_passes(edit self, log: Logbook) {
     for place in unproven {
       invariant @is_from(log)
 
-      if spread.inherited.has(@entry_at(place)) {
+      if spread.inherited.has(place) {
         remaining.push(place)
       } else {
         @histories[place.gauge].trust(place.step)
@@ -147,47 +150,110 @@ fn Band.entry_at(self, place: Place) -> EntryId { @histories[place.gauge].entrie
 pub fn Band.spread(self, log: Logbook, is_followed: fn(Entry) -> Bool) -> Spread {
   proved require @is_from(log)
 
-  var spread = Spread { causes: SideTable.filled(log.gauges, []), inherited: Map() }
-  var steps = SideTable<GaugeId, List<Step>>.filled(log.gauges, [])
+  // A period is in doubt only if a path leads to it from such an entry, and always if one does.
+  claim result.is_sound(self, log, is_followed)
+  claim result.is_complete(self, log, is_followed)
+
+  var spread = Spread {
+    causes: SideTable.filled(log.gauges, []),
+    inherited: Map(),
+    paths: proof_only(SpecMap()),
+  }
+
+  var steps = SideTable<GaugeId, List<Step>>.filled_by(
+    @histories.items,
+    history => first_steps(log, history, is_followed),
+  )
   var waiting = Deque<GaugeId>(), is_waiting = SideTable<GaugeId, Bool>.filled(log.gauges, false)
-  for gauge in @gauges {
-    history = @histories[gauge]
-    steps[gauge] = List.filled_by(history.roles.size, at => Step {
-      role: history.roles[at],
-      is_followed: history.roles[at].raises_doubt()
-        and is_followed(log.entries[history.entries[at]]),
-    })
+  for at, gauge in @gauges {
+    invariant is_queued(is_waiting.items, waiting.items())
+    invariant every done in @gauges[..at] {
+      Int(done) < log.gauges.size
+        and (is_waiting[done] or every step in steps[done] { not step.is_followed })
+    }
 
     is_waiting[gauge] = steps[gauge].any(step => step.is_followed)
     if is_waiting[gauge] { waiting.push_back(gauge) }
   }
 
   while waiting.pop_front() is some(reference) {
+    invariant is_queued(is_waiting.items, waiting.items())
+    invariant spread.has_steps(self, log, steps.items, is_followed)
+    invariant spread.is_sound(self, log, is_followed)
+    invariant spread.is_up_to_date(self, steps.items, is_waiting.items)
+    invariant every gauge: GaugeId {
+      every place: Place { spread.has_passed_on(self, log, gauge, place) }
+    }
+
     is_waiting[reference] = false
     spread.causes[reference] = timeline.causes(steps[reference])
-    for place in @calibrations[reference] {
+    proof timeline.causes_by_role(steps[reference], @histories[reference].roles)
+    for at, place in @calibrations[reference] {
+      invariant is_queued(is_waiting.items, waiting.items())
+      invariant spread.has_steps(self, log, steps.items, is_followed)
+      invariant spread.is_sound(self, log, is_followed)
+      invariant spread.is_up_to_date(self, steps.items, is_waiting.items)
+      invariant every gauge: GaugeId {
+        every other: Place {
+          gauge == reference or spread.has_passed_on(self, log, gauge, other)
+        }
+      }
+
+      invariant every done in @calibrations[reference][..at] {
+        spread.has_passed_on(self, log, reference, done)
+      }
+
       if steps[place.gauge][place.step].has_inherited { continue }
       calibration = @entry_at(place)
       doubt = spread.doubt_at(self, log, reference, calibration.when) else continue
       steps[place.gauge][place.step].has_inherited = true
-      spread.inherited[calibration] = doubt
+      spec was = spread
+      spec path = spread.path_to(doubt)
+      prove path.size <= spread.inherited.size + 1
+      spread.inherited[place] = doubt
+      spread.paths = proof_only(spread.paths.with_entry(place, path))
+      proof inheriting_stays_sound(was, spread, self, log, place, doubt, is_followed)
       if not replace(edit is_waiting[place.gauge], true) { waiting.push_back(place.gauge) }
     }
+  }
+
+  prove spread.is_closed(self, log, is_followed)
+  prove every path: List<Doubt> {
+    if @is_path(log, path) and @starts_at(log, path, is_followed) { spread.has_end_of(path) }
+  } by {
+    reaches_the_end(spread, self, log, path, is_followed)
   }
 
   spread
 }
 
+fn first_steps(log: Logbook, history: History, is_followed: fn(Entry) -> Bool) -> List<Step> {
+  List.filled_by(history.roles.size, at => Step {
+    role: history.roles[at],
+    is_followed: history.roles[at].raises_doubt() and is_followed(log.entries[history.entries[at]]),
+  })
+}
+
 pub fn Spread.reaches(self, gauge: GaugeId) -> Bool { not @causes[gauge].is_empty() }
 
 pub fn Spread.doubt_in(self, gauge: GaugeId, period: Size) -> Doubt? {
+  claim result == @found(gauge, period)
+
   if not @reaches(gauge) { return none }
-  Doubt { gauge, cause: try @causes[gauge][period] }
+  Doubt { gauge, period, cause: try @causes[gauge][period] }
 }
 
 // Returns a doubt that the gauge was under, or may have been under, at this time.
 pub fn Spread.doubt_at(self, band: Band, log: Logbook, gauge: GaugeId, when: When) -> Doubt? {
   proved require band.is_from(log)
+  claim match result {
+    some(doubt) => doubt.gauge == gauge
+      and @found(gauge, doubt.period) == doubt
+      and band.may_fall_in(log, when, gauge, doubt.period)
+    none => every period: Size {
+      if band.may_fall_in(log, when, gauge, period) { @found(gauge, period) is none }
+    }
+  }
 
   (first, last) = band.histories[gauge].periods_at(log, when)
   for period in first..=last {
@@ -207,9 +273,8 @@ pub data Chain {
 pub fn Spread.chain(self, band: Band, last: Doubt) -> Chain {
   var doubt = last, calibrations = List<EntryId>()
   while doubt.cause.is_inherited {
-    calibration = band.entry_at(Place { gauge: doubt.gauge, step: doubt.cause.step })
-    calibrations.push(calibration)
-    doubt = @source_of(calibration)
+    calibrations.push(band.entry_at(doubt.place()))
+    doubt = @source_of(doubt)
   }
 
   calibrations.reverse()
@@ -232,10 +297,10 @@ pub fn Spread.chain(self, band: Band, last: Doubt) -> Chain {
 pub data Reason { entry: EntryId, reference: GaugeId? }
 
 pub fn Spread.reason(self, band: Band, doubt: Doubt) -> Reason {
-  entry = band.entry_at(Place { gauge: doubt.gauge, step: doubt.cause.step })
-  Reason { entry, reference: if doubt.cause.is_inherited { @source_of(entry).gauge } else { none } }
+  entry = band.entry_at(doubt.place())
+  Reason { entry, reference: if doubt.cause.is_inherited { @source_of(doubt).gauge } else { none } }
 }
 
-fn Spread.source_of(self, calibration: EntryId) -> Doubt {
-  @inherited.get(calibration) else panic("an inherited doubt has its source on record")
+fn Spread.source_of(self, doubt: Doubt) -> Doubt {
+  @inherited.get(doubt.place()) else panic("an inherited doubt has its source on record")
 }

@@ -54,3 +54,105 @@ spec fn is_indexed(log: Logbook, histories: [History], index: [List<Place>], pla
     }
   }
 }
+
+// Something at this time could have happened in this period of the gauge.
+pub spec fn Band.may_fall_in(self, log: Logbook, when: When, gauge: GaugeId, period: Size) -> Bool {
+  @histories.items.get(Int(gauge)) is some(history)
+    and histories.may_fall_in(log, history.entries, when, period)
+}
+
+// By the rules for one gauge, the doubt's cause reaches its period.
+spec fn Band.casts(self, doubt: Doubt) -> Bool {
+  @histories.items.get(Int(doubt.gauge)) is some(history)
+    and timeline.can_reach(history.roles, doubt.cause, doubt.period)
+}
+
+// The calibration at this place may have been made against this gauge, in this period.
+spec fn Band.passes_on(self, log: Logbook, gauge: GaugeId, period: Size, place: Place) -> Bool {
+  relies_on(log, @histories.items, place, gauge)
+    and row_at(log, @histories.items, place) is some(row)
+    and @may_fall_in(log, row.when, gauge, period)
+}
+
+// A path begins with a gauge's own fault. Each later doubt on it comes from a calibration that was
+// made during the doubt before. It can have any length, and may visit a gauge again.
+pub spec fn Band.is_path(self, log: Logbook, path: [Doubt]) -> Bool {
+  path.size > 0 and every at, doubt in path {
+    @casts(doubt)
+      and doubt.cause.is_inherited == (at > 0)
+      and (at == 0 or @passes_on(log, path[at - 1].gauge, path[at - 1].period, doubt.place()))
+  }
+}
+
+pub spec fn Band.starts_at(
+  self,
+  log: Logbook,
+  path: [Doubt],
+  is_followed: fn(Entry) -> Bool,
+) -> Bool {
+  path.size > 0 and row_at(log, @histories.items, path[0].place()) is some(row) and is_followed(row)
+}
+
+pub spec fn Spread.found(self, gauge: GaugeId, period: Size) -> Doubt? {
+  causes = try @causes.items.get(Int(gauge))
+  cause = try causes.get(period)
+  Doubt { gauge, period, cause: try cause }
+}
+
+pub spec fn Spread.has_end_of(self, path: [Doubt]) -> Bool {
+  path.last() is some(last) and @found(last.gauge, last.period) is not none
+}
+
+// Every path from a followed entry ends in a period that was found to be in doubt.
+pub spec fn Spread.is_complete(
+  self,
+  band: Band,
+  log: Logbook,
+  is_followed: fn(Entry) -> Bool,
+) -> Bool {
+  every path: List<Doubt> {
+    if band.is_path(log, path) and band.starts_at(log, path, is_followed) { @has_end_of(path) }
+  }
+}
+
+// Every doubt that was found has such a path, which the recorded sources follow.
+pub spec fn Spread.is_sound(
+  self,
+  band: Band,
+  log: Logbook,
+  is_followed: fn(Entry) -> Bool,
+) -> Bool {
+  (every gauge: GaugeId {
+    every period: Size {
+      if @found(gauge, period) is some(doubt) { @explains(band, log, doubt, is_followed) }
+    }
+  })
+    and every place: Place {
+      if @inherited.get(place) is some(source) {
+        @explains(band, log, source, is_followed)
+          and band.passes_on(log, source.gauge, source.period, place)
+          and @paths.get(place) == @path_to(source)
+          and @path_to(source).size <= @inherited.size
+      }
+    }
+}
+
+spec fn Spread.explains(
+  self,
+  band: Band,
+  log: Logbook,
+  doubt: Doubt,
+  is_followed: fn(Entry) -> Bool,
+) -> Bool {
+  band.is_path(log, @path_to(doubt))
+    and band.starts_at(log, @path_to(doubt), is_followed)
+    and (not doubt.cause.is_inherited or @inherited.has(doubt.place()))
+}
+
+pub spec fn Spread.path_to(self, doubt: Doubt) -> [Doubt] {
+  if doubt.cause.is_inherited and @paths.get(doubt.place()) is some(path) {
+    path + [doubt]
+  } else {
+    [doubt]
+  }
+}

@@ -58,6 +58,20 @@ spec fn reaches(steps: [Step], cause: Cause, period: Int) -> Bool {
     or (not cause.is_inherited and reaches_back(steps, cause.step, period))
 }
 
+// Says whether a cause reaches a period once it applies: once its step is followed, or has
+// inherited a doubt. That depends only on the roles.
+pub spec fn can_reach(roles: [Role], cause: Cause, period: Int) -> Bool {
+  claim if result { cause.step < roles.size and 0 <= period <= roles.size }
+  claim if result and not cause.is_inherited { roles[cause.step].raises_doubt() }
+
+  reaches(roles.map(role => Step { role, has_inherited: true }), cause, period)
+}
+
+pub spec fn applies(steps: [Step], cause: Cause) -> Bool {
+  steps.get(cause.step) is some(step)
+    and if cause.is_inherited { step.has_inherited } else { step.is_followed }
+}
+
 // Says, for each period, whether a good pass follows it with no failure or adjustment on the way.
 pub fn confirmed_periods(steps: [Step]) -> List<Bool> {
   claim result.size == steps.size + 1
@@ -148,6 +162,19 @@ pub fn causes(steps: [Step]) -> List<Cause?> {
   earlier = earlier_causes(steps)
   later = later_causes(steps)
   List.filled_by(steps.size + 1, period => earlier[period] else later[period])
+}
+
+// Restates the claim of `causes` for a caller that knows the roles.
+pub proof fn causes_by_role(steps: [Step], roles: [Role]) {
+  require steps.size == roles.size, every at, step in steps { step.role == roles[at] }
+  claim every period in 0..=steps.size {
+    every cause: Cause {
+      reaches(steps, cause, period) == (can_reach(roles, cause, period) and applies(steps, cause))
+    }
+  }
+
+  all = roles.map(role => Step { role, has_inherited: true })
+  prove every period in 0..=steps.size { is_confirmed(steps, period) == is_confirmed(all, period) }
 }
 
 // The rest of this file is about the harms that the rules are there to prevent.
