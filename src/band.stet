@@ -4,7 +4,7 @@ part band_rules, proofs/band
 import ./history as histories { History }
 import ./logbook { Entry, EntryId, GaugeId, Logbook }
 import ./ranges { Range }
-import ./timeline { Cause, Step }
+import ./timeline { Cause, Role, Step }
 import ./when { When }
 
 // A step in some gauge's history.
@@ -49,10 +49,12 @@ pub fn each_band(log: Logbook, visit: fn(Band)) {
 fn Band.of(log: Logbook, take gauges: List<GaugeId>, range: Range) -> Band {
   proved require log.is_in_order()
   claim result.is_from(log) and result.gauges == old gauges and result.range == range
+  claim result.is_settled(log)
 
   var histories = SideTable<GaugeId, History>.filled(log.gauges, History.empty())
   for at, gauge in gauges {
     invariant are_histories(log, histories.items, gauges[..at], range)
+    invariant trusts_no_reference(log, histories.items)
 
     histories[gauge] = History.of(log, gauge, range)
   }
@@ -114,23 +116,39 @@ fn index_calibrations(
 // passes. Trust is built up from the passes that need no reference, a round at a time. Starting
 // from the other end would let two gauges clear each other, with nothing else to show for it.
 fn Band.settle_passes(edit self, log: Logbook) {
-  proved require @is_from(log)
+  proved require @is_from(log), trusts_no_reference(log, @histories.items)
   claim @is_from(log) and @gauges == old @gauges and @range == old @range
+  claim @is_settled(log)
 
-  var unproven = List<Place>()
-  for gauge in @gauges {
-    for step, role in @histories[gauge].roles {
-      if role == :unproven_pass { unproven.push(Place { gauge, step }) }
-    }
-  }
-
+  var unproven = @unproven_passes()
   while not unproven.is_empty() {
     invariant @is_from(log)
+    invariant every place: Place {
+      if @role_at(place) == :unproven_pass { unproven.has(place) }
+    }
+
+    invariant every place: Place {
+      if @role_at(place) == :good_pass { not @is_tainted(log, place) }
+    }
 
     spread = @spread(log, _ => true)
+    spec was = self
+    prove every place: Place { spread.inherited.has(place) == was.is_tainted(log, place) } by {
+      inherits_if_tainted(spread, was, log, place)
+    }
+
     var remaining = List<Place>()
-    for place in unproven {
-      invariant @is_from(log)
+    for at, place in unproven {
+      invariant @is_from(log) and @trusts_more_than(was)
+      invariant remaining.size <= at and (remaining.size < at or identical(self, was))
+      invariant every other in remaining { spread.inherited.has(other) }
+      invariant every other: Place {
+        if @role_at(other) == :unproven_pass { remaining.has(other) or unproven[at..].has(other) }
+      }
+
+      invariant every other: Place {
+        if @role_at(other) == :good_pass { not spread.inherited.has(other) }
+      }
 
       if spread.inherited.has(place) {
         remaining.push(place)
@@ -139,9 +157,41 @@ fn Band.settle_passes(edit self, log: Logbook) {
       }
     }
 
+    prove every place: Place {
+      if @is_tainted(log, place) { was.is_tainted(log, place) }
+    } by {
+      trust_taints_nothing(was, self, log, place)
+    }
+
     if remaining.size == unproven.size { return }
     unproven = remaining
   }
+}
+
+fn Band.unproven_passes(self) -> List<Place> {
+  claim every place: Place {
+    if @role_at(place) == :unproven_pass { result.has(place) }
+  }
+
+  var found = List<Place>()
+  for number, history in @histories.items {
+    invariant every place: Place {
+      if @role_at(place) == :unproven_pass and Int(place.gauge) < number { found.has(place) }
+    }
+
+    for step, role in history.roles {
+      invariant every place: Place {
+        if @role_at(place) == :unproven_pass
+            and (Int(place.gauge) < number or (Int(place.gauge) == number and place.step < step)) {
+          found.has(place)
+        }
+      }
+
+      if role == :unproven_pass { found.push(Place { gauge: GaugeId(number), step }) }
+    }
+  }
+
+  found
 }
 
 fn Band.entry_at(self, place: Place) -> EntryId { @histories[place.gauge].entries[place.step] }
@@ -153,6 +203,9 @@ pub fn Band.spread(self, log: Logbook, is_followed: fn(Entry) -> Bool) -> Spread
   // A period is in doubt only if a path leads to it from such an entry, and always if one does.
   claim result.is_sound(self, log, is_followed)
   claim result.is_complete(self, log, is_followed)
+  claim every gauge: GaugeId {
+    every place: Place { result.has_passed_on(self, log, gauge, place) }
+  }
 
   var spread = Spread {
     causes: SideTable.filled(log.gauges, []),

@@ -93,6 +93,27 @@ pub spec fn Band.starts_at(
   path.size > 0 and row_at(log, @histories.items, path[0].place()) is some(row) and is_followed(row)
 }
 
+pub spec fn Band.role_at(self, place: Place) -> Role? {
+  history = try @histories.items.get(Int(place.gauge))
+  history.roles.get(place.step)
+}
+
+// Some path puts a reference of this calibration in doubt, at a time when it may have been made.
+spec fn Band.is_tainted(self, log: Logbook, place: Place) -> Bool {
+  any path: List<Doubt> {
+    @is_path(log, path)
+      and @passes_on(log, path[path.size - 1].gauge, path[path.size - 1].period, place)
+  }
+}
+
+// No good pass was made against a reference in doubt, and every unproven one was.
+pub spec fn Band.is_settled(self, log: Logbook) -> Bool {
+  every place: Place {
+    (@role_at(place) != :good_pass or not @is_tainted(log, place))
+      and (@role_at(place) != :unproven_pass or @is_tainted(log, place))
+  }
+}
+
 pub spec fn Spread.found(self, gauge: GaugeId, period: Size) -> Doubt? {
   causes = try @causes.items.get(Int(gauge))
   cause = try causes.get(period)

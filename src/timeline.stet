@@ -177,6 +177,24 @@ pub proof fn causes_by_role(steps: [Step], roles: [Role]) {
   prove every period in 0..=steps.size { is_confirmed(steps, period) == is_confirmed(all, period) }
 }
 
+// The second history is the first, with some of its unproven passes counted as good.
+pub spec fn trusts_more(was: [Role], now: [Role]) -> Bool {
+  now.size == was.size and every at, role in now {
+    role == was[at] or (was[at] == :unproven_pass and role == :good_pass)
+  }
+}
+
+pub proof fn trust_adds_no_doubt(was: [Role], now: [Role], cause: Cause, period: Size) {
+  require trusts_more(was, now), can_reach(now, cause, period)
+  claim can_reach(was, cause, period)
+
+  earlier = was.map(role => Step { role, has_inherited: true })
+  later = now.map(role => Step { role, has_inherited: true })
+  prove every at in 0..=was.size {
+    if is_confirmed(earlier, at) { is_confirmed(later, at) }
+  }
+}
+
 // The rest of this file is about the harms that the rules are there to prevent.
 
 // Whatever the gauge's history holds after an adjustment, the same earlier periods are in doubt.
