@@ -3,7 +3,7 @@ part band_rules, proofs/band
 
 import ./history as histories { History }
 import ./logbook { Entry, EntryId, GaugeId, Logbook }
-import ./ranges { Range }
+import ./ranges { Edge, Range }
 import ./timeline { Cause, Role, Step }
 import ./when { When }
 
@@ -31,19 +31,64 @@ pub type Spread {
   paths: ProofOnly<SpecMap<Place, List<Doubt>>>,  // the whole path to each of those doubts
 }
 
-// Calls `visit` on each band of each unit. A unit's bands come in order, from the lowest.
-pub fn each_band(log: Logbook, visit: fn(Band)) {
-  proved require log.is_in_order()
+// The gauges that share a unit, and the bands that their histories cut its scale into, from the
+// lowest.
+pub data Unit { gauges: List<GaugeId>, bands: List<Range> }
 
-  var by_unit = Map<Text?, List<GaugeId>>()
-  for id: GaugeId, gauge in log.gauges { by_unit.get_or_insert(gauge.extent?.unit, []).push(id) }
-
-  for _, gauges in by_unit {
-    cuts = gauges.flat_map(id => log.gauges[id].history.map(entry => log.entries[entry].range))
-    for range in ranges.bands(cuts) {
-      visit(Band.of(log, gauges.filter(id => log.gauges[id].scale().overlaps(range)), range))
+pub fn units(log: Logbook) -> List<Unit> {
+  claim every unit in result { unit.is_from(log) }
+  claim every gauge: GaugeId {
+    if Int(gauge) < log.gauges.size {
+      any unit in result { unit.gauges.has(gauge) }
     }
   }
+
+  var by_unit = Map<Text?, List<GaugeId>>()
+  for id: GaugeId, gauge in log.gauges {
+    invariant every name, gauges in by_unit {
+      every other: GaugeId {
+        gauges.has(other) == (Int(other) < id and log.gauges[other].extent?.unit == name)
+      }
+    }
+
+    invariant every other: GaugeId {
+      if Int(other) < id { by_unit.has(log.gauges[other].extent?.unit) }
+    }
+
+    by_unit.get_or_insert(gauge.extent?.unit, []).push(id)
+  }
+
+  by_unit.values().map(gauges => Unit.of(log, gauges))
+}
+
+fn Unit.of(log: Logbook, gauges: [GaugeId]) -> Unit {
+  claim result.gauges == gauges and result.is_cut(log)
+
+  cuts = gauges.flat_map(id => log.gauges[id].history.map(entry => log.entries[entry].range))
+  prove every id: EntryId {
+    if log.entries.get(Int(id)) is some(row) and gauges.has(row.gauge) and row.event != :used {
+      cuts.has(row.range)
+    }
+  } by {
+    prove log.gauges[log.entries[id].gauge].history.has(id)
+    prove log.gauges[log.entries[id].gauge].history
+      .map(entry => log.entries[entry].range)
+      .has(log.entries[id].range)
+  }
+
+  Unit { gauges, bands: ranges.bands(cuts) }
+}
+
+pub fn Unit.band(self, log: Logbook, range: Range) -> Band {
+  proved require log.is_in_order(), @is_from(log), @bands.has(range)
+  claim result.range == range and result.is_ready(log)
+  claim every row in log.entries {
+    if row.event == :used and @gauges.has(row.gauge) and row.range.overlaps(range) {
+      result.gauges.has(row.gauge)
+    }
+  }
+
+  Band.of(log, @gauges.filter(id => log.gauges[id].scale().overlaps(range)), range)
 }
 
 fn Band.of(log: Logbook, take gauges: List<GaugeId>, range: Range) -> Band {

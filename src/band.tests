@@ -5,18 +5,17 @@ fn evidence(rows: Str, name: Str, time: Str, value: Str) -> List<Size> {
   log = log_of(rows)
   gauge = log.find_gauge(name) else panic("the test's gauge is in its log")
   when = When.parse(time) else panic("the test's time is valid")
+  unit = units(log).first_where(unit => unit.gauges.has(gauge)) else panic("a gauge has a unit")
+  around =
+    unit.bands.first_where(band => band.overlaps(range(value))) else panic("a value has a band")
+  band = unit.band(log, around)
+  spread = band.spread(log, _ => true)
+  doubt = spread.doubt_at(band, log, gauge, when) else return []
+  chain = spread.chain(band, doubt)
   var found = List<EntryId>()
-  each_band(log, band => {
-    spread = band.spread(log, _ => true)
-    if band.range.overlaps(range(value))
-        and spread.doubt_at(band, log, gauge, when) is some(doubt) {
-      chain = spread.chain(band, doubt)
-      if chain.since is some(since) { found.push(since) }
-      found.push(chain.origin)
-      found.extend(chain.calibrations)
-    }
-  })
-
+  if chain.since is some(since) { found.push(since) }
+  found.push(chain.origin)
+  found.extend(chain.calibrations)
   found.map(id => log.entries[id].line)
 }
 

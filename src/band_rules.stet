@@ -1,6 +1,49 @@
 // The terms in which band.stet's claims are stated. None of this runs.
 part of band
 
+// The unit has every gauge that measures in it.
+pub spec fn Unit.is_from(self, log: Logbook) -> Bool {
+  @is_cut(log) and every id in @gauges {
+    log.gauges.get(Int(id)) is some(gauge) and every other: GaugeId {
+      if log.gauges.get(Int(other)) is some(peer) and peer.extent?.unit == gauge.extent?.unit {
+        @gauges.has(other)
+      }
+    }
+  }
+}
+
+spec fn Unit.is_cut(self, log: Logbook) -> Bool {
+  (every band in @bands { is_undivided(log, @gauges, band) }) and every value: Edge {
+    if ranges.whole_scale.has(value) {
+      any band in @bands { band.has(value) }
+    }
+  }
+}
+
+// Each row in these gauges' histories has all of the band, or none of it.
+spec fn is_undivided(log: Logbook, gauges: [GaugeId], band: Range) -> Bool {
+  every id: EntryId {
+    if log.entries.get(Int(id)) is some(row)
+        and gauges.has(row.gauge)
+        and row.event != :used
+        and row.range.overlaps(band) {
+      row.range.includes(band)
+    }
+  }
+}
+
+// All that's known of a finished band. Among other things, it has its gauges' references.
+pub spec fn Band.is_ready(self, log: Logbook) -> Bool {
+  @is_from(log)
+    and @is_settled(log)
+    and is_undivided(log, @gauges, @range)
+    and every row in log.entries {
+      if @gauges.has(row.gauge) and row.range.overlaps(@range) {
+        every reference in row.references { @gauges.has(reference) }
+      }
+    }
+}
+
 // The band has each of its gauges' whole history, and knows every calibration against each.
 pub spec fn Band.is_from(self, log: Logbook) -> Bool {
   are_histories(log, @histories.items, @gauges, @range)

@@ -88,12 +88,15 @@ pub fn all_periods(log: Logbook) -> List<RangedPeriod> {
   proved require log.is_in_order()
 
   var collector = Collector.new()
-  bands.each_band(log, band => {
-    spreads = verdicts.spreads(log, band)
-    for gauge in band.gauges {
-      for period in periods_of(band, spreads, gauge) { collector.add(log, period, band.range) }
+  for unit in bands.units(log) {
+    for range in unit.bands {
+      band = unit.band(log, range)
+      spreads = verdicts.spreads(log, band)
+      for gauge in band.gauges {
+        for period in periods_of(band, spreads, gauge) { collector.add(log, period, range) }
+      }
     }
-  })
+  }
 
   collector.finish(log)
 }

@@ -51,6 +51,9 @@ pub fn Range.overlaps(self, other: Range) -> Bool {
   @low < other.high and other.low < @high
 }
 
+// Says whether it has the values just above this edge.
+pub spec fn Range.has(self, value: Edge) -> Bool { @low <= value < @high }
+
 pub spec fn Range.includes(self, other: Range) -> Bool { @low <= other.low and other.high <= @high }
 
 // Returns the values that are in both ranges.
@@ -81,6 +84,11 @@ pub fn bands(ranges: [Range]) -> List<Range> {
   claim result.size > 0 and result[0].low == whole_scale.low
   claim result[result.size - 1].high == whole_scale.high
   claim every at in 1..result.size { result[at - 1].high == result[at].low }
+  claim every value: Edge {
+    if whole_scale.has(value) {
+      any band in result { band.has(value) }
+    }
+  }
 
   var edges: List<Edge> = [whole_scale.low, whole_scale.high]
   for at, range in ranges {
@@ -97,6 +105,12 @@ pub fn bands(ranges: [Range]) -> List<Range> {
       edges[at - 1] == edges[0]
     } else {
       pieces[0].low == edges[0] and pieces[pieces.size - 1].high == edges[at - 1]
+    }
+
+    invariant every value: Edge {
+      if edges[0] <= value < edges[at - 1] {
+        any band in pieces { band.has(value) }
+      }
     }
 
     if edges[at - 1] < edges[at] { pieces.push(Range { low: edges[at - 1], high: edges[at] }) }

@@ -94,11 +94,14 @@ pub fn investigate(log: Logbook, scope: Scope) -> Findings {
   }
 
   var doubtful = periods.Collector.new(), jobs = Collector.new(log)
-  bands.each_band(log, band => {
-    spreads = verdicts.spreads(log, band, scope)
-    doubtful.add_doubts(log, band, spreads)
-    jobs.add_band(log, band, spreads)
-  })
+  for unit in bands.units(log) {
+    for range in unit.bands {
+      band = unit.band(log, range)
+      spreads = verdicts.spreads(log, band, scope)
+      doubtful.add_doubts(log, band, spreads)
+      jobs.add_band(log, band, spreads)
+    }
+  }
 
   Findings { doubtful_periods: doubtful.finish(log), recalls: jobs.finish() }
 }
