@@ -1,6 +1,7 @@
 // Follows doubt from gauge to gauge, within one band of one unit's scale.
 part band_rules, proofs/band
 
+import ./chains
 import ./history as histories { History }
 import ./logbook { Entry, EntryId, GaugeId, Logbook }
 import ./ranges { Edge, Range }
@@ -369,8 +370,16 @@ pub data Chain {
 }
 
 pub fn Spread.chain(self, band: Band, last: Doubt) -> Chain {
+  proved require every place: Place { @keeps_path(place) }
+  proved require not last.cause.is_inherited or @inherited.has(last.place())
+  claim [result.origin] + result.calibrations == band.rows_along(@path_to(last))
+
   var doubt = last, calibrations = List<EntryId>()
   while doubt.cause.is_inherited {
+    invariant not doubt.cause.is_inherited or @inherited.has(doubt.place())
+    invariant band.rows_along(@path_to(doubt)) + calibrations.reversed()
+      == band.rows_along(@path_to(last))
+
     calibrations.push(band.entry_at(doubt.place()))
     doubt = @source_of(doubt)
   }

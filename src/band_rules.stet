@@ -136,6 +136,13 @@ pub spec fn Band.starts_at(
   path.size > 0 and row_at(log, @histories.items, path[0].place()) is some(row) and is_followed(row)
 }
 
+// The use may have been made in the path's last period.
+pub spec fn Band.ends_at(self, log: Logbook, path: [Doubt], use: Entry) -> Bool {
+  path.last() is some(last)
+    and last.gauge == use.gauge
+    and @may_fall_in(log, use.when, last.gauge, last.period)
+}
+
 pub spec fn Band.role_at(self, place: Place) -> Role? {
   history = try @histories.items.get(Int(place.gauge))
   history.roles.get(place.step)
@@ -219,4 +226,21 @@ pub spec fn Spread.path_to(self, doubt: Doubt) -> [Doubt] {
   } else {
     [doubt]
   }
+}
+
+// The path to a calibration is the one to the source of its doubt.
+spec fn Spread.keeps_path(self, place: Place) -> Bool {
+  @inherited.get(place) is not some(source)
+    or (@paths.get(place) == @path_to(source)
+      and (not source.cause.is_inherited or @inherited.has(source.place())))
+}
+
+// The entry behind each doubt on a path.
+pub spec fn Band.rows_along(self, path: [Doubt]) -> [EntryId] {
+  path.map(doubt => @id_at(doubt.place()) else EntryId(0))
+}
+
+spec fn Band.id_at(self, place: Place) -> EntryId? {
+  history = try @histories.items.get(Int(place.gauge))
+  history.entries.get(place.step)
 }

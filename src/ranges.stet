@@ -119,9 +119,16 @@ pub fn bands(ranges: [Range]) -> List<Range> {
   pieces
 }
 
+pub spec fn holds(ranges: [Range], value: Edge) -> Bool {
+  any range in ranges { range.has(value) }
+}
+
 // Adds a range above all those in the list, and joins it to the last one if they meet.
 pub fn append(edit ranges: List<Range>, next: Range) {
   require ranges.last() is not some(last) or last.high <= next.low
+  claim every value: Edge {
+    holds(ranges, value) == (holds(old ranges, value) or next.has(value))
+  }
 
   if ranges.last() is some(last) and last.high == next.low {
     ranges[ranges.size - 1] = last.widened_to(next)

@@ -1,8 +1,11 @@
 // Finds the jobs that relied on a doubtful gauge.
-import ./band as bands { Band, Chain, Spread }
+part recall_rules, proofs/recalls
+
+import ./band as bands { Band, Chain, Doubt, Spread }
+import ./chains
 import ./logbook { EntryId, GaugeId, JobId, Logbook }
 import ./periods { RangedPeriod }
-import ./ranges { Range }
+import ./ranges { Edge, Range }
 import ./verdicts { Scope, Verdict }
 
 // A use of a gauge, and the chain that put the gauge in doubt.
@@ -15,17 +18,22 @@ pub data Recall {
 }
 
 // Collects jobs from one band after another. A job has one slot, however many chains reach it.
-type Collector { slots: SideTable<JobId, Recall?> }
+type Collector { slots: SideTable<JobId, Recall?>, scope: ProofOnly<Scope> }
   claim every at, slot in @slots.items {
     if slot is some(recall) { Int(recall.job) == at }
   }
 
-fn Collector.new(log: Logbook) -> Collector {
-  Collector { slots: SideTable.filled(log.jobs, none) }
+fn Collector.new(log: Logbook, scope: Scope) -> Collector {
+  claim result.scope == scope and result.is_sound(log)
+
+  Collector { slots: SideTable.filled(log.jobs, none), scope: proof_only(scope) }
 }
 
 fn Collector.add_band(edit self, log: Logbook, band: Band, spreads: [(Verdict, Spread)]) {
-  proved require band.is_from(log)
+  proved require band.is_ready(log),
+    verdicts.are_spreads(log, band, @scope, spreads),
+    @is_sound(log)
+  claim @is_sound(log) and @scope == old @scope
 
   for gauge in band.gauges {
     if not spreads.any(((_, spread)) => spread.reaches(gauge)) { continue }
@@ -42,12 +50,25 @@ fn Collector.add_use(
   spreads: [(Verdict, Spread)],
   use: EntryId,
 ) {
-  proved require band.is_from(log)
+  proved require band.is_ready(log),
+    verdicts.are_spreads(log, band, @scope, spreads),
+    @is_sound(log)
+  proved require log.entries.get(Int(use)) is some(row) and row.event == :used
+  claim @is_sound(log) and @scope == old @scope
 
   values = use.range.shared_with(band.range) else return
   job = use.job else panic("a use has a job")
   for (verdict, spread) in spreads {
     doubt = spread.doubt_at(band, log, use.gauge, use.when) else continue
+    spec path = spread.path_to(doubt)
+    spec rows = band.rows_along(path) + [use]
+    prove every value: Edge {
+      if values.has(value) { is_evidence(log, @scope, verdict, rows, value) }
+    } by {
+      bands.path_is_a_chain(band, log, path, use, value)
+    }
+
+    prove is_evidence(log, @scope, verdict, rows, values.low)
     if edit @slots[job] is some(recall) {
       if rank(log, verdict, use) < rank(log, recall.evidence.verdict, recall.evidence.use) {
         recall.evidence = Evidence { verdict, use, chain: spread.chain(band, doubt) }
@@ -80,6 +101,10 @@ fn Collector.finish(self) -> List<Recall> {
     }
   }
 
+  claim every listed in result {
+    any slot in @slots.items { slot is some(recall) and identical(listed, recall) }
+  }
+
   var found = @slots.items.filter_map(slot => slot)
   found.sort_by_int(recall => Int(recall.evidence.verdict))
   found
@@ -93,9 +118,16 @@ pub fn investigate(log: Logbook, scope: Scope) -> Findings {
     every b in 0..a { result.recalls[a].job != result.recalls[b].job }
   }
 
-  var doubtful = periods.Collector.new(), jobs = Collector.new(log)
+  // Every job comes with a chain of real rows, and so does every value that's listed as in doubt.
+  claim every recall in result.recalls { recall.is_justified(log, scope) }
+
+  var doubtful = periods.Collector.new(), jobs = Collector.new(log, scope)
   for unit in bands.units(log) {
+    invariant jobs.is_sound(log) and jobs.scope == scope
+
     for range in unit.bands {
+      invariant jobs.is_sound(log) and jobs.scope == scope
+
       band = unit.band(log, range)
       spreads = verdicts.spreads(log, band, scope)
       doubtful.add_doubts(log, band, spreads)

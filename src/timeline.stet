@@ -63,6 +63,7 @@ spec fn reaches(steps: [Step], cause: Cause, period: Int) -> Bool {
 pub spec fn can_reach(roles: [Role], cause: Cause, period: Int) -> Bool {
   claim if result { cause.step < roles.size and 0 <= period <= roles.size }
   claim if result and not cause.is_inherited { roles[cause.step].raises_doubt() }
+  claim if result and period <= cause.step { not cause.is_inherited and roles[cause.step] != :drop }
 
   reaches(roles.map(role => Step { role, has_inherited: true }), cause, period)
 }

@@ -21,12 +21,36 @@ fn Scope.has(self, origin: Entry) -> Bool {
     and (@since is not some(since) or origin.when.day >= since.day_number())
 }
 
+pub fn Scope.follows(self, verdict: Verdict, origin: Entry) -> Bool {
+  claim if result { (verdict == :recall) == (origin.event == :failed) }
+  claim if @gauge is none and @since is none {
+    result == ((verdict == :recall) == (origin.event == :failed))
+  }
+
+  @has(origin) and verdict_for(origin.event) == verdict
+}
+
+// There's a spread for each verdict, the more serious first, and each has exactly the doubt that
+// paths lead to from that verdict's causes.
+pub spec fn are_spreads(
+  log: Logbook,
+  band: Band,
+  scope: Scope,
+  spreads: [(Verdict, Spread)],
+) -> Bool {
+  spreads.size == 2
+    and spreads[0].0 == :recall
+    and spreads[1].0 == :review
+    and every (verdict, spread) in spreads {
+      spread.is_sound(band, log, origin => scope.follows(verdict, origin))
+        and spread.is_complete(band, log, origin => scope.follows(verdict, origin))
+    }
+}
+
 // Each verdict's doubt is followed by itself, so that a lesser one can never hide a recall.
 pub fn spreads(log: Logbook, band: Band, scope: Scope = Scope {}) -> List<(Verdict, Spread)> {
   proved require band.is_from(log)
+  claim are_spreads(log, band, scope, result)
 
-  Verdict.all.map(verdict => {
-    spread = band.spread(log, origin => scope.has(origin) and verdict_for(origin.event) == verdict)
-    (verdict, spread)
-  })
+  Verdict.all.map(verdict => (verdict, band.spread(log, origin => scope.follows(verdict, origin))))
 }

@@ -167,3 +167,11 @@ proof fn trust_taints_nothing(was: Band, now: Band, log: Logbook, place: Place) 
     if now.is_path(log, path) { was.is_path(log, path) }
   }
 }
+
+// The rows along a path are a chain to any use in its last period.
+pub proof fn path_is_a_chain(band: Band, log: Logbook, path: [Doubt], use: EntryId, value: Edge) {
+  require band.is_ready(log), band.is_path(log, path), band.range.has(value)
+  require log.entries.get(Int(use)) is some(row) and row.event == :used and row.range.has(value)
+  require band.ends_at(log, path, log.entries[use])
+  claim chains.is_chain(log, band.rows_along(path) + [use], value)
+}

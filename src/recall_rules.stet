@@ -1,0 +1,40 @@
+// The terms in which recalls.stet's claims are stated. None of this runs.
+part of recalls
+
+// The rows are a chain at this value, from a cause that's followed for this verdict.
+spec fn is_evidence(
+  log: Logbook,
+  scope: Scope,
+  verdict: Verdict,
+  rows: [EntryId],
+  value: Edge,
+) -> Bool {
+  chains.is_chain(log, rows, value) and scope.follows(verdict, log.entries[rows[0]])
+}
+
+spec fn Recall.lists(self, use: EntryId, value: Edge) -> Bool {
+  @measurements.get(use) is some(values) and ranges.holds(values, value)
+}
+
+spec fn Recall.is_justified(self, log: Logbook, scope: Scope) -> Bool {
+  rows = [@evidence.chain.origin] + @evidence.chain.calibrations + [@evidence.use]
+  (any value: Edge {
+    @lists(@evidence.use, value) and is_evidence(log, scope, @evidence.verdict, rows, value)
+  })
+    and every use: EntryId {
+      every value: Edge {
+        if @lists(use, value) {
+          is_doubtful(log, scope, use, value) and log.entries[use].job == @job
+        }
+      }
+    }
+}
+
+// Some chain ends in this use, at this value.
+spec fn is_doubtful(log: Logbook, scope: Scope, use: EntryId, value: Edge) -> Bool {
+  any rows: List<EntryId> {
+    rows.last() == use
+      and (is_evidence(log, scope, :recall, rows, value)
+        or is_evidence(log, scope, :review, rows, value))
+  }
+}
