@@ -170,6 +170,13 @@ pub spec fn Spread.found(self, gauge: GaugeId, period: Size) -> Doubt? {
   Doubt { gauge, period, cause: try cause }
 }
 
+// The use may have been made in a period that was found to be in doubt.
+pub spec fn Spread.doubts(self, band: Band, log: Logbook, use: Entry) -> Bool {
+  any period: Size {
+    band.may_fall_in(log, use.when, use.gauge, period) and @found(use.gauge, period) is not none
+  }
+}
+
 pub spec fn Spread.has_end_of(self, path: [Doubt]) -> Bool {
   path.last() is some(last) and @found(last.gauge, last.period) is not none
 }

@@ -1,6 +1,8 @@
 // The rules for a whole log, in terms of its rows alone. Only claims use these, so none of it runs.
-import ./logbook { Entry, EntryId, Logbook }
+import ./logbook { Entry, EntryId, Logbook, precedes }
 import ./ranges { Edge }
+import ./rows { Event }
+import ./when { When }
 
 // A chain is a failure, a drop or an adjustment, then any number of calibrations, and then a use.
 // All of its rows cover this value.
@@ -28,4 +30,77 @@ spec fn is_link(previous: Entry, work: Entry, is_first: Bool) -> Bool {
 
   is_with_it
     and (not work.when.is_before(previous.when) or (is_first and previous.event != :dropped))
+}
+
+// Nothing in the log could excuse this chain's use: no pass comes between any row of the chain and
+// the next. This asks nothing of which passes are good, so it holds whatever else the log has.
+pub spec fn is_unbroken(log: Logbook, rows: [EntryId], value: Edge) -> Bool {
+  every at in 1..rows.size {
+    log.entries.get(Int(rows[at])) is some(work)
+      and reaches(log, rows[at - 1], work.when, value, at == 1)
+  }
+}
+
+pub spec fn reaches(log: Logbook, id: EntryId, work: When, value: Edge, is_first: Bool) -> Bool {
+  cause = log.entries.get(Int(id)) else return false
+  if not is_first { return lasts_until(log, id, work, value) }
+  match cause.event {
+    :failed => lasts_until(log, id, work, value) or goes_back_to(log, id, work, value)
+    :dropped => lasts_until(log, id, work, value) and is_unanswered(log, id, value)
+    :adjusted => goes_back_to(log, id, work, value) and is_unchecked(log, id, value)
+    :passed | :used => false
+  }
+}
+
+// What a row did to the same gauge as another, if it covers this value.
+spec fn event_beside(log: Logbook, id: EntryId, other: EntryId, value: Edge) -> Event? {
+  row = try log.entries.get(Int(id))
+  beside = try log.entries.get(Int(other))
+  if beside.gauge == row.gauge and beside.range.has(value) { beside.event } else { none }
+}
+
+// The work may have come after the row, and before the gauge's next pass.
+pub spec fn lasts_until(log: Logbook, id: EntryId, work: When, value: Edge) -> Bool {
+  log.entries.get(Int(id)) is some(cause)
+    and not work.is_before(cause.when)
+    and every other: EntryId {
+      if event_beside(log, id, other, value) == :passed and precedes(log.entries, id, other) {
+        not log.entries[other].when.is_before(work)
+      }
+    }
+}
+
+// The work may have come before the row, and after the gauge's previous pass or adjustment.
+pub spec fn goes_back_to(log: Logbook, id: EntryId, work: When, value: Edge) -> Bool {
+  log.entries.get(Int(id)) is some(cause)
+    and not cause.when.is_before(work)
+    and every other: EntryId {
+      if event_beside(log, id, other, value) is some(:passed | :adjusted)
+          and precedes(log.entries, other, id) {
+        not work.is_before(log.entries[other].when)
+      }
+    }
+}
+
+// Each pass since the drop was recorded after an adjustment or a failure.
+pub spec fn is_unanswered(log: Logbook, drop: EntryId, value: Edge) -> Bool {
+  every pass: EntryId {
+    if event_beside(log, drop, pass, value) == :passed and precedes(log.entries, drop, pass) {
+      any other: EntryId {
+        event_beside(log, drop, other, value) is some(:adjusted | :failed)
+          and precedes(log.entries, drop, other)
+          and precedes(log.entries, other, pass)
+      }
+    }
+  }
+}
+
+// The gauge had no check earlier on the day of its adjustment.
+pub spec fn is_unchecked(log: Logbook, adjustment: EntryId, value: Edge) -> Bool {
+  every other: EntryId {
+    if event_beside(log, adjustment, other, value) is some(:passed | :failed)
+        and precedes(log.entries, other, adjustment) {
+      log.entries[other].when.day != log.entries[adjustment].when.day
+    }
+  }
 }

@@ -196,6 +196,37 @@ pub proof fn trust_adds_no_doubt(was: [Role], now: [Role], cause: Cause, period:
   }
 }
 
+// A doubt lasts while no good pass follows its cause.
+pub proof fn reaches_later_periods(roles: [Role], cause: Cause, period: Size) {
+  require cause.step < period <= roles.size
+  require every at in cause.step + 1..period { roles[at] != :good_pass }
+  require cause.is_inherited
+    or roles[cause.step] == :failure
+    or (roles[cause.step] == :drop and has_no_answer(roles, cause.step + 1))
+  claim can_reach(roles, cause, period)
+
+  if has_no_answer(roles, cause.step + 1) { is_not_confirmed(roles, cause.step + 1) }
+}
+
+// From this step on, a failure or an adjustment comes before any good pass.
+pub spec fn has_no_answer(roles: [Role], from: Size) -> Bool {
+  every pass in from..roles.size {
+    if roles[pass] == :good_pass {
+      any at in from..pass { roles[at] is :failure | :adjustment | :blind_adjustment }
+    }
+  }
+}
+
+proof fn is_not_confirmed(roles: [Role], from: Size) {
+  require has_no_answer(roles, from)
+  claim not is_confirmed(roles.map(role => Step { role, has_inherited: true }), from)
+  decreases roles.size - from
+
+  if from < roles.size and roles[from] is not :failure | :adjustment | :blind_adjustment {
+    is_not_confirmed(roles, from + 1)
+  }
+}
+
 // The rest of this file is about the harms that the rules are there to prevent.
 
 // Whatever the gauge's history holds after an adjustment, the same earlier periods are in doubt.

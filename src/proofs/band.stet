@@ -175,3 +175,130 @@ pub proof fn path_is_a_chain(band: Band, log: Logbook, path: [Doubt], use: Entry
   require band.ends_at(log, path, log.entries[use])
   claim chains.is_chain(log, band.rows_along(path) + [use], value)
 }
+
+// The doubt that a row casts on work at this time, which is in the period nearest to that row.
+spec fn Band.doubt_from(
+  self,
+  log: Logbook,
+  id: EntryId,
+  work: When,
+  value: Edge,
+  is_first: Bool,
+) -> Doubt? {
+  row = try log.entries.get(Int(id))
+  history = try @histories.items.get(Int(row.gauge))
+  step = try history.entries.find(id)
+  size = history.entries.size
+  period = if chains.lasts_until(log, id, work, value)
+      and not (is_first and row.event == :adjusted) {
+    max(
+      step + 1,
+      history.entries.find_where(
+        other => log.entries.get(Int(other)) is some(it) and not it.when.is_before(work)
+      ) else size,
+    )
+  } else {
+    min(
+      step,
+      history.entries.find_where(
+        other => log.entries.get(Int(other)) is some(it) and work.is_before(it.when)
+      ) else size,
+    )
+  }
+
+  Doubt {
+    gauge: row.gauge,
+    period: try Size.of(period),
+    cause: Cause { step: try Size.of(step), is_inherited: not is_first },
+  }
+}
+
+proof fn a_link_casts_doubt(
+  band: Band,
+  log: Logbook,
+  id: EntryId,
+  work: When,
+  value: Edge,
+  is_first: Bool,
+) {
+  require band.is_from(log), is_undivided(log, band.gauges, band.range), band.range.has(value)
+  require log.entries.get(Int(id)) is some(row)
+    and row.event != :used
+    and row.range.has(value)
+    and band.gauges.has(row.gauge)
+  require chains.reaches(log, id, work, value, is_first)
+  claim band.doubt_from(log, id, work, value, is_first) is some(doubt)
+    and band.id_at(doubt.place()) == id
+    and doubt.gauge == log.entries[id].gauge
+    and doubt.cause.is_inherited == not is_first
+    and band.casts(doubt)
+    and band.may_fall_in(log, work, doubt.gauge, doubt.period)
+
+  row = log.entries[id]
+  history = band.histories[row.gauge]
+  prove history.is_from(log, row.gauge, band.range) and history.has_all(log, row.gauge, band.range)
+  prove every other in history.entries { log.entries[other].range.has(value) }
+  prove band.doubt_from(log, id, work, value, is_first) is not none
+  if band.doubt_from(log, id, work, value, is_first) is some(doubt) {
+    step = doubt.cause.step
+    prove history.entries[step] == id
+    prove band.may_fall_in(log, work, doubt.gauge, doubt.period)
+    if step < doubt.period {
+      prove every at in step + 1..doubt.period { log.entries[history.entries[at]].event != :passed }
+      if is_first and row.event == :dropped {
+        prove timeline.has_no_answer(history.roles, step + 1)
+      }
+
+      timeline.reaches_later_periods(history.roles, doubt.cause, doubt.period)
+    } else {
+      prove every at in doubt.period..step {
+        log.entries[history.entries[at]].event is not :passed | :adjusted
+      }
+
+      prove history.roles[step] is :failure | :blind_adjustment
+    }
+  }
+}
+
+// An unbroken chain is a path in the band of its value, so a complete spread finds its use.
+pub proof fn a_chain_is_found(
+  band: Band,
+  log: Logbook,
+  spread: Spread,
+  is_followed: fn(Entry) -> Bool,
+  rows: List<EntryId>,
+  value: Edge,
+) {
+  require band.is_ready(log), band.range.has(value), spread.is_complete(band, log, is_followed)
+  require chains.is_chain(log, rows, value), chains.is_unbroken(log, rows, value)
+  require is_followed(log.entries[rows[0]]), band.gauges.has(log.entries[rows[rows.size - 1]].gauge)
+  claim spread.doubts(band, log, log.entries[rows[rows.size - 1]])
+
+  has_the_gauges(band, log, rows, value, 0)
+  path = range_list(1, rows.size).map(at => {
+    band.doubt_from(log, rows[at - 1], log.entries[rows[at]].when, value, at == 1)
+      else Doubt { gauge: GaugeId(0), period: 0, cause: Cause { step: 0, is_inherited: false } }
+  })
+
+  prove every at in 0..path.size {
+    band.id_at(path[at].place()) == rows[at]
+      and path[at].gauge == log.entries[rows[at]].gauge
+      and path[at].cause.is_inherited == (at > 0)
+      and band.casts(path[at])
+      and band.may_fall_in(log, log.entries[rows[at + 1]].when, path[at].gauge, path[at].period)
+  } by {
+    a_link_casts_doubt(band, log, rows[at], log.entries[rows[at + 1]].when, value, at == 0)
+  }
+
+  prove band.is_path(log, path) and band.starts_at(log, path, is_followed)
+  prove spread.has_end_of(path)
+}
+
+proof fn has_the_gauges(band: Band, log: Logbook, rows: [EntryId], value: Edge, from: Size) {
+  require band.is_ready(log), band.range.has(value), chains.is_chain(log, rows, value)
+  require from < rows.size, band.gauges.has(log.entries[rows[rows.size - 1]].gauge)
+  claim every at in from..rows.size { band.gauges.has(log.entries[rows[at]].gauge) }
+  decreases rows.size - from
+
+  if from + 1 < rows.size { has_the_gauges(band, log, rows, value, from + 1) }
+}
