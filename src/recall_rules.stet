@@ -38,3 +38,20 @@ spec fn is_doubtful(log: Logbook, scope: Scope, use: EntryId, value: Edge) -> Bo
         or is_evidence(log, scope, :review, rows, value))
   }
 }
+
+// A use at one value, and a verdict on it.
+data Finding { verdict: Verdict, use: EntryId, value: Edge }
+
+// An unbroken chain ends in this use, at this value, from a cause that's followed for this verdict.
+spec fn is_due(log: Logbook, scope: Scope, verdict: Verdict, use: EntryId, value: Edge) -> Bool {
+  any rows: List<EntryId> {
+    rows.last() == use
+      and is_evidence(log, scope, verdict, rows, value)
+      and chains.is_unbroken(log, rows, value)
+  }
+}
+
+// It lists the use at this value, under this verdict or a more serious one.
+spec fn Recall.answers(self, verdict: Verdict, use: EntryId, value: Edge) -> Bool {
+  @lists(use, value) and Int(@evidence.verdict) <= Int(verdict)
+}

@@ -33,11 +33,32 @@ fn Collector.add_band(edit self, log: Logbook, band: Band, spreads: [(Verdict, S
   proved require band.is_ready(log),
     verdicts.are_spreads(log, band, @scope, spreads),
     @is_sound(log)
-  claim @is_sound(log) and @scope == old @scope
+  claim @is_sound(log) and @keeps(old self)
+  claim every finding: Finding {
+    if is_with(log, band.gauges, finding) and is_found(log, band, spreads, finding) {
+      @has(finding)
+    }
+  }
 
-  for gauge in band.gauges {
+  for at, gauge in band.gauges {
+    invariant @is_sound(log) and @keeps(old self)
+    invariant every finding: Finding {
+      if is_with(log, band.gauges[..at], finding) and is_found(log, band, spreads, finding) {
+        @has(finding)
+      }
+    }
+
     if not spreads.any(((_, spread)) => spread.reaches(gauge)) { continue }
-    for use in gauge.work {
+    for done, use in gauge.work {
+      invariant @is_sound(log) and @keeps(old self)
+      invariant every finding: Finding {
+        if is_found(log, band, spreads, finding)
+            and (is_with(log, band.gauges[..at], finding)
+              or log.gauges[gauge].work[..done].has(finding.use)) {
+          @has(finding)
+        }
+      }
+
       if use.event == :used { @add_use(log, band, spreads, use) }
     }
   }
@@ -54,11 +75,17 @@ fn Collector.add_use(
     verdicts.are_spreads(log, band, @scope, spreads),
     @is_sound(log)
   proved require log.entries.get(Int(use)) is some(row) and row.event == :used
-  claim @is_sound(log) and @scope == old @scope
+  claim @is_sound(log) and @keeps(old self)
+  claim every finding: Finding {
+    if finding.use == use and is_found(log, band, spreads, finding) { @has(finding) }
+  }
 
   values = use.range.shared_with(band.range) else return
   job = use.job else panic("a use has a job")
-  for (verdict, spread) in spreads {
+  for at, (verdict, spread) in spreads {
+    invariant identical(self, old self)
+    invariant every earlier in spreads[..at] { not earlier.1.doubts(band, log, log.entries[use]) }
+
     doubt = spread.doubt_at(band, log, use.gauge, use.when) else continue
     spec path = spread.path_to(doubt)
     spec rows = band.rows_along(path) + [use]
@@ -121,17 +148,45 @@ pub fn investigate(log: Logbook, scope: Scope) -> Findings {
   // Every job comes with a chain of real rows, and so does every value that's listed as in doubt.
   claim every recall in result.recalls { recall.is_justified(log, scope) }
 
-  var doubtful = periods.Collector.new(), jobs = Collector.new(log, scope)
-  for unit in bands.units(log) {
-    invariant jobs.is_sound(log) and jobs.scope == scope
+  // No job is missed: a use at the end of an unbroken chain is listed, however long the chain.
+  claim every finding: Finding {
+    if is_due(log, scope, finding.verdict, finding.use, finding.value) {
+      any recall in result.recalls { recall.answers(finding.verdict, finding.use, finding.value) }
+    }
+  }
 
-    for range in unit.bands {
-      invariant jobs.is_sound(log) and jobs.scope == scope
+  var doubtful = periods.Collector.new(), jobs = Collector.new(log, scope)
+  units = bands.units(log)
+  for at, unit in units {
+    invariant jobs.is_sound(log) and jobs.scope == scope
+    invariant every finding: Finding {
+      if jobs.misses(log, finding) {
+        every done in units[..at] { not is_with(log, done.gauges, finding) }
+      }
+    }
+
+    spec earlier = jobs
+    for number, range in unit.bands {
+      invariant jobs.is_sound(log) and jobs.keeps(earlier)
+      invariant every finding: Finding {
+        if jobs.misses(log, finding) and is_with(log, unit.gauges, finding) {
+          not ranges.holds(unit.bands[..number], finding.value)
+        }
+      }
 
       band = unit.band(log, range)
       spreads = verdicts.spreads(log, band, scope)
       doubtful.add_doubts(log, band, spreads)
       jobs.add_band(log, band, spreads)
+      prove every finding: Finding {
+        if is_due(log, scope, finding.verdict, finding.use, finding.value)
+            and is_with(log, unit.gauges, finding)
+            and range.has(finding.value) {
+          jobs.has(finding)
+        }
+      } by {
+        what_is_due_is_found(log, band, scope, spreads, finding)
+      }
     }
   }
 

@@ -6,3 +6,58 @@ spec fn Collector.is_sound(self, log: Logbook) -> Bool {
     if slot is some(recall) { recall.is_justified(log, @scope) }
   }
 }
+
+spec fn Collector.has(self, finding: Finding) -> Bool {
+  any slot in @slots.items {
+    slot is some(recall) and recall.answers(finding.verdict, finding.use, finding.value)
+  }
+}
+
+spec fn Collector.keeps(self, was: Collector) -> Bool {
+  @scope == was.scope and every finding: Finding {
+    if was.has(finding) { @has(finding) }
+  }
+}
+
+// The use has this value, which is in the band, and the spread for the verdict has it in doubt.
+spec fn is_found(log: Logbook, band: Band, spreads: [(Verdict, Spread)], finding: Finding) -> Bool {
+  log.entries.get(Int(finding.use)) is some(row)
+    and row.event == :used
+    and row.range.has(finding.value)
+    and band.range.has(finding.value)
+    and spreads.get(Int(finding.verdict)) is some((_, spread))
+    and spread.doubts(band, log, row)
+}
+
+spec fn is_with(log: Logbook, gauges: [GaugeId], finding: Finding) -> Bool {
+  log.entries.get(Int(finding.use)) is some(row) and gauges.has(row.gauge)
+}
+
+spec fn Collector.misses(self, log: Logbook, finding: Finding) -> Bool {
+  is_due(log, @scope, finding.verdict, finding.use, finding.value) and not @has(finding)
+}
+
+proof fn what_is_due_is_found(
+  log: Logbook,
+  band: Band,
+  scope: Scope,
+  spreads: [(Verdict, Spread)],
+  finding: Finding,
+) {
+  require band.is_ready(log), verdicts.are_spreads(log, band, scope, spreads)
+  require band.range.has(finding.value), is_with(log, band.gauges, finding)
+  require is_due(log, scope, finding.verdict, finding.use, finding.value)
+  claim is_found(log, band, spreads, finding)
+
+  Finding { verdict, use, value } = finding
+  spread = spreads[Int(verdict)].1
+  prove every rows: List<EntryId> {
+    if rows.last() == use
+        and is_evidence(log, scope, verdict, rows, value)
+        and chains.is_unbroken(log, rows, value) {
+      spread.doubts(band, log, log.entries[use])
+    }
+  } by {
+    bands.a_chain_is_found(band, log, spread, origin => scope.follows(verdict, origin), rows, value)
+  }
+}
