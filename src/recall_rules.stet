@@ -55,3 +55,13 @@ spec fn is_due(log: Logbook, scope: Scope, verdict: Verdict, use: EntryId, value
 spec fn Recall.answers(self, verdict: Verdict, use: EntryId, value: Edge) -> Bool {
   @lists(use, value) and Int(@evidence.verdict) <= Int(verdict)
 }
+
+// The more serious verdict comes first, and then the job that the log named first.
+spec fn are_in_order(recalls: [Recall]) -> Bool {
+  every b in 0..recalls.size {
+    every a in 0..b {
+      (Int(recalls[a].evidence.verdict), recalls[a].job)
+        < (Int(recalls[b].evidence.verdict), recalls[b].job)
+    }
+  }
+}

@@ -132,6 +132,8 @@ fn Collector.finish(self) -> List<Recall> {
     any slot in @slots.items { slot is some(recall) and identical(listed, recall) }
   }
 
+  claim are_in_order(result)
+
   var found = @slots.items.filter_map(slot => slot)
   found.sort_by_int(recall => Int(recall.evidence.verdict))
   found
@@ -144,6 +146,8 @@ pub fn investigate(log: Logbook, scope: Scope) -> Findings {
   claim every a in 0..result.recalls.size {
     every b in 0..a { result.recalls[a].job != result.recalls[b].job }
   }
+
+  claim are_in_order(result.recalls)
 
   // Every job comes with a chain of real rows, and so does every value that's listed as in doubt.
   claim every recall in result.recalls { recall.is_justified(log, scope) }
