@@ -70,11 +70,6 @@ fn Unit.of(log: Logbook, gauges: [GaugeId]) -> Unit {
     if log.entries.get(Int(id)) is some(row) and gauges.has(row.gauge) and row.event != :used {
       cuts.has(row.range)
     }
-  } by {
-    prove log.gauges[log.entries[id].gauge].history.has(id)
-    prove log.gauges[log.entries[id].gauge].history
-      .map(entry => log.entries[entry].range)
-      .has(log.entries[id].range)
   }
 
   Unit { gauges, bands: ranges.bands(cuts) }
@@ -98,12 +93,7 @@ fn Band.of(log: Logbook, take gauges: List<GaugeId>, range: Range) -> Band {
   claim result.is_settled(log)
 
   var histories = SideTable<GaugeId, History>.filled(log.gauges, History.empty())
-  for at, gauge in gauges {
-    invariant are_histories(log, histories.items, gauges[..at], range)
-    invariant trusts_no_reference(log, histories.items)
-
-    histories[gauge] = History.of(log, gauge, range)
-  }
+  for gauge in gauges { histories[gauge] = History.of(log, gauge, range) }
 
   calibrations = index_calibrations(log, histories)
   var band = Band { range, gauges, histories, calibrations }
@@ -119,27 +109,13 @@ fn index_calibrations(
 
   var calibrations = SideTable<GaugeId, List<Place>>.filled(log.gauges, [])
   for number, history in histories.items {
-    invariant calibrations.items.size == log.gauges.size
     invariant has_only_calibrations(log, histories.items, calibrations.items)
-    invariant every place: Place {
-      if Int(place.gauge) < number { is_indexed(log, histories.items, calibrations.items, place) }
-    }
 
     gauge = GaugeId(number)
     for step, id in history.entries {
-      invariant calibrations.items.size == log.gauges.size
-      invariant has_only_calibrations(log, histories.items, calibrations.items)
-      invariant every place: Place {
-        if Int(place.gauge) < number or (place.gauge == gauge and place.step < step) {
-          is_indexed(log, histories.items, calibrations.items, place)
-        }
-      }
-
       // A failure is a cause of its own, whatever it was measured against.
       if id.event == :failed { continue }
       for at, reference in id.references {
-        invariant calibrations.items.size == log.gauges.size
-        invariant has_only_calibrations(log, histories.items, calibrations.items)
         invariant every place: Place {
           if Int(place.gauge) < number or (place.gauge == gauge and place.step < step) {
             is_indexed(log, histories.items, calibrations.items, place)
@@ -221,10 +197,6 @@ fn Band.unproven_passes(self) -> List<Place> {
 
   var found = List<Place>()
   for number, history in @histories.items {
-    invariant every place: Place {
-      if @role_at(place) == :unproven_pass and Int(place.gauge) < number { found.has(place) }
-    }
-
     for step, role in history.roles {
       invariant every place: Place {
         if @role_at(place) == :unproven_pass
@@ -376,7 +348,6 @@ pub fn Spread.chain(self, band: Band, last: Doubt) -> Chain {
 
   var doubt = last, calibrations = List<EntryId>()
   while doubt.cause.is_inherited {
-    invariant not doubt.cause.is_inherited or @inherited.has(doubt.place())
     invariant band.rows_along(@path_to(doubt)) + calibrations.reversed()
       == band.rows_along(@path_to(last))
 

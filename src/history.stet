@@ -102,10 +102,7 @@ pub fn History.of(log: Logbook, gauge: GaugeId, band: Range) -> History {
     if entry.event.is_check() { latest_check = entry.when }
   }
 
-  spec first_roles = roles
   for at, role in copy roles {
-    invariant only_passes_differ(log, entries, first_roles, roles)
-
     if role == :failure { contradict_passes(log, entries, at, edit roles) }
   }
 

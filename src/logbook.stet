@@ -110,7 +110,6 @@ pub fn Logbook.read(text: Str) -> Logbook {
 
   for at, edit gauge in log.gauges {
     invariant every done in 0..at { is_in_order(log.entries, log.gauges[done].history) }
-    invariant every left in at..log.gauges.size { is_in_row_order(log.gauges[left].history) }
 
     put_in_order(edit gauge, log.entries)
   }
@@ -134,16 +133,7 @@ fn Logbook.add(edit self, row: Row) {
 
   gauge = @mention_gauge(row.gauge, row)
   var references = List<GaugeId>()
-  for name in row.references {
-    invariant if row.extent is some(given) {
-      measures(@gauges, gauge, given.range, given.unit)
-        and every reference in references { measures(@gauges, reference, given.range, given.unit) }
-    }
-
-    invariant row.extent is not none or references.is_empty()
-
-    references.push(@mention_gauge(name, row))
-  }
+  for name in row.references { references.push(@mention_gauge(name, row)) }
 
   if references.has(gauge) {
     fail BadLog { line: row.line, reason: "{row.gauge} can't be its own reference" }
@@ -163,13 +153,8 @@ fn Logbook.add(edit self, row: Row) {
   })
 
   prove is_on_scale(@gauges, @entries[id])
-  prove every entry in @entries { is_on_scale(@gauges, entry) }
   if row.event == :used { @gauges[gauge].work.push(id) } else { @gauges[gauge].history.push(id) }
-  for reference in references {
-    invariant every entry in @entries { is_on_scale(@gauges, entry) }
-
-    @gauges[reference].work.push(id)
-  }
+  for reference in references { @gauges[reference].work.push(id) }
 }
 
 // Units are never converted, so a second unit for a gauge is refused: doubt couldn't cross to it.

@@ -41,7 +41,6 @@ fn Collector.add_band(edit self, log: Logbook, band: Band, spreads: [(Verdict, S
   }
 
   for at, gauge in band.gauges {
-    invariant @is_sound(log) and @keeps(old self)
     invariant every finding: Finding {
       if is_with(log, band.gauges[..at], finding) and is_found(log, band, spreads, finding) {
         @has(finding)
@@ -50,7 +49,6 @@ fn Collector.add_band(edit self, log: Logbook, band: Band, spreads: [(Verdict, S
 
     if not spreads.any(((_, spread)) => spread.reaches(gauge)) { continue }
     for done, use in gauge.work {
-      invariant @is_sound(log) and @keeps(old self)
       invariant every finding: Finding {
         if is_found(log, band, spreads, finding)
             and (is_with(log, band.gauges[..at], finding)
@@ -162,7 +160,6 @@ pub fn investigate(log: Logbook, scope: Scope) -> Findings {
   var doubtful = periods.Collector.new(), jobs = Collector.new(log, scope)
   units = bands.units(log)
   for at, unit in units {
-    invariant jobs.is_sound(log) and jobs.scope == scope
     invariant every finding: Finding {
       if jobs.misses(log, finding) {
         every done in units[..at] { not is_with(log, done.gauges, finding) }

@@ -132,7 +132,6 @@ fn earlier_causes(steps: [Step]) -> List<Cause?> {
   confirmed = confirmed_periods(steps)
   var causes = List<Cause?>.filled(steps.size + 1, none)
   for at, step in steps {
-    invariant every period in 0..=at { is_earlier_cause(steps, period, causes[period]) }
     invariant every period in at + 1..=steps.size { causes[period] is none }
 
     is_unanswered_drop = step.role == :drop and not confirmed[at + 1]
@@ -173,9 +172,6 @@ pub proof fn causes_by_role(steps: [Step], roles: [Role]) {
       reaches(steps, cause, period) == (can_reach(roles, cause, period) and applies(steps, cause))
     }
   }
-
-  all = roles.map(role => Step { role, has_inherited: true })
-  prove every period in 0..=steps.size { is_confirmed(steps, period) == is_confirmed(all, period) }
 }
 
 // The second history is the first, with some of its unproven passes counted as good.
@@ -204,8 +200,6 @@ pub proof fn reaches_later_periods(roles: [Role], cause: Cause, period: Size) {
     or roles[cause.step] == :failure
     or (roles[cause.step] == :drop and has_no_answer(roles, cause.step + 1))
   claim can_reach(roles, cause, period)
-
-  if has_no_answer(roles, cause.step + 1) { is_not_confirmed(roles, cause.step + 1) }
 }
 
 // From this step on, a failure or an adjustment comes before any good pass.
@@ -214,16 +208,6 @@ pub spec fn has_no_answer(roles: [Role], from: Size) -> Bool {
     if roles[pass] == :good_pass {
       any at in from..pass { roles[at] is :failure | :adjustment | :blind_adjustment }
     }
-  }
-}
-
-proof fn is_not_confirmed(roles: [Role], from: Size) {
-  require has_no_answer(roles, from)
-  claim not is_confirmed(roles.map(role => Step { role, has_inherited: true }), from)
-  decreases roles.size - from
-
-  if from < roles.size and roles[from] is not :failure | :adjustment | :blind_adjustment {
-    is_not_confirmed(roles, from + 1)
   }
 }
 

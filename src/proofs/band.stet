@@ -110,8 +110,6 @@ proof fn inheriting_stays_sound(
       now.path_to(doubt) == was.path_to(doubt) and now.explains(band, log, doubt, is_followed)
     }
   }
-
-  prove was.explains(band, log, source, is_followed)
 }
 
 // So far, only passes at an outside laboratory count as good.
@@ -136,16 +134,6 @@ proof fn inherits_if_tainted(spread: Spread, band: Band, log: Logbook, place: Pl
   require spread.is_sound(band, log, _ => true), spread.is_complete(band, log, _ => true)
   require every gauge: GaugeId { spread.has_passed_on(band, log, gauge, place) }
   claim spread.inherited.has(place) == band.is_tainted(log, place)
-
-  if spread.inherited.get(place) is some(source) {
-    path_taints(band, log, spread.path_to(source), place)
-  }
-}
-
-proof fn path_taints(band: Band, log: Logbook, path: List<Doubt>, place: Place) {
-  require band.is_path(log, path)
-  require band.passes_on(log, path[path.size - 1].gauge, path[path.size - 1].period, place)
-  claim band.is_tainted(log, place)
 }
 
 proof fn trust_taints_nothing(was: Band, now: Band, log: Logbook, place: Place) {
@@ -161,10 +149,6 @@ proof fn trust_taints_nothing(was: Band, now: Band, log: Logbook, place: Place) 
       doubt.cause,
       doubt.period,
     )
-  }
-
-  prove every path: List<Doubt> {
-    if now.is_path(log, path) { was.is_path(log, path) }
   }
 }
 
@@ -291,7 +275,6 @@ pub proof fn a_chain_is_found(
   }
 
   prove band.is_path(log, path) and band.starts_at(log, path, is_followed)
-  prove spread.has_end_of(path)
 }
 
 proof fn has_the_gauges(band: Band, log: Logbook, rows: [EntryId], value: Edge, from: Size) {
