@@ -95,7 +95,7 @@ fn Band.of(log: Logbook, take gauges: List<GaugeId>, range: Range) -> Band {
   var histories = SideTable<GaugeId, History>.filled(log.gauges, History.empty())
   for gauge in gauges { histories[gauge] = History.of(log, gauge, range) }
 
-  calibrations = index_calibrations(log, histories)
+  calibrations = index_calibrations(log, gauges, histories)
   var band = Band { range, gauges, histories, calibrations }
   band.settle_passes(log)
   band
@@ -103,21 +103,27 @@ fn Band.of(log: Logbook, take gauges: List<GaugeId>, range: Range) -> Band {
 
 fn index_calibrations(
   log: Logbook,
+  gauges: [GaugeId],
   histories: SideTable<GaugeId, History>,
 ) -> SideTable<GaugeId, List<Place>> {
+  proved require every gauge: GaugeId {
+    if histories.items.get(Int(gauge)) is some(history) {
+      gauges.has(gauge) or history.entries.is_empty()
+    }
+  }
+
   claim is_index(log, histories.items, result.items)
 
   var calibrations = SideTable<GaugeId, List<Place>>.filled(log.gauges, [])
-  for number, history in histories.items {
+  for number, gauge in gauges {
     invariant has_only_calibrations(log, histories.items, calibrations.items)
 
-    gauge = GaugeId(number)
-    for step, id in history.entries {
+    for step, id in histories[gauge].entries {
       // A failure is a cause of its own, whatever it was measured against.
       if id.event == :failed { continue }
       for at, reference in id.references {
         invariant every place: Place {
-          if Int(place.gauge) < number or (place.gauge == gauge and place.step < step) {
+          if gauges[..number].has(place.gauge) or (place.gauge == gauge and place.step < step) {
             is_indexed(log, histories.items, calibrations.items, place)
           }
         }
@@ -192,20 +198,21 @@ fn Band.settle_passes(edit self, log: Logbook) {
 
 fn Band.unproven_passes(self) -> List<Place> {
   claim every place: Place {
-    if @role_at(place) == :unproven_pass { result.has(place) }
+    if @gauges.has(place.gauge) and @role_at(place) == :unproven_pass { result.has(place) }
   }
 
   var found = List<Place>()
-  for number, history in @histories.items {
-    for step, role in history.roles {
+  for number, gauge in @gauges {
+    for step, role in @histories[gauge].roles {
       invariant every place: Place {
         if @role_at(place) == :unproven_pass
-            and (Int(place.gauge) < number or (Int(place.gauge) == number and place.step < step)) {
+            and (@gauges[..number].has(place.gauge)
+              or (place.gauge == gauge and place.step < step)) {
           found.has(place)
         }
       }
 
-      if role == :unproven_pass { found.push(Place { gauge: GaugeId(number), step }) }
+      if role == :unproven_pass { found.push(Place { gauge, step }) }
     }
   }
 
@@ -231,10 +238,7 @@ pub fn Band.spread(self, log: Logbook, is_followed: fn(Entry) -> Bool) -> Spread
     paths: proof_only(SpecMap()),
   }
 
-  var steps = SideTable<GaugeId, List<Step>>.filled_by(
-    @histories.items,
-    history => first_steps(log, history, is_followed),
-  )
+  var steps = @first_steps(log, is_followed)
   var waiting = Deque<GaugeId>(), is_waiting = SideTable<GaugeId, Bool>.filled(log.gauges, false)
   for at, gauge in @gauges {
     invariant is_queued(is_waiting.items, waiting.items())
@@ -298,11 +302,39 @@ pub fn Band.spread(self, log: Logbook, is_followed: fn(Entry) -> Bool) -> Spread
   spread
 }
 
-fn first_steps(log: Logbook, history: History, is_followed: fn(Entry) -> Bool) -> List<Step> {
-  List.filled_by(history.roles.size, at => Step {
-    role: history.roles[at],
-    is_followed: history.roles[at].raises_doubt() and is_followed(log.entries[history.entries[at]]),
-  })
+fn Band.first_steps(
+  self,
+  log: Logbook,
+  is_followed: fn(Entry) -> Bool,
+) -> SideTable<GaugeId, List<Step>> {
+  proved require @is_from(log)
+  claim result.items.size == log.gauges.size
+  claim every gauge: GaugeId {
+    if result.items.get(Int(gauge)) is some(own) { @are_first_steps(log, gauge, own, is_followed) }
+  }
+
+  var steps = SideTable<GaugeId, List<Step>>.filled(log.gauges, [])
+  for done, gauge in @gauges {
+    invariant steps.items.size == log.gauges.size
+    invariant every other: GaugeId {
+      if steps.items.get(Int(other)) is some(own) {
+        if @gauges[..done].has(other) {
+          @are_first_steps(log, other, own, is_followed)
+        } else {
+          own.is_empty()
+        }
+      }
+    }
+
+    history = @histories[gauge]
+    steps[gauge] = List.filled_by(history.roles.size, at => Step {
+      role: history.roles[at],
+      is_followed: history.roles[at].raises_doubt()
+        and is_followed(log.entries[history.entries[at]]),
+    })
+  }
+
+  steps
 }
 
 pub fn Spread.reaches(self, gauge: GaugeId) -> Bool { not @causes[gauge].is_empty() }

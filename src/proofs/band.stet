@@ -7,6 +7,23 @@ spec fn is_queued(is_waiting: [Bool], waiting: [GaugeId]) -> Bool {
   }
 }
 
+spec fn Band.are_first_steps(
+  self,
+  log: Logbook,
+  gauge: GaugeId,
+  steps: [Step],
+  is_followed: fn(Entry) -> Bool,
+) -> Bool {
+  @histories.items.get(Int(gauge)) is some(history)
+    and steps.size == history.roles.size
+    and every at, step in steps {
+      step.role == history.roles[at]
+        and not step.has_inherited
+        and row_at(log, @histories.items, Place { gauge, step: at }) is some(row)
+        and step.is_followed == (step.role.raises_doubt() and is_followed(row))
+    }
+}
+
 // The steps mirror the band's roles, and what has been inherited so far.
 spec fn Spread.has_steps(
   self,
