@@ -58,3 +58,5 @@ SPEC.md is a brief, so these are decided here. Where in doubt, the choice lists 
   are in the order that the log first names them.
 - `--from` and `--since` only choose which causes to follow. The whole log still decides which
   passes are good.
+- In `--csv`, a cell that a spreadsheet could run as a formula gets a `'` in front. That includes one
+  that begins with a negative value.
