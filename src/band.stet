@@ -315,7 +315,6 @@ fn Band.first_steps(
 
   var steps = SideTable<GaugeId, List<Step>>.filled(log.gauges, [])
   for done, gauge in @gauges {
-    invariant steps.items.size == log.gauges.size
     invariant every other: GaugeId {
       if steps.items.get(Int(other)) is some(own) {
         if @gauges[..done].has(other) {

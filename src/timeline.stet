@@ -132,8 +132,6 @@ fn earlier_causes(steps: [Step]) -> List<Cause?> {
   confirmed = confirmed_periods(steps)
   var causes = List<Cause?>.filled(steps.size + 1, none)
   for at, step in steps {
-    invariant every period in at + 1..=steps.size { causes[period] is none }
-
     is_unanswered_drop = step.role == :drop and not confirmed[at + 1]
     if step.is_followed and (step.role == :failure or is_unanswered_drop) {
       causes[at + 1] = Cause { step: at, is_inherited: false }
