@@ -6,11 +6,11 @@ SPEC.md is a brief, so these are decided here. Where in doubt, the choice lists 
 1. **May an adjusted gauge vouch for the reference that it was once calibrated against?** Today it
    may, and this is the one choice that lists less. B is dropped, A is checked against B, and A does
    job J. Then A is adjusted, A passes at an outside laboratory, and B, unadjusted, passes against
-   A. That's a good check of B, so B's drop is cleared, and J with it. Without A's pass, J would stay
-   listed. So rule 4 is read as "such a pass says nothing of how the gauge read before", and not as
-   "no such pass can ever help to take a job off the list". The stricter reading would have a failure
-   of B, years later, reach J past all of B's good checks against A. It matters only where gauges
-   are calibrated against each other in a loop.
+   A. That's a good check of B, so B's drop is cleared, and J with it. Without A's pass, J would
+   stay listed. So rule 4 is read as "such a pass says nothing of how the gauge read before", and
+   not as "no such pass can ever help to take a job off the list". The stricter reading would have a
+   failure of B, years later, reach J past all of B's good checks against A. It matters only where
+   gauges are calibrated against each other in a loop.
 2. **Does a later good check of an instrument clear the doubt that it took from its reference?**
    No. The check ends the doubt, but the jobs done in between relied on a failed calibration, and
    stay listed.
@@ -58,5 +58,5 @@ SPEC.md is a brief, so these are decided here. Where in doubt, the choice lists 
   are in the order that the log first names them.
 - `--from` and `--since` only choose which causes to follow. The whole log still decides which
   passes are good.
-- In `--csv`, a cell that a spreadsheet could run as a formula gets a `'` in front. That includes one
-  that begins with a negative value.
+- In `--csv`, a cell that a spreadsheet could run as a formula gets a `'` in front. That includes
+  one that begins with a negative value.

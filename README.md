@@ -30,7 +30,7 @@ It's a UTF-8 CSV file, or `-` for standard input. It needs these six columns, an
 
 | Column | Holds |
 |-|-|
-| `date` | `2026-03-01` or `2026-03-01 14:30`, on one clock. Rows may come in any order, except that a gauge's rows with the same date and time must be in the order they happened. |
+| `date` | `2026-03-01` or `2026-03-01 14:30`, on one clock. Rows may come in any order, except that a gauge's rows with the same date and time must be in the order they happened. If a gauge's rows run newest first and that order would matter, the log may be refused. |
 | `gauge` | The instrument's name. Case doesn't matter here, or in a job's name. |
 | `event` | `pass` or `fail` for a check, `adjust`, `drop`, or `use`. |
 | `range` | `0..25 mm` or `12.5 mm`, with both ends included, and up to nine digits on each side of the point. For a `fail`, give all that may be out of tolerance, and not just the points tested. A `drop`, or an `adjust` with no reference, may leave it blank to mean the whole gauge. |
@@ -57,23 +57,50 @@ otherwise `unconfirmed`. In a range, `>50` or `<50` leaves out 50 itself. NOTES.
 points, and the open questions.
 
 ## What's proved, and what's tested
-Proved for one gauge at one value, once it's known which of its passes were good, which adjustments
-had a check first and which calibrations were against a reference in doubt:
-- A service period is in doubt exactly when one of the causes above reaches it, and the cause that's
-  found for it is one that does. The periods on both sides of a failure are always in doubt.
-- Nothing in the gauge's history after an adjustment changes which earlier periods are in doubt
-  (unless `--from` or `--since` leaves that adjustment out).
-- A gauge with no fault of its own isn't in doubt before its first calibration against a doubtful one.
+The proofs begin with the rows as they were read, in any order, and end with the list of jobs before
+it's printed. They're about runs that finish. With `--from` or `--since`, they're about the causes
+that are followed.
 
-Also proved:
-- The recall list has no job twice, and has every job that the search found.
-- The bands that a scale is cut into cover it with no gap or overlap, and no range that it's cut by
-  ends inside one.
+A *chain* is a failure, a drop or an adjustment, then any number of calibrations, each against the
+gauge before it, and then a use of the last gauge. All of its rows cover one value.
 
-Only tested: working out those three facts about each row, following doubt from gauge to gauge,
-matching uses to periods and ranges, the chains of evidence, reading the log and wording the
-reports. The jobs, their verdicts and the values in doubt are compared with a plain model on
-thousands of generated logs, and every chain in those is checked link by link.
+Proved for a whole log (src/chains.stet has the exact terms):
+- **No job is missed.** Take a chain from a failure, of any length, where no gauge has a pass at
+  that value between its own row and the next one in the chain. If the first work came before the
+  failure, no adjustment lies between them either. Then the use is listed at that value, as
+  `recall`.
+- **A later pass doesn't undo an adjustment's doubt.** Such a chain is also listed if it goes back
+  from an adjustment that had no check earlier that day, whatever passes follow. So is one that goes
+  forward from a drop, if the gauge's later passes all come after an adjustment or a failure.
+- **Doubt goes only forward, and stays in range.** Each listed job has a chain of real rows, which
+  begins with a failure exactly when the verdict is `recall`. Each value that's listed as in doubt
+  has a chain too. No row in one is known to come before the row that it follows, except for the
+  failed or adjusted gauge's own earlier work.
+- No job is listed twice. Those to recall come first, and within a verdict they keep their order.
+
+Where passes do lie in between, these are proved at each value of each gauge. They take as given
+which adjustments were blind, and which passes were recorded together with a failure.
+- A service period is in doubt exactly when one of the causes above reaches it, directly or through
+  any number of calibrations. Every use that may fall in such a period is added to the list.
+- No pass counts as good if a reference of it was in doubt, and none is refused for its references'
+  sake unless one was.
+- As long as a gauge's earlier passes and calibrations are judged the same, nothing in its history
+  after an adjustment changes which earlier periods are in doubt (unless `--from` or `--since`
+  leaves that adjustment out). Among gauges that are calibrated against each other in a loop, they
+  may not be judged the same, which is the first question in NOTES.md.
+
+Only tested:
+- Which adjustments are blind, which passes a failure contradicts, and that gauges can't clear each
+  other.
+- That no use outside a period in doubt is listed, which use a chain cites, and its last good check.
+- That no pass after an adjustment clears the gauge's earlier work in any other way, loops aside.
+- What `periods` and the table of gauges in doubt show, and which causes `--from` and `--since`
+  pick.
+- Reading the rows and matching names, and printing the reports.
+
+The jobs, their order, chains and values, the periods and the table are compared with a plain model
+on generated logs, which have shuffled rows, two units and negative values. The printed reports for
+those logs are read back and compared too.
 
 A log of 1.1 million rows for 5,000 gauges takes under two seconds and 200 MB. Time grows with the
 number of rows times the number of different ends that the checks' ranges have, so 10,000 checks
