@@ -38,7 +38,8 @@ SPEC.md is a brief, so these are decided here. Where in doubt, the choice lists 
 
 ## Other rules
 - An adjustment counts as checked if the gauge passed or failed a check earlier that day, and no
-  timed use of it, or calibration against it, lies in between. Otherwise it's blind.
+  timed use of it, or calibration against it, lies in between. Otherwise it's blind. This too is
+  judged at each value by itself.
 - The doubt before a failure or a blind adjustment stops at a checked adjustment, as it does at a
   good check. It goes on through a blind one, and to the start of the log if nothing stops it.
 - A pass that's recorded at the same time as a failure, with no adjustment or drop between them,

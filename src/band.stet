@@ -72,7 +72,8 @@ fn Unit.of(log: Logbook, gauges: [GaugeId]) -> Unit {
     }
   }
 
-  Unit { gauges, bands: ranges.bands(cuts) }
+  blinding = gauges.flat_map(id => histories.blinding_ranges(log, id))
+  Unit { gauges, bands: ranges.bands(cuts + blinding) }
 }
 
 pub fn Unit.band(self, log: Logbook, range: Range) -> Band {

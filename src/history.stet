@@ -115,11 +115,32 @@ fn adjustment_role(log: Logbook, adjustment: Entry, latest_check: When?, band: R
   check = latest_check else return :blind_adjustment
   if check.day != adjustment.when.day { return :blind_adjustment }
 
+  has_worked = work_between(log, check, adjustment).any(id => id.range.overlaps(band))
+  if has_worked { :blind_adjustment } else { :adjustment }
+}
+
+// Returns the gauge's work that's known to have come after a check, and before an adjustment on the
+// same day.
+fn work_between(log: Logbook, check: When, adjustment: Entry) -> [EntryId] {
   work = log.gauges[adjustment.gauge].work
   first = work.partition_point(id => id.when.earliest() <= check.earliest())
   end = work.partition_point(id => id.when.earliest() < adjustment.when.earliest())
-  has_worked = first < end and work[first..end].any(id => id.range.overlaps(band))
-  if has_worked { :blind_adjustment } else { :adjustment }
+  work[first..max(first, end)]
+}
+
+// Returns the ranges of any work that could make one of the gauge's adjustments blind. It's blind
+// only at that work's values, so a band mustn't straddle their ends.
+pub fn blinding_ranges(log: Logbook, gauge: GaugeId) -> List<Range> {
+  var found = List<Range>(), first_check: When? = none
+  for id in log.gauges[gauge].history {
+    if first_check?.day != id.when.day { first_check = none }
+    if id.event.is_check() and first_check is none { first_check = id.when }
+    if id.event == :adjusted and first_check is some(check) {
+      found.extend(work_between(log, check, log.entries[id]).map(work => work.range))
+    }
+  }
+
+  found
 }
 
 spec fn only_passes_differ(log: Logbook, entries: [EntryId], was: [Role], now: [Role]) -> Bool {

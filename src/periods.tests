@@ -78,3 +78,12 @@ test "every gauge's periods, and the reasons for their doubt, match a plain mode
     }
   }
 }
+
+test "work between a check and an adjustment makes it blind only at that work's values" {
+  rows = """
+    2026-01-01 10:00,A,pass,0..9 V,,
+    2026-01-01 11:00,A,use,5..9 V,,J1
+    2026-01-01 12:00,A,adjust,0..9 V,,
+    """
+  expect described(rows)[1..3] == ["A 0..<5 [2,4] unconfirmed", "A 5..9 [2,4] review 4"]
+}
