@@ -48,10 +48,14 @@ pub fn random_log(seed: u64) -> List<Line> {
 fn random_lines(edit rng: random.Rng, first_gauge: Int, gauges: Size) -> List<Line> {
   var lines = List<Line>()
   kinds: List<Kind> = [:pass, :pass, :pass, :pass, :failure, :adjust, :drop, :use, :use, :use]
-  for day in 1..=1 + rng.below(12) {
-    has_times = List.filled_by(gauges, _ => rng.below(3) == 0)
+
+  // Some logs have a few crowded days, on which the times decide.
+  is_crowded = rng.below(3) == 0
+  (days, rows_per_day) = if is_crowded { (3, 14) } else { (12, 6) }
+  for day in 1..=1 + rng.below(days) {
+    has_times = List.filled_by(gauges, _ => is_crowded or rng.below(3) == 0)
     var hour = 10
-    for _ in 0..rng.below(6) {
+    for _ in 0..rng.below(rows_per_day) {
       hour += rng.below(2)
       gauge = first_gauge + rng.below(gauges)
       kind = kinds[rng.below(kinds.size)]
