@@ -51,6 +51,22 @@ test "a log that's newest first is refused only where the order of its rows woul
   expect log_of("2026-03-02,A,pass,1 mm,,\n{rest}").entries.size == 3
 }
 
+test "a log that's newest first is refused even if the gauge's checks are all on one day" {
+  visit = "2026-03-01,A,pass,1 mm,,\n2026-03-01,A,adjust,,,"
+  earlier = each("2026-02-01,A,use,1 mm,,J1", "2026-02-01,B,pass,1 mm,A,")
+  expect log_of("{visit}\n{earlier}") fails BadLog { line: 3, .. }
+}
+
+test "a log that's newest first is refused if two passes on one day have different references" {
+  rest = "2026-03-01,A,pass,1 mm,B;C,\n2026-01-01,A,pass,1 mm,,"
+  expect log_of("2026-03-01,A,pass,1 mm,{each("", "B", "B;D")},\n{rest}") fails BadLog {
+    line: 3,
+    ..,
+  }
+
+  expect log_of("2026-03-01,A,pass,2 mm,C;B,\n{rest}").entries.size == 3
+}
+
 test "rows in any order are read, unless that order is unclear" (seed: u64) {
   lines = model.shuffled_log(seed)
   if model.has_unclear_order(lines) {
