@@ -1,3 +1,4 @@
+import random
 import time
 import ./model { Line, World }
 import ./samples { half_units, log_from, log_of, periods_at, span_of }
@@ -315,5 +316,55 @@ test "a use is listed exactly when the table has its gauge in doubt then" (seed:
 
       expect is_listed(findings.recalls, row, value) == is_in_table
     }
+  }
+}
+
+// Returns a few rows in time order, for two gauges on three days. Each use is a job of its own.
+fn small_log(edit rng: random.Rng) -> List<Line> {
+  kinds: List<model.Kind> = [:pass, :pass, :pass, :failure, :adjust, :drop, :use, :use]
+  has_times = rng.below(3) == 0
+  lines = List.filled_by(3 + rng.below(5), job => {
+    (gauge, kind) = (rng.below(2), kinds[rng.below(kinds.size)])
+    is_timed = if kind == :use { rng.below(2) == 0 } else { has_times }
+    has_reference = kind is :pass | :failure | :adjust and rng.below(2) == 0
+    Line {
+      day: 1 + rng.below(3),
+      hour: if is_timed { 10 + rng.below(2) } else { none },
+      gauge,
+      kind,
+      range: (0, 2),
+      references: if has_reference { [1 - gauge] } else { [] },
+      job,
+    }
+  })
+
+  lines.sorted_by(line => line.time())
+}
+
+fn verdicts_by_job(log: Logbook) -> Map<Text, Verdict> {
+  Map.of(find_recalls(log), recall => (log.jobs[recall.job], recall.evidence.verdict))
+}
+
+type Part = whole_log | one_gauge | one_history
+
+fn Part.has(self, line: Line) -> Bool {
+  self == :whole_log or (line.gauge == 0 and (self == :one_gauge or line.kind != :use))
+}
+
+// This one doesn't rest on the model's rules.
+test "rows that are turned newest first are refused, or give the same verdicts" (seed: u64) {
+  var rng = random.new(seed)
+  turned = each(Part.all)
+  for _ in 0..100 {
+    lines = small_log(edit rng)
+    picked = lines.filter(line => turned.has(line))
+
+    // If no row is known to come before another, nothing could show which way they run.
+    if not picked.any(line => picked.any(other => line.is_before(other))) { continue }
+    log = log_from(lines.filter(line => not turned.has(line)) + picked.reversed()) catch _ {
+      continue
+    }
+
+    expect verdicts_by_job(log) == verdicts_by_job(log_from(lines))
   }
 }
