@@ -50,8 +50,10 @@ SPEC.md is a brief, so these are decided here. Where in doubt, the choice lists 
   that pass.
 - A reference is taken to be sound wherever the log casts no doubt on it, even if it was never
   checked there.
-- A gauge's checks, adjustments and drops on one day must all have a time, or all have none. If they
-  share a time, are of different kinds and the gauge's rows run newest first, the log is refused.
+- A gauge's checks, adjustments and drops on one day must all have a time, or all have none.
+- Where two of those share a time, and are of different kinds or are passes with different
+  references, the log is refused if it runs newest first. It's also refused if just that gauge's
+  rows do, with or without its uses.
 - A unit can't begin like a number, unless it's a reciprocal such as `1/min`. So `0 -25mm` is
   refused, and not read as the value 0.
 - A gauge can't be its own reference, and no cell that's read may hold a control character.

@@ -2,7 +2,7 @@
 import unicode
 import ./ranges { Range }
 import ./rows { BadLog, Event, Extent, Row }
-import ./when { When }
+import ./when { When, are_newest_first }
 
 pub type EntryId = index of Logbook.entries
 pub type GaugeId = index of Logbook.gauges
@@ -108,10 +108,11 @@ pub fn Logbook.read(text: Str) -> Logbook {
     log.add(row)
   })
 
+  is_log_newest_first = are_newest_first(log.entries.map(entry => entry.when))
   for at, edit gauge in log.gauges {
     invariant every done in 0..at { is_in_order(log.entries, log.gauges[done].history) }
 
-    put_in_order(edit gauge, log.entries)
+    put_in_order(edit gauge, log.entries, is_log_newest_first)
   }
 
   log
@@ -193,17 +194,29 @@ fn Logbook.mention_job(edit self, name: Str) -> JobId {
   id
 }
 
+// A log may be sorted by gauge, or have its uses apart, so a gauge's rows can run newest first when
+// the whole log doesn't.
+fn is_listed_newest_first(gauge: Gauge, entries: [Entry]) -> Bool {
+  uses = gauge.work.filter(id => entries[Int(id)].event == :used)
+  are_newest_first(gauge.history.map(id => entries[Int(id)].when))
+    or are_newest_first((gauge.history + uses).sorted().map(id => entries[Int(id)].when))
+}
+
+// Of two passes, the later one decides whether the gauge is left in doubt by its references.
+fn can_trade_places(a: Entry, b: Entry) -> Bool {
+  a.event == b.event and (a.event != :passed or Set.of(a.references) == Set.of(b.references))
+}
+
 // Entries that share a time keep the order of their rows. That order decides whether a pass came
 // before or after an adjustment, so this fails where it can't be relied on.
-fn put_in_order(edit gauge: Gauge, entries: [Entry]) {
+fn put_in_order(edit gauge: Gauge, entries: [Entry], is_log_newest_first: Bool) {
   proved require is_in_row_order(gauge.history)
   claim if succeeds { is_in_order(entries, gauge.history) }
   claim is_permutation(gauge.history, old gauge.history)
     and is_permutation(gauge.work, old gauge.work)
   claim gauge.extent == old gauge.extent
 
-  listed = gauge.history.map(id => entries[Int(id)].when.earliest())
-  is_newest_first = not listed.is_sorted() and listed.reversed().is_sorted()
+  is_newest_first = is_log_newest_first or is_listed_newest_first(gauge, entries)
   gauge.history.sort_by_int(id => entries[Int(id)].when.earliest())
   gauge.work.sort_by_int(id => entries[Int(id)].when.earliest())
 
@@ -216,10 +229,10 @@ fn put_in_order(edit gauge: Gauge, entries: [Entry]) {
       fail BadLog { line: later.line, reason: "{unclear}: give both a time of day, or neither" }
     }
 
-    if is_newest_first and earlier.event != later.event {
+    if is_newest_first and not can_trade_places(earlier, later) {
       fail BadLog {
         line: later.line,
-        reason: "{unclear}: list {gauge.name}'s rows oldest first, or give them different times",
+        reason: "{unclear}: list the rows oldest first, or give these two different times",
       }
     }
   }

@@ -94,16 +94,25 @@ pub fn is_on_scale(lines: [Line], gauge: Int, value: Int) -> Bool {
   ranges.any(((low, _)) => low <= value) and ranges.any(((_, high)) => value <= high)
 }
 
-// Says whether some gauge's rows run newest first, and two of different kinds share a time.
+// Says whether two of a gauge's rows share a time, and can't be swapped, among rows that run newest
+// first.
 pub fn has_unclear_order(lines: [Line]) -> Bool {
   lines.any(line => {
-    history = lines.filter(other => other.gauge == line.gauge and other.kind != :use)
-    times = history.map(other => other.time())
-    line.kind != :use
-      and history.any(other => other.time() == line.time() and other.kind != line.kind)
-      and times.reversed().is_sorted()
-      and times.first() != times.last()
+    own = lines.filter(other => other.gauge == line.gauge)
+    history = own.filter(other => other.kind != :use)
+    is_tied = line.kind != :use and history.any(other => {
+      other.time() == line.time()
+        and (other.kind != line.kind
+          or (line.kind == :pass and other.references != line.references))
+    })
+
+    is_tied and (runs_backward(lines) or runs_backward(own) or runs_backward(history))
   })
+}
+
+fn runs_backward(lines: [Line]) -> Bool {
+  (every b in 0..lines.size { not lines[..b].any(above => above.is_before(lines[b])) })
+    and lines.any(line => lines.any(other => line.is_before(other)))
 }
 
 pub fn Line.row(self) -> Text {

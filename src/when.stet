@@ -29,6 +29,10 @@ When is Shown {
 // The first minute at which it could have happened.
 pub fn When.earliest(self) -> Int { @day * minutes_per_day + (@minute else 0) }
 
+fn When.latest(self) -> Int {
+  @day * minutes_per_day + (@minute else (minutes_per_day - 1))
+}
+
 // Returns true if this is known to come first. Within a day, that takes a time on both.
 pub fn When.is_before(self, other: When) -> Bool {
   claim if @day != other.day { result == (@day < other.day) }
@@ -36,6 +40,18 @@ pub fn When.is_before(self, other: When) -> Bool {
     result == (@minute is some(mine) and other.minute is some(theirs) and mine < theirs)
   }
 
-  latest = @day * minutes_per_day + (@minute else (minutes_per_day - 1))
-  latest < other.earliest()
+  @latest() < other.earliest()
+}
+
+// Returns true if some of these times are known to go back, and none to go forward.
+pub fn are_newest_first(times: [When]) -> Bool {
+  var first_end = Int.max_value(), last_start = Int.min_value(), goes_back = false
+  for when in times {
+    if first_end < when.earliest() { return false }
+    if when.latest() < last_start { goes_back = true }
+    first_end = min(first_end, when.latest())
+    last_start = max(last_start, when.earliest())
+  }
+
+  goes_back
 }
