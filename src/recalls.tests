@@ -65,6 +65,17 @@ test "a gauge that's still failed is in doubt for ever" {
 
 expect listed("") == []
 
+test "a failure reaches the gauge's jobs, though its name was pasted with a look-alike in it" {
+  name = each("MIC 7-A\u{200b}", "MIC\u{a0}7-A", "MIC  7-A", "MIC 7\u{2011}A")
+  expect listed("2026-02-01,MIC 7-A,use,1 mm,,J1\n2026-03-01,{name},fail,1 mm,,")
+    == ["recall J1 3>2"]
+}
+
+test "a job is listed once, though its name was pasted with a look-alike in it" {
+  rows = "2026-01-01,A,fail,1 mm,,\n2026-02-01,A,use,1 mm,,J 1\n2026-02-02,A,use,1 mm,,J\u{a0}1"
+  expect listed(rows) == ["recall J 1 2>3"]
+}
+
 // Says whether the use in one of the model's rows is listed as in doubt, at one of its values.
 fn is_listed(recalls: [Recall], row: Size, value: Int) -> Bool {
   recalls.any(recall => {
