@@ -1,3 +1,4 @@
+import unicode
 import ./model
 import ./samples { log_from, log_of }
 
@@ -25,6 +26,47 @@ test "names that differ only in case are the same, and keep their first spelling
   expect log.find_gauge("mIC-7") == log.entries[2].references[0] and log.find_gauge("C") is none
   expect log.gauges[0].extent is some(extent) and "{extent.range}" == "0..25"
   expect log.unchecked_gauges().map(gauge => gauge.name) == ["Mic-7"]
+}
+
+// Says whether two names count as one. Gauges, references, jobs and --from all have to agree.
+fn are_matched(first: Str, second: Str) -> Bool {
+  log = log_of("""
+    2026-01-01,{first},use,1 mm,,{first}
+    2026-01-02,{second},use,1 mm,,{second}
+    2026-01-03,other,pass,1 mm,{second},
+    """)
+  is_matched = log.find_gauge(second) == log.entries[0].gauge
+  expect is_matched == (log.entries[1].gauge == log.entries[0].gauge)
+  expect is_matched == (log.entries[2].references == [log.entries[0].gauge])
+  expect is_matched == (log.jobs.size == 1)
+  is_matched
+}
+
+table Lookalike | property: Str                  | plain: Str {
+  invisible     | "Default_Ignorable_Code_Point" | ""
+  space         | "White_Space"                  | " "
+  dash          | "Dash_Punctuation"             | "-"
+}
+
+test "every invisible character, space and dash in a name matches its plain form" {
+  kind = each(Lookalike.all)
+  ends = unicode.property_ranges(kind.property) else panic("Unicode has this property")
+  for pair in ends.chunks(2) {
+    for code in pair[0]..=pair[1] {
+      char = Char.of(u32(code)) else panic("it's a character")
+      if char.is_unsafe_to_print() { continue }  // A cell can't hold one.
+      expect are_matched("A{kind.plain}7", "A{char}7")
+      expect are_matched("{kind.plain}A {kind.plain} 7", "{char}A {char} 7")
+    }
+  }
+}
+
+expect are_matched("A-7", "A\u{2212}7")  // a minus sign
+
+test "names that can be told apart stay apart" {
+  names = ["A7", "A 7", "A-7", "A--7", "A_7", "A.7", "A07", "A⁷", "Ä7"]
+  (a, b) = (each(0..names.size), each(0..names.size))
+  expect are_matched(names[a], names[b]) == (a == b)
 }
 
 test "a gauge has one unit, which it shares with its references" {
