@@ -31,7 +31,7 @@ It's a UTF-8 CSV file, or `-` for standard input. It needs these six columns, an
 | Column | Holds |
 |-|-|
 | `date` | `2026-03-01` or `2026-03-01 14:30`, on one clock. Rows may come in any order, except that a gauge's rows with the same date and time must be in the order they happened. If the log or a gauge's rows run newest first, and that order could matter, the log is refused. |
-| `gauge` | The instrument's name. Case doesn't matter here, or in a job's name. |
+| `gauge` | The instrument's name. Here and in a job's name, case doesn't matter, and nor do invisible characters, doubled spaces, or the kind of a space or a dash. |
 | `event` | `pass` or `fail` for a check, `adjust`, `drop`, or `use`. |
 | `range` | `0..25 mm` or `12.5 mm`, with both ends included, and up to nine digits on each side of the point. For a `fail`, give all that may be out of tolerance, and not just the points tested. A `drop`, or an `adjust` with no reference, may leave it blank to mean the whole gauge. |
 | `against` | The reference for a check or an adjustment, or several with `;` between them. Leave it blank for an outside laboratory. |

@@ -1,5 +1,5 @@
 // The whole log, with its names resolved and each gauge's entries in time order.
-import unicode
+import ./names { NameKey }
 import ./ranges { Range }
 import ./rows { BadLog, Event, Extent, Row }
 import ./when { When, are_newest_first }
@@ -32,8 +32,8 @@ pub type Logbook {
   pub readonly entries: List<Entry> = [],
   pub readonly gauges: List<Gauge> = [],
   pub readonly jobs: List<Text> = [],
-  gauge_ids: Map<Text, GaugeId> = Map(),
-  job_ids: Map<Text, JobId> = Map(),
+  gauge_ids: Map<NameKey, GaugeId> = Map(),
+  job_ids: Map<NameKey, JobId> = Map(),
 }
   // Each entry is filed under its own gauge, and a history has no other gauge's entries.
   claim every id: EntryId {
@@ -118,7 +118,7 @@ pub fn Logbook.read(text: Str) -> Logbook {
   log
 }
 
-pub fn Logbook.find_gauge(self, name: Str) -> GaugeId? { @gauge_ids.get(unicode.name_key(name)) }
+pub fn Logbook.find_gauge(self, name: Str) -> GaugeId? { @gauge_ids.get(names.key(name)) }
 
 // A key that sorts entries by time, and then by row.
 pub fn Logbook.place_in_time(self, id: EntryId) -> (Int, Int) { (id.when.earliest(), id.line) }
@@ -171,7 +171,7 @@ fn Logbook.mention_gauge(edit self, name: Str, row: Row) -> GaugeId {
     }
   }
 
-  id = @gauge_ids.get_or_insert(unicode.name_key(name), GaugeId(@gauges.size))
+  id = @gauge_ids.get_or_insert(names.key(name), GaugeId(@gauges.size))
   if Int(id) == @gauges.size { @gauges.push(Gauge { name, first_line: row.line }) }
 
   given = row.extent else return id
@@ -189,7 +189,7 @@ fn Logbook.mention_gauge(edit self, name: Str, row: Row) -> GaugeId {
 }
 
 fn Logbook.mention_job(edit self, name: Str) -> JobId {
-  id = @job_ids.get_or_insert(unicode.name_key(name), JobId(@jobs.size))
+  id = @job_ids.get_or_insert(names.key(name), JobId(@jobs.size))
   if Int(id) == @jobs.size { @jobs.push(name) }
   id
 }
