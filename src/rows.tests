@@ -44,6 +44,8 @@ table Mistake    | row: Str                         | reason: Str {
   spaced_digits  | "2026-03-01,A,pass,1 000mm,,"    | "isn't a range"
   spaced_end     | "2026-03-01,A,fail,0 ..25mm,,"   | "isn't a range"
   spaced_dash    | "2026-03-01,A,fail,0 -25mm,,"    | "isn't a range"
+  spaced_en_dash | "2026-03-01,A,fail,0 –25mm,,"    | "isn't a range"
+  plus_or_minus  | "2026-03-01,A,fail,5 ±0.5mm,,"   | "isn't a range"
   fraction       | "2026-03-01,A,pass,1 1/2in,,"    | "isn't a range"
   reversed       | "2026-03-01,A,pass,25..0 mm,,"   | "isn't a range"
   bare_check     | "2026-03-01,A,fail,,,"           | "the range is missing"
