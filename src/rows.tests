@@ -26,6 +26,18 @@ test "a unit may be a symbol or a reciprocal" {
   expect read_all("{header}2026-03-01,A,pass,0..25 {unit},,")[0].extent?.unit == unit
 }
 
+test "a second number is never taken for a unit, whatever sign comes before it" (sign: Char) {
+  // A letter would begin a unit, as in "m2", and a cell can't hold a control character.
+  if unicode.is_letter(sign) or sign.is_unsafe_to_print() { return }
+  number = each("25", ".5", "½", "２５")
+  expect read_extent("0 {sign}{number}{each("", "mm")}", 2) fails BadLog { .. }
+}
+
+test "a unit may have a number after its first letter" {
+  unit = each("m2", "m/s²", "cmH2O", "°C/10s", "1/m3")
+  expect read_extent("0..25 {unit}", 2).unit == unit
+}
+
 test "a missing column is refused" {
   expect read_all("") fails BadLog { line: 1, .. }
   expect read_all("date,gauge,event,range,aganst,job\n") fails BadLog {
