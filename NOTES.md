@@ -54,8 +54,8 @@ SPEC.md is a brief, so these are decided here. Where in doubt, the choice lists 
 - Where two of those share a time, and are of different kinds or are passes with different
   references, the log is refused if it runs newest first. It's also refused if just that gauge's
   rows do, with or without its uses.
-- A unit can't begin like a number, unless it's a reciprocal such as `1/min`. So `0 -25mm` is
-  refused, and not read as the value 0.
+- A unit can't begin like a number, or have one before its first letter, unless it's a reciprocal
+  such as `1/min`. So `0 -25mm` and `5 ±0.5mm` are refused, and not read as a single value.
 - A gauge can't be its own reference, and no cell that's read may hold a control character.
 - A job's chain is for its earliest use that has its most serious verdict. Within each verdict, jobs
   are in the order that the log first names them.

@@ -108,8 +108,16 @@ fn read_extent(text: Str, line: Size) -> Extent {
 
 // Keeps "0 -25mm" from being read as the value 0, in a unit named "-25mm". "1/min" is a unit.
 fn may_be_part_of_a_number(unit: Str) -> Bool {
-  first = unit.trim_prefix("1/").get(0) else return true
-  first is '0'..='9' | '.' | ',' | '+' | '-' or unit.to_float() is not none
+  name = unit.trim_prefix("1/")
+  first = name.get(0) else return true
+  (before_letters, _) = unicode.split_prefix_where(name, char => not unicode.is_letter(char))
+  first is '.' | ',' | '+' | '-'
+    or before_letters.chars.any(is_numeral)
+    or unit.to_float() is not none
+}
+
+fn is_numeral(char: Char) -> Bool {
+  unicode.category(char) is :decimal_number | :letter_number | :other_number
 }
 
 // Says which cell is missing or out of place for the row's event.
