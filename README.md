@@ -57,9 +57,9 @@ otherwise `unconfirmed`. In a range, `>50` or `<50` leaves out 50 itself. NOTES.
 points, and the open questions.
 
 ## What's proved, and what's tested
-The proofs begin with the rows as they were read, in any order, and end with the list of jobs before
-it's printed. They're about runs that finish. With `--from` or `--since`, they're about the causes
-that are followed.
+The proofs begin with each row as it's added to the log, in any order, with its date, event, range
+and names. They end with the list of jobs before it's printed. They're about runs that finish. With
+`--from` or `--since`, they're about the causes that are followed.
 
 A *chain* is a failure, a drop or an adjustment, then any number of calibrations, each against the
 gauge before it, and then a use of the last gauge. All of its rows cover one value.
@@ -96,7 +96,9 @@ Only tested:
 - That no pass after an adjustment clears the gauge's earlier work in any other way, loops aside.
 - What `periods` and the table of gauges in doubt show, and which causes `--from` and `--since`
   pick.
-- Reading the rows and matching names, and printing the reports.
+- Reading the rows, that each one is added, which names match, and which logs are refused for running
+  newest first.
+- Printing the reports.
 
 The jobs, their order, chains and values, the periods and the table are compared with a plain model
 on generated logs, which have shuffled rows, two units and negative values. The printed reports for

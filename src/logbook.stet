@@ -128,9 +128,40 @@ pub fn Logbook.unchecked_gauges(self) -> List<Gauge> {
   @gauges.filter(gauge => not gauge.history.any(id => @entries[id].event.is_check()))
 }
 
+// The entry says all that the row does, with an id for each of its names.
+spec fn Logbook.records(self, entry: Entry, row: Row) -> Bool {
+  entry.line == row.line
+    and entry.when == row.when
+    and entry.event == row.event
+    and entry.range == (row.extent?.range else ranges.whole_scale)
+    and @gauge_ids.get(names.key(row.gauge)) == entry.gauge
+    and entry.references.size == row.references.size
+    and (every at, name in row.references {
+      @gauge_ids.get(names.key(name)) == entry.references[at]
+    })
+    and match row.job {
+      some(name) => entry.job is some(job) and @job_ids.get(names.key(name)) == job
+      none => entry.job is none
+    }
+}
+
+// A name that had an id still has the same one.
+spec fn keeps_ids<Id: Equal>(was: Map<NameKey, Id>, now: Map<NameKey, Id>) -> Bool {
+  every key: NameKey {
+    if was.has(key) { now.get(key) == was.get(key) }
+  }
+}
+
 fn Logbook.add(edit self, row: Row) {
   require row.extent is not none or (row.event != :used and row.references.is_empty())
   claim if succeeds and (old self).is_in_row_order() { @is_in_row_order() }
+
+  // The row becomes the last entry, and the earlier ones still mean what they did.
+  claim if succeeds {
+    @entries.last() is some(entry) and @entries == old @entries + [entry] and @records(entry, row)
+  }
+
+  claim keeps_ids(old @gauge_ids, @gauge_ids) and keeps_ids(old @job_ids, @job_ids)
 
   gauge = @mention_gauge(row.gauge, row)
   var references = List<GaugeId>()
@@ -161,6 +192,8 @@ fn Logbook.add(edit self, row: Row) {
 // Units are never converted, so a second unit for a gauge is refused: doubt couldn't cross to it.
 fn Logbook.mention_gauge(edit self, name: Str, row: Row) -> GaugeId {
   claim if (old self).is_in_row_order() { @is_in_row_order() }
+  claim keeps_ids(old @gauge_ids, @gauge_ids)
+  claim if succeeds { @gauge_ids.get(names.key(name)) == result }
   claim if succeeds and row.extent is some(given) {
     measures(@gauges, result, given.range, given.unit)
   }
@@ -189,6 +222,8 @@ fn Logbook.mention_gauge(edit self, name: Str, row: Row) -> GaugeId {
 }
 
 fn Logbook.mention_job(edit self, name: Str) -> JobId {
+  claim keeps_ids(old @job_ids, @job_ids) and @job_ids.get(names.key(name)) == result
+
   id = @job_ids.get_or_insert(names.key(name), JobId(@jobs.size))
   if Int(id) == @jobs.size { @jobs.push(name) }
   id
