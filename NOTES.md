@@ -1,35 +1,58 @@
 # Notes
 
 ## Open questions
-SPEC.md is a brief, so these are decided here. Where in doubt, the choice lists more work, not less.
+SPEC.md is a brief, so these are decided here. The first four choices can leave a job off the list,
+so they need the owner's word. The others list more work, not less.
 
 1. **May an adjusted gauge vouch for the reference that it was once calibrated against?** Today it
-   may, and this is the one choice that lists less. B is dropped, A is checked against B, and A does
-   job J. Then A is adjusted, A passes at an outside laboratory, and B, unadjusted, passes against
-   A. That's a good check of B, so B's drop is cleared, and J with it. Without A's pass, J would
-   stay listed. So rule 4 is read as "such a pass says nothing of how the gauge read before", and
-   not as "no such pass can ever help to take a job off the list". The stricter reading would have a
-   failure of B, years later, reach J past all of B's good checks against A. It matters only where
-   gauges are calibrated against each other in a loop.
-2. **Does a later good check of an instrument clear the doubt that it took from its reference?**
+   may. B is dropped, A is checked against B, and A does job J. Then A is adjusted, A passes at an
+   outside laboratory, and B, unadjusted, passes against A. That's a good check of B, so B's drop is
+   cleared, and J with it. Without A's pass, J would stay listed. So rule 4 is read as "such a pass
+   says nothing of how the gauge read before", and not as "no such pass can ever help to take a job
+   off the list". The stricter reading would have a failure of B, years later, reach J past all of
+   B's good checks against A. It matters only where gauges are calibrated against each other in a
+   loop.
+2. **Does a pass against a doubtful reference count as the check before an adjustment?** Today it
+   does. A has a good check and does job J. Later it passes against a failed reference, and is
+   adjusted that day. J isn't listed, even if A then fails, since the failure's doubt stops at the
+   adjustment. So J was done since the last good check of a failed gauge, and is left out. Without
+   the pass, or without the adjustment, that failure would recall it. The alternative is to call
+   such an adjustment blind. That lists J, but then a reference's failure also lists work that its
+   instruments did before they met it, and SPEC.md says that doubt travels only forward. Or a
+   failure could reach through the adjustment, but then a good pass after it would clear J, against
+   rule 4.
+3. **Should a name that's nearly another's stop the run?** Today it's another gauge, with a warning
+   only if it has no check. So if `BLOCKS` is typed as `BLOCK` in its failed check, none of its jobs
+   is recalled, and nothing warns of it. A list of the laboratory's gauges would catch that.
+4. **Should the log's dates and times be doubted?** Today they're taken as written, and each of
+   these leaves jobs out:
+   - A pass that's dated 2062 by mistake clears a drop. Dates after today could be refused.
+   - One check that's logged as a pass of 0..100 at 10:00 and a failure of 80..100 at 10:05 is two
+     checks, so the failure goes back five minutes. A failure could contradict the whole day's pass.
+   - A gauge is checked at 08:00 and adjusted at 16:00. A job at 12:00 is listed, but one with no
+     time isn't. Any work that may lie in between could make the adjustment blind.
+5. **Does a later good check of an instrument clear the doubt that it took from its reference?**
    No. The check ends the doubt, but the jobs done in between relied on a failed calibration, and
    stay listed.
-3. **Does a drop shorten the doubt before a failed check?** No. Nothing shows that the drop caused
+6. **Does a drop shorten the doubt before a failed check?** No. Nothing shows that the drop caused
    the failure, so the doubt still goes back to the last good check.
-4. **Are a drop, or an adjustment with no check before it, grounds for a recall?** Nobody found the
+7. **Are a drop, or an adjustment with no check before it, grounds for a recall?** Nobody found the
    gauge wrong, but nobody can show that it was right. Such jobs are listed as `review`, after those
    that trace to a failed check, which are listed as `recall`.
-5. **Is a pass against a doubtful reference a "good check"?** No. It casts no doubt on the
+8. **Is a pass against a doubtful reference a "good check"?** No. It casts no doubt on the
    instrument's earlier work, but it doesn't vouch for that work either. So if the instrument later
-   fails, its own doubt goes back past that pass.
-6. **Which came first, a job or a check on the same day?** Unless both rows give a time, nobody
-   knows, so the job counts as done on both sides of the check.
+   fails, its own doubt goes back past that pass, unless it was adjusted that day (question 2).
+9. **Which came first, a job or a check on the same day?** Unless both rows give a time, nobody
+   knows, so the job counts as done on both sides of the check. Each link of a chain is judged by
+   itself, so a calibration with no time can carry doubt from 15:00 to a job at 09:00 that day.
+   Giving it a time takes the job off the list.
 
 ## Rules that must always hold
 1. No job is missed. Work done with a failed gauge since its last good check is listed, and so is
    work done with any instrument that was calibrated against it meanwhile, however long the chain.
+   Question 2 is the exception.
 2. Doubt travels only forward in time. Calibrating an instrument against a doubtful reference casts
-   no doubt on what the instrument did before.
+   no doubt on what the instrument did before. Question 9 says what that means within a day.
 3. Doubt stays within the affected measuring range, at every link of the chain.
 4. A pass recorded after an adjustment never clears earlier work.
 5. Each affected job is listed once, however many chains reach it.
@@ -45,7 +68,8 @@ SPEC.md is a brief, so these are decided here. Where in doubt, the choice lists 
 - A pass that's recorded at the same time as a failure, with no adjustment or drop between them,
   isn't good for the values that failed.
 - A later good check ends a failure's doubt even if the gauge wasn't adjusted.
-- A failure counts even if its own reference was in doubt.
+- A failure counts even if its own reference was in doubt. It's a cause of its own, so `--from` with
+  that reference doesn't follow it.
 - Gauges can't clear each other: a pass isn't good if its reference is free of doubt only thanks to
   that pass.
 - A reference is taken to be sound wherever the log casts no doubt on it, even if it was never

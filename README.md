@@ -22,8 +22,9 @@ A job in the report looks like this, where the line numbers are the log's:
       in doubt: 62.5 mm with RING-3 on 2026-04-14 (line 10)
 
 It exits with 0 after any report, 1 if the log is wrong, 2 for a wrong option or a file that can't
-be read, and 3 if output was lost. A gauge that the log never checks gets a warning on standard
-error, since a misspelled name would cut a chain.
+be read, 3 if output was lost, and 141 if its reader went away. A gauge that the log never checks
+gets a warning on standard error, since a misspelled name would cut a chain. A name that's
+misspelled in a check gets none.
 
 ## The log
 It's a UTF-8 CSV file, or `-` for standard input. It needs these six columns, and may have others.
@@ -46,7 +47,7 @@ in doubt.
 
 | Cause | The gauge is in doubt | Verdict |
 |-|-|-|
-| A failed check | from its last good check until its next | `recall` |
+| A failed check | from its last good check, or a later adjustment that had a check first, until its next good check | `recall` |
 | A drop | from then until its next good check. That check clears the work since the drop, unless the gauge failed or was adjusted first | `review` |
 | An adjustment with no check first | from its last good check until the adjustment | `review` |
 | A pass or an adjustment against a reference in doubt | from then until its next good check | the reference's |
@@ -75,7 +76,8 @@ Proved for a whole log (src/chains.stet has the exact terms):
 - **Doubt goes only forward, and stays in range.** Each listed job has a chain of real rows, which
   begins with a failure exactly when the verdict is `recall`. Each value that's listed as in doubt
   has a chain too. No row in one is known to come before the row that it follows, except for the
-  failed or adjusted gauge's own earlier work.
+  failed or adjusted gauge's own earlier work. That's one link at a time, so a row with no time can
+  join a later hour of its day to an earlier one.
 - No job is listed twice. Those to recall come first, and within a verdict they keep their order.
 
 Where passes do lie in between, these are proved at each value of each gauge. They take as given
@@ -104,6 +106,7 @@ The jobs, their order, chains and values, the periods and the table are compared
 on generated logs, which have shuffled rows, two units and negative values. The printed reports for
 those logs are read back and compared too.
 
-A log of 1.1 million rows for 5,000 gauges takes under two seconds and 200 MB. Time grows with the
-number of rows times the number of different ends that the checks' ranges have, so 10,000 checks
-that each have ends of their own take about half a minute.
+A log of 1.1 million rows for 5,000 gauges takes about two seconds and 200 MB. Time grows with the
+number of rows times the number of different ends that the checks' ranges have. So 450,000 rows for
+5,000 pin gauges, each of its own size, take over 20 seconds. It also grows with the number of
+passes that each wait on the one before to count as good: 8,000 in a row take ten seconds.

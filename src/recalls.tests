@@ -268,6 +268,38 @@ test "a reference's own good check counts, even against a gauge that was adjuste
   expect listed("{rows}\n{as_left}\n2026-01-06,B,adjust,,,\n{cross_check}") == ["review J1 2>4"]
 }
 
+// This is the second open question.
+test "an adjustment stops a failure's doubt, even if its check had a doubtful reference" {
+  rows = """
+    2026-01-01,A,pass,1 mm,,
+    2026-02-01,A,use,1 mm,,J1
+    2026-02-15,R,fail,1 mm,,
+    2026-06-01,A,fail,1 mm,,
+    """
+  as_found = "2026-03-01,A,pass,1 mm,R,"
+  adjustment = "2026-03-01,A,adjust,,,"
+  expect listed("{rows}\n{each(as_found, adjustment)}") == ["recall J1 5>3"]
+  expect listed("{rows}\n{as_found}\n{adjustment}") == []
+}
+
+// This is the fourth.
+test "a use with no time doesn't make that day's adjustment blind" {
+  rows = "2026-02-01 08:00,A,pass,1 mm,,\n2026-02-01 16:00,A,adjust,,,"
+  expect listed("{rows}\n2026-02-01 12:00,A,use,1 mm,,J1") == ["review J1 3>4"]
+  expect listed("{rows}\n2026-02-01,A,use,1 mm,,J1") == []
+}
+
+// And this is the ninth.
+test "a calibration with no time can carry doubt to an earlier hour of its day" {
+  rows = """
+    2026-01-01,R,fail,1 mm,,
+    2026-02-01 15:00,A,pass,1 mm,R,
+    2026-02-01 09:00,B,use,1 mm,,J1
+    """
+  expect listed("{rows}\n2026-02-01,B,pass,1 mm,A,") == ["recall J1 2>4"]
+  expect listed("{rows}\n2026-02-01 {each("08:00", "16:00")},B,pass,1 mm,A,") == []
+}
+
 test "following one gauge's recent causes lists the jobs that the model does" (seed: u64) {
   lines = model.random_log(seed)
   log = log_from(lines)
