@@ -132,6 +132,10 @@ pub fn Line.covers(self, value: Int) -> Bool {
   @range is not some((low, high)) or low <= value <= high
 }
 
+fn Line.relies_on(self, gauge: Int) -> Bool {
+  @references.has(gauge) or (@kind == :use and @gauge == gauge)
+}
+
 pub fn Line.is_before(self, other: Line) -> Bool {
   @day < other.day
     or (@day == other.day and @hour is some(mine) and other.hour is some(theirs) and mine < theirs)
@@ -142,6 +146,7 @@ pub type World {
   rows: List<Int>,  // the position of each in the whole log
   lines: List<Line>,
   good: Set<Int>,
+  whole_log: List<Line>,
 }
 
 pub fn World.at(lines: [Line], value: Int) -> World {
@@ -149,7 +154,7 @@ pub fn World.at(lines: [Line], value: Int) -> World {
     .filled_by(lines.size, row => row)
     .filter(row => lines[row].covers(value))
     .sorted_by(row => lines[row].time())
-  var world = World { rows, lines: rows.map(row => lines[row]), good: Set() }
+  var world = World { rows, lines: rows.map(row => lines[row]), good: Set(), whole_log: lines }
   loop {
     tainted = world.tainted(_ => true)
     newly_good = world.all().filter(at => {
@@ -235,10 +240,15 @@ fn World.is_contradicted(self, pass: Int) -> Bool {
   line = @lines[pass]
   history = @history(line.gauge)
   history.any(other => {
-    between = history.filter(at => min(pass, other) < at < max(pass, other))
+    (first, last) = (min(pass, other), max(pass, other))
     @lines[other].kind == :failure
-      and (@lines[other].day, @lines[other].hour) == (line.day, line.hour)
-      and between.all(at => @lines[at].kind is :pass | :failure)
+      and @lines[other].day == line.day
+      and not history.any(at => first < at < last and @lines[at].kind is :adjust | :drop)
+      and not @whole_log.any(work => {
+        work.relies_on(line.gauge)
+          and @lines[first].is_before(work)
+          and work.is_before(@lines[last])
+      })
   })
 }
 
@@ -247,9 +257,7 @@ fn World.is_blind(self, at: Int) -> Bool {
   line.kind == :adjust and not @history(line.gauge).any(earlier => {
     check = @lines[earlier]
     has_worked = @lines.any(work => {
-      (work.references.has(line.gauge) or (work.kind == :use and work.gauge == line.gauge))
-        and check.is_before(work)
-        and work.is_before(line)
+      work.relies_on(line.gauge) and check.is_before(work) and work.is_before(line)
     })
 
     earlier < at and check.kind is :pass | :failure and check.day == line.day and not has_worked

@@ -59,6 +59,27 @@ test "work on the day of a check is listed, unless times show which came first" 
   expect listed("{checks}\n2026-03-01 10:01,A,use,1 V,,J1") == []
 }
 
+// Times that sort as text. Midnight is among them since a row with no time sorts there too.
+const clock_times = [" 00:00", " 00:01", " 10:00", " 10:05", " 23:59"]
+
+// The rest of a row for each way of working with A, at 20 mm.
+const work_with_a = ["A,use,20 mm,,J", "B,pass,20 mm,A,", "B,fail,20 mm,A,", "B,adjust,20 mm,A,"]
+
+test "a pass on the day of a failure clears a job only if timed work lies between them" {
+  (passed, failed) = (each(0..clock_times.size), each(0..clock_times.size))
+  worked = each(-1..clock_times.size)  // -1 gives no time.
+  jobs = listed("""
+    2026-02-01,A,use,90 mm,,before
+    2026-06-10,A,use,90 mm,,after
+    2026-06-01{clock_times[passed]},A,pass,0..100 mm,,
+    2026-06-01{clock_times[failed]},A,fail,80..100 mm,,
+    2026-06-01{clock_times.get(worked) else ""},{each(work_with_a)}
+    2026-06-01 10:02,C,use,90 mm,,another gauge's
+    """)
+  expect jobs.has("recall before 5>2") == not passed < worked < failed
+  expect jobs.has("recall after 5>3") == not failed < worked < passed
+}
+
 test "a gauge that's still failed is in doubt for ever" {
   expect listed("0000-01-01,A,fail,1 V,,\n9999-12-31 23:59,A,use,1 V,,J1") == ["recall J1 2>3"]
 }
