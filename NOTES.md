@@ -27,8 +27,6 @@ so they need the owner's word. The others list more work, not less.
 4. **Should the log's dates and times be doubted?** Today they're taken as written, and each of
    these leaves jobs out:
    - A pass that's dated 2062 by mistake clears a drop. Dates after today could be refused.
-   - One check that's logged as a pass of 0..100 at 10:00 and a failure of 80..100 at 10:05 is two
-     checks, so the failure goes back five minutes. A failure could contradict the whole day's pass.
    - A gauge is checked at 08:00 and adjusted at 16:00. A job at 12:00 is listed, but one with no
      time isn't. Any work that may lie in between could make the adjustment blind.
 5. **Does a later good check of an instrument clear the doubt that it took from its reference?**
@@ -65,8 +63,11 @@ so they need the owner's word. The others list more work, not less.
   judged at each value by itself.
 - The doubt before a failure or a blind adjustment stops at a checked adjustment, as it does at a
   good check. It goes on through a blind one, and to the start of the log if nothing stops it.
-- A pass that's recorded at the same time as a failure, with no adjustment or drop between them,
-  isn't good for the values that failed.
+- A pass isn't good for the values that the gauge failed on the same day, whichever came first,
+  unless one of these lies between the two:
+  - an adjustment or a drop that covers the value;
+  - a use of the gauge, or a check or an adjustment against it, at any value at all. It counts only
+    if its time is after the one and before the other.
 - A later good check ends a failure's doubt even if the gauge wasn't adjusted.
 - A failure counts even if its own reference was in doubt. It's a cause of its own, so `--from` with
   that reference doesn't follow it.

@@ -43,7 +43,8 @@ multimeter as a gauge of its own.
 
 ## The rules
 Each value on a gauge's scale is judged by itself. A *good check* is a pass whose references weren't
-in doubt.
+in doubt. A pass isn't good for the values that the gauge failed on the same day, unless an
+adjustment, a drop or timed work lies between the two.
 
 | Cause | The gauge is in doubt | Verdict |
 |-|-|-|
@@ -81,7 +82,7 @@ Proved for a whole log (src/chains.stet has the exact terms):
 - No job is listed twice. Those to recall come first, and within a verdict they keep their order.
 
 Where passes do lie in between, these are proved at each value of each gauge. They take as given
-which adjustments were blind, and which passes were recorded together with a failure.
+which adjustments were blind, and which passes a failure contradicts.
 - A service period is in doubt exactly when one of the causes above reaches it, directly or through
   any number of calibrations. Every use that may fall in such a period is added to the list.
 - No pass counts as good if a reference of it was in doubt, and none is refused for its references'

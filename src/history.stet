@@ -158,14 +158,27 @@ spec fn only_passes_differ(log: Logbook, entries: [EntryId], was: [Role], now: [
 fn contradict_passes(log: Logbook, entries: [EntryId], failure: Size, edit roles: List<Role>) {
   claim only_passes_differ(log, entries, old roles, roles)
 
-  when = entries[failure].when
   for direction in [-1, 1] {
     var at = failure + direction
-    while entries.get(at) is some(id) and id.event == :passed and id.when == when {
+    while entries.get(at) is some(id)
+        and id.event == :passed
+        and may_be_one_check(log, log.entries[id], log.entries[entries[failure]]) {
       roles[at] = :contradicted_pass
       at += direction
     }
   }
+}
+
+// Two rows on one day are known to be separate checks only if the gauge did timed work, at any
+// value, after the one and before the other.
+fn may_be_one_check(log: Logbook, pass: Entry, failure: Entry) -> Bool {
+  if pass.when.day != failure.when.day { return false }
+
+  start = min(pass.when.earliest(), failure.when.earliest())
+  end = max(pass.when.earliest(), failure.when.earliest())
+  work = log.gauges[pass.gauge].work
+  next = work.get(work.partition_point(id => id.when.earliest() <= start)) else return true
+  next.when.earliest() >= end
 }
 
 // Counts a pass as good, once its references are known to have been free of doubt.

@@ -54,8 +54,12 @@ test "a measurement is in doubt only at the values that no good check covers" {
 }
 
 test "work on the day of a check is listed, unless times show which came first" {
-  checks = "2026-03-01 09:00,A,fail,1 V,,\n2026-03-01 10:00,A,pass,1 V,,"
-  expect listed("{checks}\n2026-03-01,A,use,1 V,,J1") == ["recall J1 2>4"]
+  checks = """
+    2026-03-01 09:00,A,fail,1 V,,
+    2026-03-01 09:30,A,adjust,,,
+    2026-03-01 10:00,A,pass,1 V,,
+    """
+  expect listed("{checks}\n2026-03-01,A,use,1 V,,J1") == ["recall J1 2>5"]
   expect listed("{checks}\n2026-03-01 10:01,A,use,1 V,,J1") == []
 }
 
@@ -263,7 +267,13 @@ test "no pass after an adjustment, anywhere in a log, clears the gauge's earlier
       )
     }) else panic("there are two parts")
 
-    no_passes = later.filter(line => line.gauge != gauge or line.kind != :pass)
+    // A pass is also work for its references, which can keep a check of theirs good. So a use of
+    // each one takes its place.
+    no_passes = later.flat_map(line => {
+      if line.gauge != gauge or line.kind != :pass { return [line] }
+      line.references.map(other => Line { ..line, gauge: other, kind: :use, references: [] })
+    })
+
     doubted = doubted_before(earlier + no_passes, adjustment)
     expect doubted_before(earlier + later, adjustment).has_all(doubted)
 
@@ -287,6 +297,19 @@ test "a reference's own good check counts, even against a gauge that was adjuste
   expect listed("{rows}\n{each(as_left, cross_check)}") == ["review J1 2>4"]
   expect listed("{rows}\n{as_left}\n{cross_check}") == []
   expect listed("{rows}\n{as_left}\n2026-01-06,B,adjust,,,\n{cross_check}") == ["review J1 2>4"]
+}
+
+test "a reference's morning check stays good, even if its only work was an adjusted gauge's pass" {
+  rows = """
+    2026-01-01,A,pass,1 mm,R,
+    2026-02-01,A,use,1 mm,,J1
+    2026-03-01 08:00,R,pass,1 mm,,
+    2026-03-01 17:00,R,fail,1 mm,,
+    2026-02-15,A,pass,1 mm,,
+    2026-02-15,A,adjust,,,
+    """
+  expect listed(rows) == ["recall J1 5>3"]
+  expect listed("{rows}\n2026-03-01 12:00,A,pass,1 mm,R,") == []
 }
 
 // This is the second open question.

@@ -6,7 +6,7 @@
 pub type Role =
   | good_pass
   | unproven_pass      // one against a reference that can't be shown to have been free of doubt
-  | contradicted_pass  // one that was recorded together with a failure
+  | contradicted_pass  // one that may be part of the same check as a failure
   | failure
   | drop
   | adjustment        // one that came straight after a check
