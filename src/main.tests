@@ -209,3 +209,18 @@ test "a pass after a failure is good if the gauge was adjusted in between" with 
     "2026-02-01: A was used on the job, 90 mm (line 3)",
   ]))
 }
+
+test "a job with no time is listed if it may lie between a check and an adjustment" with scenarios {
+  rows = """
+    2026-01-05,A,pass,0..100 mm,,
+    2026-05-31,A,use,90 mm,,J1
+    2026-06-01 08:00,A,pass,0..100 mm,,
+    2026-06-01,A,use,90 mm,,J2
+    2026-06-01 16:00,A,adjust,0..100 mm,,
+    """
+  with_tool(() => expect_only_job(rows, "J2", "review", "90 mm with A on 2026-06-01 (line 5)", [
+    "2026-06-01 08:00: A had its last good check, 0..100 mm (line 4)",
+    "2026-06-01 16:00: A was adjusted with no check first, 0..100 mm (line 6)",
+    "2026-06-01: A was used on the job, 90 mm (line 5)",
+  ]))
+}

@@ -326,11 +326,10 @@ test "an adjustment stops a failure's doubt, even if its check had a doubtful re
   expect listed("{rows}\n{as_found}\n{adjustment}") == []
 }
 
-// This is the fourth.
-test "a use with no time doesn't make that day's adjustment blind" {
+test "a use with no time makes that day's adjustment blind" {
   rows = "2026-02-01 08:00,A,pass,1 mm,,\n2026-02-01 16:00,A,adjust,,,"
   expect listed("{rows}\n2026-02-01 12:00,A,use,1 mm,,J1") == ["review J1 3>4"]
-  expect listed("{rows}\n2026-02-01,A,use,1 mm,,J1") == []
+  expect listed("{rows}\n2026-02-01,A,use,1 mm,,J1") == ["review J1 3>4"]
 }
 
 // And this is the ninth.
