@@ -256,8 +256,8 @@ fn World.is_blind(self, at: Int) -> Bool {
   line = @lines[at]
   line.kind == :adjust and not @history(line.gauge).any(earlier => {
     check = @lines[earlier]
-    has_worked = @lines.any(work => {
-      work.relies_on(line.gauge) and check.is_before(work) and work.is_before(line)
+    has_worked = check.hour != line.hour and @lines.any(work => {
+      work.relies_on(line.gauge) and not work.is_before(check) and not line.is_before(work)
     })
 
     earlier < at and check.kind is :pass | :failure and check.day == line.day and not has_worked

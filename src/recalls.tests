@@ -84,6 +84,24 @@ test "a pass on the day of a failure clears a job only if timed work lies betwee
   expect jobs.has("recall after 5>3") == not failed < worked < passed
 }
 
+test "an adjustment is blind at the values of any work that may have come since its check" {
+  checked = each(0..clock_times.size)
+  adjusted = each(checked..clock_times.size)
+  worked = each(-1..clock_times.size)  // -1 gives no time.
+  day = each("2026-05-31", "2026-06-01", "2026-06-02")
+  log = log_of("""
+    2026-01-01,A,pass,0..100 mm,,
+    2026-06-01{clock_times[checked]},A,pass,0..100 mm,,
+    2026-06-01{clock_times[adjusted]},A,adjust,,,
+    {day}{clock_times.get(worked) else ""},{each(work_with_a)}
+    """)
+  may_lie_between = day == "2026-06-01" and (worked == -1 or checked <= worked <= adjusted)
+  doubted = investigate(log, Scope { gauge: log.find_gauge("A") }).doubtful_periods
+    .filter(item => item.period.end == EntryId(2))
+    .map(item => "{item.range}")
+  expect doubted == if checked < adjusted and may_lie_between { ["20"] } else { [] }
+}
+
 test "a gauge that's still failed is in doubt for ever" {
   expect listed("0000-01-01,A,fail,1 V,,\n9999-12-31 23:59,A,use,1 V,,J1") == ["recall J1 2>3"]
 }
@@ -452,5 +470,26 @@ test "rows that are turned newest first are refused, or give the same verdicts" 
     }
 
     expect verdicts_by_job(log) == verdicts_by_job(log_from(lines))
+  }
+}
+
+// Nor does this one.
+test "leaving the time off a use takes no job off the list, and lowers no verdict" (seed: u64) {
+  var rng = random.new(seed)
+  for _ in 0..100 {
+    // These rows all fall on one day, an hour apart or at the same time.
+    var lines = small_log(edit rng), hour = 10
+    for edit line in lines {
+      hour += min(rng.below(4), 1)
+      line = Line { ..line, day: 1, hour }
+    }
+
+    before = verdicts_by_job(log_from(lines))
+    for edit line in lines {
+      if line.kind == :use and rng.below(2) == 0 { line.hour = none }
+    }
+
+    after = verdicts_by_job(log_from(lines))
+    expect before.all((job, was) => after.get(job) is some(now) and Int(now) <= Int(was))
   }
 }
