@@ -27,8 +27,6 @@ so they need the owner's word. The others list more work, not less.
 4. **Should the log's dates and times be doubted?** Today they're taken as written, and each of
    these leaves jobs out:
    - A pass that's dated 2062 by mistake clears a drop. Dates after today could be refused.
-   - A gauge is checked at 08:00 and adjusted at 16:00. A job at 12:00 is listed, but one with no
-     time isn't. Any work that may lie in between could make the adjustment blind.
 5. **Does a later good check of an instrument clear the doubt that it took from its reference?**
    No. The check ends the doubt, but the jobs done in between relied on a failed calibration, and
    stay listed.
@@ -58,9 +56,11 @@ so they need the owner's word. The others list more work, not less.
 7. A row that can't be understood stops the run. It's never skipped or guessed at.
 
 ## Other rules
-- An adjustment counts as checked if the gauge passed or failed a check earlier that day, and no
-  timed use of it, or calibration against it, lies in between. Otherwise it's blind. This too is
-  judged at each value by itself.
+- An adjustment counts as checked if the gauge passed or failed a check earlier that day, and no use
+  of it, or check or adjustment against it, may lie in between. Otherwise it's blind. That includes
+  the day's work with no time, and work at the very minute of either. But nothing lies between a
+  check and an adjustment that share a time, or have none. This too is judged at each value by
+  itself.
 - The doubt before a failure or a blind adjustment stops at a checked adjustment, as it does at a
   good check. It goes on through a blind one, and to the start of the log if nothing stops it.
 - A pass isn't good for the values that the gauge failed on the same day, whichever came first,

@@ -54,7 +54,10 @@ adjustment, a drop or timed work lies between the two.
 | A pass or an adjustment against a reference in doubt | from then until its next good check | the reference's |
 
 Work on the same day as a check counts as done both before and after it, unless both rows have
-times. `periods` calls a period that isn't in doubt `confirmed` if a good check vouches for it, and
+times. If a check and that day's adjustment have different times, any work that may lie between them
+leaves the adjustment with no check first, at that work's values.
+
+`periods` calls a period that isn't in doubt `confirmed` if a good check vouches for it, and
 otherwise `unconfirmed`. In a range, `>50` or `<50` leaves out 50 itself. NOTES.md has the finer
 points, and the open questions.
 

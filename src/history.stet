@@ -110,7 +110,7 @@ pub fn History.of(log: Logbook, gauge: GaugeId, band: Range) -> History {
 }
 
 // An adjustment wipes out how the gauge read before it. That's on record only if the gauge was
-// checked earlier that day, and isn't known to have done any work since.
+// checked earlier that day, and no work may have come since.
 fn adjustment_role(log: Logbook, adjustment: Entry, latest_check: When?, band: Range) -> Role {
   check = latest_check else return :blind_adjustment
   if check.day != adjustment.when.day { return :blind_adjustment }
@@ -119,25 +119,33 @@ fn adjustment_role(log: Logbook, adjustment: Entry, latest_check: When?, band: R
   if has_worked { :blind_adjustment } else { :adjustment }
 }
 
-// Returns the gauge's work that's known to have come after a check, and before an adjustment on the
-// same day.
-fn work_between(log: Logbook, check: When, adjustment: Entry) -> [EntryId] {
-  work = log.gauges[adjustment.gauge].work
-  first = work.partition_point(id => id.when.earliest() <= check.earliest())
-  end = work.partition_point(id => id.when.earliest() < adjustment.when.earliest())
-  work[first..max(first, end)]
+// Returns the gauge's work that may have come between a check and an adjustment on the same day.
+// There's none if the two share a time, or have none.
+fn work_between(log: Logbook, check: When, adjustment: Entry) -> List<EntryId> {
+  if not check.is_before(adjustment.when) { return [] }
+
+  midnight = When { day: check.day }.earliest()
+  untimed = work_in(log, adjustment.gauge, midnight, midnight).filter(id => id.when.minute is none)
+  untimed + work_in(log, adjustment.gauge, check.earliest(), adjustment.when.earliest())
+}
+
+// Returns the gauge's work from one minute to another, with both included. Work with no time is
+// found at the first minute of its day.
+fn work_in(log: Logbook, gauge: GaugeId, first: Int, last: Int) -> [EntryId] {
+  work = log.gauges[gauge].work
+  start = work.partition_point(id => id.when.earliest() < first)
+  end = work.partition_point(id => id.when.earliest() <= last)
+  work[start..max(start, end)]
 }
 
 // Returns the ranges of any work that could make one of the gauge's adjustments blind. It's blind
 // only at that work's values, so a band mustn't straddle their ends.
 pub fn blinding_ranges(log: Logbook, gauge: GaugeId) -> List<Range> {
-  var found = List<Range>(), first_check: When? = none
-  for id in log.gauges[gauge].history {
-    if first_check?.day != id.when.day { first_check = none }
-    if id.event.is_check() and first_check is none { first_check = id.when }
-    if id.event == :adjusted and first_check is some(check) {
-      found.extend(work_between(log, check, log.entries[id]).map(work => work.range))
-    }
+  var found = List<Range>()
+  for day in log.gauges[gauge].history.chunks_by(id => id.when.day) {
+    check = day.first_where(id => id.event.is_check()) else continue
+    adjustment = day.last_where(id => id.event == :adjusted) else continue
+    found.extend(work_between(log, check.when, log.entries[adjustment]).map(work => work.range))
   }
 
   found
@@ -176,9 +184,7 @@ fn may_be_one_check(log: Logbook, pass: Entry, failure: Entry) -> Bool {
 
   start = min(pass.when.earliest(), failure.when.earliest())
   end = max(pass.when.earliest(), failure.when.earliest())
-  work = log.gauges[pass.gauge].work
-  next = work.get(work.partition_point(id => id.when.earliest() <= start)) else return true
-  next.when.earliest() >= end
+  work_in(log, pass.gauge, start + 1, end - 1).is_empty()
 }
 
 // Counts a pass as good, once its references are known to have been free of doubt.
