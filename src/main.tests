@@ -224,3 +224,40 @@ test "a job with no time is listed if it may lie between a check and an adjustme
     "2026-06-01: A was used on the job, 90 mm (line 5)",
   ]))
 }
+
+test "a name that's misspelled in a failed check gets a warning" with scenarios {
+  input = """
+    {header}2026-01-05,MIC-7,pass,0..25 mm,,
+    2026-02-01,MIC-7,use,10 mm,,J1
+    2026-06-01,MIC7,fail,0..25 mm,,
+    """
+  stdout = """
+    GAUGES IN DOUBT
+    gauge  range     from            until       standing  why
+    MIC7   0..25 mm  before the log  still open  recall    failed its check (line 4)
+
+    Of 1 job, 0 to recall and 0 to review.
+
+    """
+  stderr =
+    "lastgood: warning: line 4: MIC7 is in doubt, but nothing relies on it; is it misspelled?\n"
+  with_tool(() => {
+    expect run_command("recall -", input: input) == CommandResult { stdout, stderr }
+  })
+}
+
+test "a name that's misspelled in a pass against a failed gauge gets a warning" with scenarios {
+  input = """
+    {header}2026-01-05,BLOCKS,pass,0..100 mm,,
+    2026-01-06,MIC-7,pass,0..25 mm,,
+    2026-02-10,MIC-07,pass,0..25 mm,BLOCKS,
+    2026-03-01,MIC-7,use,10 mm,,J1
+    2026-06-01,BLOCKS,fail,0..100 mm,,
+    """
+  stderr =
+    "lastgood: warning: line 4: MIC-07 is in doubt, but nothing relies on it; is it misspelled?\n"
+  with_tool(() => {
+    expect run_command("recall - --csv", input: input)
+      == CommandResult { stdout: "job,verdict,in doubt,evidence\n", stderr }
+  })
+}
