@@ -1,6 +1,7 @@
 // These tests run the real main on a simulated machine.
 import csv
 import server/scenarios { CommandResult, run_command, start_command, write_file }
+import ./model { Line, World }
 
 const lab: Str = embed "../examples/lab.csv"
 const lab_periods: Str = embed "../test/expected/periods.txt"
@@ -259,5 +260,55 @@ test "a name that's misspelled in a pass against a failed gauge gets a warning" 
   with_tool(() => {
     expect run_command("recall - --csv", input: input)
       == CommandResult { stdout: "job,verdict,in doubt,evidence\n", stderr }
+  })
+}
+
+fn text_of(lines: [Line]) -> Text { header + lines.map(line => line.row()).join("\n") }
+
+fn warnings_in(result: CommandResult) -> List<Text> {
+  result.stderr.lines().filter(line => line.contains("warning")).map(line => "{line}").sorted()
+}
+
+// Returns the warnings that the model calls for, when `counts` accepts the causes to follow.
+fn expected_warnings(lines: [Line], counts: fn(Line) -> Bool) -> List<Text> {
+  worlds = model.values.map(value => (value, World.at(lines, value)))
+  var warnings = List<Text>()
+  for gauge in 0..model.gauge_count {
+    first =
+      lines.find_where(line => line.gauge == gauge or line.references.has(gauge)) else continue
+    is_in_doubt = worlds.any(((value, world)) => {
+      model.is_on_scale(lines, gauge, value)
+        and world.spans(gauge, counts).any(span => span.standing is "recall" | "review")
+    })
+
+    start = "lastgood: warning: line {first + 2}:"
+    if is_in_doubt and not lines.any(line => line.relies_on(gauge)) {
+      warnings.push("{start} G{gauge} is in doubt, but nothing relies on it; is it misspelled?")
+    } else if not lines.any(line => line.gauge == gauge and line.kind is :pass | :failure) {
+      warnings.push("{start} the log has no check of G{gauge}; is it misspelled?")
+    }
+  }
+
+  warnings.sorted()
+}
+
+test "each gauge in doubt that nothing relies on gets one warning" (seed: u64) with scenarios {
+  // In a short log, many gauges have no work.
+  lines = model.random_log(seed).first_items(8).sorted_by(line => line.time())
+  first = lines.first() else return
+  with_tool(() => {
+    for options in ["", " --csv", " --from G{first.gauge}", " --since 2026-01-02", " --from X"] {
+      result = run_command("recall -{options}", input: text_of(lines))
+      expected = expected_warnings(lines, cause => {
+        if options.contains("--from") { return options.ends_with("G{cause.gauge}") }
+        not options.contains("--since") or cause.day >= 2
+      })
+
+      expect result.exit_code == if options == " --from X" { 2 } else { 0 }
+      expect warnings_in(result) == expected
+    }
+
+    expect warnings_in(run_command("periods -", input: text_of(lines)))
+      == expected_warnings(lines, _ => false)
   })
 }

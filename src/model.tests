@@ -132,7 +132,7 @@ pub fn Line.covers(self, value: Int) -> Bool {
   @range is not some((low, high)) or low <= value <= high
 }
 
-fn Line.relies_on(self, gauge: Int) -> Bool {
+pub fn Line.relies_on(self, gauge: Int) -> Bool {
   @references.has(gauge) or (@kind == :use and @gauge == gauge)
 }
 
