@@ -21,9 +21,6 @@ so they need the owner's word. The others list more work, not less.
    instruments did before they met it, and SPEC.md says that doubt travels only forward. Or a
    failure could reach through the adjustment, but then a good pass after it would clear J, against
    rule 4.
-3. **Should a name that's nearly another's stop the run?** Today it's another gauge, with a warning
-   only if it has no check. So if `BLOCKS` is typed as `BLOCK` in its failed check, none of its jobs
-   is recalled, and nothing warns of it. A list of the laboratory's gauges would catch that.
 4. **Should the log's dates and times be doubted?** Today they're taken as written, and each of
    these leaves jobs out:
    - A pass that's dated 2062 by mistake clears a drop. Dates after today could be refused.
@@ -81,6 +78,9 @@ so they need the owner's word. The others list more work, not less.
   rows do, with or without its uses.
 - A unit can't begin like a number, or have one before its first letter, unless it's a reciprocal
   such as `1/min`. So `0 -25mm` and `5 ±0.5mm` are refused, and not read as a single value.
+- `recall` warns of each gauge that's in doubt, by the causes that `--from` and `--since` follow,
+  but that no row uses or names as a reference. That takes the place of any warning that the gauge
+  has no check. A warning changes neither the report nor the exit code.
 - A gauge can't be its own reference, and no cell that's read may hold a control character.
 - A job's chain is for its earliest use that has its most serious verdict. Within each verdict, jobs
   are in the order that the log first names them.

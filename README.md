@@ -22,9 +22,22 @@ A job in the report looks like this, where the line numbers are the log's:
       in doubt: 62.5 mm with RING-3 on 2026-04-14 (line 10)
 
 It exits with 0 after any report, 1 if the log is wrong, 2 for a wrong option or a file that can't
-be read, 3 if output was lost, and 141 if its reader went away. A gauge that the log never checks
-gets a warning on standard error, since a misspelled name would cut a chain. A name that's
-misspelled in a check gets none.
+be read, 3 if output was lost, and 141 if its reader went away.
+
+### Misspelled names
+A misspelled name counts as another gauge, which can leave jobs off the list. So a gauge gets one
+warning on standard error, with the first line that names it, if:
+- the log never checks it, or
+- `recall` finds it in doubt, but no row uses it or names it as a reference.
+
+These misspellings still get no warning:
+- One that's the name of another gauge in the log, unless that gauge gets a warning anyway.
+- One that's made both in a check and in a use or an `against` cell.
+- One in a check, if the misspelled gauge isn't in doubt. That's a pass with no doubtful reference,
+  or any check whose doubt `--from` or `--since` leaves out. So `--from MIC-7` says nothing of a
+  failure that was logged for MIC7.
+- One in a check, if the command is `periods`.
+- One in a job's name.
 
 ## The log
 It's a UTF-8 CSV file, or `-` for standard input. It needs these six columns, and may have others.

@@ -123,9 +123,8 @@ pub fn Logbook.find_gauge(self, name: Str) -> GaugeId? { @gauge_ids.get(names.ke
 // A key that sorts entries by time, and then by row.
 pub fn Logbook.place_in_time(self, id: EntryId) -> (Int, Int) { (id.when.earliest(), id.line) }
 
-// Returns the gauges that the log names but never checks. Each may be a misspelling of another.
-pub fn Logbook.unchecked_gauges(self) -> List<Gauge> {
-  @gauges.filter(gauge => not gauge.history.any(id => @entries[id].event.is_check()))
+pub fn Logbook.has_check_of(self, gauge: GaugeId) -> Bool {
+  @gauges[gauge].history.any(id => @entries[id].event.is_check())
 }
 
 // The entry says all that the row does, with an id for each of its names.

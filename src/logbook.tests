@@ -25,7 +25,7 @@ test "names that differ only in case are the same, and keep their first spelling
   expect log.gauges.map(gauge => gauge.name) == ["Mic-7", "B"] and log.jobs == ["Job-1"]
   expect log.find_gauge("mIC-7") == log.entries[2].references[0] and log.find_gauge("C") is none
   expect log.gauges[0].extent is some(extent) and "{extent.range}" == "0..25"
-  expect log.unchecked_gauges().map(gauge => gauge.name) == ["Mic-7"]
+  expect not log.has_check_of(GaugeId(0)) and log.has_check_of(GaugeId(1))
 }
 
 // Says whether two names count as one. Gauges, references, jobs and --from all have to agree.

@@ -3,8 +3,8 @@ import cli
 import io
 import system
 import time
-import ./logbook { Logbook }
-import ./periods
+import ./logbook { GaugeId, Logbook }
+import ./periods { RangedPeriod }
 import ./recalls
 import ./report
 import ./verdicts { Scope }
@@ -36,15 +36,26 @@ fn read_log(file: cli.FileOrDash) -> Logbook {
   }
 
   text = contents.utf8() else fail Failure { exit_code: 1, message: "the log isn't UTF-8 text" }
-  log = Logbook.read(text) catch e {
+  Logbook.read(text) catch e {
     fail Failure { exit_code: 1, message: "line {e.line}: {e.reason}" }
   }
+}
 
-  for gauge in log.unchecked_gauges() {
-    say("warning: line {gauge.first_line}: the log has no check of {gauge.name}; is it misspelled?")
+// A misspelled name counts as a gauge of its own, which cuts a chain. Each gauge that looks like
+// one gets a single warning.
+fn warn_of_misspellings(log: Logbook, doubtful_periods: [RangedPeriod] = []) {
+  in_doubt = Set.of(doubtful_periods.map(item => item.period.gauge))
+  for id: GaugeId, gauge in log.gauges {
+    sign = if in_doubt.has(id) and gauge.work.is_empty() {
+      "{gauge.name} is in doubt, but nothing relies on it"
+    } else if not log.has_check_of(id) {
+      "the log has no check of {gauge.name}"
+    } else {
+      continue
+    }
+
+    say("warning: line {gauge.first_line}: {sign}; is it misspelled?")
   }
-
-  log
 }
 
 fn scope_of(log: Logbook, options: RecallOptions) -> Scope {
@@ -58,8 +69,13 @@ fn run(command: Command) {
   output = match command {
     :recall(file, options) => {
       log = read_log(file)
-      scope = scope_of(log, options)
+      scope = scope_of(log, options) catch failure {
+        warn_of_misspellings(log)  // The name that --from asks for may be one of them.
+        fail failure
+      }
+
       findings = recalls.investigate(log, scope)
+      warn_of_misspellings(log, findings.doubtful_periods)
       if options.csv {
         report.recalls_csv(log, findings.recalls)
       } else {
@@ -68,6 +84,7 @@ fn run(command: Command) {
     }
     :periods(file) => {
       log = read_log(file)
+      warn_of_misspellings(log)
       report.periods_text(log, periods.all_periods(log))
     }
   }
