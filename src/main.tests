@@ -312,3 +312,16 @@ test "each gauge in doubt that nothing relies on gets one warning" (seed: u64) w
       == expected_warnings(lines, _ => false)
   })
 }
+
+test "a pass that's dated in the future is refused, and doesn't clear a drop" with scenarios {
+  input = """
+    {header}2026-01-05,A,pass,0..100 mm,,
+    2026-02-01,A,drop,,,
+    2026-03-01,A,use,90 mm,,J1
+    2206-04-01,A,pass,0..100 mm,,
+    """
+  stderr = "lastgood: line 5: 2206-04-01 is later than tomorrow, by this machine's clock in UTC\n"
+  with_tool(() => {
+    expect run_command("recall -", input: input) == CommandResult { exit_code: 1, stderr }
+  })
+}
