@@ -1,6 +1,7 @@
 // These tests run the real main on a simulated machine.
 import csv
-import server/scenarios { CommandResult, run_command, start_command, write_file }
+import time
+import server/scenarios { CommandResult, move_clock, run_command, start_command, write_file }
 import ./model { Line, World }
 
 const lab: Str = embed "../examples/lab.csv"
@@ -323,5 +324,48 @@ test "a pass that's dated in the future is refused, and doesn't clear a drop" wi
   stderr = "lastgood: line 5: 2206-04-01 is later than tomorrow, by this machine's clock in UTC\n"
   with_tool(() => {
     expect run_command("recall -", input: input) == CommandResult { exit_code: 1, stderr }
+  })
+}
+
+fn set_clock(utc: Str) {
+  move_clock((time.parse(utc) else panic("the test's time is valid")) - Clock.now())
+}
+
+test "any row is refused exactly when it's dated later than tomorrow" with scenarios {
+  now = each("2027-12-31T00:00:00Z", "2027-12-31T23:59:00Z")
+  command = each("recall -", "recall - --csv --from A --since 2026-01-01", "periods -")
+  row = each("pass,1 V,,", "fail,1 V,,", "adjust,,,", "drop,,,", "use,1 V,,J1")
+  with_tool(() => {
+    set_clock(now)
+    for date in ["2028-01-01", "2028-01-01 23:59", "2028-01-02", "2028-01-02 00:00", "9999-12-31"] {
+      input = "{header}2026-01-01,A,pass,1 V,,\n{date},B,{row}\n2026-01-02,B,pass,1 V,,"
+      result = run_command(command, input: input)
+      if date.starts_with("2028-01-01") {
+        expect result.exit_code == 0
+      } else {
+        stderr = "lastgood: line 3: {date} is later than tomorrow, by this machine's clock in UTC\n"
+        expect result == CommandResult { exit_code: 1, stderr }
+      }
+    }
+  })
+}
+
+test "the day of a run decides only whether the log is refused" (seed: u64) with scenarios {
+  lines = model.random_log(seed)
+  last_day = lines.map(line => line.day).max() else return
+  command = each("recall -", "recall - --csv", "periods -")
+  with_tool(() => {
+    set_clock("2099-01-01T00:00:00Z")
+    long_after = run_command(command, input: text_of(lines))
+    expect long_after.exit_code == 0
+
+    set_clock("2026-01-{last_day.zero_pad(2)}T12:00:00Z")
+    for _ in ["the last row's day", "the day before"] {
+      expect run_command(command, input: text_of(lines)) == long_after
+      move_clock(-24h)
+    }
+
+    too_soon = run_command(command, input: text_of(lines))
+    expect too_soon.exit_code == 1 and too_soon.stdout.is_empty()
   })
 }
