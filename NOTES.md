@@ -21,9 +21,6 @@ so they need the owner's word. The others list more work, not less.
    instruments did before they met it, and SPEC.md says that doubt travels only forward. Or a
    failure could reach through the adjustment, but then a good pass after it would clear J, against
    rule 4.
-4. **Should the log's dates and times be doubted?** Today they're taken as written, and each of
-   these leaves jobs out:
-   - A pass that's dated 2062 by mistake clears a drop. Dates after today could be refused.
 5. **Does a later good check of an instrument clear the doubt that it took from its reference?**
    No. The check ends the doubt, but the jobs done in between relied on a failed calibration, and
    stay listed.
@@ -51,6 +48,7 @@ so they need the owner's word. The others list more work, not less.
 5. Each affected job is listed once, however many chains reach it.
 6. Every listed job comes with a chain of real rows of the log, from the cause to the job.
 7. A row that can't be understood stops the run. It's never skipped or guessed at.
+8. The day of a run decides only whether a log is refused, and never what a report says.
 
 ## Other rules
 - An adjustment counts as checked if the gauge passed or failed a check earlier that day, and no use
@@ -81,6 +79,8 @@ so they need the owner's word. The others list more work, not less.
 - `recall` warns of each gauge that's in doubt, by the causes that `--from` and `--since` follow,
   but that no row uses or names as a reference. That takes the place of any warning that the gauge
   has no check. A warning changes neither the report nor the exit code.
+- Both commands refuse a log with a row that's dated later than tomorrow in UTC, and name the first
+  such row. A log's other mistakes are reported ahead of that one.
 - A gauge can't be its own reference, and no cell that's read may hold a control character.
 - A job's chain is for its earliest use that has its most serious verdict. Within each verdict, jobs
   are in the order that the log first names them.

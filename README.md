@@ -51,6 +51,10 @@ It's a UTF-8 CSV file, or `-` for standard input. It needs these six columns, an
 | `against` | The reference for a check or an adjustment, or several with `;` between them. Leave it blank for an outside laboratory. |
 | `job` | The job, for a `use`. |
 
+A log is refused if any row is dated later than tomorrow, by the machine's clock in UTC. Tomorrow is
+allowed for the sake of time zones, and the clock is read for nothing else. A wrong date in the past
+can't be noticed, and it can take jobs off the list.
+
 Units aren't converted. A gauge has one, which its references must share, so log each function of a
 multimeter as a gauge of its own.
 

@@ -1,4 +1,5 @@
 // The whole log, with its names resolved and each gauge's entries in time order.
+import time
 import ./names { NameKey }
 import ./ranges { Range }
 import ./rows { BadLog, Event, Extent, Row }
@@ -125,6 +126,13 @@ pub fn Logbook.place_in_time(self, id: EntryId) -> (Int, Int) { (id.when.earlies
 
 pub fn Logbook.has_check_of(self, gauge: GaugeId) -> Bool {
   @gauges[gauge].history.any(id => @entries[id].event.is_check())
+}
+
+// Tomorrow is allowed, since the laboratory's clock may be ahead of the one that gives `today`.
+pub fn Logbook.first_after_tomorrow(self, today: time.Date) -> Entry? {
+  claim (result is none) == every entry in @entries { entry.when.day - today.day_number() <= 1 }
+
+  @entries.first_where(entry => entry.when.day > today.day_number() + 1)
 }
 
 // The entry says all that the row does, with an id for each of its names.

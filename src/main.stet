@@ -1,4 +1,5 @@
-// Reads a laboratory's log, and prints a report. Only this module touches files or streams.
+// Reads a laboratory's log, and prints a report. Only this module touches files, streams or the
+// clock.
 import cli
 import io
 import system
@@ -36,9 +37,21 @@ fn read_log(file: cli.FileOrDash) -> Logbook {
   }
 
   text = contents.utf8() else fail Failure { exit_code: 1, message: "the log isn't UTF-8 text" }
-  Logbook.read(text) catch e {
+  log = Logbook.read(text) catch e {
     fail Failure { exit_code: 1, message: "line {e.line}: {e.reason}" }
   }
+
+  refuse_future_rows(log)
+  log
+}
+
+// The day of a run can't change a report, since the one function that reads it returns nothing.
+claim never uses Clock except [refuse_future_rows]
+
+fn refuse_future_rows(log: Logbook) {
+  entry = log.first_after_tomorrow(time.date(Clock.now())) else return
+  reason = "{entry.when} is later than tomorrow, by this machine's clock in UTC"
+  fail Failure { exit_code: 1, message: "line {entry.line}: {reason}" }
 }
 
 // A misspelled name counts as a gauge of its own, which cuts a chain. Each gauge that looks like

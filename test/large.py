@@ -11,7 +11,7 @@ HEADER = "date,gauge,event,range,against,job"
 
 
 def day(number):
-    return datetime.date(2016, 1, 1) + datetime.timedelta(days=number)
+    return datetime.date(2000, 1, 1) + datetime.timedelta(days=number)
 
 
 def recall(name, rows):

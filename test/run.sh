@@ -29,6 +29,10 @@ diff "$project/test/expected/recall.txt" out
 expect_exit 2 "$PROGRAM" periods missing
 expect_text err 'no such file or folder'
 
+{ cat "$project/examples/lab.csv"; echo '9999-01-01,CAL-2,pass,0..100 mm,,,'; } > future.csv
+expect_exit 1 "$PROGRAM" recall future.csv
+expect_text err 'line 19: 9999-01-01 is later than tomorrow'
+
 if [ -w /dev/full ]; then
   expect_exit 3 sh -c '"$0" recall "$1" > /dev/full' "$PROGRAM" "$project/examples/lab.csv"
   expect_text err 'the output is incomplete'
