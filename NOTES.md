@@ -1,56 +1,38 @@
 # Notes
 
 ## Open questions
-SPEC.md is a brief, so these are decided here. The first four choices can leave a job off the list,
-so they need the owner's word. The others list more work, not less.
-
-1. **May an adjusted gauge vouch for the reference that it was once calibrated against?** Today it
-   may. B is dropped, A is checked against B, and A does job J. Then A is adjusted, A passes at an
-   outside laboratory, and B, unadjusted, passes against A. That's a good check of B, so B's drop is
-   cleared, and J with it. Without A's pass, J would stay listed. So rule 4 is read as "such a pass
-   says nothing of how the gauge read before", and not as "no such pass can ever help to take a job
-   off the list". The stricter reading would have a failure of B, years later, reach J past all of
-   B's good checks against A. It matters only where gauges are calibrated against each other in a
-   loop.
-2. **Does a pass against a doubtful reference count as the check before an adjustment?** Today it
-   does. A has a good check and does job J. Later it passes against a failed reference, and is
-   adjusted that day. J isn't listed, even if A then fails, since the failure's doubt stops at the
-   adjustment. So J was done since the last good check of a failed gauge, and is left out. Without
-   the pass, or without the adjustment, that failure would recall it. The alternative is to call
-   such an adjustment blind. That lists J, but then a reference's failure also lists work that its
-   instruments did before they met it, and SPEC.md says that doubt travels only forward. Or a
-   failure could reach through the adjustment, but then a good pass after it would clear J, against
-   rule 4.
-5. **Does a later good check of an instrument clear the doubt that it took from its reference?**
-   No. The check ends the doubt, but the jobs done in between relied on a failed calibration, and
-   stay listed.
-6. **Does a drop shorten the doubt before a failed check?** No. Nothing shows that the drop caused
-   the failure, so the doubt still goes back to the last good check.
-7. **Are a drop, or an adjustment with no check before it, grounds for a recall?** Nobody found the
-   gauge wrong, but nobody can show that it was right. Such jobs are listed as `review`, after those
-   that trace to a failed check, which are listed as `recall`.
-8. **Is a pass against a doubtful reference a "good check"?** No. It casts no doubt on the
-   instrument's earlier work, but it doesn't vouch for that work either. So if the instrument later
-   fails, its own doubt goes back past that pass, unless it was adjusted that day (question 2).
-9. **Which came first, a job or a check on the same day?** Unless both rows give a time, nobody
-   knows, so the job counts as done on both sides of the check. Each link of a chain is judged by
-   itself, so a calibration with no time can carry doubt from 15:00 to a job at 09:00 that day.
-   Giving it a time takes the job off the list.
+None.
 
 ## Rules that must always hold
 1. No job is missed. Work done with a failed gauge since its last good check is listed, and so is
    work done with any instrument that was calibrated against it meanwhile, however long the chain.
-   Question 2 is the exception.
+   The one exception is the gauge's work before an adjustment whose check was a pass against a
+   doubtful reference. A later failure says nothing of how the gauge read before that adjustment,
+   and the reference's doubt goes only forward.
 2. Doubt travels only forward in time. Calibrating an instrument against a doubtful reference casts
-   no doubt on what the instrument did before. Question 9 says what that means within a day.
+   no doubt on what the instrument did before. Each link of a chain is judged by itself, so a
+   calibration with no time can carry doubt from 15:00 to a job at 09:00 that day.
 3. Doubt stays within the affected measuring range, at every link of the chain.
-4. A pass recorded after an adjustment never clears earlier work.
+4. A pass recorded after an adjustment never clears earlier work, since it says nothing of how the
+   gauge read before. A reference's own good check may clear that work, and is sound evidence even
+   if the pass helped to make it good. That happens in two ways:
+   - The reference is later checked against the adjusted gauge, in a loop.
+   - The pass is the timed work between the reference's check and its failure later that day.
 5. Each affected job is listed once, however many chains reach it.
 6. Every listed job comes with a chain of real rows of the log, from the cause to the job.
 7. A row that can't be understood stops the run. It's never skipped or guessed at.
 8. The day of a run decides only whether a log is refused, and never what a report says.
 
 ## Other rules
+- A later good check of an instrument ends the doubt that it took from its reference, but the jobs
+  that were done in between stay listed.
+- A drop doesn't shorten the doubt before a failed check, since nothing shows that it was the cause.
+- A job that traces only to a drop or a blind adjustment is listed as `review`, after those that
+  trace to a failed check, which are listed as `recall`.
+- A pass against a doubtful reference isn't a good check. It casts no doubt on the instrument's
+  earlier work, but doesn't vouch for it either, so a later failure's doubt goes back past it. It
+  does count as the check before that day's adjustment.
+- Unless both rows give a time, work on the day of a check counts as done on both sides of it.
 - An adjustment counts as checked if the gauge passed or failed a check earlier that day, and no use
   of it, or check or adjustment against it, may lie in between. Otherwise it's blind. That includes
   the day's work with no time, and work at the very minute of either. But nothing lies between a

@@ -74,9 +74,14 @@ Work on the same day as a check counts as done both before and after it, unless 
 times. If a check and that day's adjustment have different times, any work that may lie between them
 leaves the adjustment with no check first, at that work's values.
 
+One kind of job is left out though its gauge fails with no good check since. Say that a gauge does a
+job, later passes against a doubtful reference, and is adjusted on the day of that pass. The job
+isn't listed, even if the gauge then fails. A failure after an adjustment says nothing of how the
+gauge read before it, and a reference's doubt goes only forward.
+
 `periods` calls a period that isn't in doubt `confirmed` if a good check vouches for it, and
 otherwise `unconfirmed`. In a range, `>50` or `<50` leaves out 50 itself. NOTES.md has the finer
-points, and the open questions.
+points.
 
 ## What's proved, and what's tested
 The proofs begin with each row as it's added to the log, in any order, with its date, event, range
@@ -109,14 +114,14 @@ which adjustments were blind, and which passes a failure contradicts.
   sake unless one was.
 - As long as a gauge's earlier passes and calibrations are judged the same, nothing in its history
   after an adjustment changes which earlier periods are in doubt (unless `--from` or `--since`
-  leaves that adjustment out). Among gauges that are calibrated against each other in a loop, they
-  may not be judged the same, which is the first question in NOTES.md.
+  leaves that adjustment out). They may not be judged the same if those later rows help to give a
+  reference a good check of its own, in either of the ways that rule 4 in NOTES.md lists.
 
 Only tested:
 - Which adjustments are blind, which passes a failure contradicts, and that gauges can't clear each
   other.
 - That no use outside a period in doubt is listed, which use a chain cites, and its last good check.
-- That no pass after an adjustment clears the gauge's earlier work in any other way, loops aside.
+- That no pass after an adjustment clears the gauge's earlier work in any other way.
 - What `periods` and the table of gauges in doubt show, and which causes `--from` and `--since`
   pick.
 - Reading the rows, that each one is added, which names match, and which logs are refused for running

@@ -301,7 +301,7 @@ test "no pass after an adjustment, anywhere in a log, clears the gauge's earlier
   }
 }
 
-// This is the first open question in NOTES.md.
+// This test and the next show the two ways under rule 4 in NOTES.md.
 test "a reference's own good check counts, even against a gauge that was adjusted meanwhile" {
   rows = """
     2026-01-01,B,drop,,,
@@ -330,7 +330,7 @@ test "a reference's morning check stays good, even if its only work was an adjus
   expect listed("{rows}\n2026-03-01 12:00,A,pass,1 mm,R,") == []
 }
 
-// This is the second open question.
+// This is the exception to rule 1.
 test "an adjustment stops a failure's doubt, even if its check had a doubtful reference" {
   rows = """
     2026-01-01,A,pass,1 mm,,
@@ -350,7 +350,6 @@ test "a use with no time makes that day's adjustment blind" {
   expect listed("{rows}\n2026-02-01,A,use,1 mm,,J1") == ["review J1 3>4"]
 }
 
-// And this is the ninth.
 test "a calibration with no time can carry doubt to an earlier hour of its day" {
   rows = """
     2026-01-01,R,fail,1 mm,,
