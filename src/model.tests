@@ -147,14 +147,24 @@ pub type World {
   lines: List<Line>,
   good: Set<Int>,
   whole_log: List<Line>,
+  is_lenient: Bool,
 }
 
-pub fn World.at(lines: [Line], value: Int) -> World {
+// A lenient world takes rows with different times for separate checks, and calls an adjustment
+// blind only for work that's known to have come since its check.
+pub fn World.at(lines: [Line], value: Int, is_lenient: Bool = false) -> World {
   rows = List
     .filled_by(lines.size, row => row)
     .filter(row => lines[row].covers(value))
     .sorted_by(row => lines[row].time())
-  var world = World { rows, lines: rows.map(row => lines[row]), good: Set(), whole_log: lines }
+  var world = World {
+    rows,
+    lines: rows.map(row => lines[row]),
+    good: Set(),
+    whole_log: lines,
+    is_lenient,
+  }
+
   loop {
     tainted = world.tainted(_ => true)
     newly_good = world.all().filter(at => {
@@ -243,6 +253,7 @@ fn World.is_contradicted(self, pass: Int) -> Bool {
     (first, last) = (min(pass, other), max(pass, other))
     @lines[other].kind == :failure
       and @lines[other].day == line.day
+      and (not @is_lenient or @lines[other].hour == line.hour)
       and not history.any(at => first < at < last and @lines[at].kind is :adjust | :drop)
       and not @whole_log.any(work => {
         work.relies_on(line.gauge)
@@ -257,7 +268,12 @@ fn World.is_blind(self, at: Int) -> Bool {
   line.kind == :adjust and not @history(line.gauge).any(earlier => {
     check = @lines[earlier]
     has_worked = check.hour != line.hour and @lines.any(work => {
-      work.relies_on(line.gauge) and not work.is_before(check) and not line.is_before(work)
+      work.relies_on(line.gauge)
+        and if @is_lenient {
+          check.is_before(work) and work.is_before(line)
+        } else {
+          not work.is_before(check) and not line.is_before(work)
+        }
     })
 
     earlier < at and check.kind is :pass | :failure and check.day == line.day and not has_worked

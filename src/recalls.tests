@@ -148,6 +148,22 @@ test "the jobs, their verdicts and the values in doubt match a plain model" (see
   expect Map.of(recalls, recall => (log.jobs[recall.job], recall.evidence.verdict)) == expected
 }
 
+test "no job is left out or ranked lower than if a day's times were read leniently" (seed: u64) {
+  var lines = model.random_log(seed)
+  for at, edit line in lines { line.job = at }
+
+  found = verdicts_by_job(log_from(lines))
+  for value in model.values {
+    world = World.at(lines, value, is_lenient: true)
+    for use in lines.filter(line => line.kind == :use and line.covers(value)) {
+      if world.doubts(use, _ => true) { expect found.has("J{use.job}") }
+      if world.doubts(use, cause => cause.kind == :failure) {
+        expect found.get("J{use.job}") == :recall
+      }
+    }
+  }
+}
+
 test "each chain is linked, runs forward in time and has a value in common" (seed: u64) {
   lines = model.random_log(seed)
   log = log_from(lines)
