@@ -95,10 +95,13 @@ Proved for a whole log (src/chains.stet has the exact terms):
 - **No job is missed.** Take a chain from a failure, of any length, where no gauge has a pass at
   that value between its own row and the next one in the chain. If the first work came before the
   failure, no adjustment lies between them either. Then the use is listed at that value, as
-  `recall`.
+  `recall`. A pass doesn't break the chain if the gauge failed at that value on the same day, with
+  no adjustment, drop or timed work between the two.
 - **A later pass doesn't undo an adjustment's doubt.** Such a chain is also listed if it goes back
-  from an adjustment that had no check earlier that day, whatever passes follow. So is one that goes
-  forward from a drop, if the gauge's later passes all come after an adjustment or a failure.
+  from an adjustment that had no check earlier that day, whatever passes follow. A check at an
+  earlier time counts as none if work at that value may lie between the two. A chain that goes
+  forward from a drop is listed if the gauge's later passes all come after an adjustment or a
+  failure.
 - **Doubt goes only forward, and stays in range.** Each listed job has a chain of real rows, which
   begins with a failure exactly when the verdict is `recall`. Each value that's listed as in doubt
   has a chain too. No row in one is known to come before the row that it follows, except for the
@@ -106,7 +109,7 @@ Proved for a whole log (src/chains.stet has the exact terms):
   join a later hour of its day to an earlier one.
 - No job is listed twice. Those to recall come first, and within a verdict they keep their order.
 
-Where passes do lie in between, these are proved at each value of each gauge. They take as given
+Where other passes lie in between, these are proved at each value of each gauge. They take as given
 which adjustments were blind, and which passes a failure contradicts.
 - A service period is in doubt exactly when one of the causes above reaches it, directly or through
   any number of calibrations. Every use that may fall in such a period is added to the list.
@@ -117,15 +120,20 @@ which adjustments were blind, and which passes a failure contradicts.
   leaves that adjustment out). They may not be judged the same if those later rows help to give a
   reference a good check of its own, in either of the ways that rule 4 in NOTES.md lists.
 
+It's also proved that the search for a row dated later than tomorrow finds one exactly when the log
+has one. The compiler checks that only one function reads the clock, and that function returns
+nothing.
+
 Only tested:
-- Which adjustments are blind, which passes a failure contradicts, and that gauges can't clear each
-  other.
+- That no more adjustments are blind, and no more passes contradicted, than the rules say, and that
+  gauges can't clear each other.
 - That no use outside a period in doubt is listed, which use a chain cites, and its last good check.
 - That no pass after an adjustment clears the gauge's earlier work in any other way.
 - What `periods` and the table of gauges in doubt show, and which causes `--from` and `--since`
   pick.
 - Reading the rows, that each one is added, which names match, and which logs are refused for running
   newest first.
+- That both commands refuse a row from the future, and which gauges get a warning.
 - Printing the reports.
 
 The jobs, their order, chains and values, the periods and the table are compared with a plain model
@@ -136,3 +144,7 @@ A log of 1.1 million rows for 5,000 gauges takes about two seconds and 200 MB. T
 number of rows times the number of different ends that the checks' ranges have. So 450,000 rows for
 5,000 pin gauges, each of its own size, take over 20 seconds. It also grows with the number of
 passes that each wait on the one before to count as good: 8,000 in a row take ten seconds.
+
+The ranges of work that makes an adjustment blind count as such ends too. So the log of 1.1 million
+rows takes five to ten seconds if a fifth of its checks are followed by an adjustment at a later
+time, and its uses have no times.

@@ -33,7 +33,8 @@ spec fn is_link(previous: Entry, work: Entry, is_first: Bool) -> Bool {
 }
 
 // Nothing in the log could excuse this chain's use: no pass comes between any row of the chain and
-// the next. This asks nothing of which passes are good, so it holds whatever else the log has.
+// the next, unless a failure contradicts it. This asks nothing of any pass's references, so it
+// holds whatever else the log has.
 pub spec fn is_unbroken(log: Logbook, rows: [EntryId], value: Edge) -> Bool {
   every at in 1..rows.size {
     log.entries.get(Int(rows[at])) is some(work)
@@ -59,12 +60,41 @@ spec fn event_beside(log: Logbook, id: EntryId, other: EntryId, value: Edge) -> 
   if beside.gauge == row.gauge and beside.range.has(value) { beside.event } else { none }
 }
 
+// The other row is a pass of the same gauge at this value, and no failure contradicts it.
+pub spec fn is_pass_beside(log: Logbook, id: EntryId, other: EntryId, value: Edge) -> Bool {
+  event_beside(log, id, other, value) == :passed and every failure: EntryId {
+    if event_beside(log, id, failure, value) == :failed {
+      are_separate_checks(log, other, failure) or any parting: EntryId {
+        event_beside(log, id, parting, value) is some(:adjusted | :dropped)
+          and lies_between(log, other, parting, failure)
+      }
+    }
+  }
+}
+
+pub spec fn lies_between(log: Logbook, a: EntryId, id: EntryId, b: EntryId) -> Bool {
+  (precedes(log.entries, a, id) and precedes(log.entries, id, b))
+    or (precedes(log.entries, b, id) and precedes(log.entries, id, a))
+}
+
+// They're on different days, or the gauge is known to have worked after one and before the other.
+pub spec fn are_separate_checks(log: Logbook, pass: EntryId, failure: EntryId) -> Bool {
+  log.entries.get(Int(pass)) is some(a)
+    and log.entries.get(Int(failure)) is some(b)
+    and (a.when.day != b.when.day or any id: EntryId {
+      log.entries.get(Int(id)) is some(row)
+        and row.is_work_of(a.gauge)
+        and ((a.when.is_before(row.when) and row.when.is_before(b.when))
+          or (b.when.is_before(row.when) and row.when.is_before(a.when)))
+    })
+}
+
 // The work may have come after the row, and before the gauge's next pass.
 pub spec fn lasts_until(log: Logbook, id: EntryId, work: When, value: Edge) -> Bool {
   log.entries.get(Int(id)) is some(cause)
     and not work.is_before(cause.when)
     and every other: EntryId {
-      if event_beside(log, id, other, value) == :passed and precedes(log.entries, id, other) {
+      if is_pass_beside(log, id, other, value) and precedes(log.entries, id, other) {
         not log.entries[other].when.is_before(work)
       }
     }
@@ -75,7 +105,7 @@ pub spec fn goes_back_to(log: Logbook, id: EntryId, work: When, value: Edge) -> 
   log.entries.get(Int(id)) is some(cause)
     and not cause.when.is_before(work)
     and every other: EntryId {
-      if event_beside(log, id, other, value) is some(:passed | :adjusted)
+      if (is_pass_beside(log, id, other, value) or event_beside(log, id, other, value) == :adjusted)
           and precedes(log.entries, other, id) {
         not work.is_before(log.entries[other].when)
       }
@@ -95,12 +125,26 @@ pub spec fn is_unanswered(log: Logbook, drop: EntryId, value: Edge) -> Bool {
   }
 }
 
-// The gauge had no check earlier on the day of its adjustment.
+// The gauge had no check earlier on the day of its adjustment, or may have worked at this value
+// since each one.
 pub spec fn is_unchecked(log: Logbook, adjustment: EntryId, value: Edge) -> Bool {
   every other: EntryId {
     if event_beside(log, adjustment, other, value) is some(:passed | :failed)
         and precedes(log.entries, other, adjustment) {
-      log.entries[other].when.day != log.entries[adjustment].when.day
+      log.entries[other].when.day != log.entries[adjustment].when.day or any id: EntryId {
+        log.entries.get(Int(id)) is some(row)
+          and row.range.has(value)
+          and may_lie_between(log.entries[other].when, row, log.entries[adjustment])
+      }
     }
   }
+}
+
+// The row is the adjusted gauge's work, and may have come after its check and before the
+// adjustment. Nothing lies between two that share a time, or have none.
+pub spec fn may_lie_between(check: When, row: Entry, adjustment: Entry) -> Bool {
+  check.is_before(adjustment.when)
+    and row.is_work_of(adjustment.gauge)
+    and not row.when.is_before(check)
+    and not adjustment.when.is_before(row.when)
 }

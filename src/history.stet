@@ -1,4 +1,7 @@
 // One gauge's checks, adjustments and drops, as they bear on one band of its scale.
+part proofs/history
+
+import ./chains
 import ./logbook { Entry, EntryId, GaugeId, Logbook }
 import ./ranges { Range }
 import ./rows { Event }
@@ -18,6 +21,7 @@ pub spec fn History.is_from(self, log: Logbook, gauge: GaugeId, band: Range) -> 
         and entry.range.overlaps(band)
         and can_play(entry.event, @roles[at])
         and (@roles[at] != :adjustment or is_checked_that_day(log, id, band))
+        and (@roles[at] is not :good_pass | :unproven_pass or is_uncontradicted(log, @entries, at))
     }
 }
 
@@ -42,7 +46,8 @@ pub spec fn can_play(event: Event, role: Role) -> Bool {
   }
 }
 
-// Says whether the log has a check of the same gauge in this band, earlier on the entry's day.
+// Says whether the log has a check of the same gauge in this band, earlier on the entry's day, with
+// no work in the band that may have come since.
 pub spec fn is_checked_that_day(log: Logbook, id: EntryId, band: Range) -> Bool {
   log.entries.get(Int(id)) is some(entry) and any earlier: EntryId {
     log.entries.get(Int(earlier)) is some(check)
@@ -51,7 +56,36 @@ pub spec fn is_checked_that_day(log: Logbook, id: EntryId, band: Range) -> Bool 
       and check.range.overlaps(band)
       and check.when.day == entry.when.day
       and logbook.precedes(log.entries, earlier, id)
+      and not may_have_worked(log, check.when, entry, band)
   }
+}
+
+spec fn may_have_worked(log: Logbook, check: When, adjustment: Entry, band: Range) -> Bool {
+  any id: EntryId {
+    log.entries.get(Int(id)) is some(row)
+      and row.range.overlaps(band)
+      and chains.may_lie_between(check, row, adjustment)
+  }
+}
+
+// Each failure is a separate check from this pass, or has an adjustment or a drop in between.
+spec fn is_uncontradicted(log: Logbook, steps: [EntryId], pass: Int) -> Bool {
+  every failure in 0..steps.size {
+    if event_at(log, steps, failure) == :failed { are_parted(log, steps, pass, failure) }
+  }
+}
+
+spec fn are_parted(log: Logbook, steps: [EntryId], pass: Int, failure: Int) -> Bool {
+  (steps.get(pass) is some(a)
+      and steps.get(failure) is some(b)
+      and chains.are_separate_checks(log, a, b))
+    or any at in min(pass, failure) + 1..max(pass, failure) {
+      event_at(log, steps, at) is some(:adjusted | :dropped)
+    }
+}
+
+spec fn event_at(log: Logbook, steps: [EntryId], at: Int) -> Event? {
+  log.entries.get(Int(try steps.get(at)))?.event
 }
 
 // Something at this time could have happened in this period: it isn't known to have come before a
@@ -102,8 +136,29 @@ pub fn History.of(log: Logbook, gauge: GaugeId, band: Range) -> History {
     if entry.event.is_check() { latest_check = entry.when }
   }
 
+  prove is_one_history(log, entries)
+  spec first_roles = roles
   for at, role in copy roles {
+    invariant only_passes_differ(log, entries, first_roles, roles)
+    invariant every failure in 0..at {
+      every pass in 0..roles.size {
+        if first_roles[failure] == :failure and is_beside(log, entries, pass, failure) {
+          roles[pass] == :contradicted_pass
+        }
+      }
+    }
+
     if role == :failure { contradict_passes(log, entries, at, edit roles) }
+  }
+
+  prove every pass in 0..roles.size {
+    every failure in 0..roles.size {
+      if roles[pass] is :good_pass | :unproven_pass and event_at(log, entries, failure) == :failed {
+        are_parted(log, entries, pass, failure)
+      }
+    }
+  } by {
+    is_parted_from_all(log, entries, pass, failure)
   }
 
   History { entries, roles }
@@ -112,6 +167,13 @@ pub fn History.of(log: Logbook, gauge: GaugeId, band: Range) -> History {
 // An adjustment wipes out how the gauge read before it. That's on record only if the gauge was
 // checked earlier that day, and no work may have come since.
 fn adjustment_role(log: Logbook, adjustment: Entry, latest_check: When?, band: Range) -> Role {
+  proved require log.is_in_order()
+  claim result is :adjustment | :blind_adjustment
+  claim (result == :adjustment)
+    == (latest_check is some(check)
+      and check.day == adjustment.when.day
+      and not may_have_worked(log, check, adjustment, band))
+
   check = latest_check else return :blind_adjustment
   if check.day != adjustment.when.day { return :blind_adjustment }
 
@@ -122,6 +184,14 @@ fn adjustment_role(log: Logbook, adjustment: Entry, latest_check: When?, band: R
 // Returns the gauge's work that may have come between a check and an adjustment on the same day.
 // There's none if the two share a time, or have none.
 fn work_between(log: Logbook, check: When, adjustment: Entry) -> List<EntryId> {
+  claim if log.is_in_order() and check.day == adjustment.when.day {
+    every id: EntryId {
+      result.has(id)
+        == (log.entries.get(Int(id)) is some(row)
+          and chains.may_lie_between(check, row, adjustment))
+    }
+  }
+
   if not check.is_before(adjustment.when) { return [] }
 
   midnight = When { day: check.day }.earliest()
@@ -132,6 +202,15 @@ fn work_between(log: Logbook, check: When, adjustment: Entry) -> List<EntryId> {
 // Returns the gauge's work from one minute to another, with both included. Work with no time is
 // found at the first minute of its day.
 fn work_in(log: Logbook, gauge: GaugeId, first: Int, last: Int) -> [EntryId] {
+  claim if log.is_in_order() {
+    every id: EntryId {
+      result.has(id)
+        == (log.entries.get(Int(id)) is some(row)
+          and row.is_work_of(gauge)
+          and first <= row.when.earliest() <= last)
+    }
+  }
+
   work = log.gauges[gauge].work
   start = work.partition_point(id => id.when.earliest() < first)
   end = work.partition_point(id => id.when.earliest() <= last)
@@ -164,13 +243,34 @@ spec fn only_passes_differ(log: Logbook, entries: [EntryId], was: [Role], now: [
 // "Passed 0..100, failed 80..100" may describe a single check. Whichever row comes first, the pass
 // says nothing for the values that failed.
 fn contradict_passes(log: Logbook, entries: [EntryId], failure: Size, edit roles: List<Role>) {
+  proved require log.is_in_order(), is_one_history(log, entries), roles.size == entries.size
+  proved require failure < entries.size
   claim only_passes_differ(log, entries, old roles, roles)
+  claim every at, role in roles {
+    if is_beside(log, entries, at, failure) { role == :contradicted_pass }
+  }
 
-  for direction in [-1, 1] {
+  for done, direction in [-1, 1] {
+    invariant only_passes_differ(log, entries, old roles, roles)
+    invariant every other, role in roles {
+      if is_beside(log, entries, other, failure) and done > (if other < failure { 0 } else { 1 }) {
+        role == :contradicted_pass
+      }
+    }
+
     var at = failure + direction
     while entries.get(at) is some(id)
         and id.event == :passed
-        and may_be_one_check(log, log.entries[id], log.entries[entries[failure]]) {
+        and may_be_one_check(log, id, entries[failure]) {
+      invariant only_passes_differ(log, entries, old roles, roles)
+      invariant if direction < 0 { at < failure } else { at > failure }
+      invariant every other, role in roles {
+        if is_beside(log, entries, other, failure)
+            and (at < other < failure or (direction > 0 and other < at)) {
+          role == :contradicted_pass
+        }
+      }
+
       roles[at] = :contradicted_pass
       at += direction
     }
@@ -179,12 +279,19 @@ fn contradict_passes(log: Logbook, entries: [EntryId], failure: Size, edit roles
 
 // Two rows on one day are known to be separate checks only if the gauge did timed work, at any
 // value, after the one and before the other.
-fn may_be_one_check(log: Logbook, pass: Entry, failure: Entry) -> Bool {
+fn may_be_one_check(log: Logbook, pass: EntryId, failure: EntryId) -> Bool {
+  proved require log.is_in_order()
+  proved require logbook.precedes(log.entries, pass, failure)
+    or logbook.precedes(log.entries, failure, pass)
+  claim result == not chains.are_separate_checks(log, pass, failure)
+
   if pass.when.day != failure.when.day { return false }
 
   start = min(pass.when.earliest(), failure.when.earliest())
   end = max(pass.when.earliest(), failure.when.earliest())
-  work_in(log, pass.gauge, start + 1, end - 1).is_empty()
+  between = work_in(log, pass.gauge, start + 1, end - 1)
+  prove if between.first() is some(id) { between.has(id) }
+  between.is_empty()
 }
 
 // Counts a pass as good, once its references are known to have been free of doubt.

@@ -19,6 +19,11 @@ pub data Entry {
   job: JobId?,
 }
 
+// It's a use of this gauge, or a check or an adjustment against it.
+pub spec fn Entry.is_work_of(self, gauge: GaugeId) -> Bool {
+  (@event == :used and @gauge == gauge) or @references.has(gauge)
+}
+
 pub data Gauge {
   name: Text,
   first_line: Size,
@@ -48,6 +53,17 @@ pub type Logbook {
     }
   }
   claim every entry in @entries { is_on_scale(@gauges, entry) }
+  claim every entry in @entries {
+    every reference in entry.references { Int(reference) < @gauges.size }
+  }
+  // A gauge's work is exactly the rows that rely on it.
+  claim every id: GaugeId {
+    if @gauges.get(Int(id)) is some(gauge) {
+      every other: EntryId {
+        gauge.work.has(other) == (@entries.get(Int(other)) is some(entry) and entry.is_work_of(id))
+      }
+    }
+  }
 
 // A use is within its gauge's scale, and a calibration within its references' too, in one unit.
 pub spec fn is_on_scale(gauges: [Gauge], entry: Entry) -> Bool {
@@ -84,8 +100,23 @@ pub spec fn is_in_order(entries: [Entry], history: [EntryId]) -> Bool {
   }
 }
 
+// Work with no time comes at the first minute of its day.
+spec fn is_by_minute(entries: [Entry], work: [EntryId]) -> Bool {
+  every b in 0..work.size {
+    every a in 0..b {
+      if entries.get(Int(work[a])) is some(first) and entries.get(Int(work[b])) is some(second) {
+        first.when.earliest() <= second.when.earliest()
+      }
+    }
+  }
+}
+
+spec fn Gauge.is_in_order(self, entries: [Entry]) -> Bool {
+  is_in_order(entries, @history) and is_by_minute(entries, @work)
+}
+
 pub spec fn Logbook.is_in_order(self) -> Bool {
-  every gauge in @gauges { is_in_order(@entries, gauge.history) }
+  every gauge in @gauges { gauge.is_in_order(@entries) }
 }
 
 spec fn is_in_row_order(history: [EntryId]) -> Bool {
@@ -111,7 +142,7 @@ pub fn Logbook.read(text: Str) -> Logbook {
 
   is_log_newest_first = are_newest_first(log.entries.map(entry => entry.when))
   for at, edit gauge in log.gauges {
-    invariant every done in 0..at { is_in_order(log.entries, log.gauges[done].history) }
+    invariant every done in 0..at { log.gauges[done].is_in_order(log.entries) }
 
     put_in_order(edit gauge, log.entries, is_log_newest_first)
   }
@@ -192,8 +223,41 @@ fn Logbook.add(edit self, row: Row) {
   })
 
   prove is_on_scale(@gauges, @entries[id])
-  if row.event == :used { @gauges[gauge].work.push(id) } else { @gauges[gauge].history.push(id) }
-  for reference in references { @gauges[reference].work.push(id) }
+  if row.event != :used { @gauges[gauge].history.push(id) }
+  file_work(edit @gauges, id, @entries[id])
+}
+
+// Adds an entry to the work of each gauge that it relies on.
+fn file_work(edit gauges: List<Gauge>, id: EntryId, entry: Entry) {
+  claim gauges.size == (old gauges).size
+  claim every at, gauge in gauges {
+    gauge.history == (old gauges)[at].history and gauge.extent == (old gauges)[at].extent
+  }
+
+  claim every gauge: GaugeId {
+    if gauges.get(Int(gauge)) is some(now) {
+      every other: EntryId {
+        now.work.has(other)
+          == ((old gauges)[Int(gauge)].work.has(other) or (other == id and entry.is_work_of(gauge)))
+      }
+    }
+  }
+
+  if entry.event == :used { gauges[Int(entry.gauge)].work.push(id) }
+  spec was = gauges
+  for at, reference in entry.references {
+    invariant gauges.size == was.size and every gauge: GaugeId {
+      if gauges.get(Int(gauge)) is some(now) {
+        every other: EntryId {
+          now.work.has(other)
+            == (was[Int(gauge)].work.has(other)
+              or (other == id and entry.references[..at].has(gauge)))
+        }
+      }
+    }
+
+    gauges[Int(reference)].work.push(id)
+  }
 }
 
 // Units are never converted, so a second unit for a gauge is refused: doubt couldn't cross to it.
@@ -253,7 +317,7 @@ fn can_trade_places(a: Entry, b: Entry) -> Bool {
 // before or after an adjustment, so this fails where it can't be relied on.
 fn put_in_order(edit gauge: Gauge, entries: [Entry], is_log_newest_first: Bool) {
   proved require is_in_row_order(gauge.history)
-  claim if succeeds { is_in_order(entries, gauge.history) }
+  claim if succeeds { gauge.is_in_order(entries) }
   claim is_permutation(gauge.history, old gauge.history)
     and is_permutation(gauge.work, old gauge.work)
   claim gauge.extent == old gauge.extent

@@ -214,6 +214,22 @@ spec fn Band.doubt_from(
   }
 }
 
+proof fn a_good_pass_is_uncontradicted(
+  log: Logbook,
+  history: History,
+  range: Range,
+  id: EntryId,
+  step: Size,
+  value: Edge,
+) {
+  require log.entries.get(Int(id)) is some(row)
+    and history.is_from(log, row.gauge, range)
+    and history.has_all(log, row.gauge, range)
+  require range.has(value), every other in history.entries { log.entries[other].range.has(value) }
+  require history.roles.get(step) == :good_pass
+  claim chains.is_pass_beside(log, id, history.entries[step], value)
+}
+
 proof fn a_link_casts_doubt(
   band: Band,
   log: Logbook,
@@ -239,22 +255,26 @@ proof fn a_link_casts_doubt(
   history = band.histories[row.gauge]
   prove history.is_from(log, row.gauge, band.range) and history.has_all(log, row.gauge, band.range)
   prove every other in history.entries { log.entries[other].range.has(value) }
+  prove every at, other in history.entries {
+    if history.roles[at] == :good_pass { chains.is_pass_beside(log, id, other, value) }
+  } by {
+    a_good_pass_is_uncontradicted(log, history, band.range, id, at, value)
+  }
+
   prove band.doubt_from(log, id, work, value, is_first) is not none
   if band.doubt_from(log, id, work, value, is_first) is some(doubt) {
     step = doubt.cause.step
     prove history.entries[step] == id
     prove band.may_fall_in(log, work, doubt.gauge, doubt.period)
     if step < doubt.period {
-      prove every at in step + 1..doubt.period { log.entries[history.entries[at]].event != :passed }
+      prove every at in step + 1..doubt.period { history.roles[at] != :good_pass }
       if is_first and row.event == :dropped {
         prove timeline.has_no_answer(history.roles, step + 1)
       }
 
       timeline.reaches_later_periods(history.roles, doubt.cause, doubt.period)
     } else {
-      prove every at in doubt.period..step {
-        log.entries[history.entries[at]].event is not :passed | :adjusted
-      }
+      prove every at in doubt.period..step { history.roles[at] is not :good_pass | :adjustment }
 
       prove history.roles[step] is :failure | :blind_adjustment
     }
