@@ -241,7 +241,7 @@ spec fn only_passes_differ(log: Logbook, entries: [EntryId], was: [Role], now: [
 }
 
 // "Passed 0..100, failed 80..100" may describe a single check. Whichever row comes first, the pass
-// says nothing for the values that failed.
+// says nothing for the values that failed. Any pass beyond another failure is left to that one.
 fn contradict_passes(log: Logbook, entries: [EntryId], failure: Size, edit roles: List<Role>) {
   proved require log.is_in_order(), is_one_history(log, entries), roles.size == entries.size
   proved require failure < entries.size
@@ -250,19 +250,11 @@ fn contradict_passes(log: Logbook, entries: [EntryId], failure: Size, edit roles
     if is_beside(log, entries, at, failure) { role == :contradicted_pass }
   }
 
-  for done, direction in [-1, 1] {
-    invariant only_passes_differ(log, entries, old roles, roles)
-    invariant every other, role in roles {
-      if is_beside(log, entries, other, failure) and done > (if other < failure { 0 } else { 1 }) {
-        role == :contradicted_pass
-      }
-    }
-
+  for direction in [-1, 1] {
     var at = failure + direction
     while entries.get(at) is some(id)
         and id.event == :passed
         and may_be_one_check(log, id, entries[failure]) {
-      invariant only_passes_differ(log, entries, old roles, roles)
       invariant if direction < 0 { at < failure } else { at > failure }
       invariant every other, role in roles {
         if is_beside(log, entries, other, failure)
@@ -289,9 +281,7 @@ fn may_be_one_check(log: Logbook, pass: EntryId, failure: EntryId) -> Bool {
 
   start = min(pass.when.earliest(), failure.when.earliest())
   end = max(pass.when.earliest(), failure.when.earliest())
-  between = work_in(log, pass.gauge, start + 1, end - 1)
-  prove if between.first() is some(id) { between.has(id) }
-  between.is_empty()
+  work_in(log, pass.gauge, start + 1, end - 1).is_empty()
 }
 
 // Counts a pass as good, once its references are known to have been free of doubt.

@@ -41,12 +41,6 @@ fn Collector.add_band(edit self, log: Logbook, band: Band, spreads: [(Verdict, S
   }
 
   for at, gauge in band.gauges {
-    invariant every finding: Finding {
-      if is_with(log, band.gauges[..at], finding) and is_found(log, band, spreads, finding) {
-        @has(finding)
-      }
-    }
-
     if not spreads.any(((_, spread)) => spread.reaches(gauge)) { continue }
     for done, use in gauge.work {
       invariant every finding: Finding {

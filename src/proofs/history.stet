@@ -39,11 +39,4 @@ proof fn is_parted_from_all(log: Logbook, steps: [EntryId], pass: Size, failure:
   } by {
     is_parted_from_all(log, steps, pass, at)
   }
-
-  prove every at in min(pass, failure)..=max(pass, failure) {
-    if chains.are_separate_checks(log, steps[pass], steps[at])
-        or chains.are_separate_checks(log, steps[at], steps[failure]) {
-      chains.are_separate_checks(log, steps[pass], steps[failure])
-    }
-  }
 }
