@@ -145,6 +145,6 @@ number of rows times the number of different ends that the checks' ranges have. 
 5,000 pin gauges, each of its own size, take over 20 seconds. It also grows with the number of
 passes that each wait on the one before to count as good: 8,000 in a row take ten seconds.
 
-The ranges of work that makes an adjustment blind count as such ends too. So the log of 1.1 million
-rows takes five to ten seconds if a fifth of its checks are followed by an adjustment at a later
-time, and its uses have no times.
+The ranges of work that makes an adjustment blind count as such ends too. So if a fifth of the checks
+in the log of 1.1 million rows are followed by an adjustment at a later time, and its uses have no
+times, `recall` takes five to ten seconds, and `periods` up to twenty.
