@@ -22,13 +22,16 @@ None.
 6. Every listed job comes with a chain of real rows of the log, from the cause to the job.
 7. A row that can't be understood stops the run. It's never skipped or guessed at.
 8. The day of a run decides only whether a log is refused, and never what a report says.
+9. `assess` accepts a job only if, at each of its doubtful uses, every cause that counts has a known
+   size, and their sum is within the margin. That sum has each failed gauge's largest size, once.
+10. `assess` lists exactly the jobs that `recall` lists with the same options, each once.
 
 ## Other rules
 - A later good check of an instrument ends the doubt that it took from its reference, but the jobs
   that were done in between stay listed.
 - A drop doesn't shorten the doubt before a failed check, since nothing shows that it was the cause.
-- A job that traces only to a drop or a blind adjustment is listed as `review`, after those that
-  trace to a failed check, which are listed as `recall`.
+- `recall` lists a job that traces only to a drop or a blind adjustment as `review`, after those
+  that trace to a failed check, which it lists as `recall`.
 - A pass against a doubtful reference isn't a good check. It casts no doubt on the instrument's
   earlier work, but doesn't vouch for it either, so a later failure's doubt goes back past it. It
   does count as the check before that day's adjustment.
@@ -58,10 +61,10 @@ None.
   rows do, with or without its uses.
 - A unit can't begin like a number, or have one before its first letter, unless it's a reciprocal
   such as `1/min`. So `0 -25mm` and `5 ±0.5mm` are refused, and not read as a single value.
-- `recall` warns of each gauge that's in doubt, by the causes that `--from` and `--since` follow,
-  but that no row uses or names as a reference. That takes the place of any warning that the gauge
-  has no check. A warning changes neither the report nor the exit code.
-- Both commands refuse a log with a row that's dated later than tomorrow in UTC, and name the first
+- `recall` and `assess` warn of each gauge that's in doubt, by the causes that `--from` and
+  `--since` follow, but that no row uses or names as a reference. That takes the place of any
+  warning that the gauge has no check. A warning changes neither the report nor the exit code.
+- Every command refuses a log with a row that's dated later than tomorrow in UTC, and names the first
   such row. A log's other mistakes are reported ahead of that one.
 - A gauge can't be its own reference, and no cell that's read may hold a control character.
 - A job's chain is for its earliest use that has its most serious verdict. Within each verdict, jobs
@@ -70,3 +73,16 @@ None.
   passes are good.
 - In `--csv`, a cell that a spreadsheet could run as a formula gets a `'` in front. That includes
   one that begins with a negative value.
+
+### Weighing, in `assess`
+- An `error` or a `margin` is refused if it has `..` in it, even as `5..5 mm`. A margin of `-0 mm`
+  is zero.
+- A failure's size is unknown at all of its values if a reference was in doubt at any of them. Any
+  doubt will do: one from a drop that was later measured, or one that the failure itself sent round
+  a loop.
+- Whether a failure measured a drop is judged at each value by itself, so an adjustment at other
+  values doesn't come between them. A drop that doesn't count has no term.
+- The sum is over the whole use, even where the failures reach different values of it.
+- A use's unknown terms are in the order of their lines.
+- A job's chain is for the lowest values at which its first cause reaches the use and counts.
+- With `--from` or `--since`, the summary counts only the jobs that are listed.
