@@ -1,7 +1,7 @@
 // The whole log, with its names resolved and each gauge's entries in time order.
 import time
 import ./names { NameKey }
-import ./ranges { Range }
+import ./ranges { Amount, Range }
 import ./rows { BadLog, Event, Extent, Row }
 import ./when { When, are_newest_first }
 
@@ -17,6 +17,8 @@ pub data Entry {
   range: Range,  // the whole scale, if the row gave none
   references: List<GaugeId>,
   job: JobId?,
+  error: Amount?,
+  margin: Amount?,
 }
 
 // It's a use of this gauge, or a check or an adjustment against it.
@@ -129,12 +131,13 @@ spec fn Logbook.is_in_row_order(self) -> Bool {
   every gauge in @gauges { is_in_row_order(gauge.history) }
 }
 
-pub fn Logbook.read(text: Str) -> Logbook {
+// Unless `reads_amounts` is set, no entry has an error or a margin.
+pub fn Logbook.read(text: Str, reads_amounts: Bool = false) -> Logbook {
   // However the rows are shuffled, a log that's accepted has every history in time order.
   claim if succeeds { result.is_in_order() }
 
   var log = Logbook {}
-  rows.each_row(text, row => {
+  rows.each_row(text, reads_amounts, row => {
     invariant log.is_in_row_order()
 
     log.add(row)
@@ -171,6 +174,8 @@ spec fn Logbook.records(self, entry: Entry, row: Row) -> Bool {
   entry.line == row.line
     and entry.when == row.when
     and entry.event == row.event
+    and entry.error == row.error
+    and entry.margin == row.margin
     and entry.range == (row.extent?.range else ranges.whole_scale)
     and @gauge_ids.get(names.key(row.gauge)) == entry.gauge
     and entry.references.size == row.references.size
@@ -220,6 +225,8 @@ fn Logbook.add(edit self, row: Row) {
     range,
     references,
     job,
+    error: row.error,
+    margin: row.margin,
   })
 
   prove is_on_scale(@gauges, @entries[id])

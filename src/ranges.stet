@@ -13,12 +13,18 @@ pub data Range { low: Edge, high: Edge } where low < high
 
 pub const whole_scale = Range { low: -2 * max_units, high: 2 * max_units + 1 }
 
-fn parse_units(text: Str) -> Int? {
+// Reads one value, in billionths.
+pub fn parse_units(text: Str) -> Int? {
   claim if result is some(units) { -max_units <= units <= max_units }
 
   value = try Value.read(text.trim())
   if -max_units <= value.units <= max_units { value.units } else { none }
 }
+
+// A distance along a scale, such as an error or a margin, in billionths of its unit.
+pub type Amount = Int where 0 <= it <= max_units
+
+pub fn amount_text(amount: Amount) -> Text { value_text(2 * amount) }
 
 // Reads "0..25" or a single value such as "12.5". Both ends are included.
 pub fn Range.parse(text: Str) -> Range? {

@@ -1,7 +1,7 @@
 // Reads the rows of the log's CSV file, and checks each one by itself.
 import csv
 import unicode
-import ./ranges { Range }
+import ./ranges { Amount, Range }
 import ./when { When }
 
 pub table Event | word: Str {
@@ -24,6 +24,8 @@ pub data Row {
   extent: Extent?,  // none for a drop or an adjustment of the whole gauge
   references: List<Text>,
   job: Text?,
+  error: Amount? = none,   // how far a failed gauge was out
+  margin: Amount? = none,  // the largest error that a use can bear
 }
 
 pub data BadLog { line: Size, reason: Text }
@@ -31,22 +33,33 @@ pub data BadLog { line: Size, reason: Text }
 // All are required, since a misspelled `against` would otherwise cut every chain without a word.
 const columns = ["date", "gauge", "event", "range", "against", "job"]
 
+// These are required only where they're read. Otherwise they're ignored, like any other column.
+const amount_columns = ["error", "margin"]
+
 // Calls `handle` on each row that isn't blank, and stops at the first one that's wrong.
-pub fn each_row(text: Str, handle: fn(Row) fails BadLog) {
+pub fn each_row(text: Str, reads_amounts: Bool, handle: fn(Row) fails BadLog) {
   {
     var reader = csv.named_reader(text, ',')
     reader.rename_columns(name => name.trim().lower_ascii())
-    for column in columns {
-      if not reader.names.has(column) {
-        fail BadLog { line: 1, reason: "the header has no column named \"{column}\"" }
-      }
-    }
+    check_header(reader, columns)
+    if reads_amounts { check_header(reader, amount_columns) }
 
     while reader.next() {
-      if not reader.row.all(each_cell => each_cell.is_blank()) { handle(read_row(reader)) }
+      if reader.row.all(each_cell => each_cell.is_blank()) { continue }
+      var row = read_row(reader)
+      if reads_amounts { row.read_amounts(reader) }
+      handle(row)
     }
   } catch csv.ParseError(e) {
     fail BadLog { line: e.line, reason: "{e.kind.message()}" }
+  }
+}
+
+fn check_header(reader: csv.Reader, required: [Str]) {
+  for column in required {
+    if not reader.names.has(column) {
+      fail BadLog { line: 1, reason: "the header has no column named \"{column}\"" }
+    }
   }
 }
 
@@ -79,6 +92,45 @@ fn read_row(reader: csv.Reader) -> Row {
 
   if row.mistake() is some(reason) { fail BadLog { line, reason } }
   row
+}
+
+fn Row.read_amounts(edit self, reader: csv.Reader) {
+  if @read_value(reader, "error", :failed) is some(error) {
+    if error == 0 {
+      fail BadLog { line: @line, reason: "an error can't be zero" }
+    }
+
+    @error = error.abs()
+  }
+
+  if @read_value(reader, "margin", :used) is some(margin) {
+    if margin < 0 {
+      fail BadLog { line: @line, reason: "a margin can't be negative" }
+    }
+
+    @margin = margin
+  }
+}
+
+// Reads a column that's only for one event. Its unit is the range's, which has to be the gauge's.
+fn Row.read_value(self, reader: csv.Reader, column: Str, event: Event) -> Int? {
+  text = cell(reader, column)
+  if text.is_empty() { return none }
+  if @event != event {
+    fail BadLog { line: @line, reason: "\"{column}\" is only for a {event.word}" }
+  }
+
+  unit = @extent?.unit else panic("a failure or a use has a range")
+  if text.cut_last(' ') is (number, some(given))
+      and given == unit
+      and ranges.parse_units(number) is some(value) {
+    return value
+  }
+
+  fail BadLog {
+    line: @line,
+    reason: "the {column} \"{text}\" isn't one value in {unit}, such as 0.002 {unit}",
+  }
 }
 
 // Names are printed in reports, so they may hold nothing that could forge or hide a line there.

@@ -1,8 +1,8 @@
 const header = "date,gauge,event,range,against,job\n"
 
-fn read_all(text: Str) -> List<Row> {
+fn read_all(text: Str, reads_amounts: Bool = false) -> List<Row> {
   var found = List<Row>()
-  each_row(text, row => found.push(row))
+  each_row(text, reads_amounts, row => found.push(row))
   found
 }
 
@@ -75,6 +75,73 @@ table Mistake    | row: Str                         | reason: Str {
 test "a wrong row is refused, with its line and the reason" {
   mistake = each(Mistake.all)
   _ = read_all("{header}2026-01-01,A,drop,,,\n{mistake.row}\n") catch e {
+    expect e.line == 3 and e.reason.contains(mistake.reason)
+    return
+  }
+
+  expect false
+}
+
+const long_header = "date,gauge,event,range,against,job,Error, margin\n"
+
+test "an error loses its sign, a margin may be zero, and either may be blank" {
+  text = """
+    {long_header}2026-03-01,A,fail,1 mm,,,{each("", "-", "+")}0.002 mm,
+    2026-03-01,A,fail,1 mm,,,999999999.999999999 mm,
+    2026-03-01,A,fail,1 mm,,, ,
+    2026-03-01,A,use,1 mm,,J1,, 0.050  mm
+    2026-03-01,A,use,1 mm,,J1,,{each("0", "-0.0")} mm
+    2026-03-01,A,use,1 mm,,J1,,
+    2026-03-01,A,drop,,,,,
+    """
+  found = read_all(text, reads_amounts: true)
+  expect found.filter_map(row => row.error.map(error => (row.line, ranges.amount_text(error))))
+    == [(2, "0.002"), (3, "999999999.999999999")]
+  expect found.filter_map(row => row.margin.map(margin => (row.line, ranges.amount_text(margin))))
+    == [(5, "0.05"), (6, "0")]
+}
+
+test "both columns of amounts are required where they're read" {
+  (given, missing) = each(("error", "margin"), ("margin", "error"))
+  text = "date,gauge,event,range,against,job,{given}\n"
+  expect read_all(text).is_empty()
+  _ = read_all(text, reads_amounts: true) catch e {
+    expect e == BadLog { line: 1, reason: "the header has no column named \"{missing}\"" }
+    return
+  }
+
+  expect false
+}
+
+table BadAmount   | cells: Str                      | reason: Str {
+  error_on_pass   | "pass,1 mm,,,1 mm,"             | "only for a fail"
+  error_on_drop   | "drop,,,,1 mm,"                 | "only for a fail"
+  error_on_adjust | "adjust,1 mm,,,1 mm,"           | "only for a fail"
+  error_on_use    | "use,1 mm,,J1,1 mm,1 mm"        | "only for a fail"
+  margin_on_fail  | "fail,1 mm,,,1 mm,1 mm"         | "only for a use"
+  margin_on_pass  | "pass,1 mm,,,,0 mm"             | "only for a use"
+  zero            | "fail,1 mm,,,0.000 mm,"         | "can't be zero"
+  minus_zero      | "fail,1 mm,,,-0 mm,"            | "can't be zero"
+  negative        | "use,1 mm,,J1,,-0.000000001 mm" | "can't be negative"
+  no_unit         | "fail,1 mm,,,0.002,"            | "isn't one value in mm"
+  no_space        | "fail,1 mm,,,0.002mm,"          | "isn't one value in mm"
+  other_unit      | "use,1 mm,,J1,,5 um"            | "isn't one value in mm"
+  other_case      | "use,1 mm,,J1,,5 Mm"            | "isn't one value in mm"
+  range           | "fail,1 mm,,,1..2 mm,"          | "isn't one value in mm"
+  narrow_range    | "use,1 mm,,J1,,5..5 mm"         | "isn't one value in mm"
+  two_signs       | "fail,1 mm,,,--1 mm,"           | "isn't one value in mm"
+  plus_or_minus   | "use,1 mm,,J1,,±1 mm"           | "isn't one value in mm"
+  spaced_number   | "fail,1 mm,,,1 000 mm,"         | "isn't one value in mm"
+  too_fine        | "fail,1 mm,,,0.0000000014 mm,"  | "isn't one value in mm"
+  too_large       | "use,1 mm,,J1,,1000000000 mm"   | "isn't one value in mm"
+  escape          | "fail,1 mm,,,1 mm\u{1b},"       | "control character"
+}
+
+test "a wrong amount is refused where amounts are read, and is otherwise ignored" {
+  mistake = each(BadAmount.all)
+  text = "{long_header}2026-01-01,A,drop,,,,,\n2026-03-01,A,{mistake.cells}\n"
+  expect read_all(text).map(row => row.error is none and row.margin is none) == [true, true]
+  _ = read_all(text, reads_amounts: true) catch e {
     expect e.line == 3 and e.reason.contains(mistake.reason)
     return
   }
