@@ -8,6 +8,7 @@ import ./rows { Event }
 pub type Verdict =
   | recall  // a gauge was found to be wrong
   | review  // a gauge was dropped or blindly adjusted, and can't be shown to have been right
+  | accept  // a gauge was wrong by no more than the job can bear, which only weighing can show
 
 fn verdict_for(origin: Event) -> Verdict {
   if origin == :failed { :recall } else { :review }
@@ -24,14 +25,14 @@ fn Scope.has(self, origin: Entry) -> Bool {
 pub fn Scope.follows(self, verdict: Verdict, origin: Entry) -> Bool {
   claim if result { (verdict == :recall) == (origin.event == :failed) }
   claim if @gauge is none and @since is none {
-    result == ((verdict == :recall) == (origin.event == :failed))
+    result == (verdict == if origin.event == :failed { :recall } else { :review })
   }
 
   @has(origin) and verdict_for(origin.event) == verdict
 }
 
-// There's a spread for each verdict, the more serious first, and each has exactly the doubt that
-// paths lead to from that verdict's causes.
+// There's a spread for each verdict that a cause can have, the more serious first, and each has
+// exactly the doubt that paths lead to from that verdict's causes.
 pub spec fn are_spreads(
   log: Logbook,
   band: Band,
@@ -52,5 +53,6 @@ pub fn spreads(log: Logbook, band: Band, scope: Scope = Scope {}) -> List<(Verdi
   proved require band.is_from(log)
   claim are_spreads(log, band, scope, result)
 
-  Verdict.all.map(verdict => (verdict, band.spread(log, origin => scope.follows(verdict, origin))))
+  by_cause: List<Verdict> = [:recall, :review]
+  by_cause.map(verdict => (verdict, band.spread(log, origin => scope.follows(verdict, origin))))
 }
