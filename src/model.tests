@@ -350,3 +350,15 @@ fn World.causes(
 
   found
 }
+
+// The log at each value.
+pub fn worlds(lines: [Line]) -> List<(Int, World)> {
+  values.map(value => (value, World.at(lines, value)))
+}
+
+pub fn had_doubtful_reference(all_worlds: [(Int, World)], check: Line) -> Bool {
+  all_worlds.any(((value, world)) => {
+    check.covers(value)
+      and check.references.any(gauge => world.doubts_gauge(gauge, check, _ => true))
+  })
+}
