@@ -13,6 +13,8 @@ pub data Line {
   range: (Int, Int)?,
   references: List<Int>,
   job: Int,
+  amount: Int? = none,  // a failure's error or a use's margin, in whole units
+  number: Int = 0,      // its line, in a weighed log
 }
 
 pub const min_value = -4
@@ -42,6 +44,28 @@ pub fn shuffled_log(seed: u64) -> List<Line> {
 pub fn random_log(seed: u64) -> List<Line> {
   lines = shuffled_log(seed)
   if has_unclear_order(lines) { lines.sorted_by(line => line.time()) } else { lines }
+}
+
+// A log with errors and margins. Most have fewer causes of unknown size than a random log has, so
+// that the sums decide.
+pub fn weighed_log(seed: u64) -> List<Line> {
+  var rng = random.new(~seed), lines = random_log(seed)
+  if rng.below(4) > 0 {
+    lines.retain(line => line.kind is not :drop | :adjust or rng.below(5) == 0)
+    for edit line in lines {
+      if line.kind == :failure and rng.below(8) > 0 { line.references = [] }
+    }
+  }
+
+  if has_unclear_order(lines) { lines.sort_by(line => line.time()) }
+  for row, edit line in lines {
+    line.number = row + 2
+    if rng.below(10) == 0 { continue }
+    if line.kind == :failure { line.amount = 1 + rng.below(3) }
+    if line.kind == :use { line.amount = rng.below(8) }
+  }
+
+  lines
 }
 
 // Returns rows in time order, for gauges that are calibrated only against each other.
@@ -118,11 +142,19 @@ fn runs_backward(lines: [Line]) -> Bool {
 pub fn Line.row(self) -> Text {
   time = @hour.map(hour => " {hour}:00") else ""
   event = if @kind == :failure { "fail" } else { @kind.name }
-  unit = if @gauge < first_voltmeter { "mm" } else { "V" }
-  range = @range.map(((low, high)) => "{low / 2}..{high / 2} {unit}") else ""
+  range = @range.map(((low, high)) => "{low / 2}..{high / 2} {@unit()}") else ""
   against = @references.map(gauge => "G{gauge}").join(";")
   job = if @kind == :use { "J{@job}" } else { "" }
   "2026-01-{@day.zero_pad(2)}{time},G{@gauge},{event},{range},{against},{job}"
+}
+
+pub fn Line.unit(self) -> Str {
+  if @gauge < first_voltmeter { "mm" } else { "V" }
+}
+
+pub fn Line.weighed_row(self) -> Text {
+  amount = @amount.map(number => "{number} {@unit()}") else ""
+  if @kind == :use { "{@row()},,{amount}" } else { "{@row()},{amount}," }
 }
 
 // A key that sorts rows by time, with a bare date first in its day.
@@ -361,4 +393,40 @@ pub fn had_doubtful_reference(all_worlds: [(Int, World)], check: Line) -> Bool {
     check.covers(value)
       and check.references.any(gauge => world.doubts_gauge(gauge, check, _ => true))
   })
+}
+
+// The gauge later fails at this value, with no adjustment in between.
+fn World.is_measured(self, drop: Line) -> Bool {
+  later = @lines[(@lines.find(drop) else return false)..].filter(line => line.gauge == drop.gauge)
+  any at in 0..later.size {
+    later[at].kind == :failure and not later[..at].any(line => line.kind == :adjust)
+  }
+}
+
+// Says whether following this cause alone puts the use in doubt at this value, where it counts.
+pub fn World.is_reached(self, use: Line, cause: Line) -> Bool {
+  @lines.has(use)
+    and @lines.has(cause)
+    and not (cause.kind == :drop and @is_measured(cause))
+    and @doubts(use, line => line == cause)
+}
+
+// Returns the terms for a use in a weighed log, each as a cause and its size.
+pub fn terms(lines: [Line], all_worlds: [(Int, World)], use: Line) -> List<(Line, Int?)> {
+  var unknown = List<(Line, Int?)>(), known = List<(Line, Int?)>()
+  for cause in lines.filter(line => line.kind is :failure | :drop | :adjust) {
+    if not all_worlds.any(((_, world)) => world.is_reached(use, cause)) { continue }
+    if cause.amount is none or had_doubtful_reference(all_worlds, cause) {
+      unknown.push((cause, none))
+    } else {
+      known.push((cause, cause.amount))
+    }
+  }
+
+  var added = List<(Line, Int?)>()
+  for term in known.sorted_by(((_, size)) => -(size else 0)) {
+    if not added.any(((other, _)) => other.gauge == term.0.gauge) { added.push(term) }
+  }
+
+  unknown + added
 }

@@ -12,6 +12,15 @@ pub fn range(text: Str) -> Range { Range.parse(text) else panic("the test's rang
 // Reads the model's lines. Each one's entry has its position in the list as its id.
 pub fn log_from(lines: [Line]) -> Logbook { log_of(lines.map(line => line.row()).join("\n")) }
 
+// The same two, with errors and margins.
+pub fn weighed_log_of(rows: Str) -> Logbook {
+  Logbook.read("date,gauge,event,range,against,job,error,margin\n{rows}", reads_amounts: true)
+}
+
+pub fn weighed_log_from(lines: [Line]) -> Logbook {
+  weighed_log_of(lines.map(line => line.weighed_row()).join("\n"))
+}
+
 // Returns one of the model's values as a range.
 pub fn half_units(value: Int) -> Range { range("{F64(value) / 2.0}") }
 

@@ -26,6 +26,13 @@ pub fn Role.raises_doubt(self) -> Bool { self is :failure | :drop | :blind_adjus
 // Returns true if what's found after this step says nothing about the work before it.
 pub fn Role.shields_earlier_work(self) -> Bool { self is :good_pass | :adjustment }
 
+// Says whether a step is a cause to be weighed. A drop isn't if the gauge later fails with no
+// adjustment in between, since that check measured the damage.
+pub fn counts(roles: [Role], step: Size) -> Bool {
+  if roles[step] != :drop { return roles[step].raises_doubt() }
+  roles[step..].first_where(role => role is :failure | :adjustment | :blind_adjustment) != :failure
+}
+
 // The next four functions state the rules, for the claims. They share no code with what they check.
 
 spec fn is_confirmed(steps: [Step], period: Int) -> Bool {
