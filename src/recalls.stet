@@ -7,6 +7,7 @@ import ./logbook { EntryId, GaugeId, JobId, Logbook }
 import ./periods { RangedPeriod }
 import ./ranges { Edge, Range }
 import ./verdicts { Scope, Verdict }
+import ./weighing { Term }
 
 // A use of a gauge, and the chain that put the gauge in doubt.
 pub data Evidence { verdict: Verdict, use: EntryId, chain: Chain }
@@ -103,7 +104,8 @@ fn Collector.add_use(
   }
 }
 
-fn rank(log: Logbook, verdict: Verdict, use: EntryId) -> (Int, (Int, Int)) {
+// A key that sorts uses by verdict, from the most serious, and then by time.
+pub fn rank(log: Logbook, verdict: Verdict, use: EntryId) -> (Int, (Int, Int)) {
   (Int(verdict), log.place_in_time(use))
 }
 
@@ -131,7 +133,11 @@ fn Collector.finish(self) -> List<Recall> {
   found
 }
 
-pub data Findings { doubtful_periods: List<RangedPeriod>, recalls: List<Recall> }
+pub data Findings {
+  doubtful_periods: List<RangedPeriod>,
+  recalls: List<Recall>,
+  terms: Map<EntryId, List<Term>>? = none,  // for each use in doubt, if the jobs were weighed
+}
 
 pub fn investigate(log: Logbook, scope: Scope) -> Findings {
   proved require log.is_in_order()

@@ -1,0 +1,144 @@
+import time
+import ./model { Line }
+import ./samples { weighed_log_from, weighed_log_of }
+
+// Describes each listed job by its verdict, and the lines of its first cause and its cited use.
+fn summaries(log: Logbook) -> List<Text> {
+  assess(log, Scope {}).recalls.map(recall => {
+    Evidence { verdict, use, chain } = recall.evidence
+    "{verdict.name} {log.jobs[recall.job]} {log.entries[chain.origin].line}>{log.entries[use].line}"
+  })
+}
+
+expect summaries(weighed_log_of("")) == []
+
+test "a job takes its most serious verdict, though an earlier use is accepted" {
+  log = weighed_log_of("""
+    2026-01-01,A,use,1 mm,,J1,,2 mm
+    2026-01-01,A,use,1 mm,,J2,,2 mm
+    2026-01-02,B,drop,,,,,
+    2026-01-03,B,use,1 mm,,J2,,2 mm
+    2026-01-03,B,use,1 mm,,J3,,2 mm
+    2026-01-04,A,use,1 mm,,J3,,1 mm
+    2026-02-01,A,fail,1 mm,,,2 mm,
+    """)
+  expect summaries(log) == ["recall J3 8>7", "review J2 4>5", "accept J1 8>2"]
+}
+
+test "a drop's chain is at values where it counts" {
+  log = weighed_log_of("""
+    2026-01-01,A,drop,,,,,
+    2026-01-02,B,pass,0..4 mm,A,,,
+    2026-01-03,B,pass,5..9 mm,A,,,
+    2026-01-04,B,use,0..9 mm,,J1,,2 mm
+    2026-02-01,A,fail,0..4 mm,,,1 mm,
+    """)
+  expect summaries(log) == ["review J1 2>5"]
+  expect assess(log, Scope {}).recalls[0].evidence.chain.calibrations == [EntryId(2)]
+}
+
+// The ticket's rule for one use, with the cause that its chain begins with.
+fn expected_verdict(terms: [(Line, Int?)], margin: Int?) -> (Verdict, Line) {
+  failures = terms.filter(((cause, _)) => cause.kind == :failure)
+  sum = terms.sum(((_, size)) => size else 0)
+  is_too_much = margin is not some(limit) or sum > limit
+  if not failures.is_empty() and (is_too_much or failures.any(((_, size)) => size is none)) {
+    return (:recall, failures[0].0)
+  }
+
+  if terms.any(((cause, _)) => cause.kind != :failure) { return (:review, terms[0].0) }
+  (:accept, failures[0].0)
+}
+
+test "the jobs, their order, verdicts, causes and cited uses match a plain model" (seed: u64) {
+  lines = model.weighed_log(seed)
+  worlds = model.worlds(lines)
+  uses = lines.filter(line => line.kind == :use)
+  var jobs = List<Int>(), expected = List<Text>()
+  for use in uses { jobs.push_unique(use.job) }
+  judged = uses.sorted_by(use => use.time()).filter_map(use => {
+    terms = model.terms(lines, worlds, use)
+    if terms.is_empty() { none } else { (use, expected_verdict(terms, use.amount)) }
+  })
+
+  for verdict in Verdict.all {
+    for job in copy jobs {
+      (use, (_, cause)) =
+        judged.first_where(((row, (given, _))) => row.job == job and given == verdict) else continue
+      expected.push("{verdict.name} J{job} {cause.number}>{use.number}")
+      jobs.retain(other => other != job)
+    }
+  }
+
+  expect summaries(weighed_log_from(lines)) == expected
+}
+
+test "each chain holds at the lowest value where its cause counts" (seed: u64) {
+  lines = model.weighed_log(seed)
+  worlds = model.worlds(lines)
+  for recall in assess(weighed_log_from(lines), Scope {}).recalls {
+    Evidence { use, chain, .. } = recall.evidence
+    rows = ([chain.origin] + chain.calibrations + [use]).map(id => Int(id))
+    origin = lines[rows[0]]
+    (_, world) = worlds.first_where(
+      ((_, each_world)) => each_world.is_reached(lines[Int(use)], origin)
+    ) else panic("the chain's cause reaches its use")
+    since = if origin.kind == :drop { none } else { world.last_good_check(rows[0]) }
+    expect chain.since.map(id => Int(id)) == since
+    for at in 1..rows.size {
+      expect lines[rows[at]].relies_on(lines[rows[at - 1]].gauge)
+      expect world.casts_doubt(rows[at - 1], lines[rows[at]])
+    }
+  }
+}
+
+test "a scope chooses recall's jobs and table, and changes no job's entry" (seed: u64) {
+  log = weighed_log_from(model.weighed_log(seed))
+  scope = Scope {
+    gauge: if each(false, true) { log.find_gauge("G0") } else { none },
+    since: if each(false, true) { time.Date.of(2026, 1, 3) } else { none },
+  }
+
+  (found, whole) = (assess(log, scope), assess(log, Scope {}))
+  recalled = recalls.investigate(log, scope)
+  expect found.recalls.map(recall => recall.job).sorted()
+    == recalled.recalls.map(recall => recall.job).sorted()
+  expect found.doubtful_periods == recalled.doubtful_periods
+  expect found.terms == whole.terms
+  expect found.recalls
+    == whole.recalls.filter(recall => found.recalls.any(other => other.job == recall.job))
+}
+
+fn verdicts_by_job(findings: Findings) -> Map<Int, Verdict> {
+  Map.of(findings.recalls, recall => (Int(recall.job), recall.evidence.verdict))
+}
+
+// This one doesn't rest on the model's rules.
+test "with no errors, or with no margins, every job has the verdict that recall gives" (seed: u64) {
+  var lines = model.weighed_log(seed)
+  blanked = each(model.Kind.failure, :use)
+  for edit line in lines {
+    if line.kind == blanked { line.amount = none }
+  }
+
+  log = weighed_log_from(lines)
+  expect verdicts_by_job(assess(log, Scope {}))
+    == verdicts_by_job(recalls.investigate(log, Scope {}))
+}
+
+// Nor does this one.
+test "a larger error, a smaller margin or a blank cell makes no verdict milder" (seed: u64) {
+  var lines = model.weighed_log(seed)
+  before = verdicts_by_job(assess(weighed_log_from(lines), Scope {}))
+  for row, edit line in lines {
+    amount = line.amount else continue
+    if row % 3 == 0 {
+      line.amount = if line.kind == :use { amount / 2 } else { amount + 2 }
+    }
+
+    if row % 7 == 0 { line.amount = none }
+  }
+
+  after = verdicts_by_job(assess(weighed_log_from(lines), Scope {}))
+  expect before.all((job, was) => after.get(job) is some(now) and Int(now) <= Int(was))
+}
