@@ -3,7 +3,7 @@ import ./causes { Reach }
 import ./logbook { EntryId, Logbook }
 import ./recalls { Evidence, Findings, Recall }
 import ./verdicts { Scope, Verdict }
-import ./weighing
+import ./weighing { Term }
 
 // Two small errors can add up, so the scope chooses only the jobs and the periods. Each job is
 // weighed against every cause in the log.
@@ -11,33 +11,39 @@ pub fn assess(log: Logbook, scope: Scope) -> Findings {
   proved require log.is_in_order()
 
   chosen = recalls.investigate(log, scope)
-  unscoped = if scope == Scope {} {
-    chosen.recalls
-  } else {
-    recalls.investigate(log, Scope {}).recalls
+  var listed = take chosen.recalls
+  if scope != Scope {} { listed = without_scope(log, listed) }
+
+  reaches = causes.by_use(log)
+  for edit recall in listed {
+    recall.evidence = weigh(log, reaches, recall.measurements.keys())
   }
 
-  jobs = Set.of(chosen.recalls.map(recall => recall.job))
-  reaches = causes.by_use(log)
-  var weighed =
-    unscoped.filter(recall => jobs.has(recall.job)).map(recall => weigh(log, reaches, recall))
-  weighed.sort_by(recall => (Int(recall.evidence.verdict), recall.job))
+  listed.sort_by(recall => (Int(recall.evidence.verdict), recall.job))
 
-  var terms = Map<EntryId, List<weighing.Term>>()
+  var terms = Map<EntryId, List<Term>>()
   for use, reach in reaches { terms[use] = reach.tally.terms() }
-  Findings { doubtful_periods: chosen.doubtful_periods, recalls: weighed, terms }
+  Findings { doubtful_periods: chosen.doubtful_periods, recalls: listed, terms }
+}
+
+// Returns the same jobs, with the uses and values that any cause puts in doubt.
+fn without_scope(log: Logbook, chosen: [Recall]) -> List<Recall> {
+  proved require log.is_in_order()
+
+  all = recalls.investigate(log, Scope {}).recalls
+  by_job = Map.of(all, recall => (recall.job, recall))
+  chosen.map(recall => by_job.get(recall.job) else panic("following more causes loses no job"))
 }
 
 // A job takes the most serious verdict of its uses, and cites the earliest use that has it.
-fn weigh(log: Logbook, reaches: Map<EntryId, Reach>, recall: Recall) -> Recall {
-  evidence = recall.measurements.keys()
-      .map(use => {
-        reach = reaches.get(use) else panic("a use in doubt has a cause that counts")
-        evidence_for(log, use, reach)
-      })
-      .min_by(found => recalls.rank(log, found.verdict, found.use))
+fn weigh(log: Logbook, reaches: Map<EntryId, Reach>, uses: [EntryId]) -> Evidence {
+  weighed = uses.map(use => {
+    reach = reaches.get(use) else panic("a use in doubt has a cause that counts")
+    evidence_for(log, use, reach)
+  })
+
+  weighed.min_by(evidence => recalls.rank(log, evidence.verdict, evidence.use))
     else panic("a listed job has a use in doubt")
-  Recall { ..recall, evidence }
 }
 
 fn evidence_for(log: Logbook, use: EntryId, reach: Reach) -> Evidence {

@@ -4,6 +4,7 @@ import cli
 import io
 import system
 import time
+import ./assessments
 import ./logbook { GaugeId, Logbook }
 import ./periods { RangedPeriod }
 import ./recalls
@@ -12,12 +13,14 @@ import ./verdicts { Scope }
 
 // Follows a failed calibration through every instrument and job that relied on it.
 // LOG is a CSV file with the columns date, gauge, event, range, against and job, or - for standard
-// input.
+// input. For assess, it also needs the columns error and margin.
 data Options { command: Command }
 
 type Command =
   // list the affected jobs, each with its chain of evidence
   | recall(log: cli.FileOrDash, RecallOptions)
+  // list the same jobs, and weigh the gauges' errors against each job's margins
+  | assess(log: cli.FileOrDash, RecallOptions)
   | periods(log: cli.FileOrDash)  // list each gauge's service periods
 
 data RecallOptions {
@@ -31,13 +34,13 @@ RecallOptions is cli.Cli { from as "--from GAUGE", since as "--since DATE" }
 
 type Failure { exit_code: u8, message: Text }
 
-fn read_log(file: cli.FileOrDash) -> Logbook {
+fn read_log(file: cli.FileOrDash, reads_amounts: Bool = false) -> Logbook {
   contents = io.reader_or_stdin(file.path()).read_all() catch e {
     fail Failure { exit_code: 2, message: "{e}" }
   }
 
   text = contents.utf8() else fail Failure { exit_code: 1, message: "the log isn't UTF-8 text" }
-  log = Logbook.read(text) catch e {
+  log = Logbook.read(text, reads_amounts) catch e {
     fail Failure { exit_code: 1, message: "line {e.line}: {e.reason}" }
   }
 
@@ -78,23 +81,26 @@ fn scope_of(log: Logbook, options: RecallOptions) -> Scope {
   Scope { gauge, since: options.since }
 }
 
+fn list_jobs(file: cli.FileOrDash, options: RecallOptions, weighs: Bool) -> Text {
+  log = read_log(file, reads_amounts: weighs)
+  scope = scope_of(log, options) catch failure {
+    warn_of_misspellings(log)  // The name that --from asks for may be one of them.
+    fail failure
+  }
+
+  findings = if weighs { assessments.assess(log, scope) } else { recalls.investigate(log, scope) }
+  warn_of_misspellings(log, findings.doubtful_periods)
+  if options.csv {
+    report.recalls_csv(log, findings)
+  } else {
+    report.findings_text(log, scope, findings)
+  }
+}
+
 fn run(command: Command) {
   output = match command {
-    :recall(file, options) => {
-      log = read_log(file)
-      scope = scope_of(log, options) catch failure {
-        warn_of_misspellings(log)  // The name that --from asks for may be one of them.
-        fail failure
-      }
-
-      findings = recalls.investigate(log, scope)
-      warn_of_misspellings(log, findings.doubtful_periods)
-      if options.csv {
-        report.recalls_csv(log, findings.recalls)
-      } else {
-        report.findings_text(log, scope, findings)
-      }
-    }
+    :recall(file, options) => list_jobs(file, options, weighs: false)
+    :assess(file, options) => list_jobs(file, options, weighs: true)
     :periods(file) => {
       log = read_log(file)
       warn_of_misspellings(log)

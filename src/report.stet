@@ -4,9 +4,10 @@ import unicode
 import ./band { Reason }
 import ./logbook { EntryId, GaugeId, Logbook }
 import ./periods { RangedPeriod }
-import ./ranges { Range }
+import ./ranges { Amount, Range }
 import ./recalls { Evidence, Findings, Recall }
-import ./verdicts { Scope }
+import ./verdicts { Scope, Verdict }
+import ./weighing { Term }
 
 fn range_text(log: Logbook, gauge: GaugeId, range: Range) -> Text {
   if gauge.extent is some(extent) and range != ranges.whole_scale {
@@ -102,16 +103,32 @@ fn sentence(log: Logbook, id: EntryId, what: Str) -> (EntryId, Text) {
   (id, "{id.gauge.name} {what}{range}")
 }
 
+fn amount_text(log: Logbook, gauge: GaugeId, amount: Amount) -> Text {
+  unit = gauge.extent?.unit else panic("a gauge with an error or a margin has a range")
+  "{ranges.amount_text(amount)} {unit}"
+}
+
+fn figures_text(log: Logbook, use: EntryId, terms: [Term]) -> Text {
+  errors = terms.map(term => {
+    size = term.size.map(amount => amount_text(log, term.gauge, amount)) else "unknown"
+    "{size} (line {term.origin.line})"
+  })
+
+  margin = use.margin.map(amount => "margin {amount_text(log, use.gauge, amount)}") else "no margin"
+  "error {errors.join(" + ")}, {margin}"
+}
+
 // Describes each of a job's doubtful uses, from the earliest.
-fn measurement_lines(log: Logbook, recall: Recall) -> List<Text> {
+fn measurement_lines(log: Logbook, findings: Findings, recall: Recall) -> List<Text> {
   recall.measurements.entry_list().sorted_by(use => log.place_in_time(use.key)).map(use => {
     entry = log.entries[use.key]
     values = use.value.map(range => range_text(log, entry.gauge, range)).join(" and ")
-    "{values} with {entry.gauge.name} on {entry.when} (line {entry.line})"
+    figures = findings.terms.map(terms => ": {figures_text(log, use.key, terms[use.key])}") else ""
+    "{values} with {entry.gauge.name} on {entry.when} (line {entry.line}){figures}"
   })
 }
 
-fn recall_text(log: Logbook, recall: Recall) -> Text {
+fn recall_text(log: Logbook, findings: Findings, recall: Recall) -> Text {
   var text = "{recall.evidence.verdict.name.upper_ascii()} {log.jobs[recall.job]}\n"
   chain = evidence_lines(log, recall.evidence).map(((id, words)) => {
     cells: List<Text> = ["  line {id.line}", "{id.when}", words]
@@ -119,8 +136,12 @@ fn recall_text(log: Logbook, recall: Recall) -> Text {
   })
 
   text.add(unicode.format_table(chain, []))
-  for line in measurement_lines(log, recall) { text.add("  in doubt: {line}\n") }
+  for line in measurement_lines(log, findings, recall) { text.add("  in doubt: {line}\n") }
   text
+}
+
+fn count_text(findings: Findings, verdict: Verdict) -> Text {
+  "{findings.recalls.count(recall => recall.evidence.verdict == verdict)} to {verdict.name}"
 }
 
 pub fn findings_text(log: Logbook, scope: Scope, findings: Findings) -> Text {
@@ -129,12 +150,17 @@ pub fn findings_text(log: Logbook, scope: Scope, findings: Findings) -> Text {
     sections.push("GAUGES IN DOUBT\n{periods_text(log, findings.doubtful_periods)}")
   }
 
-  for recall in findings.recalls { sections.push(recall_text(log, recall)) }
+  for recall in findings.recalls { sections.push(recall_text(log, findings, recall)) }
 
-  to_recall = findings.recalls.count(recall => recall.evidence.verdict == :recall)
-  to_review = findings.recalls.size - to_recall
+  is_weighed = findings.terms is not none
+  (to_recall, to_review) = (count_text(findings, :recall), count_text(findings, :review))
   jobs = log.jobs.size.with_noun("job", "jobs")
-  var summary = "Of {jobs}, {to_recall} to recall and {to_review} to review.\n"
+  var summary = if is_weighed {
+    "Of {jobs}, {to_recall}, {to_review} and {count_text(findings, :accept)}.\n"
+  } else {
+    "Of {jobs}, {to_recall} and {to_review}.\n"
+  }
+
   if scope.gauge is some(gauge) {
     summary.add("Only doubt that began with {gauge.name} was followed.\n")
   }
@@ -143,21 +169,25 @@ pub fn findings_text(log: Logbook, scope: Scope, findings: Findings) -> Text {
     summary.add("Only causes from {since} onward were followed.\n")
   }
 
+  if is_weighed and scope != Scope {} {
+    summary.add("Each job was weighed against every cause in the log.\n")
+  }
+
   sections.push(summary)
   sections.join("\n")
 }
 
 // One row for each job, in a form that a spreadsheet won't run as a formula.
-pub fn recalls_csv(log: Logbook, listed: [Recall]) -> Text {
+pub fn recalls_csv(log: Logbook, findings: Findings) -> Text {
   var writer = csv.Writer.for_people(',', line_ending: :lf)
   writer.write_row(["job", "verdict", "in doubt", "evidence"])
-  for recall in listed {
+  for recall in findings.recalls {
     chain = evidence_lines(log, recall.evidence)
       .map(((id, words)) => "{id.when}: {words} (line {id.line})")
     writer.write_row([
       log.jobs[recall.job],
       recall.evidence.verdict.name,
-      measurement_lines(log, recall).join("; "),
+      measurement_lines(log, findings, recall).join("; "),
       chain.join("; "),
     ])
   }

@@ -77,7 +77,7 @@ test "the report and the CSV each give every job, with its chain and its values"
   expect report.ends_with(", {to_recall} to recall and {expected.size - to_recall} to review.\n")
 
   // A cell that begins with a minus sign is disarmed, as a formula is.
-  csv_rows = csv.rows(recalls_csv(log, findings.recalls), ',')
+  csv_rows = csv.rows(recalls_csv(log, findings), ',')
   expect expected == csv_rows[1..].map(row => Listing {
     job: row[0],
     verdict: row[1],
