@@ -366,6 +366,13 @@ pub fn Spread.doubt_at(self, band: Band, log: Logbook, gauge: GaugeId, when: Whe
   none
 }
 
+// Returns a part of the gauge's work that has all that's in doubt.
+pub fn Spread.work_near_doubt(self, band: Band, log: Logbook, gauge: GaugeId) -> [EntryId] {
+  first = @causes[gauge].find_where(cause => cause is not none) else return []
+  last = @causes[gauge].find_last_where(cause => cause is not none) else first
+  band.histories[gauge].work_around(log, gauge, first, last)
+}
+
 // The evidence for a doubt, from its first cause onward.
 pub data Chain {
   since: EntryId?,  // where the doubt before a failure or an adjustment stops, if anywhere

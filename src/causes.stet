@@ -56,8 +56,7 @@ fn follow(edit reaches: Map<EntryId, Reach>, log: Logbook, band: Band, term: Ter
 
   spread = band.spread(log, row => row.line == term.origin.line)
   for gauge in band.gauges {
-    if not spread.reaches(gauge) { continue }
-    for use in gauge.work {
+    for use in spread.work_near_doubt(band, log, gauge) {
       if use.event != :used or not use.range.overlaps(band.range) { continue }
       doubt = spread.doubt_at(band, log, gauge, use.when) else continue
       edit reach = reaches.get_or_insert_by(use, () => Reach { tally: Tally.new() })

@@ -306,3 +306,17 @@ pub fn History.periods_at(self, log: Logbook, when: When) -> (Size, Size) {
   while last < @entries.size and not when.is_before(log.entries[@entries[last]].when) { last += 1 }
   (first, last)
 }
+
+// Returns the gauge's work from around one period to around another, with all that may fall in
+// them.
+pub fn History.work_around(
+  self,
+  log: Logbook,
+  gauge: GaugeId,
+  first: Size,
+  last: Size,
+) -> [EntryId] {
+  start = @entries.get(first - 1).map(id => When { day: id.when.day }.earliest())
+  end = @entries.get(last).map(id => id.when.latest())
+  work_in(log, gauge, start else Int.min_value(), end else Int.max_value())
+}

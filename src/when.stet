@@ -29,7 +29,7 @@ When is Shown {
 // The first minute at which it could have happened.
 pub fn When.earliest(self) -> Int { @day * minutes_per_day + (@minute else 0) }
 
-fn When.latest(self) -> Int {
+pub fn When.latest(self) -> Int {
   @day * minutes_per_day + (@minute else (minutes_per_day - 1))
 }
 
