@@ -25,7 +25,7 @@ fn Doubt.place(self) -> Place { Place { gauge: @gauge, step: @cause.step } }
 
 // How far the doubt from some chosen entries reaches.
 pub type Spread {
-  causes: SideTable<GaugeId, List<Cause?>>,  // for each period, or empty if the doubt never came
+  causes: Map<GaugeId, List<Cause?>>,  // for each period of each gauge that the doubt came to
   // The doubt that each calibration took from its reference. It's set once, to a doubt that was
   // found earlier, so following these always ends at a chosen entry.
   inherited: Map<Place, Doubt>,
@@ -233,42 +233,62 @@ pub fn Band.spread(self, log: Logbook, is_followed: fn(Entry) -> Bool) -> Spread
     every place: Place { result.has_passed_on(self, log, gauge, place) }
   }
 
-  var spread = Spread {
-    causes: SideTable.filled(log.gauges, []),
-    inherited: Map(),
-    paths: proof_only(SpecMap()),
+  @spread_from(log, @gauges, is_followed)
+}
+
+// The same, where every entry to follow belongs to one of these gauges. Its cost depends only on
+// them and on the gauges that the doubt comes to, so it can be called for each cause in turn.
+pub fn Band.spread_from(
+  self,
+  log: Logbook,
+  sources: [GaugeId],
+  is_followed: fn(Entry) -> Bool,
+) -> Spread {
+  proved require @is_from(log)
+  proved require every place: Place {
+    if row_at(log, @histories.items, place) is some(row) and is_followed(row) {
+      sources.has(place.gauge)
+    }
   }
 
-  var steps = @first_steps(log, is_followed)
-  var waiting = Deque<GaugeId>(), is_waiting = SideTable<GaugeId, Bool>.filled(log.gauges, false)
-  for at, gauge in @gauges {
-    invariant is_queued(is_waiting.items, waiting.items())
-    invariant every done in @gauges[..at] {
-      Int(done) < log.gauges.size
-        and (is_waiting[done] or every step in steps[done] { not step.is_followed })
+  claim result.is_sound(self, log, is_followed)
+  claim result.is_complete(self, log, is_followed)
+  claim every gauge: GaugeId {
+    every place: Place { result.has_passed_on(self, log, gauge, place) }
+  }
+
+  var spread = Spread { causes: Map(), inherited: Map(), paths: proof_only(SpecMap()) }
+  var waiting = Deque<GaugeId>(), is_waiting = Set<GaugeId>()
+  for at, gauge in sources {
+    invariant is_queued(is_waiting, waiting.items())
+    invariant every place: Place {
+      if sources[..at].has(place.gauge) and @is_source(log, place, is_followed) {
+        is_waiting.has(place.gauge)
+      }
     }
 
-    is_waiting[gauge] = steps[gauge].any(step => step.is_followed)
-    if is_waiting[gauge] { waiting.push_back(gauge) }
+    if @has_source(log, gauge, is_followed) {
+      is_waiting.add(gauge)
+      waiting.push_back(gauge)
+    }
   }
 
   while waiting.pop_front() is some(reference) {
-    invariant is_queued(is_waiting.items, waiting.items())
-    invariant spread.has_steps(self, log, steps.items, is_followed)
+    invariant is_queued(is_waiting, waiting.items())
     invariant spread.is_sound(self, log, is_followed)
-    invariant spread.is_up_to_date(self, steps.items, is_waiting.items)
+    invariant spread.is_up_to_date(self, log, is_waiting, is_followed)
     invariant every gauge: GaugeId {
       every place: Place { spread.has_passed_on(self, log, gauge, place) }
     }
 
-    is_waiting[reference] = false
-    spread.causes[reference] = timeline.causes(steps[reference])
-    proof timeline.causes_by_role(steps[reference], @histories[reference].roles)
+    _ = is_waiting.swap_remove(reference)
+    steps = @steps(log, reference, spread.inherited, is_followed)
+    spread.causes[reference] = timeline.causes(steps)
+    proof timeline.causes_by_role(steps, @histories[reference].roles)
     for at, place in @calibrations[reference] {
-      invariant is_queued(is_waiting.items, waiting.items())
-      invariant spread.has_steps(self, log, steps.items, is_followed)
+      invariant is_queued(is_waiting, waiting.items())
       invariant spread.is_sound(self, log, is_followed)
-      invariant spread.is_up_to_date(self, steps.items, is_waiting.items)
+      invariant spread.is_up_to_date(self, log, is_waiting, is_followed)
       invariant every gauge: GaugeId {
         every other: Place {
           gauge == reference or spread.has_passed_on(self, log, gauge, other)
@@ -279,17 +299,19 @@ pub fn Band.spread(self, log: Logbook, is_followed: fn(Entry) -> Bool) -> Spread
         spread.has_passed_on(self, log, reference, done)
       }
 
-      if steps[place.gauge][place.step].has_inherited { continue }
       calibration = @entry_at(place)
       doubt = spread.doubt_at(self, log, reference, calibration.when) else continue
-      steps[place.gauge][place.step].has_inherited = true
+      if spread.inherited.has(place) { continue }
       spec was = spread
       spec path = spread.path_to(doubt)
       prove path.size <= spread.inherited.size + 1
       spread.inherited[place] = doubt
       spread.paths = proof_only(spread.paths.with_entry(place, path))
       proof inheriting_stays_sound(was, spread, self, log, place, doubt, is_followed)
-      if not replace(edit is_waiting[place.gauge], true) { waiting.push_back(place.gauge) }
+      if not is_waiting.has(place.gauge) {
+        is_waiting.add(place.gauge)
+        waiting.push_back(place.gauge)
+      }
     }
   }
 
@@ -303,47 +325,53 @@ pub fn Band.spread(self, log: Logbook, is_followed: fn(Entry) -> Bool) -> Spread
   spread
 }
 
-fn Band.first_steps(
-  self,
-  log: Logbook,
-  is_followed: fn(Entry) -> Bool,
-) -> SideTable<GaugeId, List<Step>> {
+// Says whether the gauge has a failure, a drop or a blind adjustment that's followed.
+fn Band.has_source(self, log: Logbook, gauge: GaugeId, is_followed: fn(Entry) -> Bool) -> Bool {
   proved require @is_from(log)
-  claim result.items.size == log.gauges.size
-  claim every gauge: GaugeId {
-    if result.items.get(Int(gauge)) is some(own) { @are_first_steps(log, gauge, own, is_followed) }
+  claim every step: Size {
+    if @is_source(log, Place { gauge, step }, is_followed) { result }
   }
 
-  var steps = SideTable<GaugeId, List<Step>>.filled(log.gauges, [])
-  for done, gauge in @gauges {
-    invariant every other: GaugeId {
-      if steps.items.get(Int(other)) is some(own) {
-        if @gauges[..done].has(other) {
-          @are_first_steps(log, other, own, is_followed)
-        } else {
-          own.is_empty()
-        }
-      }
-    }
-
-    history = @histories[gauge]
-    steps[gauge] = List.filled_by(history.roles.size, at => Step {
-      role: history.roles[at],
-      is_followed: history.roles[at].raises_doubt()
-        and is_followed(log.entries[history.entries[at]]),
-    })
+  history = @histories[gauge]
+  for step, role in history.roles {
+    if role.raises_doubt() and is_followed(log.entries[history.entries[step]]) { return true }
   }
 
-  steps
+  false
 }
 
-pub fn Spread.reaches(self, gauge: GaugeId) -> Bool { not @causes[gauge].is_empty() }
+fn Band.steps(
+  self,
+  log: Logbook,
+  gauge: GaugeId,
+  inherited: Map<Place, Doubt>,
+  is_followed: fn(Entry) -> Bool,
+) -> List<Step> {
+  proved require @is_from(log)
+  claim Int(gauge) < @histories.items.size and result.size == @histories[gauge].roles.size
+  claim every at, step in result {
+    step.role == @histories[gauge].roles[at]
+      and step.is_followed == @is_source(log, Place { gauge, step: at }, is_followed)
+      and step.has_inherited == inherited.has(Place { gauge, step: at })
+  }
+
+  history = @histories[gauge]
+  List.filled_by(history.roles.size, at => Step {
+    role: history.roles[at],
+    is_followed: history.roles[at].raises_doubt() and is_followed(log.entries[history.entries[at]]),
+    has_inherited: inherited.has(Place { gauge, step: at }),
+  })
+}
+
+pub fn Spread.reaches(self, gauge: GaugeId) -> Bool { @causes.has(gauge) }
+
+pub fn Spread.gauges(self) -> List<GaugeId> { @causes.keys() }
 
 pub fn Spread.doubt_in(self, gauge: GaugeId, period: Size) -> Doubt? {
   claim result == @found(gauge, period)
 
-  if not @reaches(gauge) { return none }
-  Doubt { gauge, period, cause: try @causes[gauge][period] }
+  causes = try @causes.get(gauge)
+  Doubt { gauge, period, cause: try causes[period] }
 }
 
 // Returns a doubt that the gauge was under, or may have been under, at this time.
@@ -368,8 +396,9 @@ pub fn Spread.doubt_at(self, band: Band, log: Logbook, gauge: GaugeId, when: Whe
 
 // Returns a part of the gauge's work that has all that's in doubt.
 pub fn Spread.work_near_doubt(self, band: Band, log: Logbook, gauge: GaugeId) -> [EntryId] {
-  first = @causes[gauge].find_where(cause => cause is not none) else return []
-  last = @causes[gauge].find_last_where(cause => cause is not none) else first
+  causes = @causes.get(gauge) else return []
+  first = causes.find_where(cause => cause is not none) else return []
+  last = causes.find_last_where(cause => cause is not none) else first
   band.histories[gauge].work_around(log, gauge, first, last)
 }
 

@@ -165,7 +165,7 @@ pub spec fn Band.is_settled(self, log: Logbook) -> Bool {
 }
 
 pub spec fn Spread.found(self, gauge: GaugeId, period: Size) -> Doubt? {
-  causes = try @causes.items.get(Int(gauge))
+  causes = try @causes.get(gauge)
   cause = try causes.get(period)
   Doubt { gauge, period, cause: try cause }
 }

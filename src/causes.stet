@@ -54,8 +54,12 @@ fn add_band(edit reaches: Map<EntryId, Reach>, log: Logbook, band: Band, unsound
 fn follow(edit reaches: Map<EntryId, Reach>, log: Logbook, band: Band, term: Term) {
   proved require band.is_ready(log)
 
-  spread = band.spread(log, row => row.line == term.origin.line)
-  for gauge in band.gauges {
+  spread = band.spread_from(
+    log,
+    [term.gauge],
+    row => row.gauge == term.gauge and row.line == term.origin.line,
+  )
+  for gauge in spread.gauges() {
     for use in spread.work_near_doubt(band, log, gauge) {
       if use.event != :used or not use.range.overlaps(band.range) { continue }
       doubt = spread.doubt_at(band, log, gauge, use.when) else continue

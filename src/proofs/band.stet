@@ -1,56 +1,34 @@
 // The invariants and lemmas behind band.stet's claims.
 part of band
 
-spec fn is_queued(is_waiting: [Bool], waiting: [GaugeId]) -> Bool {
-  every gauge: GaugeId {
-    if is_waiting.get(Int(gauge)) == true { waiting.has(gauge) }
-  }
+spec fn is_queued(is_waiting: Set<GaugeId>, waiting: [GaugeId]) -> Bool {
+  every gauge in is_waiting { waiting.has(gauge) }
 }
 
-spec fn Band.are_first_steps(
-  self,
-  log: Logbook,
-  gauge: GaugeId,
-  steps: [Step],
-  is_followed: fn(Entry) -> Bool,
-) -> Bool {
-  @histories.items.get(Int(gauge)) is some(history)
-    and steps.size == history.roles.size
-    and every at, step in steps {
-      step.role == history.roles[at]
-        and not step.has_inherited
-        and row_at(log, @histories.items, Place { gauge, step: at }) is some(row)
-        and step.is_followed == (step.role.raises_doubt() and is_followed(row))
-    }
-}
-
-// The steps mirror the band's roles, and what has been inherited so far.
-spec fn Spread.has_steps(
-  self,
-  band: Band,
-  log: Logbook,
-  steps: [List<Step>],
-  is_followed: fn(Entry) -> Bool,
-) -> Bool {
-  steps.size == band.histories.items.size and every gauge: GaugeId {
-    if steps.get(Int(gauge)) is some(own) {
-      own.size == band.histories[gauge].roles.size and every at, step in own {
-        step.role == band.histories[gauge].roles[at]
-          and step.has_inherited == @inherited.has(Place { gauge, step: at })
-          and row_at(log, band.histories.items, Place { gauge, step: at }) is some(row)
-          and step.is_followed == (step.role.raises_doubt() and is_followed(row))
-      }
-    }
-  }
+// The step at this place raises a doubt that's followed.
+spec fn Band.is_source(self, log: Logbook, place: Place, is_followed: fn(Entry) -> Bool) -> Bool {
+  @role_at(place) is some(role)
+    and role.raises_doubt()
+    and row_at(log, @histories.items, place) is some(row)
+    and is_followed(row)
 }
 
 // A gauge that isn't waiting has every doubt that its steps call for.
-spec fn Spread.is_up_to_date(self, band: Band, steps: [List<Step>], is_waiting: [Bool]) -> Bool {
-  is_waiting.size == steps.size and every doubt: Doubt {
+spec fn Spread.is_up_to_date(
+  self,
+  band: Band,
+  log: Logbook,
+  is_waiting: Set<GaugeId>,
+  is_followed: fn(Entry) -> Bool,
+) -> Bool {
+  every doubt: Doubt {
     if band.casts(doubt)
-        and steps.get(Int(doubt.gauge)) is some(own)
-        and timeline.applies(own, doubt.cause) {
-      is_waiting[Int(doubt.gauge)] or @found(doubt.gauge, doubt.period) is not none
+        and if doubt.cause.is_inherited {
+          @inherited.has(doubt.place())
+        } else {
+          band.is_source(log, doubt.place(), is_followed)
+        } {
+      is_waiting.has(doubt.gauge) or @found(doubt.gauge, doubt.period) is not none
     }
   }
 }
@@ -110,7 +88,7 @@ proof fn inheriting_stays_sound(
   require was.is_sound(band, log, is_followed), not was.inherited.has(place)
   require was.found(source.gauge, source.period) == source
   require band.passes_on(log, source.gauge, source.period, place)
-  require now.causes.items == was.causes.items, now.inherited.size == was.inherited.size + 1
+  require identical(now.causes, was.causes), now.inherited.size == was.inherited.size + 1
   require every other: Place {
     if other == place {
       now.inherited.get(other) == source and now.paths.get(other) == was.path_to(source)
