@@ -47,7 +47,7 @@ fn weigh(log: Logbook, reaches: Map<EntryId, Reach>, uses: [EntryId]) -> Evidenc
 }
 
 fn evidence_for(log: Logbook, use: EntryId, reach: Reach) -> Evidence {
-  verdict = weighing.verdict_for(reach.tally.terms(), use.margin)
+  verdict = weighing.verdict_for(reach.tally.terms(), log.margins.get(use))
   lead = (if verdict == :review { reach.first_other } else { reach.first_failure })
     else panic("a verdict has a cause of its own kind")
   Evidence { verdict, use, chain: lead.chain }

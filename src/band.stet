@@ -386,9 +386,10 @@ pub fn Spread.doubt_at(self, band: Band, log: Logbook, gauge: GaugeId, when: Whe
     }
   }
 
+  causes = try @causes.get(gauge)
   (first, last) = band.histories[gauge].periods_at(log, when)
   for period in first..=last {
-    if @doubt_in(gauge, period) is some(doubt) { return doubt }
+    if causes[period] is some(cause) { return Doubt { gauge, period, cause } }
   }
 
   none

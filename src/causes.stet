@@ -44,7 +44,7 @@ fn add_band(edit reaches: Map<EntryId, Reach>, log: Logbook, band: Band, unsound
     for step, origin in history.entries {
       if not timeline.counts(history.roles, step) { continue }
       is_failure = origin.event == :failed
-      size = if is_failure and not unsound.has(origin) { origin.error } else { none }
+      size = if is_failure and not unsound.has(origin) { log.errors.get(origin) } else { none }
       follow(edit reaches, log, band, Term { origin, gauge, is_failure, size })
     }
   }

@@ -17,8 +17,6 @@ pub data Entry {
   range: Range,  // the whole scale, if the row gave none
   references: List<GaugeId>,
   job: JobId?,
-  error: Amount?,
-  margin: Amount?,
 }
 
 // It's a use of this gauge, or a check or an adjustment against it.
@@ -40,6 +38,9 @@ pub type Logbook {
   pub readonly entries: List<Entry> = [],
   pub readonly gauges: List<Gauge> = [],
   pub readonly jobs: List<Text> = [],
+  // These are kept out of the entries, since larger entries would slow every command.
+  pub readonly errors: Map<EntryId, Amount> = Map(),
+  pub readonly margins: Map<EntryId, Amount> = Map(),
   gauge_ids: Map<NameKey, GaugeId> = Map(),
   job_ids: Map<NameKey, JobId> = Map(),
 }
@@ -53,6 +54,9 @@ pub type Logbook {
     every id in gauge.history {
       Int(id) < @entries.size and Int(@entries[id].gauge) == at and @entries[id].event != :used
     }
+  }
+  claim every id: EntryId {
+    if @errors.has(id) or @margins.has(id) { Int(id) < @entries.size }
   }
   claim every entry in @entries { is_on_scale(@gauges, entry) }
   claim every entry in @entries {
@@ -131,7 +135,7 @@ spec fn Logbook.is_in_row_order(self) -> Bool {
   every gauge in @gauges { is_in_row_order(gauge.history) }
 }
 
-// Unless `reads_amounts` is set, no entry has an error or a margin.
+// Unless `reads_amounts` is set, the log has no errors or margins.
 pub fn Logbook.read(text: Str, reads_amounts: Bool = false) -> Logbook {
   // However the rows are shuffled, a log that's accepted has every history in time order.
   claim if succeeds { result.is_in_order() }
@@ -174,8 +178,6 @@ spec fn Logbook.records(self, entry: Entry, row: Row) -> Bool {
   entry.line == row.line
     and entry.when == row.when
     and entry.event == row.event
-    and entry.error == row.error
-    and entry.margin == row.margin
     and entry.range == (row.extent?.range else ranges.whole_scale)
     and @gauge_ids.get(names.key(row.gauge)) == entry.gauge
     and entry.references.size == row.references.size
@@ -205,6 +207,13 @@ fn Logbook.add(edit self, row: Row) {
   }
 
   claim keeps_ids(old @gauge_ids, @gauge_ids) and keeps_ids(old @job_ids, @job_ids)
+  claim every id: EntryId {
+    if succeeds and Int(id) == (old @entries).size {
+      @errors.get(id) == row.error and @margins.get(id) == row.margin
+    } else {
+      @errors.get(id) == (old @errors).get(id) and @margins.get(id) == (old @margins).get(id)
+    }
+  }
 
   gauge = @mention_gauge(row.gauge, row)
   var references = List<GaugeId>()
@@ -225,10 +234,10 @@ fn Logbook.add(edit self, row: Row) {
     range,
     references,
     job,
-    error: row.error,
-    margin: row.margin,
   })
 
+  if row.error is some(error) { @errors[id] = error }
+  if row.margin is some(margin) { @margins[id] = margin }
   prove is_on_scale(@gauges, @entries[id])
   if row.event != :used { @gauges[gauge].history.push(id) }
   file_work(edit @gauges, id, @entries[id])

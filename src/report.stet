@@ -114,7 +114,8 @@ fn figures_text(log: Logbook, use: EntryId, terms: [Term]) -> Text {
     "{size} (line {term.origin.line})"
   })
 
-  margin = use.margin.map(amount => "margin {amount_text(log, use.gauge, amount)}") else "no margin"
+  margin = log.margins.get(use).map(amount => "margin {amount_text(log, use.gauge, amount)}")
+    else "no margin"
   "error {errors.join(" + ")}, {margin}"
 }
 
