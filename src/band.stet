@@ -236,8 +236,8 @@ pub fn Band.spread(self, log: Logbook, is_followed: fn(Entry) -> Bool) -> Spread
   @spread_from(log, @gauges, is_followed)
 }
 
-// The same, where every entry to follow belongs to one of these gauges. Its cost depends only on
-// them and on the gauges that the doubt comes to, so it can be called for each cause in turn.
+// The same, where every entry to follow belongs to one of these gauges. It reads only their
+// histories and those that the doubt comes to, so it can be called for each cause in turn.
 pub fn Band.spread_from(
   self,
   log: Logbook,
@@ -258,37 +258,35 @@ pub fn Band.spread_from(
   }
 
   var spread = Spread { causes: Map(), inherited: Map(), paths: proof_only(SpecMap()) }
-  var waiting = Deque<GaugeId>(), is_waiting = Set<GaugeId>()
+  var waiting = Deque<GaugeId>(), is_waiting = SideTable<GaugeId, Bool>.filled(log.gauges, false)
   for at, gauge in sources {
-    invariant is_queued(is_waiting, waiting.items())
+    invariant is_queued(is_waiting.items, waiting.items())
     invariant every place: Place {
       if sources[..at].has(place.gauge) and @is_source(log, place, is_followed) {
-        is_waiting.has(place.gauge)
+        is_waiting[place.gauge]
       }
     }
 
-    if @has_source(log, gauge, is_followed) {
-      is_waiting.add(gauge)
-      waiting.push_back(gauge)
-    }
+    is_waiting[gauge] = @has_source(log, gauge, is_followed)
+    if is_waiting[gauge] { waiting.push_back(gauge) }
   }
 
   while waiting.pop_front() is some(reference) {
-    invariant is_queued(is_waiting, waiting.items())
+    invariant is_queued(is_waiting.items, waiting.items())
     invariant spread.is_sound(self, log, is_followed)
-    invariant spread.is_up_to_date(self, log, is_waiting, is_followed)
+    invariant spread.is_up_to_date(self, log, is_waiting.items, is_followed)
     invariant every gauge: GaugeId {
       every place: Place { spread.has_passed_on(self, log, gauge, place) }
     }
 
-    _ = is_waiting.swap_remove(reference)
+    is_waiting[reference] = false
     steps = @steps(log, reference, spread.inherited, is_followed)
     spread.causes[reference] = timeline.causes(steps)
     proof timeline.causes_by_role(steps, @histories[reference].roles)
     for at, place in @calibrations[reference] {
-      invariant is_queued(is_waiting, waiting.items())
+      invariant is_queued(is_waiting.items, waiting.items())
       invariant spread.is_sound(self, log, is_followed)
-      invariant spread.is_up_to_date(self, log, is_waiting, is_followed)
+      invariant spread.is_up_to_date(self, log, is_waiting.items, is_followed)
       invariant every gauge: GaugeId {
         every other: Place {
           gauge == reference or spread.has_passed_on(self, log, gauge, other)
@@ -308,10 +306,7 @@ pub fn Band.spread_from(
       spread.inherited[place] = doubt
       spread.paths = proof_only(spread.paths.with_entry(place, path))
       proof inheriting_stays_sound(was, spread, self, log, place, doubt, is_followed)
-      if not is_waiting.has(place.gauge) {
-        is_waiting.add(place.gauge)
-        waiting.push_back(place.gauge)
-      }
+      if not replace(edit is_waiting[place.gauge], true) { waiting.push_back(place.gauge) }
     }
   }
 

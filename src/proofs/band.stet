@@ -1,8 +1,10 @@
 // The invariants and lemmas behind band.stet's claims.
 part of band
 
-spec fn is_queued(is_waiting: Set<GaugeId>, waiting: [GaugeId]) -> Bool {
-  every gauge in is_waiting { waiting.has(gauge) }
+spec fn is_queued(is_waiting: [Bool], waiting: [GaugeId]) -> Bool {
+  every gauge: GaugeId {
+    if is_waiting.get(Int(gauge)) == true { waiting.has(gauge) }
+  }
 }
 
 // The step at this place raises a doubt that's followed.
@@ -18,7 +20,7 @@ spec fn Spread.is_up_to_date(
   self,
   band: Band,
   log: Logbook,
-  is_waiting: Set<GaugeId>,
+  is_waiting: [Bool],
   is_followed: fn(Entry) -> Bool,
 ) -> Bool {
   every doubt: Doubt {
@@ -28,7 +30,7 @@ spec fn Spread.is_up_to_date(
         } else {
           band.is_source(log, doubt.place(), is_followed)
         } {
-      is_waiting.has(doubt.gauge) or @found(doubt.gauge, doubt.period) is not none
+      is_waiting.get(Int(doubt.gauge)) == true or @found(doubt.gauge, doubt.period) is not none
     }
   }
 }
