@@ -1,6 +1,6 @@
 // Follows each failure, drop and blind adjustment by itself, to find all those that reach a use.
 import ./band as bands { Band, Chain }
-import ./logbook { EntryId, Logbook }
+import ./logbook { EntryId, GaugeId, Logbook }
 import ./timeline
 import ./weighing { Tally, Term }
 
@@ -40,14 +40,43 @@ fn add_band(edit reaches: Map<EntryId, Reach>, log: Logbook, band: Band, unsound
   proved require band.is_ready(log)
 
   for gauge in band.gauges {
-    history = band.histories[gauge]
-    for step, origin in history.entries {
-      if not timeline.counts(history.roles, step) { continue }
-      is_failure = origin.event == :failed
-      size = if is_failure and not unsound.has(origin) { log.errors.get(origin) } else { none }
-      follow(edit reaches, log, band, Term { origin, gauge, is_failure, size })
+    // Doubt leaves a gauge only by its periods, and only the gauge's largest size is kept. So a
+    // failure adds nothing if larger ones reach all of its periods. Without this, a reference that
+    // fails again and again would have all of its work visited each time.
+    var outweighed = Set<Size>()
+    for (step, term) in own_causes(log, band, gauge, unsound) {
+      if term.size is not none {
+        periods = timeline.periods_reached(band.histories[gauge].roles, step)
+        if periods.all(period => outweighed.has(period)) { continue }
+        outweighed.extend(periods)
+      }
+
+      follow(edit reaches, log, band, term)
     }
   }
+}
+
+// Returns the gauge's causes that count in this band, by rank, each with its step in the history.
+fn own_causes(
+  log: Logbook,
+  band: Band,
+  gauge: GaugeId,
+  unsound: Set<EntryId>,
+) -> List<(Size, Term)> {
+  history = band.histories[gauge]
+  var found = List<(Size, Term)>()
+  for step, origin in history.entries {
+    if timeline.counts(history.roles, step) { found.push((step, term_of(log, origin, unsound))) }
+  }
+
+  found.sort_by(((_, term)) => term.rank())
+  found
+}
+
+fn term_of(log: Logbook, origin: EntryId, unsound: Set<EntryId>) -> Term {
+  is_failure = origin.event == :failed
+  size = if is_failure and not unsound.has(origin) { log.errors.get(origin) } else { none }
+  Term { origin, gauge: origin.gauge, is_failure, size }
 }
 
 // Adds a cause to each use that it reaches within one band.

@@ -96,3 +96,13 @@ test "each use's terms match a plain model, and its leads are the first of them"
     expect reach.first_other?.term == terms.first_where(term => not term.is_failure)
   }
 }
+
+test "a smaller failure still counts where the larger one doesn't reach" {
+  rows = """
+    2026-02-01,A,fail,5 mm,,,1 mm,
+    2026-02-01,A,adjust,,,,,
+    2026-03-01,A,fail,5 mm,,,2 mm,
+    """
+  expect first_terms("2026-01-01,A,use,5 mm,,J1,,\n{rows}") == ["3: 1"]
+  expect first_terms("2026-02-02,A,use,5 mm,,J1,,\n{rows}") == ["5: 2"]
+}

@@ -169,6 +169,17 @@ pub fn causes(steps: [Step]) -> List<Cause?> {
   List.filled_by(steps.size + 1, period => earlier[period] else later[period])
 }
 
+// Returns the periods that one of the gauge's own steps puts in doubt by itself.
+pub fn periods_reached(roles: [Role], step: Size) -> List<Size> {
+  steps = List.filled_by(roles.size, at => Step { role: roles[at], is_followed: at == step })
+  var periods = List<Size>()
+  for period, cause in causes(steps) {
+    if cause is not none { periods.push(period) }
+  }
+
+  periods
+}
+
 // Restates the claim of `causes` for a caller that knows the roles.
 pub proof fn causes_by_role(steps: [Step], roles: [Role]) {
   require steps.size == roles.size, every at, step in steps { step.role == roles[at] }

@@ -14,19 +14,27 @@ def day(number):
     return datetime.date(2000, 1, 1) + datetime.timedelta(days=number)
 
 
-def recall(name, rows):
+def verdicts_of(command, name, lines):
     """Returns each listed job's verdict, and checks that no job is listed twice."""
     with open(f"{name}.csv", "w") as log:
-        log.write("\n".join([HEADER, *rows, ""]))
+        log.write("\n".join([*lines, ""]))
     start = time.monotonic()
-    command = [os.environ["PROGRAM"], "recall", f"{name}.csv", "--csv"]
-    output = subprocess.run(command, check=True, capture_output=True, text=True).stdout
+    args = [os.environ["PROGRAM"], command, f"{name}.csv", "--csv"]
+    output = subprocess.run(args, check=True, capture_output=True, text=True).stdout
     csv.field_size_limit(len(output))
     listed = list(csv.DictReader(output.splitlines()))
-    print(f"{name}: {len(rows)} rows, {len(listed)} jobs, {time.monotonic() - start:.1f} s")
+    print(f"{name}: {len(lines) - 1} rows, {len(listed)} jobs, {time.monotonic() - start:.1f} s")
     verdicts = {row["job"]: row["verdict"] for row in listed}
     assert len(verdicts) == len(listed)
     return verdicts
+
+
+def recall(name, rows):
+    return verdicts_of("recall", name, [HEADER, *rows])
+
+
+def assess(name, rows):
+    return verdicts_of("assess", name, [f"{HEADER},error,margin", *rows])
 
 
 def ten_years():
@@ -52,6 +60,11 @@ def ten_years():
     assert recall("ten_years", rows) == expected
 
 
+def with_amounts(rows, error, margin):
+    cells = {"fail": f"{error} V,", "use": f",{margin} V"}
+    return [f"{row},{cells.get(row.split(',')[2], ',')}" for row in rows]
+
+
 def deep_chain():
     """Doubt, and then trust, handed down through 2,000 gauges."""
     rows = [f"{day(0)},G0,fail,0..9 V,,", f"{day(3000)},G0,pass,0..9 V,,"]
@@ -59,6 +72,7 @@ def deep_chain():
         rows += [f"{day(start + n)},G{n},pass,0..9 V,G{n - 1}," for start in (0, 3000)]
     rows += [f"{day(2500)},G1999,use,5 V,,during", f"{day(6000)},G1999,use,5 V,,after"]
     assert recall("deep_chain", rows) == {"during": "recall"}
+    assert assess("deep_chain", with_amounts(rows, 1, 1)) == {"during": "accept"}
 
 
 def many_chains():
@@ -68,8 +82,21 @@ def many_chains():
         rows += [f"{day(n)},{side}{n},pass,0..9 V,A{n - 1};B{n - 1}," for side in "AB"]
     rows += [f"{day(300)},{side}199,use,5 V,,J" for side in "AB"]
     assert recall("many_chains", rows) == {"J": "recall"}
+    assert assess("many_chains", with_amounts(rows, 1, 2)) == {"J": "accept"}
+
+
+def repeated_failures():
+    """A master that fails 300 times and never passes, so each failure reaches 300,000 uses."""
+    rows = [f"{day(12 * n)},MASTER,fail,0..500 mm,,,{n + 1} mm," for n in range(300)]
+    rows += [f"{day(0)},G{n},pass,{10 * (n % 50)}..500 mm,MASTER,,," for n in range(2499)]
+    for use in range(300_000):
+        job, margin = use // 3, 299 + use // 3 % 2
+        rows.append(f"{day(use // 100)},G{use % 2499},use,0..500 mm,,J{job},,{margin} mm")
+    expected = {f"J{job}": "accept" if job % 2 else "recall" for job in range(100_000)}
+    assert assess("repeated_failures", rows) == expected
 
 
 ten_years()
 deep_chain()
 many_chains()
+repeated_failures()
