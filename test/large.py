@@ -60,6 +60,49 @@ def ten_years():
     assert recall("ten_years", rows) == expected
 
 
+def weighed_ten_years():
+    """2,500 gauges on three levels, with yearly checks, 300 failures and 300,000 uses."""
+    rng = random.Random(2)
+    gauges = [("MASTER", "", 0, 0, 500)] + [(f"S{n}", "MASTER", 1, 0, 500) for n in range(49)]
+    for n in range(2450):
+        low = 5 * rng.randrange(80)
+        gauges.append((f"G{n}", f"S{n % 49}", 2, low, low + 5 * rng.randrange(1, 21)))
+    checks = [(gauge[0], year) for gauge in gauges for year in range(10)]
+    failed = [("MASTER", 4), *rng.sample(checks[10:500], 30), *rng.sample(checks[500:], 269)]
+    errors = {check: rng.randrange(1, 9) for check in failed}
+
+    # Each failure is found at an outside laboratory, and followed by an adjustment and a pass.
+    # reaching[gauge, year] has the failures that reach the gauge's work after that year's check.
+    rows, reaching = [], {}
+    for name, reference, level, low, high in gauges:
+        inherited = [reaching.get((reference, year), set()) for year in range(10)]
+        lasting = set()
+        for year in range(10):
+            start, span = f"{day(360 * year + level)},{name}", f"{low}..{high} mm"
+            if (name, year) in errors:
+                rows += [f"{start},fail,{span},,,{errors[name, year]} mm,", f"{start},adjust,,,,,"]
+                lasting = lasting | {(name, year)}
+            rows.append(f"{start},pass,{span},{reference},,,")
+            lasting = lasting | inherited[year] if inherited[year] else set()
+            stops = (at for at in range(year + 1, 10) if (name, at) in errors or not inherited[at])
+            reaching[name, year] = lasting | ({(name, next(stops, None))} & errors.keys())
+
+    expected = {}
+    for use in range(300_000):
+        name, _, _, *span = rng.choice(gauges[50:])
+        low, high = sorted(rng.randint(*span) for _ in range(2))
+        year, margin, job = rng.randrange(10), rng.randrange(20), f"J{use // 3}"
+        on = day(360 * year + rng.randrange(3, 360))
+        rows.append(f"{on},{name},use,{low}..{high} mm,,{job},,{margin} mm")
+        by_size = sorted(reaching[name, year], key=errors.get)
+        largest = {check[0]: errors[check] for check in by_size}
+        if sum(largest.values()) > margin:
+            expected[job] = "recall"
+        elif largest:
+            expected.setdefault(job, "accept")
+    assert assess("weighed_ten_years", rows) == expected
+
+
 def with_amounts(rows, error, margin):
     cells = {"fail": f"{error} V,", "use": f",{margin} V"}
     return [f"{row},{cells.get(row.split(',')[2], ',')}" for row in rows]
@@ -97,6 +140,7 @@ def repeated_failures():
 
 
 ten_years()
+weighed_ten_years()
 deep_chain()
 many_chains()
 repeated_failures()
