@@ -83,11 +83,8 @@ fn term_of(log: Logbook, origin: EntryId, unsound: Set<EntryId>) -> Term {
 fn follow(edit reaches: Map<EntryId, Reach>, log: Logbook, band: Band, term: Term) {
   proved require band.is_ready(log)
 
-  spread = band.spread_from(
-    log,
-    [term.gauge],
-    row => row.gauge == term.gauge and row.line == term.origin.line,
-  )
+  line = term.origin.line
+  spread = band.spread_from(log, [term.gauge], row => row.gauge == term.gauge and row.line == line)
   for gauge in spread.gauges() {
     for use in spread.work_near_doubt(band, log, gauge) {
       if use.event != :used or not use.range.overlaps(band.range) { continue }
