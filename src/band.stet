@@ -360,7 +360,15 @@ fn Band.steps(
 
 pub fn Spread.reaches(self, gauge: GaugeId) -> Bool { @causes.has(gauge) }
 
-pub fn Spread.gauges(self) -> List<GaugeId> { @causes.keys() }
+pub fn Spread.gauges(self) -> List<GaugeId> {
+  claim every gauge: GaugeId {
+    every period: Size {
+      if @found(gauge, period) is not none { result.has(gauge) }
+    }
+  }
+
+  @causes.keys()
+}
 
 pub fn Spread.doubt_in(self, gauge: GaugeId, period: Size) -> Doubt? {
   claim result == @found(gauge, period)
@@ -392,6 +400,20 @@ pub fn Spread.doubt_at(self, band: Band, log: Logbook, gauge: GaugeId, when: Whe
 
 // Returns a part of the gauge's work that has all that's in doubt.
 pub fn Spread.work_near_doubt(self, band: Band, log: Logbook, gauge: GaugeId) -> [EntryId] {
+  proved require log.is_in_order(), band.is_from(log)
+  claim every id in result {
+    log.entries.get(Int(id)) is some(row) and row.is_work_of(gauge)
+  }
+
+  claim every id: EntryId {
+    if log.entries.get(Int(id)) is some(row)
+        and row.event == :used
+        and row.gauge == gauge
+        and @doubts(band, log, row) {
+      result.has(id)
+    }
+  }
+
   causes = @causes.get(gauge) else return []
   first = causes.find_where(cause => cause is not none) else return []
   last = causes.find_last_where(cause => cause is not none) else first

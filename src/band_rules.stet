@@ -143,6 +143,16 @@ pub spec fn Band.ends_at(self, log: Logbook, path: [Doubt], use: Entry) -> Bool 
     and @may_fall_in(log, use.when, last.gauge, last.period)
 }
 
+// Some path leads from this period of the gauge to the use.
+pub spec fn Band.leads_to(self, log: Logbook, gauge: GaugeId, period: Size, use: Entry) -> Bool {
+  any path: List<Doubt> {
+    @is_path(log, path)
+      and path[0].gauge == gauge
+      and path[0].period == period
+      and @ends_at(log, path, use)
+  }
+}
+
 pub spec fn Band.role_at(self, place: Place) -> Role? {
   history = try @histories.items.get(Int(place.gauge))
   history.roles.get(place.step)

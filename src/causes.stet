@@ -1,6 +1,10 @@
 // Follows each failure, drop and blind adjustment by itself, to find all those that reach a use.
-import ./band as bands { Band, Chain }
+part proofs/causes
+
+import ./band as bands { Band, Chain, Spread }
+import ./chains
 import ./logbook { EntryId, GaugeId, Logbook }
+import ./ranges { Edge }
 import ./timeline
 import ./weighing { Tally, Term }
 
@@ -9,50 +13,135 @@ pub data Lead { term: Term, chain: Chain }
 
 // The causes that count at one use. Only the first of each kind can be cited, so it alone keeps its
 // chain.
-pub type Reach {
-  pub readonly tally: Tally,
-  pub readonly first_failure: Lead? = none,
-  pub readonly first_other: Lead? = none,
+pub data Reach { tally: Tally, first_failure: Lead? = none, first_other: Lead? = none }
+
+pub type Reaches = Map<EntryId, Reach>
+
+// The term is for this cause, and any size that it has is that failure's error.
+pub spec fn is_term_for(log: Logbook, cause: EntryId, term: Term) -> Bool {
+  log.entries.get(Int(cause)) is some(row)
+    and term.gauge == row.gauge
+    and (term.size is none or (row.event == :failed and term.size == log.errors.get(cause)))
 }
 
-fn Reach.add(edit self, term: Term, find_chain: fn() -> Chain) {
-  @tally.add(term)
-  edit lead = if term.is_failure { @first_failure } else { @first_other }
-  if lead is not some(first) or term.rank() < first.term.rank() {
-    lead = Lead { term, chain: find_chain() }
+pub spec fn covers(reaches: Reaches, use: EntryId, term: Term) -> Bool {
+  reaches.get(use) is some(reach) and reach.tally.covers(term)
+}
+
+// Real rows lead from the chain's cause to the use.
+pub spec fn is_chain_to(log: Logbook, chain: Chain, use: EntryId) -> Bool {
+  any value: Edge {
+    chains.is_chain(log, [chain.origin] + chain.calibrations + [use], value)
+  }
+}
+
+pub spec fn have_real_chains(log: Logbook, reaches: Reaches) -> Bool {
+  every use, reach in reaches {
+    (reach.first_failure is not some(lead) or is_chain_to(log, lead.chain, use))
+      and (reach.first_other is not some(lead) or is_chain_to(log, lead.chain, use))
   }
 }
 
 // Returns what reaches each use that's in doubt.
-pub fn by_use(log: Logbook) -> Map<EntryId, Reach> {
+pub fn by_use(log: Logbook) -> Reaches {
   proved require log.is_in_order()
+  claim have_real_chains(log, result)
+
+  // No cause is missed, however long its chain.
+  claim every link: Link {
+    if chains.counts_at(log, link.cause, link.use, link.value) {
+      any term: Term {
+        is_term_for(log, link.cause, term) and covers(result, link.use, term)
+      }
+    }
+  }
 
   unsound = unsound_failures(log)
-  var reaches = Map<EntryId, Reach>()
-  for unit in bands.units(log) {
-    for range in unit.bands { add_band(edit reaches, log, unit.band(log, range), unsound) }
+  var reaches = Reaches()
+  units = bands.units(log)
+  for at, unit in units {
+    invariant have_real_chains(log, reaches)
+    invariant every link: Link {
+      if misses(reaches, log, unsound, link) {
+        every done in units[..at] { not link.is_with(log, done.gauges) }
+      }
+    }
+
+    spec earlier = reaches
+    for number, range in unit.bands {
+      invariant have_real_chains(log, reaches) and keeps(earlier, reaches)
+      invariant every link: Link {
+        if misses(reaches, log, unsound, link) and link.is_with(log, unit.gauges) {
+          not ranges.holds(unit.bands[..number], link.value)
+        }
+      }
+
+      add_band(edit reaches, log, unit.band(log, range), unsound)
+    }
   }
 
   reaches
 }
 
-fn add_band(edit reaches: Map<EntryId, Reach>, log: Logbook, band: Band, unsound: Set<EntryId>) {
-  proved require band.is_ready(log)
-
-  for gauge in band.gauges {
-    // Doubt leaves a gauge only by its periods, and only the gauge's largest size is kept. So a
-    // failure adds nothing if larger ones reach all of its periods. Without this, a reference that
-    // fails again and again would have all of its work visited each time.
-    var outweighed = Set<Size>()
-    for (step, term) in own_causes(log, band, gauge, unsound) {
-      if term.size is not none {
-        periods = timeline.periods_reached(band.histories[gauge].roles, step)
-        if periods.all(period => outweighed.has(period)) { continue }
-        outweighed.extend(periods)
-      }
-
-      follow(edit reaches, log, band, term)
+fn add_band(edit reaches: Reaches, log: Logbook, band: Band, unsound: Set<EntryId>) {
+  proved require log.is_in_order(), band.is_ready(log), have_real_chains(log, reaches)
+  claim have_real_chains(log, reaches) and keeps(old reaches, reaches)
+  claim every link: Link {
+    if link.is_with(log, band.gauges) and band.range.has(link.value) {
+      not misses(reaches, log, unsound, link)
     }
+  }
+
+  for at, gauge in band.gauges {
+    invariant have_real_chains(log, reaches) and keeps(old reaches, reaches)
+    invariant every done in band.gauges[..at] { has_own_causes(reaches, log, band, unsound, done) }
+
+    add_gauge(edit reaches, log, band, unsound, gauge)
+  }
+
+  prove every link: Link {
+    if link.is_with(log, band.gauges)
+        and band.range.has(link.value)
+        and chains.counts_at(log, link.cause, link.use, link.value) {
+      not misses(reaches, log, unsound, link)
+    }
+  } by {
+    bands.what_counts_is_linked(band, log, link.cause, link.use, link.value)
+  }
+}
+
+// Doubt leaves a gauge only by its periods, and only the gauge's largest size is kept. So a failure
+// adds nothing if larger ones reach all of its periods. Without that shortcut, a reference that
+// fails again and again would have all of its work visited each time.
+fn add_gauge(
+  edit reaches: Reaches,
+  log: Logbook,
+  band: Band,
+  unsound: Set<EntryId>,
+  gauge: GaugeId,
+) {
+  proved require log.is_in_order(), band.is_ready(log), have_real_chains(log, reaches)
+  claim have_real_chains(log, reaches) and keeps(old reaches, reaches)
+  claim has_own_causes(reaches, log, band, unsound, gauge)
+
+  own = own_causes(log, band, gauge, unsound)
+  var outweighed = Set<Size>()
+  for at, (step, term) in own {
+    invariant have_real_chains(log, reaches) and keeps(old reaches, reaches)
+    invariant every done in own[..at] { has_followed(reaches, log, band, done.0, done.1) }
+    invariant every later in at..own.size {
+      every period in outweighed {
+        own[later].1.size is not none and has_left(reaches, log, band, period, own[later].1)
+      }
+    }
+
+    if term.size is not none {
+      periods = timeline.periods_reached(band.histories[gauge].roles, step)
+      if periods.all(period => outweighed.has(period)) { continue }
+      outweighed.extend(periods)
+    }
+
+    follow(edit reaches, log, band, step, term)
   }
 }
 
@@ -63,35 +152,110 @@ fn own_causes(
   gauge: GaugeId,
   unsound: Set<EntryId>,
 ) -> List<(Size, Term)> {
+  proved require band.is_from(log)
+  claim Int(gauge) < band.histories.items.size
+  claim every (step, term) in result {
+    term.gauge == gauge and band.histories[gauge].entries.get(step) == term.origin
+  }
+
+  claim every step, origin in band.histories[gauge].entries {
+    if timeline.is_counted(band.histories[gauge].roles, step) {
+      expected_term(log, origin, unsound) is some(term) and result.has((step, term))
+    }
+  }
+
+  claim every b in 0..result.size {
+    every a in 0..b {
+      result[a].1.size is not some(larger) or (result[b].1.size is some(size) and size <= larger)
+    }
+  }
+
   history = band.histories[gauge]
   var found = List<(Size, Term)>()
   for step, origin in history.entries {
-    if timeline.counts(history.roles, step) { found.push((step, term_of(log, origin, unsound))) }
+    if not timeline.counts(history.roles, step) { continue }
+    is_failure = origin.event == :failed
+    size = if is_failure and not unsound.has(origin) { log.errors.get(origin) } else { none }
+    found.push((step, Term { origin, gauge, is_failure, size }))
   }
 
   found.sort_by(((_, term)) => term.rank())
   found
 }
 
-fn term_of(log: Logbook, origin: EntryId, unsound: Set<EntryId>) -> Term {
-  is_failure = origin.event == :failed
-  size = if is_failure and not unsound.has(origin) { log.errors.get(origin) } else { none }
-  Term { origin, gauge: origin.gauge, is_failure, size }
+// Adds a cause to each use that it reaches within one band.
+fn follow(edit reaches: Reaches, log: Logbook, band: Band, step: Size, term: Term) {
+  proved require log.is_in_order(), band.is_ready(log), have_real_chains(log, reaches)
+  proved require band.histories.items.get(Int(term.gauge)) is some(history)
+    and history.entries.get(step) == term.origin
+  claim have_real_chains(log, reaches) and keeps(old reaches, reaches)
+  claim has_followed(reaches, log, band, step, term)
+
+  line = band.histories[term.gauge].entries[step].line
+  spread = band.spread_from(log, [term.gauge], row => row.gauge == term.gauge and row.line == line)
+  gauges = spread.gauges()
+  for at, gauge in gauges {
+    invariant have_real_chains(log, reaches) and keeps(old reaches, reaches)
+    invariant every use: EntryId {
+      if is_found(log, band, spread, use) and gauges[..at].has(log.entries[use].gauge) {
+        covers(reaches, use, term)
+      }
+    }
+
+    work = spread.work_near_doubt(band, log, gauge)
+    spec earlier = reaches
+    for done, use in work {
+      invariant have_real_chains(log, reaches) and keeps(earlier, reaches)
+      invariant every other in work[..done] {
+        if is_found(log, band, spread, other) { covers(reaches, other, term) }
+      }
+
+      add_use(edit reaches, log, band, spread, term, use)
+    }
+  }
+
+  prove every use: EntryId {
+    if is_use_in(log, band, use) and band.links(log, term.gauge, step, log.entries[use]) {
+      is_found(log, band, spread, use)
+    }
+  } by {
+    bands.a_linked_use_is_found(
+      band,
+      log,
+      spread,
+      row => row.gauge == term.gauge and row.line == line,
+      term.gauge,
+      step,
+      log.entries[use],
+    )
+  }
 }
 
-// Adds a cause to each use that it reaches within one band.
-fn follow(edit reaches: Map<EntryId, Reach>, log: Logbook, band: Band, term: Term) {
-  proved require band.is_ready(log)
+fn add_use(
+  edit reaches: Reaches,
+  log: Logbook,
+  band: Band,
+  spread: Spread,
+  term: Term,
+  use: EntryId,
+) {
+  proved require band.is_ready(log),
+    spread.is_sound(band, log, _ => true),
+    have_real_chains(log, reaches)
+  claim have_real_chains(log, reaches) and keeps(old reaches, reaches)
+  claim if is_found(log, band, spread, use) { covers(reaches, use, term) }
 
-  line = term.origin.line
-  spread = band.spread_from(log, [term.gauge], row => row.gauge == term.gauge and row.line == line)
-  for gauge in spread.gauges() {
-    for use in spread.work_near_doubt(band, log, gauge) {
-      if use.event != :used or not use.range.overlaps(band.range) { continue }
-      doubt = spread.doubt_at(band, log, gauge, use.when) else continue
-      edit reach = reaches.get_or_insert_by(use, () => Reach { tally: Tally.new() })
-      reach.add(term, () => spread.chain(band, doubt))
-    }
+  if use.event != :used or not use.range.overlaps(band.range) { return }
+  doubt = spread.doubt_at(band, log, use.gauge, use.when) else return
+  spec value = max(log.entries[use].range.low, band.range.low)
+  proof bands.path_is_a_chain(band, log, spread.path_to(doubt), use, value)
+  edit reach = reaches.get_or_insert_by(use, () => Reach { tally: Tally.new() })
+  reach.tally.add(term)
+  edit lead = if term.is_failure { reach.first_failure } else { reach.first_other }
+  if lead is not some(first) or term.rank() < first.term.rank() {
+    chain = spread.chain(band, doubt)
+    prove chains.is_chain(log, [chain.origin] + chain.calibrations + [use], value)
+    lead = Lead { term, chain }
   }
 }
 

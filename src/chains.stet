@@ -148,3 +148,26 @@ pub spec fn may_lie_between(check: When, row: Entry, adjustment: Entry) -> Bool 
     and not row.when.is_before(check)
     and not adjustment.when.is_before(row.when)
 }
+
+// The row is a drop, and its gauge later fails at this value with no adjustment in between.
+pub spec fn is_measured_drop(log: Logbook, id: EntryId, value: Edge) -> Bool {
+  log.entries.get(Int(id))?.event == :dropped and any failure: EntryId {
+    event_beside(log, id, failure, value) == :failed
+      and precedes(log.entries, id, failure)
+      and every other: EntryId {
+        if event_beside(log, id, other, value) == :adjusted {
+          not (precedes(log.entries, id, other) and precedes(log.entries, other, failure))
+        }
+      }
+  }
+}
+
+// An unbroken chain leads from the cause to the use, at a value where the cause counts.
+pub spec fn counts_at(log: Logbook, cause: EntryId, use: EntryId, value: Edge) -> Bool {
+  not is_measured_drop(log, cause, value) and any rows: List<EntryId> {
+    rows.first() == cause
+      and rows.last() == use
+      and is_chain(log, rows, value)
+      and is_unbroken(log, rows, value)
+  }
+}

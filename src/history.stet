@@ -316,6 +316,21 @@ pub fn History.work_around(
   first: Size,
   last: Size,
 ) -> [EntryId] {
+  proved require log.is_in_order()
+  claim every id in result {
+    log.entries.get(Int(id)) is some(row) and row.is_work_of(gauge)
+  }
+
+  claim every id: EntryId {
+    every period in first..=last {
+      if log.entries.get(Int(id)) is some(row)
+          and row.is_work_of(gauge)
+          and may_fall_in(log, @entries, row.when, period) {
+        result.has(id)
+      }
+    }
+  }
+
   start = @entries.get(first - 1).map(id => When { day: id.when.day }.earliest())
   end = @entries.get(last).map(id => id.when.latest())
   work_in(log, gauge, start else Int.min_value(), end else Int.max_value())

@@ -26,9 +26,23 @@ pub fn Role.raises_doubt(self) -> Bool { self is :failure | :drop | :blind_adjus
 // Returns true if what's found after this step says nothing about the work before it.
 pub fn Role.shields_earlier_work(self) -> Bool { self is :good_pass | :adjustment }
 
-// Says whether a step is a cause to be weighed. A drop isn't if the gauge later fails with no
-// adjustment in between, since that check measured the damage.
+// The gauge fails after this step, with no adjustment in between.
+pub spec fn is_measured(roles: [Role], step: Size) -> Bool {
+  any failure in step + 1..roles.size {
+    roles[failure] == :failure
+      and every at in step..failure { roles[at] is not :adjustment | :blind_adjustment }
+  }
+}
+
+pub spec fn is_counted(roles: [Role], step: Size) -> Bool {
+  roles.get(step) is some(role)
+    and (role is :failure | :blind_adjustment or (role == :drop and not is_measured(roles, step)))
+}
+
+// Says whether a step is a cause to be weighed. A drop isn't if a failed check measured the damage.
 pub fn counts(roles: [Role], step: Size) -> Bool {
+  claim result == is_counted(roles, step)
+
   if roles[step] != :drop { return roles[step].raises_doubt() }
   roles[step..].first_where(role => role is :failure | :adjustment | :blind_adjustment) != :failure
 }
@@ -171,9 +185,19 @@ pub fn causes(steps: [Step]) -> List<Cause?> {
 
 // Returns the periods that one of the gauge's own steps puts in doubt by itself.
 pub fn periods_reached(roles: [Role], step: Size) -> List<Size> {
+  claim every period: Size {
+    result.has(period) == can_reach(roles, Cause { step, is_inherited: false }, period)
+  }
+
   steps = List.filled_by(roles.size, at => Step { role: roles[at], is_followed: at == step })
+  proof causes_by_role(steps, roles)
   var periods = List<Size>()
   for period, cause in causes(steps) {
+    invariant every done: Size {
+      periods.has(done)
+        == (done < period and can_reach(roles, Cause { step, is_inherited: false }, done))
+    }
+
     if cause is not none { periods.push(period) }
   }
 

@@ -261,7 +261,45 @@ proof fn a_link_casts_doubt(
   }
 }
 
-// An unbroken chain is a path in the band of its value, so a complete spread finds its use.
+// This step of the gauge's history puts a period in doubt that leads to the use.
+pub spec fn Band.links(self, log: Logbook, gauge: GaugeId, step: Size, use: Entry) -> Bool {
+  any period: Size {
+    @casts(Doubt { gauge, period, cause: Cause { step, is_inherited: false } })
+      and @leads_to(log, gauge, period, use)
+  }
+}
+
+// A path that leaves a period can begin with any cause that reaches it.
+pub proof fn a_linked_use_is_found(
+  band: Band,
+  log: Logbook,
+  spread: Spread,
+  is_followed: fn(Entry) -> Bool,
+  gauge: GaugeId,
+  step: Size,
+  use: Entry,
+) {
+  require band.is_from(log),
+    spread.is_complete(band, log, is_followed),
+    band.links(log, gauge, step, use)
+  require row_at(log, band.histories.items, Place { gauge, step }) is some(row) and is_followed(row)
+  claim spread.doubts(band, log, use)
+
+  prove every path: List<Doubt> {
+    if band.is_path(log, path)
+        and path[0].gauge == gauge
+        and band.ends_at(log, path, use)
+        and band.casts(Doubt { ..path[0], cause: Cause { step, is_inherited: false } }) {
+      spread.doubts(band, log, use)
+    }
+  } by {
+    other = [Doubt { ..path[0], cause: Cause { step, is_inherited: false } }] + path[1..]
+    prove band.is_path(log, other) and band.starts_at(log, other, is_followed)
+    prove spread.has_end_of(other)
+  }
+}
+
+// A complete spread finds the use of an unbroken chain.
 pub proof fn a_chain_is_found(
   band: Band,
   log: Logbook,
@@ -274,6 +312,36 @@ pub proof fn a_chain_is_found(
   require chains.is_chain(log, rows, value), chains.is_unbroken(log, rows, value)
   require is_followed(log.entries[rows[0]]), band.gauges.has(log.entries[rows[rows.size - 1]].gauge)
   claim spread.doubts(band, log, log.entries[rows[rows.size - 1]])
+
+  a_chain_is_a_link(band, log, rows, value)
+  if band.step_of(log, rows[0]) is some(step) {
+    a_linked_use_is_found(
+      band,
+      log,
+      spread,
+      is_followed,
+      log.entries[rows[0]].gauge,
+      step,
+      log.entries[rows[rows.size - 1]],
+    )
+  }
+}
+
+// Where a row stands in its gauge's history.
+pub spec fn Band.step_of(self, log: Logbook, id: EntryId) -> Size? {
+  row = try log.entries.get(Int(id))
+  history = try @histories.items.get(Int(row.gauge))
+  Size.of(try history.entries.find(id))
+}
+
+// An unbroken chain is a path in the band of its value.
+pub proof fn a_chain_is_a_link(band: Band, log: Logbook, rows: List<EntryId>, value: Edge) {
+  require band.is_ready(log), band.range.has(value)
+  require chains.is_chain(log, rows, value), chains.is_unbroken(log, rows, value)
+  require band.gauges.has(log.entries[rows[rows.size - 1]].gauge)
+  claim band.gauges.has(log.entries[rows[0]].gauge)
+  claim band.step_of(log, rows[0]) is some(step)
+    and band.links(log, log.entries[rows[0]].gauge, step, log.entries[rows[rows.size - 1]])
 
   has_the_gauges(band, log, rows, value, 0)
   path = range_list(1, rows.size).map(at => {
@@ -291,7 +359,9 @@ pub proof fn a_chain_is_found(
     a_link_casts_doubt(band, log, rows[at], log.entries[rows[at + 1]].when, value, at == 0)
   }
 
-  prove band.is_path(log, path) and band.starts_at(log, path, is_followed)
+  prove band.is_path(log, path) and band.ends_at(log, path, log.entries[rows[rows.size - 1]])
+  prove band.step_of(log, rows[0]) == path[0].cause.step
+  prove band.leads_to(log, path[0].gauge, path[0].period, log.entries[rows[rows.size - 1]])
 }
 
 proof fn has_the_gauges(band: Band, log: Logbook, rows: [EntryId], value: Edge, from: Size) {
@@ -301,4 +371,57 @@ proof fn has_the_gauges(band: Band, log: Logbook, rows: [EntryId], value: Edge, 
   decreases rows.size - from
 
   if from + 1 < rows.size { has_the_gauges(band, log, rows, value, from + 1) }
+}
+
+// A cause that counts in the log's terms does so in the band's.
+pub proof fn what_counts_is_linked(
+  band: Band,
+  log: Logbook,
+  cause: EntryId,
+  use: EntryId,
+  value: Edge,
+) {
+  require band.is_ready(log), band.range.has(value), chains.counts_at(log, cause, use, value)
+  require log.entries.get(Int(use)) is some(row) and band.gauges.has(row.gauge)
+  claim log.entries.get(Int(cause)) is some(origin)
+    and band.gauges.has(origin.gauge)
+    and band.step_of(log, cause) is some(step)
+    and band.links(log, origin.gauge, step, log.entries[use])
+    and timeline.is_counted(band.histories[origin.gauge].roles, step)
+
+  prove every rows: List<EntryId> {
+    if rows.first() == cause
+        and rows.last() == use
+        and chains.is_chain(log, rows, value)
+        and chains.is_unbroken(log, rows, value) {
+      band.gauges.has(log.entries[cause].gauge)
+        and band.step_of(log, cause) is some(step)
+        and band.links(log, log.entries[cause].gauge, step, log.entries[use])
+    }
+  } by {
+    a_chain_is_a_link(band, log, rows, value)
+  }
+
+  if band.step_of(log, cause) is some(step) {
+    gauge = log.entries[cause].gauge
+    history = band.histories[gauge]
+    prove every other in history.entries { log.entries[other].range.has(value) }
+    if history.roles[step] == :drop and timeline.is_measured(history.roles, step) {
+      a_measured_drop(log, history, gauge, band.range, step, value)
+    }
+  }
+}
+
+proof fn a_measured_drop(
+  log: Logbook,
+  history: History,
+  gauge: GaugeId,
+  range: Range,
+  step: Size,
+  value: Edge,
+) {
+  require history.is_from(log, gauge, range), history.has_all(log, gauge, range)
+  require range.has(value), every other in history.entries { log.entries[other].range.has(value) }
+  require history.roles.get(step) == :drop, timeline.is_measured(history.roles, step)
+  claim chains.is_measured_drop(log, history.entries[step], value)
 }

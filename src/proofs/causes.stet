@@ -1,0 +1,71 @@
+// The invariants behind causes.stet's claims.
+part of causes
+
+// A cause and a use, at one value.
+pub data Link { cause: EntryId, use: EntryId, value: Edge }
+
+spec fn Link.is_with(self, log: Logbook, gauges: [GaugeId]) -> Bool {
+  log.entries.get(Int(@use)) is some(row) and gauges.has(row.gauge)
+}
+
+spec fn keeps(was: Reaches, now: Reaches) -> Bool {
+  every use: EntryId {
+    every term: Term {
+      if covers(was, use, term) { covers(now, use, term) }
+    }
+  }
+}
+
+spec fn expected_term(log: Logbook, origin: EntryId, unsound: Set<EntryId>) -> Term? {
+  row = try log.entries.get(Int(origin))
+  is_failure = row.event == :failed
+  size = if is_failure and not unsound.has(origin) { log.errors.get(origin) } else { none }
+  Term { origin, gauge: row.gauge, is_failure, size }
+}
+
+spec fn misses(reaches: Reaches, log: Logbook, unsound: Set<EntryId>, link: Link) -> Bool {
+  chains.counts_at(log, link.cause, link.use, link.value)
+    and not (expected_term(log, link.cause, unsound) is some(term)
+      and covers(reaches, link.use, term))
+}
+
+spec fn is_use_in(log: Logbook, band: Band, use: EntryId) -> Bool {
+  log.entries.get(Int(use)) is some(row) and row.event == :used and row.range.overlaps(band.range)
+}
+
+spec fn is_found(log: Logbook, band: Band, spread: Spread, use: EntryId) -> Bool {
+  is_use_in(log, band, use) and spread.doubts(band, log, log.entries[use])
+}
+
+// Every use that this period of the term's gauge leads to has the term.
+spec fn has_left(reaches: Reaches, log: Logbook, band: Band, period: Size, term: Term) -> Bool {
+  every use: EntryId {
+    if is_use_in(log, band, use) and band.leads_to(log, term.gauge, period, log.entries[use]) {
+      covers(reaches, use, term)
+    }
+  }
+}
+
+// The same, for every period that this step puts in doubt.
+spec fn has_followed(reaches: Reaches, log: Logbook, band: Band, step: Size, term: Term) -> Bool {
+  every use: EntryId {
+    if is_use_in(log, band, use) and band.links(log, term.gauge, step, log.entries[use]) {
+      covers(reaches, use, term)
+    }
+  }
+}
+
+spec fn has_own_causes(
+  reaches: Reaches,
+  log: Logbook,
+  band: Band,
+  unsound: Set<EntryId>,
+  gauge: GaugeId,
+) -> Bool {
+  band.histories.items.get(Int(gauge)) is some(history) and every step, origin in history.entries {
+    if timeline.is_counted(history.roles, step) {
+      expected_term(log, origin, unsound) is some(term)
+        and has_followed(reaches, log, band, step, term)
+    }
+  }
+}
