@@ -1,54 +1,131 @@
 // Gives each job that relied on a doubtful gauge the verdict that its margins call for.
-import ./causes { Reach }
-import ./logbook { EntryId, Logbook }
+import ./causes { Link, Reaches }
+import ./chains
+import ./logbook { EntryId, JobId, Logbook }
 import ./recalls { Evidence, Findings, Recall }
-import ./verdicts { Scope, Verdict }
+import ./verdicts { Scope }
 import ./weighing { Term }
+
+// The cause is a failure with an error. The use has a term for that gauge that's at least as large.
+spec fn is_allowed_for(log: Logbook, cause: EntryId, terms: [Term]) -> Bool {
+  log.entries.get(Int(cause)) is some(row)
+    and row.event == :failed
+    and log.errors.get(cause) is some(error)
+    and any term in terms {
+      term.gauge == row.gauge and term.size is some(size) and size >= error
+    }
+}
+
+// Each use in doubt has known terms that add up to no more than its margin. They allow for every
+// cause that counts at any of the job's uses.
+spec fn is_safe(log: Logbook, recall: Recall, terms: Map<EntryId, List<Term>>) -> Bool {
+  (every use, _ in recall.measurements {
+    terms.get(use) is some(own) and weighing.is_borne(own, log.margins.get(use))
+  })
+    and every link: Link {
+      if chains.counts_at(log, link.cause, link.use, link.value)
+          and log.entries[link.use].job == recall.job {
+        recall.measurements.has(link.use) and is_allowed_for(log, link.cause, terms[link.use])
+      }
+    }
+}
+
+spec fn jobs_of(listed: [Recall]) -> [JobId] { listed.map(recall => recall.job) }
 
 // Two small errors can add up, so the scope chooses only the jobs and the periods. Each job is
 // weighed against every cause in the log.
 pub fn assess(log: Logbook, scope: Scope) -> Findings {
   proved require log.is_in_order()
+  claim is_permutation(jobs_of(result.recalls), jobs_of(recalls.investigate(log, scope).recalls))
+  claim every recall in result.recalls {
+    causes.is_chain_to(log, recall.evidence.chain, recall.evidence.use)
+  }
+
+  claim result.terms is some(terms) and every recall in result.recalls {
+    if recall.evidence.verdict == :accept { is_safe(log, recall, terms) }
+  }
 
   chosen = recalls.investigate(log, scope)
   var listed = take chosen.recalls
   if scope != Scope {} { listed = without_scope(log, listed) }
 
   reaches = causes.by_use(log)
-  for edit recall in listed {
-    recall.evidence = weigh(log, reaches, recall.measurements.keys())
+  terms = terms_by_use(reaches)
+  prove every recall in listed { recall.has_every_use(log) }
+  spec unweighed = listed
+  for at, edit recall in listed {
+    invariant listed.size == unweighed.size and every other, item in listed {
+      item.job == unweighed[other].job
+        and identical(item.measurements, unweighed[other].measurements)
+    }
+
+    invariant every done in listed[..at] {
+      is_weighed(log, terms, done.measurements.keys(), done.evidence)
+    }
+
+    recall.evidence = weigh(log, reaches, terms, recall.measurements.keys())
   }
 
+  prove jobs_of(listed) == jobs_of(unweighed)
   listed.sort_by(recall => (Int(recall.evidence.verdict), recall.job))
-
-  var terms = Map<EntryId, List<Term>>()
-  for use, reach in reaches { terms[use] = reach.tally.terms() }
   Findings { doubtful_periods: chosen.doubtful_periods, recalls: listed, terms }
 }
 
 // Returns the same jobs, with the uses and values that any cause puts in doubt.
 fn without_scope(log: Logbook, chosen: [Recall]) -> List<Recall> {
   proved require log.is_in_order()
+  claim jobs_of(result) == jobs_of(chosen) and every recall in result { recall.has_every_use(log) }
 
   all = recalls.investigate(log, Scope {}).recalls
   by_job = Map.of(all, recall => (recall.job, recall))
   chosen.map(recall => by_job.get(recall.job) else panic("following more causes loses no job"))
 }
 
-// A job takes the most serious verdict of its uses, and cites the earliest use that has it.
-fn weigh(log: Logbook, reaches: Map<EntryId, Reach>, uses: [EntryId]) -> Evidence {
-  weighed = uses.map(use => {
-    reach = reaches.get(use) else panic("a use in doubt has a cause that counts")
-    evidence_for(log, use, reach)
-  })
+fn terms_by_use(reaches: Reaches) -> Map<EntryId, List<Term>> {
+  claim every use: EntryId {
+    every cause: Term {
+      if causes.covers(reaches, use, cause) {
+        result.get(use) is some(terms) and terms.any(term => term.stands_for(cause))
+      }
+    }
+  }
 
-  weighed.min_by(evidence => recalls.rank(log, evidence.verdict, evidence.use))
-    else panic("a listed job has a use in doubt")
+  var terms = Map<EntryId, List<Term>>()
+  for use, reach in reaches { terms[use] = reach.tally.terms() }
+  terms
 }
 
-fn evidence_for(log: Logbook, use: EntryId, reach: Reach) -> Evidence {
-  verdict = weighing.verdict_for(reach.tally.terms(), log.margins.get(use))
-  lead = (if verdict == :review { reach.first_other } else { reach.first_failure })
+spec fn is_weighed(
+  log: Logbook,
+  terms: Map<EntryId, List<Term>>,
+  uses: [EntryId],
+  evidence: Evidence,
+) -> Bool {
+  causes.is_chain_to(log, evidence.chain, evidence.use)
+    and (evidence.verdict == :accept) == every use in uses {
+      terms.get(use) is some(own) and weighing.is_borne(own, log.margins.get(use))
+    }
+}
+
+// A job takes the most serious verdict of its uses, and cites the earliest use that has it.
+fn weigh(
+  log: Logbook,
+  reaches: Reaches,
+  terms: Map<EntryId, List<Term>>,
+  uses: [EntryId],
+) -> Evidence {
+  proved require causes.have_real_chains(log, reaches)
+  claim is_weighed(log, terms, uses, result)
+
+  weighed = uses.map(use => {
+    own = terms.get(use) else panic("a use in doubt has a cause that counts")
+    (weighing.verdict_for(own, log.margins.get(use)), use)
+  })
+
+  (verdict, use) = weighed.min_by(
+    ((each_verdict, each_use)) => recalls.rank(log, each_verdict, each_use)
+  ) else panic("a listed job has a use in doubt")
+  lead = (if verdict == :review { reaches[use].first_other } else { reaches[use].first_failure })
     else panic("a verdict has a cause of its own kind")
   Evidence { verdict, use, chain: lead.chain }
 }

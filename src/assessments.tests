@@ -1,6 +1,7 @@
 import time
 import ./model { Line }
 import ./samples { weighed_log_from, weighed_log_of }
+import ./verdicts { Verdict }
 
 // Describes each listed job by its verdict, and the lines of its first cause and its cited use.
 fn summaries(log: Logbook) -> List<Text> {

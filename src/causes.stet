@@ -20,6 +20,7 @@ pub type Reaches = Map<EntryId, Reach>
 // The term is for this cause, and any size that it has is that failure's error.
 pub spec fn is_term_for(log: Logbook, cause: EntryId, term: Term) -> Bool {
   log.entries.get(Int(cause)) is some(row)
+    and term.origin == cause
     and term.gauge == row.gauge
     and (term.size is none or (row.event == :failed and term.size == log.errors.get(cause)))
 }
@@ -27,6 +28,9 @@ pub spec fn is_term_for(log: Logbook, cause: EntryId, term: Term) -> Bool {
 pub spec fn covers(reaches: Reaches, use: EntryId, term: Term) -> Bool {
   reaches.get(use) is some(reach) and reach.tally.covers(term)
 }
+
+// A cause and a use, at one value.
+pub data Link { cause: EntryId, use: EntryId, value: Edge }
 
 // Real rows lead from the chain's cause to the use.
 pub spec fn is_chain_to(log: Logbook, chain: Chain, use: EntryId) -> Bool {

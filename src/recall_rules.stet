@@ -65,3 +65,16 @@ spec fn are_in_order(recalls: [Recall]) -> Bool {
     }
   }
 }
+
+// It lists each use of its job that any cause counts at.
+pub spec fn Recall.has_every_use(self, log: Logbook) -> Bool {
+  every use: EntryId {
+    every cause: EntryId {
+      every value: Edge {
+        if chains.counts_at(log, cause, use, value) and log.entries[use].job == @job {
+          @measurements.has(use)
+        }
+      }
+    }
+  }
+}

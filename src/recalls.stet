@@ -157,6 +157,10 @@ pub fn investigate(log: Logbook, scope: Scope) -> Findings {
     }
   }
 
+  claim if scope == Scope {} {
+    every recall in result.recalls { recall.has_every_use(log) }
+  }
+
   var doubtful = periods.Collector.new(), jobs = Collector.new(log, scope)
   units = bands.units(log)
   for at, unit in units {
@@ -191,5 +195,12 @@ pub fn investigate(log: Logbook, scope: Scope) -> Findings {
     }
   }
 
-  Findings { doubtful_periods: doubtful.finish(log), recalls: jobs.finish() }
+  listed = jobs.finish()
+  prove every recall in listed {
+    if scope == Scope {} { recall.has_every_use(log) }
+  } by {
+    lists_every_use(log, listed, recall)
+  }
+
+  Findings { doubtful_periods: doubtful.finish(log), recalls: listed }
 }

@@ -1,9 +1,6 @@
 // The invariants behind causes.stet's claims.
 part of causes
 
-// A cause and a use, at one value.
-pub data Link { cause: EntryId, use: EntryId, value: Edge }
-
 spec fn Link.is_with(self, log: Logbook, gauges: [GaugeId]) -> Bool {
   log.entries.get(Int(@use)) is some(row) and gauges.has(row.gauge)
 }

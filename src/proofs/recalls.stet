@@ -61,3 +61,34 @@ proof fn what_is_due_is_found(
     bands.a_chain_is_found(band, log, spread, origin => scope.follows(verdict, origin), rows, value)
   }
 }
+
+proof fn lists_every_use(log: Logbook, listed: [Recall], recall: Recall) {
+  require any other in listed { identical(other, recall) }
+  require every a in 0..listed.size {
+    every b in 0..a { listed[a].job != listed[b].job }
+  }
+
+  require every other in listed { other.is_justified(log, Scope {}) }
+  require every finding: Finding {
+    if is_due(log, Scope {}, finding.verdict, finding.use, finding.value) {
+      any other in listed { other.answers(finding.verdict, finding.use, finding.value) }
+    }
+  }
+
+  claim recall.has_every_use(log)
+
+  prove every use: EntryId {
+    every cause: EntryId {
+      every value: Edge {
+        if chains.counts_at(log, cause, use, value) and log.entries[use].job == recall.job {
+          recall.measurements.has(use)
+        }
+      }
+    }
+  } by {
+    verdict: Verdict = if log.entries[cause].event == :failed { :recall } else { :review }
+    finding = Finding { verdict, use, value }
+    prove is_due(log, Scope {}, finding.verdict, finding.use, finding.value)
+    prove any other in listed { other.lists(use, value) }
+  }
+}
