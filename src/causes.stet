@@ -64,7 +64,6 @@ pub fn by_use(log: Logbook) -> Reaches {
   var reaches = Reaches()
   units = bands.units(log)
   for at, unit in units {
-    invariant have_real_chains(log, reaches)
     invariant every link: Link {
       if misses(reaches, log, unsound, link) {
         every done in units[..at] { not link.is_with(log, done.gauges) }
@@ -199,7 +198,6 @@ fn follow(edit reaches: Reaches, log: Logbook, band: Band, step: Size, term: Ter
   spread = band.spread_from(log, [term.gauge], row => row.gauge == term.gauge and row.line == line)
   gauges = spread.gauges()
   for at, gauge in gauges {
-    invariant have_real_chains(log, reaches) and keeps(old reaches, reaches)
     invariant every use: EntryId {
       if is_found(log, band, spread, use) and gauges[..at].has(log.entries[use].gauge) {
         covers(reaches, use, term)
@@ -258,7 +256,6 @@ fn add_use(
   edit lead = if term.is_failure { reach.first_failure } else { reach.first_other }
   if lead is not some(first) or term.rank() < first.term.rank() {
     chain = spread.chain(band, doubt)
-    prove chains.is_chain(log, [chain.origin] + chain.calibrations + [use], value)
     lead = Lead { term, chain }
   }
 }

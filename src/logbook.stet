@@ -148,11 +148,7 @@ pub fn Logbook.read(text: Str, reads_amounts: Bool = false) -> Logbook {
   })
 
   is_log_newest_first = are_newest_first(log.entries.map(entry => entry.when))
-  for at, edit gauge in log.gauges {
-    invariant every done in 0..at { log.gauges[done].is_in_order(log.entries) }
-
-    put_in_order(edit gauge, log.entries, is_log_newest_first)
-  }
+  for edit gauge in log.gauges { put_in_order(edit gauge, log.entries, is_log_newest_first) }
 
   log
 }

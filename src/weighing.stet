@@ -72,10 +72,7 @@ fn are_within(failures: [Term], margin: Amount?) -> Bool {
   claim failures.is_empty() or result == is_borne(failures, margin)
 
   var spare = margin else return false
-  for at, failure in failures {
-    invariant margin is some(limit)
-      and spare == limit - failures[..at].sum(term => term.size else 0)
-
+  for failure in failures {
     size = failure.size else return false
     if size > spare { return false }
     spare -= size

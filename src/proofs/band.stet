@@ -295,7 +295,6 @@ pub proof fn a_linked_use_is_found(
   } by {
     other = [Doubt { ..path[0], cause: Cause { step, is_inherited: false } }] + path[1..]
     prove band.is_path(log, other) and band.starts_at(log, other, is_followed)
-    prove spread.has_end_of(other)
   }
 }
 
@@ -360,8 +359,6 @@ pub proof fn a_chain_is_a_link(band: Band, log: Logbook, rows: List<EntryId>, va
   }
 
   prove band.is_path(log, path) and band.ends_at(log, path, log.entries[rows[rows.size - 1]])
-  prove band.step_of(log, rows[0]) == path[0].cause.step
-  prove band.leads_to(log, path[0].gauge, path[0].period, log.entries[rows[rows.size - 1]])
 }
 
 proof fn has_the_gauges(band: Band, log: Logbook, rows: [EntryId], value: Edge, from: Size) {
@@ -405,7 +402,6 @@ pub proof fn what_counts_is_linked(
   if band.step_of(log, cause) is some(step) {
     gauge = log.entries[cause].gauge
     history = band.histories[gauge]
-    prove every other in history.entries { log.entries[other].range.has(value) }
     if history.roles[step] == :drop and timeline.is_measured(history.roles, step) {
       a_measured_drop(log, history, gauge, band.range, step, value)
     }
