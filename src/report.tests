@@ -1,6 +1,7 @@
 // These tests read the printed reports back, and compare them with the findings.
+import ./assessments
 import ./model
-import ./samples { half_units, log_from }
+import ./samples { half_units, log_from, weighed_log_from }
 
 // Returns the model's values in a printed range, such as ">-2..1 mm".
 fn values_in(text: Str) -> List<Int> {
@@ -101,5 +102,36 @@ test "a table of periods has a row for each, with its gauge, values and standing
     if item.period.standing is :doubtful(_, reason) {
       expect cited_line(cells[5]) == Int(reason.entry) + 2
     }
+  }
+}
+
+test "a weighed job has recall's uses in doubt, each with the model's figures" (seed: u64) {
+  lines = model.weighed_log(seed)
+  worlds = model.worlds(lines)
+  log = weighed_log_from(lines)
+  plain = recalls.investigate(log, Scope {})
+  weighed = assessments.assess(log, Scope {})
+  sections = findings_text(log, Scope {}, weighed).split_text("\n\n").list()
+  csv_rows = csv.rows(recalls_csv(log, weighed), ',')
+  for at, recall in weighed.recalls {
+    unweighed =
+      plain.recalls.first_where(other => other.job == recall.job) else panic("it's listed")
+    expected = measurement_lines(log, plain, unweighed).map(text => {
+      use = lines[cited_line(text) - 2]
+      terms = model.terms(lines, worlds, use).map(((cause, size)) => {
+        "{size.map(units => "{units} {use.unit()}") else "unknown"} (line {cause.number})"
+      })
+
+      margin = use.amount.map(units => "margin {units} {use.unit()}") else "no margin"
+      "{text}: error {terms.join(" + ")}, {margin}"
+    })
+
+    (verdict, job) = (recall.evidence.verdict.name, log.jobs[recall.job])
+    section = sections[at + 1].lines()
+    expect section[0] == "{verdict.upper_ascii()} {job}"
+    expect section.filter_map(line => line.strip_prefix("  in doubt: ")).join("\n")
+      == expected.join("\n")
+    expect csv_rows[at + 1][..3].map(cell => cell.replace("'-", "-"))
+      == [job, "{verdict}", expected.join("; ")]
   }
 }
