@@ -64,13 +64,13 @@ None.
 - `recall` and `assess` warn of each gauge that's in doubt, by the causes that `--from` and
   `--since` follow, but that no row uses or names as a reference. That takes the place of any
   warning that the gauge has no check. A warning changes neither the report nor the exit code.
-- Every command refuses a log with a row that's dated later than tomorrow in UTC, and names the first
-  such row. A log's other mistakes are reported ahead of that one.
+- Every command refuses a log with a row that's dated later than tomorrow in UTC, and names the
+  first such row. A log's other mistakes are reported ahead of that one.
 - A gauge can't be its own reference, and no cell that's read may hold a control character.
 - A job's chain is for its earliest use that has its most serious verdict. Within each verdict, jobs
   are in the order that the log first names them.
-- `--from` and `--since` only choose which causes to follow. The whole log still decides which
-  passes are good.
+- In `recall`, `--from` and `--since` only choose which causes to follow. The whole log still
+  decides which passes are good.
 - In `--csv`, a cell that a spreadsheet could run as a formula gets a `'` in front. That includes
   one that begins with a negative value.
 

@@ -2,13 +2,15 @@
 
 `lastgood` reads a laboratory's log of checks, adjustments, drops and uses. It works out when each
 gauge was in doubt, follows that doubt through the instruments calibrated against it, and lists each
-affected job once, with its chain of evidence.
+affected job once, with its chain of evidence. It can also weigh the gauges' errors against each
+job's margins.
 
     stet build -o tmp/lastgood
     tmp/lastgood recall examples/lab.csv                     # the gauges in doubt, and the jobs
     tmp/lastgood recall examples/lab.csv --from BLOCKS       # only doubt that began with one gauge
     tmp/lastgood recall examples/lab.csv --since 2026-06-01  # only causes from that day onward
     tmp/lastgood recall examples/lab.csv --csv               # the jobs, for a spreadsheet
+    tmp/lastgood assess examples/weighed.csv                 # the jobs, weighed; same options
     tmp/lastgood periods examples/lab.csv                    # every gauge's service periods
 
 A job in the report looks like this, where the line numbers are the log's:
@@ -28,7 +30,7 @@ be read, 3 if output was lost, and 141 if its reader went away.
 A misspelled name counts as another gauge, which can leave jobs off the list. So a gauge gets one
 warning on standard error, with the first line that names it, if:
 - the log never checks it, or
-- `recall` finds it in doubt, but no row uses it or names it as a reference.
+- `recall` or `assess` finds it in doubt, but no row uses it or names it as a reference.
 
 These misspellings still get no warning:
 - One that's the name of another gauge in the log, unless that gauge gets a warning anyway.
@@ -50,6 +52,14 @@ It's a UTF-8 CSV file, or `-` for standard input. It needs these six columns, an
 | `range` | `0..25 mm` or `12.5 mm`, with both ends included, and up to nine digits on each side of the point. For a `fail`, give all that may be out of tolerance, and not just the points tested. A `drop`, or an `adjust` with no reference, may leave it blank to mean the whole gauge. |
 | `against` | The reference for a check or an adjustment, or several with `;` between them. Leave it blank for an outside laboratory. |
 | `job` | The job, for a `use`. |
+
+`assess` needs two more, which the other commands ignore. Each cell is blank, or one value in the
+gauge's unit, such as `0.002 mm`.
+
+| Column | Holds |
+|-|-|
+| `error` | For a `fail`, the furthest that the gauge was out in that row's range. A minus sign is ignored, and zero is refused. |
+| `margin` | For a `use`, the largest gauge error that the measurement can bear. It can't be negative. |
 
 A log is refused if any row is dated later than tomorrow, by the machine's clock in UTC. Tomorrow is
 allowed for the sake of time zones, and the clock is read for nothing else. A wrong date in the past
@@ -83,15 +93,41 @@ gauge read before it, and a reference's doubt goes only forward.
 otherwise `unconfirmed`. In a range, `>50` or `<50` leaves out 50 itself. NOTES.md has the finer
 points.
 
+### Weighing
+`assess` lists the jobs that `recall` does, with the same table and warnings, and gives each a new
+verdict. A failure, a drop or a blind adjustment *reaches* a use if it alone would put any of the
+use's values in doubt. It counts once, however many chains lead there.
+- A failure's size is its `error`, along any chain. It's unknown if that's blank, or if one of the
+  check's references was in doubt then, at any of the failed values.
+- A drop or a blind adjustment has an unknown size. But a drop doesn't count at values where the
+  gauge later fails with no adjustment in between, since that check measured the damage.
+
+The largest known size of each gauge is added up, exactly. Then the first of these applies:
+
+| The use is | If |
+|-|-|
+| `recall` | a failure reaches it, and some such failure's size is unknown, or the margin is blank, or the sum is more than the margin |
+| `review` | a drop or a blind adjustment counts |
+| `accept` | neither of those holds |
+
+A job takes the most serious verdict of its uses. Accepted jobs come last, with their evidence. Each
+use ends with its figures, the unknown first and then the largest:
+
+    in doubt: 60 mm with MIC-7 on 2026-03-09 (line 5): error 0.003 mm (line 6) + 0.002 mm (line 7), margin 0.004 mm
+
+The job's chain begins with the first failure among its cited use's terms, or for `review` with the
+first term. `--from` and `--since` choose the jobs and the table, but each job is still weighed
+against every cause in the log.
+
 ## What's proved, and what's tested
-The proofs begin with each row as it's added to the log, in any order, with its date, event, range
-and names. They end with the list of jobs before it's printed. They're about runs that finish. With
-`--from` or `--since`, they're about the causes that are followed.
+The proofs begin with each row as it's added to the log, in any order, with its date, event, range,
+names, error and margin. They end with the list of jobs before it's printed. They're about runs that
+finish. For `recall` with `--from` or `--since`, they're about the causes that are followed.
 
 A *chain* is a failure, a drop or an adjustment, then any number of calibrations, each against the
 gauge before it, and then a use of the last gauge. All of its rows cover one value.
 
-Proved for a whole log (src/chains.stet has the exact terms):
+Proved of `recall`, for a whole log (src/chains.stet has the exact terms):
 - **No job is missed.** Take a chain from a failure, of any length, where no gauge has a pass at
   that value between its own row and the next one in the chain. If the first work came before the
   failure, no adjustment lies between them either. Then the use is listed at that value, as
@@ -120,6 +156,18 @@ which adjustments were blind, and which passes a failure contradicts.
   leaves that adjustment out). They may not be judged the same if those later rows help to give a
   reference a good check of its own, in either of the ways that rule 4 in NOTES.md lists.
 
+Proved of `assess`, with any options (src/assessments.stet has the exact terms):
+- **It lists the jobs that `recall` lists, each once.** With `--from` or `--since`, that each chosen
+  job is also listed without them is checked on every run.
+- **A job is accepted only if its margins bear its errors.** At each of its uses in doubt, every
+  term is known, and their sum is within the margin. Take any chain to one of its uses, of the kinds
+  that the first two points above say are listed. Unless it begins with a drop that a later failure
+  measured, it begins with a failure that has an `error`, and the use has a term for that gauge
+  that's at least as large.
+- Given the terms, each use has the verdict in the table above, and a job is accepted if all of its
+  uses are.
+- Each job's chain is made of real rows, and leads to the use that it cites.
+
 It's also proved that the search for a row dated later than tomorrow finds one exactly when the log
 has one. The compiler checks that only one function reads the clock, and that function returns
 nothing.
@@ -131,14 +179,18 @@ Only tested:
 - That no pass after an adjustment clears the gauge's earlier work in any other way.
 - What `periods` and the table of gauges in doubt show, and which causes `--from` and `--since`
   pick.
+- In `assess`, that a reference in doubt makes a failure's size unknown, that a cause is weighed
+  where other passes lie along its chain, and that no term is extra or too large. Also the order of
+  the terms and the jobs, whether a job that isn't accepted is recalled or reviewed, which cause and
+  use its chain cites, and that `--from` and `--since` change no job's entry.
 - Reading the rows, that each one is added, which names match, and which logs are refused for running
   newest first.
-- That both commands refuse a row from the future, and which gauges get a warning.
+- That every command refuses a row from the future, and which gauges get a warning.
 - Printing the reports.
 
-The jobs, their order, chains and values, the periods and the table are compared with a plain model
-on generated logs, which have shuffled rows, two units and negative values. The printed reports for
-those logs are read back and compared too.
+The jobs, their order, chains, values and figures, the periods and the table are compared with a
+plain model on generated logs, which have shuffled rows, two units and negative values. The printed
+reports for those logs are read back and compared too.
 
 A log of 1.1 million rows for 5,000 gauges takes about two seconds and 200 MB. Time grows with the
 number of rows times the number of different ends that the checks' ranges have. So 450,000 rows for
@@ -148,3 +200,8 @@ passes that each wait on the one before to count as good: 8,000 in a row take te
 The ranges of work that makes an adjustment blind count as such ends too. So if a fifth of the checks
 in the log of 1.1 million rows are followed by an adjustment at a later time, and its uses have no
 times, `recall` takes five to ten seconds, and `periods` up to twenty.
+
+`assess` takes about three seconds and 140 MB for 325,000 rows, 2,500 gauges and 300 failures, with
+100 different ends, and eight seconds with 500. Its time also grows with the number of causes that
+reach each use. If all 300 failures are of the master or of the standards, so that they reach
+nearly every job, it takes 6 to 16 seconds and up to 320 MB.

@@ -26,6 +26,9 @@ diff "$project/test/expected/periods.txt" out
 expect_exit 0 "$PROGRAM" recall - < "$project/examples/lab.csv"
 diff "$project/test/expected/recall.txt" out
 
+expect_exit 0 "$PROGRAM" assess "$project/examples/weighed.csv"
+diff "$project/test/expected/assess.txt" out
+
 expect_exit 2 "$PROGRAM" periods missing
 expect_text err 'no such file or folder'
 
