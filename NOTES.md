@@ -1,21 +1,25 @@
 # Notes
 
 ## Open questions
-None.
+- **May an `overturn` set aside a failure if the gauge was adjusted in between?** The ticket makes
+  no exception for that. But the outside laboratory then passed the adjusted gauge, and SPEC.md says
+  that such a pass never clears earlier work (rule 4). So for now the failure stands, if the
+  adjustment covers any of its values. An `overturn` that's left with nothing to overturn is
+  refused, and can be logged as a `pass`.
 
 ## Rules that must always hold
 1. No job is missed. Work done with a failed gauge since its last good check is listed, and so is
    work done with any instrument that was calibrated against it meanwhile, however long the chain.
    The one exception is the gauge's work before an adjustment whose check was a pass against a
    doubtful reference. A later failure says nothing of how the gauge read before that adjustment,
-   and the reference's doubt goes only forward.
+   and the reference's doubt goes only forward. An overturned failure is a pass, here and below.
 2. Doubt travels only forward in time. Calibrating an instrument against a doubtful reference casts
    no doubt on what the instrument did before. Each link of a chain is judged by itself, so a
    calibration with no time can carry doubt from 15:00 to a job at 09:00 that day.
 3. Doubt stays within the affected measuring range, at every link of the chain.
 4. A pass recorded after an adjustment never clears earlier work, since it says nothing of how the
-   gauge read before. A reference's own good check may clear that work, and is sound evidence even
-   if the pass helped to make it good. That happens in two ways:
+   gauge read before. Nor does an `overturn`. A reference's own good check may clear that work, and
+   is sound evidence even if the pass helped to make it good. That happens in two ways:
    - The reference is later checked against the adjusted gauge, in a loop.
    - The pass is the timed work between the reference's check and its failure later that day.
 5. Each affected job is listed once, however many chains reach it.
@@ -25,6 +29,9 @@ None.
 9. `assess` accepts a job only if, at each of its doubtful uses, every cause that counts has a known
    size, and their sum is within the margin. That sum has each failed gauge's largest size, once.
 10. `assess` lists exactly the jobs that `recall` lists with the same options, each once.
+11. A failure is set aside only by a later `overturn` of the same gauge that covers its whole range,
+    and every text report then says so.
+12. A log with no `overturn` has no failure set aside, and its reports say nothing of overturning.
 
 ## Other rules
 - A later good check of an instrument ends the doubt that it took from its reference, but the jobs
@@ -73,6 +80,15 @@ None.
   decides which passes are good.
 - In `--csv`, a cell that a spreadsheet could run as a formula gets a `'` in front. That includes
   one that begins with a negative value.
+
+### Overturning
+- An `overturn` looks only at the latest day on which its gauge has an earlier `fail` row, even if
+  that day's failures are at other values, or are all overturned already.
+- In rows that run newest first, an `overturn` and an overturned failure count as passes when they
+  share a time with another row. But an `overturn` that shares its time with a `fail` row of its
+  gauge is refused there, since it isn't clear which came first.
+- Of several `overturn` rows that overturn nothing, the first in the log is named. A row that can't
+  be read, or an order that isn't clear, is reported ahead of it.
 
 ### Weighing, in `assess`
 - An `error` or a `margin` is refused if it has `..` in it, even as `5..5 mm`. A margin of `-0 mm`
