@@ -1,6 +1,7 @@
 // The whole log, with its names resolved and each gauge's entries in time order.
 import time
 import ./names { NameKey }
+import ./overturns
 import ./ranges { Amount, Range }
 import ./rows { BadLog, Event, Extent, Row }
 import ./when { When, are_newest_first }
@@ -13,7 +14,8 @@ pub data Entry {
   line: Size,
   when: When,
   gauge: GaugeId,
-  event: Event,
+  event: Event,  // a pass, for an overturn and for a failure that one set aside
+  is_overturn: Bool,
   range: Range,  // the whole scale, if the row gave none
   references: List<GaugeId>,
   job: JobId?,
@@ -41,6 +43,7 @@ pub type Logbook {
   // These are kept out of the entries, since larger entries would slow every command.
   pub readonly errors: Map<EntryId, Amount> = Map(),
   pub readonly margins: Map<EntryId, Amount> = Map(),
+  pub readonly overturned: Map<EntryId, EntryId> = Map(),  // each such failure, and its overturn
   gauge_ids: Map<NameKey, GaugeId> = Map(),
   job_ids: Map<NameKey, JobId> = Map(),
 }
@@ -147,10 +150,31 @@ pub fn Logbook.read(text: Str, reads_amounts: Bool = false) -> Logbook {
     log.add(row)
   })
 
+  log.set_failures_aside()
   is_log_newest_first = are_newest_first(log.entries.map(entry => entry.when))
   for edit gauge in log.gauges { put_in_order(edit gauge, log.entries, is_log_newest_first) }
 
+  log.refuse_idle_overturns()
   log
+}
+
+// Turns each overturned failure into a pass, so that no command can tell it from one.
+fn Logbook.set_failures_aside(edit self) {
+  @overturned = overturns.find(self)
+  for failure, _ in @overturned { @entries[failure].event = :passed }
+}
+
+fn Logbook.refuse_idle_overturns(self) {
+  effective = Set.of(@overturned.values())
+  for id: EntryId, entry in @entries {
+    if entry.is_overturn and not effective.has(id) {
+      fail BadLog {
+        line: entry.line,
+        reason: "this overturns nothing: it must cover a whole failure from the last day that "
+          + "{@gauges[entry.gauge].name} failed before it, with no adjustment or overturn of that since",
+      }
+    }
+  }
 }
 
 pub fn Logbook.find_gauge(self, name: Str) -> GaugeId? { @gauge_ids.get(names.key(name)) }
@@ -174,6 +198,7 @@ spec fn Logbook.records(self, entry: Entry, row: Row) -> Bool {
   entry.line == row.line
     and entry.when == row.when
     and entry.event == row.event
+    and entry.is_overturn == row.is_overturn
     and entry.range == (row.extent?.range else ranges.whole_scale)
     and @gauge_ids.get(names.key(row.gauge)) == entry.gauge
     and entry.references.size == row.references.size
@@ -227,6 +252,7 @@ fn Logbook.add(edit self, row: Row) {
     when: row.when,
     gauge,
     event: row.event,
+    is_overturn: row.is_overturn,
     range,
     references,
     job,

@@ -57,6 +57,8 @@ pub fn Range.overlaps(self, other: Range) -> Bool {
   @low < other.high and other.low < @high
 }
 
+pub fn Range.lies_within(self, other: Range) -> Bool { other.low <= @low and @high <= other.high }
+
 // Says whether it has the values just above this edge.
 pub spec fn Range.has(self, value: Edge) -> Bool { @low <= value < @high }
 

@@ -21,7 +21,8 @@ pub data Row {
   when: When,
   gauge: Text,
   event: Event,
-  extent: Extent?,  // none for a drop or an adjustment of the whole gauge
+  is_overturn: Bool,  // an outside laboratory's pass, which also sets failures aside
+  extent: Extent?,    // none for a drop or an adjustment of the whole gauge
   references: List<Text>,
   job: Text?,
   error: Amount? = none,   // how far a failed gauge was out
@@ -72,9 +73,11 @@ fn read_row(reader: csv.Reader) -> Row {
   }
 
   word = cell(reader, "event")
-  event = Event.all.first_where(known => known.word.equals_no_case_ascii(word)) else fail BadLog {
+  is_overturn = word.equals_no_case_ascii("overturn")
+  named = Event.all.first_where(known => known.word.equals_no_case_ascii(word))
+  event = (if is_overturn { Event.passed } else { named }) else fail BadLog {
     line,
-    reason: "\"{word}\" isn't one of the events pass, fail, adjust, drop and use",
+    reason: "\"{word}\" isn't one of the events pass, fail, overturn, adjust, drop and use",
   }
 
   range = cell(reader, "range")
@@ -85,6 +88,7 @@ fn read_row(reader: csv.Reader) -> Row {
     when,
     gauge: cell(reader, "gauge"),
     event,
+    is_overturn,
     extent: if range.is_empty() { none } else { read_extent(range, line) },
     references: if against.is_empty() { [] } else { split_names(against) },
     job: if job.is_empty() { none } else { job },
@@ -177,6 +181,10 @@ fn Row.mistake(self) -> Str? {
   has_references = not @references.is_empty()
   if @gauge.is_empty() { return "the gauge is missing" }
   if @gauge.has(';') { return "a gauge's name can't have a semicolon in it" }
+  if @is_overturn and has_references {
+    return "an overturn is an outside laboratory's pass, so \"against\" must be blank"
+  }
+
   if @references.has("") { return "a name is missing from \"against\"" }
   if @event == :used and @job is none { return "a use needs a job" }
   if @event != :used and @job is not none { return "only a use can have a job" }

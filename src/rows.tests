@@ -67,6 +67,9 @@ table Mistake    | row: Str                         | reason: Str {
   no_job         | "2026-03-01,A,use,1 mm,,"        | "a use needs a job"
   stray_job      | "2026-03-01,A,pass,1 mm,,J1"     | "only a use can have a job"
   stray_against  | "2026-03-01,A,use,1 mm,B,J1"     | "only a check or an adjustment"
+  bare_overturn  | "2026-03-01,A,overturn,,,"       | "the range is missing"
+  own_overturn   | "2026-03-01,A,overturn,1 mm,B,"  | "must be blank"
+  overturn_job   | "2026-03-01,A,overturn,1 mm,,J1" | "only a use can have a job"
   escape         | "2026-03-01,A,use,1 mm,,J\u{1b}" | "control character"
   open_quote     | "2026-03-01,\"A,drop,,,"         | "quote"
   short          | "2026-03-01,A,drop"              | "cells"
@@ -115,6 +118,7 @@ test "both columns of amounts are required where they're read" {
 
 table BadAmount   | cells: Str                      | reason: Str {
   error_on_pass   | "pass,1 mm,,,1 mm,"             | "only for a fail"
+  overturn_error  | "overturn,1 mm,,,1 mm,"         | "only for a fail"
   error_on_drop   | "drop,,,,1 mm,"                 | "only for a fail"
   error_on_adjust | "adjust,1 mm,,,1 mm,"           | "only for a fail"
   error_on_use    | "use,1 mm,,J1,1 mm,1 mm"        | "only for a fail"
