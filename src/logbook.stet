@@ -168,10 +168,11 @@ fn Logbook.refuse_idle_overturns(self) {
   effective = Set.of(@overturned.values())
   for id: EntryId, entry in @entries {
     if entry.is_overturn and not effective.has(id) {
+      name = @gauges[entry.gauge].name
       fail BadLog {
         line: entry.line,
         reason: "this overturns nothing: it must cover a whole failure from the last day that "
-          + "{@gauges[entry.gauge].name} failed before it, with no adjustment or overturn of that since",
+          + "{name} failed before it, with no adjustment or overturn of that since",
       }
     }
   }

@@ -62,8 +62,23 @@ fn period_rows(log: Logbook, items: [RangedPeriod]) -> List<List<Text>> {
   table_rows
 }
 
-pub fn periods_text(log: Logbook, items: [RangedPeriod]) -> Text {
+fn period_table(log: Logbook, items: [RangedPeriod]) -> Text {
   unicode.format_table(period_rows(log, items), [])
+}
+
+fn overturn_line(log: Logbook, failure: EntryId, overturn: EntryId) -> Text {
+  name = failure.gauge.name
+  "The failure of {name} on line {failure.line} was overturned by line {overturn.line}.\n"
+}
+
+// Every text report ends with these lines, so that an auditor can see what was set aside.
+fn overturns_text(log: Logbook) -> Text {
+  failures = log.overturned.keys().sorted()
+  failures.map(failure => overturn_line(log, failure, log.overturned[failure])).join("")
+}
+
+pub fn periods_text(log: Logbook, items: [RangedPeriod]) -> Text {
+  period_table(log, items) + overturns_text(log)
 }
 
 // Tells a chain as sentences, each with the entry that it rests on.
@@ -148,7 +163,7 @@ fn count_text(findings: Findings, verdict: Verdict) -> Text {
 pub fn findings_text(log: Logbook, scope: Scope, findings: Findings) -> Text {
   var sections = List<Text>()
   if not findings.doubtful_periods.is_empty() {
-    sections.push("GAUGES IN DOUBT\n{periods_text(log, findings.doubtful_periods)}")
+    sections.push("GAUGES IN DOUBT\n{period_table(log, findings.doubtful_periods)}")
   }
 
   for recall in findings.recalls { sections.push(recall_text(log, findings, recall)) }
@@ -175,7 +190,7 @@ pub fn findings_text(log: Logbook, scope: Scope, findings: Findings) -> Text {
   }
 
   sections.push(summary)
-  sections.join("\n")
+  sections.join("\n") + overturns_text(log)
 }
 
 // One row for each job, in a form that a spreadsheet won't run as a formula.
