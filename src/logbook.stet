@@ -152,7 +152,9 @@ pub fn Logbook.read(text: Str, reads_amounts: Bool = false) -> Logbook {
 
   log.set_failures_aside()
   is_log_newest_first = are_newest_first(log.entries.map(entry => entry.when))
-  for edit gauge in log.gauges { put_in_order(edit gauge, log.entries, is_log_newest_first) }
+  for edit gauge in log.gauges {
+    put_in_order(edit gauge, log.entries, log.overturned, is_log_newest_first)
+  }
 
   log.refuse_idle_overturns()
   log
@@ -354,7 +356,12 @@ fn can_trade_places(a: Entry, b: Entry) -> Bool {
 
 // Entries that share a time keep the order of their rows. That order decides whether a pass came
 // before or after an adjustment, so this fails where it can't be relied on.
-fn put_in_order(edit gauge: Gauge, entries: [Entry], is_log_newest_first: Bool) {
+fn put_in_order(
+  edit gauge: Gauge,
+  entries: [Entry],
+  overturned: Map<EntryId, EntryId>,
+  is_log_newest_first: Bool,
+) {
   proved require is_in_row_order(gauge.history)
   claim if succeeds { gauge.is_in_order(entries) }
   claim is_permutation(gauge.history, old gauge.history)
@@ -369,16 +376,32 @@ fn put_in_order(edit gauge: Gauge, entries: [Entry], is_log_newest_first: Bool) 
     earlier = entries[Int(gauge.history[at - 1])]
     later = entries[Int(gauge.history[at])]
     if earlier.when.is_before(later.when) { continue }
-    unclear = "it isn't clear whether this or line {earlier.line} came first"
-    if earlier.when != later.when {
-      fail BadLog { line: later.line, reason: "{unclear}: give both a time of day, or neither" }
-    }
-
+    if earlier.when != later.when { fail unclear_order(earlier, later) }
     if is_newest_first and not can_trade_places(earlier, later) {
-      fail BadLog {
-        line: later.line,
-        reason: "{unclear}: list the rows oldest first, or give these two different times",
-      }
+      fail unclear_order(earlier, later)
     }
+  }
+
+  // These all count as passes, but their order decided which failures were overturned.
+  if not is_newest_first { return }
+  disputed = gauge.history.filter(id => entries[Int(id)].is_overturn or overturned.has(id))
+  for at in 1..disputed.size {
+    (earlier, later) = (entries[Int(disputed[at - 1])], entries[Int(disputed[at])])
+    if earlier.when == later.when and earlier.is_overturn != later.is_overturn {
+      fail unclear_order(earlier, later)
+    }
+  }
+}
+
+fn unclear_order(earlier: Entry, later: Entry) -> BadLog {
+  remedy = if earlier.when == later.when {
+    "list the rows oldest first, or give these two different times"
+  } else {
+    "give both a time of day, or neither"
+  }
+
+  BadLog {
+    line: later.line,
+    reason: "it isn't clear whether this or line {earlier.line} came first: {remedy}",
   }
 }

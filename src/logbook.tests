@@ -109,6 +109,35 @@ test "a log that's newest first is refused if two passes on one day have differe
   expect log_of("2026-03-01,A,pass,2 mm,C;B,\n{rest}").entries.size == 3
 }
 
+test "a log that's newest first is refused if a failure and an overturn share a time" {
+  between = each("", "2026-03-01,A,pass,1 mm,,\n")
+  rows = "2026-03-01,A,fail,1 mm,,\n{between}2026-03-01,A,overturn,1 mm,,\n2026-01-01,A,drop,,,"
+  expect log_of(rows) fails BadLog {
+    reason: "it isn't clear whether this or line 2 came first: "
+      + "list the rows oldest first, or give these two different times",
+    ..,
+  }
+}
+
+test "in a log that's newest first, an overturn and its failure otherwise tie as passes do" {
+  overturn = "2026-03-09,A,overturn,1 mm,,\n2026-03-09,A,pass,2 mm,,"
+  failure = "2026-03-01,A,fail,1 mm,B,"
+  expect log_of("{overturn}\n{failure}\n2026-03-01,A,pass,2 mm,B,").overturned.size == 1
+  other = each("pass,1 mm,C,", "fail,1 mm,C,", "fail,2 mm,B,")
+  expect log_of("{overturn}\n{failure}\n2026-03-01,A,{other}") fails BadLog { line: 5, .. }
+}
+
+test "an overturn and a failure on one day both need a time, or neither" {
+  (first, second) = each(("", " 09:00"), (" 09:00", ""))
+  rows = "2026-03-01{first},A,fail,1 mm,,\n2026-03-01{second},A,overturn,1 mm,,"
+  _ = log_of(rows) catch e {
+    expect e.reason.ends_with("came first: give both a time of day, or neither")
+    return
+  }
+
+  expect false
+}
+
 test "rows in any order are read, unless that order is unclear" (seed: u64) {
   lines = model.shuffled_log(seed)
   if model.has_unclear_order(lines) {
