@@ -921,3 +921,29 @@ test "an overturn that has a reference is refused" with scenarios {
     expect run_command("periods -", input: input) == CommandResult { exit_code: 1, stderr }
   })
 }
+
+fn weighed_text_of(lines: [Line]) -> Text {
+  long_header + lines.map(line => line.weighed_row()).join("\n")
+}
+
+test "each report is that of a log with passes, and then the overturns" (seed: u64) with scenarios {
+  lines = model.overturning_log(seed)
+  first = lines.first() else return
+  if model.has_unclear_overturns(lines) or not model.idle_overturns(lines).is_empty() { return }
+  overturned = model.overturned(lines)
+  ending = overturned.keys().sorted().map(failure => {
+    "The failure of G{lines[failure].gauge} on line {failure + 2} "
+      + "was overturned by line {overturned[failure] + 2}.\n"
+  })
+
+  options = ["", " --csv", " --from G{first.gauge}", " --since 2026-01-05"]
+  commands = options.flat_map(option => ["recall -{option}", "assess -{option}"]) + ["periods -"]
+  with_tool(() => {
+    for command in commands {
+      var expected = run_command(command, input: weighed_text_of(model.as_passes(lines)))
+      expect expected.exit_code == 0 and not expected.stdout.contains("overturn")
+      if not command.ends_with("--csv") { expected.stdout.add(ending.join("")) }
+      expect run_command(command, input: weighed_text_of(lines)) == expected
+    }
+  })
+}

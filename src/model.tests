@@ -2,7 +2,8 @@
 // nothing of the program's.
 import random
 
-pub type Kind = pass | failure | adjust | drop | use
+// Only `overturning_log` has overturns, and `as_passes` takes them out for the other rules.
+pub type Kind = pass | failure | overturn | adjust | drop | use
 
 // Ranges are in half units, and end on whole ones, so an odd value lies between two possible ends.
 pub data Line {
@@ -68,6 +69,24 @@ pub fn weighed_log(seed: u64) -> List<Line> {
   lines
 }
 
+// A log in which many passes are overturns. It may have one that overturns nothing, or an order
+// that has to be refused.
+pub fn overturning_log(seed: u64) -> List<Line> {
+  var rng = random.new(seed +% 1)
+  var lines = if rng.below(3) == 0 { shuffled_log(seed) } else { weighed_log(seed) }
+  for edit line in lines {
+    if line.kind == :pass and rng.below(2) == 0 {
+      line = Line { ..line, kind: :overturn, references: [] }
+    }
+  }
+
+  if rng.below(8) > 0 {
+    for row in idle_overturns(lines) { lines[row].kind = :pass }
+  }
+
+  lines
+}
+
 // Returns rows in time order, for gauges that are calibrated only against each other.
 fn random_lines(edit rng: random.Rng, first_gauge: Int, gauges: Size) -> List<Line> {
   var lines = List<Line>()
@@ -122,21 +141,76 @@ pub fn is_on_scale(lines: [Line], gauge: Int, value: Int) -> Bool {
 // first.
 pub fn has_unclear_order(lines: [Line]) -> Bool {
   lines.any(line => {
-    own = lines.filter(other => other.gauge == line.gauge)
-    history = own.filter(other => other.kind != :use)
+    history = lines.filter(other => other.gauge == line.gauge and other.kind != :use)
     is_tied = line.kind != :use and history.any(other => {
       other.time() == line.time()
         and (other.kind != line.kind
           or (line.kind == :pass and other.references != line.references))
     })
 
-    is_tied and (runs_backward(lines) or runs_backward(own) or runs_backward(history))
+    is_tied and is_newest_first(lines, line.gauge)
   })
+}
+
+fn is_newest_first(lines: [Line], gauge: Int) -> Bool {
+  own = lines.filter(line => line.gauge == gauge)
+  runs_backward(lines) or runs_backward(own) or runs_backward(own.filter(line => line.kind != :use))
 }
 
 fn runs_backward(lines: [Line]) -> Bool {
   (every b in 0..lines.size { not lines[..b].any(above => above.is_before(lines[b])) })
     and lines.any(line => lines.any(other => line.is_before(other)))
+}
+
+// Returns the row of each overturned failure, with that of its overturn.
+pub fn overturned(lines: [Line]) -> Map<Int, Int> {
+  var found = Map<Int, Int>()
+  rows = List.filled_by(lines.size, row => row).sorted_by(row => lines[row].time())
+  for place, row in rows {
+    overturn = lines[row]
+    if overturn.kind != :overturn { continue }
+    earlier = rows[..place].filter(other => lines[other].gauge == overturn.gauge)
+    days = earlier.filter(other => lines[other].kind == :failure).map(other => lines[other].day)
+    for at, other in earlier {
+      line = lines[other]
+      if line.kind != :failure or line.day != days.max() or found.has(other) { continue }
+      adjustments = earlier[at..].map(later => lines[later]).filter(later => later.kind == :adjust)
+      is_answered = values.filter(value => line.covers(value)).all(value => {
+        overturn.covers(value) and not adjustments.any(adjustment => adjustment.covers(value))
+      })
+
+      if is_answered { found[other] = row }
+    }
+  }
+
+  found
+}
+
+// Returns the rows of the overturns that overturn nothing.
+pub fn idle_overturns(lines: [Line]) -> List<Int> {
+  effective = overturned(lines).values()
+  List
+    .filled_by(lines.size, row => row)
+    .filter(row => lines[row].kind == :overturn and not effective.has(row))
+}
+
+// Returns the log with a pass in place of each overturn, and of each overturned failure.
+pub fn as_passes(lines: [Line]) -> List<Line> {
+  failures = overturned(lines)
+  List.filled_by(lines.size, row => {
+    line = lines[row]
+    is_pass = line.kind == :overturn or failures.has(row)
+    if is_pass { Line { ..line, kind: :pass, amount: none } } else { line }
+  })
+}
+
+// Says whether a log that may have overturns has to be refused for its order.
+pub fn has_unclear_overturns(lines: [Line]) -> Bool {
+  has_unclear_order(as_passes(lines)) or lines.any(line => {
+    line.kind == :overturn and is_newest_first(lines, line.gauge) and lines.any(other => {
+      other.kind == :failure and other.gauge == line.gauge and other.time() == line.time()
+    })
+  })
 }
 
 pub fn Line.row(self) -> Text {

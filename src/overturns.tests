@@ -1,5 +1,8 @@
+import ./model { Line }
+import ./recalls
 import ./rows { BadLog }
-import ./samples { log_of, weighed_log_of }
+import ./verdicts { Scope }
+import ./samples { half_units, log_from, log_of, weighed_log_of }
 
 // Returns the line of each overturned failure, with that of its overturn.
 fn pairs_in(log: Logbook) -> List<(Int, Int)> {
@@ -75,4 +78,54 @@ test "an adjustment at other values or times, a drop or a pass doesn't keep a fa
 test "an overturned failure's error must still be well formed" {
   rows = "2026-06-01,A,fail,1 mm,,,{each("0 mm", "1 um", "much")},\n2026-06-10,A,overturn,1 mm,,,,"
   expect weighed_log_of(rows) fails BadLog { line: 2, .. }
+}
+
+test "the overturned failures, and the logs that are refused, match a plain model" (seed: u64) {
+  lines = model.overturning_log(seed)
+  idle = model.idle_overturns(lines).first()
+  log = log_from(lines) catch e {
+    expect e.reason.starts_with("it isn't clear") == model.has_unclear_overturns(lines)
+    expect model.has_unclear_overturns(lines) or e.line - 2 == idle
+    return
+  }
+
+  expect idle is none and not model.has_unclear_overturns(lines)
+  expect pairs_in(log)
+    == model.overturned(lines).map((failure, overturn) => (failure + 2, overturn + 2)).sorted()
+}
+
+// Returns the uses that are listed at this value.
+fn listed_uses(log: Logbook, value: Int) -> Set<EntryId> {
+  uses = recalls.investigate(log, Scope {}).recalls.flat_map(job => job.measurements.entry_list())
+  at_value = uses.filter(use => use.value.any(range => range.overlaps(half_units(value))))
+  Set.of(at_value.map(use => use.key))
+}
+
+// This one doesn't rest on the model's rules.
+test "an overturn after an adjustment clears no earlier work" (seed: u64) {
+  var lines = model.random_log(seed)
+    .filter(line => line.gauge == 0)
+    .sorted_by(line => line.time())
+    .map(line => Line { ..line, references: [] })
+  adjustment = Line {
+    day: 20,
+    hour: none,
+    gauge: 0,
+    kind: :adjust,
+    range: each((model.min_value, model.max_value), (model.max_value, model.max_value)),
+    references: [],
+    job: 0,
+  }
+
+  lines.push(adjustment)
+  before = log_from(lines)
+  lines.push(Line { ..adjustment, kind: :overturn, range: (model.min_value, model.max_value) })
+  after = log_from(lines) catch e {
+    expect e.reason.starts_with("this overturns nothing")
+    return
+  }
+
+  for value in model.values.filter(value => adjustment.covers(value)) {
+    expect listed_uses(after, value) == listed_uses(before, value)
+  }
 }
