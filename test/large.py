@@ -139,8 +139,37 @@ def repeated_failures():
     assert assess("repeated_failures", rows) == expected
 
 
+def many_overturns():
+    """5,000 gauges that fail every year, and one that fails 100,000 times in a day."""
+    rows, expected, ending = [], {}, []
+    for year in range(10):
+        for n in range(5000):
+            start, job = 360 * year, f"J{year}-{n}"
+            rows += [f"{day(start + on)},G{n},use,5 V,,{job}" for on in range(10, 190, 10)]
+            rows.append(f"{day(start + 300)},G{n},fail,0..9 V,,")
+            if (n + year) % 50:
+                rows.append(f"{day(start + 310)},G{n},overturn,0..9 V,,")
+                ending.append((f"G{n}", len(rows), len(rows) + 1))
+            else:
+                rows.append(f"{day(start + 310)},G{n},pass,0..9 V,,")
+                expected[job] = "recall"
+    for _ in range(100_000):
+        rows.append(f"{day(1)},LOGGER,fail,0..9 V,,")
+    rows.append(f"{day(2)},LOGGER,overturn,0..9 V,,")
+    ending += [("LOGGER", line, len(rows) + 1) for line in range(len(rows) - 99_999, len(rows) + 1)]
+    assert recall("many_overturns", rows) == expected
+    assert assess("weighed_overturns", with_amounts(rows, 2, 1)) == expected
+
+    sentence = "The failure of {} on line {} was overturned by line {}.\n"
+    for command in ["recall", "periods"]:
+        args = [os.environ["PROGRAM"], command, "many_overturns.csv"]
+        output = subprocess.run(args, check=True, capture_output=True, text=True).stdout
+        assert output[output.index("The failure") :] == "".join(sentence.format(*x) for x in ending)
+
+
 ten_years()
 weighed_ten_years()
 deep_chain()
 many_chains()
 repeated_failures()
+many_overturns()
