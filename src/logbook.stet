@@ -134,14 +134,38 @@ spec fn is_in_row_order(history: [EntryId]) -> Bool {
   }
 }
 
-spec fn Logbook.is_in_row_order(self) -> Bool {
+pub spec fn Logbook.is_in_row_order(self) -> Bool {
   every gauge in @gauges { is_in_row_order(gauge.history) }
+}
+
+// The overturn is a later row of the same gauge that covers the failure's whole range, and the
+// gauge wasn't adjusted at any of those values in between.
+spec fn is_answered_by(entries: [Entry], failure: EntryId, overturn: EntryId) -> Bool {
+  entries.get(Int(failure)) is some(failed)
+    and entries.get(Int(overturn)) is some(passed)
+    and passed.is_overturn
+    and passed.gauge == failed.gauge
+    and passed.range.includes(failed.range)
+    and precedes(entries, failure, overturn)
+    and every id: EntryId {
+      if entries.get(Int(id)) is some(row)
+          and row.event == :adjusted
+          and row.gauge == failed.gauge
+          and row.range.overlaps(failed.range) {
+        not (precedes(entries, failure, id) and precedes(entries, id, overturn))
+      }
+    }
 }
 
 // Unless `reads_amounts` is set, the log has no errors or margins.
 pub fn Logbook.read(text: Str, reads_amounts: Bool = false) -> Logbook {
   // However the rows are shuffled, a log that's accepted has every history in time order.
   claim if succeeds { result.is_in_order() }
+  claim if succeeds {
+    every failure, overturn in result.overturned {
+      is_answered_by(result.entries, failure, overturn)
+    }
+  }
 
   var log = Logbook {}
   rows.each_row(text, reads_amounts, row => {
@@ -162,11 +186,36 @@ pub fn Logbook.read(text: Str, reads_amounts: Bool = false) -> Logbook {
 
 // Turns each overturned failure into a pass, so that no command can tell it from one.
 fn Logbook.set_failures_aside(edit self) {
+  proved require @is_in_row_order()
+  claim identical(self, Logbook { ..old self, entries: @entries, overturned: @overturned })
+  claim overturns.is_exact(old self, @overturned, 0, @gauges.size)
+
+  // No other row changes, and these change only their event.
+  claim @entries.size == (old @entries).size and every id: EntryId {
+    if (old @entries).get(Int(id)) is some(was) {
+      @entries[id] == if @overturned.has(id) { Entry { ..was, event: :passed } } else { was }
+    }
+  }
+
   @overturned = overturns.find(self)
-  for failure, _ in @overturned { @entries[failure].event = :passed }
+  prove every failure, _ in @overturned { @entries.get(Int(failure))?.event == :failed }
+  for failure, _ in @overturned {
+    invariant every id: EntryId {
+      if (old @entries).get(Int(id)) is some(was) {
+        @entries[id].event
+          == if @overturned.has(id) and not _rest.has(id) { :passed } else { was.event }
+      }
+    }
+
+    @entries[failure].event = :passed
+  }
 }
 
 fn Logbook.refuse_idle_overturns(self) {
+  claim succeeds == every id: EntryId {
+    if @entries.get(Int(id)) is some(entry) and entry.is_overturn { @overturned.values().has(id) }
+  }
+
   effective = Set.of(@overturned.values())
   for id: EntryId, entry in @entries {
     if entry.is_overturn and not effective.has(id) {

@@ -73,11 +73,17 @@ fn overturn_line(log: Logbook, failure: EntryId, overturn: EntryId) -> Text {
 
 // Every text report ends with these lines, so that an auditor can see what was set aside.
 fn overturns_text(log: Logbook) -> Text {
+  claim every failure, overturn in log.overturned {
+    result.contains(overturn_line(log, failure, overturn))
+  }
+
   failures = log.overturned.keys().sorted()
   failures.map(failure => overturn_line(log, failure, log.overturned[failure])).join("")
 }
 
 pub fn periods_text(log: Logbook, items: [RangedPeriod]) -> Text {
+  claim result.ends_with(overturns_text(log))
+
   period_table(log, items) + overturns_text(log)
 }
 
@@ -161,6 +167,8 @@ fn count_text(findings: Findings, verdict: Verdict) -> Text {
 }
 
 pub fn findings_text(log: Logbook, scope: Scope, findings: Findings) -> Text {
+  claim result.ends_with(overturns_text(log))
+
   var sections = List<Text>()
   if not findings.doubtful_periods.is_empty() {
     sections.push("GAUGES IN DOUBT\n{period_table(log, findings.doubtful_periods)}")
