@@ -157,10 +157,19 @@ spec fn is_answered_by(entries: [Entry], failure: EntryId, overturn: EntryId) ->
     }
 }
 
+spec fn Logbook.has_no_idle_overturn(self) -> Bool {
+  every id: EntryId {
+    if @entries.get(Int(id)) is some(entry) and entry.is_overturn { @overturned.values().has(id) }
+  }
+}
+
 // Unless `reads_amounts` is set, the log has no errors or margins.
 pub fn Logbook.read(text: Str, reads_amounts: Bool = false) -> Logbook {
   // However the rows are shuffled, a log that's accepted has every history in time order.
   claim if succeeds { result.is_in_order() }
+
+  // No failure is set aside without good cause, and no overturn is ignored.
+  claim if succeeds { result.has_no_idle_overturn() }
   claim if succeeds {
     every failure, overturn in result.overturned {
       is_answered_by(result.entries, failure, overturn)
@@ -169,6 +178,7 @@ pub fn Logbook.read(text: Str, reads_amounts: Bool = false) -> Logbook {
 
   var log = Logbook {}
   rows.each_row(text, reads_amounts, row => {
+    // The stable sorts below rely on this, to keep rows that share a time in the log's order.
     invariant log.is_in_row_order()
 
     log.add(row)
@@ -212,9 +222,7 @@ fn Logbook.set_failures_aside(edit self) {
 }
 
 fn Logbook.refuse_idle_overturns(self) {
-  claim succeeds == every id: EntryId {
-    if @entries.get(Int(id)) is some(entry) and entry.is_overturn { @overturned.values().has(id) }
-  }
+  claim succeeds == @has_no_idle_overturn()
 
   effective = Set.of(@overturned.values())
   for id: EntryId, entry in @entries {
