@@ -48,9 +48,9 @@ It's a UTF-8 CSV file, or `-` for standard input. It needs these six columns, an
 |-|-|
 | `date` | `2026-03-01` or `2026-03-01 14:30`, on one clock. Rows may come in any order, except that a gauge's rows with the same date and time must be in the order they happened. If the log or a gauge's rows run newest first, and that order could matter, the log is refused. |
 | `gauge` | The instrument's name. Here and in a job's name, case doesn't matter, and nor do invisible characters, doubled spaces, or the kind of a space or a dash. |
-| `event` | `pass` or `fail` for a check, `adjust`, `drop`, or `use`. |
+| `event` | `pass` or `fail` for a check, `adjust`, `drop`, `use`, or `overturn` for an outside laboratory's pass that sets a false failure aside. |
 | `range` | `0..25 mm` or `12.5 mm`, with both ends included, and up to nine digits on each side of the point. For a `fail`, give all that may be out of tolerance, and not just the points tested. A `drop`, or an `adjust` with no reference, may leave it blank to mean the whole gauge. |
-| `against` | The reference for a check or an adjustment, or several with `;` between them. Leave it blank for an outside laboratory. |
+| `against` | The reference for a check or an adjustment, or several with `;` between them. Leave it blank for an outside laboratory, and so for every `overturn`. |
 | `job` | The job, for a `use`. |
 
 `assess` needs two more, which the other commands ignore. Each cell is blank, or one value in the
@@ -93,6 +93,26 @@ gauge read before it, and a reference's doubt goes only forward.
 otherwise `unconfirmed`. In a range, `>50` or `<50` leaves out 50 itself. NOTES.md has the finer
 points.
 
+### Overturning a false failure
+If a gauge failed because the check was wrong, and an outside laboratory then passes it, leave the
+`fail` row in the log and add an `overturn`:
+
+    2026-06-01,MIC-7,fail,0..25 mm,BLOCKS,
+    2026-06-10,MIC-7,overturn,0..25 mm,,
+
+Take the gauge's `fail` rows that come before it, by date, then time, then the log's order. Of those
+on the latest day, it overturns each one that lies wholly within its range, and isn't overturned
+already. But **a failure stands if the gauge was adjusted at any of its values in between**, since
+a pass after an adjustment never clears earlier work. A log is refused if an `overturn` has a
+reference, or overturns nothing.
+
+Every command treats and prints the `overturn` as a pass, and each overturned failure as a pass with
+the same range and references. `assess` checks the form of that failure's `error`, but doesn't weigh
+it. Whatever `--from` and `--since` choose, every report but the CSV ends with a line for each
+overturned failure, in the log's order:
+
+    The failure of MIC-7 on line 6 was overturned by line 7.
+
 ### Weighing
 `assess` lists the jobs that `recall` does, with the same table and warnings, and gives each a new
 verdict. A failure, a drop or a blind adjustment *reaches* a use if it alone would put any of the
@@ -123,6 +143,18 @@ against every cause in the log.
 The proofs begin with each row as it's added to the log, in any order, with its date, event, range,
 names, error and margin. They end with the list of jobs before it's printed. They're about runs that
 finish. For `recall` with `--from` or `--since`, they're about the causes that are followed.
+
+Proved of overturning (src/overturns.stet has the exact terms):
+- **A failure is set aside only by a later `overturn` of the same gauge that covers its whole
+  range,** with no adjustment at any of its values in between.
+- The failures that are set aside are exactly those that the rule above gives, each by the first
+  `overturn` that can. They become passes, and no other row changes. So with no `overturn`, none
+  does.
+- In a log that's accepted, every `overturn` overturns something.
+- The text of each report ends with a part that has a line for every overturned failure. Those
+  lines' words and order, and that there are no others, are only tested.
+
+From here on, an `overturn` and an overturned failure are passes.
 
 A *chain* is a failure, a drop or an adjustment, then any number of calibrations, each against the
 gauge before it, and then a use of the last gauge. All of its rows cover one value.
@@ -186,11 +218,14 @@ Only tested:
 - Reading the rows, that each one is added, which names match, and which logs are refused for running
   newest first.
 - That every command refuses a row from the future, and which gauges get a warning.
+- That an `overturn` with a reference is refused, and which line a refusal names.
 - Printing the reports.
 
 The jobs, their order, chains, values and figures, the periods and the table are compared with a
 plain model on generated logs, which have shuffled rows, two units and negative values. The printed
-reports for those logs are read back and compared too.
+reports for those logs are read back and compared too. For logs with overturns, the model says which
+are refused and which failures are set aside, and each report is compared with the one for the same
+log with passes in their place.
 
 A log of 1.1 million rows for 5,000 gauges takes about two seconds and 200 MB. Time grows with the
 number of rows times the number of different ends that the checks' ranges have. So 450,000 rows for
