@@ -43,7 +43,7 @@ pub type Logbook {
   // These are kept out of the entries, since larger entries would slow every command.
   pub readonly errors: Map<EntryId, Amount> = Map(),
   pub readonly margins: Map<EntryId, Amount> = Map(),
-  pub readonly overturned: Map<EntryId, EntryId> = Map(),  // each such failure, and its overturn
+  pub readonly overturned: Map<EntryId, EntryId> = Map(),  // from a failure to its overturn
   gauge_ids: Map<NameKey, GaugeId> = Map(),
   job_ids: Map<NameKey, JobId> = Map(),
 }
