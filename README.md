@@ -142,7 +142,8 @@ against every cause in the log.
 ## What's proved, and what's tested
 The proofs begin with each row as it's added to the log, in any order, with its date, event, range,
 names, error and margin. They end with the list of jobs before it's printed. They're about runs that
-finish. For `recall` with `--from` or `--since`, they're about the causes that are followed.
+finish, so it's only tested that a correct log is accepted, and how long a run takes. For `recall`
+with `--from` or `--since`, they're about the causes that are followed.
 
 Proved of overturning (src/overturns.stet has the exact terms):
 - **A failure is set aside only by a later `overturn` of the same gauge that covers its whole
@@ -151,8 +152,9 @@ Proved of overturning (src/overturns.stet has the exact terms):
   `overturn` that can. They become passes, and no other row changes. So with no `overturn`, none
   does.
 - In a log that's accepted, every `overturn` overturns something.
-- The text of each report ends with a part that has a line for every overturned failure. Those
-  lines' words and order, and that there are no others, are only tested.
+- Every report but the CSV ends with an entry for each overturned failure. It's only tested that
+  the entry is a line that names the right gauge and rows, that the entries are in order, and that
+  there are no others.
 
 From here on, an `overturn` and an overturned failure are passes.
 
@@ -160,45 +162,50 @@ A *chain* is a failure, a drop or an adjustment, then any number of calibrations
 gauge before it, and then a use of the last gauge. All of its rows cover one value.
 
 Proved of `recall`, for a whole log (src/chains.stet has the exact terms):
-- **No job is missed.** Take a chain from a failure, of any length, where no gauge has a pass at
-  that value between its own row and the next one in the chain. If the first work came before the
-  failure, no adjustment lies between them either. Then the use is listed at that value, as
-  `recall`. A pass doesn't break the chain if the gauge failed at that value on the same day, with
-  no adjustment, drop or timed work between the two.
-- **A later pass doesn't undo an adjustment's doubt.** Such a chain is also listed if it goes back
-  from an adjustment that had no check earlier that day, whatever passes follow. A check at an
-  earlier time counts as none if work at that value may lie between the two. A chain that goes
-  forward from a drop is listed if the gauge's later passes all come after an adjustment or a
-  failure.
+- **No job is missed that has an unbroken chain from a failure.** The use is listed at the chain's
+  value, as `recall`, however long the chain.
+  - A chain is broken if a gauge passed at that value between its own row and the next one in the
+    chain. A pass doesn't count if the gauge failed at that value on the same day, with no
+    adjustment, drop or timed work between the two.
+  - If a chain goes back from its first row to earlier work, an adjustment between them breaks it.
+- **A pass after an adjustment doesn't clear earlier work.** Whatever passes follow the adjustment,
+  an unbroken chain's use is listed if the chain goes:
+  - back from an adjustment that had no check earlier that day. A check at an earlier time counts as
+    none if work at that value may lie between the two.
+  - forward from a drop, if the gauge's later passes all come after an adjustment or a failure.
 - **Doubt goes only forward, and stays in range.** Each listed job has a chain of real rows, which
   begins with a failure exactly when the verdict is `recall`. Each value that's listed as in doubt
-  has a chain too. No row in one is known to come before the row that it follows, except for the
-  failed or adjusted gauge's own earlier work. That's one link at a time, so a row with no time can
-  join a later hour of its day to an earlier one.
-- No job is listed twice. Those to recall come first, and within a verdict they keep their order.
+  has a chain too. No step of a chain is known to go back in time, except from a failure or an
+  adjustment to that gauge's own earlier work. Each step is judged by itself, so a row with no time
+  can join a later hour of its day to an earlier one.
+- No job is listed twice. Those to recall come first.
 
-Where other passes lie in between, these are proved at each value of each gauge. They take as given
-which adjustments were blind, and which passes a failure contradicts.
+A pass against a reference in doubt breaks a chain, though it isn't a good check. Less is proved of
+such cases. These hold at each value of each gauge, and take as given which adjustments had no check
+first, and which passes don't count because of a failure that day.
 - A service period is in doubt exactly when one of the causes above reaches it, directly or through
   any number of calibrations. Every use that may fall in such a period is added to the list.
 - No pass counts as good if a reference of it was in doubt, and none is refused for its references'
   sake unless one was.
-- As long as a gauge's earlier passes and calibrations are judged the same, nothing in its history
-  after an adjustment changes which earlier periods are in doubt (unless `--from` or `--since`
-  leaves that adjustment out). They may not be judged the same if those later rows help to give a
-  reference a good check of its own, in either of the ways that rule 4 in NOTES.md lists.
+- Nothing in a gauge's history after an adjustment changes which earlier periods are in doubt, as
+  long as its earlier passes and calibrations are judged the same. They may not be, if the later
+  rows help to give a reference a good check of its own (rule 4 in NOTES.md). This doesn't cover an
+  adjustment that `--from` or `--since` leaves out.
 
 Proved of `assess`, with any options (src/assessments.stet has the exact terms):
 - **It lists the jobs that `recall` lists, each once.** With `--from` or `--since`, that each chosen
   job is also listed without them is checked on every run.
-- **A job is accepted only if its margins bear its errors.** At each of its uses in doubt, every
-  term is known, and their sum is within the margin. Take any chain to one of its uses, of the kinds
-  that the first two points above say are listed. Unless it begins with a drop that a later failure
-  measured, it begins with a failure that has an `error`, and the use has a term for that gauge
-  that's at least as large.
-- Given the terms, each use has the verdict in the table above, and a job is accepted if all of its
-  uses are.
-- Each job's chain is made of real rows, and leads to the use that it cites.
+- **A job is accepted exactly when its margins bear the errors that were found:** at each of its
+  listed uses, every size is known, and their sum is within the margin.
+- **An accepted job's sums leave out no cause with an unbroken chain to it,** of the kinds that are
+  proved of `recall`. Each such cause is a failure with an `error`, and the sum has at least that
+  much for its gauge. The exception is a drop that a later failure measured.
+- Given the causes that were found, each use has the verdict in the table above.
+- Each job's chain is made of real rows, and leads to a use.
+
+Two things that keep a job from being wrongly accepted are only tested: that a cause is found where
+its chain is broken only by a pass that isn't a good check, and that a failure's size is unknown if
+its reference was in doubt.
 
 It's also proved that the search for a row dated later than tomorrow finds one exactly when the log
 has one. The compiler checks that only one function reads the clock, and that function returns
@@ -208,13 +215,13 @@ Only tested:
 - That no more adjustments are blind, and no more passes contradicted, than the rules say, and that
   gauges can't clear each other.
 - That no use outside a period in doubt is listed, which use a chain cites, and its last good check.
+  Also that the jobs with one verdict come in the order that the log first names them.
 - That no pass after an adjustment clears the gauge's earlier work in any other way.
 - What `periods` and the table of gauges in doubt show, and which causes `--from` and `--since`
   pick.
-- In `assess`, that a reference in doubt makes a failure's size unknown, that a cause is weighed
-  where other passes lie along its chain, and that no term is extra or too large. Also the order of
-  the terms and the jobs, whether a job that isn't accepted is recalled or reviewed, which cause and
-  use its chain cites, and that `--from` and `--since` change no job's entry.
+- In `assess`, that no size in a sum is extra or too large, and the order of the sizes and the jobs.
+  Also whether a job that isn't accepted is recalled or reviewed, that its chain cites the right
+  cause and one of its own uses, and that `--from` and `--since` change no job's entry.
 - Reading the rows, that each one is added, which names match, and which logs are refused for running
   newest first.
 - That every command refuses a row from the future, and which gauges get a warning.
