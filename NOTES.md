@@ -1,11 +1,7 @@
 # Notes
 
 ## Open questions
-- **May an `overturn` set aside a failure if the gauge was adjusted in between?** The ticket makes
-  no exception for that. But the outside laboratory then passed the adjusted gauge, and SPEC.md says
-  that such a pass never clears earlier work (rule 4). So for now the failure stands, if the
-  adjustment covers any of its values. An `overturn` that's left with nothing to overturn is
-  refused, and can be logged as a `pass`.
+None.
 
 ## Rules that must always hold
 1. No job is missed. Work done with a failed gauge since its last good check is listed, and so is
@@ -82,6 +78,8 @@
   one that begins with a negative value.
 
 ### Overturning
+- An `overturn` that has nothing to overturn, because the gauge was adjusted since it failed, can be
+  logged as a `pass`.
 - An `overturn` looks only at the latest day on which its gauge has an earlier `fail` row, even if
   that day's failures are at other values, or are all overturned already.
 - In rows that run newest first, an `overturn` and an overturned failure count as passes when they
