@@ -947,3 +947,45 @@ test "each report is that of a log with passes, and then the overturns" (seed: u
     }
   })
 }
+
+test "ditto marks that swallow a failure are refused" with scenarios {
+  input = """
+    date,gauge,event,range,against,job,notes
+    2026-01-05,A,pass,0..25 mm,,,bench 2
+    2026-02-01,A,use,10 mm,,J1,"
+    2026-06-01,A,fail,0..25 mm,,,"
+
+    """
+  stderr = "lastgood: line 3: a stray quote may have swallowed rows: a cell here runs over several "
+    + "lines, and has what looks like a row in it\n"
+  with_tool(() => {
+    for command in ["recall", "periods"] {
+      expect run_command("{command} -", input: input) == CommandResult { exit_code: 1, stderr }
+    }
+
+    weighed = input.replace(",notes", ",error,margin,notes").replace(",\"", ",,,\"")
+    expect run_command("assess -", input: weighed.replace(",bench", ",,,bench"))
+      == CommandResult { exit_code: 1, stderr }
+  })
+}
+
+test "other notes of several lines are read" with scenarios {
+  input = """
+    date,gauge,event,range,against,job,notes
+    2026-01-05,A,pass,0..25 mm,,,"tested at 0, 5, 10, 15, 20, 25 mm
+    did not fail, though the anvil is worn"
+    2026-02-01,A,use,10 mm,,J1,"by eye:
+    pass"
+    2026-06-01,A,fail,0..25 mm,,,"pass,pass,pass,fail,pass,pass"
+
+    """
+  evidence: List<Str> = [
+    "2026-01-05: A had its last good check, 0..25 mm (line 2)",
+    "2026-06-01: A failed its check, 0..25 mm (line 6)",
+    "2026-02-01: A was used on the job, 10 mm (line 4)",
+  ]
+  expected = csv_of([("J1", "recall", ["10 mm with A on 2026-02-01 (line 4)"], evidence)])
+  with_tool(() => {
+    expect run_command("recall - --csv", input: input) == expected
+  })
+}
