@@ -1,3 +1,6 @@
+import random
+import ./model
+
 const header = "date,gauge,event,range,against,job\n"
 
 fn read_all(text: Str, reads_amounts: Bool = false) -> List<Row> {
@@ -147,6 +150,72 @@ test "a wrong amount is refused where amounts are read, and is otherwise ignored
   expect read_all(text).map(row => row.error is none and row.margin is none) == [true, true]
   _ = read_all(text, reads_amounts: true) catch e {
     expect e.line == 3 and e.reason.contains(mistake.reason)
+    return
+  }
+
+  expect false
+}
+
+test "stray quotes never hide a row, whatever the order of the columns" (seed: u64) {
+  var rng = random.new(seed)
+  written = model.overturning_log(seed).first_items(4).map(line => "{line.row()},,")
+  lines = ["{header.trim()},notes,"] + written
+  for _ in 0..50 {
+    var order = List.filled_by(8, column => column)
+    rng.shuffle(edit order)
+    var grid = lines.map(line => order.map(column => "{line.split(',').list()[column]}"))
+
+    // Ditto marks tend to be in one column.
+    usual = rng.below(8)
+    for _ in 0..2 + rng.below(3) {
+      column = if rng.below(4) > 0 { usual } else { rng.below(8) }
+      edit text = grid[rng.below(grid.size)][column]
+      if not text.has('"') { text = ["\"", "\"{text}", "{text}\""][rng.below(3)] }
+    }
+
+    found = read_all(
+      grid.map(cells => cells.join(",")).join(["\n", "\r\n"][rng.below(2)])
+    ) catch _ {
+      continue
+    }
+
+    expect found.size == written.size
+  }
+}
+
+table Note        | text: Str                          | is_refused: Bool {
+  event_first     | "use,,,,,\n"                       | true
+  event_last      | ",,,,,\r\nOverTurn"                | true
+  own_line        | "a,b,c\n drop \nd,e,f,g"           | true
+  odd_spaces      | "\n,,\u{a0}PASS\t,,,"              | true
+  old_line_ending | "\r,,adjust,,,"                    | true
+  one_line        | "1/3/26,A,fail,1 mm,,"             | false
+  four_commas     | "\n1/3/26,A,fail,1 mm,"            | false
+  no_event        | "\n1/3/26,A,failed,did not fail,," | false
+}
+
+test "a cell is refused if it has a line break, five commas and an event by itself" {
+  note = each(Note.all)
+  text = "{header.trim()},notes\n2026-01-01,A,drop,,,,\n2026-01-02,A,drop,,,,\"{note.text}\"\n"
+  found = read_all(text) catch e {
+    expect note.is_refused and e.line == 3 and e.reason.contains("stray quote")
+    return
+  }
+
+  expect not note.is_refused and found.size == 2
+}
+
+test "swallowed rows are named as such, whatever else they make wrong with their row" {
+  (text, line) = each(
+    ("\n{header.trim()},\"\n2026-01-01,A,drop,,,,\"\n", 2),
+    ("date,\"gauge,event,range,against,job\n2026-01-01,A\",drop,,,\n", 1),
+    ("{header}2026-01-01,A,use,1 mm,,\"\n2026-01-02,A,use,1 mm,,\"\n", 2),
+    ("{header}2026-01-01,\",use,1 mm,,J1\n2026-01-02,A,use,1 mm,,\"\n", 2),
+    ("{header}2026-01-01,A,use,1 mm,,\"\n2026-01-02,A,drop,,,\n2026-01-03,\",use,1 mm,,J1\n", 2),
+    ("{header}2026-01-01,A,use,1 mm,,\"\n2026-01-02,A,use,1 mm,,\"J1\"\n", 2),
+  )
+  _ = read_all(text) catch e {
+    expect e.line == line and e.reason.contains("stray quote")
     return
   }
 
