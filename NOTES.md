@@ -20,7 +20,8 @@ None.
    - The pass is the timed work between the reference's check and its failure later that day.
 5. Each affected job is listed once, however many chains reach it.
 6. Every listed job comes with a chain of real rows of the log, from the cause to the job.
-7. A row that can't be understood stops the run. It's never skipped or guessed at.
+7. A row that can't be understood stops the run. It's never skipped or guessed at. A stray quote
+   never hides a row, within the limit that README.md gives.
 8. The day of a run decides only whether a log is refused, and never what a report says.
 9. `assess` accepts a job only if, at each of its doubtful uses, every cause that counts has a known
    size, and their sum is within the margin. That sum has each failed gauge's largest size, once.

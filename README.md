@@ -61,6 +61,12 @@ gauge's unit, such as `0.002 mm`.
 | `error` | For a `fail`, the furthest that the gauge was out in that row's range. A minus sign is ignored, and zero is refused. |
 | `margin` | For a `use`, the largest gauge error that the measurement can bear. It can't be negative. |
 
+A quote that's meant as a ditto mark or for inches makes one cell of all that lies between it and the
+next. So a log is refused if a cell in any column has all three of these: a line break, five or more
+commas, and an event's name alone between commas or line ends, whatever its case or the spaces
+around it. Any other note may run over several lines. So a row that's swallowed goes unnoticed if
+its event is misspelled, or it has fewer than six cells.
+
 A log is refused if any row is dated later than tomorrow, by the machine's clock in UTC. Tomorrow is
 allowed for the sake of time zones, and the clock is read for nothing else. A wrong date in the past
 can't be noticed, and it can take jobs off the list.

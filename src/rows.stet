@@ -41,11 +41,12 @@ const amount_columns = ["error", "margin"]
 pub fn each_row(text: Str, reads_amounts: Bool, handle: fn(Row) fails BadLog) {
   {
     var reader = csv.named_reader(text, ',')
+    refuse_swallowed_rows(reader.names, reader.line)
     reader.rename_columns(name => name.trim().lower_ascii())
     check_header(reader, columns)
     if reads_amounts { check_header(reader, amount_columns) }
 
-    while reader.next() {
+    while next_row(edit reader) {
       if reader.row.all(each_cell => each_cell.is_blank()) { continue }
       var row = read_row(reader)
       if reads_amounts { row.read_amounts(reader) }
@@ -54,6 +55,43 @@ pub fn each_row(text: Str, reads_amounts: Bool, handle: fn(Row) fails BadLog) {
   } catch csv.ParseError(e) {
     fail BadLog { line: e.line, reason: "{e.kind.message()}" }
   }
+}
+
+fn next_row(edit reader: csv.Reader) -> Bool {
+  has_row = reader.next() catch e {
+    refuse_swallowed_rows(reader.row, reader.line)  // That would explain the other mistake.
+    fail e
+  }
+
+  if has_row { refuse_swallowed_rows(reader.row, reader.line) }
+  has_row
+}
+
+// CSV makes one cell of all that lies between two quotes, even if they were meant as ditto marks.
+fn refuse_swallowed_rows(cells: [Text], line: Size) {
+  if cells.any(text => may_hold_a_row(text)) {
+    fail BadLog {
+      line,
+      reason: "a stray quote may have swallowed rows: a cell here runs over several lines, and has "
+        + "what looks like a row in it",
+    }
+  }
+}
+
+const line_ends = ascii_set("\r\n")
+const cell_ends = ascii_set(",\r\n")
+
+fn may_hold_a_row(text: Str) -> Bool {
+  text.find_in(line_ends) is not none
+    and text.count(",") >= columns.size - 1
+    and text.split_in(cell_ends).any(part => event_named(unicode.trim(part)) is not none)
+}
+
+fn names_overturn(word: Str) -> Bool { word.equals_no_case_ascii("overturn") }
+
+fn event_named(word: Str) -> Event? {
+  if names_overturn(word) { return :passed }
+  Event.all.first_where(known => known.word.equals_no_case_ascii(word))
 }
 
 fn check_header(reader: csv.Reader, required: [Str]) {
@@ -73,9 +111,7 @@ fn read_row(reader: csv.Reader) -> Row {
   }
 
   word = cell(reader, "event")
-  is_overturn = word.equals_no_case_ascii("overturn")
-  named = Event.all.first_where(known => known.word.equals_no_case_ascii(word))
-  event = (if is_overturn { Event.passed } else { named }) else fail BadLog {
+  event = event_named(word) else fail BadLog {
     line,
     reason: "\"{word}\" isn't one of the events pass, fail, overturn, adjust, drop and use",
   }
@@ -88,7 +124,7 @@ fn read_row(reader: csv.Reader) -> Row {
     when,
     gauge: cell(reader, "gauge"),
     event,
-    is_overturn,
+    is_overturn: names_overturn(word),
     extent: if range.is_empty() { none } else { read_extent(range, line) },
     references: if against.is_empty() { [] } else { split_names(against) },
     job: if job.is_empty() { none } else { job },

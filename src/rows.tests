@@ -170,7 +170,9 @@ test "stray quotes never hide a row, whatever the order of the columns" (seed: u
     for _ in 0..2 + rng.below(3) {
       column = if rng.below(4) > 0 { usual } else { rng.below(8) }
       edit text = grid[rng.below(grid.size)][column]
-      if not text.has('"') { text = ["\"", "\"{text}", "{text}\""][rng.below(3)] }
+      if not text.has('"') {
+        text = ["\"", "\"{text}", "{text}\"", "\"{text}\""][rng.below(4)]
+      }
     }
 
     found = read_all(
@@ -208,7 +210,7 @@ test "a cell is refused if it has a line break, five commas and an event by itse
 test "swallowed rows are named as such, whatever else they make wrong with their row" {
   (text, line) = each(
     ("\n{header.trim()},\"\n2026-01-01,A,drop,,,,\"\n", 2),
-    ("date,\"gauge,event,range,against,job\n2026-01-01,A\",drop,,,\n", 1),
+    ("date,\"gauge,event,range,against,job\n2026-01-01,A,drop,\",,\n", 1),
     ("{header}2026-01-01,A,use,1 mm,,\"\n2026-01-02,A,use,1 mm,,\"\n", 2),
     ("{header}2026-01-01,\",use,1 mm,,J1\n2026-01-02,A,use,1 mm,,\"\n", 2),
     ("{header}2026-01-01,A,use,1 mm,,\"\n2026-01-02,A,drop,,,\n2026-01-03,\",use,1 mm,,J1\n", 2),
