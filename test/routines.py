@@ -1,0 +1,61 @@
+#!/usr/bin/env python3
+"""Runs the built program, $PROGRAM, on years of a workshop's routine, and limits its time.
+
+Each limit is a multiple of the time that a plainer run takes, so that it suits any machine.
+"""
+import datetime
+import os
+import subprocess
+
+
+def day(number):
+    return datetime.date(2016, 1, 1) + datetime.timedelta(days=number)
+
+
+def save(name, rows):
+    """Writes a log. A row may leave off its last cells."""
+    with open(name, "w") as log:
+        log.write("date,gauge,event,range,against,job,error,margin\n")
+        log.writelines(f"{row}{',' * (7 - row.count(','))}\n" for row in rows)
+
+
+def run(*args, limit=None):
+    """Returns the report and the processor time that it took, which must be within the limit."""
+    start = os.times().children_user
+    command = [os.environ["PROGRAM"], *args]
+    timeout = limit and 4 * limit
+    done = subprocess.run(command, check=True, capture_output=True, text=True, timeout=timeout)
+    seconds = os.times().children_user - start
+    print(f"{' '.join(args)}: {seconds:.1f} s")
+    assert limit is None or seconds <= limit, f"the limit is {limit:.1f} s"
+    return done.stdout, seconds
+
+
+def micrometers():
+    """Fifty that are checked and used daily for ten years."""
+    yield f"{day(-31)},BLOCKS,pass,0..25 mm"
+    for n in range(3653):
+        for g in range(50):
+            yield f"{day(n)},M{g},pass,0..25 mm,BLOCKS"
+            yield f"{day(n)},M{g},use,10 mm,,J{n}-{g}"
+
+
+def pins():
+    """2,000 pins, each of its own size, that are checked yearly."""
+    for n in range(0, 3653, 365):
+        yield from (f"{day(n)},PIN{p},pass,{1 + p / 100:.2f} mm" for p in range(2000))
+
+
+def pins_beside_micrometers():
+    save("micrometers.csv", micrometers())
+    save("pins.csv", pins())
+    save("both.csv", [*micrometers(), *pins()])
+    apart, seconds = run("periods", "micrometers.csv")
+    apart += run("periods", "pins.csv")[0].split("\n", 1)[1]
+    limit = 2 + 8 * seconds
+    assert run("periods", "both.csv", limit=limit)[0].split() == apart.split()
+    report, _ = run("recall", "both.csv", limit=limit)
+    assert report == "Of 182,650 jobs, 0 to recall and 0 to review.\n"
+
+
+pins_beside_micrometers()
