@@ -240,10 +240,11 @@ reports for those logs are read back and compared too. For logs with overturns, 
 are refused and which failures are set aside, and each report is compared with the one for the same
 log with passes in their place.
 
-A log of 1.1 million rows for 5,000 gauges takes about two seconds and 200 MB. Time grows with the
-number of rows times the number of different ends that the checks' ranges have. So 450,000 rows for
-5,000 pin gauges, each of its own size, take over 20 seconds. It also grows with the number of
-passes that each wait on the one before to count as good: 8,000 in a row take ten seconds.
+A log of 1.1 million rows for 5,000 gauges takes about two seconds and 200 MB. A gauge's time grows with
+its rows times the number of different ends that its checks' ranges have, and its references'. Other
+gauges' ends cost little: 2,000 pins, each of its own size, beside ten years of daily checks of 50
+micrometers (387,000 rows) take about a second. Time also grows with the number of passes that each
+wait on the one before to count as good: 8,000 in a row take ten seconds.
 
 The ranges of work that makes an adjustment blind count as such ends too. So if a fifth of the checks
 in the log of 1.1 million rows are followed by an adjustment at a later time, and its uses have no

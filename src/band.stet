@@ -13,7 +13,8 @@ data Place { gauge: GaugeId, step: Size }
 
 pub type Band {
   pub readonly range: Range,
-  pub readonly gauges: List<GaugeId>,  // those whose scale reaches into the band
+  pub readonly judged: Set<GaugeId>,   // one group's gauges whose scale reaches into the band
+  pub readonly gauges: List<GaugeId>,  // those, and the references that they rest on there
   pub readonly histories: SideTable<GaugeId, History>,
   calibrations: SideTable<GaugeId, List<Place>>,  // the passes and adjustments made against each
 }
@@ -32,15 +33,20 @@ pub type Spread {
   paths: ProofOnly<SpecMap<Place, List<Doubt>>>,  // the whole path to each of those doubts
 }
 
-// The gauges that share a unit, and the bands that their histories cut its scale into, from the
-// lowest.
-pub data Unit { gauges: List<GaugeId>, bands: List<Range> }
+// Gauges that are judged together, and the bands that their scale is cut into, from the lowest.
+pub data Group {
+  gauges: List<GaugeId>,
+  bands: List<Range>,
+  cutters: ProofOnly<List<GaugeId>>,  // the gauges whose histories made the cuts
+}
 
-pub fn units(log: Logbook) -> List<Unit> {
-  claim every unit in result { unit.is_from(log) }
+// Puts each gauge in one group. Those that share a unit share its bands, and so the work on their
+// references, except for any that it's quicker to judge alone.
+pub fn groups(log: Logbook) -> List<Group> {
+  claim every group in result { group.is_from(log) }
   claim every gauge: GaugeId {
     if Int(gauge) < log.gauges.size {
-      any unit in result { unit.gauges.has(gauge) }
+      any group in result { group.gauges.has(gauge) }
     }
   }
 
@@ -59,11 +65,11 @@ pub fn units(log: Logbook) -> List<Unit> {
     by_unit.get_or_insert(gauge.extent?.unit, []).push(id)
   }
 
-  by_unit.values().map(gauges => Unit.of(log, gauges))
+  by_unit.values().flat_map(gauges => Group.of(log, gauges).split(log))
 }
 
-fn Unit.of(log: Logbook, gauges: [GaugeId]) -> Unit {
-  claim result.gauges == gauges and result.is_cut(log)
+fn Group.of(log: Logbook, gauges: [GaugeId]) -> Group {
+  claim result.gauges == gauges and result.cutters == gauges and result.is_cut(log)
 
   cuts = gauges.flat_map(id => log.gauges[id].history.map(entry => log.entries[entry].range))
   prove every id: EntryId {
@@ -73,31 +79,101 @@ fn Unit.of(log: Logbook, gauges: [GaugeId]) -> Unit {
   }
 
   blinding = gauges.flat_map(id => histories.blinding_ranges(log, id))
-  Unit { gauges, bands: ranges.bands(cuts + blinding) }
+  Group { gauges, bands: ranges.bands(cuts + blinding), cutters: proof_only(gauges) }
 }
 
-pub fn Unit.band(self, log: Logbook, range: Range) -> Band {
+fn Group.split(self, log: Logbook) -> List<Group> {
+  proved require @is_from(log)
+  claim every group in result { group.is_from(log) }
+  claim every gauge in @gauges {
+    any group in result { group.gauges.has(gauge) }
+  }
+
+  var found = List<Group>(), rest = List<GaugeId>()
+  for gauge in @gauges {
+    if @cheaper_alone(log, gauge) is some(group) { found.push(group) } else { rest.push(gauge) }
+  }
+
+  found.push(Group { ..self, gauges: rest })
+  found
+}
+
+// A gauge's doubt changes only at the ends of its own ranges and its references'. So a long history
+// needn't be rebuilt for each size in a set of pins. The cost of a band is counted in rows, and one
+// for each gauge in the log.
+fn Group.cheaper_alone(self, log: Logbook, gauge: GaugeId) -> Group? {
+  claim if result is some(group) { group.is_from(log) and group.gauges.has(gauge) }
+
+  (scale, work) = (gauge.scale(), gauge.work.size)
+  shared_cost = @bands.count(band => band.overlaps(scale)) * (gauge.history.size + work)
+  if shared_cost <= log.gauges.size { return none }
+
+  lineage = try with_references(log, [gauge], max_rows: shared_cost)
+  alone = Group { ..Group.of(log, lineage), gauges: [gauge] }
+  band_cost = lineage.sum(id => id.history.size) + work + log.gauges.size
+  if alone.bands.size * band_cost < shared_cost { alone } else { none }
+}
+
+// Returns these gauges and all that they rest on, in the log's order, or none if their histories
+// have too many rows.
+fn with_references(log: Logbook, gauges: [GaugeId], max_rows: Int) -> List<GaugeId>? {
+  claim if result is some(found) {
+    has_references(log, found) and is_among(gauges, found) and every other: List<GaugeId> {
+      if has_references(log, other) and is_among(gauges, other) { is_among(found, other) }
+    }
+  }
+
+  var found = copy gauges, is_found = SideTable<GaugeId, Bool>.filled(log.gauges, false)
+  for gauge in gauges { is_found[gauge] = true }
+
+  var done = 0, rows = 0
+  while found.get(done) is some(gauge) {
+    rows += gauge.history.size
+    if rows > max_rows { return none }
+    for id in gauge.history {
+      for reference in id.references {
+        if not replace(edit is_found[reference], true) { found.push(reference) }
+      }
+    }
+
+    done += 1
+  }
+
+  found.sort_by_int(gauge => Int(gauge))
+  found
+}
+
+pub fn Group.band(self, log: Logbook, range: Range) -> Band {
   proved require log.is_in_order(), @is_from(log), @bands.has(range)
   claim result.range == range and result.is_ready(log)
   claim every row in log.entries {
     if row.event == :used and @gauges.has(row.gauge) and row.range.overlaps(range) {
-      result.gauges.has(row.gauge)
+      result.judged.has(row.gauge)
     }
   }
 
-  Band.of(log, @gauges.filter(id => log.gauges[id].scale().overlaps(range)), range)
+  judged = @gauges.filter(id => id.scale().overlaps(range))
+  lineage = with_references(log, judged, max_rows: log.entries.size)
+    else panic("no row is in two histories")
+  Band.of(log, Set.of(judged), lineage.filter(id => id.scale().overlaps(range)), range)
 }
 
-fn Band.of(log: Logbook, take gauges: List<GaugeId>, range: Range) -> Band {
+fn Band.of(
+  log: Logbook,
+  take judged: Set<GaugeId>,
+  take gauges: List<GaugeId>,
+  range: Range,
+) -> Band {
   proved require log.is_in_order()
   claim result.is_from(log) and result.gauges == old gauges and result.range == range
+  claim identical(result.judged, old judged)
   claim result.is_settled(log)
 
   var histories = SideTable<GaugeId, History>.filled(log.gauges, History.empty())
   for gauge in gauges { histories[gauge] = History.of(log, gauge, range) }
 
   calibrations = index_calibrations(log, gauges, histories)
-  var band = Band { range, gauges, histories, calibrations }
+  var band = Band { range, judged, gauges, histories, calibrations }
   band.settle_passes(log)
   band
 }
@@ -147,6 +223,7 @@ fn index_calibrations(
 fn Band.settle_passes(edit self, log: Logbook) {
   proved require @is_from(log), trusts_no_reference(log, @histories.items)
   claim @is_from(log) and @gauges == old @gauges and @range == old @range
+  claim identical(@judged, old @judged)
   claim @is_settled(log)
 
   var unproven = @unproven_passes()

@@ -7,10 +7,11 @@ fn evidence(rows: Str, name: Str, time: Str, value: Str) -> List<Size> {
   log = log_of(rows)
   gauge = log.find_gauge(name) else panic("the test's gauge is in its log")
   when = When.parse(time) else panic("the test's time is valid")
-  unit = units(log).first_where(unit => unit.gauges.has(gauge)) else panic("a gauge has a unit")
+  group =
+    groups(log).first_where(group => group.gauges.has(gauge)) else panic("a gauge has a group")
   around =
-    unit.bands.first_where(band => band.overlaps(range(value))) else panic("a value has a band")
-  band = unit.band(log, around)
+    group.bands.first_where(band => band.overlaps(range(value))) else panic("a value has a band")
+  band = group.band(log, around)
   spread = band.spread(log, _ => true)
   doubt = spread.doubt_at(band, log, gauge, when) else return []
   chain = spread.chain(band, doubt)
@@ -84,8 +85,8 @@ test "trust is handed down through several levels" {
 
 // Returns the number of steps in all the histories that a run builds.
 fn steps_built(log: Logbook) -> Int {
-  units(log).sum(unit => unit.bands.sum(values => {
-    unit.band(log, values).histories.items.sum(history => history.entries.size)
+  groups(log).sum(group => group.bands.sum(values => {
+    group.band(log, values).histories.items.sum(history => history.entries.size)
   }))
 }
 

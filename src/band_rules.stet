@@ -1,19 +1,23 @@
 // The terms in which band.stet's claims are stated. None of this runs.
 part of band
 
-// The unit has every gauge that measures in it.
-pub spec fn Unit.is_from(self, log: Logbook) -> Bool {
-  @is_cut(log) and every id in @gauges {
-    log.gauges.get(Int(id)) is some(gauge) and every other: GaugeId {
-      if log.gauges.get(Int(other)) is some(peer) and peer.extent?.unit == gauge.extent?.unit {
-        @gauges.has(other)
-      }
-    }
+// The bands are cut for the group's gauges, and for all that they rest on.
+pub spec fn Group.is_from(self, log: Logbook) -> Bool {
+  @is_cut(log) and is_among(@gauges, @cutters) and has_references(log, @cutters)
+}
+
+spec fn is_among(gauges: [GaugeId], others: [GaugeId]) -> Bool {
+  every gauge in gauges { others.has(gauge) }
+}
+
+spec fn has_references(log: Logbook, gauges: [GaugeId]) -> Bool {
+  every row in log.entries {
+    if gauges.has(row.gauge) and row.event != :used { is_among(row.references, gauges) }
   }
 }
 
-spec fn Unit.is_cut(self, log: Logbook) -> Bool {
-  (every band in @bands { is_undivided(log, @gauges, band) }) and every value: Edge {
+spec fn Group.is_cut(self, log: Logbook) -> Bool {
+  (every band in @bands { is_undivided(log, @cutters, band) }) and every value: Edge {
     if ranges.whole_scale.has(value) {
       any band in @bands { band.has(value) }
     }
@@ -37,8 +41,9 @@ pub spec fn Band.is_ready(self, log: Logbook) -> Bool {
   @is_from(log)
     and @is_settled(log)
     and is_undivided(log, @gauges, @range)
+    and (every gauge in @judged { @gauges.has(gauge) })
     and every row in log.entries {
-      if @gauges.has(row.gauge) and row.range.overlaps(@range) {
+      if @gauges.has(row.gauge) and row.event != :used and row.range.overlaps(@range) {
         every reference in row.references { @gauges.has(reference) }
       }
     }

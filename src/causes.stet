@@ -62,24 +62,24 @@ pub fn by_use(log: Logbook) -> Reaches {
 
   unsound = unsound_failures(log)
   var reaches = Reaches()
-  units = bands.units(log)
-  for at, unit in units {
+  groups = bands.groups(log)
+  for at, group in groups {
     invariant every link: Link {
       if misses(reaches, log, unsound, link) {
-        every done in units[..at] { not link.is_with(log, done.gauges) }
+        every done in groups[..at] { not link.is_with(log, done.gauges) }
       }
     }
 
     spec earlier = reaches
-    for number, range in unit.bands {
+    for number, range in group.bands {
       invariant have_real_chains(log, reaches) and keeps(earlier, reaches)
       invariant every link: Link {
-        if misses(reaches, log, unsound, link) and link.is_with(log, unit.gauges) {
-          not ranges.holds(unit.bands[..number], link.value)
+        if misses(reaches, log, unsound, link) and link.is_with(log, group.gauges) {
+          not ranges.holds(group.bands[..number], link.value)
         }
       }
 
-      add_band(edit reaches, log, unit.band(log, range), unsound)
+      add_band(edit reaches, log, group.band(log, range), unsound)
     }
   }
 
@@ -90,7 +90,7 @@ fn add_band(edit reaches: Reaches, log: Logbook, band: Band, unsound: Set<EntryI
   proved require log.is_in_order(), band.is_ready(log), have_real_chains(log, reaches)
   claim have_real_chains(log, reaches) and keeps(old reaches, reaches)
   claim every link: Link {
-    if link.is_with(log, band.gauges) and band.range.has(link.value) {
+    if link.is_with(log, band.judged.keys()) and band.range.has(link.value) {
       not misses(reaches, log, unsound, link)
     }
   }
@@ -103,7 +103,7 @@ fn add_band(edit reaches: Reaches, log: Logbook, band: Band, unsound: Set<EntryI
   }
 
   prove every link: Link {
-    if link.is_with(log, band.gauges)
+    if link.is_with(log, band.judged.keys())
         and band.range.has(link.value)
         and chains.counts_at(log, link.cause, link.use, link.value) {
       not misses(reaches, log, unsound, link)
@@ -204,6 +204,7 @@ fn follow(edit reaches: Reaches, log: Logbook, band: Band, step: Size, term: Ter
       }
     }
 
+    if not band.judged.has(gauge) { continue }
     work = spread.work_near_doubt(band, log, gauge)
     spec earlier = reaches
     for done, use in work {
@@ -265,15 +266,15 @@ fn unsound_failures(log: Logbook) -> Set<EntryId> {
   proved require log.is_in_order()
 
   var found = Set<EntryId>()
-  for unit in bands.units(log) {
-    failures = unit.gauges.flat_map(gauge => {
+  for group in bands.groups(log) {
+    failures = group.gauges.flat_map(gauge => {
       gauge.history.filter(id => id.event == :failed and not id.references.is_empty())
     })
 
-    for range in unit.bands {
+    for range in group.bands {
       open = failures.filter(id => id.range.overlaps(range) and not found.has(id))
       if open.is_empty() { continue }
-      band = unit.band(log, range)
+      band = group.band(log, range)
       spread = band.spread(log, _ => true)
       for id in open {
         if id.references.any(gauge => spread.doubt_at(band, log, gauge, id.when) is not none) {

@@ -73,7 +73,7 @@ fn first_doubt(
 
 // Adds only the doubtful periods, and joins those in a row that have the same reason.
 pub fn Collector.add_doubts(edit self, log: Logbook, band: Band, spreads: [(Verdict, Spread)]) {
-  for gauge in band.gauges {
+  for gauge in band.judged {
     if not spreads.any(((_, spread)) => spread.reaches(gauge)) { continue }
     for run in periods_of(band, spreads, gauge).chunks_by(period => period.standing) {
       if run[0].standing is :doubtful(_, _) {
@@ -88,11 +88,11 @@ pub fn all_periods(log: Logbook) -> List<RangedPeriod> {
   proved require log.is_in_order()
 
   var collector = Collector.new()
-  for unit in bands.units(log) {
-    for range in unit.bands {
-      band = unit.band(log, range)
+  for group in bands.groups(log) {
+    for range in group.bands {
+      band = group.band(log, range)
       spreads = verdicts.spreads(log, band)
-      for gauge in band.gauges {
+      for gauge in band.judged {
         for period in periods_of(band, spreads, gauge) { collector.add(log, period, range) }
       }
     }

@@ -36,12 +36,11 @@ fn Collector.add_band(edit self, log: Logbook, band: Band, spreads: [(Verdict, S
     @is_sound(log)
   claim @is_sound(log) and @keeps(old self)
   claim every finding: Finding {
-    if is_with(log, band.gauges, finding) and is_found(log, band, spreads, finding) {
-      @has(finding)
-    }
+    if is_found(log, band, spreads, finding) { @has(finding) }
   }
 
   for at, gauge in band.gauges {
+    if not band.judged.has(gauge) { continue }
     if not spreads.any(((_, spread)) => spread.reaches(gauge)) { continue }
     for done, use in gauge.work {
       invariant every finding: Finding {
@@ -162,30 +161,30 @@ pub fn investigate(log: Logbook, scope: Scope) -> Findings {
   }
 
   var doubtful = periods.Collector.new(), jobs = Collector.new(log, scope)
-  units = bands.units(log)
-  for at, unit in units {
+  groups = bands.groups(log)
+  for at, group in groups {
     invariant every finding: Finding {
       if jobs.misses(log, finding) {
-        every done in units[..at] { not is_with(log, done.gauges, finding) }
+        every done in groups[..at] { not is_with(log, done.gauges, finding) }
       }
     }
 
     spec earlier = jobs
-    for number, range in unit.bands {
+    for number, range in group.bands {
       invariant jobs.is_sound(log) and jobs.keeps(earlier)
       invariant every finding: Finding {
-        if jobs.misses(log, finding) and is_with(log, unit.gauges, finding) {
-          not ranges.holds(unit.bands[..number], finding.value)
+        if jobs.misses(log, finding) and is_with(log, group.gauges, finding) {
+          not ranges.holds(group.bands[..number], finding.value)
         }
       }
 
-      band = unit.band(log, range)
+      band = group.band(log, range)
       spreads = verdicts.spreads(log, band, scope)
       doubtful.add_doubts(log, band, spreads)
       jobs.add_band(log, band, spreads)
       prove every finding: Finding {
         if is_due(log, scope, finding.verdict, finding.use, finding.value)
-            and is_with(log, unit.gauges, finding)
+            and is_with(log, group.gauges, finding)
             and range.has(finding.value) {
           jobs.has(finding)
         }

@@ -27,7 +27,10 @@ spec fn misses(reaches: Reaches, log: Logbook, unsound: Set<EntryId>, link: Link
 }
 
 spec fn is_use_in(log: Logbook, band: Band, use: EntryId) -> Bool {
-  log.entries.get(Int(use)) is some(row) and row.event == :used and row.range.overlaps(band.range)
+  log.entries.get(Int(use)) is some(row)
+    and row.event == :used
+    and band.judged.has(row.gauge)
+    and row.range.overlaps(band.range)
 }
 
 spec fn is_found(log: Logbook, band: Band, spread: Spread, use: EntryId) -> Bool {

@@ -23,6 +23,7 @@ spec fn Collector.keeps(self, was: Collector) -> Bool {
 spec fn is_found(log: Logbook, band: Band, spreads: [(Verdict, Spread)], finding: Finding) -> Bool {
   log.entries.get(Int(finding.use)) is some(row)
     and row.event == :used
+    and band.judged.has(row.gauge)
     and row.range.has(finding.value)
     and band.range.has(finding.value)
     and spreads.get(Int(finding.verdict)) is some((_, spread))
@@ -45,7 +46,7 @@ proof fn what_is_due_is_found(
   finding: Finding,
 ) {
   require band.is_ready(log), verdicts.are_spreads(log, band, scope, spreads)
-  require band.range.has(finding.value), is_with(log, band.gauges, finding)
+  require band.range.has(finding.value), is_with(log, band.judged.keys(), finding)
   require is_due(log, scope, finding.verdict, finding.use, finding.value)
   claim is_found(log, band, spreads, finding)
 
