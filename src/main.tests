@@ -989,3 +989,119 @@ test "other notes of several lines are read" with scenarios {
     expect run_command("recall - --csv", input: input) == expected
   })
 }
+
+const spoiled_line = "The exception is doubt that a spoiled pass no longer stops.\n"
+
+test "--from and --since follow a failure that goes back past a spoiled pass" with scenarios {
+  input = """
+    {header}2025-01-05,A,pass,0..25 mm,,
+    2025-01-05,R,pass,0..25 mm,,
+    2025-06-01,A,use,10 mm,,J1
+    2026-02-01,A,pass,0..25 mm,R,
+    2026-03-01,A,fail,0..25 mm,,
+    2026-06-01,R,fail,0..25 mm,,
+    """
+  report = """
+    GAUGES IN DOUBT
+    gauge  range     from             until            standing  why
+    A      0..25 mm  2025-01-05 pass  2026-02-01 pass  recall    failed its check (line 6)
+    A      0..25 mm  2026-02-01 pass  2026-03-01 fail  recall    calibrated against R (line 5)
+    A      0..25 mm  2026-03-01 fail  still open       recall    failed its check (line 6)
+    R      0..25 mm  2025-01-05 pass  still open       recall    failed its check (line 7)
+
+    RECALL J1
+      line 2  2025-01-05  A had its last good check, 0..25 mm
+      line 6  2026-03-01  A failed its check, 0..25 mm
+      line 4  2025-06-01  A was used on the job, 10 mm
+      in doubt: 10 mm with A on 2025-06-01 (line 4)
+
+    Of 1 job, 1 to recall and 0 to review.
+
+    """
+  from = "Only doubt that began with R was followed.\n"
+  since = "Only causes from 2026-06-01 onward were followed.\n"
+  (options, only) = each(
+    ("--from R", from),
+    ("--since 2026-06-01", since),
+    ("--from R --since 2026-06-01", "{from}{since}"),
+  )
+  with_tool(() => {
+    expect run_command("recall - {options}", input: input)
+      == CommandResult { stdout: "{report}{only}{spoiled_line}" }
+  })
+}
+
+test "a cause that's added can spoil another pass, and so add a drop" with scenarios {
+  input = """
+    {header}2025-01-05,A,pass,0..25 mm,,
+    2025-01-05,B,pass,0..25 mm,,
+    2025-01-10,B,use,10 mm,,J0
+    2025-01-20,B,fail,0..25 mm,,
+    2025-01-25,B,pass,0..25 mm,,
+    2025-02-01,B,drop,,,
+    2025-02-10,B,use,10 mm,,J1
+    2025-03-01,B,pass,0..25 mm,A,
+    2026-01-05,R,pass,0..25 mm,,
+    2026-02-01,A,pass,0..25 mm,R,
+    2026-03-01,A,fail,0..25 mm,,
+    2026-06-01,R,fail,0..25 mm,,
+    2026-06-02,C,fail,0..25 mm,,
+    2026-06-10,C,overturn,0..25 mm,,
+    """
+  stdout = """
+    GAUGES IN DOUBT
+    gauge  range     from             until            standing  why
+    A      0..25 mm  2025-01-05 pass  2026-02-01 pass  recall    failed its check (line 12)
+    A      0..25 mm  2026-02-01 pass  2026-03-01 fail  recall    calibrated against R (line 11)
+    A      0..25 mm  2026-03-01 fail  still open       recall    failed its check (line 12)
+    B      0..25 mm  2025-02-01 drop  2025-03-01 pass  review    was dropped (line 7)
+    B      0..25 mm  2025-03-01 pass  still open       recall    calibrated against A (line 9)
+    R      0..25 mm  2026-01-05 pass  still open       recall    failed its check (line 13)
+
+    REVIEW J1
+      line 7  2025-02-01  B was dropped
+      line 8  2025-02-10  B was used on the job, 10 mm
+      in doubt: 10 mm with B on 2025-02-10 (line 8)
+
+    Of 2 jobs, 0 to recall and 1 to review.
+    Only causes from 2026-06-01 onward were followed.
+    {spoiled_line}The failure of C on line 14 was overturned by line 15.
+
+    """
+  with_tool(() => {
+    expect run_command("recall - --since 2026-06-01", input: input) == CommandResult { stdout }
+  })
+}
+
+test "assess follows a failure that comes after a spoiled pass, but not one before" with scenarios {
+  rows = """
+    2026-01-05,R,pass,0..25 mm,,,,
+    2026-01-05,A,pass,0..25 mm,,,,
+    2026-01-05,B,pass,0..25 mm,,,,
+    2026-01-10,A,use,10 mm,,J1,,0.01 mm
+    2026-01-10,B,use,10 mm,,J2,,0.01 mm
+    2026-01-20,B,fail,0..25 mm,,,0.002 mm,
+    2026-02-01,B,pass,0..25 mm,R,,,
+    2026-02-01,A,pass,0..25 mm,R,,,
+    2026-03-01,A,fail,0..25 mm,,,0.002 mm,
+    2026-06-01,R,fail,0..25 mm,,,0.003 mm,
+    """
+  expected = csv_of([
+    (
+      "J1",
+      "accept",
+      ["10 mm with A on 2026-01-10 (line 5): error 0.002 mm (line 10), margin 0.01 mm"],
+      [
+        "2026-01-05: A had its last good check, 0..25 mm (line 3)",
+        "2026-03-01: A failed its check, 0..25 mm (line 10)",
+        "2026-01-10: A was used on the job, 10 mm (line 5)",
+      ],
+    ),
+  ])
+  with_tool(() => {
+    expect assess(rows, " --from R --csv") == expected
+    expect assess(rows, " --from R").stdout.ends_with(
+      "was followed.\n{spoiled_line}Each job was weighed against every cause in the log.\n"
+    )
+  })
+}
