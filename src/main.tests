@@ -270,16 +270,19 @@ fn warnings_in(result: CommandResult) -> List<Text> {
   result.stderr.lines().filter(line => line.contains("warning")).map(line => "{line}").sorted()
 }
 
-// Returns the warnings that the model calls for, when `counts` accepts the causes to follow.
-fn expected_warnings(lines: [Line], counts: fn(Line) -> Bool) -> List<Text> {
+// Returns the warnings that the model calls for, when the options choose these causes.
+fn expected_warnings(lines: [Line], is_chosen: fn(Line) -> Bool) -> List<Text> {
   worlds = model.values.map(value => (value, World.at(lines, value)))
+  added = model.added_causes(worlds, is_chosen)
   var warnings = List<Text>()
   for gauge in 0..model.gauge_count {
     first =
       lines.find_where(line => line.gauge == gauge or line.references.has(gauge)) else continue
     is_in_doubt = worlds.any(((value, world)) => {
       model.is_on_scale(lines, gauge, value)
-        and world.spans(gauge, counts).any(span => span.standing is "recall" | "review")
+        and world
+          .spans(gauge, cause => is_chosen(cause) or added.has(cause))
+          .any(span => span.standing is "recall" | "review")
     })
 
     start = "lastgood: warning: line {first + 2}:"
@@ -1103,5 +1106,68 @@ test "assess follows a failure that comes after a spoiled pass, but not one befo
     expect assess(rows, " --from R").stdout.ends_with(
       "was followed.\n{spoiled_line}Each job was weighed against every cause in the log.\n"
     )
+  })
+}
+
+table Choice | options: Str                   | gauge: Int? | first_day: Int {
+  one_gauge  | "--from G0"                    | 0           | 1
+  recent     | "--since 2026-01-12"           | none        | 12
+  both       | "--from G1 --since 2026-01-05" | 1           | 5
+}
+
+fn Choice.has(self, line: Line) -> Bool {
+  line.day >= @first_day and (@gauge is none or @gauge == line.gauge)
+}
+
+// Returns the report, for a log that names every gauge that can be chosen.
+fn report_on(lines: [Line], command: Str, options: Str = "") -> Text {
+  names = "\n2026-01-31,G0,pass,9 mm,,,,\n2026-01-31,G1,pass,9 mm,,,,"
+  result = run_command("{command} - {options}", input: weighed_text_of(lines) + names)
+  expect result.exit_code == 0
+  result.stdout
+}
+
+fn jobs_in(report: Str) -> Set<Text> {
+  Set.of(report.lines().filter_map(line => {
+    (word, job) = line.cut(' ')
+    if word is "RECALL" | "REVIEW" | "ACCEPT" { "{job else ""}" } else { none }
+  }))
+}
+
+// This one doesn't rest on the model's rules.
+test "a narrowed list has each job that its failures and drops bring" (seed: u64) with scenarios {
+  lines = model.calibrated_log(seed)
+  with_tool(() => {
+    listed = jobs_in(report_on(lines, "recall"))
+    for choice in Choice.all {
+      all_well = lines.filter(line => not (choice.has(line) and line.kind == :drop)).map(line => {
+        if choice.has(line) and line.kind == :failure { Line { ..line, kind: :pass } } else { line }
+      })
+
+      brought = listed.difference(jobs_in(report_on(all_well, "recall")))
+      for command in ["recall", "assess"] {
+        narrowed = jobs_in(report_on(lines, command, choice.options))
+        expect narrowed.has_all(brought) and listed.has_all(narrowed)
+      }
+    }
+  })
+}
+
+test "a narrowed list follows the causes that the model does" (seed: u64) with scenarios {
+  lines = if seed % 3 == 0 { model.weighed_log(seed) } else { model.calibrated_log(seed) }
+  worlds = model.worlds(lines)
+  with_tool(() => {
+    for choice in Choice.all {
+      added = model.added_causes(worlds, cause => choice.has(cause))
+      doubted = lines.filter(
+        use => use.kind == :use and worlds.any(((value, world)) => {
+          use.covers(value) and world.doubts(use, cause => choice.has(cause) or added.has(cause))
+        })
+      )
+
+      report = report_on(lines, "recall", choice.options)
+      expect jobs_in(report) == Set.of(doubted.map(use => "J{use.job}"))
+      expect report.ends_with(spoiled_line) == not added.is_empty()
+    }
   })
 }

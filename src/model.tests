@@ -87,6 +87,27 @@ pub fn overturning_log(seed: u64) -> List<Line> {
   lines
 }
 
+// A quiet log, in which most checks are passes against one reference. Each use is a job of its own.
+pub fn calibrated_log(seed: u64) -> List<Line> {
+  var rng = random.new(seed)
+  kinds: List<Kind> = [:pass, :pass, :pass, :pass, :failure, :failure, :adjust, :drop, :use, :use]
+  lines = List.filled_by(8 + rng.below(20), job => {
+    (gauge, kind) = (rng.below(3), kinds[rng.below(kinds.size)])
+    has_reference = kind == :pass and rng.below(4) > 0
+    Line {
+      day: 1 + rng.below(20),
+      hour: none,
+      gauge,
+      kind,
+      range: [(min_value, max_value), (min_value, -2), (0, max_value)][max(rng.below(6) - 3, 0)],
+      references: if has_reference { [(gauge + 1 + rng.below(4) / 3) % 3] } else { [] },
+      job,
+    }
+  })
+
+  lines.sorted_by(line => line.time())
+}
+
 // Returns rows in time order, for gauges that are calibrated only against each other.
 fn random_lines(edit rng: random.Rng, first_gauge: Int, gauges: Size) -> List<Line> {
   var lines = List<Line>()
@@ -460,6 +481,34 @@ fn World.causes(
 // The log at each value.
 pub fn worlds(lines: [Line]) -> List<(Int, World)> {
   values.map(value => (value, World.at(lines, value)))
+}
+
+// Returns the causes whose doubt gets past a pass that's spoiled by those that `counts` accepts.
+fn World.past_spoiled_passes(self, counts: fn(Line) -> Bool) -> List<Line> {
+  var found = List<Line>()
+  for pass in @tainted(counts) {
+    if @lines[pass].kind != :pass { continue }
+    gauge = @lines[pass].gauge
+    place = @history(gauge).count(at => at < pass)
+    going_back = @causes(gauge, place, Set(), _ => true).filter(at => at > pass)
+    going_on = @causes(gauge, place + 1, Set(), _ => true)
+      .filter(at => at < pass and @lines[at].kind == :drop)
+    found.extend((going_back + going_on).map(at => @lines[at]))
+  }
+
+  found
+}
+
+// Returns the causes that are followed as well as the chosen ones.
+pub fn added_causes(all_worlds: [(Int, World)], is_chosen: fn(Line) -> Bool) -> List<Line> {
+  var added = List<Line>()
+  loop {
+    more = all_worlds
+      .flat_map(((_, world)) => world.past_spoiled_passes(line => is_chosen(line) or added.has(line)))
+      .filter(line => not is_chosen(line) and not added.has(line))
+    if more.is_empty() { return added }
+    added.append(more)
+  }
 }
 
 pub fn had_doubtful_reference(all_worlds: [(Int, World)], check: Line) -> Bool {
