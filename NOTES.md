@@ -1,7 +1,11 @@
 # Notes
 
 ## Open questions
-None.
+- **Should `--since` follow an older drop that a chosen blind adjustment keeps from being cleared?**
+  A is dropped in February, adjusted blindly in March, used, and passes in April. Without the
+  adjustment, that pass would clear the job. The job is on the full list for the drop, and no pass
+  is spoiled, so by the ticket's rule `--since` March leaves it out. Rule 13 is read that way for
+  now: the adjustment keeps the job on the list, and doesn't bring it there.
 
 ## Rules that must always hold
 1. No job is missed. Work done with a failed gauge since its last good check is listed, and so is
@@ -29,6 +33,7 @@ None.
 11. A failure is set aside only by a later `overturn` of the same gauge that covers its whole range,
     and every text report then says so.
 12. A log with no `overturn` has no failure set aside, and its reports say nothing of overturning.
+13. `--from` and `--since` list every job that the chosen causes bring onto the full list.
 
 ## Other rules
 - A later good check of an instrument ends the doubt that it took from its reference, but the jobs
@@ -54,7 +59,7 @@ None.
     if its time is after the one and before the other.
 - A later good check ends a failure's doubt even if the gauge wasn't adjusted.
 - A failure counts even if its own reference was in doubt. It's a cause of its own, so `--from` with
-  that reference doesn't follow it.
+  that reference follows it only if its doubt goes back past a spoiled pass.
 - Gauges can't clear each other: a pass isn't good if its reference is free of doubt only thanks to
   that pass.
 - A reference is taken to be sound wherever the log casts no doubt on it, even if it was never
@@ -75,6 +80,8 @@ None.
   are in the order that the log first names them.
 - In `recall`, `--from` and `--since` only choose which causes to follow. The whole log still
   decides which passes are good.
+- A drop that a later good check clears has no doubt, so it isn't added for a spoiled pass in
+  between. A pass can be spoiled even if a failure that day contradicts it.
 - In `--csv`, a cell that a spreadsheet could run as a formula gets a `'` in front. That includes
   one that begins with a negative value.
 

@@ -99,6 +99,17 @@ gauge read before it, and a reference's doubt goes only forward.
 otherwise `unconfirmed`. In a range, `>50` or `<50` leaves out 50 itself. NOTES.md has the finer
 points.
 
+### Following only some causes
+`--from` and `--since` choose the causes to follow. A pass is *spoiled*, at a value, if a followed
+cause puts its reference in doubt there, and then it no longer stops its own gauge's other doubts.
+So these are followed too, in full, and again until nothing is added:
+- each failure or blind adjustment whose doubt goes back past a spoiled pass of its own gauge;
+- each drop whose doubt goes on past one.
+
+If that adds any cause, the text report has this line straight after those that begin "Only":
+
+    The exception is doubt that a spoiled pass no longer stops.
+
 ### Overturning a false failure
 If a gauge failed because the check was wrong, and an outside laboratory then passes it, leave the
 `fail` row in the log and add an `overturn`:

@@ -475,6 +475,16 @@ pub fn Spread.doubt_at(self, band: Band, log: Logbook, gauge: GaugeId, when: Whe
   none
 }
 
+// Returns the causes whose doubt gets past a pass of their gauge that this spread has spoiled.
+pub fn Spread.past_spoiled_passes(self, band: Band, log: Logbook) -> List<EntryId> {
+  proved require band.is_from(log)
+
+  @gauges().flat_map(gauge => {
+    steps = band.steps(log, gauge, @inherited, _ => true)
+    timeline.past_spoiled_passes(steps).map(step => band.entry_at(Place { gauge, step }))
+  })
+}
+
 // Returns a part of the gauge's work that has all that's in doubt.
 pub fn Spread.work_near_doubt(self, band: Band, log: Logbook, gauge: GaugeId) -> [EntryId] {
   proved require log.is_in_order(), band.is_from(log)

@@ -9,6 +9,7 @@ import ./logbook { GaugeId, Logbook }
 import ./periods { RangedPeriod }
 import ./recalls
 import ./report
+import ./spoiling
 import ./verdicts { Scope }
 
 // Follows a failed calibration through every instrument and job that relied on it.
@@ -83,11 +84,12 @@ fn scope_of(log: Logbook, options: RecallOptions) -> Scope {
 
 fn list_jobs(file: cli.FileOrDash, options: RecallOptions, weighs: Bool) -> Text {
   log = read_log(file, reads_amounts: weighs)
-  scope = scope_of(log, options) catch failure {
+  chosen = scope_of(log, options) catch failure {
     warn_of_misspellings(log)  // The name that --from asks for may be one of them.
     fail failure
   }
 
+  scope = spoiling.widen(log, chosen)
   findings = if weighs { assessments.assess(log, scope) } else { recalls.investigate(log, scope) }
   warn_of_misspellings(log, findings.doubtful_periods)
   if options.csv {

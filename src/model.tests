@@ -504,7 +504,9 @@ pub fn added_causes(all_worlds: [(Int, World)], is_chosen: fn(Line) -> Bool) -> 
   var added = List<Line>()
   loop {
     more = all_worlds
-      .flat_map(((_, world)) => world.past_spoiled_passes(line => is_chosen(line) or added.has(line)))
+      .flat_map(
+        ((_, world)) => world.past_spoiled_passes(line => is_chosen(line) or added.has(line))
+      )
       .filter(line => not is_chosen(line) and not added.has(line))
     if more.is_empty() { return added }
     added.append(more)

@@ -193,6 +193,10 @@ pub fn findings_text(log: Logbook, scope: Scope, findings: Findings) -> Text {
     summary.add("Only causes from {since} onward were followed.\n")
   }
 
+  if not scope.added_lines.is_empty() {
+    summary.add("The exception is doubt that a spoiled pass no longer stops.\n")
+  }
+
   if is_weighed and scope != Scope {} {
     summary.add("Each job was weighed against every cause in the log.\n")
   }

@@ -204,6 +204,45 @@ pub fn periods_reached(roles: [Role], step: Size) -> List<Size> {
   periods
 }
 
+// The step's doubt goes back past this pass, or it's a drop and its doubt goes on past it.
+spec fn gets_past(steps: [Step], step: Size, pass: Int) -> Bool {
+  all = steps.map(other => Step { role: other.role })
+  if pass < step { return reaches_back(all, step, pass) }
+  steps.get(step)?.role == :drop
+    and reaches_forward(all, Cause { step, is_inherited: false }, pass + 1)
+}
+
+// Returns the steps whose doubt gets past a pass that has inherited one, followed or not.
+pub fn past_spoiled_passes(steps: [Step]) -> List<Size> {
+  claim every step: Size {
+    result.has(step) == any pass in 0..steps.size {
+      steps[pass].role is :unproven_pass | :contradicted_pass
+        and steps[pass].has_inherited
+        and gets_past(steps, step, pass)
+    }
+  }
+
+  confirmed = confirmed_periods(steps)
+  var found = List<Size>(), open_drops = List<Size>(), follows_spoiled_pass = false
+  for at, step in steps {
+    match step.role {
+      :failure | :blind_adjustment => if follows_spoiled_pass { found.push(at) }
+      :drop => if not confirmed[at + 1] { open_drops.push(at) }
+      :unproven_pass | :contradicted_pass => if step.has_inherited {
+        follows_spoiled_pass = true
+        found.append(replace(edit open_drops, []))
+      }
+      :adjustment => follows_spoiled_pass = false
+      :good_pass => {
+        follows_spoiled_pass = false
+        open_drops.clear()
+      }
+    }
+  }
+
+  found
+}
+
 // Restates the claim of `causes` for a caller that knows the roles.
 pub proof fn causes_by_role(steps: [Step], roles: [Role]) {
   require steps.size == roles.size, every at, step in steps { step.role == roles[at] }

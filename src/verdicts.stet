@@ -15,11 +15,16 @@ fn verdict_for(origin: Event) -> Verdict {
 }
 
 // Which failures, drops and adjustments to follow. The others still decide which passes are good.
-pub data Scope { gauge: GaugeId? = none, since: time.Date? = none }
+pub data Scope {
+  gauge: GaugeId? = none,
+  since: time.Date? = none,
+  added_lines: Set<Size> = Set(),  // causes to follow as well, whatever their gauge and date
+}
 
-fn Scope.has(self, origin: Entry) -> Bool {
-  (@gauge is not some(gauge) or origin.gauge == gauge)
+pub fn Scope.has(self, origin: Entry) -> Bool {
+  is_chosen = (@gauge is not some(gauge) or origin.gauge == gauge)
     and (@since is not some(since) or origin.when.day >= since.day_number())
+  is_chosen or @added_lines.has(origin.line)
 }
 
 pub fn Scope.follows(self, verdict: Verdict, origin: Entry) -> Bool {
