@@ -1171,3 +1171,96 @@ test "a narrowed list follows the causes that the model does" (seed: u64) with s
     }
   })
 }
+
+test "an error from before an unmeasured adjustment accepts no later work" with scenarios {
+  rows = """
+    2026-01-05,A,pass,0..25 mm,,,,
+    2026-06-01,A,fail,0..25 mm,,,0.001 mm,
+    2026-06-05,A,adjust,,,,,
+    2026-06-06,A,use,10 mm,,J1,,0.002 mm
+    """
+  stdout = """
+    GAUGES IN DOUBT
+    gauge  range     from             until       standing  why
+    A      0..25 mm  2026-01-05 pass  still open  recall    failed its check (line 3)
+
+    RECALL J1
+      line 2  2026-01-05  A had its last good check, 0..25 mm
+      line 3  2026-06-01  A failed its check, 0..25 mm
+      line 5  2026-06-06  A was used on the job, 10 mm
+      in doubt: 10 mm with A on 2026-06-06 (line 5): error unknown (line 3), margin 0.002 mm
+
+    Of 1 job, 1 to recall, 0 to review and 0 to accept.
+
+    """
+  with_tool(() => { expect assess(rows) == CommandResult { stdout } })
+}
+
+test "an error still counts at other values, for earlier work, and once it's measured"
+    with scenarios {
+  rows = """
+    2026-01-05,A,pass,0..25 mm,,,,
+    2026-01-05,C,pass,0..25 mm,,,,
+    2026-01-05,D,pass,0..25 mm,,,,
+    2026-06-01,A,fail,0..25 mm,,,0.001 mm,
+    2026-06-01,A,adjust,0..15 mm,,,,
+    2026-06-02,B,pass,0..25 mm,A,,,
+    2026-06-06,B,use,10 mm,,J1,,0.002 mm
+    2026-06-06,B,use,20 mm,,J2,,0.002 mm
+    2026-02-01,A,use,10 mm,,J3,,0.002 mm
+    2026-06-01,C,fail,0..25 mm,,,0.001 mm,
+    2026-06-01,C,adjust,,,,,
+    2026-06-06,C,use,10 mm,,J4,,0.002 mm
+    2026-06-10,C,pass,0..25 mm,,,,
+    2026-06-01,D,fail,0..25 mm,,,0.001 mm,
+    2026-06-01,D,adjust,,,,,
+    2026-06-06,D,use,10 mm,,J5,,0.002 mm
+    2026-06-10,D,fail,0..25 mm,,,0.002 mm,
+    """
+  a_failed: List<Str> = [
+    "2026-01-05: A had its last good check, 0..25 mm (line 2)",
+    "2026-06-01: A failed its check, 0..25 mm (line 5)",
+  ]
+  b_checked = "2026-06-02: B was checked against A, 0..25 mm (line 7)"
+  expected = csv_of([
+    (
+      "J1",
+      "recall",
+      ["10 mm with B on 2026-06-06 (line 8): error unknown (line 5), margin 0.002 mm"],
+      a_failed + [b_checked, "2026-06-06: B was used on the job, 10 mm (line 8)"],
+    ),
+    (
+      "J2",
+      "accept",
+      ["20 mm with B on 2026-06-06 (line 9): error 0.001 mm (line 5), margin 0.002 mm"],
+      a_failed + [b_checked, "2026-06-06: B was used on the job, 20 mm (line 9)"],
+    ),
+    (
+      "J3",
+      "accept",
+      ["10 mm with A on 2026-02-01 (line 10): error 0.001 mm (line 5), margin 0.002 mm"],
+      a_failed + ["2026-02-01: A was used on the job, 10 mm (line 10)"],
+    ),
+    (
+      "J4",
+      "accept",
+      ["10 mm with C on 2026-06-06 (line 13): error 0.001 mm (line 11), margin 0.002 mm"],
+      [
+        "2026-01-05: C had its last good check, 0..25 mm (line 3)",
+        "2026-06-01: C failed its check, 0..25 mm (line 11)",
+        "2026-06-06: C was used on the job, 10 mm (line 13)",
+      ],
+    ),
+    (
+      "J5",
+      "accept",
+      ["10 mm with D on 2026-06-06 (line 17): error 0.002 mm (line 18), margin 0.002 mm"],
+      [
+        "2026-06-01: D was last adjusted after a check (line 16)",
+        "2026-06-10: D failed its check, 0..25 mm (line 18)",
+        "2026-06-06: D was used on the job, 10 mm (line 17)",
+      ],
+    ),
+  ])
+  with_tool(() => { expect assess(rows, " --csv") == expected })
+}
