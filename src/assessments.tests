@@ -52,7 +52,7 @@ fn expected_verdict(terms: [(Line, Int?)], margin: Int?) -> (Verdict, Line) {
 }
 
 test "the jobs, their order, verdicts, causes and cited uses match a plain model" (seed: u64) {
-  lines = model.weighed_log(seed)
+  lines = model.assessed_log(seed)
   worlds = model.worlds(lines)
   uses = lines.filter(line => line.kind == :use)
   var jobs = List<Int>(), expected = List<Text>()
@@ -75,7 +75,7 @@ test "the jobs, their order, verdicts, causes and cited uses match a plain model
 }
 
 test "each chain holds at the lowest value where its cause counts" (seed: u64) {
-  lines = model.weighed_log(seed)
+  lines = model.assessed_log(seed)
   worlds = model.worlds(lines)
   for recall in assess(weighed_log_from(lines), Scope {}).recalls {
     Evidence { use, chain, .. } = recall.evidence
@@ -94,7 +94,7 @@ test "each chain holds at the lowest value where its cause counts" (seed: u64) {
 }
 
 test "a scope chooses recall's jobs and table, and changes no job's entry" (seed: u64) {
-  log = weighed_log_from(model.weighed_log(seed))
+  log = weighed_log_from(model.assessed_log(seed))
   scope = Scope {
     gauge: if each(false, true) { log.find_gauge("G0") } else { none },
     since: if each(false, true) { time.Date.of(2026, 1, 3) } else { none },
@@ -116,7 +116,7 @@ fn verdicts_by_job(findings: Findings) -> Map<Int, Verdict> {
 
 // This one doesn't rest on the model's rules.
 test "with no errors, or with no margins, every job has the verdict that recall gives" (seed: u64) {
-  var lines = model.weighed_log(seed)
+  var lines = model.assessed_log(seed)
   blanked = each(model.Kind.failure, :use)
   for edit line in lines {
     if line.kind == blanked { line.amount = none }
@@ -129,7 +129,7 @@ test "with no errors, or with no margins, every job has the verdict that recall 
 
 // Nor does this one.
 test "a larger error, a smaller margin or a blank cell makes no verdict milder" (seed: u64) {
-  var lines = model.weighed_log(seed)
+  var lines = model.assessed_log(seed)
   before = verdicts_by_job(assess(weighed_log_from(lines), Scope {}))
   for row, edit line in lines {
     amount = line.amount else continue
@@ -142,4 +142,30 @@ test "a larger error, a smaller margin or a blank cell makes no verdict milder" 
 
   after = verdicts_by_job(assess(weighed_log_from(lines), Scope {}))
   expect before.all((job, was) => after.get(job) is some(now) and Int(now) <= Int(was))
+}
+
+// Nor does this one.
+test "no job is accepted on a failed gauge that was adjusted, and not checked again" (seed: u64) {
+  var lines = model.assessed_log(seed).sorted_by(line => line.time())
+  last = Line {
+    day: 25,
+    hour: none,
+    gauge: 0,
+    kind: :failure,
+    range: (-4, 2),
+    references: [],
+    job: 0,
+  }
+
+  lines.push(Line { ..last, amount: 1 })
+  lines.push(Line { ..last, day: each(25, 26), kind: :adjust, range: each((0, 2), (-4, 2)) })
+
+  // The doubt comes down a chain of any length.
+  length = each(0..=2)
+  for gauge in 1..=length {
+    lines.push(Line { ..last, day: 26, gauge, kind: :pass, references: [gauge - 1] })
+  }
+
+  lines.push(Line { ..last, day: 26, gauge: length, kind: :use, job: 99, amount: 1000 })
+  expect summaries(weighed_log_from(lines)).any(summary => summary.starts_with("recall J99 "))
 }

@@ -80,7 +80,7 @@ test "a nearer failure doesn't hide a larger one, or one further up the chain" {
 }
 
 test "each use's terms match a plain model, and its leads are the first of them" (seed: u64) {
-  lines = model.weighed_log(seed)
+  lines = model.assessed_log(seed)
   worlds = model.worlds(lines)
   log = weighed_log_from(lines)
   reaches = by_use(log)
@@ -105,4 +105,16 @@ test "a smaller failure still counts where the larger one doesn't reach" {
     """
   expect first_terms("2026-01-01,A,use,5 mm,,J1,,\n{rows}") == ["3: 1"]
   expect first_terms("2026-02-02,A,use,5 mm,,J1,,\n{rows}") == ["5: 2"]
+}
+
+test "a failure that's unknown for a use has no size there, and hides no smaller one" {
+  rows = """
+    2026-01-01,A,fail,0..9 mm,,,5 mm,
+    2026-01-01,A,adjust,5..9 mm,,,,
+    2026-01-02,A,adjust,5..9 mm,,,,
+    2026-01-03,A,fail,0..4 mm,,,2 mm,
+    2026-01-04,A,fail,0..4 mm,,,1 mm,
+    """
+  expect first_terms("2026-02-01,A,use,0..4 mm,,J1,,\n{rows}") == ["3: 5"]
+  expect first_terms("2026-02-01,A,use,0..9 mm,,J1,,\n{rows}") == ["3: ?", "6: 2"]
 }

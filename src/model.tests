@@ -69,6 +69,33 @@ pub fn weighed_log(seed: u64) -> List<Line> {
   lines
 }
 
+// A weighed log in which gauges are often adjusted, and often just after they fail.
+pub fn adjusted_log(seed: u64) -> List<Line> {
+  var rng = random.new(seed +% 2), lines = List<Line>()
+  for line in if rng.below(2) == 0 { calibrated_log(seed) } else { weighed_log(seed) } {
+    lines.push(line)
+    if line.kind == :use or rng.below(if line.kind == :failure { 2 } else { 6 }) > 0 { continue }
+    for _ in 0..1 + rng.below(3) {
+      range = if rng.below(3) == 0 { (min_value, -2) } else { none }
+      lines.push(Line { ..line, kind: :adjust, range, references: [], amount: none })
+    }
+  }
+
+  if has_unclear_order(lines) { lines.sort_by(line => line.time()) }
+  for row, edit line in lines {
+    line.number = row + 2
+    if line.kind == :failure { line.amount = 1 + rng.below(3) }
+    if line.kind == :use { line.amount = rng.below(10) }
+  }
+
+  lines
+}
+
+// Either kind of log with errors and margins.
+pub fn assessed_log(seed: u64) -> List<Line> {
+  if seed % 2 == 0 { weighed_log(seed / 2) } else { adjusted_log(seed / 2) }
+}
+
 // A log in which many passes are overturns. It may have one that overturns nothing, or an order
 // that has to be refused.
 pub fn overturning_log(seed: u64) -> List<Line> {
@@ -536,12 +563,51 @@ pub fn World.is_reached(self, use: Line, cause: Line) -> Bool {
     and @doubts(use, line => line == cause)
 }
 
+// Says whether the failure's doubt may reach the use at this value, from after an adjustment that
+// nothing measured.
+fn World.is_reached_unmeasured(self, use: Line, failure: Line) -> Bool {
+  failed = @lines.find(failure) else return false
+  history = @history(failure.gauge)
+  end = history.find_where(at => at > failed and @good.has(at)) else history.size
+  adjustment = history[..end].find_where(at => {
+    at > failed and @lines[at].kind == :adjust and not @is_measured_adjustment(at)
+  }) else return false
+
+  var calibrations = Set<Int>()
+  loop {
+    reached = @all().filter(at => {
+      work = @lines[at]
+      (work.relies_on(failure.gauge)
+          and @places(failure.gauge, work).any(place => adjustment < place <= end))
+        or calibrations.keys().any(other => {
+          gauge = @lines[other].gauge
+          work.relies_on(gauge) and @is_in_doubt(gauge, work, Set.of([other]), _ => false)
+        })
+    })
+
+    more = reached.filter(at => @lines[at].kind is :pass | :adjust and not calibrations.has(at))
+    if more.is_empty() { return reached.any(at => @lines[at] == use) }
+    calibrations.extend(more)
+  }
+}
+
+// A good check or a failure follows, with no other adjustment in between.
+fn World.is_measured_adjustment(self, adjustment: Int) -> Bool {
+  later = @history(@lines[adjustment].gauge).filter(at => at > adjustment)
+  any check in 0..later.size {
+    (@good.has(later[check]) or @lines[later[check]].kind == :failure)
+      and not later[..check].any(at => @lines[at].kind == :adjust)
+  }
+}
+
 // Returns the terms for a use in a weighed log, each as a cause and its size.
 pub fn terms(lines: [Line], all_worlds: [(Int, World)], use: Line) -> List<(Line, Int?)> {
   var unknown = List<(Line, Int?)>(), known = List<(Line, Int?)>()
   for cause in lines.filter(line => line.kind is :failure | :drop | :adjust) {
     if not all_worlds.any(((_, world)) => world.is_reached(use, cause)) { continue }
-    if cause.amount is none or had_doubtful_reference(all_worlds, cause) {
+    if cause.amount is none
+        or had_doubtful_reference(all_worlds, cause)
+        or all_worlds.any(((_, world)) => world.is_reached_unmeasured(use, cause)) {
       unknown.push((cause, none))
     } else {
       known.push((cause, cause.amount))

@@ -106,7 +106,7 @@ test "a table of periods has a row for each, with its gauge, values and standing
 }
 
 test "a weighed job has recall's uses in doubt, each with the model's figures" (seed: u64) {
-  lines = model.weighed_log(seed)
+  lines = model.assessed_log(seed)
   worlds = model.worlds(lines)
   log = weighed_log_from(lines)
   plain = recalls.investigate(log, Scope {})
