@@ -29,6 +29,8 @@
 8. The day of a run decides only whether a log is refused, and never what a report says.
 9. `assess` accepts a job only if, at each of its doubtful uses, every cause that counts has a known
    size, and their sum is within the margin. That sum has each failed gauge's largest size, once.
+   It never accepts a job on an error from before an unmeasured adjustment that the work may have
+   followed.
 10. `assess` lists exactly the jobs that `recall` lists with the same options, each once.
 11. A failure is set aside only by a later `overturn` of the same gauge that covers its whole range,
     and every text report then says so.
@@ -102,6 +104,10 @@
 - A failure's size is unknown at all of its values if a reference was in doubt at any of them. Any
   doubt will do: one from a drop that was later measured, or one that the failure itself sent round
   a loop.
+- A failure whose size is unknown for a use, because of an unmeasured adjustment, has just that one
+  term there, even if it also reaches the use from before the adjustment or at other values. The
+  gauge's other failures still have their sizes. The chain needn't go by way of the adjustment.
+- Only the failed gauge's own adjustments make its error unknown, and not those further down a chain.
 - Whether a failure measured a drop is judged at each value by itself, so an adjustment at other
   values doesn't come between them. A drop that doesn't count has no term.
 - The sum is over the whole use, even where the failures reach different values of it.

@@ -136,6 +136,10 @@ verdict. A failure, a drop or a blind adjustment *reaches* a use if it alone wou
 use's values in doubt. It counts once, however many chains lead there.
 - A failure's size is its `error`, along any chain. It's unknown if that's blank, or if one of the
   check's references was in doubt then, at any of the failed values.
+- It's also unknown for each use that its doubt may reach from after an *unmeasured* adjustment,
+  along any chain and at any value. That's an adjustment between the failure and the gauge's next
+  good check, unless a good check or a failure follows it with no other adjustment between. Other
+  uses keep the size.
 - A drop or a blind adjustment has an unknown size. But a drop doesn't count at values where the
   gauge later fails with no adjustment in between, since that check measured the damage.
 

@@ -9,14 +9,15 @@ import ./timeline { Cause, Role, Step }
 import ./when { When }
 
 // A step in some gauge's history.
-data Place { gauge: GaugeId, step: Size }
+pub data Place { gauge: GaugeId, step: Size }
 
 pub type Band {
   pub readonly range: Range,
   pub readonly judged: Set<GaugeId>,   // one group's gauges whose scale reaches into the band
   pub readonly gauges: List<GaugeId>,  // those, and the references that they rest on there
   pub readonly histories: SideTable<GaugeId, History>,
-  calibrations: SideTable<GaugeId, List<Place>>,  // the passes and adjustments made against each
+  // The passes and adjustments that were made against each gauge.
+  pub readonly calibrations: SideTable<GaugeId, List<Place>>,
 }
 
 // One of a gauge's periods, and the step in its history that puts it in doubt.
@@ -297,7 +298,7 @@ fn Band.unproven_passes(self) -> List<Place> {
   found
 }
 
-fn Band.entry_at(self, place: Place) -> EntryId { @histories[place.gauge].entries[place.step] }
+pub fn Band.entry_at(self, place: Place) -> EntryId { @histories[place.gauge].entries[place.step] }
 
 // Follows the doubt from each failure, drop and blind adjustment that `is_followed` accepts.
 pub fn Band.spread(self, log: Logbook, is_followed: fn(Entry) -> Bool) -> Spread {

@@ -1,8 +1,10 @@
 // Follows each failure, drop and blind adjustment by itself, to find all those that reach a use.
-part proofs/causes
+part unknowns, proofs/causes
 
-import ./band as bands { Band, Chain, Spread }
+import ./band as bands { Band, Chain, Group, Spread }
 import ./chains
+import ./flows { ByPeriod }
+import ./history { History }
 import ./logbook { EntryId, GaugeId, Logbook }
 import ./ranges { Edge }
 import ./timeline
@@ -61,8 +63,9 @@ pub fn by_use(log: Logbook) -> Reaches {
   }
 
   unsound = unsound_failures(log)
-  var reaches = Reaches()
   groups = bands.groups(log)
+  var reaches = unknowns_by_use(log, groups)
+  leading = Set.of(reaches.filter_map((_, reach) => reach.tally.terms().first()?.origin))
   for at, group in groups {
     invariant every link: Link {
       if misses(reaches, log, unsound, link) {
@@ -79,14 +82,20 @@ pub fn by_use(log: Logbook) -> Reaches {
         }
       }
 
-      add_band(edit reaches, log, group.band(log, range), unsound)
+      add_band(edit reaches, log, group.band(log, range), unsound, leading)
     }
   }
 
   reaches
 }
 
-fn add_band(edit reaches: Reaches, log: Logbook, band: Band, unsound: Set<EntryId>) {
+fn add_band(
+  edit reaches: Reaches,
+  log: Logbook,
+  band: Band,
+  unsound: Set<EntryId>,
+  leading: Set<EntryId>,
+) {
   proved require log.is_in_order(), band.is_ready(log), have_real_chains(log, reaches)
   claim have_real_chains(log, reaches) and keeps(old reaches, reaches)
   claim every link: Link {
@@ -99,7 +108,7 @@ fn add_band(edit reaches: Reaches, log: Logbook, band: Band, unsound: Set<EntryI
     invariant have_real_chains(log, reaches) and keeps(old reaches, reaches)
     invariant every done in band.gauges[..at] { has_own_causes(reaches, log, band, unsound, done) }
 
-    add_gauge(edit reaches, log, band, unsound, gauge)
+    add_gauge(edit reaches, log, band, unsound, leading, gauge)
   }
 
   prove every link: Link {
@@ -116,11 +125,15 @@ fn add_band(edit reaches: Reaches, log: Logbook, band: Band, unsound: Set<EntryI
 // Doubt leaves a gauge only by its periods, and only the gauge's largest size is kept. So a failure
 // adds nothing if larger ones reach all of its periods. Without that shortcut, a reference that
 // fails again and again would have all of its work visited each time.
+//
+// There are two exceptions. A larger failure doesn't stand in at a use where its own size is
+// unknown. And a `leading` failure, which is first among some use's unknown ones, needs its chain.
 fn add_gauge(
   edit reaches: Reaches,
   log: Logbook,
   band: Band,
   unsound: Set<EntryId>,
+  leading: Set<EntryId>,
   gauge: GaugeId,
 ) {
   proved require log.is_in_order(), band.is_ready(log), have_real_chains(log, reaches)
@@ -128,7 +141,7 @@ fn add_gauge(
   claim has_own_causes(reaches, log, band, unsound, gauge)
 
   own = own_causes(log, band, gauge, unsound)
-  var outweighed = Set<Size>()
+  var outweighed = Set<Size>(), unsized_uses = Set<EntryId>()
   for at, (step, term) in own {
     invariant have_real_chains(log, reaches) and keeps(old reaches, reaches)
     invariant every done in own[..at] { has_followed(reaches, log, band, done.0, done.1) }
@@ -140,11 +153,13 @@ fn add_gauge(
 
     if term.size is not none {
       periods = timeline.periods_reached(band.histories[gauge].roles, step)
-      if periods.all(period => outweighed.has(period)) { continue }
+      adds_nothing = periods.all(period => outweighed.has(period))
+        and unsized_uses.all(use => reaches[use].tally.has_unsized(term))
+      if adds_nothing and not leading.has(term.origin) { continue }
       outweighed.extend(periods)
     }
 
-    follow(edit reaches, log, band, step, term)
+    follow(edit reaches, edit unsized_uses, log, band, step, term)
   }
 }
 
@@ -186,8 +201,16 @@ fn own_causes(
   found
 }
 
-// Adds a cause to each use that it reaches within one band.
-fn follow(edit reaches: Reaches, log: Logbook, band: Band, step: Size, term: Term) {
+// Adds a cause to each use that it reaches within one band. If it has a size, the uses where that
+// doesn't apply are added to `unsized_uses`.
+fn follow(
+  edit reaches: Reaches,
+  edit unsized_uses: Set<EntryId>,
+  log: Logbook,
+  band: Band,
+  step: Size,
+  term: Term,
+) {
   proved require log.is_in_order(), band.is_ready(log), have_real_chains(log, reaches)
   proved require band.histories.items.get(Int(term.gauge)) is some(history)
     and history.entries.get(step) == term.origin
@@ -213,7 +236,7 @@ fn follow(edit reaches: Reaches, log: Logbook, band: Band, step: Size, term: Ter
         if is_found(log, band, spread, other) { covers(reaches, other, term) }
       }
 
-      add_use(edit reaches, log, band, spread, term, use)
+      add_use(edit reaches, edit unsized_uses, log, band, spread, term, use)
     }
   }
 
@@ -236,6 +259,7 @@ fn follow(edit reaches: Reaches, log: Logbook, band: Band, step: Size, term: Ter
 
 fn add_use(
   edit reaches: Reaches,
+  edit unsized_uses: Set<EntryId>,
   log: Logbook,
   band: Band,
   spread: Spread,
@@ -253,11 +277,13 @@ fn add_use(
   spec value = max(log.entries[use].range.low, band.range.low)
   proof bands.path_is_a_chain(band, log, spread.path_to(doubt), use, value)
   edit reach = reaches.get_or_insert_by(use, () => Reach { tally: Tally.new() })
-  reach.tally.add(term)
+  is_unsized = term.size is not none and reach.tally.has_unsized(term)
+  if is_unsized { unsized_uses.add(use) } else { _ = reach.tally.add(term) }
+
+  cited = if is_unsized { term.unsized() } else { term }
   edit lead = if term.is_failure { reach.first_failure } else { reach.first_other }
-  if lead is not some(first) or term.rank() < first.term.rank() {
-    chain = spread.chain(band, doubt)
-    lead = Lead { term, chain }
+  if lead is not some(first) or cited.rank() < first.term.rank() {
+    lead = Lead { term: cited, chain: spread.chain(band, doubt) }
   }
 }
 

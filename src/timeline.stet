@@ -47,6 +47,17 @@ pub fn counts(roles: [Role], step: Size) -> Bool {
   roles[step..].first_where(role => role is :failure | :adjustment | :blind_adjustment) != :failure
 }
 
+// Says whether the step is an adjustment, and another comes before any good pass or failure, or
+// none of those follows.
+pub fn is_unmeasured_adjustment(roles: [Role], step: Size) -> Bool {
+  if roles[step] is not :adjustment | :blind_adjustment { return false }
+  next = roles[step + 1..].first_where(role => {
+    role is :good_pass | :failure | :adjustment | :blind_adjustment
+  })
+
+  next is not some(:good_pass | :failure)
+}
+
 // The next four functions state the rules, for the claims. They share no code with what they check.
 
 spec fn is_confirmed(steps: [Step], period: Int) -> Bool {

@@ -10,6 +10,8 @@ pub data Term { origin: EntryId, gauge: GaugeId, is_failure: Bool, size: Amount?
 // A key that puts the unknown first, and then the largest, with ties in the log's order.
 pub fn Term.rank(self) -> (Bool, Int, Int) { (@size is not none, -(@size else 0), Int(@origin)) }
 
+pub fn Term.unsized(self) -> Term { Term { ..self, size: none } }
+
 // It's the cause itself, or if that has a known size, one of the same gauge that's at least as
 // large.
 pub spec fn Term.stands_for(self, cause: Term) -> Bool {
@@ -36,13 +38,44 @@ pub spec fn Tally.covers(self, cause: Term) -> Bool {
 
 pub fn Tally.new() -> Tally { Tally { slots: Map() } }
 
-pub fn Tally.add(edit self, cause: Term) {
+pub spec fn Tally.includes(self, other: Tally) -> Bool {
+  every cause: Term {
+    if other.covers(cause) { @covers(cause) }
+  }
+}
+
+pub fn Tally.is_empty(self) -> Bool { @slots.is_empty() }
+
+// Says whether it has this cause with no size.
+pub fn Tally.has_unsized(self, cause: Term) -> Bool {
+  claim result == @covers(cause.unsized())
+
+  @slots.has(:unknown(cause.unsized()))
+}
+
+// Returns true if that changed anything.
+pub fn Tally.add(edit self, cause: Term) -> Bool {
   claim every other: Term {
     @covers(other) == ((old self).covers(other) or cause.stands_for(other))
   }
 
-  edit kept = @slots.get_or_insert(cause.slot(), cause)
-  if cause.rank() < kept.rank() { kept = cause }
+  claim result or identical(self, old self)
+
+  if @slots.get(cause.slot()) is some(kept) and kept.rank() <= cause.rank() { return false }
+  @slots[cause.slot()] = cause
+  true
+}
+
+pub fn Tally.add_all(edit self, other: Tally) -> Bool {
+  claim @includes(old self) and @includes(other)
+  claim result or identical(self, old self)
+
+  var has_changed = false
+  for _, cause in other.slots {
+    if @add(cause) { has_changed = true }
+  }
+
+  has_changed
 }
 
 pub fn Tally.terms(self) -> List<Term> {

@@ -14,7 +14,7 @@ test "the unknown come first, then each gauge's largest, with ties in the log's 
   for _ in 0..2 { causes.extend(kept) }
   var rng = random.new(seed), tally = Tally.new()
   rng.shuffle(edit causes)
-  for cause in causes { tally.add(cause) }
+  for cause in causes { _ = tally.add(cause) }
   expect tally.terms() == kept
 }
 
