@@ -77,6 +77,8 @@
   warning that the gauge has no check. A warning changes neither the report nor the exit code.
 - Every command refuses a log with a row that's dated later than tomorrow in UTC, and names the
   first such row. A log's other mistakes are reported ahead of that one.
+- A log with no rows is refused if its header runs on to another line with five or more commas,
+  since quotes may have made columns of the log's only row.
 - A gauge can't be its own reference, and no cell that's read may hold a control character.
 - A job's chain is for its earliest use that has its most serious verdict. Within each verdict, jobs
   are in the order that the log first names them.

@@ -41,16 +41,25 @@ const amount_columns = ["error", "margin"]
 pub fn each_row(text: Str, reads_amounts: Bool, handle: fn(Row) fails BadLog) {
   {
     var reader = csv.named_reader(text, ',')
-    refuse_swallowed_rows(reader.names, reader.line)
+    (whole_header, header_line) = (reader.names.join(","), reader.line)
+    refuse_swallowed_rows(reader.names, header_line)
     reader.rename_columns(name => name.trim().lower_ascii())
     check_header(reader, columns)
     if reads_amounts { check_header(reader, amount_columns) }
 
+    var has_rows = false
     while next_row(edit reader) {
       if reader.row.all(each_cell => each_cell.is_blank()) { continue }
+      has_rows = true
       var row = read_row(reader)
       if reads_amounts { row.read_amounts(reader) }
       handle(row)
+    }
+
+    // Quotes can turn a row into more columns of the header. Any other row would then be too short.
+    later_lines = whole_header.split_in(line_ends)[1..]
+    if not has_rows and later_lines.any(line => has_commas_of_a_row(line)) {
+      fail stray_quote(header_line)
     }
   } catch csv.ParseError(e) {
     fail BadLog { line: e.line, reason: "{e.kind.message()}" }
@@ -69,12 +78,14 @@ fn next_row(edit reader: csv.Reader) -> Bool {
 
 // CSV makes one cell of all that lies between two quotes, even if they were meant as ditto marks.
 fn refuse_swallowed_rows(cells: [Text], line: Size) {
-  if cells.any(text => may_hold_a_row(text)) {
-    fail BadLog {
-      line,
-      reason: "a stray quote may have swallowed rows: a cell here runs over several lines, and has "
-        + "what looks like a row in it",
-    }
+  if cells.any(text => may_hold_a_row(text)) { fail stray_quote(line) }
+}
+
+fn stray_quote(line: Size) -> BadLog {
+  BadLog {
+    line,
+    reason: "a stray quote may have swallowed rows: a cell here runs over several lines, and has "
+      + "what looks like a row in it",
   }
 }
 
@@ -83,9 +94,11 @@ const cell_ends = ascii_set(",\r\n")
 
 fn may_hold_a_row(text: Str) -> Bool {
   text.find_in(line_ends) is not none
-    and text.count(",") >= columns.size - 1
+    and has_commas_of_a_row(text)
     and text.split_in(cell_ends).any(part => event_named(unicode.trim(part)) is not none)
 }
+
+fn has_commas_of_a_row(text: Str) -> Bool { text.count(",") >= columns.size - 1 }
 
 fn names_overturn(word: Str) -> Bool { word.equals_no_case_ascii("overturn") }
 

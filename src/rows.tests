@@ -210,6 +210,8 @@ test "a cell is refused if it has a line break, five commas and an event by itse
 test "swallowed rows are named as such, whatever else they make wrong with their row" {
   (text, line) = each(
     ("\n{header.trim()},\"\n2026-01-01,A,drop,,,,\"\n", 2),
+    ("{header.trim()},\"\n2026-01-01\",A,fail,1 mm,,,\n", 1),
+    ("{header.trim()},\"\n2026-01-01,A,\",1 mm,,,\n", 1),
     ("date,\"gauge,event,range,against,job\n2026-01-01,A,drop,\",,\n", 1),
     ("{header}2026-01-01,A,use,1 mm,,\"\n2026-01-02,A,use,1 mm,,\"\n", 2),
     ("{header}2026-01-01,\",use,1 mm,,J1\n2026-01-02,A,use,1 mm,,\"\n", 2),
@@ -222,4 +224,8 @@ test "swallowed rows are named as such, whatever else they make wrong with their
   }
 
   expect false
+}
+
+test "a column's name may run over several lines, beside one that's named after an event" {
+  expect read_all("{header.trim()},\"last\nseen\",use\n2026-01-01,A,drop,,,,,\n").size == 1
 }
