@@ -1264,3 +1264,59 @@ test "an error still counts at other values, for earlier work, and once it's mea
   ])
   with_tool(() => { expect assess(rows, " --csv") == expected })
 }
+
+test "a use's figures name its first three drops and adjustments, and every failure"
+    with scenarios {
+  rows = """
+    2026-01-05,S,pass,0..25 g,,,,
+    2026-02-01,S,use,10 g,,J1,,0.01 g
+    2026-02-02,S,adjust,,,,,
+    2026-02-03,S,use,10 g,,J2,,0.01 g
+    2026-02-04,S,adjust,,,,,
+    2026-02-05,S,adjust,,,,,
+    2026-02-06,S,adjust,,,,,
+    2026-06-01,S,fail,0..25 g,,,0.002 g,
+    2026-01-06,T,pass,0..25 g,S,,,
+    2026-02-01,T,use,10 g,,J3,,0.01 g
+    2026-07-01,T,fail,0..25 g,,,,
+    """
+  first_three = "error unknown (line 4) + unknown (line 6) + unknown (line 7)"
+  known = "0.002 g (line 9), margin 0.01 g"
+  good_check = "2026-01-05: S had its last good check, 0..25 g (line 2)"
+  expected = csv_of([
+    (
+      "J3",
+      "recall",
+      [
+        "10 g with T on 2026-02-01 (line 11): {first_three} + unknown (line 12) + more unknown + {known}",
+      ],
+      [
+        "2026-07-01: T failed its check, 0..25 g (line 12)",
+        "2026-02-01: T was used on the job, 10 g (line 11)",
+      ],
+    ),
+    (
+      "J1",
+      "review",
+      ["10 g with S on 2026-02-01 (line 3): {first_three} + more unknown + {known}"],
+      [
+        good_check,
+        "2026-02-02: S was adjusted with no check first (line 4)",
+        "2026-02-01: S was used on the job, 10 g (line 3)",
+      ],
+    ),
+    (
+      "J2",
+      "review",
+      [
+        "10 g with S on 2026-02-03 (line 5): error unknown (line 6) + unknown (line 7) + unknown (line 8) + {known}",
+      ],
+      [
+        good_check,
+        "2026-02-04: S was adjusted with no check first (line 6)",
+        "2026-02-03: S was used on the job, 10 g (line 5)",
+      ],
+    ),
+  ])
+  with_tool(() => { expect assess(rows, " --csv") == expected })
+}
