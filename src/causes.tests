@@ -85,7 +85,8 @@ test "each use's terms match a plain model, and its leads are the first of them"
   log = weighed_log_from(lines)
   reaches = by_use(log)
   for row, use in lines {
-    expected = if use.kind == :use { model.terms(lines, worlds, use) } else { [] }
+    all = if use.kind == :use { model.terms(lines, worlds, use) } else { [] }
+    (expected, _) = model.named_terms(all)
     expect reaches.has(EntryId(row)) == not expected.is_empty()
     reach = reaches.get(EntryId(row)) else continue
     expect terms_of(log, reach)

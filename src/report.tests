@@ -118,9 +118,14 @@ test "a weighed job has recall's uses in doubt, each with the model's figures" (
       plain.recalls.first_where(other => other.job == recall.job) else panic("it's listed")
     expected = measurement_lines(log, plain, unweighed).map(text => {
       use = lines[cited_line(text) - 2]
-      terms = model.terms(lines, worlds, use).map(((cause, size)) => {
+      (named, has_more) = model.named_terms(model.terms(lines, worlds, use))
+      var terms = named.map(((cause, size)) => {
         "{size.map(units => "{units} {use.unit()}") else "unknown"} (line {cause.number})"
       })
+
+      if has_more {
+        terms.insert(named.count(((_, size)) => size is none), "more unknown")
+      }
 
       margin = use.amount.map(units => "margin {units} {use.unit()}") else "no margin"
       "{text}: error {terms.join(" + ")}, {margin}"
