@@ -156,6 +156,9 @@ use ends with its figures, the unknown first and then the largest:
 
     in doubt: 60 mm with MIC-7 on 2026-03-09 (line 5): error 0.003 mm (line 6) + 0.002 mm (line 7), margin 0.004 mm
 
+The figures name only a use's first three drops and adjustments, by line. If any are left out, the
+term `more unknown` follows the unknown terms that are named.
+
 The job's chain begins with the first failure among its cited use's terms, or for `review` with the
 first term. `--from` and `--since` choose the jobs and the table, but each job is still weighed
 against every cause in the log.

@@ -68,7 +68,8 @@ pub fn assess(log: Logbook, scope: Scope) -> Findings {
 
   prove jobs_of(listed) == jobs_of(unweighed)
   listed.sort_by(recall => (Int(recall.evidence.verdict), recall.job))
-  Findings { doubtful_periods: chosen.doubtful_periods, recalls: listed, terms }
+  shortened = Set.of(reaches.keys().filter(use => reaches[use].tally.has_more))
+  Findings { doubtful_periods: chosen.doubtful_periods, recalls: listed, terms, shortened }
 }
 
 // Returns the same jobs, with the uses and values that any cause puts in doubt.

@@ -5,6 +5,7 @@ import ./chains
 import ./history as histories { History }
 import ./logbook { Entry, EntryId, GaugeId, Logbook }
 import ./ranges { Edge, Range }
+import ./rows { Event }
 import ./timeline { Cause, Role, Step }
 import ./when { When }
 
@@ -38,7 +39,7 @@ pub type Spread {
 pub data Group {
   gauges: List<GaugeId>,
   bands: List<Range>,
-  cutters: ProofOnly<List<GaugeId>>,  // the gauges whose histories made the cuts
+  cutters: List<GaugeId>,  // the gauges whose histories made the cuts
 }
 
 // Puts each gauge in one group. Those that share a unit share its bands, and so the work on their
@@ -80,7 +81,7 @@ fn Group.of(log: Logbook, gauges: [GaugeId]) -> Group {
   }
 
   blinding = gauges.flat_map(id => histories.blinding_ranges(log, id))
-  Group { gauges, bands: ranges.bands(cuts + blinding), cutters: proof_only(gauges) }
+  Group { gauges, bands: ranges.bands(cuts + blinding), cutters: gauges }
 }
 
 fn Group.split(self, log: Logbook) -> List<Group> {
@@ -142,6 +143,11 @@ fn with_references(log: Logbook, gauges: [GaugeId], max_rows: Int) -> List<Gauge
 
   found.sort_by_int(gauge => Int(gauge))
   found
+}
+
+// Returns false only if the group's gauges, and all that they rest on, have no such event.
+pub fn Group.rests_on_any(self, log: Logbook, is_wanted: fn(Event) -> Bool) -> Bool {
+  @cutters.any(gauge => gauge.history.any(id => is_wanted(id.event)))
 }
 
 pub fn Group.band(self, log: Logbook, range: Range) -> Band {
@@ -530,19 +536,25 @@ pub fn Spread.chain(self, band: Band, last: Doubt) -> Chain {
   }
 
   calibrations.reverse()
-  history = band.histories[doubt.gauge]
-  step = doubt.cause.step
-  shield = if history.roles[step] == :drop {
-    none
-  } else {
-    history.roles[..step].find_last_where(role => role.shields_earlier_work())
-  }
+  origin = doubt.place()
+  Chain { since: band.start_of_doubt(origin), origin: band.entry_at(origin), calibrations }
+}
 
-  Chain {
-    since: shield.map(at => history.entries[at]),
-    origin: history.entries[step],
-    calibrations,
-  }
+// Returns the chain from a cause to its own gauge's work.
+pub fn Band.direct_chain(self, log: Logbook, origin: EntryId) -> Chain {
+  gauge = origin.gauge
+  step = @histories[gauge].entries.partition_point(
+    id => log.place_in_time(id) < log.place_in_time(origin)
+  )
+  Chain { since: @start_of_doubt(Place { gauge, step }), origin, calibrations: [] }
+}
+
+// Returns where the doubt before a failure or an adjustment stops, if anywhere.
+fn Band.start_of_doubt(self, origin: Place) -> EntryId? {
+  history = @histories[origin.gauge]
+  if history.roles[origin.step] == :drop { return none }
+  shield = try history.roles[..origin.step].find_last_where(role => role.shields_earlier_work())
+  history.entries[shield]
 }
 
 // The entry behind a doubt, and the reference that the doubt came from if it's inherited.

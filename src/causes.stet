@@ -1,4 +1,5 @@
-// Follows each failure, drop and blind adjustment by itself, to find all those that reach a use.
+// Finds the failures, drops and blind adjustments that reach each use. Each failure is followed by
+// itself.
 part unknowns, proofs/causes
 
 import ./band as bands { Band, Chain, Group, Spread }
@@ -7,7 +8,7 @@ import ./flows { ByPeriod }
 import ./history { History }
 import ./logbook { EntryId, GaugeId, Logbook }
 import ./ranges { Edge }
-import ./timeline
+import ./timeline { Step }
 import ./weighing { Tally, Term }
 
 // A cause, and its chain to a use.
@@ -65,7 +66,11 @@ pub fn by_use(log: Logbook) -> Reaches {
   unsound = unsound_failures(log)
   groups = bands.groups(log)
   var reaches = unknowns_by_use(log, groups)
-  leading = Set.of(reaches.filter_map((_, reach) => reach.tally.terms().first()?.origin))
+  leading = Set.of(
+    reaches.filter_map(
+      (_, reach) => reach.tally.terms().first_where(term => term.is_failure)?.origin
+    )
+  )
   for at, group in groups {
     invariant every link: Link {
       if misses(reaches, log, unsound, link) {
@@ -73,6 +78,7 @@ pub fn by_use(log: Logbook) -> Reaches {
       }
     }
 
+    if not group.rests_on_any(log, event => event == :failed) { continue }
     spec earlier = reaches
     for number, range in group.bands {
       invariant have_real_chains(log, reaches) and keeps(earlier, reaches)
@@ -140,7 +146,7 @@ fn add_gauge(
   claim have_real_chains(log, reaches) and keeps(old reaches, reaches)
   claim has_own_causes(reaches, log, band, unsound, gauge)
 
-  own = own_causes(log, band, gauge, unsound)
+  own = own_failures(log, band, gauge, unsound)
   var outweighed = Set<Size>(), unsized_uses = Set<EntryId>()
   for at, (step, term) in own {
     invariant have_real_chains(log, reaches) and keeps(old reaches, reaches)
@@ -163,8 +169,8 @@ fn add_gauge(
   }
 }
 
-// Returns the gauge's causes that count in this band, by rank, each with its step in the history.
-fn own_causes(
+// Returns the gauge's failures in this band, by rank, each with its step in the history.
+fn own_failures(
   log: Logbook,
   band: Band,
   gauge: GaugeId,
@@ -177,7 +183,7 @@ fn own_causes(
   }
 
   claim every step, origin in band.histories[gauge].entries {
-    if timeline.is_counted(band.histories[gauge].roles, step) {
+    if band.histories[gauge].roles[step] == :failure {
       expected_term(log, origin, unsound) is some(term) and result.has((step, term))
     }
   }
@@ -191,17 +197,16 @@ fn own_causes(
   history = band.histories[gauge]
   var found = List<(Size, Term)>()
   for step, origin in history.entries {
-    if not timeline.counts(history.roles, step) { continue }
-    is_failure = origin.event == :failed
-    size = if is_failure and not unsound.has(origin) { log.errors.get(origin) } else { none }
-    found.push((step, Term { origin, gauge, is_failure, size }))
+    if history.roles[step] != :failure { continue }
+    size = if unsound.has(origin) { none } else { log.errors.get(origin) }
+    found.push((step, Term { origin, gauge, is_failure: true, size }))
   }
 
   found.sort_by(((_, term)) => term.rank())
   found
 }
 
-// Adds a cause to each use that it reaches within one band. If it has a size, the uses where that
+// Adds a failure to each use that it reaches within one band. If it has a size, the uses where that
 // doesn't apply are added to `unsized_uses`.
 fn follow(
   edit reaches: Reaches,
@@ -281,9 +286,8 @@ fn add_use(
   if is_unsized { unsized_uses.add(use) } else { _ = reach.tally.add(term) }
 
   cited = if is_unsized { term.unsized() } else { term }
-  edit lead = if term.is_failure { reach.first_failure } else { reach.first_other }
-  if lead is not some(first) or cited.rank() < first.term.rank() {
-    lead = Lead { term: cited, chain: spread.chain(band, doubt) }
+  if reach.first_failure is not some(first) or cited.rank() < first.term.rank() {
+    reach.first_failure = Lead { term: cited, chain: spread.chain(band, doubt) }
   }
 }
 

@@ -86,12 +86,13 @@ test "each use's terms match a plain model, and its leads are the first of them"
   reaches = by_use(log)
   for row, use in lines {
     all = if use.kind == :use { model.terms(lines, worlds, use) } else { [] }
-    (expected, _) = model.named_terms(all)
+    (expected, has_more) = model.named_terms(all)
     expect reaches.has(EntryId(row)) == not expected.is_empty()
     reach = reaches.get(EntryId(row)) else continue
     expect terms_of(log, reach)
       == expected.map(((cause, size)) => "{cause.number}: {size.map(units => "{units}") else "?"}")
 
+    expect reach.tally.has_more == has_more
     terms = reach.tally.terms()
     expect reach.first_failure?.term == terms.first_where(term => term.is_failure)
     expect reach.first_other?.term == terms.first_where(term => not term.is_failure)

@@ -136,6 +136,7 @@ pub data Findings {
   doubtful_periods: List<RangedPeriod>,
   recalls: List<Recall>,
   terms: Map<EntryId, List<Term>>? = none,  // for each use in doubt, if the jobs were weighed
+  shortened: Set<EntryId> = Set(),  // the uses whose terms leave out some drops or adjustments
 }
 
 pub fn investigate(log: Logbook, scope: Scope) -> Findings {

@@ -129,11 +129,15 @@ fn amount_text(log: Logbook, gauge: GaugeId, amount: Amount) -> Text {
   "{ranges.amount_text(amount)} {unit}"
 }
 
-fn figures_text(log: Logbook, use: EntryId, terms: [Term]) -> Text {
-  errors = terms.map(term => {
+fn figures_text(log: Logbook, use: EntryId, terms: [Term], has_more: Bool) -> Text {
+  var errors = terms.map(term => {
     size = term.size.map(amount => amount_text(log, term.gauge, amount)) else "unknown"
     "{size} (line {term.origin.line})"
   })
+
+  if has_more {
+    errors.insert(terms.count(term => term.size is none), "more unknown")
+  }
 
   margin = log.margins.get(use).map(amount => "margin {amount_text(log, use.gauge, amount)}")
     else "no margin"
@@ -145,7 +149,10 @@ fn measurement_lines(log: Logbook, findings: Findings, recall: Recall) -> List<T
   recall.measurements.entry_list().sorted_by(use => log.place_in_time(use.key)).map(use => {
     entry = log.entries[use.key]
     values = use.value.map(range => range_text(log, entry.gauge, range)).join(" and ")
-    figures = findings.terms.map(terms => ": {figures_text(log, use.key, terms[use.key])}") else ""
+    has_more = findings.shortened.has(use.key)
+    figures = findings.terms.map(
+      terms => ": {figures_text(log, use.key, terms[use.key], has_more)}"
+    ) else ""
     "{values} with {entry.gauge.name} on {entry.when} (line {entry.line}){figures}"
   })
 }

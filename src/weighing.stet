@@ -21,22 +21,31 @@ pub spec fn Term.stands_for(self, cause: Term) -> Bool {
   }
 }
 
-// Each unknown cause has a term of its own, and a gauge's known sizes share one.
+// Each failure of unknown size has a term of its own, and a gauge's known sizes share one.
 type Slot = unknown(Term) | known(GaugeId)
 
 fn Term.slot(self) -> Slot {
   if @size is none { :unknown(self) } else { :known(@gauge) }
 }
 
+const max_others = 3
+
 // Collects the causes that reach one use, in any order and any number of times.
-pub type Tally { slots: Map<Slot, Term> }
-  claim every slot, term in @slots { term.slot() == slot }
+pub type Tally {
+  failures: Map<Slot, Term> = Map(),
+  others: List<Term> = [],              // the first few drops and adjustments, in the log's order
+  pub readonly has_more: Bool = false,  // whether any of those were left out
+}
+  claim every slot, term in @failures { term.slot() == slot and term.is_failure }
+  claim every term in @others { not term.is_failure }
+  claim not @has_more or not @others.is_empty()
 
 pub spec fn Tally.covers(self, cause: Term) -> Bool {
-  @slots.get(cause.slot()) is some(term) and term.stands_for(cause)
+  if not cause.is_failure { return @names(cause) or @has_more }
+  @failures.get(cause.slot()) is some(term) and term.stands_for(cause)
 }
 
-pub fn Tally.new() -> Tally { Tally { slots: Map() } }
+pub spec fn Tally.names(self, other: Term) -> Bool { @others.has(other) }
 
 pub spec fn Tally.includes(self, other: Tally) -> Bool {
   every cause: Term {
@@ -44,44 +53,81 @@ pub spec fn Tally.includes(self, other: Tally) -> Bool {
   }
 }
 
-pub fn Tally.is_empty(self) -> Bool { @slots.is_empty() }
+pub fn Tally.new() -> Tally { Tally {} }
 
-// Says whether it has this cause with no size.
-pub fn Tally.has_unsized(self, cause: Term) -> Bool {
-  claim result == @covers(cause.unsized())
+pub fn Tally.is_empty(self) -> Bool { @failures.is_empty() and @others.is_empty() }
 
-  @slots.has(:unknown(cause.unsized()))
+pub fn Tally.first_other(self) -> Term? { @others.first() }
+
+// Says whether it has this failure with no size.
+pub fn Tally.has_unsized(self, failure: Term) -> Bool {
+  claim if failure.is_failure { result == @covers(failure.unsized()) }
+
+  @failures.has(:unknown(failure.unsized()))
 }
 
 // Returns true if that changed anything.
 pub fn Tally.add(edit self, cause: Term) -> Bool {
+  claim @includes(old self) and @covers(cause)
   claim every other: Term {
-    @covers(other) == ((old self).covers(other) or cause.stands_for(other))
+    if other.is_failure {
+      @covers(other) == ((old self).covers(other) or cause.stands_for(other))
+    } else if @names(other) {
+      (old self).names(other) or other == cause
+    }
   }
 
   claim result or identical(self, old self)
 
-  if @slots.get(cause.slot()) is some(kept) and kept.rank() <= cause.rank() { return false }
-  @slots[cause.slot()] = cause
+  if not cause.is_failure {
+    if @others.has(cause) { return false }
+    at = @others.count(other => other.origin < cause.origin)
+    if at == max_others { return not replace(edit @has_more, true) }
+    @others.insert(at, cause)
+    if @others.size > max_others {
+      @others.truncate(max_others)
+      @has_more = true
+    }
+
+    return true
+  }
+
+  if @failures.get(cause.slot()) is some(kept) and kept.rank() <= cause.rank() { return false }
+  @failures[cause.slot()] = cause
   true
 }
 
 pub fn Tally.add_all(edit self, other: Tally) -> Bool {
   claim @includes(old self) and @includes(other)
+  claim every term: Term {
+    if @names(term) { (old self).names(term) or other.names(term) }
+  }
+
   claim result or identical(self, old self)
 
   var has_changed = false
-  for _, cause in other.slots {
+  for _, cause in other.failures {
     if @add(cause) { has_changed = true }
   }
 
+  for cause in other.others {
+    if @add(cause) { has_changed = true }
+  }
+
+  if other.has_more and not replace(edit @has_more, true) { has_changed = true }
   has_changed
 }
 
 pub fn Tally.terms(self) -> List<Term> {
-  claim every cause: Term { @covers(cause) == result.any(term => term.stands_for(cause)) }
+  claim every cause: Term {
+    (if cause.is_failure { @covers(cause) } else { @names(cause) })
+      == result.any(term => term.stands_for(cause))
+  }
 
-  @slots.values().sorted_by(term => term.rank())
+  // A drop or an adjustment that's left out still leaves one that's named.
+  claim if @has_more { result.any(term => not term.is_failure) }
+
+  (@failures.values() + @others).sorted_by(term => term.rank())
 }
 
 // Every size is known, and their sum is within the margin.

@@ -18,6 +18,23 @@ test "the unknown come first, then each gauge's largest, with ties in the log's 
   expect tally.terms() == kept
 }
 
+test "a tally names its first three drops and adjustments, and every failure" (seed: u64) {
+  var rng = random.new(seed), tally = Tally.new(), other = Tally.new()
+  drops = each(0..=5)
+  var causes = List.filled_by(drops, row => dropped(2 * row, row))
+    + List.filled_by(5, row => failure(2 * row + 1, 0, none))
+  expected = causes.filter(term => term.is_failure or Int(term.origin) <= 4)
+  causes.extend(copy causes)
+  rng.shuffle(edit causes)
+  for cause in causes {
+    _ = if rng.below(2) == 0 { tally.add(cause) } else { other.add(cause) }
+  }
+
+  _ = tally.add_all(other)
+  expect tally.terms() == expected.sorted_by(term => term.origin) and tally.has_more == (drops > 3)
+  expect not tally.add_all(other)
+}
+
 test "a sum that just meets the margin is accepted, and one that's more is recalled" {
   terms = [failure(0, 0, 200), failure(1, 1, 100)]
   expect verdict_for(terms, each(300, 301)) == :accept
