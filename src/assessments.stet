@@ -17,7 +17,7 @@ spec fn is_allowed_for(log: Logbook, cause: EntryId, terms: [Term]) -> Bool {
 }
 
 // Each use in doubt has known terms that add up to no more than its margin. They allow for every
-// cause that counts at any of the job's uses.
+// cause that counts at any of the job's uses, and none of those came by an unmeasured adjustment.
 spec fn is_safe(log: Logbook, recall: Recall, terms: Map<EntryId, List<Term>>) -> Bool {
   (every use, _ in recall.measurements {
     terms.get(use) is some(own) and weighing.is_borne(own, log.margins.get(use))
@@ -25,7 +25,9 @@ spec fn is_safe(log: Logbook, recall: Recall, terms: Map<EntryId, List<Term>>) -
     and every link: Link {
       if chains.counts_at(log, link.cause, link.use, link.value)
           and log.entries[link.use].job == recall.job {
-        recall.measurements.has(link.use) and is_allowed_for(log, link.cause, terms[link.use])
+        recall.measurements.has(link.use)
+          and is_allowed_for(log, link.cause, terms[link.use])
+          and not chains.follows_unmeasured(log, link.cause, link.use, link.value)
       }
     }
 }
@@ -47,7 +49,7 @@ pub fn assess(log: Logbook, scope: Scope) -> Findings {
 
   chosen = recalls.investigate(log, scope)
   var listed = take chosen.recalls
-  if scope != Scope {} { listed = without_scope(log, listed) }
+  if scope.gauge is not none or scope.since is not none { listed = without_scope(log, listed) }
 
   reaches = causes.by_use(log)
   terms = terms_by_use(reaches)
@@ -86,7 +88,8 @@ fn terms_by_use(reaches: Reaches) -> Map<EntryId, List<Term>> {
   claim every use: EntryId {
     every cause: Term {
       if causes.covers(reaches, use, cause) {
-        result.get(use) is some(terms) and terms.any(term => term.stands_for(cause))
+        result.get(use) is some(terms)
+          and terms.any(term => term.stands_for(cause) or not (cause.is_failure or term.is_failure))
       }
     }
   }

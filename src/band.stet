@@ -24,7 +24,7 @@ pub type Band {
 // One of a gauge's periods, and the step in its history that puts it in doubt.
 pub data Doubt { gauge: GaugeId, period: Size, cause: Cause }
 
-fn Doubt.place(self) -> Place { Place { gauge: @gauge, step: @cause.step } }
+pub fn Doubt.place(self) -> Place { Place { gauge: @gauge, step: @cause.step } }
 
 // How far the doubt from some chosen entries reaches.
 pub type Spread {
@@ -67,7 +67,16 @@ pub fn groups(log: Logbook) -> List<Group> {
     by_unit.get_or_insert(gauge.extent?.unit, []).push(id)
   }
 
-  by_unit.values().flat_map(gauges => Group.of(log, gauges).split(log))
+  var found = List<Group>()
+  units = by_unit.values()
+  for at, gauges in units {
+    invariant every group in found { group.is_from(log) }
+    invariant every done in units[..at] { are_grouped(done, found) }
+
+    found.append(Group.of(log, gauges).split(log))
+  }
+
+  found
 }
 
 fn Group.of(log: Logbook, gauges: [GaugeId]) -> Group {
@@ -87,9 +96,7 @@ fn Group.of(log: Logbook, gauges: [GaugeId]) -> Group {
 fn Group.split(self, log: Logbook) -> List<Group> {
   proved require @is_from(log)
   claim every group in result { group.is_from(log) }
-  claim every gauge in @gauges {
-    any group in result { group.gauges.has(gauge) }
-  }
+  claim are_grouped(@gauges, result)
 
   var found = List<Group>(), rest = List<GaugeId>()
   for gauge in @gauges {
@@ -120,9 +127,7 @@ fn Group.cheaper_alone(self, log: Logbook, gauge: GaugeId) -> Group? {
 // have too many rows.
 fn with_references(log: Logbook, gauges: [GaugeId], max_rows: Int) -> List<GaugeId>? {
   claim if result is some(found) {
-    has_references(log, found) and is_among(gauges, found) and every other: List<GaugeId> {
-      if has_references(log, other) and is_among(gauges, other) { is_among(found, other) }
-    }
+    has_references(log, found) and is_among(gauges, found) and are_needed(log, gauges, found)
   }
 
   var found = copy gauges, is_found = SideTable<GaugeId, Bool>.filled(log.gauges, false)
@@ -130,14 +135,42 @@ fn with_references(log: Logbook, gauges: [GaugeId], max_rows: Int) -> List<Gauge
 
   var done = 0, rows = 0
   while found.get(done) is some(gauge) {
+    invariant 0 <= done <= found.size and is_search(log, gauges, found, is_found.items)
+    invariant every id: EntryId {
+      if log.entries.get(Int(id)) is some(row)
+          and found[..done].has(row.gauge)
+          and row.event != :used {
+        is_among(row.references, found)
+      }
+    }
+
     rows += gauge.history.size
     if rows > max_rows { return none }
-    for id in gauge.history {
-      for reference in id.references {
+    spec earlier = found
+    for number, id in gauge.history {
+      invariant is_search(log, gauges, found, is_found.items)
+      invariant earlier.size <= found.size and found[..earlier.size] == earlier
+      invariant every other in log.gauges[gauge].history[..number] {
+        is_among(log.entries[other].references, found)
+      }
+
+      spec before = found
+      for at, reference in id.references {
+        invariant is_search(log, gauges, found, is_found.items)
+        invariant before.size <= found.size and found[..before.size] == before
+        invariant is_among(log.entries[id].references[..at], found)
+
         if not replace(edit is_found[reference], true) { found.push(reference) }
       }
     }
 
+    prove every id: EntryId {
+      if log.entries.get(Int(id)) is some(row) and row.gauge == gauge and row.event != :used {
+        is_among(row.references, found)
+      }
+    }
+
+    prove found[..done + 1] == earlier[..done] + [gauge] and is_among(earlier, found)
     done += 1
   }
 
@@ -145,8 +178,26 @@ fn with_references(log: Logbook, gauges: [GaugeId], max_rows: Int) -> List<Gauge
   found
 }
 
-// Returns false only if the group's gauges, and all that they rest on, have no such event.
+// Returns false only if no chain to the group's gauges begins at a gauge with such an event.
 pub fn Group.rests_on_any(self, log: Logbook, is_wanted: fn(Event) -> Bool) -> Bool {
+  proved require @is_from(log)
+  claim every rows: List<EntryId> {
+    every value: Edge {
+      if chains.is_chain(log, rows, value) and @gauges.has(log.entries[rows[rows.size - 1]].gauge) {
+        every id: EntryId {
+          if log.entries.get(Int(id)) is some(row)
+              and row.gauge == log.entries[rows[0]].gauge
+              and row.event != :used
+              and is_wanted(row.event) {
+            result
+          }
+        }
+      }
+    }
+  } by {
+    stays_among(log, @cutters, rows, value, 0)
+  }
+
   @cutters.any(gauge => gauge.history.any(id => is_wanted(id.event)))
 }
 
@@ -542,6 +593,8 @@ pub fn Spread.chain(self, band: Band, last: Doubt) -> Chain {
 
 // Returns the chain from a cause to its own gauge's work.
 pub fn Band.direct_chain(self, log: Logbook, origin: EntryId) -> Chain {
+  claim result.origin == origin and result.calibrations.is_empty()
+
   gauge = origin.gauge
   step = @histories[gauge].entries.partition_point(
     id => log.place_in_time(id) < log.place_in_time(origin)

@@ -11,8 +11,23 @@ spec fn is_among(gauges: [GaugeId], others: [GaugeId]) -> Bool {
 }
 
 spec fn has_references(log: Logbook, gauges: [GaugeId]) -> Bool {
-  every row in log.entries {
-    if gauges.has(row.gauge) and row.event != :used { is_among(row.references, gauges) }
+  every id: EntryId {
+    if log.entries.get(Int(id)) is some(row) and gauges.has(row.gauge) and row.event != :used {
+      is_among(row.references, gauges)
+    }
+  }
+}
+
+// Any list that has the first gauges, and all of its own references, has the others.
+spec fn are_needed(log: Logbook, gauges: [GaugeId], others: [GaugeId]) -> Bool {
+  every list: List<GaugeId> {
+    if has_references(log, list) and is_among(gauges, list) { is_among(others, list) }
+  }
+}
+
+spec fn are_grouped(gauges: [GaugeId], groups: [Group]) -> Bool {
+  every gauge in gauges {
+    any group in groups { group.gauges.has(gauge) }
   }
 }
 
@@ -42,8 +57,11 @@ pub spec fn Band.is_ready(self, log: Logbook) -> Bool {
     and @is_settled(log)
     and is_undivided(log, @gauges, @range)
     and (every gauge in @judged { @gauges.has(gauge) })
-    and every row in log.entries {
-      if @gauges.has(row.gauge) and row.event != :used and row.range.overlaps(@range) {
+    and every id: EntryId {
+      if log.entries.get(Int(id)) is some(row)
+          and @gauges.has(row.gauge)
+          and row.event != :used
+          and row.range.overlaps(@range) {
         every reference in row.references { @gauges.has(reference) }
       }
     }
@@ -110,13 +128,13 @@ pub spec fn Band.may_fall_in(self, log: Logbook, when: When, gauge: GaugeId, per
 }
 
 // By the rules for one gauge, the doubt's cause reaches its period.
-spec fn Band.casts(self, doubt: Doubt) -> Bool {
+pub spec fn Band.casts(self, doubt: Doubt) -> Bool {
   @histories.items.get(Int(doubt.gauge)) is some(history)
     and timeline.can_reach(history.roles, doubt.cause, doubt.period)
 }
 
 // The calibration at this place may have been made against this gauge, in this period.
-spec fn Band.passes_on(self, log: Logbook, gauge: GaugeId, period: Size, place: Place) -> Bool {
+pub spec fn Band.passes_on(self, log: Logbook, gauge: GaugeId, period: Size, place: Place) -> Bool {
   relies_on(log, @histories.items, place, gauge)
     and row_at(log, @histories.items, place) is some(row)
     and @may_fall_in(log, row.when, gauge, period)

@@ -1,14 +1,14 @@
 // Finds the failures, drops and blind adjustments that reach each use. Each failure is followed by
 // itself.
-part unknowns, proofs/causes
+part unknowns, proofs/causes, proofs/unknowns
 
-import ./band as bands { Band, Chain, Group, Spread }
+import ./band as bands { Band, Chain, Doubt, Group, Spread }
 import ./chains
 import ./flows { ByPeriod }
-import ./history { History }
+import ./history as histories { History }
 import ./logbook { EntryId, GaugeId, Logbook }
 import ./ranges { Edge }
-import ./timeline { Step }
+import ./timeline { Cause, Role }
 import ./weighing { Tally, Term }
 
 // A cause, and its chain to a use.
@@ -63,15 +63,23 @@ pub fn by_use(log: Logbook) -> Reaches {
     }
   }
 
+  // A cause has no size at a use for which nothing has measured it.
+  claim every link: Link {
+    if chains.is_unsized_at(log, link.cause, link.use, link.value) {
+      any term: Term {
+        is_term_for(log, link.cause, term) and term.size is none and covers(result, link.use, term)
+      }
+    }
+  }
+
   unsound = unsound_failures(log)
   groups = bands.groups(log)
   var reaches = unknowns_by_use(log, groups)
-  leading = Set.of(
-    reaches.filter_map(
-      (_, reach) => reach.tally.terms().first_where(term => term.is_failure)?.origin
-    )
-  )
+  prove every link: Link { not misses_unsized(reaches, log, link) }
+  spec unknowns = reaches
+  leading = first_failures(reaches)
   for at, group in groups {
+    invariant have_real_chains(log, reaches) and keeps(unknowns, reaches)
     invariant every link: Link {
       if misses(reaches, log, unsound, link) {
         every done in groups[..at] { not link.is_with(log, done.gauges) }
@@ -95,6 +103,13 @@ pub fn by_use(log: Logbook) -> Reaches {
   reaches
 }
 
+// Returns each failure that's the first at some use.
+fn first_failures(reaches: Reaches) -> Set<EntryId> {
+  Set.of(reaches.filter_map((_, reach) => {
+    reach.tally.terms().first_where(term => term.is_failure)?.origin
+  }))
+}
+
 fn add_band(
   edit reaches: Reaches,
   log: Logbook,
@@ -105,22 +120,20 @@ fn add_band(
   proved require log.is_in_order(), band.is_ready(log), have_real_chains(log, reaches)
   claim have_real_chains(log, reaches) and keeps(old reaches, reaches)
   claim every link: Link {
-    if link.is_with(log, band.judged.keys()) and band.range.has(link.value) {
-      not misses(reaches, log, unsound, link)
-    }
+    if link.is_in(log, band) { not misses(reaches, log, unsound, link) }
   }
 
   for at, gauge in band.gauges {
     invariant have_real_chains(log, reaches) and keeps(old reaches, reaches)
-    invariant every done in band.gauges[..at] { has_own_causes(reaches, log, band, unsound, done) }
+    invariant every done in band.gauges[..at] {
+      has_own_failures(reaches, log, band, unsound, done)
+    }
 
     add_gauge(edit reaches, log, band, unsound, leading, gauge)
   }
 
   prove every link: Link {
-    if link.is_with(log, band.judged.keys())
-        and band.range.has(link.value)
-        and chains.counts_at(log, link.cause, link.use, link.value) {
+    if link.is_in(log, band) and chains.counts_at(log, link.cause, link.use, link.value) {
       not misses(reaches, log, unsound, link)
     }
   } by {
@@ -144,7 +157,7 @@ fn add_gauge(
 ) {
   proved require log.is_in_order(), band.is_ready(log), have_real_chains(log, reaches)
   claim have_real_chains(log, reaches) and keeps(old reaches, reaches)
-  claim has_own_causes(reaches, log, band, unsound, gauge)
+  claim has_own_failures(reaches, log, band, unsound, gauge)
 
   own = own_failures(log, band, gauge, unsound)
   var outweighed = Set<Size>(), unsized_uses = Set<EntryId>()
@@ -153,7 +166,8 @@ fn add_gauge(
     invariant every done in own[..at] { has_followed(reaches, log, band, done.0, done.1) }
     invariant every later in at..own.size {
       every period in outweighed {
-        own[later].1.size is not none and has_left(reaches, log, band, period, own[later].1)
+        own[later].1.size is not none
+          and has_left(reaches, unsized_uses, log, band, period, own[later].1)
       }
     }
 
@@ -161,11 +175,47 @@ fn add_gauge(
       periods = timeline.periods_reached(band.histories[gauge].roles, step)
       adds_nothing = periods.all(period => outweighed.has(period))
         and unsized_uses.all(use => reaches[use].tally.has_unsized(term))
+      prove if adds_nothing { has_followed(reaches, log, band, step, term) } by {
+        prove every period in periods { has_left(reaches, unsized_uses, log, band, period, term) }
+        prove every use in unsized_uses { covers(reaches, use, term.unsized()) }
+      }
+
       if adds_nothing and not leading.has(term.origin) { continue }
       outweighed.extend(periods)
     }
 
+    spec earlier = reaches
+    spec earlier_uses = unsized_uses
     follow(edit reaches, edit unsized_uses, log, band, step, term)
+    prove has_followed(reaches, log, band, step, term)
+    prove every done in own[..at] { has_followed(reaches, log, band, done.0, done.1) }
+    prove every period: Size {
+      every other: Term {
+        if has_left(earlier, earlier_uses, log, band, period, other) {
+          has_left(reaches, unsized_uses, log, band, period, other)
+        }
+      }
+    }
+
+    prove every period: Size {
+      if timeline.can_reach(
+        band.histories[gauge].roles,
+        Cause { step, is_inherited: false },
+        period,
+      ) {
+        has_left(reaches, unsized_uses, log, band, period, term)
+      }
+    }
+
+    prove every period: Size {
+      every other: Term {
+        if other.is_failure
+            and term.stands_for(other)
+            and has_left(reaches, unsized_uses, log, band, period, term) {
+          has_left(reaches, unsized_uses, log, band, period, other)
+        }
+      }
+    }
   }
 }
 
@@ -179,7 +229,9 @@ fn own_failures(
   proved require band.is_from(log)
   claim Int(gauge) < band.histories.items.size
   claim every (step, term) in result {
-    term.gauge == gauge and band.histories[gauge].entries.get(step) == term.origin
+    term.is_failure
+      and term.gauge == gauge
+      and band.histories[gauge].entries.get(step) == term.origin
   }
 
   claim every step, origin in band.histories[gauge].entries {
@@ -219,8 +271,14 @@ fn follow(
   proved require log.is_in_order(), band.is_ready(log), have_real_chains(log, reaches)
   proved require band.histories.items.get(Int(term.gauge)) is some(history)
     and history.entries.get(step) == term.origin
+    and term.is_failure
   claim have_real_chains(log, reaches) and keeps(old reaches, reaches)
-  claim has_followed(reaches, log, band, step, term)
+  claim unsized_uses.has_all(old unsized_uses)
+  claim every use: EntryId {
+    if is_use_in(log, band, use) and band.links(log, term.gauge, step, log.entries[use]) {
+      has_added(reaches, unsized_uses, use, term)
+    }
+  }
 
   line = band.histories[term.gauge].entries[step].line
   spread = band.spread_from(log, [term.gauge], row => row.gauge == term.gauge and row.line == line)
@@ -228,17 +286,19 @@ fn follow(
   for at, gauge in gauges {
     invariant every use: EntryId {
       if is_found(log, band, spread, use) and gauges[..at].has(log.entries[use].gauge) {
-        covers(reaches, use, term)
+        has_added(reaches, unsized_uses, use, term)
       }
     }
 
     if not band.judged.has(gauge) { continue }
     work = spread.work_near_doubt(band, log, gauge)
     spec earlier = reaches
+    spec earlier_uses = unsized_uses
     for done, use in work {
+      invariant unsized_uses.has_all(earlier_uses)
       invariant have_real_chains(log, reaches) and keeps(earlier, reaches)
       invariant every other in work[..done] {
-        if is_found(log, band, spread, other) { covers(reaches, other, term) }
+        if is_found(log, band, spread, other) { has_added(reaches, unsized_uses, other, term) }
       }
 
       add_use(edit reaches, edit unsized_uses, log, band, spread, term, use)
@@ -272,10 +332,12 @@ fn add_use(
   use: EntryId,
 ) {
   proved require band.is_ready(log),
+    term.is_failure,
     spread.is_sound(band, log, _ => true),
     have_real_chains(log, reaches)
   claim have_real_chains(log, reaches) and keeps(old reaches, reaches)
-  claim if is_found(log, band, spread, use) { covers(reaches, use, term) }
+  claim if is_found(log, band, spread, use) { has_added(reaches, unsized_uses, use, term) }
+  claim unsized_uses.has_all(old unsized_uses)
 
   if use.event != :used or not use.range.overlaps(band.range) { return }
   doubt = spread.doubt_at(band, log, use.gauge, use.when) else return

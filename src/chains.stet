@@ -171,3 +171,52 @@ pub spec fn counts_at(log: Logbook, cause: EntryId, use: EntryId, value: Edge) -
       and is_unbroken(log, rows, value)
   }
 }
+
+// The gauge was adjusted after this failure with no pass in between, and another adjustment comes
+// before any pass or failure after that.
+pub spec fn is_unmeasured(
+  log: Logbook,
+  failure: EntryId,
+  adjustment: EntryId,
+  value: Edge,
+) -> Bool {
+  event_beside(log, failure, adjustment, value) == :adjusted
+    and precedes(log.entries, failure, adjustment)
+    and (every pass: EntryId {
+      if is_pass_beside(log, failure, pass, value) and precedes(log.entries, failure, pass) {
+        not precedes(log.entries, pass, adjustment)
+      }
+    })
+    and every check: EntryId {
+      if (is_pass_beside(log, failure, check, value)
+            or event_beside(log, failure, check, value) == :failed)
+          and precedes(log.entries, adjustment, check) {
+        any other: EntryId {
+          event_beside(log, failure, other, value) == :adjusted
+            and precedes(log.entries, adjustment, other)
+            and precedes(log.entries, other, check)
+        }
+      }
+    }
+}
+
+// An unbroken chain leads from the failure to the use, by way of work that may have followed an
+// unmeasured adjustment.
+pub spec fn follows_unmeasured(log: Logbook, failure: EntryId, use: EntryId, value: Edge) -> Bool {
+  log.entries.get(Int(failure))?.event == :failed and any rows: List<EntryId> {
+    rows.first() == failure
+      and rows.last() == use
+      and is_chain(log, rows, value)
+      and is_unbroken(log, rows, value)
+      and any adjustment: EntryId {
+        is_unmeasured(log, failure, adjustment, value)
+          and lasts_until(log, adjustment, log.entries[rows[1]].when, value)
+      }
+  }
+}
+
+// The cause counts at the use, and nothing has measured what it did there.
+pub spec fn is_unsized_at(log: Logbook, cause: EntryId, use: EntryId, value: Edge) -> Bool {
+  counts_at(log, cause, use, value)
+    and (log.entries[cause].event != :failed or follows_unmeasured(log, cause, use, value))
+}

@@ -1,6 +1,8 @@
 // Carries causes of unknown size down every chain at once, within one band. That takes about as
 // long for thousands of them as a spread does for one.
-import ./band { Band }
+part proofs/flows
+
+import ./band as bands { Band, Doubt, Place }
 import ./logbook { GaugeId, Logbook }
 import ./timeline { Role }
 import ./weighing { Tally, Term }
@@ -13,12 +15,49 @@ pub spec fn covers(tallies: ByPeriod, gauge: GaugeId, period: Size, term: Term) 
   tallies.get(gauge) is some(list) and list.get(period) is some(tally) and tally.covers(term)
 }
 
+pub spec fn reaches(
+  own: ByPeriod,
+  inherited: ByPeriod,
+  gauge: GaugeId,
+  period: Size,
+  term: Term,
+) -> Bool {
+  covers(own, gauge, period, term) or covers(inherited, gauge, period, term)
+}
+
+pub spec fn names(tallies: ByPeriod, gauge: GaugeId, period: Size, term: Term) -> Bool {
+  tallies.get(gauge) is some(list) and list.get(period) is some(tally) and tally.names(term)
+}
+
+// What reaches the start of a path reaches its end, however long it is.
+pub spec fn follows_paths(log: Logbook, band: Band, own: ByPeriod, inherited: ByPeriod) -> Bool {
+  every path: List<Doubt> {
+    every term: Term {
+      if band.is_path(log, path) and covers(own, path[0].gauge, path[0].period, term) {
+        reaches(own, inherited, path[path.size - 1].gauge, path[path.size - 1].period, term)
+      }
+    }
+  }
+}
+
 // Gives each period the causes that set out from an earlier step, with no good pass since.
 pub fn forward(roles: [Role], starts: Map<Size, Tally>) -> List<Tally> {
   claim result.size == roles.size + 1
   claim every step, start in starts {
     every period in step + 1..=roles.size {
       if every at in step + 1..period { roles[at] != :good_pass } { result[period].includes(start) }
+    }
+  }
+
+  claim every period, tally in result {
+    every term: Term {
+      if tally.names(term) {
+        any step in 0..period {
+          starts.get(step) is some(start)
+            and start.names(term)
+            and every at in step + 1..period { roles[at] != :good_pass }
+        }
+      }
     }
   }
 
@@ -43,6 +82,14 @@ pub fn at_time(tallies: ByPeriod, log: Logbook, band: Band, gauge: GaugeId, when
     }
   }
 
+  claim every term: Term {
+    if result.names(term) {
+      any period: Size {
+        band.may_fall_in(log, when, gauge, period) and names(tallies, gauge, period, term)
+      }
+    }
+  }
+
   var found = Tally.new()
   list = tallies.get(gauge) else return found
   (first, last) = band.histories[gauge].periods_at(log, when)
@@ -54,18 +101,45 @@ pub fn at_time(tallies: ByPeriod, log: Logbook, band: Band, gauge: GaugeId, when
 // either kind reaches.
 pub fn inherited(log: Logbook, band: Band, own: ByPeriod) -> ByPeriod {
   proved require band.is_from(log)
+  claim every gauge, _ in own { result.has(gauge) }
+  claim follows_paths(log, band, own, result)
 
   var found = ByPeriod(), taken = SideTable<GaugeId, Map<Size, Tally>>.filled(log.gauges, Map())
   var waiting = Deque<GaugeId>(), is_waiting = SideTable<GaugeId, Bool>.filled(log.gauges, false)
   for gauge, _ in own {
+    invariant bands.is_queued(is_waiting.items, waiting.items())
+    invariant every done, _ in own { _rest.has(done) or is_waiting.items.get(Int(done)) == true }
+
     is_waiting[gauge] = true
     waiting.push_back(gauge)
   }
 
   while waiting.pop_front() is some(reference) {
+    invariant bands.is_queued(is_waiting.items, waiting.items())
+    invariant is_up_to_date(band, own, found, taken.items, is_waiting.items)
+    invariant every gauge: GaugeId {
+      every place: Place {
+        not found.has(gauge) or has_passed_on(log, band, own, found, taken.items, gauge, place)
+      }
+    }
+
     is_waiting[reference] = false
     found[reference] = forward(band.histories[reference].roles, taken[reference])
-    for place in band.calibrations[reference] {
+    for at, place in band.calibrations[reference] {
+      invariant bands.is_queued(is_waiting.items, waiting.items())
+      invariant is_up_to_date(band, own, found, taken.items, is_waiting.items)
+      invariant every gauge: GaugeId {
+        every other: Place {
+          gauge == reference
+            or not found.has(gauge)
+            or has_passed_on(log, band, own, found, taken.items, gauge, other)
+        }
+      }
+
+      invariant every done in band.calibrations[reference][..at] {
+        has_passed_on(log, band, own, found, taken.items, reference, done)
+      }
+
       when = band.entry_at(place).when
       var passed_on = at_time(own, log, band, reference, when)
       _ = passed_on.add_all(at_time(found, log, band, reference, when))
@@ -76,6 +150,17 @@ pub fn inherited(log: Logbook, band: Band, own: ByPeriod) -> ByPeriod {
         waiting.push_back(place.gauge)
       }
     }
+  }
+
+  prove is_closed(log, band, own, found, taken.items)
+  prove every path: List<Doubt> {
+    every term: Term {
+      if band.is_path(log, path) and covers(own, path[0].gauge, path[0].period, term) {
+        reaches(own, found, path[path.size - 1].gauge, path[path.size - 1].period, term)
+      }
+    }
+  } by {
+    reaches_the_end(log, band, own, found, taken.items, path, term)
   }
 
   found

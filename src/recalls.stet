@@ -157,7 +157,7 @@ pub fn investigate(log: Logbook, scope: Scope) -> Findings {
     }
   }
 
-  claim if scope == Scope {} {
+  claim if scope.gauge is none and scope.since is none {
     every recall in result.recalls { recall.has_every_use(log) }
   }
 
@@ -197,9 +197,9 @@ pub fn investigate(log: Logbook, scope: Scope) -> Findings {
 
   listed = jobs.finish()
   prove every recall in listed {
-    if scope == Scope {} { recall.has_every_use(log) }
+    if scope.gauge is none and scope.since is none { recall.has_every_use(log) }
   } by {
-    lists_every_use(log, listed, recall)
+    lists_every_use(log, scope, listed, recall)
   }
 
   Findings { doubtful_periods: doubtful.finish(log), recalls: listed }

@@ -40,16 +40,52 @@ pub spec fn is_counted(roles: [Role], step: Size) -> Bool {
 }
 
 // Says whether a step is a cause to be weighed. A drop isn't if a failed check measured the damage.
-pub fn counts(roles: [Role], step: Size) -> Bool {
+fn counts(roles: [Role], step: Size) -> Bool {
   claim result == is_counted(roles, step)
 
   if roles[step] != :drop { return roles[step].raises_doubt() }
   roles[step..].first_where(role => role is :failure | :adjustment | :blind_adjustment) != :failure
 }
 
-// Says whether the step is an adjustment, and another comes before any good pass or failure, or
-// none of those follows.
+// Returns the drops that cast doubt, and that no failed check measured.
+pub fn counted_drops(roles: [Role]) -> List<Size> {
+  claim every step: Size {
+    result.has(step)
+      == (roles.get(step) == :drop
+        and is_counted(roles, step)
+        and can_reach(roles, Cause { step, is_inherited: false }, step + 1))
+  }
+
+  steps = roles.map(role => Step { role })
+  proof causes_by_role(steps, roles)
+  confirmed = confirmed_periods(steps)
+  var drops = List<Size>()
+  for step, role in roles {
+    if role == :drop and not confirmed[step + 1] and counts(roles, step) { drops.push(step) }
+  }
+
+  drops
+}
+
+// The step is an adjustment, and another comes before any later good pass or failure.
+pub spec fn is_unmeasured(roles: [Role], step: Int) -> Bool {
+  roles.get(step) is some(:adjustment | :blind_adjustment) and every check in step + 1..roles.size {
+    if roles[check] is :good_pass | :failure {
+      any at in step + 1..check { roles[at] is :adjustment | :blind_adjustment }
+    }
+  }
+}
+
+// The step is a cause that reaches this period, and that no check has measured for it.
+pub spec fn is_unsized_in(roles: [Role], step: Size, period: Size) -> Bool {
+  can_reach(roles, Cause { step, is_inherited: false }, period)
+    and is_counted(roles, step)
+    and (roles[step] != :failure or any at in step + 1..period { is_unmeasured(roles, at) })
+}
+
 pub fn is_unmeasured_adjustment(roles: [Role], step: Size) -> Bool {
+  claim result == is_unmeasured(roles, step)
+
   if roles[step] is not :adjustment | :blind_adjustment { return false }
   next = roles[step + 1..].first_where(role => {
     role is :good_pass | :failure | :adjustment | :blind_adjustment
@@ -215,27 +251,49 @@ pub fn periods_reached(roles: [Role], step: Size) -> List<Size> {
   periods
 }
 
-// The step's doubt goes back past this pass, or it's a drop and its doubt goes on past it.
-spec fn gets_past(steps: [Step], step: Size, pass: Int) -> Bool {
-  all = steps.map(other => Step { role: other.role })
-  if pass < step { return reaches_back(all, step, pass) }
-  steps.get(step)?.role == :drop
-    and reaches_forward(all, Cause { step, is_inherited: false }, pass + 1)
+spec fn is_spoiled(step: Step) -> Bool {
+  step.role is :unproven_pass | :contradicted_pass and step.has_inherited
 }
 
-// Returns the steps whose doubt gets past a pass that has inherited one, followed or not.
+// The step's doubt goes back past this pass, or it's a drop and its doubt goes on past it.
+spec fn gets_past(steps: [Step], step: Size, pass: Int) -> Bool {
+  if pass < step { return reaches_back(steps, step, pass) }
+  steps.get(step)?.role == :drop
+    and reaches_forward(steps, Cause { step, is_inherited: false }, pass + 1)
+}
+
+// Returns the steps whose doubt gets past a pass that has inherited one.
 pub fn past_spoiled_passes(steps: [Step]) -> List<Size> {
+  proved require every step in steps { step.is_followed or not step.role.raises_doubt() }
   claim every step: Size {
-    result.has(step) == any pass in 0..steps.size {
-      steps[pass].role is :unproven_pass | :contradicted_pass
-        and steps[pass].has_inherited
-        and gets_past(steps, step, pass)
-    }
+    result.has(step)
+      == any pass in 0..steps.size { is_spoiled(steps[pass]) and gets_past(steps, step, pass) }
   }
 
   confirmed = confirmed_periods(steps)
   var found = List<Size>(), open_drops = List<Size>(), follows_spoiled_pass = false
   for at, step in steps {
+    invariant follows_spoiled_pass == any pass in 0..at {
+      is_spoiled(steps[pass])
+        and every other in pass..at { steps[other].role is not :good_pass | :adjustment }
+    }
+
+    invariant every drop: Size {
+      open_drops.has(drop)
+        == (drop < at
+          and steps[drop].role == :drop
+          and not confirmed[drop + 1]
+          and every other in drop..at {
+            steps[other].role != :good_pass and not is_spoiled(steps[other])
+          })
+    }
+
+    invariant every done: Size {
+      found.has(done)
+        == (done < at
+          and any pass in 0..at { is_spoiled(steps[pass]) and gets_past(steps, done, pass) })
+    }
+
     match step.role {
       :failure | :blind_adjustment => if follows_spoiled_pass { found.push(at) }
       :drop => if not confirmed[at + 1] { open_drops.push(at) }
@@ -290,6 +348,19 @@ pub proof fn reaches_later_periods(roles: [Role], cause: Cause, period: Size) {
     or roles[cause.step] == :failure
     or (roles[cause.step] == :drop and has_no_answer(roles, cause.step + 1))
   claim can_reach(roles, cause, period)
+}
+
+// A failure reaches whatever a calibration at an adjustment would, if no good pass lies between.
+pub proof fn lasts_past_an_adjustment(
+  roles: [Role],
+  failure: Size,
+  adjustment: Size,
+  period: Size,
+) {
+  require roles.get(failure) == :failure, failure < adjustment, is_unmeasured(roles, adjustment)
+  require every at in failure + 1..adjustment { roles[at] != :good_pass }
+  require can_reach(roles, Cause { step: adjustment, is_inherited: true }, period)
+  claim is_unsized_in(roles, failure, period)
 }
 
 // From this step on, a failure or an adjustment comes before any good pass.

@@ -45,7 +45,8 @@ pub spec fn Tally.covers(self, cause: Term) -> Bool {
   @failures.get(cause.slot()) is some(term) and term.stands_for(cause)
 }
 
-pub spec fn Tally.names(self, other: Term) -> Bool { @others.has(other) }
+// Says whether it has a term for this drop or adjustment.
+pub fn Tally.names(self, other: Term) -> Bool { @others.has(other) }
 
 pub spec fn Tally.includes(self, other: Tally) -> Bool {
   every cause: Term {
@@ -53,11 +54,23 @@ pub spec fn Tally.includes(self, other: Tally) -> Bool {
   }
 }
 
-pub fn Tally.new() -> Tally { Tally {} }
+pub fn Tally.new() -> Tally {
+  claim every cause: Term { not result.covers(cause) and not result.names(cause) }
 
-pub fn Tally.is_empty(self) -> Bool { @failures.is_empty() and @others.is_empty() }
+  Tally {}
+}
 
-pub fn Tally.first_other(self) -> Term? { @others.first() }
+pub fn Tally.is_empty(self) -> Bool {
+  claim every cause: Term { not (result and @covers(cause)) }
+
+  @failures.is_empty() and @others.is_empty()
+}
+
+pub fn Tally.first_other(self) -> Term? {
+  claim if result is some(term) { @names(term) }
+
+  @others.first()
+}
 
 // Says whether it has this failure with no size.
 pub fn Tally.has_unsized(self, failure: Term) -> Bool {
@@ -72,8 +85,12 @@ pub fn Tally.add(edit self, cause: Term) -> Bool {
   claim every other: Term {
     if other.is_failure {
       @covers(other) == ((old self).covers(other) or cause.stands_for(other))
-    } else if @names(other) {
-      (old self).names(other) or other == cause
+    }
+  }
+
+  claim every other: Term {
+    if @names(other) {
+      (old self).names(other) or (other == cause and not cause.is_failure)
     }
   }
 
@@ -107,10 +124,15 @@ pub fn Tally.add_all(edit self, other: Tally) -> Bool {
 
   var has_changed = false
   for _, cause in other.failures {
+    invariant every slot, done in other.failures { _rest.has(slot) or @covers(done) }
+
     if @add(cause) { has_changed = true }
   }
 
-  for cause in other.others {
+  for at, cause in other.others {
+    invariant every _, done in other.failures { @covers(done) }
+    invariant every done in other.others[..at] { @covers(done) }
+
     if @add(cause) { has_changed = true }
   }
 

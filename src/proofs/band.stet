@@ -1,7 +1,22 @@
 // The invariants and lemmas behind band.stet's claims.
 part of band
 
-spec fn is_queued(is_waiting: [Bool], waiting: [GaugeId]) -> Bool {
+spec fn is_search(log: Logbook, gauges: [GaugeId], found: [GaugeId], is_found: [Bool]) -> Bool {
+  is_among(gauges, found) and are_needed(log, gauges, found) and every gauge: GaugeId {
+    if is_found.get(Int(gauge)) == true { found.has(gauge) }
+  }
+}
+
+proof fn stays_among(log: Logbook, gauges: [GaugeId], rows: [EntryId], value: Edge, from: Size) {
+  require has_references(log, gauges), chains.is_chain(log, rows, value)
+  require from < rows.size, gauges.has(log.entries[rows[rows.size - 1]].gauge)
+  claim gauges.has(log.entries[rows[from]].gauge)
+  decreases rows.size - from
+
+  if from + 1 < rows.size { stays_among(log, gauges, rows, value, from + 1) }
+}
+
+pub spec fn is_queued(is_waiting: [Bool], waiting: [GaugeId]) -> Bool {
   every gauge: GaugeId {
     if is_waiting.get(Int(gauge)) == true { waiting.has(gauge) }
   }
@@ -342,6 +357,16 @@ pub proof fn a_chain_is_a_link(band: Band, log: Logbook, rows: List<EntryId>, va
   claim band.step_of(log, rows[0]) is some(step)
     and band.links(log, log.entries[rows[0]].gauge, step, log.entries[rows[rows.size - 1]])
 
+  // It can begin at any doubt that its first work may fall in.
+  claim every doubt: Doubt {
+    if band.casts(doubt)
+        and not doubt.cause.is_inherited
+        and doubt.gauge == log.entries[rows[0]].gauge
+        and band.may_fall_in(log, log.entries[rows[1]].when, doubt.gauge, doubt.period) {
+      band.leads_to(log, doubt.gauge, doubt.period, log.entries[rows[rows.size - 1]])
+    }
+  }
+
   has_the_gauges(band, log, rows, value, 0)
   path = range_list(1, rows.size).map(at => {
     band.doubt_from(log, rows[at - 1], log.entries[rows[at]].when, value, at == 1)
@@ -359,6 +384,17 @@ pub proof fn a_chain_is_a_link(band: Band, log: Logbook, rows: List<EntryId>, va
   }
 
   prove band.is_path(log, path) and band.ends_at(log, path, log.entries[rows[rows.size - 1]])
+  prove every doubt: Doubt {
+    if band.casts(doubt)
+        and not doubt.cause.is_inherited
+        and doubt.gauge == log.entries[rows[0]].gauge
+        and band.may_fall_in(log, log.entries[rows[1]].when, doubt.gauge, doubt.period) {
+      band.leads_to(log, doubt.gauge, doubt.period, log.entries[rows[rows.size - 1]])
+    }
+  } by {
+    other = [doubt] + path[1..]
+    prove band.is_path(log, other) and band.ends_at(log, other, log.entries[rows[rows.size - 1]])
+  }
 }
 
 proof fn has_the_gauges(band: Band, log: Logbook, rows: [EntryId], value: Edge, from: Size) {
@@ -420,4 +456,101 @@ proof fn a_measured_drop(
   require range.has(value), every other in history.entries { log.entries[other].range.has(value) }
   require history.roles.get(step) == :drop, timeline.is_measured(history.roles, step)
   claim chains.is_measured_drop(log, history.entries[step], value)
+}
+
+// This step of the gauge's history has no size in a period that leads to the use.
+pub spec fn Band.links_unsized(self, log: Logbook, gauge: GaugeId, step: Size, use: Entry) -> Bool {
+  @histories.items.get(Int(gauge)) is some(history) and any period: Size {
+    timeline.is_unsized_in(history.roles, step, period) and @leads_to(log, gauge, period, use)
+  }
+}
+
+// A cause that has no size in the log's terms has none in the band's.
+pub proof fn what_is_unsized_is_linked(
+  band: Band,
+  log: Logbook,
+  cause: EntryId,
+  use: EntryId,
+  value: Edge,
+) {
+  require band.is_ready(log), band.range.has(value), chains.is_unsized_at(log, cause, use, value)
+  require log.entries.get(Int(use)) is some(row) and band.gauges.has(row.gauge)
+  claim log.entries.get(Int(cause)) is some(origin)
+    and band.step_of(log, cause) is some(step)
+    and band.links_unsized(log, origin.gauge, step, log.entries[use])
+
+  what_counts_is_linked(band, log, cause, use, value)
+  if log.entries[cause].event == :failed {
+    prove every rows: List<EntryId> {
+      every adjustment: EntryId {
+        if rows.first() == cause
+            and rows.last() == use
+            and chains.is_chain(log, rows, value)
+            and chains.is_unbroken(log, rows, value)
+            and chains.is_unmeasured(log, cause, adjustment, value)
+            and chains.lasts_until(log, adjustment, log.entries[rows[1]].when, value) {
+          band.step_of(log, cause) is some(step)
+            and band.links_unsized(log, log.entries[cause].gauge, step, log.entries[use])
+        }
+      }
+    } by {
+      a_chain_after_an_adjustment(band, log, rows, adjustment, value)
+    }
+  }
+}
+
+proof fn a_chain_after_an_adjustment(
+  band: Band,
+  log: Logbook,
+  rows: List<EntryId>,
+  adjustment: EntryId,
+  value: Edge,
+) {
+  require band.is_ready(log), band.range.has(value)
+  require chains.is_chain(log, rows, value), chains.is_unbroken(log, rows, value)
+  require band.gauges.has(log.entries[rows[rows.size - 1]].gauge)
+  require log.entries[rows[0]].event == :failed,
+    chains.is_unmeasured(log, rows[0], adjustment, value)
+  require chains.lasts_until(log, adjustment, log.entries[rows[1]].when, value)
+  claim band.step_of(log, rows[0]) is some(step)
+    and band.links_unsized(log, log.entries[rows[0]].gauge, step, log.entries[rows[rows.size - 1]])
+
+  (gauge, work) = (log.entries[rows[0]].gauge, log.entries[rows[1]].when)
+  a_chain_is_a_link(band, log, rows, value)
+  a_link_casts_doubt(band, log, adjustment, work, value, false)
+  history = band.histories[gauge]
+  if band.step_of(log, rows[0]) is some(step)
+      and band.doubt_from(log, adjustment, work, value, false) is some(doubt) {
+    prove history.entries[step] == rows[0] and history.entries[doubt.cause.step] == adjustment
+    an_unmeasured_adjustment(log, history, gauge, band.range, step, doubt.cause.step, value)
+    timeline.lasts_past_an_adjustment(history.roles, step, doubt.cause.step, doubt.period)
+    first = Doubt { gauge, period: doubt.period, cause: Cause { step, is_inherited: false } }
+    prove band.casts(first)
+      and band.leads_to(log, gauge, doubt.period, log.entries[rows[rows.size - 1]])
+  }
+}
+
+proof fn an_unmeasured_adjustment(
+  log: Logbook,
+  history: History,
+  gauge: GaugeId,
+  range: Range,
+  failure: Size,
+  adjustment: Size,
+  value: Edge,
+) {
+  require history.is_from(log, gauge, range), history.has_all(log, gauge, range)
+  require range.has(value), every other in history.entries { log.entries[other].range.has(value) }
+  require failure < history.entries.size, adjustment < history.entries.size
+  require chains.is_unmeasured(log, history.entries[failure], history.entries[adjustment], value)
+  claim failure < adjustment and timeline.is_unmeasured(history.roles, adjustment)
+  claim every at in failure + 1..adjustment { history.roles[at] != :good_pass }
+
+  prove every at, other in history.entries {
+    if history.roles[at] == :good_pass {
+      chains.is_pass_beside(log, history.entries[failure], other, value)
+    }
+  } by {
+    a_good_pass_is_uncontradicted(log, history, range, history.entries[failure], at, value)
+  }
 }

@@ -63,15 +63,16 @@ proof fn what_is_due_is_found(
   }
 }
 
-proof fn lists_every_use(log: Logbook, listed: [Recall], recall: Recall) {
+proof fn lists_every_use(log: Logbook, scope: Scope, listed: [Recall], recall: Recall) {
+  require scope.gauge is none, scope.since is none
   require any other in listed { identical(other, recall) }
   require every a in 0..listed.size {
     every b in 0..a { listed[a].job != listed[b].job }
   }
 
-  require every other in listed { other.is_justified(log, Scope {}) }
+  require every other in listed { other.is_justified(log, scope) }
   require every finding: Finding {
-    if is_due(log, Scope {}, finding.verdict, finding.use, finding.value) {
+    if is_due(log, scope, finding.verdict, finding.use, finding.value) {
       any other in listed { other.answers(finding.verdict, finding.use, finding.value) }
     }
   }
@@ -89,7 +90,7 @@ proof fn lists_every_use(log: Logbook, listed: [Recall], recall: Recall) {
   } by {
     verdict: Verdict = if log.entries[cause].event == :failed { :recall } else { :review }
     finding = Finding { verdict, use, value }
-    prove is_due(log, Scope {}, finding.verdict, finding.use, finding.value)
+    prove is_due(log, scope, finding.verdict, finding.use, finding.value)
     prove any other in listed { other.lists(use, value) }
   }
 }
