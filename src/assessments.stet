@@ -53,6 +53,17 @@ pub fn assess(log: Logbook, scope: Scope) -> Findings {
 
   reaches = causes.by_use(log)
   terms = terms_by_use(reaches)
+
+  // If all of a use's terms have sizes, so does every cause that counts there.
+  prove every link: Link {
+    if chains.counts_at(log, link.cause, link.use, link.value)
+        and terms.get(link.use) is some(own)
+        and every term in own { term.size is not none } {
+      is_allowed_for(log, link.cause, own)
+        and not chains.follows_unmeasured(log, link.cause, link.use, link.value)
+    }
+  }
+
   prove every recall in listed { recall.has_every_use(log) }
   spec unweighed = listed
   for at, edit recall in listed {

@@ -146,31 +146,19 @@ fn with_references(log: Logbook, gauges: [GaugeId], max_rows: Int) -> List<Gauge
 
     rows += gauge.history.size
     if rows > max_rows { return none }
-    spec earlier = found
     for number, id in gauge.history {
-      invariant is_search(log, gauges, found, is_found.items)
-      invariant earlier.size <= found.size and found[..earlier.size] == earlier
       invariant every other in log.gauges[gauge].history[..number] {
         is_among(log.entries[other].references, found)
       }
 
-      spec before = found
       for at, reference in id.references {
         invariant is_search(log, gauges, found, is_found.items)
-        invariant before.size <= found.size and found[..before.size] == before
         invariant is_among(log.entries[id].references[..at], found)
 
         if not replace(edit is_found[reference], true) { found.push(reference) }
       }
     }
 
-    prove every id: EntryId {
-      if log.entries.get(Int(id)) is some(row) and row.gauge == gauge and row.event != :used {
-        is_among(row.references, found)
-      }
-    }
-
-    prove found[..done + 1] == earlier[..done] + [gauge] and is_among(earlier, found)
     done += 1
   }
 

@@ -124,7 +124,6 @@ fn add_band(
   }
 
   for at, gauge in band.gauges {
-    invariant have_real_chains(log, reaches) and keeps(old reaches, reaches)
     invariant every done in band.gauges[..at] {
       has_own_failures(reaches, log, band, unsound, done)
     }

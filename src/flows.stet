@@ -126,7 +126,6 @@ pub fn inherited(log: Logbook, band: Band, own: ByPeriod) -> ByPeriod {
     is_waiting[reference] = false
     found[reference] = forward(band.histories[reference].roles, taken[reference])
     for at, place in band.calibrations[reference] {
-      invariant bands.is_queued(is_waiting.items, waiting.items())
       invariant is_up_to_date(band, own, found, taken.items, is_waiting.items)
       invariant every gauge: GaugeId {
         every other: Place {

@@ -14,7 +14,6 @@ fn unknowns_by_use(log: Logbook, groups: [Group]) -> Reaches {
 
   var reaches = Reaches()
   for at, group in groups {
-    invariant have_real_chains(log, reaches)
     invariant every link: Link {
       if misses_unsized(reaches, log, link) {
         every done in groups[..at] { not link.is_with(log, done.gauges) }
@@ -52,7 +51,6 @@ fn add_unknowns(edit reaches: Reaches, log: Logbook, band: Band) {
   var distant = Map<Term, List<EntryId>>()
   gauges = inherited.keys()
   for at, gauge in gauges {
-    invariant have_real_chains(log, reaches) and keeps(old reaches, reaches)
     invariant every _, uses in distant { are_uses_over(log, band, uses) }
     invariant every use: EntryId {
       if is_use_in(log, band, use) and gauges[..at].has(log.entries[use].gauge) {
@@ -81,12 +79,7 @@ fn add_unknowns(edit reaches: Reaches, log: Logbook, band: Band) {
     what_is_unsized_is_carried(reaches, log, band, own, inherited, link)
   }
 
-  spec carried = reaches
-  for term, uses in distant {
-    invariant have_real_chains(log, reaches) and keeps(carried, reaches)
-
-    cite(edit reaches, log, band, term, uses)
-  }
+  for term, uses in distant { cite(edit reaches, log, band, term, uses) }
 }
 
 // Adds the causes that were carried to one use. If that gives it a new first drop or adjustment,
@@ -148,7 +141,6 @@ fn own_by_period(log: Logbook, band: Band) -> ByPeriod {
 
   var own = ByPeriod()
   for at, gauge in band.gauges {
-    invariant names_own_causes(band, own)
     invariant every done in band.gauges[..at] { has_own_unknowns(log, band, own, done) }
 
     history = band.histories[gauge]
@@ -237,7 +229,6 @@ fn own_tallies(log: Logbook, history: History, starts: Map<Size, Tally>) -> List
 
   spec carried = tallies
   for step, origin in reverse history.entries {
-    invariant tallies.size == carried.size
     invariant every period, tally in tallies {
       tally.includes(carried[period]) and names_causes_of(history, tally, period)
     }

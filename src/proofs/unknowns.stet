@@ -139,26 +139,6 @@ proof fn own_cause_has_a_chain(
   }
 
   claim is_chain_to(log, chain, use)
-
-  row = log.entries[use]
-  value = max(row.range.low, band.range.low)
-  prove every period: Size {
-    every step: Size {
-      if band.may_fall_in(log, row.when, row.gauge, period)
-          and band.histories[row.gauge].entries.get(step) == term.origin
-          and timeline.can_reach(
-            band.histories[row.gauge].roles,
-            Cause { step, is_inherited: false },
-            period,
-          ) {
-        chains.is_chain(log, [chain.origin] + chain.calibrations + [use], value)
-      }
-    }
-  } by {
-    path = [Doubt { gauge: row.gauge, period, cause: Cause { step, is_inherited: false } }]
-    bands.path_is_a_chain(band, log, path, use, value)
-    prove band.rows_along(path) == [chain.origin] + chain.calibrations
-  }
 }
 
 proof fn what_is_unsized_is_carried(
@@ -185,7 +165,6 @@ proof fn what_is_unsized_is_carried(
     bands.what_is_unsized_is_linked(band, log, link.cause, link.use, link.value)
     (gauge, use) = (log.entries[link.cause].gauge, log.entries[link.use])
     term = unknown_term(log, link.cause)
-    prove is_use_in(log, band, link.use) and band.gauges.has(gauge)
     prove any period: Size {
       flows.covers(own, gauge, period, term) and band.leads_to(log, gauge, period, use)
     }
