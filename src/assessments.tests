@@ -1,5 +1,7 @@
 import time
+import ./band
 import ./model { Line }
+import ./periods
 import ./samples { weighed_log_from, weighed_log_of }
 import ./verdicts { Verdict }
 
@@ -168,4 +170,21 @@ test "no job is accepted on a failed gauge that was adjusted, and not checked ag
 
   lines.push(Line { ..last, day: 26, gauge: length, kind: :use, job: 99, amount: 1000 })
   expect summaries(weighed_log_from(lines)).any(summary => summary.starts_with("recall J99 "))
+}
+
+const pins: List<Text> = List.filled_by(60, pin => "2026-01-01,PIN{pin},pass,-0.{pin + 10} mm,,,,")
+
+// Nor does this one. The pins make it quicker to judge most of the other gauges alone.
+test "a set of pins in the same log changes nothing for the other gauges" (seed: u64) {
+  rows = model.assessed_log(seed).map(line => line.weighed_row())
+  (plain, mixed) = (weighed_log_of(rows.join("\n")), weighed_log_of((rows + pins).join("\n")))
+  expect assess(mixed, Scope {}) == assess(plain, Scope {})
+  expect recalls.investigate(mixed, Scope {}) == recalls.investigate(plain, Scope {})
+  expect periods.all_periods(mixed).filter(item => Int(item.period.gauge) < plain.gauges.size)
+    == periods.all_periods(plain)
+}
+
+test "those pins do split off a gauge with a few rows" {
+  log = weighed_log_of("2026-01-01,A,pass,-2..1 mm,B,,,\n".repeat(3) + pins.join("\n"))
+  expect band.groups(log).any(group => group.gauges.size == 1 and group.cutters.size == 2)
 }
