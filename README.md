@@ -64,8 +64,8 @@ gauge's unit, such as `0.002 mm`.
 A quote that's meant as a ditto mark or for inches makes one cell of all that lies between it and the
 next. So a log is refused if a cell in any column has all three of these: a line break, five or more
 commas, and an event's name alone between commas or line ends, whatever its case or the spaces
-around it. Any other note may run over several lines. So a row that's swallowed goes unnoticed if
-its event is misspelled, or it has fewer than six cells.
+around it. Any other note may run over several lines. That's the limit of this check: a
+swallowed row can go unnoticed if its event is misspelled, or if it has fewer than six cells.
 
 A log is refused if any row is dated later than tomorrow, by the machine's clock in UTC. Tomorrow is
 allowed for the sake of time zones, and the clock is read for nothing else. A wrong date in the past
@@ -224,12 +224,15 @@ Proved of `assess`, with any options (src/assessments.stet has the exact terms):
 - **An accepted job's sums leave out no cause with an unbroken chain to it,** of the kinds that are
   proved of `recall`. Each such cause is a failure with an `error`, and the sum has at least that
   much for its gauge. The exception is a drop that a later failure measured.
+- **No job is accepted on an error from before an unmeasured adjustment,** if an unbroken chain from
+  that failure begins with work that may have followed the adjustment. As in a chain, a pass against
+  a reference in doubt counts here as if it were a good check.
 - Given the causes that were found, each use has the verdict in the table above.
 - Each job's chain is made of real rows, and leads to a use.
 
-Two things that keep a job from being wrongly accepted are only tested: that a cause is found where
-its chain is broken only by a pass that isn't a good check, and that a failure's size is unknown if
-its reference was in doubt.
+Three things that keep a job from being wrongly accepted are only tested: that a cause is found where
+its chain is broken only by a pass that isn't a good check, that such a pass doesn't measure an
+adjustment, and that a failure's size is unknown if its reference was in doubt.
 
 It's also proved that the search for a row dated later than tomorrow finds one exactly when the log
 has one. The compiler checks that only one function reads the clock, and that function returns
@@ -242,12 +245,15 @@ Only tested:
   Also that the jobs with one verdict come in the order that the log first names them.
 - That no pass after an adjustment clears the gauge's earlier work in any other way.
 - What `periods` and the table of gauges in doubt show, and which causes `--from` and `--since`
-  pick.
+  pick or add. Also that they list every job that the chosen failures and drops bring onto the full
+  list.
 - In `assess`, that no size in a sum is extra or too large, and the order of the sizes and the jobs.
   Also whether a job that isn't accepted is recalled or reviewed, that its chain cites the right
   cause and one of its own uses, and that `--from` and `--since` change no job's entry.
+- That `assess` calls no size unknown without cause, which three drops and adjustments it names, and
+  that it says `more unknown` just when it leaves some out.
 - Reading the rows, that each one is added, which names match, and which logs are refused for running
-  newest first.
+  newest first or for a stray quote.
 - That every command refuses a row from the future, and which gauges get a warning.
 - That an `overturn` with a reference is refused, and which line a refusal names.
 - Printing the reports.
@@ -258,17 +264,22 @@ reports for those logs are read back and compared too. For logs with overturns, 
 are refused and which failures are set aside, and each report is compared with the one for the same
 log with passes in their place.
 
-A log of 1.1 million rows for 5,000 gauges takes about two seconds and 200 MB. A gauge's time grows with
-its rows times the number of different ends that its checks' ranges have, and its references'. Other
-gauges' ends cost little: 2,000 pins, each of its own size, beside ten years of daily checks of 50
-micrometers (387,000 rows) take about a second. Time also grows with the number of passes that each
-wait on the one before to count as good: 8,000 in a row take ten seconds.
+A log of 1.1 million rows for 5,000 gauges takes about two seconds and 200 MB. A gauge's time grows
+with its rows, times the number of different ends that its own and its references' checks have.
+Other gauges' ends cost little: 2,000 pins, each of its own size, beside ten years of daily checks of
+50 micrometers (387,000 rows) take about a second. Time also grows with the number of passes that
+each wait on the one before to count as good: 8,000 in a row take ten seconds.
 
 The ranges of work that makes an adjustment blind count as such ends too. So if a fifth of the checks
 in the log of 1.1 million rows are followed by an adjustment at a later time, and its uses have no
-times, `recall` takes five to ten seconds, and `periods` up to twenty.
+times, `recall` and `periods` each take about ten seconds.
 
 `assess` takes about three seconds and 140 MB for 325,000 rows, 2,500 gauges and 300 failures, with
-100 different ends, and eight seconds with 500. Its time also grows with the number of causes that
+100 different ends, and eight seconds with 500. Its time also grows with the number of failures that
 reach each use. If all 300 failures are of the master or of the standards, so that they reach
 nearly every job, it takes 6 to 16 seconds and up to 320 MB.
+
+Twenty balances that are zeroed before each of five uses a day, for five years (365,000 rows), take
+`assess` about three seconds and 340 MB. A drop or an adjustment costs more if a job's chain goes
+from it through a calibration. If each balance also gives its doubt to another gauge daily, and each
+day's job there cites a different adjustment, that log takes 20 seconds.
