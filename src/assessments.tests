@@ -172,7 +172,7 @@ test "no job is accepted on a failed gauge that was adjusted, and not checked ag
   expect summaries(weighed_log_from(lines)).any(summary => summary.starts_with("recall J99 "))
 }
 
-const pins: List<Text> = List.filled_by(60, pin => "2026-01-01,PIN{pin},pass,-0.{pin + 10} mm,,,,")
+const pins: List<Text> = List.filled_by(60, pin => "2026-02-01,PIN{pin},pass,-0.{pin + 10} mm,,,,")
 
 // Nor does this one. The pins make it quicker to judge most of the other gauges alone.
 test "a set of pins in the same log changes nothing for the other gauges" (seed: u64) {
