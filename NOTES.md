@@ -1,12 +1,5 @@
 # Notes
 
-## Open questions
-- **Should `--since` follow an older drop that a chosen blind adjustment keeps from being cleared?**
-  A is dropped in February, adjusted blindly in March, used, and passes in April. Without the
-  adjustment, that pass would clear the job. The job is on the full list for the drop, and no pass
-  is spoiled, so by the ticket's rule `--since` March leaves it out. Rule 13 is read that way for
-  now: the adjustment keeps the job on the list, and doesn't bring it there.
-
 ## Rules that must always hold
 1. No job is missed. Work done with a failed gauge since its last good check is listed, and so is
    work done with any instrument that was calibrated against it meanwhile, however long the chain.
@@ -35,7 +28,8 @@
 11. A failure is set aside only by a later `overturn` of the same gauge that covers its whole range,
     and every text report then says so.
 12. A log with no `overturn` has no failure set aside, and its reports say nothing of overturning.
-13. `--from` and `--since` list every job that the chosen causes bring onto the full list.
+13. `--from` and `--since` list every job that the chosen causes bring onto the full list. But an
+    older drop isn't followed merely because a chosen adjustment keeps a pass from clearing it.
 
 ## Other rules
 - A later good check of an instrument ends the doubt that it took from its reference, but the jobs

@@ -110,6 +110,10 @@ If that adds any cause, the text report has this line straight after those that 
 
     The exception is doubt that a spoiled pass no longer stops.
 
+`--since` doesn't follow an older drop merely because a chosen adjustment keeps it from being
+cleared. Say that a gauge is dropped in February, adjusted blindly in March, used, and passes in
+April. That job is on the full list, but not on the one since March.
+
 ### Overturning a false failure
 If a gauge failed because the check was wrong, and an outside laboratory then passes it, leave the
 `fail` row in the log and add an `overturn`:
