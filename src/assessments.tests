@@ -1,6 +1,8 @@
 import time
 import ./band
-import ./model { Line }
+import ./generators
+import ./line { Kind, Line }
+import ./model
 import ./periods
 import ./samples { weighed_log_from, weighed_log_of }
 import ./verdicts { Verdict }
@@ -54,7 +56,7 @@ fn expected_verdict(terms: [(Line, Int?)], margin: Int?) -> (Verdict, Line) {
 }
 
 test "the jobs, their order, verdicts, causes and cited uses match a plain model" (seed: u64) {
-  lines = model.assessed_log(seed)
+  lines = generators.assessed_log(seed)
   worlds = model.worlds(lines)
   uses = lines.filter(line => line.kind == :use)
   var jobs = List<Int>(), expected = List<Text>()
@@ -77,7 +79,7 @@ test "the jobs, their order, verdicts, causes and cited uses match a plain model
 }
 
 test "each chain holds at the lowest value where its cause counts" (seed: u64) {
-  lines = model.assessed_log(seed)
+  lines = generators.assessed_log(seed)
   worlds = model.worlds(lines)
   for recall in assess(weighed_log_from(lines), Scope {}).recalls {
     Evidence { use, chain, .. } = recall.evidence
@@ -96,7 +98,7 @@ test "each chain holds at the lowest value where its cause counts" (seed: u64) {
 }
 
 test "a scope chooses recall's jobs and table, and changes no job's entry" (seed: u64) {
-  log = weighed_log_from(model.assessed_log(seed))
+  log = weighed_log_from(generators.assessed_log(seed))
   scope = Scope {
     gauge: if each(false, true) { log.find_gauge("G0") } else { none },
     since: if each(false, true) { time.Date.of(2026, 1, 3) } else { none },
@@ -118,8 +120,8 @@ fn verdicts_by_job(findings: Findings) -> Map<Int, Verdict> {
 
 // This one doesn't rest on the model's rules.
 test "with no errors, or with no margins, every job has the verdict that recall gives" (seed: u64) {
-  var lines = model.assessed_log(seed)
-  blanked = each(model.Kind.failure, :use)
+  var lines = generators.assessed_log(seed)
+  blanked = each(Kind.failure, :use)
   for edit line in lines {
     if line.kind == blanked { line.amount = none }
   }
@@ -131,7 +133,7 @@ test "with no errors, or with no margins, every job has the verdict that recall 
 
 // Nor does this one.
 test "a larger error, a smaller margin or a blank cell makes no verdict milder" (seed: u64) {
-  var lines = model.assessed_log(seed)
+  var lines = generators.assessed_log(seed)
   before = verdicts_by_job(assess(weighed_log_from(lines), Scope {}))
   for row, edit line in lines {
     amount = line.amount else continue
@@ -148,7 +150,7 @@ test "a larger error, a smaller margin or a blank cell makes no verdict milder" 
 
 // Nor does this one.
 test "no job is accepted on a failed gauge that was adjusted, and not checked again" (seed: u64) {
-  var lines = model.assessed_log(seed).sorted_by(line => line.time())
+  var lines = generators.assessed_log(seed).sorted_by(line => line.time())
   last = Line {
     day: 25,
     hour: none,
@@ -176,7 +178,7 @@ const pins: List<Text> = List.filled_by(60, pin => "2026-02-01,PIN{pin},pass,-0.
 
 // Nor does this one. The pins make it quicker to judge most of the other gauges alone.
 test "a set of pins in the same log changes nothing for the other gauges" (seed: u64) {
-  rows = model.assessed_log(seed).map(line => line.weighed_row())
+  rows = generators.assessed_log(seed).map(line => line.weighed_row())
   (plain, mixed) = (weighed_log_of(rows.join("\n")), weighed_log_of((rows + pins).join("\n")))
   expect assess(mixed, Scope {}) == assess(plain, Scope {})
   expect recalls.investigate(mixed, Scope {}) == recalls.investigate(plain, Scope {})

@@ -1,3 +1,4 @@
+import ./generators
 import ./model
 import ./ranges
 import ./samples { log_from, log_of, weighed_log_from, weighed_log_of }
@@ -23,7 +24,7 @@ test "a failure is unsound if its own doubt had reached its reference" {
 }
 
 test "the unsound failures match a plain model" (seed: u64) {
-  lines = model.random_log(seed)
+  lines = generators.random_log(seed)
   worlds = model.worlds(lines)
   found = unsound_failures(log_from(lines))
   for row, line in lines {
@@ -80,7 +81,7 @@ test "a nearer failure doesn't hide a larger one, or one further up the chain" {
 }
 
 test "each use's terms match a plain model, and its leads are the first of them" (seed: u64) {
-  lines = model.assessed_log(seed)
+  lines = generators.assessed_log(seed)
   worlds = model.worlds(lines)
   log = weighed_log_from(lines)
   reaches = by_use(log)

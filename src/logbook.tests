@@ -1,4 +1,5 @@
 import unicode
+import ./generators
 import ./model
 import ./samples { log_from, log_of }
 
@@ -139,7 +140,7 @@ test "an overturn and a failure on one day both need a time, or neither" {
 }
 
 test "rows in any order are read, unless that order is unclear" (seed: u64) {
-  lines = model.shuffled_log(seed)
+  lines = generators.shuffled_log(seed)
   if model.has_unclear_order(lines) {
     expect log_from(lines) fails BadLog { .. }
   } else {

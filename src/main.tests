@@ -2,7 +2,9 @@
 import csv
 import time
 import server/scenarios { CommandResult, move_clock, run_command, start_command, write_file }
-import ./model { Line, World }
+import ./generators
+import ./line { Line, all_values, gauge_count }
+import ./model { World }
 
 const lab: Str = embed "../examples/lab.csv"
 const lab_periods: Str = embed "../test/expected/periods.txt"
@@ -272,10 +274,10 @@ fn warnings_in(result: CommandResult) -> List<Text> {
 
 // Returns the warnings that the model calls for, when the options choose these causes.
 fn expected_warnings(lines: [Line], is_chosen: fn(Line) -> Bool) -> List<Text> {
-  worlds = model.values.map(value => (value, World.at(lines, value)))
+  worlds = all_values.map(value => (value, World.at(lines, value)))
   added = model.added_causes(worlds, is_chosen)
   var warnings = List<Text>()
-  for gauge in 0..model.gauge_count {
+  for gauge in 0..gauge_count {
     first =
       lines.find_where(line => line.gauge == gauge or line.references.has(gauge)) else continue
     is_in_doubt = worlds.any(((value, world)) => {
@@ -298,7 +300,7 @@ fn expected_warnings(lines: [Line], is_chosen: fn(Line) -> Bool) -> List<Text> {
 
 test "each gauge in doubt that nothing relies on gets one warning" (seed: u64) with scenarios {
   // In a short log, many gauges have no work.
-  lines = model.random_log(seed).first_items(8).sorted_by(line => line.time())
+  lines = generators.random_log(seed).first_items(8).sorted_by(line => line.time())
   first = lines.first() else return
   with_tool(() => {
     for options in ["", " --csv", " --from G{first.gauge}", " --since 2026-01-02", " --from X"] {
@@ -354,7 +356,7 @@ test "any row is refused exactly when it's dated later than tomorrow" with scena
 }
 
 test "the day of a run decides only whether the log is refused" (seed: u64) with scenarios {
-  lines = model.random_log(seed)
+  lines = generators.random_log(seed)
   last_day = lines.map(line => line.day).max() else return
   command = each("recall -", "recall - --csv", "periods -")
   with_tool(() => {
@@ -930,7 +932,7 @@ fn weighed_text_of(lines: [Line]) -> Text {
 }
 
 test "each report is that of a log with passes, and then the overturns" (seed: u64) with scenarios {
-  lines = model.overturning_log(seed)
+  lines = generators.overturning_log(seed)
   first = lines.first() else return
   if model.has_unclear_overturns(lines) or not model.idle_overturns(lines).is_empty() { return }
   overturned = model.overturned(lines)
@@ -1136,7 +1138,7 @@ fn jobs_in(report: Str) -> Set<Text> {
 
 // This one doesn't rest on the model's rules.
 test "a narrowed list has each job that its failures and drops bring" (seed: u64) with scenarios {
-  lines = model.calibrated_log(seed)
+  lines = generators.calibrated_log(seed)
   with_tool(() => {
     listed = jobs_in(report_on(lines, "recall"))
     for choice in Choice.all {
@@ -1154,7 +1156,7 @@ test "a narrowed list has each job that its failures and drops bring" (seed: u64
 }
 
 test "a narrowed list follows the causes that the model does" (seed: u64) with scenarios {
-  lines = if seed % 3 == 0 { model.weighed_log(seed) } else { model.calibrated_log(seed) }
+  lines = if seed % 3 == 0 { generators.weighed_log(seed) } else { generators.calibrated_log(seed) }
   worlds = model.worlds(lines)
   with_tool(() => {
     for choice in Choice.all {

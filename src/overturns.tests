@@ -1,4 +1,6 @@
-import ./model { Line }
+import ./generators
+import ./line { Line, all_values, max_value, min_value }
+import ./model
 import ./recalls
 import ./rows { BadLog }
 import ./verdicts { Scope }
@@ -81,7 +83,7 @@ test "an overturned failure's error must still be well formed" {
 }
 
 test "the overturned failures, and the logs that are refused, match a plain model" (seed: u64) {
-  lines = model.overturning_log(seed)
+  lines = generators.overturning_log(seed)
   idle = model.idle_overturns(lines).first()
   log = log_from(lines) catch e {
     expect e.reason.starts_with("it isn't clear") == model.has_unclear_overturns(lines)
@@ -103,7 +105,7 @@ fn listed_uses(log: Logbook, value: Int) -> Set<EntryId> {
 
 // This one doesn't rest on the model's rules.
 test "an overturn after an adjustment clears no earlier work" (seed: u64) {
-  var lines = model.random_log(seed)
+  var lines = generators.random_log(seed)
     .filter(line => line.gauge == 0)
     .sorted_by(line => line.time())
     .map(line => Line { ..line, references: [] })
@@ -112,20 +114,20 @@ test "an overturn after an adjustment clears no earlier work" (seed: u64) {
     hour: none,
     gauge: 0,
     kind: :adjust,
-    range: each((model.min_value, model.max_value), (model.max_value, model.max_value)),
+    range: each((min_value, max_value), (max_value, max_value)),
     references: [],
     job: 0,
   }
 
   lines.push(adjustment)
   before = log_from(lines)
-  lines.push(Line { ..adjustment, kind: :overturn, range: (model.min_value, model.max_value) })
+  lines.push(Line { ..adjustment, kind: :overturn, range: (min_value, max_value) })
   after = log_from(lines) catch e {
     expect e.reason.starts_with("this overturns nothing")
     return
   }
 
-  for value in model.values.filter(value => adjustment.covers(value)) {
+  for value in all_values.filter(value => adjustment.covers(value)) {
     expect listed_uses(after, value) == listed_uses(before, value)
   }
 }

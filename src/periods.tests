@@ -1,3 +1,5 @@
+import ./generators
+import ./line { all_values, gauge_count }
 import ./model { Span, World }
 import ./samples { log_from, log_of, periods_at, span_of }
 
@@ -48,12 +50,12 @@ test "gauges in different units have nothing to do with each other" {
 }
 
 test "every gauge's periods, and the reasons for their doubt, match a plain model" (seed: u64) {
-  lines = model.random_log(seed)
+  lines = generators.random_log(seed)
   log = log_from(lines)
   all = all_periods(log)
-  for value in model.values {
+  for value in all_values {
     world = World.at(lines, value)
-    for gauge in 0..model.gauge_count {
+    for gauge in 0..gauge_count {
       found = periods_at(log, all, gauge, value)
       is_on_scale = model.is_on_scale(lines, gauge, value)
       expected: List<Span> = if is_on_scale { world.spans(gauge, _ => true) } else { [] }

@@ -1,6 +1,8 @@
 import random
 import time
-import ./model { Line, World }
+import ./generators
+import ./line { Kind, Line, all_values, gauge_count, max_value, min_value }
+import ./model { World }
 import ./samples { half_units, log_from, log_of, periods_at, span_of }
 
 fn find_recalls(log: Logbook) -> List<Recall> { investigate(log, Scope {}).recalls }
@@ -128,11 +130,11 @@ fn is_listed(recalls: [Recall], row: Size, value: Int) -> Bool {
 }
 
 test "the jobs, their verdicts and the values in doubt match a plain model" (seed: u64) {
-  lines = model.random_log(seed)
+  lines = generators.random_log(seed)
   log = log_from(lines)
   recalls = find_recalls(log)
   var expected = Map<Text, Verdict>()
-  for value in model.values {
+  for value in all_values {
     world = World.at(lines, value)
     for at, line in lines {
       if line.kind != :use { continue }
@@ -149,11 +151,11 @@ test "the jobs, their verdicts and the values in doubt match a plain model" (see
 }
 
 test "no job is left out or ranked lower than if a day's times were read leniently" (seed: u64) {
-  var lines = model.random_log(seed)
+  var lines = generators.random_log(seed)
   for at, edit line in lines { line.job = at }
 
   found = verdicts_by_job(log_from(lines))
-  for value in model.values {
+  for value in all_values {
     world = World.at(lines, value, is_lenient: true)
     for use in lines.filter(line => line.kind == :use and line.covers(value)) {
       if world.doubts(use, _ => true) { expect found.has("J{use.job}") }
@@ -165,7 +167,7 @@ test "no job is left out or ranked lower than if a day's times were read lenient
 }
 
 test "each chain is linked, runs forward in time and has a value in common" (seed: u64) {
-  lines = model.random_log(seed)
+  lines = generators.random_log(seed)
   log = log_from(lines)
   for recall in find_recalls(log) {
     Evidence { verdict, use, chain } = recall.evidence
@@ -181,15 +183,15 @@ test "each chain is linked, runs forward in time and has a value in common" (see
 
     if origin.kind == :drop { expect not links[1].is_before(origin) }
     if chain.since is some(since) { expect not links[1].is_before(lines[Int(since)]) }
-    expect model.values.any(value => links.all(link => link.covers(value)))
+    expect all_values.any(value => links.all(link => link.covers(value)))
   }
 }
 
 test "at some value in doubt, a chain's links all hold and its last good check is that" (
   seed: u64,
 ) {
-  lines = model.random_log(seed)
-  worlds = model.values.map(value => (value, World.at(lines, value)))
+  lines = generators.random_log(seed)
+  worlds = all_values.map(value => (value, World.at(lines, value)))
   recalls = find_recalls(log_from(lines))
   for recall in recalls {
     Evidence { use, chain, .. } = recall.evidence
@@ -204,9 +206,9 @@ test "at some value in doubt, a chain's links all hold and its last good check i
 }
 
 test "jobs are in order, and each cites its earliest use with its worst verdict" (seed: u64) {
-  lines = model.random_log(seed)
+  lines = generators.random_log(seed)
   log = log_from(lines)
-  worlds = model.values.map(value => (value, World.at(lines, value)))
+  worlds = all_values.map(value => (value, World.at(lines, value)))
   uses = List.filled_by(lines.size, row => row).filter(row => lines[row].kind == :use)
   var jobs = List<Int>()
   for row in uses { jobs.push_unique(lines[row].job) }
@@ -235,11 +237,11 @@ test "jobs are in order, and each cites its earliest use with its worst verdict"
 
 // This one doesn't rest on the model's rules.
 test "adjusting every gauge and passing it afterward takes no job off the list" (seed: u64) {
-  var lines = model.random_log(seed)
+  var lines = generators.random_log(seed)
   before = find_recalls(log_from(lines))
-  for gauge in 0..model.gauge_count {
-    for kind in [model.Kind.adjust, :pass] {
-      range = (model.min_value, model.max_value)
+  for gauge in 0..gauge_count {
+    for kind in [Kind.adjust, :pass] {
+      range = (min_value, max_value)
       lines.push(Line { day: 20, hour: none, gauge, kind, range, references: [], job: 0 })
     }
   }
@@ -261,7 +263,7 @@ fn doubted_before(lines: [Line], adjustment: Line) -> Set<(Text, Int)> {
       continue
     }
 
-    for value in model.values {
+    for value in all_values {
       if adjustment.covers(value) and is_listed(recalls, row, value) {
         found.add((use.row(), value))
       }
@@ -274,7 +276,7 @@ fn doubted_before(lines: [Line], adjustment: Line) -> Set<(Text, Int)> {
 // Says whether a gauge is calibrated against itself, by way of others.
 fn is_on_a_loop(lines: [Line], gauge: Int) -> Bool {
   var above = Set<Int>()
-  for _ in 0..model.gauge_count {
+  for _ in 0..gauge_count {
     for line in lines {
       if line.kind != :failure and (line.gauge == gauge or above.has(line.gauge)) {
         above.extend(line.references)
@@ -287,7 +289,7 @@ fn is_on_a_loop(lines: [Line], gauge: Int) -> Bool {
 
 // Nor does this one.
 test "no pass after an adjustment, anywhere in a log, clears the gauge's earlier work" (seed: u64) {
-  all = model.random_log(seed).sorted_by(line => line.time())
+  all = generators.random_log(seed).sorted_by(line => line.time())
   for at, adjustment in all {
     if adjustment.kind != :adjust { continue }
 
@@ -311,7 +313,7 @@ test "no pass after an adjustment, anywhere in a log, clears the gauge's earlier
     doubted = doubted_before(earlier + no_passes, adjustment)
     expect doubted_before(earlier + later, adjustment).has_all(doubted)
 
-    range = (model.min_value, model.max_value)
+    range = (min_value, max_value)
     outside_pass = Line { ..adjustment, kind: :pass, range, references: [] }
     expect doubted_before(earlier + [outside_pass] + later, adjustment).has_all(doubted)
   }
@@ -377,11 +379,11 @@ test "a calibration with no time can carry doubt to an earlier hour of its day" 
 }
 
 test "following one gauge's recent causes lists the jobs that the model does" (seed: u64) {
-  lines = model.random_log(seed)
+  lines = generators.random_log(seed)
   log = log_from(lines)
   gauge = log.find_gauge("G0") else return
   var expected = Set<Text>()
-  for value in model.values {
+  for value in all_values {
     world = World.at(lines, value)
     for line in lines.filter(row => row.kind == :use and row.covers(value)) {
       if world.doubts(line, cause => cause.gauge == 0 and cause.day >= 3) {
@@ -395,13 +397,13 @@ test "following one gauge's recent causes lists the jobs that the model does" (s
 }
 
 test "the table of gauges in doubt has just the periods that the model doubts" (seed: u64) {
-  lines = model.random_log(seed)
+  lines = generators.random_log(seed)
   log = log_from(lines)
   first_day = each(1, 4)
   table_rows = investigate(log, Scope { since: time.Date.of(2026, 1, first_day) }).doubtful_periods
-  for value in model.values {
+  for value in all_values {
     world = World.at(lines, value)
-    for gauge in 0..model.gauge_count {
+    for gauge in 0..gauge_count {
       spans = world.spans(gauge, cause => cause.day >= first_day)
 
       // A row of the table may stand for several periods in a row.
@@ -423,11 +425,11 @@ test "the table of gauges in doubt has just the periods that the model doubts" (
 
 // This one doesn't rest on the model's rules.
 test "a use is listed exactly when the table has its gauge in doubt then" (seed: u64) {
-  lines = model.random_log(seed)
+  lines = generators.random_log(seed)
   log = log_from(lines)
   findings = investigate(log, Scope {})
   for row, use in lines {
-    for value in model.values.filter(value => use.kind == :use and use.covers(value)) {
+    for value in all_values.filter(value => use.kind == :use and use.covers(value)) {
       is_in_table = periods_at(log, findings.doubtful_periods, use.gauge, value).any(period => {
         (period.start is not some(start) or not use.is_before(lines[Int(start)]))
           and (period.end is not some(end) or not lines[Int(end)].is_before(use))
@@ -440,7 +442,7 @@ test "a use is listed exactly when the table has its gauge in doubt then" (seed:
 
 // Returns a few rows in time order, for two gauges on three days. Each use is a job of its own.
 fn small_log(edit rng: random.Rng) -> List<Line> {
-  kinds: List<model.Kind> = [:pass, :pass, :pass, :failure, :adjust, :drop, :use, :use]
+  kinds: List<Kind> = [:pass, :pass, :pass, :failure, :adjust, :drop, :use, :use]
   has_times = rng.below(3) == 0
   lines = List.filled_by(3 + rng.below(5), job => {
     (gauge, kind) = (rng.below(2), kinds[rng.below(kinds.size)])

@@ -1,22 +1,24 @@
 // These tests read the printed reports back, and compare them with the findings.
 import ./assessments
+import ./generators
+import ./line { all_values }
 import ./model
 import ./samples { half_units, log_from, weighed_log_from }
 
 // Returns the model's values in a printed range, such as ">-2..1 mm".
 fn values_in(text: Str) -> List<Int> {
-  if text == "its whole range" { return model.values }
+  if text == "its whole range" { return all_values }
   (low, rest) = text.cut(' ').0.cut_text("..")
   high = rest else low
   first = 2 * number(low.trim_prefix(">")) + if low.starts_with(">") { 1 } else { 0 }
   last = 2 * number(high.trim_prefix("<")) - if high.starts_with("<") { 1 } else { 0 }
-  model.values.filter(value => first <= value <= last)
+  all_values.filter(value => first <= value <= last)
 }
 
 fn number(text: Str) -> Int { text.to_int() else panic("the report has a number here") }
 
 fn values_of(list: [Range]) -> List<Int> {
-  model.values.filter(value => list.any(range => range.overlaps(half_units(value))))
+  all_values.filter(value => list.any(range => range.overlaps(half_units(value))))
 }
 
 // Reads the number from a text that ends like "(line 7)".
@@ -66,7 +68,7 @@ fn read_section(text: Str) -> Listing {
 }
 
 test "the report and the CSV each give every job, with its chain and its values" (seed: u64) {
-  log = log_from(model.random_log(seed))
+  log = log_from(generators.random_log(seed))
   findings = recalls.investigate(log, Scope {})
   expected = findings.recalls.map(recall => listing_of(log, recall))
 
@@ -88,7 +90,7 @@ test "the report and the CSV each give every job, with its chain and its values"
 }
 
 test "a table of periods has a row for each, with its gauge, values and standing" (seed: u64) {
-  log = log_from(model.random_log(seed))
+  log = log_from(generators.random_log(seed))
   items = periods.all_periods(log)
   printed = periods_text(log, items)
   lines = printed.lines()
@@ -106,7 +108,7 @@ test "a table of periods has a row for each, with its gauge, values and standing
 }
 
 test "a weighed job has recall's uses in doubt, each with the model's figures" (seed: u64) {
-  lines = model.assessed_log(seed)
+  lines = generators.assessed_log(seed)
   worlds = model.worlds(lines)
   log = weighed_log_from(lines)
   plain = recalls.investigate(log, Scope {})

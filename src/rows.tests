@@ -1,5 +1,5 @@
 import random
-import ./model
+import ./generators
 
 const header = "date,gauge,event,range,against,job\n"
 
@@ -158,7 +158,7 @@ test "a wrong amount is refused where amounts are read, and is otherwise ignored
 
 test "stray quotes never hide a row, whatever the order of the columns" (seed: u64) {
   var rng = random.new(seed)
-  written = model.overturning_log(seed).first_items(4).map(line => "{line.row()},,")
+  written = generators.overturning_log(seed).first_items(4).map(line => "{line.row()},,")
   lines = ["{header.trim()},notes,"] + written
   for _ in 0..50 {
     var order = List.filled_by(8, column => column)

@@ -1,6 +1,7 @@
 // Helpers for the tests of several modules.
 import ./logbook { Logbook }
-import ./model { Line, Span }
+import ./line { Line }
+import ./model { Span }
 import ./periods { Period, RangedPeriod }
 import ./ranges { Range }
 
