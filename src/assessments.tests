@@ -4,18 +4,12 @@ import ./generators
 import ./line { Kind, Line }
 import ./model
 import ./periods
-import ./samples { weighed_log_from, weighed_log_of }
+import ./samples { verdicts_by_job, weighed_log_from, weighed_log_of }
 import ./verdicts { Verdict }
 
-// Describes each listed job by its verdict, and the lines of its first cause and its cited use.
-fn summaries(log: Logbook) -> List<Text> {
-  assess(log, Scope {}).recalls.map(recall => {
-    Evidence { verdict, use, chain } = recall.evidence
-    "{verdict.name} {log.jobs[recall.job]} {log.entries[chain.origin].line}>{log.entries[use].line}"
-  })
-}
+fn assessed(log: Logbook) -> List<Text> { samples.summaries(log, assess(log, Scope {})) }
 
-expect summaries(weighed_log_of("")) == []
+expect assessed(weighed_log_of("")) == []
 
 test "a job takes its most serious verdict, though an earlier use is accepted" {
   log = weighed_log_of("""
@@ -27,7 +21,7 @@ test "a job takes its most serious verdict, though an earlier use is accepted" {
     2026-01-04,A,use,1 mm,,J3,,1 mm
     2026-02-01,A,fail,1 mm,,,2 mm,
     """)
-  expect summaries(log) == ["recall J3 8>7", "review J2 4>5", "accept J1 8>2"]
+  expect assessed(log) == ["recall J3 8>7", "review J2 4>5", "accept J1 8>2"]
 }
 
 test "a drop's chain is at values where it counts" {
@@ -38,11 +32,11 @@ test "a drop's chain is at values where it counts" {
     2026-01-04,B,use,0..9 mm,,J1,,2 mm
     2026-02-01,A,fail,0..4 mm,,,1 mm,
     """)
-  expect summaries(log) == ["review J1 2>5"]
+  expect assessed(log) == ["review J1 2>5"]
   expect assess(log, Scope {}).recalls[0].evidence.chain.calibrations == [EntryId(2)]
 }
 
-// The ticket's rule for one use, with the cause that its chain begins with.
+// Returns the verdict that README.md's table gives a use, and the cause that its chain begins with.
 fn expected_verdict(terms: [(Line, Int?)], margin: Int?) -> (Verdict, Line) {
   failures = terms.filter(((cause, _)) => cause.kind == :failure)
   sum = terms.sum(((_, size)) => size else 0)
@@ -75,7 +69,7 @@ test "the jobs, their order, verdicts, causes and cited uses match a plain model
     }
   }
 
-  expect summaries(weighed_log_from(lines)) == expected
+  expect assessed(weighed_log_from(lines)) == expected
 }
 
 test "each chain holds at the lowest value where its cause counts" (seed: u64) {
@@ -114,11 +108,7 @@ test "a scope chooses recall's jobs and table, and changes no job's entry" (seed
     == whole.recalls.filter(recall => found.recalls.any(other => other.job == recall.job))
 }
 
-fn verdicts_by_job(findings: Findings) -> Map<Int, Verdict> {
-  Map.of(findings.recalls, recall => (Int(recall.job), recall.evidence.verdict))
-}
-
-// This one doesn't rest on the model's rules.
+// This test doesn't use the model's rules, so it can catch a mistake that they share.
 test "with no errors, or with no margins, every job has the verdict that recall gives" (seed: u64) {
   var lines = generators.assessed_log(seed)
   blanked = each(Kind.failure, :use)
@@ -127,14 +117,15 @@ test "with no errors, or with no margins, every job has the verdict that recall 
   }
 
   log = weighed_log_from(lines)
-  expect verdicts_by_job(assess(log, Scope {}))
-    == verdicts_by_job(recalls.investigate(log, Scope {}))
+  expect verdicts_by_job(log, assess(log, Scope {}))
+    == verdicts_by_job(log, recalls.investigate(log, Scope {}))
 }
 
-// Nor does this one.
+// This test doesn't use the model's rules, so it can catch a mistake that they share.
 test "a larger error, a smaller margin or a blank cell makes no verdict milder" (seed: u64) {
   var lines = generators.assessed_log(seed)
-  before = verdicts_by_job(assess(weighed_log_from(lines), Scope {}))
+  log = weighed_log_from(lines)
+  before = verdicts_by_job(log, assess(log, Scope {}))
   for row, edit line in lines {
     amount = line.amount else continue
     if row % 3 == 0 {
@@ -144,11 +135,12 @@ test "a larger error, a smaller margin or a blank cell makes no verdict milder" 
     if row % 7 == 0 { line.amount = none }
   }
 
-  after = verdicts_by_job(assess(weighed_log_from(lines), Scope {}))
-  expect before.all((job, was) => after.get(job) is some(now) and Int(now) <= Int(was))
+  worse = weighed_log_from(lines)
+  after = verdicts_by_job(worse, assess(worse, Scope {}))
+  expect samples.is_no_milder(before, after)
 }
 
-// Nor does this one.
+// This test doesn't use the model's rules, so it can catch a mistake that they share.
 test "no job is accepted on a failed gauge that was adjusted, and not checked again" (seed: u64) {
   var lines = generators.assessed_log(seed).sorted_by(line => line.time())
   last = Line {
@@ -171,12 +163,13 @@ test "no job is accepted on a failed gauge that was adjusted, and not checked ag
   }
 
   lines.push(Line { ..last, day: 26, gauge: length, kind: :use, job: 99, amount: 1000 })
-  expect summaries(weighed_log_from(lines)).any(summary => summary.starts_with("recall J99 "))
+  expect assessed(weighed_log_from(lines)).any(summary => summary.starts_with("recall J99 "))
 }
 
+// Each pin has its own size, which makes it quicker to judge most of the other gauges alone.
 const pins: List<Text> = List.filled_by(60, pin => "2026-02-01,PIN{pin},pass,-0.{pin + 10} mm,,,,")
 
-// Nor does this one. The pins make it quicker to judge most of the other gauges alone.
+// This test doesn't use the model's rules, so it can catch a mistake that they share.
 test "a set of pins in the same log changes nothing for the other gauges" (seed: u64) {
   rows = generators.assessed_log(seed).map(line => line.weighed_row())
   (plain, mixed) = (weighed_log_of(rows.join("\n")), weighed_log_of((rows + pins).join("\n")))
@@ -186,7 +179,7 @@ test "a set of pins in the same log changes nothing for the other gauges" (seed:
     == periods.all_periods(plain)
 }
 
-test "those pins do split off a gauge with a few rows" {
+test "a set of pins makes a gauge with a few rows be judged alone" {
   log = weighed_log_of("2026-01-01,A,pass,-2..1 mm,B,,,\n".repeat(3) + pins.join("\n"))
   expect band.groups(log).any(group => group.gauges.size == 1 and group.cutters.size == 2)
 }

@@ -3,13 +3,13 @@ import csv
 import time
 import server/scenarios { CommandResult, move_clock, run_command, start_command, write_file }
 import ./generators
-import ./line { Line, all_values, gauge_count }
-import ./model { World }
+import ./line { Line, gauge_count }
+import ./model
+import ./samples { header, text_of, weighed_header, weighed_text_of }
 
 const lab: Str = embed "../examples/lab.csv"
 const lab_periods: Str = embed "../test/expected/periods.txt"
 const lab_recall: Str = embed "../test/expected/recall.txt"
-const header = "date,gauge,event,range,against,job\n"
 
 fn with_tool(scene: fn()) {
   scenarios.run(main, autostart: false, files: [("lab.csv", lab)], scene)
@@ -143,15 +143,7 @@ test "a reader that goes away ends the tool with 141" with scenarios {
   })
 }
 
-// Runs `recall --csv` on these rows, and expects one job, with no warning.
-fn expect_only_job(rows: Str, job: Str, verdict: Str, in_doubt: Str, evidence: [Str]) {
-  stdout = """
-    job,verdict,in doubt,evidence
-    "{job}","{verdict}","{in_doubt}","{evidence.join("; ")}"
-
-    """
-  expect run_command("recall - --csv", input: header + rows) == CommandResult { stdout }
-}
+fn recall_csv(rows: Str) -> CommandResult { run_command("recall - --csv", input: header + rows) }
 
 test "a pass that's logged minutes before a failure doesn't clear earlier work" with scenarios {
   rows = """
@@ -161,11 +153,17 @@ test "a pass that's logged minutes before a failure doesn't clear earlier work" 
     2026-06-01 10:00,A,pass,0..100 mm,,
     2026-06-01 10:05,A,fail,80..100 mm,,
     """
-  with_tool(() => expect_only_job(rows, "J1", "recall", "90 mm with A on 2026-02-01 (line 3)", [
-    "2026-01-05: A had its last good check, 0..100 mm (line 2)",
-    "2026-06-01 10:05: A failed its check, 80..100 mm (line 6)",
-    "2026-02-01: A was used on the job, 90 mm (line 3)",
-  ]))
+  expected = csv_row(
+    "J1",
+    "recall",
+    ["90 mm with A on 2026-02-01 (line 3)"],
+    [
+      "2026-01-05: A had its last good check, 0..100 mm (line 2)",
+      "2026-06-01 10:05: A failed its check, 80..100 mm (line 6)",
+      "2026-02-01: A was used on the job, 90 mm (line 3)",
+    ],
+  )
+  with_tool(() => { expect recall_csv(rows) == csv_of([expected]) })
 }
 
 test "a pass that's logged minutes after a failure doesn't clear later work" with scenarios {
@@ -175,11 +173,17 @@ test "a pass that's logged minutes after a failure doesn't clear later work" wit
     2026-06-01 10:05,A,pass,0..100 mm,,
     2026-06-10,A,use,90 mm,,J1
     """
-  with_tool(() => expect_only_job(rows, "J1", "recall", "90 mm with A on 2026-06-10 (line 5)", [
-    "2026-01-05: A had its last good check, 0..100 mm (line 2)",
-    "2026-06-01 10:00: A failed its check, 80..100 mm (line 3)",
-    "2026-06-10: A was used on the job, 90 mm (line 5)",
-  ]))
+  expected = csv_row(
+    "J1",
+    "recall",
+    ["90 mm with A on 2026-06-10 (line 5)"],
+    [
+      "2026-01-05: A had its last good check, 0..100 mm (line 2)",
+      "2026-06-01 10:00: A failed its check, 80..100 mm (line 3)",
+      "2026-06-10: A was used on the job, 90 mm (line 5)",
+    ],
+  )
+  with_tool(() => { expect recall_csv(rows) == csv_of([expected]) })
 }
 
 test "a morning check stays good if timed work comes before the failure" with scenarios {
@@ -191,11 +195,17 @@ test "a morning check stays good if timed work comes before the failure" with sc
     2026-06-01 17:00,A,fail,0..100 mm,,
     """
   in_doubt = "20 mm with A on 2026-06-01 12:00 (line 5)"
-  with_tool(() => expect_only_job(rows, "J2", "recall", in_doubt, [
-    "2026-06-01 08:00: A had its last good check, 0..100 mm (line 4)",
-    "2026-06-01 17:00: A failed its check, 0..100 mm (line 6)",
-    "2026-06-01 12:00: A was used on the job, 20 mm (line 5)",
-  ]))
+  expected = csv_row(
+    "J2",
+    "recall",
+    [in_doubt],
+    [
+      "2026-06-01 08:00: A had its last good check, 0..100 mm (line 4)",
+      "2026-06-01 17:00: A failed its check, 0..100 mm (line 6)",
+      "2026-06-01 12:00: A was used on the job, 20 mm (line 5)",
+    ],
+  )
+  with_tool(() => { expect recall_csv(rows) == csv_of([expected]) })
 }
 
 test "a pass after a failure is good if the gauge was adjusted in between" with scenarios {
@@ -207,11 +217,17 @@ test "a pass after a failure is good if the gauge was adjusted in between" with 
     2026-06-01 10:40,A,pass,0..100 mm,,
     2026-06-10,A,use,90 mm,,J2
     """
-  with_tool(() => expect_only_job(rows, "J1", "recall", "90 mm with A on 2026-02-01 (line 3)", [
-    "2026-01-05: A had its last good check, 0..100 mm (line 2)",
-    "2026-06-01 10:00: A failed its check, 80..100 mm (line 4)",
-    "2026-02-01: A was used on the job, 90 mm (line 3)",
-  ]))
+  expected = csv_row(
+    "J1",
+    "recall",
+    ["90 mm with A on 2026-02-01 (line 3)"],
+    [
+      "2026-01-05: A had its last good check, 0..100 mm (line 2)",
+      "2026-06-01 10:00: A failed its check, 80..100 mm (line 4)",
+      "2026-02-01: A was used on the job, 90 mm (line 3)",
+    ],
+  )
+  with_tool(() => { expect recall_csv(rows) == csv_of([expected]) })
 }
 
 test "a job with no time is listed if it may lie between a check and an adjustment" with scenarios {
@@ -222,11 +238,17 @@ test "a job with no time is listed if it may lie between a check and an adjustme
     2026-06-01,A,use,90 mm,,J2
     2026-06-01 16:00,A,adjust,0..100 mm,,
     """
-  with_tool(() => expect_only_job(rows, "J2", "review", "90 mm with A on 2026-06-01 (line 5)", [
-    "2026-06-01 08:00: A had its last good check, 0..100 mm (line 4)",
-    "2026-06-01 16:00: A was adjusted with no check first, 0..100 mm (line 6)",
-    "2026-06-01: A was used on the job, 90 mm (line 5)",
-  ]))
+  expected = csv_row(
+    "J2",
+    "review",
+    ["90 mm with A on 2026-06-01 (line 5)"],
+    [
+      "2026-06-01 08:00: A had its last good check, 0..100 mm (line 4)",
+      "2026-06-01 16:00: A was adjusted with no check first, 0..100 mm (line 6)",
+      "2026-06-01: A was used on the job, 90 mm (line 5)",
+    ],
+  )
+  with_tool(() => { expect recall_csv(rows) == csv_of([expected]) })
 }
 
 test "a name that's misspelled in a failed check gets a warning" with scenarios {
@@ -266,15 +288,13 @@ test "a name that's misspelled in a pass against a failed gauge gets a warning" 
   })
 }
 
-fn text_of(lines: [Line]) -> Text { header + lines.map(line => line.row()).join("\n") }
-
 fn warnings_in(result: CommandResult) -> List<Text> {
   result.stderr.lines().filter(line => line.contains("warning")).map(line => "{line}").sorted()
 }
 
 // Returns the warnings that the model calls for, when the options choose these causes.
 fn expected_warnings(lines: [Line], is_chosen: fn(Line) -> Bool) -> List<Text> {
-  worlds = all_values.map(value => (value, World.at(lines, value)))
+  worlds = model.worlds(lines)
   added = model.added_causes(worlds, is_chosen)
   var warnings = List<Text>()
   for gauge in 0..gauge_count {
@@ -375,20 +395,18 @@ test "the day of a run decides only whether the log is refused" (seed: u64) with
   })
 }
 
-const long_header = "date,gauge,event,range,against,job,error,margin\n"
-
 fn assess(rows: Str, options: Str = "") -> CommandResult {
-  run_command("assess -{options}", input: long_header + rows)
+  run_command("assess -{options}", input: weighed_header + rows)
 }
 
-// Returns what `assess --csv` prints for these jobs. Each has its name and verdict, its uses in
-// doubt and its evidence.
-fn csv_of(jobs: [(Str, Str, List<Str>, List<Str>)]) -> CommandResult {
-  lines = jobs.map(((job, verdict, uses, evidence)) => {
-    "\"{job}\",\"{verdict}\",\"{uses.join("; ")}\",\"{evidence.join("; ")}\"\n"
-  })
+// Returns a job's row in a CSV report.
+fn csv_row(job: Str, verdict: Str, uses_in_doubt: [Str], evidence: [Str]) -> Text {
+  "\"{job}\",\"{verdict}\",\"{uses_in_doubt.join("; ")}\",\"{evidence.join("; ")}\"\n"
+}
 
-  CommandResult { stdout: "job,verdict,in doubt,evidence\n{lines.join("")}" }
+// Returns the result of a run that prints these rows as CSV, with no warning.
+fn csv_of(jobs: [Text]) -> CommandResult {
+  CommandResult { stdout: "job,verdict,in doubt,evidence\n{jobs.join("")}" }
 }
 
 test "assess accepts a job whose margin bears the error, and lists it last" with scenarios {
@@ -454,7 +472,7 @@ test "assess adds each gauge's largest error, exactly" with scenarios {
     2026-07-01,B,fail,0..100 mm,,,-0.1 mm,
     """
   expected = csv_of([
-    (
+    csv_row(
       "J2",
       "recall",
       [
@@ -467,7 +485,7 @@ test "assess adds each gauge's largest error, exactly" with scenarios {
         "2026-03-03: B was used on the job, 40..60 mm (line 5)",
       ],
     ),
-    (
+    csv_row(
       "J1",
       "accept",
       [
@@ -480,7 +498,7 @@ test "assess adds each gauge's largest error, exactly" with scenarios {
         "2026-03-02: B was used on the job, 40..60 mm (line 4)",
       ],
     ),
-    (
+    csv_row(
       "J3",
       "accept",
       [
@@ -508,7 +526,7 @@ test "a failure counts once, however many chains lead to the use" with scenarios
     2026-06-01,A,fail,0..100 mm,,,0.003 mm,
     """
   expected = csv_of([
-    (
+    csv_row(
       "J2",
       "recall",
       [
@@ -522,7 +540,7 @@ test "a failure counts once, however many chains lead to the use" with scenarios
         "2026-02-04: C was used on the job, 30 mm (line 9)",
       ],
     ),
-    (
+    csv_row(
       "J1",
       "accept",
       [
@@ -556,7 +574,7 @@ test "an unmeasured drop or a blind adjustment keeps a job from being accepted" 
     2026-06-01,C,fail,0..100 mm,,,0.004 mm,
     """
   expected = csv_of([
-    (
+    csv_row(
       "J4",
       "recall",
       [
@@ -568,13 +586,13 @@ test "an unmeasured drop or a blind adjustment keeps a job from being accepted" 
         "2026-02-11: C was used on the job, 50 mm (line 10)",
       ],
     ),
-    (
+    csv_row(
       "J2",
       "review",
       ["50 mm with B on 2026-02-10 (line 8): error unknown (line 6), margin 5 mm"],
       ["2026-02-01: B was dropped (line 6)", "2026-02-10: B was used on the job, 50 mm (line 8)"],
     ),
-    (
+    csv_row(
       "J3",
       "review",
       [
@@ -586,7 +604,7 @@ test "an unmeasured drop or a blind adjustment keeps a job from being accepted" 
         "2026-02-10: C was used on the job, 50 mm (line 9)",
       ],
     ),
-    (
+    csv_row(
       "J1",
       "accept",
       ["50 mm with A on 2026-02-10 (line 7): error 0.004 mm (line 12), margin 0.01 mm"],
@@ -613,7 +631,7 @@ test "an error is unknown if it's blank, or its reference was in doubt" with sce
     2026-06-01,A,fail,50..100 mm,,,,
     """
   expected = csv_of([
-    (
+    csv_row(
       "J1",
       "recall",
       ["90 mm with A on 2026-02-01 (line 5): error unknown (line 10), margin 5 mm"],
@@ -623,7 +641,7 @@ test "an error is unknown if it's blank, or its reference was in doubt" with sce
         "2026-02-01: A was used on the job, 90 mm (line 5)",
       ],
     ),
-    (
+    csv_row(
       "J2",
       "recall",
       ["20 mm with B on 2026-02-01 (line 6): error unknown (line 8), margin 5 mm"],
@@ -633,7 +651,7 @@ test "an error is unknown if it's blank, or its reference was in doubt" with sce
         "2026-02-01: B was used on the job, 20 mm (line 6)",
       ],
     ),
-    (
+    csv_row(
       "J3",
       "accept",
       ["20 mm with C on 2026-02-01 (line 7): error 0.001 mm (line 9), margin 5 mm"],
@@ -684,7 +702,7 @@ test "only assess refuses a margin in another unit, or a log with no such column
     """
   stderr = "lastgood: line 3: the margin \"5 um\" isn't one value in mm, such as 0.002 mm\n"
   recalled = csv_of([
-    (
+    csv_row(
       "J1",
       "recall",
       ["60 mm with A on 2026-02-01 (line 3)"],
@@ -697,8 +715,8 @@ test "only assess refuses a margin in another unit, or a log with no such column
   ])
   with_tool(() => {
     expect assess(rows) == CommandResult { exit_code: 1, stderr }
-    expect run_command("recall - --csv", input: long_header + rows) == recalled
-    expect run_command("periods -", input: long_header + rows).exit_code == 0
+    expect run_command("recall - --csv", input: weighed_header + rows) == recalled
+    expect run_command("periods -", input: weighed_header + rows).exit_code == 0
     expect run_command("assess lab.csv") == CommandResult {
       exit_code: 1,
       stderr: "lastgood: line 1: the header has no column named \"error\"\n",
@@ -711,7 +729,7 @@ test "assess has recall's warnings, exit codes and closing lines" with scenarios
   options = each("", " --csv", " --from X", " --from B", " --from a --since 2026-01-01")
   log = each(rows, "{rows}\n9999-01-01,A,drop,,,,,")
   with_tool(() => {
-    recalled = run_command("recall -{options}", input: long_header + log)
+    recalled = run_command("recall -{options}", input: weighed_header + log)
     var stdout = recalled.stdout.replace(" and 0 to review.", ", 0 to review and 0 to accept.")
     if stdout.contains("Only") {
       stdout.add("Each job was weighed against every cause in the log.\n")
@@ -825,7 +843,7 @@ test "a failure that reaches beyond the overturn's range stands" with scenarios 
 
 test "assess doesn't weigh an overturned failure" with scenarios {
   input = """
-    {long_header}2026-01-05,BLOCKS,pass,0..100 mm,,,,
+    {weighed_header}2026-01-05,BLOCKS,pass,0..100 mm,,,,
     2026-02-10,MIC-7,pass,50..75 mm,BLOCKS,,,
     2026-03-09,MIC-7,use,60 mm,,J-1,,0.004 mm
     2026-06-01,BLOCKS,fail,50..100 mm,,,0.003 mm,
@@ -892,7 +910,8 @@ test "an overturned failure takes its reference's doubt, and the CSV has only th
     "2026-06-01: MIC-7 was checked against BLOCKS, 0..25 mm (line 5)",
     "2026-06-03: MIC-7 was used on the job, 12 mm (line 6)",
   ]
-  expected = csv_of([("J-2", "recall", ["12 mm with MIC-7 on 2026-06-03 (line 6)"], evidence)])
+  expected =
+    csv_of([csv_row("J-2", "recall", ["12 mm with MIC-7 on 2026-06-03 (line 6)"], evidence)])
   with_tool(() => {
     expect run_command("recall - --csv", input: input) == expected
   })
@@ -925,10 +944,6 @@ test "an overturn that has a reference is refused" with scenarios {
   with_tool(() => {
     expect run_command("periods -", input: input) == CommandResult { exit_code: 1, stderr }
   })
-}
-
-fn weighed_text_of(lines: [Line]) -> Text {
-  long_header + lines.map(line => line.weighed_row()).join("\n")
 }
 
 test "each report is that of a log with passes, and then the overturns" (seed: u64) with scenarios {
@@ -989,7 +1004,7 @@ test "other notes of several lines are read" with scenarios {
     "2026-06-01: A failed its check, 0..25 mm (line 6)",
     "2026-02-01: A was used on the job, 10 mm (line 4)",
   ]
-  expected = csv_of([("J1", "recall", ["10 mm with A on 2026-02-01 (line 4)"], evidence)])
+  expected = csv_of([csv_row("J1", "recall", ["10 mm with A on 2026-02-01 (line 4)"], evidence)])
   with_tool(() => {
     expect run_command("recall - --csv", input: input) == expected
   })
@@ -1092,7 +1107,7 @@ test "assess follows a failure that comes after a spoiled pass, but not one befo
     2026-06-01,R,fail,0..25 mm,,,0.003 mm,
     """
   expected = csv_of([
-    (
+    csv_row(
       "J1",
       "accept",
       ["10 mm with A on 2026-01-10 (line 5): error 0.002 mm (line 10), margin 0.01 mm"],
@@ -1136,7 +1151,7 @@ fn jobs_in(report: Str) -> Set<Text> {
   }))
 }
 
-// This one doesn't rest on the model's rules.
+// This test doesn't use the model's rules, so it can catch a mistake that they share.
 test "a narrowed list has each job that its failures and drops bring" (seed: u64) with scenarios {
   lines = generators.calibrated_log(seed)
   with_tool(() => {
@@ -1225,25 +1240,25 @@ test "an error still counts at other values, for earlier work, and once it's mea
   ]
   b_checked = "2026-06-02: B was checked against A, 0..25 mm (line 7)"
   expected = csv_of([
-    (
+    csv_row(
       "J1",
       "recall",
       ["10 mm with B on 2026-06-06 (line 8): error unknown (line 5), margin 0.002 mm"],
       a_failed + [b_checked, "2026-06-06: B was used on the job, 10 mm (line 8)"],
     ),
-    (
+    csv_row(
       "J2",
       "accept",
       ["20 mm with B on 2026-06-06 (line 9): error 0.001 mm (line 5), margin 0.002 mm"],
       a_failed + [b_checked, "2026-06-06: B was used on the job, 20 mm (line 9)"],
     ),
-    (
+    csv_row(
       "J3",
       "accept",
       ["10 mm with A on 2026-02-01 (line 10): error 0.001 mm (line 5), margin 0.002 mm"],
       a_failed + ["2026-02-01: A was used on the job, 10 mm (line 10)"],
     ),
-    (
+    csv_row(
       "J4",
       "accept",
       ["10 mm with C on 2026-06-06 (line 13): error 0.001 mm (line 11), margin 0.002 mm"],
@@ -1253,7 +1268,7 @@ test "an error still counts at other values, for earlier work, and once it's mea
         "2026-06-06: C was used on the job, 10 mm (line 13)",
       ],
     ),
-    (
+    csv_row(
       "J5",
       "accept",
       ["10 mm with D on 2026-06-06 (line 17): error 0.002 mm (line 18), margin 0.002 mm"],
@@ -1286,7 +1301,7 @@ test "a use's figures name its first three drops and adjustments, and every fail
   known = "0.002 g (line 9), margin 0.01 g"
   good_check = "2026-01-05: S had its last good check, 0..25 g (line 2)"
   expected = csv_of([
-    (
+    csv_row(
       "J3",
       "recall",
       [
@@ -1297,7 +1312,7 @@ test "a use's figures name its first three drops and adjustments, and every fail
         "2026-02-01: T was used on the job, 10 g (line 11)",
       ],
     ),
-    (
+    csv_row(
       "J1",
       "review",
       ["10 g with S on 2026-02-01 (line 3): {first_three} + more unknown + {known}"],
@@ -1307,7 +1322,7 @@ test "a use's figures name its first three drops and adjustments, and every fail
         "2026-02-01: S was used on the job, 10 g (line 3)",
       ],
     ),
-    (
+    csv_row(
       "J2",
       "review",
       [

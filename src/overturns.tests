@@ -103,7 +103,7 @@ fn listed_uses(log: Logbook, value: Int) -> Set<EntryId> {
   Set.of(at_value.map(use => use.key))
 }
 
-// This one doesn't rest on the model's rules.
+// This test doesn't use the model's rules, so it can catch a mistake that they share.
 test "an overturn after an adjustment clears no earlier work" (seed: u64) {
   var lines = generators.random_log(seed)
     .filter(line => line.gauge == 0)

@@ -7,14 +7,13 @@ import ./samples { half_units, log_from, log_of, periods_at, span_of }
 
 fn find_recalls(log: Logbook) -> List<Recall> { investigate(log, Scope {}).recalls }
 
-// Describes each listed job by its verdict, and the lines of its first cause and its cited use.
 fn listed(rows: Str) -> List<Text> {
   log = log_of(rows)
-  find_recalls(log).map(recall => {
-    evidence = recall.evidence
-    lines = "{log.entries[evidence.chain.origin].line}>{log.entries[evidence.use].line}"
-    "{evidence.verdict.name} {log.jobs[recall.job]} {lines}"
-  })
+  samples.summaries(log, investigate(log, Scope {}))
+}
+
+fn verdicts_of(log: Logbook) -> Map<Text, Verdict> {
+  samples.verdicts_by_job(log, investigate(log, Scope {}))
 }
 
 test "a pass after an adjustment doesn't clear earlier work" {
@@ -154,7 +153,7 @@ test "no job is left out or ranked lower than if a day's times were read lenient
   var lines = generators.random_log(seed)
   for at, edit line in lines { line.job = at }
 
-  found = verdicts_by_job(log_from(lines))
+  found = verdicts_of(log_from(lines))
   for value in all_values {
     world = World.at(lines, value, is_lenient: true)
     for use in lines.filter(line => line.kind == :use and line.covers(value)) {
@@ -191,7 +190,7 @@ test "at some value in doubt, a chain's links all hold and its last good check i
   seed: u64,
 ) {
   lines = generators.random_log(seed)
-  worlds = all_values.map(value => (value, World.at(lines, value)))
+  worlds = model.worlds(lines)
   recalls = find_recalls(log_from(lines))
   for recall in recalls {
     Evidence { use, chain, .. } = recall.evidence
@@ -208,7 +207,7 @@ test "at some value in doubt, a chain's links all hold and its last good check i
 test "jobs are in order, and each cites its earliest use with its worst verdict" (seed: u64) {
   lines = generators.random_log(seed)
   log = log_from(lines)
-  worlds = all_values.map(value => (value, World.at(lines, value)))
+  worlds = model.worlds(lines)
   uses = List.filled_by(lines.size, row => row).filter(row => lines[row].kind == :use)
   var jobs = List<Int>()
   for row in uses { jobs.push_unique(lines[row].job) }
@@ -235,7 +234,7 @@ test "jobs are in order, and each cites its earliest use with its worst verdict"
   expect found == expected
 }
 
-// This one doesn't rest on the model's rules.
+// This test doesn't use the model's rules, so it can catch a mistake that they share.
 test "adjusting every gauge and passing it afterward takes no job off the list" (seed: u64) {
   var lines = generators.random_log(seed)
   before = find_recalls(log_from(lines))
@@ -287,7 +286,7 @@ fn is_on_a_loop(lines: [Line], gauge: Int) -> Bool {
   above.has(gauge)
 }
 
-// Nor does this one.
+// This test doesn't use the model's rules, so it can catch a mistake that they share.
 test "no pass after an adjustment, anywhere in a log, clears the gauge's earlier work" (seed: u64) {
   all = generators.random_log(seed).sorted_by(line => line.time())
   for at, adjustment in all {
@@ -319,7 +318,7 @@ test "no pass after an adjustment, anywhere in a log, clears the gauge's earlier
   }
 }
 
-// This test and the next show the two ways under rule 4 in NOTES.md.
+// This is the first way in which a reference's own check may clear work (rule 4 in NOTES.md).
 test "a reference's own good check counts, even against a gauge that was adjusted meanwhile" {
   rows = """
     2026-01-01,B,drop,,,
@@ -335,6 +334,7 @@ test "a reference's own good check counts, even against a gauge that was adjuste
   expect listed("{rows}\n{as_left}\n2026-01-06,B,adjust,,,\n{cross_check}") == ["review J1 2>4"]
 }
 
+// This is the second way in which a reference's own check may clear work (rule 4 in NOTES.md).
 test "a reference's morning check stays good, even if its only work was an adjusted gauge's pass" {
   rows = """
     2026-01-01,A,pass,1 mm,R,
@@ -348,7 +348,7 @@ test "a reference's morning check stays good, even if its only work was an adjus
   expect listed("{rows}\n2026-03-01 12:00,A,pass,1 mm,R,") == []
 }
 
-// This is the exception to rule 1.
+// This is the exception to rule 1 in NOTES.md.
 test "an adjustment stops a failure's doubt, even if its check had a doubtful reference" {
   rows = """
     2026-01-01,A,pass,1 mm,,
@@ -423,7 +423,7 @@ test "the table of gauges in doubt has just the periods that the model doubts" (
   }
 }
 
-// This one doesn't rest on the model's rules.
+// This test doesn't use the model's rules, so it can catch a mistake that they share.
 test "a use is listed exactly when the table has its gauge in doubt then" (seed: u64) {
   lines = generators.random_log(seed)
   log = log_from(lines)
@@ -462,17 +462,13 @@ fn small_log(edit rng: random.Rng) -> List<Line> {
   lines.sorted_by(line => line.time())
 }
 
-fn verdicts_by_job(log: Logbook) -> Map<Text, Verdict> {
-  Map.of(find_recalls(log), recall => (log.jobs[recall.job], recall.evidence.verdict))
-}
-
 type Part = whole_log | one_gauge | one_history
 
 fn Part.has(self, line: Line) -> Bool {
   self == :whole_log or (line.gauge == 0 and (self == :one_gauge or line.kind != :use))
 }
 
-// This one doesn't rest on the model's rules.
+// This test doesn't use the model's rules, so it can catch a mistake that they share.
 test "rows that are turned newest first are refused, or give the same verdicts" (seed: u64) {
   var rng = random.new(seed)
   turned = each(Part.all)
@@ -486,11 +482,11 @@ test "rows that are turned newest first are refused, or give the same verdicts" 
       continue
     }
 
-    expect verdicts_by_job(log) == verdicts_by_job(log_from(lines))
+    expect verdicts_of(log) == verdicts_of(log_from(lines))
   }
 }
 
-// Nor does this one.
+// This test doesn't use the model's rules, so it can catch a mistake that they share.
 test "leaving the time off a use takes no job off the list, and lowers no verdict" (seed: u64) {
   var rng = random.new(seed)
   for _ in 0..100 {
@@ -501,12 +497,12 @@ test "leaving the time off a use takes no job off the list, and lowers no verdic
       line = Line { ..line, day: 1, hour }
     }
 
-    before = verdicts_by_job(log_from(lines))
+    before = verdicts_of(log_from(lines))
     for edit line in lines {
       if line.kind == :use and rng.below(2) == 0 { line.hour = none }
     }
 
-    after = verdicts_by_job(log_from(lines))
-    expect before.all((job, was) => after.get(job) is some(now) and Int(now) <= Int(was))
+    after = verdicts_of(log_from(lines))
+    expect samples.is_no_milder(before, after)
   }
 }

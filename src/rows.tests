@@ -1,7 +1,6 @@
 import random
 import ./generators
-
-const header = "date,gauge,event,range,against,job\n"
+import ./samples { header }
 
 fn read_all(text: Str, reads_amounts: Bool = false) -> List<Row> {
   var found = List<Row>()
@@ -88,11 +87,12 @@ test "a wrong row is refused, with its line and the reason" {
   expect false
 }
 
-const long_header = "date,gauge,event,range,against,job,Error, margin\n"
+// Case and spaces don't matter in these two names either.
+const loose_header = "date,gauge,event,range,against,job,Error, margin\n"
 
 test "an error loses its sign, a margin may be zero, and either may be blank" {
   text = """
-    {long_header}2026-03-01,A,fail,1 mm,,,{each("", "-", "+")}0.002 mm,
+    {loose_header}2026-03-01,A,fail,1 mm,,,{each("", "-", "+")}0.002 mm,
     2026-03-01,A,fail,1 mm,,,999999999.999999999 mm,
     2026-03-01,A,fail,1 mm,,, ,
     2026-03-01,A,use,1 mm,,J1,, 0.050  mm
@@ -146,7 +146,7 @@ table BadAmount   | cells: Str                      | reason: Str {
 
 test "a wrong amount is refused where amounts are read, and is otherwise ignored" {
   mistake = each(BadAmount.all)
-  text = "{long_header}2026-01-01,A,drop,,,,,\n2026-03-01,A,{mistake.cells}\n"
+  text = "{loose_header}2026-01-01,A,drop,,,,,\n2026-03-01,A,{mistake.cells}\n"
   expect read_all(text).map(row => row.error is none and row.margin is none) == [true, true]
   _ = read_all(text, reads_amounts: true) catch e {
     expect e.line == 3 and e.reason.contains(mistake.reason)
