@@ -117,7 +117,7 @@ fn run(command: Command) {
 
 fn say(message: Str) { Log.line("lastgood: {system.unquoted_line(message)}") }
 
-fn main() -> u8 {
+pub fn main() -> u8 {
   options = cli.read<Options>("lastgood", reject_repeats: true) catch e { return cli.report(e) }
   run(options.command) catch failure {
     say(failure.message)

@@ -1,0 +1,87 @@
+// What `periods` and `recall` print.
+import csv
+import server/scenarios { CommandResult, run_command }
+import ../samples { header }
+import ./tool { lab, with_tool }
+
+const lab_periods: Str = embed "../../test/expected/periods.txt"
+const lab_recall: Str = embed "../../test/expected/recall.txt"
+
+test "periods lists the example's service periods, from a file or standard input" with scenarios {
+  with_tool(() => {
+    expect run_command("periods lab.csv") == CommandResult { stdout: lab_periods }
+    expect run_command("periods -", input: lab) == CommandResult { stdout: lab_periods }
+  })
+}
+
+test "recall lists the example's gauges and jobs" with scenarios {
+  with_tool(() => {
+    expect run_command("recall lab.csv") == CommandResult { stdout: lab_recall }
+  })
+}
+
+test "recall says so when nothing is in doubt" with scenarios {
+  with_tool(() => {
+    input = "{header}2026-01-01,A,pass,1 V,,\n2026-01-02,A,use,1 V,,J1\n"
+    expect run_command("recall -", input: input)
+      == CommandResult { stdout: "Of 1 job, 0 to recall and 0 to review.\n" }
+  })
+}
+
+test "a dropped gauge with no range on record is in doubt over all of it" with scenarios {
+  with_tool(() => {
+    expect run_command("recall -", input: "{header}2026-01-01,A,drop,,,\n").stdout
+      .contains("A      its whole range  2026-01-01 drop  still open  review")
+  })
+}
+
+test "a chain names an adjustment wherever one is part of it" with scenarios {
+  input = """
+    {header}2026-01-01,A,pass,0..9 V,,
+    2026-01-01,A,adjust,,,
+    2026-02-01 09:30,B,adjust,1..5 V,A,
+    2026-03-01,B,use,5 V,,J1
+    2026-04-01,A,adjust,,,
+    """
+  chain = """
+    REVIEW J1
+      line 3  2026-01-01        A was last adjusted after a check
+      line 6  2026-04-01        A was adjusted with no check first
+      line 4  2026-02-01 09:30  B was adjusted against A, 1..5 V
+      line 5  2026-03-01        B was used on the job, 5 V
+    """
+  with_tool(() => {
+    expect run_command("recall -", input: input).stdout.contains(chain)
+  })
+}
+
+test "a chain doesn't call an adjustment the last when a blind one followed" with scenarios {
+  input = """
+    {header}2026-01-01,A,pass,1 V,,
+    2026-01-01,A,adjust,,,
+    2026-01-02,A,use,1 V,,J1
+    2026-01-03,A,adjust,,,
+    2026-01-04,A,fail,1 V,,
+    """
+  with_tool(() => {
+    expect run_command("recall -", input: input).stdout
+      .contains("RECALL J1\n  line 3  2026-01-01  A was last adjusted after a check\n")
+  })
+}
+
+test "--csv gives each job one row, and disarms a formula" with scenarios {
+  input = "{header}2026-01-01,A,fail,0..9 V,,\n2026-01-02,A,use,5..20 V,,=1+1\n"
+  with_tool(() => {
+    result = run_command("recall - --csv", input: input)
+    expect csv.rows(result.stdout, ',') == [
+      ["job", "verdict", "in doubt", "evidence"],
+      [
+        "'=1+1",
+        "recall",
+        "5..9 V with A on 2026-01-02 (line 3)",
+        "2026-01-01: A failed its check, 0..9 V (line 2); "
+          + "2026-01-02: A was used on the job, 5..20 V (line 3)",
+      ],
+    ]
+  })
+}
