@@ -222,3 +222,17 @@ test "an overturn that has a reference is refused" with scenarios {
     expect run_command("periods -", input: input) == CommandResult { exit_code: 1, stderr }
   })
 }
+
+test "an overturn that shares its failure's day is refused in a newest-first log" with scenarios {
+  input = """
+    {header}2026-06-01,A,fail,0..25 mm,,
+    2026-06-01,A,overturn,0..25 mm,,
+    2026-02-01,A,use,10 mm,,J1
+    2026-01-05,A,pass,0..25 mm,,
+    """
+  stderr = "lastgood: line 3: it isn't clear whether this or line 2 came first: "
+    + "list the rows oldest first, or give these two different times\n"
+  with_tool(() => {
+    expect run_command("recall -", input: input) == CommandResult { exit_code: 1, stderr }
+  })
+}

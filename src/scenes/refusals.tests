@@ -31,6 +31,25 @@ test "a log that's wrong gives 1, and no report" with scenarios {
   })
 }
 
+test "a name with a direction mark in it is refused" with scenarios {
+  rows = "2026-01-05,A,pass,0..25 mm,,\n2026-02-01,A\u{200e},use,10 mm,,J1\n"
+  stderr = "lastgood: line 3: \"gauge\" has a control character in it\n"
+  with_tool(() => {
+    expect run_command("recall -", input: header + rows) == CommandResult { exit_code: 1, stderr }
+  })
+}
+
+const stray_quote = "a stray quote may have swallowed rows: a cell here runs over several lines, "
+  + "and has what looks like a row in it\n"
+
+test "quotes that make columns of a log's only row are refused" with scenarios {
+  input = "{header.trim()},\"\n\",2026-06-01,A,fail,0..25 mm,B,J\n"
+  with_tool(() => {
+    expect run_command("recall -", input: input)
+      == CommandResult { exit_code: 1, stderr: "lastgood: line 1: {stray_quote}" }
+  })
+}
+
 test "ditto marks that swallow a failure are refused" with scenarios {
   input = """
     date,gauge,event,range,against,job,notes
@@ -39,8 +58,7 @@ test "ditto marks that swallow a failure are refused" with scenarios {
     2026-06-01,A,fail,0..25 mm,,,"
 
     """
-  stderr = "lastgood: line 3: a stray quote may have swallowed rows: a cell here runs over several "
-    + "lines, and has what looks like a row in it\n"
+  stderr = "lastgood: line 3: {stray_quote}"
   with_tool(() => {
     for command in ["recall", "periods"] {
       expect run_command("{command} -", input: input) == CommandResult { exit_code: 1, stderr }

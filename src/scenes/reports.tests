@@ -2,7 +2,7 @@
 import csv
 import server/scenarios { CommandResult, run_command }
 import ../samples { header }
-import ./tool { lab, with_tool }
+import ./tool { csv_of, csv_row, lab, recall_csv, with_tool }
 
 const lab_periods: Str = embed "../../test/expected/periods.txt"
 const lab_recall: Str = embed "../../test/expected/recall.txt"
@@ -11,6 +11,29 @@ test "periods lists the example's service periods, from a file or standard input
   with_tool(() => {
     expect run_command("periods lab.csv") == CommandResult { stdout: lab_periods }
     expect run_command("periods -", input: lab) == CommandResult { stdout: lab_periods }
+  })
+}
+
+test "periods keeps a row whole where an adjustment is at other values" with scenarios {
+  input = """
+    {header}2026-01-05,A,pass,0..100 mm,,
+    2026-03-01,A,fail,40..60 mm,,
+    2026-03-01,A,adjust,40..60 mm,,
+    2026-04-01,A,pass,0..100 mm,,
+    """
+  stdout = """
+    gauge  range        from               until              standing     why
+    A      0..100 mm    before the log     2026-01-05 pass    confirmed
+    A      0..<40 mm    2026-01-05 pass    2026-04-01 pass    confirmed
+    A      40..60 mm    2026-01-05 pass    2026-03-01 fail    recall       failed its check (line 3)
+    A      >60..100 mm  2026-01-05 pass    2026-04-01 pass    confirmed
+    A      40..60 mm    2026-03-01 fail    2026-03-01 adjust  recall       failed its check (line 3)
+    A      40..60 mm    2026-03-01 adjust  2026-04-01 pass    recall       failed its check (line 3)
+    A      0..100 mm    2026-04-01 pass    still open         unconfirmed
+
+    """
+  with_tool(() => {
+    expect run_command("periods -", input: input) == CommandResult { stdout }
   })
 }
 
@@ -84,4 +107,23 @@ test "--csv gives each job one row, and disarms a formula" with scenarios {
       ],
     ]
   })
+}
+
+test "--csv disarms a negative value too, and gives a gauge its first spelling" with scenarios {
+  rows = """
+    2026-01-05,TC-1,pass,-40..100 °C,,
+    2026-02-01,tc–1,use,-20 °C,,=J1
+    2026-06-01,TC-1,fail,-40..0 °C,,
+    """
+  expected = csv_row(
+    "'=J1",
+    "recall",
+    ["'-20 °C with TC-1 on 2026-02-01 (line 3)"],
+    [
+      "2026-01-05: TC-1 had its last good check, -40..100 °C (line 2)",
+      "2026-06-01: TC-1 failed its check, -40..0 °C (line 4)",
+      "2026-02-01: TC-1 was used on the job, -20 °C (line 3)",
+    ],
+  )
+  with_tool(() => { expect recall_csv(rows) == csv_of([expected]) })
 }

@@ -3,7 +3,7 @@ import server/scenarios { CommandResult, run_command }
 import ../generators
 import ../line { Line }
 import ../model
-import ../samples { header, weighed_text_of }
+import ../samples { header, weighed_header, weighed_text_of }
 import ./tool { assess, csv_of, csv_row, lab, with_tool }
 
 test "--from and --since choose the causes to follow, and the report says so" with scenarios {
@@ -173,6 +173,75 @@ test "assess follows a failure that comes after a spoiled pass, but not one befo
     expect assess(rows, " --from R").stdout.ends_with(
       "was followed.\n{spoiled_line}Each job was weighed against every cause in the log.\n"
     )
+  })
+}
+
+test "--since doesn't follow an older drop that a chosen adjustment keeps uncleared"
+    with scenarios {
+  input = """
+    {header}2026-01-05,A,pass,0..25 mm,,
+    2026-01-20,A,use,10 mm,,J1
+    2026-02-01,A,drop,,,
+    2026-03-01,A,adjust,,,
+    2026-03-10,A,use,10 mm,,J2
+    2026-04-01,A,pass,0..25 mm,,
+    """
+  stdout = """
+    GAUGES IN DOUBT
+    gauge  range     from             until              standing  why
+    A      0..25 mm  2026-01-05 pass  2026-03-01 adjust  review    was adjusted with no check first (line 5)
+
+    REVIEW J1
+      line 2  2026-01-05  A had its last good check, 0..25 mm
+      line 5  2026-03-01  A was adjusted with no check first
+      line 3  2026-01-20  A was used on the job, 10 mm
+      in doubt: 10 mm with A on 2026-01-20 (line 3)
+
+    Of 2 jobs, 0 to recall and 1 to review.
+    Only causes from 2026-03-01 onward were followed.
+
+    """
+  with_tool(() => {
+    expect run_command("recall - --since 2026-03-01", input: input) == CommandResult { stdout }
+  })
+}
+
+test "the lines that end a report come in a fixed order" with scenarios {
+  input = """
+    {weighed_header}2025-01-05,A,pass,0..25 mm,,,,
+    2025-01-05,R,pass,0..25 mm,,,,
+    2025-06-01,A,use,10 mm,,J1,,0.005 mm
+    2026-02-01,A,pass,0..25 mm,R,,,
+    2026-03-01,A,fail,0..25 mm,,,0.002 mm,
+    2026-06-01,R,fail,0..25 mm,,,0.004 mm,
+    2026-06-02,B,fail,0..25 mm,,,0.004 mm,
+    2026-06-10,B,overturn,0..25 mm,,,,
+    """
+  stdout = """
+    GAUGES IN DOUBT
+    gauge  range     from             until            standing  why
+    A      0..25 mm  2025-01-05 pass  2026-02-01 pass  recall    failed its check (line 6)
+    A      0..25 mm  2026-02-01 pass  2026-03-01 fail  recall    calibrated against R (line 5)
+    A      0..25 mm  2026-03-01 fail  still open       recall    failed its check (line 6)
+    R      0..25 mm  2025-01-05 pass  still open       recall    failed its check (line 7)
+
+    ACCEPT J1
+      line 2  2025-01-05  A had its last good check, 0..25 mm
+      line 6  2026-03-01  A failed its check, 0..25 mm
+      line 4  2025-06-01  A was used on the job, 10 mm
+      in doubt: 10 mm with A on 2025-06-01 (line 4): error 0.002 mm (line 6), margin 0.005 mm
+
+    Of 1 job, 0 to recall, 0 to review and 1 to accept.
+    Only doubt that began with R was followed.
+    Only causes from 2026-06-01 onward were followed.
+    The exception is doubt that a spoiled pass no longer stops.
+    Each job was weighed against every cause in the log.
+    The failure of B on line 8 was overturned by line 9.
+
+    """
+  with_tool(() => {
+    expect run_command("assess - --from R --since 2026-06-01", input: input)
+      == CommandResult { stdout }
   })
 }
 

@@ -109,6 +109,30 @@ test "an unmeasured drop or a blind adjustment keeps a job from being accepted" 
   with_tool(() => { expect assess(rows, " --csv") == expected })
 }
 
+test "a drop is cited through a calibration, in a log that also has a set of pins" with scenarios {
+  rows = """
+    2026-01-05,R,pass,0..25 mm,,,,
+    2026-01-10,M,pass,0..25 mm,R,,,
+    2026-01-20,M,pass,0..25 mm,R,,,
+    2026-02-01,R,drop,,,,,
+    2026-02-05,M,use,10 mm,,J1,,0.01 mm
+    2026-02-10,M,pass,0..25 mm,R,,,
+    2026-02-15,M,use,10 mm,,J2,,0.01 mm
+    """
+  pins = List.filled_by(60, pin => "\n2026-03-01,PIN{pin},pass,1.{pin + 10} mm,,,,").join("")
+  expected = csv_row(
+    "J2",
+    "review",
+    ["10 mm with M on 2026-02-15 (line 8): error unknown (line 5), margin 0.01 mm"],
+    [
+      "2026-02-01: R was dropped (line 5)",
+      "2026-02-10: M was checked against R, 0..25 mm (line 7)",
+      "2026-02-15: M was used on the job, 10 mm (line 8)",
+    ],
+  )
+  with_tool(() => { expect assess(rows + pins, " --csv") == csv_of([expected]) })
+}
+
 test "a use's figures name its first three drops and adjustments, and every failure"
     with scenarios {
   rows = """
