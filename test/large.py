@@ -1,40 +1,28 @@
 #!/usr/bin/env python3
 """Runs the built program, $PROGRAM, on logs that are large, deep or tangled."""
 import csv
-import datetime
-import os
 import random
-import subprocess
-import time
 
-HEADER = "date,gauge,event,range,against,job"
+from harness import HEADER, WEIGHED_HEADER, day, run, save
 
 
-def day(number):
-    return datetime.date(2000, 1, 1) + datetime.timedelta(days=number)
-
-
-def verdicts_of(command, name, lines):
+def verdicts_of(command, name, rows, header):
     """Returns each listed job's verdict, and checks that no job is listed twice."""
-    with open(f"{name}.csv", "w") as log:
-        log.write("\n".join([*lines, ""]))
-    start = time.monotonic()
-    args = [os.environ["PROGRAM"], command, f"{name}.csv", "--csv"]
-    output = subprocess.run(args, check=True, capture_output=True, text=True).stdout
+    save(f"{name}.csv", rows, header)
+    output, _ = run(command, f"{name}.csv", "--csv")
     csv.field_size_limit(len(output))
     listed = list(csv.DictReader(output.splitlines()))
-    print(f"{name}: {len(lines) - 1} rows, {len(listed)} jobs, {time.monotonic() - start:.1f} s")
     verdicts = {row["job"]: row["verdict"] for row in listed}
     assert len(verdicts) == len(listed)
     return verdicts
 
 
 def recall(name, rows):
-    return verdicts_of("recall", name, [HEADER, *rows])
+    return verdicts_of("recall", name, rows, HEADER)
 
 
 def assess(name, rows):
-    return verdicts_of("assess", name, [f"{HEADER},error,margin", *rows])
+    return verdicts_of("assess", name, rows, WEIGHED_HEADER)
 
 
 def ten_years():
@@ -162,8 +150,7 @@ def many_overturns():
 
     sentence = "The failure of {} on line {} was overturned by line {}.\n"
     for command in ["recall", "periods"]:
-        args = [os.environ["PROGRAM"], command, "many_overturns.csv"]
-        output = subprocess.run(args, check=True, capture_output=True, text=True).stdout
+        output, _ = run(command, "many_overturns.csv")
         assert output[output.index("The failure") :] == "".join(sentence.format(*x) for x in ending)
 
 

@@ -3,32 +3,7 @@
 
 Each limit is a multiple of the time that a plainer run takes, so that it suits any machine.
 """
-import datetime
-import os
-import subprocess
-
-
-def day(number):
-    return datetime.date(2016, 1, 1) + datetime.timedelta(days=number)
-
-
-def save(name, rows):
-    """Writes a log. A row may leave off its last cells."""
-    with open(name, "w") as log:
-        log.write("date,gauge,event,range,against,job,error,margin\n")
-        log.writelines(f"{row}{',' * (7 - row.count(','))}\n" for row in rows)
-
-
-def run(*args, limit=None):
-    """Returns the report and the processor time that it took, which must be within the limit."""
-    start = os.times().children_user
-    command = [os.environ["PROGRAM"], *args]
-    timeout = limit and 4 * limit
-    done = subprocess.run(command, check=True, capture_output=True, text=True, timeout=timeout)
-    seconds = os.times().children_user - start
-    print(f"{' '.join(args)}: {seconds:.1f} s")
-    assert limit is None or seconds <= limit, f"the limit is {limit:.1f} s"
-    return done.stdout, seconds
+from harness import day, run, save
 
 
 def micrometers():
