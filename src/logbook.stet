@@ -15,7 +15,6 @@ pub data Entry {
   when: When,
   gauge: GaugeId,
   event: Event,  // a pass, for an overturn and for a failure that one set aside
-  is_overturn: Bool,
   range: Range,  // the whole scale, if the row gave none
   references: List<GaugeId>,
   job: JobId?,
@@ -43,6 +42,7 @@ pub type Logbook {
   // These are kept out of the entries, since larger entries would slow every command.
   pub readonly errors: Map<EntryId, Amount> = Map(),
   pub readonly margins: Map<EntryId, Amount> = Map(),
+  pub readonly overturns: Set<EntryId> = Set(),  // the rows that were written as `overturn`
   pub readonly overturned: Map<EntryId, EntryId> = Map(),  // from a failure to its overturn
   gauge_ids: Map<NameKey, GaugeId> = Map(),
   job_ids: Map<NameKey, JobId> = Map(),
@@ -59,7 +59,7 @@ pub type Logbook {
     }
   }
   claim every id: EntryId {
-    if @errors.has(id) or @margins.has(id) { Int(id) < @entries.size }
+    if @errors.has(id) or @margins.has(id) or @overturns.has(id) { Int(id) < @entries.size }
   }
   claim every entry in @entries { is_on_scale(@gauges, entry) }
   claim every entry in @entries {
@@ -140,27 +140,25 @@ pub spec fn Logbook.is_in_row_order(self) -> Bool {
 
 // The overturn is a later row of the same gauge that covers the failure's whole range, and the
 // gauge wasn't adjusted at any of those values in between.
-spec fn is_answered_by(entries: [Entry], failure: EntryId, overturn: EntryId) -> Bool {
-  entries.get(Int(failure)) is some(failed)
-    and entries.get(Int(overturn)) is some(passed)
-    and passed.is_overturn
+spec fn is_answered_by(log: Logbook, failure: EntryId, overturn: EntryId) -> Bool {
+  log.entries.get(Int(failure)) is some(failed)
+    and log.entries.get(Int(overturn)) is some(passed)
+    and log.overturns.has(overturn)
     and passed.gauge == failed.gauge
     and passed.range.includes(failed.range)
-    and precedes(entries, failure, overturn)
+    and precedes(log.entries, failure, overturn)
     and every id: EntryId {
-      if entries.get(Int(id)) is some(row)
+      if log.entries.get(Int(id)) is some(row)
           and row.event == :adjusted
           and row.gauge == failed.gauge
           and row.range.overlaps(failed.range) {
-        not (precedes(entries, failure, id) and precedes(entries, id, overturn))
+        not (precedes(log.entries, failure, id) and precedes(log.entries, id, overturn))
       }
     }
 }
 
 spec fn Logbook.has_no_idle_overturn(self) -> Bool {
-  every id: EntryId {
-    if @entries.get(Int(id)) is some(entry) and entry.is_overturn { @overturned.values().has(id) }
-  }
+  every id in @overturns { @overturned.values().has(id) }
 }
 
 // Unless `reads_amounts` is set, the log has no errors or margins.
@@ -171,9 +169,7 @@ pub fn Logbook.read(text: Str, reads_amounts: Bool = false) -> Logbook {
   // No failure is set aside without good cause, and no overturn is ignored.
   claim if succeeds { result.has_no_idle_overturn() }
   claim if succeeds {
-    every failure, overturn in result.overturned {
-      is_answered_by(result.entries, failure, overturn)
-    }
+    every failure, overturn in result.overturned { is_answered_by(result, failure, overturn) }
   }
 
   var log = Logbook {}
@@ -187,7 +183,7 @@ pub fn Logbook.read(text: Str, reads_amounts: Bool = false) -> Logbook {
   log.set_failures_aside()
   is_log_newest_first = are_newest_first(log.entries.map(entry => entry.when))
   for edit gauge in log.gauges {
-    put_in_order(edit gauge, log.entries, log.overturned, is_log_newest_first)
+    put_in_order(edit gauge, log.entries, log.overturns, log.overturned, is_log_newest_first)
   }
 
   log.refuse_idle_overturns()
@@ -225,8 +221,9 @@ fn Logbook.refuse_idle_overturns(self) {
   claim succeeds == @has_no_idle_overturn()
 
   effective = Set.of(@overturned.values())
-  for id: EntryId, entry in @entries {
-    if entry.is_overturn and not effective.has(id) {
+  for id in @overturns {
+    if not effective.has(id) {
+      entry = @entries[id]
       name = @gauges[entry.gauge].name
       fail BadLog {
         line: entry.line,
@@ -257,8 +254,7 @@ pub fn Logbook.first_after_tomorrow(self, today: time.Date) -> Entry? {
 spec fn Logbook.records(self, entry: Entry, row: Row) -> Bool {
   entry.line == row.line
     and entry.when == row.when
-    and entry.event == row.event
-    and entry.is_overturn == row.is_overturn
+    and entry.event == row.kind.event
     and entry.range == (row.extent?.range else ranges.whole_scale)
     and @gauge_ids.get(names.key(row.gauge)) == entry.gauge
     and entry.references.size == row.references.size
@@ -279,7 +275,7 @@ spec fn keeps_ids<Id: Equal>(was: Map<NameKey, Id>, now: Map<NameKey, Id>) -> Bo
 }
 
 fn Logbook.add(edit self, row: Row) {
-  require row.extent is not none or (row.event != :used and row.references.is_empty())
+  require row.extent is not none or (row.kind != :use and row.references.is_empty())
   claim if succeeds and (old self).is_in_row_order() { @is_in_row_order() }
 
   // The row becomes the last entry, and the earlier ones still mean what they did.
@@ -290,9 +286,13 @@ fn Logbook.add(edit self, row: Row) {
   claim keeps_ids(old @gauge_ids, @gauge_ids) and keeps_ids(old @job_ids, @job_ids)
   claim every id: EntryId {
     if succeeds and Int(id) == (old @entries).size {
-      @errors.get(id) == row.error and @margins.get(id) == row.margin
+      @errors.get(id) == row.error
+        and @margins.get(id) == row.margin
+        and @overturns.has(id) == (row.kind == :overturn)
     } else {
-      @errors.get(id) == (old @errors).get(id) and @margins.get(id) == (old @margins).get(id)
+      @errors.get(id) == (old @errors).get(id)
+        and @margins.get(id) == (old @margins).get(id)
+        and @overturns.has(id) == (old @overturns).has(id)
     }
   }
 
@@ -311,8 +311,7 @@ fn Logbook.add(edit self, row: Row) {
     line: row.line,
     when: row.when,
     gauge,
-    event: row.event,
-    is_overturn: row.is_overturn,
+    event: row.kind.event,
     range,
     references,
     job,
@@ -320,8 +319,9 @@ fn Logbook.add(edit self, row: Row) {
 
   if row.error is some(error) { @errors[id] = error }
   if row.margin is some(margin) { @margins[id] = margin }
+  if row.kind == :overturn { @overturns.add(id) }
   prove is_on_scale(@gauges, @entries[id])
-  if row.event != :used { @gauges[gauge].history.push(id) }
+  if row.kind != :use { @gauges[gauge].history.push(id) }
   file_work(edit @gauges, id, @entries[id])
 }
 
@@ -416,6 +416,7 @@ fn can_trade_places(a: Entry, b: Entry) -> Bool {
 fn put_in_order(
   edit gauge: Gauge,
   entries: [Entry],
+  overturn_rows: Set<EntryId>,
   overturned: Map<EntryId, EntryId>,
   is_log_newest_first: Bool,
 ) {
@@ -441,10 +442,11 @@ fn put_in_order(
 
   // These all count as passes, but their order decided which failures were overturned.
   if not is_newest_first { return }
-  disputed = gauge.history.filter(id => entries[Int(id)].is_overturn or overturned.has(id))
+  disputed = gauge.history.filter(id => overturn_rows.has(id) or overturned.has(id))
   for at in 1..disputed.size {
     (earlier, later) = (entries[Int(disputed[at - 1])], entries[Int(disputed[at])])
-    if earlier.when == later.when and earlier.is_overturn != later.is_overturn {
+    if earlier.when == later.when
+        and overturn_rows.has(disputed[at - 1]) != overturn_rows.has(disputed[at]) {
       fail unclear_order(earlier, later)
     }
   }

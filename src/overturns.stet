@@ -25,7 +25,7 @@ spec fn is_covered_by(log: Logbook, failure: EntryId, id: EntryId) -> Bool {
   log.entries.get(Int(failure)) is some(failed)
     and log.entries.get(Int(id)) is some(row)
     and row.event == :passed
-    and row.is_overturn
+    and log.overturns.has(id)
     and row.range.includes(failed.range)
 }
 
@@ -87,7 +87,7 @@ fn find_for(log: Logbook, gauge: GaugeId) -> Map<EntryId, EntryId> {
   claim is_exact(log, result, Int(gauge), Int(gauge) + 1)
 
   var found = Map<EntryId, EntryId>()
-  if not gauge.history.any(id => id.is_overturn) { return found }
+  if not gauge.history.any(id => log.overturns.has(id)) { return found }
 
   history = in_time_order(log, gauge)
   var open = List<EntryId>()  // the latest day's failures that can still be overturned
@@ -114,7 +114,7 @@ fn find_for(log: Logbook, gauge: GaugeId) -> Map<EntryId, EntryId> {
     }
 
     match id.event {
-      :passed if id.is_overturn => {
+      :passed if log.overturns.has(id) => {
         spec was = found
         for place, failure in open {
           invariant every other: EntryId {

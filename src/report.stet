@@ -6,6 +6,7 @@ import ./logbook { EntryId, GaugeId, Logbook }
 import ./periods { RangedPeriod }
 import ./ranges { Amount, Range }
 import ./recalls { Evidence, Findings, Recall }
+import ./rows { Event }
 import ./verdicts { Scope, Verdict }
 import ./weighing { Term }
 
@@ -17,7 +18,15 @@ fn range_text(log: Logbook, gauge: GaugeId, range: Range) -> Text {
   }
 }
 
-fn boundary_text(log: Logbook, id: EntryId) -> Text { "{id.when} {id.event.word}" }
+table event_word(event: Event) -> Str {
+  :passed   => "pass"
+  :failed   => "fail"
+  :adjusted => "adjust"
+  :dropped  => "drop"
+  :used     => "use"
+}
+
+fn boundary_text(log: Logbook, id: EntryId) -> Text { "{id.when} {event_word(id.event)}" }
 
 fn reason_text(log: Logbook, reason: Reason) -> Text {
   entry = log.entries[reason.entry]

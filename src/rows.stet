@@ -4,12 +4,16 @@ import unicode
 import ./ranges { Amount, Range }
 import ./when { When }
 
-pub table Event | word: Str {
-  passed        | "pass"
-  failed        | "fail"
-  adjusted      | "adjust"
-  dropped       | "drop"
-  used          | "use"
+pub type Event = passed | failed | adjusted | dropped | used
+
+// What a row's `event` cell says, and the event that it counts as.
+pub table Kind | word: Str  | event: Event {
+  pass         | "pass"     | :passed
+  failure      | "fail"     | :failed
+  overturn     | "overturn" | :passed  // an outside laboratory's pass, which also sets failures aside
+  adjustment   | "adjust"   | :adjusted
+  drop         | "drop"     | :dropped
+  use          | "use"      | :used
 }
 
 pub fn Event.is_check(self) -> Bool { self is :passed | :failed }
@@ -20,9 +24,8 @@ pub data Row {
   line: Size,
   when: When,
   gauge: Text,
-  event: Event,
-  is_overturn: Bool,  // an outside laboratory's pass, which also sets failures aside
-  extent: Extent?,    // none for a drop or an adjustment of the whole gauge
+  kind: Kind,
+  extent: Extent?,  // none for a drop or an adjustment of the whole gauge
   references: List<Text>,
   job: Text?,
   error: Amount? = none,   // how far a failed gauge was out
@@ -95,16 +98,13 @@ const cell_ends = ascii_set(",\r\n")
 fn may_hold_a_row(text: Str) -> Bool {
   text.find_in(line_ends) is not none
     and has_commas_of_a_row(text)
-    and text.split_in(cell_ends).any(part => event_named(unicode.trim(part)) is not none)
+    and text.split_in(cell_ends).any(part => kind_named(unicode.trim(part)) is not none)
 }
 
 fn has_commas_of_a_row(text: Str) -> Bool { text.count(",") >= columns.size - 1 }
 
-fn names_overturn(word: Str) -> Bool { word.equals_no_case_ascii("overturn") }
-
-fn event_named(word: Str) -> Event? {
-  if names_overturn(word) { return :passed }
-  Event.all.first_where(known => known.word.equals_no_case_ascii(word))
+fn kind_named(word: Str) -> Kind? {
+  Kind.all.first_where(kind => kind.word.equals_no_case_ascii(word))
 }
 
 fn check_header(reader: csv.Reader, required: [Str]) {
@@ -124,7 +124,7 @@ fn read_row(reader: csv.Reader) -> Row {
   }
 
   word = cell(reader, "event")
-  event = event_named(word) else fail BadLog {
+  kind = kind_named(word) else fail BadLog {
     line,
     reason: "\"{word}\" isn't one of the events pass, fail, overturn, adjust, drop and use",
   }
@@ -136,8 +136,7 @@ fn read_row(reader: csv.Reader) -> Row {
     line,
     when,
     gauge: cell(reader, "gauge"),
-    event,
-    is_overturn: names_overturn(word),
+    kind,
     extent: if range.is_empty() { none } else { read_extent(range, line) },
     references: if against.is_empty() { [] } else { split_names(against) },
     job: if job.is_empty() { none } else { job },
@@ -148,7 +147,7 @@ fn read_row(reader: csv.Reader) -> Row {
 }
 
 fn Row.read_amounts(edit self, reader: csv.Reader) {
-  if @read_value(reader, "error", :failed) is some(error) {
+  if @read_value(reader, "error", :failure) is some(error) {
     if error == 0 {
       fail BadLog { line: @line, reason: "an error can't be zero" }
     }
@@ -156,7 +155,7 @@ fn Row.read_amounts(edit self, reader: csv.Reader) {
     @error = error.abs()
   }
 
-  if @read_value(reader, "margin", :used) is some(margin) {
+  if @read_value(reader, "margin", :use) is some(margin) {
     if margin < 0 {
       fail BadLog { line: @line, reason: "a margin can't be negative" }
     }
@@ -165,12 +164,13 @@ fn Row.read_amounts(edit self, reader: csv.Reader) {
   }
 }
 
-// Reads a column that's only for one event. Its unit is the range's, which has to be the gauge's.
-fn Row.read_value(self, reader: csv.Reader, column: Str, event: Event) -> Int? {
+// Reads a column that's only for one kind of row. Its unit is the range's, which has to be the
+// gauge's.
+fn Row.read_value(self, reader: csv.Reader, column: Str, kind: Kind) -> Int? {
   text = cell(reader, column)
   if text.is_empty() { return none }
-  if @event != event {
-    fail BadLog { line: @line, reason: "\"{column}\" is only for a {event.word}" }
+  if @kind != kind {
+    fail BadLog { line: @line, reason: "\"{column}\" is only for a {kind.word}" }
   }
 
   unit = @extent?.unit else panic("a failure or a use has a range")
@@ -230,18 +230,18 @@ fn Row.mistake(self) -> Str? {
   has_references = not @references.is_empty()
   if @gauge.is_empty() { return "the gauge is missing" }
   if @gauge.has(';') { return "a gauge's name can't have a semicolon in it" }
-  if @is_overturn and has_references {
+  if @kind == :overturn and has_references {
     return "an overturn is an outside laboratory's pass, so \"against\" must be blank"
   }
 
   if @references.has("") { return "a name is missing from \"against\"" }
-  if @event == :used and @job is none { return "a use needs a job" }
-  if @event != :used and @job is not none { return "only a use can have a job" }
-  if @event is :used | :dropped and has_references {
+  if @kind == :use and @job is none { return "a use needs a job" }
+  if @kind != :use and @job is not none { return "only a use can have a job" }
+  if @kind is :use | :drop and has_references {
     return "only a check or an adjustment can be made against a reference"
   }
 
-  if @extent is none and (@event.is_check() or @event == :used or has_references) {
+  if @extent is none and (@kind.event.is_check() or @kind == :use or has_references) {
     return "the range is missing"
   }
 

@@ -13,7 +13,7 @@ test "columns are found by name, and others are ignored" {
     "\u{feff}Job, Note ,AGAINST,range,event,gauge,date\r\n,,,,,,\r\n"
       + ",\"yearly,\nlate\",A; B,0..25 mm,Pass, MIC 7 ,2026-03-01\r\nJ1,,,5 mm,use,C,2026-03-02\r\n"
   )
-  expect found.map(row => (row.line, row.event)) == [(3, :passed), (5, :used)]
+  expect found.map(row => (row.line, row.kind)) == [(3, :pass), (5, :use)]
   expect found[0].gauge == "MIC 7" and found[0].references == ["A", "B"] and found[0].job is none
   expect found[0].extent is some(extent) and "{extent.range}" == "0..25" and extent.unit == "mm"
   expect found[1].job == "J1"
