@@ -1,7 +1,8 @@
 // The whole log, with its names resolved and each gauge's entries in time order.
+part ordering, overturns, proofs/overturns
+
 import time
 import ./names { NameKey }
-import ./overturns
 import ./ranges { Amount, Range }
 import ./rows { BadLog, Event, Extent, Row }
 import ./when { When, are_newest_first }
@@ -96,71 +97,6 @@ spec fn Gauge.files(self, id: EntryId, event: Event) -> Bool {
   if event == :used { @work.has(id) } else { @history.has(id) }
 }
 
-// Says whether one entry of a gauge's history comes before another: by time, and then by row.
-pub spec fn precedes(entries: [Entry], a: EntryId, b: EntryId) -> Bool {
-  entries.get(Int(a)) is some(first)
-    and entries.get(Int(b)) is some(second)
-    and (first.when.is_before(second.when) or (first.when == second.when and a < b))
-}
-
-pub spec fn is_in_order(entries: [Entry], history: [EntryId]) -> Bool {
-  every b in 0..history.size {
-    every a in 0..b { precedes(entries, history[a], history[b]) }
-  }
-}
-
-// Work with no time comes at the first minute of its day.
-spec fn is_by_minute(entries: [Entry], work: [EntryId]) -> Bool {
-  every b in 0..work.size {
-    every a in 0..b {
-      if entries.get(Int(work[a])) is some(first) and entries.get(Int(work[b])) is some(second) {
-        first.when.earliest() <= second.when.earliest()
-      }
-    }
-  }
-}
-
-spec fn Gauge.is_in_order(self, entries: [Entry]) -> Bool {
-  is_in_order(entries, @history) and is_by_minute(entries, @work)
-}
-
-pub spec fn Logbook.is_in_order(self) -> Bool {
-  every gauge in @gauges { gauge.is_in_order(@entries) }
-}
-
-spec fn is_in_row_order(history: [EntryId]) -> Bool {
-  every b in 0..history.size {
-    every a in 0..b { history[a] < history[b] }
-  }
-}
-
-pub spec fn Logbook.is_in_row_order(self) -> Bool {
-  every gauge in @gauges { is_in_row_order(gauge.history) }
-}
-
-// The overturn is a later row of the same gauge that covers the failure's whole range, and the
-// gauge wasn't adjusted at any of those values in between.
-spec fn is_answered_by(log: Logbook, failure: EntryId, overturn: EntryId) -> Bool {
-  log.entries.get(Int(failure)) is some(failed)
-    and log.entries.get(Int(overturn)) is some(passed)
-    and log.overturns.has(overturn)
-    and passed.gauge == failed.gauge
-    and passed.range.includes(failed.range)
-    and precedes(log.entries, failure, overturn)
-    and every id: EntryId {
-      if log.entries.get(Int(id)) is some(row)
-          and row.event == :adjusted
-          and row.gauge == failed.gauge
-          and row.range.overlaps(failed.range) {
-        not (precedes(log.entries, failure, id) and precedes(log.entries, id, overturn))
-      }
-    }
-}
-
-spec fn Logbook.has_no_idle_overturn(self) -> Bool {
-  every id in @overturns { @overturned.values().has(id) }
-}
-
 // Unless `reads_amounts` is set, the log has no errors or margins.
 pub fn Logbook.read(text: Str, reads_amounts: Bool = false) -> Logbook {
   // However the rows are shuffled, a log that's accepted has every history in time order.
@@ -180,58 +116,14 @@ pub fn Logbook.read(text: Str, reads_amounts: Bool = false) -> Logbook {
     log.add(row)
   })
 
+  // Sorting loses the way that the rows ran. Overturning needs them sorted, and then changes which
+  // of them can trade places.
+  newest_first = log.gauges_listed_newest_first()
+  log.sort_by_time()
   log.set_failures_aside()
-  is_log_newest_first = are_newest_first(log.entries.map(entry => entry.when))
-  for edit gauge in log.gauges {
-    put_in_order(edit gauge, log.entries, log.overturns, log.overturned, is_log_newest_first)
-  }
-
+  log.refuse_unclear_orders(newest_first)
   log.refuse_idle_overturns()
   log
-}
-
-// Turns each overturned failure into a pass, so that no command can tell it from one.
-fn Logbook.set_failures_aside(edit self) {
-  proved require @is_in_row_order()
-  claim identical(self, Logbook { ..old self, entries: @entries, overturned: @overturned })
-  claim overturns.is_exact(old self, @overturned, 0, @gauges.size)
-
-  // No other row changes, and these change only their event.
-  claim @entries.size == (old @entries).size and every id: EntryId {
-    if (old @entries).get(Int(id)) is some(was) {
-      @entries[id] == if @overturned.has(id) { Entry { ..was, event: :passed } } else { was }
-    }
-  }
-
-  @overturned = overturns.find(self)
-  prove every failure, _ in @overturned { @entries.get(Int(failure))?.event == :failed }
-  for failure, _ in @overturned {
-    invariant every id: EntryId {
-      if (old @entries).get(Int(id)) is some(was) {
-        @entries[id].event
-          == if @overturned.has(id) and not _rest.has(id) { :passed } else { was.event }
-      }
-    }
-
-    @entries[failure].event = :passed
-  }
-}
-
-fn Logbook.refuse_idle_overturns(self) {
-  claim succeeds == @has_no_idle_overturn()
-
-  effective = Set.of(@overturned.values())
-  for id in @overturns {
-    if not effective.has(id) {
-      entry = @entries[id]
-      name = @gauges[entry.gauge].name
-      fail BadLog {
-        line: entry.line,
-        reason: "this overturns nothing: it must cover a whole failure from the last day that "
-          + "{name} failed before it, with no adjustment or overturn of that since",
-      }
-    }
-  }
 }
 
 pub fn Logbook.find_gauge(self, name: Str) -> GaugeId? { @gauge_ids.get(names.key(name)) }
@@ -396,71 +288,4 @@ fn Logbook.mention_job(edit self, name: Str) -> JobId {
   id = @job_ids.get_or_insert(names.key(name), JobId(@jobs.size))
   if Int(id) == @jobs.size { @jobs.push(name) }
   id
-}
-
-// A log may be sorted by gauge, or have its uses apart, so a gauge's rows can run newest first when
-// the whole log doesn't.
-fn is_listed_newest_first(gauge: Gauge, entries: [Entry]) -> Bool {
-  uses = gauge.work.filter(id => entries[Int(id)].event == :used)
-  are_newest_first(gauge.history.map(id => entries[Int(id)].when))
-    or are_newest_first((gauge.history + uses).sorted().map(id => entries[Int(id)].when))
-}
-
-// Of two passes, the later one decides whether the gauge is left in doubt by its references.
-fn can_trade_places(a: Entry, b: Entry) -> Bool {
-  a.event == b.event and (a.event != :passed or Set.of(a.references) == Set.of(b.references))
-}
-
-// Entries that share a time keep the order of their rows. That order decides whether a pass came
-// before or after an adjustment, so this fails where it can't be relied on.
-fn put_in_order(
-  edit gauge: Gauge,
-  entries: [Entry],
-  overturn_rows: Set<EntryId>,
-  overturned: Map<EntryId, EntryId>,
-  is_log_newest_first: Bool,
-) {
-  proved require is_in_row_order(gauge.history)
-  claim if succeeds { gauge.is_in_order(entries) }
-  claim is_permutation(gauge.history, old gauge.history)
-    and is_permutation(gauge.work, old gauge.work)
-  claim gauge.extent == old gauge.extent
-
-  is_newest_first = is_log_newest_first or is_listed_newest_first(gauge, entries)
-  gauge.history.sort_by_int(id => entries[Int(id)].when.earliest())
-  gauge.work.sort_by_int(id => entries[Int(id)].when.earliest())
-
-  for at in 1..gauge.history.size {
-    earlier = entries[Int(gauge.history[at - 1])]
-    later = entries[Int(gauge.history[at])]
-    if earlier.when.is_before(later.when) { continue }
-    if earlier.when != later.when { fail unclear_order(earlier, later) }
-    if is_newest_first and not can_trade_places(earlier, later) {
-      fail unclear_order(earlier, later)
-    }
-  }
-
-  // These all count as passes, but their order decided which failures were overturned.
-  if not is_newest_first { return }
-  disputed = gauge.history.filter(id => overturn_rows.has(id) or overturned.has(id))
-  for at in 1..disputed.size {
-    (earlier, later) = (entries[Int(disputed[at - 1])], entries[Int(disputed[at])])
-    if earlier.when == later.when
-        and overturn_rows.has(disputed[at - 1]) != overturn_rows.has(disputed[at]) {
-      fail unclear_order(earlier, later)
-    }
-  }
-}
-
-fn unclear_order(earlier: Entry, later: Entry) -> BadLog {
-  remedy = if earlier.when == later.when {
-    "list the rows oldest first, or give these two different times"
-  } else {
-    "give both a time of day, or neither"
-  }
-
-  BadLog {
-    line: later.line,
-    reason: "it isn't clear whether this or line {earlier.line} came first: {remedy}",
-  }
 }

@@ -1,5 +1,5 @@
 // Why one walk through a gauge's history finds exactly its overturned failures.
-part of overturns
+part of logbook
 
 // The steps are the gauge's checks, adjustments and drops, in time order.
 spec fn is_history_of(log: Logbook, gauge: GaugeId, steps: [EntryId]) -> Bool {
