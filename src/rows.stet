@@ -44,39 +44,56 @@ const amount_columns = ["error", "margin"]
 pub fn each_row(text: Str, reads_amounts: Bool, handle: fn(Row) fails BadLog) {
   {
     var reader = csv.named_reader(text, ',')
-    (whole_header, header_line) = (reader.names.join(","), reader.line)
-    refuse_swallowed_rows(reader.names, header_line)
-    reader.rename_columns(name => name.trim().lower_ascii())
-    check_header(reader, columns)
-    if reads_amounts { check_header(reader, amount_columns) }
-
-    var has_rows = false
+    read_header(edit reader, reads_amounts)
     while next_row(edit reader) {
-      if reader.row.all(each_cell => each_cell.is_blank()) { continue }
-      has_rows = true
       var row = read_row(reader)
       if reads_amounts { row.read_amounts(reader) }
       handle(row)
-    }
-
-    // Quotes can turn a row into more columns of the header. Any other row would then be too short.
-    later_lines = whole_header.split_in(line_ends)[1..]
-    if not has_rows and later_lines.any(line => has_commas_of_a_row(line)) {
-      fail stray_quote(header_line)
     }
   } catch csv.ParseError(e) {
     fail BadLog { line: e.line, reason: "{e.kind.message()}" }
   }
 }
 
-fn next_row(edit reader: csv.Reader) -> Bool {
-  has_row = reader.next() catch e {
-    refuse_swallowed_rows(reader.row, reader.line)  // That would explain the other mistake.
-    fail e
-  }
+fn read_header(edit reader: csv.Reader, reads_amounts: Bool) {
+  refuse_swallowed_rows(reader.names, reader.line)
+  whole = reader.names.join(",")
+  later_lines = whole.split_in(line_ends)[1..]
+  may_have_a_row = later_lines.any(line => has_commas_of_a_row(line))
+  reader.rename_columns(name => name.trim().lower_ascii())
+  require_columns(reader, columns)
+  if reads_amounts { require_columns(reader, amount_columns) }
 
-  if has_row { refuse_swallowed_rows(reader.row, reader.line) }
-  has_row
+  // Quotes can also turn a log's only row into more columns. Any other row would be too short, and
+  // is refused for that. This is only a suspicion, so a missing column is reported ahead of it.
+  if may_have_a_row and not has_rows(reader) { fail stray_quote(reader.line) }
+}
+
+fn require_columns(reader: csv.Reader, required: [Str]) {
+  for column in required {
+    if not reader.names.has(column) {
+      fail BadLog { line: 1, reason: "the header has no column named \"{column}\"" }
+    }
+  }
+}
+
+fn has_rows(reader: csv.Reader) -> Bool {
+  var ahead = copy reader
+  next_row(edit ahead)
+}
+
+// Moves to the next row that isn't blank. Returns false if there's none.
+fn next_row(edit reader: csv.Reader) -> Bool {
+  loop {
+    has_row = reader.next() catch e {
+      refuse_swallowed_rows(reader.row, reader.line)  // That would explain the other mistake.
+      fail e
+    }
+
+    if not has_row { return false }
+    refuse_swallowed_rows(reader.row, reader.line)
+    if not reader.row.all(text => text.is_blank()) { return true }
+  }
 }
 
 // CSV makes one cell of all that lies between two quotes, even if they were meant as ditto marks.
@@ -105,14 +122,6 @@ fn has_commas_of_a_row(text: Str) -> Bool { text.count(",") >= columns.size - 1 
 
 fn kind_named(word: Str) -> Kind? {
   Kind.all.first_where(kind => kind.word.equals_no_case_ascii(word))
-}
-
-fn check_header(reader: csv.Reader, required: [Str]) {
-  for column in required {
-    if not reader.names.has(column) {
-      fail BadLog { line: 1, reason: "the header has no column named \"{column}\"" }
-    }
-  }
 }
 
 fn read_row(reader: csv.Reader) -> Row {
