@@ -1,6 +1,6 @@
 import time
-import ./band
 import ./generators
+import ./groups { groups_of }
 import ./line { Kind, Line }
 import ./model
 import ./periods
@@ -181,5 +181,5 @@ test "a set of pins in the same log changes nothing for the other gauges" (seed:
 
 test "a set of pins makes a gauge with a few rows be judged alone" {
   log = weighed_log_of("2026-01-01,A,pass,-2..1 mm,B,,,\n".repeat(3) + pins.join("\n"))
-  expect band.groups(log).any(group => group.gauges.size == 1 and group.cutters.size == 2)
+  expect groups_of(log).any(group => group.judged.size == 1 and group.lineage.size == 2)
 }

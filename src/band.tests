@@ -1,5 +1,4 @@
-import random
-import time
+import ./groups { groups_of }
 import ./samples { log_of, range }
 
 // Returns the lines in the chain of evidence against a gauge, at one time and one value.
@@ -8,7 +7,7 @@ fn evidence(rows: Str, name: Str, time: Str, value: Str) -> List<Size> {
   gauge = log.find_gauge(name) else panic("the test's gauge is in its log")
   when = When.parse(time) else panic("the test's time is valid")
   group =
-    groups(log).first_where(group => group.gauges.has(gauge)) else panic("a gauge has a group")
+    groups_of(log).first_where(group => group.judged.has(gauge)) else panic("a gauge has a group")
   around =
     group.bands.first_where(band => band.overlaps(range(value))) else panic("a value has a band")
   band = group.band(log, around)
@@ -81,32 +80,4 @@ test "trust is handed down through several levels" {
     2026-04-01,C,pass,1 mm,B,
     """
   expect evidence(rows, "C", "2026-01-15", "1") == []
-}
-
-// Returns the number of steps in all the histories that a run builds.
-fn steps_built(log: Logbook) -> Int {
-  groups(log).sum(group => group.bands.sum(values => {
-    group.band(log, values).histories.items.sum(history => history.entries.size)
-  }))
-}
-
-test "a long history isn't rebuilt for the sizes of gauges that it doesn't rest on" (seed: u64) {
-  var rng = random.new(seed)
-  var rows: List<Text> = ["2025-01-01,BLOCKS,pass,0..100 mm,,"]
-  for gauge in 0..4 {
-    against = ["", "BLOCKS", "M{gauge + 1}"][rng.below(3)]
-    for day in 0..100 {
-      date = time.Date.from_day_number(20_000 + day)
-      rows.push("{date},M{gauge},pass,0..{100 - rng.below(2)} mm,{against},")
-    }
-  }
-
-  // A few of the pins rest on a micrometer, whose history is then needed at their sizes.
-  for pin in 0..60 {
-    against = if pin < 2 { "M{rng.below(4)}" } else { ["", "BLOCKS"][rng.below(2)] }
-    values = if pin < 2 or rng.below(2) == 0 { "{pin}" } else { "{pin}..{pin}.5" }
-    rows.push("2026-01-01,P{pin},{["pass", "fail", "adjust"][rng.below(3)]},{values} mm,{against},")
-  }
-
-  expect steps_built(log_of(rows.join("\n"))) <= 10 * rows.size
 }

@@ -1,46 +1,8 @@
 // The terms in which band.stet's claims are stated. None of this runs.
 part of band
 
-// The bands are cut for the group's gauges, and for all that they rest on.
-pub spec fn Group.is_from(self, log: Logbook) -> Bool {
-  @is_cut(log) and is_among(@gauges, @cutters) and has_references(log, @cutters)
-}
-
-spec fn is_among(gauges: [GaugeId], others: [GaugeId]) -> Bool {
-  every gauge in gauges { others.has(gauge) }
-}
-
-spec fn has_references(log: Logbook, gauges: [GaugeId]) -> Bool {
-  every id: EntryId {
-    if log.entries.get(Int(id)) is some(row) and gauges.has(row.gauge) and row.event != :used {
-      is_among(row.references, gauges)
-    }
-  }
-}
-
-// Any list that has the first gauges, and all of its own references, has the others.
-spec fn are_needed(log: Logbook, gauges: [GaugeId], others: [GaugeId]) -> Bool {
-  every list: List<GaugeId> {
-    if has_references(log, list) and is_among(gauges, list) { is_among(others, list) }
-  }
-}
-
-spec fn are_grouped(gauges: [GaugeId], groups: [Group]) -> Bool {
-  every gauge in gauges {
-    any group in groups { group.gauges.has(gauge) }
-  }
-}
-
-spec fn Group.is_cut(self, log: Logbook) -> Bool {
-  (every band in @bands { is_undivided(log, @cutters, band) }) and every value: Edge {
-    if ranges.whole_scale.has(value) {
-      any band in @bands { band.has(value) }
-    }
-  }
-}
-
 // Each row in these gauges' histories has all of the band, or none of it.
-spec fn is_undivided(log: Logbook, gauges: [GaugeId], band: Range) -> Bool {
+pub spec fn is_undivided(log: Logbook, gauges: [GaugeId], band: Range) -> Bool {
   every id: EntryId {
     if log.entries.get(Int(id)) is some(row)
         and gauges.has(row.gauge)
@@ -55,21 +17,21 @@ spec fn is_undivided(log: Logbook, gauges: [GaugeId], band: Range) -> Bool {
 pub spec fn Band.is_ready(self, log: Logbook) -> Bool {
   @is_from(log)
     and @is_settled(log)
-    and is_undivided(log, @gauges, @range)
-    and (every gauge in @judged { @gauges.has(gauge) })
+    and is_undivided(log, @lineage, @range)
+    and (every gauge in @judged { @lineage.has(gauge) })
     and every id: EntryId {
       if log.entries.get(Int(id)) is some(row)
-          and @gauges.has(row.gauge)
+          and @lineage.has(row.gauge)
           and row.event != :used
           and row.range.overlaps(@range) {
-        every reference in row.references { @gauges.has(reference) }
+        every reference in row.references { @lineage.has(reference) }
       }
     }
 }
 
 // The band has each of its gauges' whole history, and knows every calibration against each.
 pub spec fn Band.is_from(self, log: Logbook) -> Bool {
-  are_histories(log, @histories.items, @gauges, @range)
+  are_histories(log, @histories.items, @lineage, @range)
     and is_index(log, @histories.items, @calibrations.items)
 }
 

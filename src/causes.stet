@@ -2,9 +2,10 @@
 // itself.
 part unknowns, proofs/causes, proofs/unknowns
 
-import ./band as bands { Band, Chain, Doubt, Group, Spread }
+import ./band as bands { Band, Chain, Doubt, Spread }
 import ./chains
 import ./flows { ByPeriod }
+import ./groups { Group, groups_of }
 import ./history as histories { History }
 import ./logbook { EntryId, GaugeId, Logbook }
 import ./ranges { Edge }
@@ -73,7 +74,7 @@ pub fn by_use(log: Logbook) -> Reaches {
   }
 
   unsound = unsound_failures(log)
-  groups = bands.groups(log)
+  groups = groups_of(log)
   var reaches = unknowns_by_use(log, groups)
   prove every link: Link { not misses_unsized(reaches, log, link) }
   spec unknowns = reaches
@@ -82,7 +83,7 @@ pub fn by_use(log: Logbook) -> Reaches {
     invariant have_real_chains(log, reaches) and keeps(unknowns, reaches)
     invariant every link: Link {
       if misses(reaches, log, unsound, link) {
-        every done in groups[..at] { not link.is_with(log, done.gauges) }
+        every done in groups[..at] { not link.is_with(log, done.judged) }
       }
     }
 
@@ -91,7 +92,7 @@ pub fn by_use(log: Logbook) -> Reaches {
     for number, range in group.bands {
       invariant have_real_chains(log, reaches) and keeps(earlier, reaches)
       invariant every link: Link {
-        if misses(reaches, log, unsound, link) and link.is_with(log, group.gauges) {
+        if misses(reaches, log, unsound, link) and link.is_with(log, group.judged) {
           not ranges.holds(group.bands[..number], link.value)
         }
       }
@@ -123,8 +124,8 @@ fn add_band(
     if link.is_in(log, band) { not misses(reaches, log, unsound, link) }
   }
 
-  for at, gauge in band.gauges {
-    invariant every done in band.gauges[..at] {
+  for at, gauge in band.lineage {
+    invariant every done in band.lineage[..at] {
       has_own_failures(reaches, log, band, unsound, done)
     }
 
@@ -357,8 +358,8 @@ fn unsound_failures(log: Logbook) -> Set<EntryId> {
   proved require log.is_in_order()
 
   var found = Set<EntryId>()
-  for group in bands.groups(log) {
-    failures = group.gauges.flat_map(gauge => {
+  for group in groups_of(log) {
+    failures = group.judged.flat_map(gauge => {
       gauge.history.filter(id => id.event == :failed and not id.references.is_empty())
     })
 

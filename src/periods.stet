@@ -1,5 +1,6 @@
 // Rebuilds each gauge's service periods, and joins those that are the same in adjacent bands.
-import ./band as bands { Band, Reason, Spread }
+import ./band { Band, Reason, Spread }
+import ./groups { groups_of }
 import ./logbook { EntryId, GaugeId, Logbook }
 import ./ranges { Range }
 import ./timeline { Step }
@@ -88,7 +89,7 @@ pub fn all_periods(log: Logbook) -> List<RangedPeriod> {
   proved require log.is_in_order()
 
   var collector = Collector.new()
-  for group in bands.groups(log) {
+  for group in groups_of(log) {
     for range in group.bands {
       band = group.band(log, range)
       spreads = verdicts.spreads(log, band)

@@ -3,6 +3,7 @@ part recall_rules, proofs/recalls
 
 import ./band as bands { Band, Chain, Doubt, Spread }
 import ./chains
+import ./groups { groups_of }
 import ./logbook { EntryId, GaugeId, JobId, Logbook }
 import ./periods { RangedPeriod }
 import ./ranges { Edge, Range }
@@ -39,13 +40,13 @@ fn Collector.add_band(edit self, log: Logbook, band: Band, spreads: [(Verdict, S
     if is_found(log, band, spreads, finding) { @has(finding) }
   }
 
-  for at, gauge in band.gauges {
+  for at, gauge in band.lineage {
     if not band.judged.has(gauge) { continue }
     if not spreads.any(((_, spread)) => spread.reaches(gauge)) { continue }
     for done, use in gauge.work {
       invariant every finding: Finding {
         if is_found(log, band, spreads, finding)
-            and (is_with(log, band.gauges[..at], finding)
+            and (is_with(log, band.lineage[..at], finding)
               or log.gauges[gauge].work[..done].has(finding.use)) {
           @has(finding)
         }
@@ -162,11 +163,11 @@ pub fn investigate(log: Logbook, scope: Scope) -> Findings {
   }
 
   var doubtful = periods.Collector.new(), jobs = Collector.new(log, scope)
-  groups = bands.groups(log)
+  groups = groups_of(log)
   for at, group in groups {
     invariant every finding: Finding {
       if jobs.misses(log, finding) {
-        every done in groups[..at] { not is_with(log, done.gauges, finding) }
+        every done in groups[..at] { not is_with(log, done.judged, finding) }
       }
     }
 
@@ -174,7 +175,7 @@ pub fn investigate(log: Logbook, scope: Scope) -> Findings {
     for number, range in group.bands {
       invariant jobs.is_sound(log) and jobs.keeps(earlier)
       invariant every finding: Finding {
-        if jobs.misses(log, finding) and is_with(log, group.gauges, finding) {
+        if jobs.misses(log, finding) and is_with(log, group.judged, finding) {
           not ranges.holds(group.bands[..number], finding.value)
         }
       }
@@ -185,7 +186,7 @@ pub fn investigate(log: Logbook, scope: Scope) -> Findings {
       jobs.add_band(log, band, spreads)
       prove every finding: Finding {
         if is_due(log, scope, finding.verdict, finding.use, finding.value)
-            and is_with(log, group.gauges, finding)
+            and is_with(log, group.judged, finding)
             and range.has(finding.value) {
           jobs.has(finding)
         }

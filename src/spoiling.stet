@@ -2,7 +2,8 @@
 //
 // A pass is spoiled at a value if a followed cause puts its reference in doubt there. It then stops
 // no other doubt either, so a cause that wasn't chosen may reach jobs that it didn't before.
-import ./band as bands { Band }
+import ./band { Band }
+import ./groups { groups_of }
 import ./logbook { EntryId, Logbook }
 import ./verdicts { Scope }
 
@@ -14,12 +15,12 @@ pub fn widen(log: Logbook, chosen: Scope) -> Scope {
   if chosen == Scope {} { return chosen }
 
   var scope = chosen
-  groups = bands.groups(log)
+  groups = groups_of(log)
   loop {
     // A cause that's added in one band is followed in all of them.
     known = scope.added_lines.size
     for group in groups {
-      if not group.gauges.any(gauge => gauge.history.any(id => can_add(log, scope, id))) {
+      if not group.judged.any(gauge => gauge.history.any(id => can_add(log, scope, id))) {
         continue
       }
 

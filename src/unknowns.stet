@@ -8,7 +8,7 @@ fn unknowns_by_use(log: Logbook, groups: [Group]) -> Reaches {
   claim have_real_chains(log, result)
   claim every link: Link {
     if misses_unsized(result, log, link) {
-      every group in groups { not link.is_with(log, group.gauges) }
+      every group in groups { not link.is_with(log, group.judged) }
     }
   }
 
@@ -16,7 +16,7 @@ fn unknowns_by_use(log: Logbook, groups: [Group]) -> Reaches {
   for at, group in groups {
     invariant every link: Link {
       if misses_unsized(reaches, log, link) {
-        every done in groups[..at] { not link.is_with(log, done.gauges) }
+        every done in groups[..at] { not link.is_with(log, done.judged) }
       }
     }
 
@@ -25,7 +25,7 @@ fn unknowns_by_use(log: Logbook, groups: [Group]) -> Reaches {
     for number, range in group.bands {
       invariant have_real_chains(log, reaches) and keeps(earlier, reaches)
       invariant every link: Link {
-        if misses_unsized(reaches, log, link) and link.is_with(log, group.gauges) {
+        if misses_unsized(reaches, log, link) and link.is_with(log, group.judged) {
           not ranges.holds(group.bands[..number], link.value)
         }
       }
@@ -137,11 +137,11 @@ fn cite(edit reaches: Reaches, log: Logbook, band: Band, term: Term, uses: [Entr
 fn own_by_period(log: Logbook, band: Band) -> ByPeriod {
   proved require band.is_from(log)
   claim names_own_causes(band, result)
-  claim every gauge in band.gauges { has_own_unknowns(log, band, result, gauge) }
+  claim every gauge in band.lineage { has_own_unknowns(log, band, result, gauge) }
 
   var own = ByPeriod()
-  for at, gauge in band.gauges {
-    invariant every done in band.gauges[..at] { has_own_unknowns(log, band, own, done) }
+  for at, gauge in band.lineage {
+    invariant every done in band.lineage[..at] { has_own_unknowns(log, band, own, done) }
 
     history = band.histories[gauge]
     starts = forward_starts(log, history)

@@ -1,21 +1,6 @@
 // The invariants and lemmas behind band.stet's claims.
 part of band
 
-spec fn is_search(log: Logbook, gauges: [GaugeId], found: [GaugeId], is_found: [Bool]) -> Bool {
-  is_among(gauges, found) and are_needed(log, gauges, found) and every gauge: GaugeId {
-    if is_found.get(Int(gauge)) == true { found.has(gauge) }
-  }
-}
-
-proof fn stays_among(log: Logbook, gauges: [GaugeId], rows: [EntryId], value: Edge, from: Size) {
-  require has_references(log, gauges), chains.is_chain(log, rows, value)
-  require from < rows.size, gauges.has(log.entries[rows[rows.size - 1]].gauge)
-  claim gauges.has(log.entries[rows[from]].gauge)
-  decreases rows.size - from
-
-  if from + 1 < rows.size { stays_among(log, gauges, rows, value, from + 1) }
-}
-
 pub spec fn is_queued(is_waiting: [Bool], waiting: [GaugeId]) -> Bool {
   every gauge: GaugeId {
     if is_waiting.get(Int(gauge)) == true { waiting.has(gauge) }
@@ -233,11 +218,11 @@ proof fn a_link_casts_doubt(
   value: Edge,
   is_first: Bool,
 ) {
-  require band.is_from(log), is_undivided(log, band.gauges, band.range), band.range.has(value)
+  require band.is_from(log), is_undivided(log, band.lineage, band.range), band.range.has(value)
   require log.entries.get(Int(id)) is some(row)
     and row.event != :used
     and row.range.has(value)
-    and band.gauges.has(row.gauge)
+    and band.lineage.has(row.gauge)
   require chains.reaches(log, id, work, value, is_first)
   claim band.doubt_from(log, id, work, value, is_first) is some(doubt)
     and band.id_at(doubt.place()) == id
@@ -324,7 +309,8 @@ pub proof fn a_chain_is_found(
 ) {
   require band.is_ready(log), band.range.has(value), spread.is_complete(band, log, is_followed)
   require chains.is_chain(log, rows, value), chains.is_unbroken(log, rows, value)
-  require is_followed(log.entries[rows[0]]), band.gauges.has(log.entries[rows[rows.size - 1]].gauge)
+  require is_followed(log.entries[rows[0]]),
+    band.lineage.has(log.entries[rows[rows.size - 1]].gauge)
   claim spread.doubts(band, log, log.entries[rows[rows.size - 1]])
 
   a_chain_is_a_link(band, log, rows, value)
@@ -352,8 +338,8 @@ pub spec fn Band.step_of(self, log: Logbook, id: EntryId) -> Size? {
 pub proof fn a_chain_is_a_link(band: Band, log: Logbook, rows: List<EntryId>, value: Edge) {
   require band.is_ready(log), band.range.has(value)
   require chains.is_chain(log, rows, value), chains.is_unbroken(log, rows, value)
-  require band.gauges.has(log.entries[rows[rows.size - 1]].gauge)
-  claim band.gauges.has(log.entries[rows[0]].gauge)
+  require band.lineage.has(log.entries[rows[rows.size - 1]].gauge)
+  claim band.lineage.has(log.entries[rows[0]].gauge)
   claim band.step_of(log, rows[0]) is some(step)
     and band.links(log, log.entries[rows[0]].gauge, step, log.entries[rows[rows.size - 1]])
 
@@ -399,8 +385,8 @@ pub proof fn a_chain_is_a_link(band: Band, log: Logbook, rows: List<EntryId>, va
 
 proof fn has_the_gauges(band: Band, log: Logbook, rows: [EntryId], value: Edge, from: Size) {
   require band.is_ready(log), band.range.has(value), chains.is_chain(log, rows, value)
-  require from < rows.size, band.gauges.has(log.entries[rows[rows.size - 1]].gauge)
-  claim every at in from..rows.size { band.gauges.has(log.entries[rows[at]].gauge) }
+  require from < rows.size, band.lineage.has(log.entries[rows[rows.size - 1]].gauge)
+  claim every at in from..rows.size { band.lineage.has(log.entries[rows[at]].gauge) }
   decreases rows.size - from
 
   if from + 1 < rows.size { has_the_gauges(band, log, rows, value, from + 1) }
@@ -415,9 +401,9 @@ pub proof fn what_counts_is_linked(
   value: Edge,
 ) {
   require band.is_ready(log), band.range.has(value), chains.counts_at(log, cause, use, value)
-  require log.entries.get(Int(use)) is some(row) and band.gauges.has(row.gauge)
+  require log.entries.get(Int(use)) is some(row) and band.lineage.has(row.gauge)
   claim log.entries.get(Int(cause)) is some(origin)
-    and band.gauges.has(origin.gauge)
+    and band.lineage.has(origin.gauge)
     and band.step_of(log, cause) is some(step)
     and band.links(log, origin.gauge, step, log.entries[use])
     and timeline.is_counted(band.histories[origin.gauge].roles, step)
@@ -427,7 +413,7 @@ pub proof fn what_counts_is_linked(
         and rows.last() == use
         and chains.is_chain(log, rows, value)
         and chains.is_unbroken(log, rows, value) {
-      band.gauges.has(log.entries[cause].gauge)
+      band.lineage.has(log.entries[cause].gauge)
         and band.step_of(log, cause) is some(step)
         and band.links(log, log.entries[cause].gauge, step, log.entries[use])
     }
@@ -474,7 +460,7 @@ pub proof fn what_is_unsized_is_linked(
   value: Edge,
 ) {
   require band.is_ready(log), band.range.has(value), chains.is_unsized_at(log, cause, use, value)
-  require log.entries.get(Int(use)) is some(row) and band.gauges.has(row.gauge)
+  require log.entries.get(Int(use)) is some(row) and band.lineage.has(row.gauge)
   claim log.entries.get(Int(cause)) is some(origin)
     and band.step_of(log, cause) is some(step)
     and band.links_unsized(log, origin.gauge, step, log.entries[use])
@@ -508,7 +494,7 @@ proof fn a_chain_after_an_adjustment(
 ) {
   require band.is_ready(log), band.range.has(value)
   require chains.is_chain(log, rows, value), chains.is_unbroken(log, rows, value)
-  require band.gauges.has(log.entries[rows[rows.size - 1]].gauge)
+  require band.lineage.has(log.entries[rows[rows.size - 1]].gauge)
   require log.entries[rows[0]].event == :failed,
     chains.is_unmeasured(log, rows[0], adjustment, value)
   require chains.lasts_until(log, adjustment, log.entries[rows[1]].when, value)

@@ -150,7 +150,7 @@ proof fn what_is_unsized_is_carried(
   link: Link,
 ) {
   require band.is_ready(log), link.is_in(log, band)
-  require every gauge in band.gauges { has_own_unknowns(log, band, own, gauge) }
+  require every gauge in band.lineage { has_own_unknowns(log, band, own, gauge) }
   require flows.follows_paths(log, band, own, inherited),
     every gauge, _ in own { inherited.has(gauge) }
   require every use: EntryId {
