@@ -4,6 +4,7 @@ part proofs/groups
 import ./band as bands { Band }
 import ./chains
 import ./history as histories
+import ./lineages { has_references, is_among }
 import ./logbook { EntryId, GaugeId, Logbook }
 import ./ranges { Edge, Range }
 import ./rows { Event }
@@ -90,53 +91,10 @@ fn Group.cheaper_alone(self, log: Logbook, gauge: GaugeId) -> Group? {
   shared_cost = @bands.count(band => band.overlaps(scale)) * (gauge.history.size + work)
   if shared_cost <= log.gauges.size { return none }
 
-  lineage = try with_references(log, [gauge], max_rows: shared_cost)
+  lineage = try lineages.of_at_most(log, gauge, max_rows: shared_cost)
   alone = Group { ..Group.of(log, lineage), judged: [gauge] }
   band_cost = lineage.sum(id => id.history.size) + work + log.gauges.size
   if alone.bands.size * band_cost < shared_cost { alone } else { none }
-}
-
-// Returns these gauges and all that they rest on, in the log's order, or none if their histories
-// have too many rows.
-fn with_references(log: Logbook, gauges: [GaugeId], max_rows: Int) -> List<GaugeId>? {
-  claim if result is some(found) {
-    has_references(log, found) and is_among(gauges, found) and are_needed(log, gauges, found)
-  }
-
-  var found = copy gauges, is_found = SideTable<GaugeId, Bool>.filled(log.gauges, false)
-  for gauge in gauges { is_found[gauge] = true }
-
-  var done = 0, rows = 0
-  while found.get(done) is some(gauge) {
-    invariant 0 <= done <= found.size and is_search(log, gauges, found, is_found.items)
-    invariant every id: EntryId {
-      if log.entries.get(Int(id)) is some(row)
-          and found[..done].has(row.gauge)
-          and row.event != :used {
-        is_among(row.references, found)
-      }
-    }
-
-    rows += gauge.history.size
-    if rows > max_rows { return none }
-    for number, id in gauge.history {
-      invariant every other in log.gauges[gauge].history[..number] {
-        is_among(log.entries[other].references, found)
-      }
-
-      for at, reference in id.references {
-        invariant is_search(log, gauges, found, is_found.items)
-        invariant is_among(log.entries[id].references[..at], found)
-
-        if not replace(edit is_found[reference], true) { found.push(reference) }
-      }
-    }
-
-    done += 1
-  }
-
-  found.sort_by_int(gauge => Int(gauge))
-  found
 }
 
 // Returns false only if no chain to the group's gauges begins at a gauge with such an event.
@@ -172,7 +130,6 @@ pub fn Group.band(self, log: Logbook, range: Range) -> Band {
   }
 
   judged = @judged.filter(id => id.scale().overlaps(range))
-  lineage = with_references(log, judged, max_rows: log.entries.size)
-    else panic("no row is in two histories")
-  Band.of(log, Set.of(judged), lineage.filter(id => id.scale().overlaps(range)), range)
+  lineage = lineages.of(log, judged).filter(id => id.scale().overlaps(range))
+  Band.of(log, Set.of(judged), lineage, range)
 }
