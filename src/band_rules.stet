@@ -1,4 +1,4 @@
-// The terms in which band.stet's claims are stated. None of this runs.
+// The terms in which the claims about bands and spreads are stated. None of this runs.
 part of band
 
 // Each row in these gauges' histories has all of the band, or none of it.
