@@ -49,7 +49,7 @@ pub fn assess(log: Logbook, scope: Scope) -> Findings {
 
   chosen = recalls.investigate(log, scope)
   var listed = take chosen.recalls
-  if scope.gauge is not none or scope.since is not none { listed = without_scope(log, listed) }
+  if scope.is_narrowed() { listed = without_scope(log, listed) }
 
   reaches = causes.by_use(log)
   terms = terms_by_use(reaches)

@@ -158,7 +158,7 @@ pub fn investigate(log: Logbook, scope: Scope) -> Findings {
     }
   }
 
-  claim if scope.gauge is none and scope.since is none {
+  claim if not scope.is_narrowed() {
     every recall in result.recalls { recall.has_every_use(log) }
   }
 
@@ -198,7 +198,7 @@ pub fn investigate(log: Logbook, scope: Scope) -> Findings {
 
   listed = jobs.finish()
   prove every recall in listed {
-    if scope.gauge is none and scope.since is none { recall.has_every_use(log) }
+    if not scope.is_narrowed() { recall.has_every_use(log) }
   } by {
     lists_every_use(log, scope, listed, recall)
   }

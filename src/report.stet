@@ -213,7 +213,7 @@ pub fn findings_text(log: Logbook, scope: Scope, findings: Findings) -> Text {
     summary.add("The exception is doubt that a spoiled pass no longer stops.\n")
   }
 
-  if is_weighed and scope != Scope {} {
+  if is_weighed and scope.is_narrowed() {
     summary.add("Each job was weighed against every cause in the log.\n")
   }
 

@@ -12,7 +12,7 @@ pub fn widen(log: Logbook, chosen: Scope) -> Scope {
   proved require log.is_in_order()
   claim result.gauge == chosen.gauge and result.since == chosen.since
 
-  if chosen == Scope {} { return chosen }
+  if not chosen.is_narrowed() { return chosen }
 
   var scope = chosen
   groups = groups_of(log)

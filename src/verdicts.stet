@@ -21,6 +21,13 @@ pub data Scope {
   added_lines: Set<Size> = Set(),  // causes to follow as well, whatever their gauge and date
 }
 
+// Says whether --from or --since was given. If not, every cause is followed.
+pub fn Scope.is_narrowed(self) -> Bool {
+  claim result == ((@gauge, @since) != (none, none))
+
+  @gauge is not none or @since is not none
+}
+
 pub fn Scope.has(self, origin: Entry) -> Bool {
   is_chosen = (@gauge is not some(gauge) or origin.gauge == gauge)
     and (@since is not some(since) or origin.when.day >= since.day_number())
@@ -29,7 +36,7 @@ pub fn Scope.has(self, origin: Entry) -> Bool {
 
 pub fn Scope.follows(self, verdict: Verdict, origin: Entry) -> Bool {
   claim if result { (verdict == :recall) == (origin.event == :failed) }
-  claim if @gauge is none and @since is none {
+  claim if not @is_narrowed() {
     result == (verdict == if origin.event == :failed { :recall } else { :review })
   }
 

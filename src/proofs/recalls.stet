@@ -64,7 +64,7 @@ proof fn what_is_due_is_found(
 }
 
 proof fn lists_every_use(log: Logbook, scope: Scope, listed: [Recall], recall: Recall) {
-  require scope.gauge is none, scope.since is none
+  require not scope.is_narrowed()
   require any other in listed { identical(other, recall) }
   require every a in 0..listed.size {
     every b in 0..a { listed[a].job != listed[b].job }
