@@ -112,13 +112,18 @@ pub spec fn Band.is_path(self, log: Logbook, path: [Doubt]) -> Bool {
   }
 }
 
+// The step at this place is a row of the log that's followed.
+spec fn Band.follows(self, log: Logbook, place: Place, is_followed: fn(EntryId) -> Bool) -> Bool {
+  @id_at(place) is some(id) and Int(id) < log.entries.size and is_followed(id)
+}
+
 pub spec fn Band.starts_at(
   self,
   log: Logbook,
   path: [Doubt],
-  is_followed: fn(Entry) -> Bool,
+  is_followed: fn(EntryId) -> Bool,
 ) -> Bool {
-  path.size > 0 and row_at(log, @histories.items, path[0].place()) is some(row) and is_followed(row)
+  path.size > 0 and @follows(log, path[0].place(), is_followed)
 }
 
 // The use may have been made in the path's last period.
@@ -181,7 +186,7 @@ pub spec fn Spread.is_complete(
   self,
   band: Band,
   log: Logbook,
-  is_followed: fn(Entry) -> Bool,
+  is_followed: fn(EntryId) -> Bool,
 ) -> Bool {
   every path: List<Doubt> {
     if band.is_path(log, path) and band.starts_at(log, path, is_followed) { @has_end_of(path) }
@@ -193,7 +198,7 @@ pub spec fn Spread.is_sound(
   self,
   band: Band,
   log: Logbook,
-  is_followed: fn(Entry) -> Bool,
+  is_followed: fn(EntryId) -> Bool,
 ) -> Bool {
   (every gauge: GaugeId {
     every period: Size {
@@ -215,7 +220,7 @@ spec fn Spread.explains(
   band: Band,
   log: Logbook,
   doubt: Doubt,
-  is_followed: fn(Entry) -> Bool,
+  is_followed: fn(EntryId) -> Bool,
 ) -> Bool {
   band.is_path(log, @path_to(doubt))
     and band.starts_at(log, @path_to(doubt), is_followed)

@@ -280,8 +280,7 @@ fn follow(
     }
   }
 
-  line = band.histories[term.gauge].entries[step].line
-  spread = band.spread_from(log, [term.gauge], row => row.gauge == term.gauge and row.line == line)
+  spread = band.spread_of(log, term.origin)
   gauges = spread.gauges()
   for at, gauge in gauges {
     invariant every use: EntryId {
@@ -314,7 +313,7 @@ fn follow(
       band,
       log,
       spread,
-      row => row.gauge == term.gauge and row.line == line,
+      id => id == term.origin,
       term.gauge,
       step,
       log.entries[use],

@@ -9,7 +9,7 @@ spec fn is_evidence(
   rows: [EntryId],
   value: Edge,
 ) -> Bool {
-  chains.is_chain(log, rows, value) and scope.follows(verdict, log.entries[rows[0]])
+  chains.is_chain(log, rows, value) and scope.follows(log, verdict, rows[0])
 }
 
 spec fn Recall.lists(self, use: EntryId, value: Edge) -> Bool {

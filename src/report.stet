@@ -209,7 +209,7 @@ pub fn findings_text(log: Logbook, scope: Scope, findings: Findings) -> Text {
     summary.add("Only causes from {since} onward were followed.\n")
   }
 
-  if not scope.added_lines.is_empty() {
+  if not scope.added.is_empty() {
     summary.add("The exception is doubt that a spoiled pass no longer stops.\n")
   }
 

@@ -18,7 +18,7 @@ pub fn widen(log: Logbook, chosen: Scope) -> Scope {
   groups = groups_of(log)
   loop {
     // A cause that's added in one band is followed in all of them.
-    known = scope.added_lines.size
+    known = scope.added.size
     for group in groups {
       if not group.judged.any(gauge => gauge.history.any(id => can_add(log, scope, id))) {
         continue
@@ -27,12 +27,12 @@ pub fn widen(log: Logbook, chosen: Scope) -> Scope {
       for range in group.bands { widen_within(edit scope, log, group.band(log, range)) }
     }
 
-    if scope.added_lines.size == known { return scope }
+    if scope.added.size == known { return scope }
   }
 }
 
 fn can_add(log: Logbook, scope: Scope, id: EntryId) -> Bool {
-  id.event != :passed and not scope.has(log.entries[id])
+  id.event != :passed and not scope.has(log, id)
 }
 
 fn widen_within(edit scope: Scope, log: Logbook, band: Band) {
@@ -40,9 +40,9 @@ fn widen_within(edit scope: Scope, log: Logbook, band: Band) {
   claim scope.gauge == old scope.gauge and scope.since == old scope.since
 
   loop {
-    spread = band.spread(log, origin => scope.has(origin))
+    spread = band.spread(log, origin => scope.has(log, origin))
     found = spread.past_spoiled_passes(band, log).filter(id => can_add(log, scope, id))
     if found.is_empty() { return }
-    scope.added_lines.extend(found.map(id => id.line))
+    scope.added.extend(found)
   }
 }

@@ -16,7 +16,7 @@ pub type Spread {
 }
 
 // Follows the doubt from each failure, drop and blind adjustment that `is_followed` accepts.
-pub fn Band.spread(self, log: Logbook, is_followed: fn(Entry) -> Bool) -> Spread {
+pub fn Band.spread(self, log: Logbook, is_followed: fn(EntryId) -> Bool) -> Spread {
   proved require @is_from(log)
 
   // A period is in doubt only if a path leads to it from such an entry, and always if one does.
@@ -29,19 +29,26 @@ pub fn Band.spread(self, log: Logbook, is_followed: fn(Entry) -> Bool) -> Spread
   @spread_from(log, @lineage, is_followed)
 }
 
-// The same, where every entry to follow belongs to one of these gauges. It reads only their
-// histories and those that the doubt comes to, so it can be called for each cause in turn.
-pub fn Band.spread_from(
+// Follows the doubt from one cause. It reads only the histories that the doubt comes to, so it can
+// be called for each cause in turn.
+pub fn Band.spread_of(self, log: Logbook, cause: EntryId) -> Spread {
+  proved require @is_from(log)
+  claim result.is_sound(self, log, id => id == cause)
+  claim result.is_complete(self, log, id => id == cause)
+
+  @spread_from(log, [cause.gauge], id => id == cause)
+}
+
+// Every entry to follow has to belong to one of the `sources`.
+fn Band.spread_from(
   self,
   log: Logbook,
   sources: [GaugeId],
-  is_followed: fn(Entry) -> Bool,
+  is_followed: fn(EntryId) -> Bool,
 ) -> Spread {
   proved require @is_from(log)
   proved require every place: Place {
-    if row_at(log, @histories.items, place) is some(row) and is_followed(row) {
-      sources.has(place.gauge)
-    }
+    if @follows(log, place, is_followed) { sources.has(place.gauge) }
   }
 
   claim result.is_sound(self, log, is_followed)
@@ -114,7 +121,7 @@ pub fn Band.spread_from(
 }
 
 // Says whether the gauge has a failure, a drop or a blind adjustment that's followed.
-fn Band.has_source(self, log: Logbook, gauge: GaugeId, is_followed: fn(Entry) -> Bool) -> Bool {
+fn Band.has_source(self, log: Logbook, gauge: GaugeId, is_followed: fn(EntryId) -> Bool) -> Bool {
   proved require @is_from(log)
   claim every step: Size {
     if @is_source(log, Place { gauge, step }, is_followed) { result }
@@ -122,7 +129,7 @@ fn Band.has_source(self, log: Logbook, gauge: GaugeId, is_followed: fn(Entry) ->
 
   history = @histories[gauge]
   for step, role in history.roles {
-    if role.raises_doubt() and is_followed(log.entries[history.entries[step]]) { return true }
+    if role.raises_doubt() and is_followed(history.entries[step]) { return true }
   }
 
   false
@@ -133,7 +140,7 @@ fn Band.steps(
   log: Logbook,
   gauge: GaugeId,
   inherited: Map<Place, Doubt>,
-  is_followed: fn(Entry) -> Bool,
+  is_followed: fn(EntryId) -> Bool,
 ) -> List<Step> {
   proved require @is_from(log)
   claim Int(gauge) < @histories.items.size and result.size == @histories[gauge].roles.size
@@ -146,7 +153,7 @@ fn Band.steps(
   history = @histories[gauge]
   List.filled_by(history.roles.size, at => Step {
     role: history.roles[at],
-    is_followed: history.roles[at].raises_doubt() and is_followed(log.entries[history.entries[at]]),
+    is_followed: history.roles[at].raises_doubt() and is_followed(history.entries[at]),
     has_inherited: inherited.has(Place { gauge, step: at }),
   })
 }

@@ -118,8 +118,7 @@ fn cite(edit reaches: Reaches, log: Logbook, band: Band, term: Term, uses: [Entr
   proved require band.is_ready(log), have_real_chains(log, reaches), are_uses_over(log, band, uses)
   claim have_real_chains(log, reaches) and keeps(old reaches, reaches)
 
-  line = term.origin.line
-  spread = band.spread_from(log, [term.gauge], row => row.gauge == term.gauge and row.line == line)
+  spread = band.spread_of(log, term.origin)
   for use in uses {
     invariant have_real_chains(log, reaches) and keeps(old reaches, reaches)
 

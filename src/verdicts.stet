@@ -1,7 +1,7 @@
 // Sorts doubt by how serious its first cause is.
 import time
 import ./band { Band, Spread }
-import ./logbook { Entry, GaugeId, Logbook }
+import ./logbook { Entry, EntryId, GaugeId, Logbook }
 import ./rows { Event }
 
 // The more serious comes first.
@@ -18,7 +18,7 @@ fn verdict_for(origin: Event) -> Verdict {
 pub data Scope {
   gauge: GaugeId? = none,
   since: time.Date? = none,
-  added_lines: Set<Size> = Set(),  // causes to follow as well, whatever their gauge and date
+  added: Set<EntryId> = Set(),  // causes to follow as well, whatever their gauge and date
 }
 
 // Says whether --from or --since was given. If not, every cause is followed.
@@ -28,19 +28,26 @@ pub fn Scope.is_narrowed(self) -> Bool {
   @gauge is not none or @since is not none
 }
 
-pub fn Scope.has(self, origin: Entry) -> Bool {
-  is_chosen = (@gauge is not some(gauge) or origin.gauge == gauge)
+fn Scope.chooses(self, origin: Entry) -> Bool {
+  (@gauge is not some(gauge) or origin.gauge == gauge)
     and (@since is not some(since) or origin.when.day >= since.day_number())
-  is_chosen or @added_lines.has(origin.line)
 }
 
-pub fn Scope.follows(self, verdict: Verdict, origin: Entry) -> Bool {
-  claim if result { (verdict == :recall) == (origin.event == :failed) }
-  claim if not @is_narrowed() {
-    result == (verdict == if origin.event == :failed { :recall } else { :review })
+// Claims call this and `follows` with any id at all, so neither may panic.
+pub fn Scope.has(self, log: Logbook, origin: EntryId) -> Bool {
+  log.entries.get(Int(origin)) is some(row) and (@chooses(row) or @added.has(origin))
+}
+
+pub fn Scope.follows(self, log: Logbook, verdict: Verdict, origin: EntryId) -> Bool {
+  claim if result {
+    (verdict == :recall) == (log.entries[origin].event == :failed)
   }
 
-  @has(origin) and verdict_for(origin.event) == verdict
+  claim if not @is_narrowed() and log.entries.get(Int(origin)) is some(row) {
+    result == (verdict == if row.event == :failed { :recall } else { :review })
+  }
+
+  @has(log, origin) and verdict_for(origin.event) == verdict
 }
 
 // There's a spread for each verdict that a cause can have, the more serious first, and each has
@@ -55,8 +62,8 @@ pub spec fn are_spreads(
     and spreads[0].0 == :recall
     and spreads[1].0 == :review
     and every (verdict, spread) in spreads {
-      spread.is_sound(band, log, origin => scope.follows(verdict, origin))
-        and spread.is_complete(band, log, origin => scope.follows(verdict, origin))
+      spread.is_sound(band, log, origin => scope.follows(log, verdict, origin))
+        and spread.is_complete(band, log, origin => scope.follows(log, verdict, origin))
     }
 }
 
@@ -66,5 +73,7 @@ pub fn spreads(log: Logbook, band: Band, scope: Scope = Scope {}) -> List<(Verdi
   claim are_spreads(log, band, scope, result)
 
   by_cause: List<Verdict> = [:recall, :review]
-  by_cause.map(verdict => (verdict, band.spread(log, origin => scope.follows(verdict, origin))))
+  by_cause.map(
+    verdict => (verdict, band.spread(log, origin => scope.follows(log, verdict, origin)))
+  )
 }

@@ -126,7 +126,7 @@ pub proof fn a_linked_use_is_found(
   band: Band,
   log: Logbook,
   spread: Spread,
-  is_followed: fn(Entry) -> Bool,
+  is_followed: fn(EntryId) -> Bool,
   gauge: GaugeId,
   step: Size,
   use: Entry,
@@ -134,7 +134,7 @@ pub proof fn a_linked_use_is_found(
   require band.is_from(log),
     spread.is_complete(band, log, is_followed),
     band.links(log, gauge, step, use)
-  require row_at(log, band.histories.items, Place { gauge, step }) is some(row) and is_followed(row)
+  require band.follows(log, Place { gauge, step }, is_followed)
   claim spread.doubts(band, log, use)
 
   prove every path: List<Doubt> {
@@ -155,14 +155,13 @@ pub proof fn a_chain_is_found(
   band: Band,
   log: Logbook,
   spread: Spread,
-  is_followed: fn(Entry) -> Bool,
+  is_followed: fn(EntryId) -> Bool,
   rows: List<EntryId>,
   value: Edge,
 ) {
   require band.is_ready(log), band.range.has(value), spread.is_complete(band, log, is_followed)
   require chains.is_chain(log, rows, value), chains.is_unbroken(log, rows, value)
-  require is_followed(log.entries[rows[0]]),
-    band.lineage.has(log.entries[rows[rows.size - 1]].gauge)
+  require is_followed(rows[0]), band.lineage.has(log.entries[rows[rows.size - 1]].gauge)
   claim spread.doubts(band, log, log.entries[rows[rows.size - 1]])
 
   a_chain_is_a_link(band, log, rows, value)

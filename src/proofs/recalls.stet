@@ -59,7 +59,14 @@ proof fn what_is_due_is_found(
       spread.doubts(band, log, log.entries[use])
     }
   } by {
-    bands.a_chain_is_found(band, log, spread, origin => scope.follows(verdict, origin), rows, value)
+    bands.a_chain_is_found(
+      band,
+      log,
+      spread,
+      origin => scope.follows(log, verdict, origin),
+      rows,
+      value,
+    )
   }
 }
 

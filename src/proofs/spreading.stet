@@ -8,11 +8,8 @@ pub spec fn is_queued(is_waiting: [Bool], waiting: [GaugeId]) -> Bool {
 }
 
 // The step at this place raises a doubt that's followed.
-spec fn Band.is_source(self, log: Logbook, place: Place, is_followed: fn(Entry) -> Bool) -> Bool {
-  @role_at(place) is some(role)
-    and role.raises_doubt()
-    and row_at(log, @histories.items, place) is some(row)
-    and is_followed(row)
+spec fn Band.is_source(self, log: Logbook, place: Place, is_followed: fn(EntryId) -> Bool) -> Bool {
+  @role_at(place) is some(role) and role.raises_doubt() and @follows(log, place, is_followed)
 }
 
 // A gauge that isn't waiting has every doubt that its steps call for.
@@ -21,7 +18,7 @@ spec fn Spread.is_up_to_date(
   band: Band,
   log: Logbook,
   is_waiting: [Bool],
-  is_followed: fn(Entry) -> Bool,
+  is_followed: fn(EntryId) -> Bool,
 ) -> Bool {
   every doubt: Doubt {
     if band.casts(doubt)
@@ -45,7 +42,7 @@ spec fn Spread.has_passed_on(self, band: Band, log: Logbook, gauge: GaugeId, pla
 }
 
 // No single step would take the doubt any further.
-spec fn Spread.is_closed(self, band: Band, log: Logbook, is_followed: fn(Entry) -> Bool) -> Bool {
+spec fn Spread.is_closed(self, band: Band, log: Logbook, is_followed: fn(EntryId) -> Bool) -> Bool {
   (every gauge: GaugeId {
     every place: Place { @has_passed_on(band, log, gauge, place) }
   })
@@ -54,7 +51,7 @@ spec fn Spread.is_closed(self, band: Band, log: Logbook, is_followed: fn(Entry) 
           and if doubt.cause.is_inherited {
             @inherited.has(doubt.place())
           } else {
-            row_at(log, band.histories.items, doubt.place()) is some(row) and is_followed(row)
+            band.follows(log, doubt.place(), is_followed)
           } {
         @found(doubt.gauge, doubt.period) is not none
       }
@@ -66,7 +63,7 @@ proof fn reaches_the_end(
   band: Band,
   log: Logbook,
   path: [Doubt],
-  is_followed: fn(Entry) -> Bool,
+  is_followed: fn(EntryId) -> Bool,
 ) {
   require spread.is_closed(band, log, is_followed)
   require band.is_path(log, path), band.starts_at(log, path, is_followed)
@@ -85,7 +82,7 @@ proof fn inheriting_stays_sound(
   log: Logbook,
   place: Place,
   source: Doubt,
-  is_followed: fn(Entry) -> Bool,
+  is_followed: fn(EntryId) -> Bool,
 ) {
   require was.is_sound(band, log, is_followed), not was.inherited.has(place)
   require was.found(source.gauge, source.period) == source
