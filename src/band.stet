@@ -5,6 +5,7 @@ part spreading, evidence, band_rules, proofs/band, proofs/spreading, proofs/link
 import ./chains
 import ./history as histories { History }
 import ./logbook { Entry, EntryId, GaugeId, Logbook }
+import ./measuring
 import ./ranges { Edge, Range }
 import ./timeline { Cause, Role, Step }
 import ./when { When }

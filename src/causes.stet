@@ -8,6 +8,7 @@ import ./flows { ByPeriod }
 import ./groups { Group, groups_of }
 import ./history as histories { History }
 import ./logbook { EntryId, GaugeId, Logbook }
+import ./measuring
 import ./ranges { Edge }
 import ./timeline { Cause, Role }
 import ./weighing { Tally, Term }

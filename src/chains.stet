@@ -174,7 +174,7 @@ pub spec fn counts_at(log: Logbook, cause: EntryId, use: EntryId, value: Edge) -
 
 // The gauge was adjusted after this failure with no pass in between, and another adjustment comes
 // before any pass or failure after that.
-pub spec fn is_unmeasured(
+pub spec fn is_unmeasured_adjustment(
   log: Logbook,
   failure: EntryId,
   adjustment: EntryId,
@@ -209,7 +209,7 @@ pub spec fn follows_unmeasured(log: Logbook, failure: EntryId, use: EntryId, val
       and is_chain(log, rows, value)
       and is_unbroken(log, rows, value)
       and any adjustment: EntryId {
-        is_unmeasured(log, failure, adjustment, value)
+        is_unmeasured_adjustment(log, failure, adjustment, value)
           and lasts_until(log, adjustment, log.entries[rows[1]].when, value)
       }
   }

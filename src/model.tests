@@ -340,7 +340,7 @@ pub fn had_doubtful_reference(all_worlds: [(Int, World)], check: Line) -> Bool {
 }
 
 // The gauge later fails at this value, with no adjustment in between.
-fn World.is_measured(self, drop: Line) -> Bool {
+fn World.is_measured_drop(self, drop: Line) -> Bool {
   later = @lines[(@lines.find(drop) else return false)..].filter(line => line.gauge == drop.gauge)
   any at in 0..later.size {
     later[at].kind == :failure and not later[..at].any(line => line.kind == :adjust)
@@ -351,7 +351,7 @@ fn World.is_measured(self, drop: Line) -> Bool {
 pub fn World.is_reached(self, use: Line, cause: Line) -> Bool {
   @lines.has(use)
     and @lines.has(cause)
-    and not (cause.kind == :drop and @is_measured(cause))
+    and not (cause.kind == :drop and @is_measured_drop(cause))
     and @doubts(use, line => line == cause)
 }
 

@@ -2,6 +2,7 @@
 //
 // A gauge's history is a list of steps, and its service periods are the gaps around them: period i
 // ends at step i, and the last period is still open. So there's one more period than steps.
+part proofs/timeline
 
 pub type Role =
   | good_pass
@@ -25,74 +26,6 @@ pub fn Role.raises_doubt(self) -> Bool { self is :failure | :drop | :blind_adjus
 
 // Returns true if what's found after this step says nothing about the work before it.
 pub fn Role.shields_earlier_work(self) -> Bool { self is :good_pass | :adjustment }
-
-// The gauge fails after this step, with no adjustment in between.
-pub spec fn is_measured(roles: [Role], step: Size) -> Bool {
-  any failure in step + 1..roles.size {
-    roles[failure] == :failure
-      and every at in step..failure { roles[at] is not :adjustment | :blind_adjustment }
-  }
-}
-
-pub spec fn is_counted(roles: [Role], step: Size) -> Bool {
-  roles.get(step) is some(role)
-    and (role is :failure | :blind_adjustment or (role == :drop and not is_measured(roles, step)))
-}
-
-// Says whether a step is a cause to be weighed. A drop isn't if a failed check measured the damage.
-fn counts(roles: [Role], step: Size) -> Bool {
-  claim result == is_counted(roles, step)
-
-  if roles[step] != :drop { return roles[step].raises_doubt() }
-  roles[step..].first_where(role => role is :failure | :adjustment | :blind_adjustment) != :failure
-}
-
-// Returns the drops that cast doubt, and that no failed check measured.
-pub fn counted_drops(roles: [Role]) -> List<Size> {
-  claim every step: Size {
-    result.has(step)
-      == (roles.get(step) == :drop
-        and is_counted(roles, step)
-        and can_reach(roles, Cause { step, is_inherited: false }, step + 1))
-  }
-
-  steps = roles.map(role => Step { role })
-  proof causes_by_role(steps, roles)
-  confirmed = confirmed_periods(steps)
-  var drops = List<Size>()
-  for step, role in roles {
-    if role == :drop and not confirmed[step + 1] and counts(roles, step) { drops.push(step) }
-  }
-
-  drops
-}
-
-// The step is an adjustment, and another comes before any later good pass or failure.
-pub spec fn is_unmeasured(roles: [Role], step: Int) -> Bool {
-  roles.get(step) is some(:adjustment | :blind_adjustment) and every check in step + 1..roles.size {
-    if roles[check] is :good_pass | :failure {
-      any at in step + 1..check { roles[at] is :adjustment | :blind_adjustment }
-    }
-  }
-}
-
-// The step is a cause that reaches this period, and that no check has measured for it.
-pub spec fn is_unsized_in(roles: [Role], step: Size, period: Size) -> Bool {
-  can_reach(roles, Cause { step, is_inherited: false }, period)
-    and is_counted(roles, step)
-    and (roles[step] != :failure or any at in step + 1..period { is_unmeasured(roles, at) })
-}
-
-pub fn is_unmeasured_adjustment(roles: [Role], step: Size) -> Bool {
-  claim result == is_unmeasured(roles, step)
-
-  if roles[step] is not :adjustment | :blind_adjustment { return false }
-  next = roles[step + 1..].first_where(role => {
-    role is :good_pass | :failure | :adjustment | :blind_adjustment
-  })
-
-  next is not some(:good_pass | :failure)
-}
 
 // The next four functions state the rules, for the claims. They share no code with what they check.
 
@@ -310,66 +243,6 @@ pub fn past_spoiled_passes(steps: [Step]) -> List<Size> {
   }
 
   found
-}
-
-// Restates the claim of `causes` for a caller that knows the roles.
-pub proof fn causes_by_role(steps: [Step], roles: [Role]) {
-  require steps.size == roles.size, every at, step in steps { step.role == roles[at] }
-  claim every period in 0..=steps.size {
-    every cause: Cause {
-      reaches(steps, cause, period) == (can_reach(roles, cause, period) and applies(steps, cause))
-    }
-  }
-}
-
-// The second history is the first, with some of its unproven passes counted as good.
-pub spec fn trusts_more(was: [Role], now: [Role]) -> Bool {
-  now.size == was.size and every at, role in now {
-    role == was[at] or (was[at] == :unproven_pass and role == :good_pass)
-  }
-}
-
-pub proof fn trust_adds_no_doubt(was: [Role], now: [Role], cause: Cause, period: Size) {
-  require trusts_more(was, now), can_reach(now, cause, period)
-  claim can_reach(was, cause, period)
-
-  earlier = was.map(role => Step { role, has_inherited: true })
-  later = now.map(role => Step { role, has_inherited: true })
-  prove every at in 0..=was.size {
-    if is_confirmed(earlier, at) { is_confirmed(later, at) }
-  }
-}
-
-// A doubt lasts while no good pass follows its cause.
-pub proof fn reaches_later_periods(roles: [Role], cause: Cause, period: Size) {
-  require cause.step < period <= roles.size
-  require every at in cause.step + 1..period { roles[at] != :good_pass }
-  require cause.is_inherited
-    or roles[cause.step] == :failure
-    or (roles[cause.step] == :drop and has_no_answer(roles, cause.step + 1))
-  claim can_reach(roles, cause, period)
-}
-
-// A failure reaches whatever a calibration at an adjustment would, if no good pass lies between.
-pub proof fn lasts_past_an_adjustment(
-  roles: [Role],
-  failure: Size,
-  adjustment: Size,
-  period: Size,
-) {
-  require roles.get(failure) == :failure, failure < adjustment, is_unmeasured(roles, adjustment)
-  require every at in failure + 1..adjustment { roles[at] != :good_pass }
-  require can_reach(roles, Cause { step: adjustment, is_inherited: true }, period)
-  claim is_unsized_in(roles, failure, period)
-}
-
-// From this step on, a failure or an adjustment comes before any good pass.
-pub spec fn has_no_answer(roles: [Role], from: Size) -> Bool {
-  every pass in from..roles.size {
-    if roles[pass] == :good_pass {
-      any at in from..pass { roles[at] is :failure | :adjustment | :blind_adjustment }
-    }
-  }
 }
 
 // The rest of this file is about the harms that the rules are there to prevent.

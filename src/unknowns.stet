@@ -167,11 +167,13 @@ fn forward_starts(log: Logbook, history: History) -> Map<Size, Tally> {
     invariant every failure in 0..step {
       if history.roles[failure] == :failure {
         (open.covers(unknown_term(log, history.entries[failure]))
-            and every at in failure + 1..step { not timeline.is_unmeasured(history.roles, at) })
+            and every at in failure + 1..step {
+              not measuring.is_unmeasured_adjustment(history.roles, at)
+            })
           or any at in failure + 1..step {
             (history.roles[at] == :good_pass or has_start(log, history, starts, failure, at))
               and every other in failure + 1..at {
-                not timeline.is_unmeasured(history.roles, other)
+                not measuring.is_unmeasured_adjustment(history.roles, other)
               }
           }
       }
@@ -181,13 +183,13 @@ fn forward_starts(log: Logbook, history: History) -> Map<Size, Tally> {
       open = Tally.new()
     } else if history.roles[step] == :failure {
       _ = open.add(unknown_term(log, origin))
-    } else if not open.is_empty() and timeline.is_unmeasured_adjustment(history.roles, step) {
+    } else if not open.is_empty() and measuring.adjusts_unmeasured(history.roles, step) {
       starts[step] = replace(edit open, Tally.new())
     }
   }
 
   prove has_failure_starts(log, history, starts)
-  drops = timeline.counted_drops(history.roles)
+  drops = measuring.counted_drops(history.roles)
   for at, step in drops {
     invariant has_failure_starts(log, history, starts) and names_only_drops(history, starts)
     invariant every done in drops[..at] { has_start(log, history, starts, done, done) }
@@ -205,7 +207,7 @@ fn own_tallies(log: Logbook, history: History, starts: Map<Size, Tally>) -> List
   claim every period, tally in result { names_causes_of(history, tally, period) }
   claim every period, tally in result {
     every step, origin in history.entries {
-      if timeline.is_unsized_in(history.roles, step, period) {
+      if measuring.is_unsized_in(history.roles, step, period) {
         tally.covers(unknown_term(log, origin))
       }
     }
@@ -216,7 +218,7 @@ fn own_tallies(log: Logbook, history: History, starts: Map<Size, Tally>) -> List
   prove every step: Size {
     every period: Size {
       every from in step..period {
-        if timeline.is_unsized_in(roles, step, period)
+        if measuring.is_unsized_in(roles, step, period)
             and has_start(log, history, starts, step, from) {
           tallies[period].covers(unknown_term(log, history.entries[step]))
         }

@@ -257,7 +257,7 @@ pub proof fn what_counts_is_linked(
     and band.lineage.has(origin.gauge)
     and band.step_of(log, cause) is some(step)
     and band.links(log, origin.gauge, step, log.entries[use])
-    and timeline.is_counted(band.histories[origin.gauge].roles, step)
+    and measuring.is_counted(band.histories[origin.gauge].roles, step)
 
   prove every rows: List<EntryId> {
     if rows.first() == cause
@@ -275,7 +275,7 @@ pub proof fn what_counts_is_linked(
   if band.step_of(log, cause) is some(step) {
     gauge = log.entries[cause].gauge
     history = band.histories[gauge]
-    if history.roles[step] == :drop and timeline.is_measured(history.roles, step) {
+    if history.roles[step] == :drop and measuring.is_measured_drop(history.roles, step) {
       a_measured_drop(log, history, gauge, band.range, step, value)
     }
   }
@@ -291,14 +291,14 @@ proof fn a_measured_drop(
 ) {
   require history.is_from(log, gauge, range), history.has_all(log, gauge, range)
   require range.has(value), every other in history.entries { log.entries[other].range.has(value) }
-  require history.roles.get(step) == :drop, timeline.is_measured(history.roles, step)
+  require history.roles.get(step) == :drop, measuring.is_measured_drop(history.roles, step)
   claim chains.is_measured_drop(log, history.entries[step], value)
 }
 
 // This step of the gauge's history has no size in a period that leads to the use.
 pub spec fn Band.links_unsized(self, log: Logbook, gauge: GaugeId, step: Size, use: Entry) -> Bool {
   @histories.items.get(Int(gauge)) is some(history) and any period: Size {
-    timeline.is_unsized_in(history.roles, step, period) and @leads_to(log, gauge, period, use)
+    measuring.is_unsized_in(history.roles, step, period) and @leads_to(log, gauge, period, use)
   }
 }
 
@@ -324,7 +324,7 @@ pub proof fn what_is_unsized_is_linked(
             and rows.last() == use
             and chains.is_chain(log, rows, value)
             and chains.is_unbroken(log, rows, value)
-            and chains.is_unmeasured(log, cause, adjustment, value)
+            and chains.is_unmeasured_adjustment(log, cause, adjustment, value)
             and chains.lasts_until(log, adjustment, log.entries[rows[1]].when, value) {
           band.step_of(log, cause) is some(step)
             and band.links_unsized(log, log.entries[cause].gauge, step, log.entries[use])
@@ -347,7 +347,7 @@ proof fn a_chain_after_an_adjustment(
   require chains.is_chain(log, rows, value), chains.is_unbroken(log, rows, value)
   require band.lineage.has(log.entries[rows[rows.size - 1]].gauge)
   require log.entries[rows[0]].event == :failed,
-    chains.is_unmeasured(log, rows[0], adjustment, value)
+    chains.is_unmeasured_adjustment(log, rows[0], adjustment, value)
   require chains.lasts_until(log, adjustment, log.entries[rows[1]].when, value)
   claim band.step_of(log, rows[0]) is some(step)
     and band.links_unsized(log, log.entries[rows[0]].gauge, step, log.entries[rows[rows.size - 1]])
@@ -360,7 +360,7 @@ proof fn a_chain_after_an_adjustment(
       and band.doubt_from(log, adjustment, work, value, false) is some(doubt) {
     prove history.entries[step] == rows[0] and history.entries[doubt.cause.step] == adjustment
     an_unmeasured_adjustment(log, history, gauge, band.range, step, doubt.cause.step, value)
-    timeline.lasts_past_an_adjustment(history.roles, step, doubt.cause.step, doubt.period)
+    measuring.lasts_past_an_adjustment(history.roles, step, doubt.cause.step, doubt.period)
     first = Doubt { gauge, period: doubt.period, cause: Cause { step, is_inherited: false } }
     prove band.casts(first)
       and band.leads_to(log, gauge, doubt.period, log.entries[rows[rows.size - 1]])
@@ -379,8 +379,13 @@ proof fn an_unmeasured_adjustment(
   require history.is_from(log, gauge, range), history.has_all(log, gauge, range)
   require range.has(value), every other in history.entries { log.entries[other].range.has(value) }
   require failure < history.entries.size, adjustment < history.entries.size
-  require chains.is_unmeasured(log, history.entries[failure], history.entries[adjustment], value)
-  claim failure < adjustment and timeline.is_unmeasured(history.roles, adjustment)
+  require chains.is_unmeasured_adjustment(
+    log,
+    history.entries[failure],
+    history.entries[adjustment],
+    value,
+  )
+  claim failure < adjustment and measuring.is_unmeasured_adjustment(history.roles, adjustment)
   claim every at in failure + 1..adjustment { history.roles[at] != :good_pass }
 
   prove every at, other in history.entries {

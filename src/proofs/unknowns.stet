@@ -35,7 +35,7 @@ spec fn has_failure_starts(log: Logbook, history: History, starts: Map<Size, Tal
   every step: Size {
     every period: Size {
       if history.roles.get(step) == :failure
-          and timeline.is_unsized_in(history.roles, step, period) {
+          and measuring.is_unsized_in(history.roles, step, period) {
         any from in step..period { has_start(log, history, starts, step, from) }
       }
     }
@@ -60,7 +60,7 @@ spec fn are_starts(log: Logbook, history: History, starts: Map<Size, Tally>) -> 
     and every step: Size {
       every period: Size {
         if history.roles.get(step) == :drop
-            and timeline.is_unsized_in(history.roles, step, period) {
+            and measuring.is_unsized_in(history.roles, step, period) {
           has_start(log, history, starts, step, step)
         }
       }
@@ -96,7 +96,7 @@ spec fn names_own_causes(band: Band, own: ByPeriod) -> Bool {
 spec fn has_own_unknowns(log: Logbook, band: Band, own: ByPeriod, gauge: GaugeId) -> Bool {
   band.histories.items.get(Int(gauge)) is some(history) and every step, origin in history.entries {
     every period: Size {
-      if timeline.is_unsized_in(history.roles, step, period) {
+      if measuring.is_unsized_in(history.roles, step, period) {
         Int(origin) < log.entries.size
           and flows.covers(own, gauge, period, unknown_term(log, origin))
       }
