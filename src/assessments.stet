@@ -140,7 +140,11 @@ fn weigh(
   (verdict, use) = weighed.min_by(
     ((each_verdict, each_use)) => recalls.rank(log, each_verdict, each_use)
   ) else panic("a listed job has a use in doubt")
-  lead = (if verdict == :review { reaches[use].first_other } else { reaches[use].first_failure })
-    else panic("a verdict has a cause of its own kind")
+  lead = (if verdict == :review {
+    reaches[use].first_disturbance
+  } else {
+    reaches[use].first_failure
+  }) else panic("a verdict has a cause of its own kind")
+
   Evidence { verdict, use, chain: lead.chain }
 }

@@ -18,7 +18,7 @@ pub data Lead { term: Term, chain: Chain }
 
 // The causes that count at one use. Only the first of each kind can be cited, so it alone keeps its
 // chain.
-pub data Reach { tally: Tally, first_failure: Lead? = none, first_other: Lead? = none }
+pub data Reach { tally: Tally, first_failure: Lead? = none, first_disturbance: Lead? = none }
 
 pub type Reaches = Map<EntryId, Reach>
 
@@ -47,7 +47,7 @@ pub spec fn is_chain_to(log: Logbook, chain: Chain, use: EntryId) -> Bool {
 pub spec fn have_real_chains(log: Logbook, reaches: Reaches) -> Bool {
   every use, reach in reaches {
     (reach.first_failure is not some(lead) or is_chain_to(log, lead.chain, use))
-      and (reach.first_other is not some(lead) or is_chain_to(log, lead.chain, use))
+      and (reach.first_disturbance is not some(lead) or is_chain_to(log, lead.chain, use))
   }
 }
 
@@ -67,7 +67,7 @@ pub fn by_use(log: Logbook) -> Reaches {
 
   // A cause has no size at a use for which nothing has measured it.
   claim every link: Link {
-    if chains.is_unsized_at(log, link.cause, link.use, link.value) {
+    if chains.is_unknown_at(log, link.cause, link.use, link.value) {
       any term: Term {
         is_term_for(log, link.cause, term) and term.size is none and covers(result, link.use, term)
       }
@@ -77,7 +77,7 @@ pub fn by_use(log: Logbook) -> Reaches {
   unsound = unsound_failures(log)
   groups = groups_of(log)
   var reaches = unknowns_by_use(log, groups)
-  prove every link: Link { not misses_unsized(reaches, log, link) }
+  prove every link: Link { not misses_unknown(reaches, log, link) }
   spec unknowns = reaches
   leading = first_failures(reaches)
   for at, group in groups {
@@ -161,24 +161,24 @@ fn add_gauge(
   claim has_own_failures(reaches, log, band, unsound, gauge)
 
   own = own_failures(log, band, gauge, unsound)
-  var outweighed = Set<Size>(), unsized_uses = Set<EntryId>()
+  var outweighed = Set<Size>(), unknown_uses = Set<EntryId>()
   for at, (step, term) in own {
     invariant have_real_chains(log, reaches) and keeps(old reaches, reaches)
     invariant every done in own[..at] { has_followed(reaches, log, band, done.0, done.1) }
     invariant every later in at..own.size {
       every period in outweighed {
         own[later].1.size is not none
-          and has_left(reaches, unsized_uses, log, band, period, own[later].1)
+          and has_left(reaches, unknown_uses, log, band, period, own[later].1)
       }
     }
 
     if term.size is not none {
       periods = timeline.periods_reached(band.histories[gauge].roles, step)
       adds_nothing = periods.all(period => outweighed.has(period))
-        and unsized_uses.all(use => reaches[use].tally.has_unsized(term))
+        and unknown_uses.all(use => reaches[use].tally.has_unknown(term))
       prove if adds_nothing { has_followed(reaches, log, band, step, term) } by {
-        prove every period in periods { has_left(reaches, unsized_uses, log, band, period, term) }
-        prove every use in unsized_uses { covers(reaches, use, term.unsized()) }
+        prove every period in periods { has_left(reaches, unknown_uses, log, band, period, term) }
+        prove every use in unknown_uses { covers(reaches, use, term.as_unknown()) }
       }
 
       if adds_nothing and not leading.has(term.origin) { continue }
@@ -186,14 +186,14 @@ fn add_gauge(
     }
 
     spec earlier = reaches
-    spec earlier_uses = unsized_uses
-    follow(edit reaches, edit unsized_uses, log, band, step, term)
+    spec earlier_uses = unknown_uses
+    follow(edit reaches, edit unknown_uses, log, band, step, term)
     prove has_followed(reaches, log, band, step, term)
     prove every done in own[..at] { has_followed(reaches, log, band, done.0, done.1) }
     prove every period: Size {
       every other: Term {
         if has_left(earlier, earlier_uses, log, band, period, other) {
-          has_left(reaches, unsized_uses, log, band, period, other)
+          has_left(reaches, unknown_uses, log, band, period, other)
         }
       }
     }
@@ -204,7 +204,7 @@ fn add_gauge(
         Cause { step, is_inherited: false },
         period,
       ) {
-        has_left(reaches, unsized_uses, log, band, period, term)
+        has_left(reaches, unknown_uses, log, band, period, term)
       }
     }
 
@@ -212,8 +212,8 @@ fn add_gauge(
       every other: Term {
         if other.is_failure
             and term.stands_for(other)
-            and has_left(reaches, unsized_uses, log, band, period, term) {
-          has_left(reaches, unsized_uses, log, band, period, other)
+            and has_left(reaches, unknown_uses, log, band, period, term) {
+          has_left(reaches, unknown_uses, log, band, period, other)
         }
       }
     }
@@ -260,10 +260,10 @@ fn own_failures(
 }
 
 // Adds a failure to each use that it reaches within one band. If it has a size, the uses where that
-// doesn't apply are added to `unsized_uses`.
+// doesn't apply are added to `unknown_uses`.
 fn follow(
   edit reaches: Reaches,
-  edit unsized_uses: Set<EntryId>,
+  edit unknown_uses: Set<EntryId>,
   log: Logbook,
   band: Band,
   step: Size,
@@ -274,10 +274,10 @@ fn follow(
     and history.entries.get(step) == term.origin
     and term.is_failure
   claim have_real_chains(log, reaches) and keeps(old reaches, reaches)
-  claim unsized_uses.has_all(old unsized_uses)
+  claim unknown_uses.has_all(old unknown_uses)
   claim every use: EntryId {
     if is_use_in(log, band, use) and band.links(log, term.gauge, step, log.entries[use]) {
-      has_added(reaches, unsized_uses, use, term)
+      has_added(reaches, unknown_uses, use, term)
     }
   }
 
@@ -286,22 +286,22 @@ fn follow(
   for at, gauge in gauges {
     invariant every use: EntryId {
       if is_found(log, band, spread, use) and gauges[..at].has(log.entries[use].gauge) {
-        has_added(reaches, unsized_uses, use, term)
+        has_added(reaches, unknown_uses, use, term)
       }
     }
 
     if not band.judged.has(gauge) { continue }
     work = spread.work_near_doubt(band, log, gauge)
     spec earlier = reaches
-    spec earlier_uses = unsized_uses
+    spec earlier_uses = unknown_uses
     for done, use in work {
-      invariant unsized_uses.has_all(earlier_uses)
+      invariant unknown_uses.has_all(earlier_uses)
       invariant have_real_chains(log, reaches) and keeps(earlier, reaches)
       invariant every other in work[..done] {
-        if is_found(log, band, spread, other) { has_added(reaches, unsized_uses, other, term) }
+        if is_found(log, band, spread, other) { has_added(reaches, unknown_uses, other, term) }
       }
 
-      add_use(edit reaches, edit unsized_uses, log, band, spread, term, use)
+      add_use(edit reaches, edit unknown_uses, log, band, spread, term, use)
     }
   }
 
@@ -324,7 +324,7 @@ fn follow(
 
 fn add_use(
   edit reaches: Reaches,
-  edit unsized_uses: Set<EntryId>,
+  edit unknown_uses: Set<EntryId>,
   log: Logbook,
   band: Band,
   spread: Spread,
@@ -336,18 +336,18 @@ fn add_use(
     spread.is_sound(band, log, _ => true),
     have_real_chains(log, reaches)
   claim have_real_chains(log, reaches) and keeps(old reaches, reaches)
-  claim if is_found(log, band, spread, use) { has_added(reaches, unsized_uses, use, term) }
-  claim unsized_uses.has_all(old unsized_uses)
+  claim if is_found(log, band, spread, use) { has_added(reaches, unknown_uses, use, term) }
+  claim unknown_uses.has_all(old unknown_uses)
 
   if use.event != :used or not use.range.overlaps(band.range) { return }
   doubt = spread.doubt_at(band, log, use.gauge, use.when) else return
   spec value = max(log.entries[use].range.low, band.range.low)
   proof bands.path_is_a_chain(band, log, spread.path_to(doubt), use, value)
   edit reach = reaches.get_or_insert_by(use, () => Reach { tally: Tally.new() })
-  is_unsized = term.size is not none and reach.tally.has_unsized(term)
-  if is_unsized { unsized_uses.add(use) } else { _ = reach.tally.add(term) }
+  is_unknown = term.size is not none and reach.tally.has_unknown(term)
+  if is_unknown { unknown_uses.add(use) } else { _ = reach.tally.add(term) }
 
-  cited = if is_unsized { term.unsized() } else { term }
+  cited = if is_unknown { term.as_unknown() } else { term }
   if reach.first_failure is not some(first) or cited.rank() < first.term.rank() {
     reach.first_failure = Lead { term: cited, chain: spread.chain(band, doubt) }
   }

@@ -96,7 +96,7 @@ test "each use's terms match a plain model, and its leads are the first of them"
     expect reach.tally.has_more == has_more
     terms = reach.tally.terms()
     expect reach.first_failure?.term == terms.first_where(term => term.is_failure)
-    expect reach.first_other?.term == terms.first_where(term => not term.is_failure)
+    expect reach.first_disturbance?.term == terms.first_where(term => not term.is_failure)
   }
 }
 

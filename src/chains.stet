@@ -216,7 +216,7 @@ pub spec fn follows_unmeasured(log: Logbook, failure: EntryId, use: EntryId, val
 }
 
 // The cause counts at the use, and nothing has measured what it did there.
-pub spec fn is_unsized_at(log: Logbook, cause: EntryId, use: EntryId, value: Edge) -> Bool {
+pub spec fn is_unknown_at(log: Logbook, cause: EntryId, use: EntryId, value: Edge) -> Bool {
   counts_at(log, cause, use, value)
     and (log.entries[cause].event != :failed or follows_unmeasured(log, cause, use, value))
 }

@@ -57,7 +57,7 @@ pub spec fn is_unmeasured_adjustment(roles: [Role], step: Int) -> Bool {
 }
 
 // The step is a cause that reaches this period, and that no check has measured for it.
-pub spec fn is_unsized_in(roles: [Role], step: Size, period: Size) -> Bool {
+pub spec fn is_unknown_in(roles: [Role], step: Size, period: Size) -> Bool {
   can_reach(roles, Cause { step, is_inherited: false }, period)
     and is_counted(roles, step)
     and (roles[step] != :failure
@@ -88,5 +88,5 @@ pub proof fn lasts_past_an_adjustment(
     is_unmeasured_adjustment(roles, adjustment)
   require every at in failure + 1..adjustment { roles[at] != :good_pass }
   require can_reach(roles, Cause { step: adjustment, is_inherited: true }, period)
-  claim is_unsized_in(roles, failure, period)
+  claim is_unknown_in(roles, failure, period)
 }

@@ -416,7 +416,8 @@ pub fn terms(lines: [Line], all_worlds: [(Int, World)], use: Line) -> List<(Line
 
 // Returns the terms that a use's figures name, and says whether any were left out.
 pub fn named_terms(all: [(Line, Int?)]) -> (List<(Line, Int?)>, Bool) {
-  others = all.map(((cause, _)) => cause).filter(cause => cause.kind != :failure)
-  named = all.filter(((cause, _)) => cause.kind == :failure or others.first_items(3).has(cause))
+  disturbances = all.map(((cause, _)) => cause).filter(cause => cause.kind != :failure)
+  named =
+    all.filter(((cause, _)) => cause.kind == :failure or disturbances.first_items(3).has(cause))
   (named, named.size < all.size)
 }

@@ -7,7 +7,7 @@ fn unknowns_by_use(log: Logbook, groups: [Group]) -> Reaches {
   proved require log.is_in_order(), every group in groups { group.is_from(log) }
   claim have_real_chains(log, result)
   claim every link: Link {
-    if misses_unsized(result, log, link) {
+    if misses_unknown(result, log, link) {
       every group in groups { not link.is_with(log, group.judged) }
     }
   }
@@ -15,7 +15,7 @@ fn unknowns_by_use(log: Logbook, groups: [Group]) -> Reaches {
   var reaches = Reaches()
   for at, group in groups {
     invariant every link: Link {
-      if misses_unsized(reaches, log, link) {
+      if misses_unknown(reaches, log, link) {
         every done in groups[..at] { not link.is_with(log, done.judged) }
       }
     }
@@ -25,7 +25,7 @@ fn unknowns_by_use(log: Logbook, groups: [Group]) -> Reaches {
     for number, range in group.bands {
       invariant have_real_chains(log, reaches) and keeps(earlier, reaches)
       invariant every link: Link {
-        if misses_unsized(reaches, log, link) and link.is_with(log, group.judged) {
+        if misses_unknown(reaches, log, link) and link.is_with(log, group.judged) {
           not ranges.holds(group.bands[..number], link.value)
         }
       }
@@ -41,7 +41,7 @@ fn add_unknowns(edit reaches: Reaches, log: Logbook, band: Band) {
   proved require log.is_in_order(), band.is_ready(log), have_real_chains(log, reaches)
   claim have_real_chains(log, reaches) and keeps(old reaches, reaches)
   claim every link: Link {
-    if link.is_in(log, band) { not misses_unsized(reaches, log, link) }
+    if link.is_in(log, band) { not misses_unknown(reaches, log, link) }
   }
 
   own = own_by_period(log, band)
@@ -74,15 +74,15 @@ fn add_unknowns(edit reaches: Reaches, log: Logbook, band: Band) {
   }
 
   prove every link: Link {
-    if link.is_in(log, band) { not misses_unsized(reaches, log, link) }
+    if link.is_in(log, band) { not misses_unknown(reaches, log, link) }
   } by {
-    what_is_unsized_is_carried(reaches, log, band, own, inherited, link)
+    what_is_unknown_is_carried(reaches, log, band, own, inherited, link)
   }
 
   for term, uses in distant { cite(edit reaches, log, band, term, uses) }
 }
 
-// Adds the causes that were carried to one use. If that gives it a new first drop or adjustment,
+// Adds the causes that were carried to one use. If that gives it a new first disturbance,
 // which may have come by a calibration, this returns it to be cited.
 fn add_carried(
   edit reaches: Reaches,
@@ -104,16 +104,16 @@ fn add_carried(
   edit reach = reaches.get_or_insert_by(use, () => Reach { tally: Tally.new() })
   _ = reach.tally.add_all(found)
 
-  first = try found.first_other()
-  if reach.first_other is some(lead) and lead.term.origin <= first.origin { return none }
+  first = try found.first_disturbance()
+  if reach.first_disturbance is some(lead) and lead.term.origin <= first.origin { return none }
   if taken.names(first) { return first }
   chain = band.direct_chain(log, first.origin)
   proof own_cause_has_a_chain(log, band, own, first, chain, use)
-  reach.first_other = Lead { term: first, chain }
+  reach.first_disturbance = Lead { term: first, chain }
   none
 }
 
-// Makes a drop or a blind adjustment the first of its kind, for some uses that it reaches.
+// Makes a disturbance the first of its kind, for some uses that it reaches.
 fn cite(edit reaches: Reaches, log: Logbook, band: Band, term: Term, uses: [EntryId]) {
   proved require band.is_ready(log), have_real_chains(log, reaches), are_uses_over(log, band, uses)
   claim have_real_chains(log, reaches) and keeps(old reaches, reaches)
@@ -128,7 +128,7 @@ fn cite(edit reaches: Reaches, log: Logbook, band: Band, term: Term, uses: [Entr
     proof bands.path_is_a_chain(band, log, spread.path_to(doubt), use, value)
     chain = spread.chain(band, doubt)
     prove is_chain_to(log, chain, use)
-    reaches[use].first_other = Lead { term, chain }
+    reaches[use].first_disturbance = Lead { term, chain }
   }
 }
 
@@ -207,7 +207,7 @@ fn own_tallies(log: Logbook, history: History, starts: Map<Size, Tally>) -> List
   claim every period, tally in result { names_causes_of(history, tally, period) }
   claim every period, tally in result {
     every step, origin in history.entries {
-      if measuring.is_unsized_in(history.roles, step, period) {
+      if measuring.is_unknown_in(history.roles, step, period) {
         tally.covers(unknown_term(log, origin))
       }
     }
@@ -218,7 +218,7 @@ fn own_tallies(log: Logbook, history: History, starts: Map<Size, Tally>) -> List
   prove every step: Size {
     every period: Size {
       every from in step..period {
-        if measuring.is_unsized_in(roles, step, period)
+        if measuring.is_unknown_in(roles, step, period)
             and has_start(log, history, starts, step, from) {
           tallies[period].covers(unknown_term(log, history.entries[step]))
         }

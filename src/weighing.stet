@@ -1,16 +1,19 @@
 // Weighs the causes that reach one use against its margin.
+//
+// A cause is a failure or a *disturbance*, which is a drop or a blind adjustment. It's *unknown* if
+// it has no size. A disturbance always is, and a failure is unless its error can be relied on.
 import ./logbook { EntryId, GaugeId }
 import ./ranges { Amount }
 import ./verdicts { Verdict }
 
-// A failure, a drop or a blind adjustment of a gauge, with its size if that's known.
+// One of a gauge's causes, with its size if that's known.
 pub data Term { origin: EntryId, gauge: GaugeId, is_failure: Bool, size: Amount? }
   where is_failure or size is none
 
 // A key that puts the unknown first, and then the largest, with ties in the log's order.
 pub fn Term.rank(self) -> (Bool, Int, Int) { (@size is not none, -(@size else 0), Int(@origin)) }
 
-pub fn Term.unsized(self) -> Term { Term { ..self, size: none } }
+pub fn Term.as_unknown(self) -> Term { Term { ..self, size: none } }
 
 // It's the cause itself, or if that has a known size, one of the same gauge that's at least as
 // large.
@@ -28,25 +31,29 @@ fn Term.slot(self) -> Slot {
   if @size is none { :unknown(self) } else { :known(@gauge) }
 }
 
-const max_others = 3
+// A gauge that's zeroed before each use would otherwise have thousands in each line of the report.
+const max_disturbances = 3
 
 // Collects the causes that reach one use, in any order and any number of times.
 pub type Tally {
   failures: Map<Slot, Term> = Map(),
-  others: List<Term> = [],              // the first few drops and adjustments, in the log's order
+  disturbances: List<Term> = [],        // the first few, in the log's order
   pub readonly has_more: Bool = false,  // whether any of those were left out
 }
   claim every slot, term in @failures { term.slot() == slot and term.is_failure }
-  claim every term in @others { not term.is_failure }
-  claim not @has_more or not @others.is_empty()
+  claim every term in @disturbances { not term.is_failure }
+  claim not @has_more or not @disturbances.is_empty()
 
+// The tally allows for this cause. Once it has left out a disturbance, it allows for every one:
+// `more unknown` stands for them all, and those that are named already keep the use from being
+// accepted, so no other could change its verdict. `names` says which ones really reach it.
 pub spec fn Tally.covers(self, cause: Term) -> Bool {
   if not cause.is_failure { return @names(cause) or @has_more }
   @failures.get(cause.slot()) is some(term) and term.stands_for(cause)
 }
 
-// Says whether it has a term for this drop or adjustment.
-pub fn Tally.names(self, other: Term) -> Bool { @others.has(other) }
+// Says whether it has a term for this disturbance.
+pub fn Tally.names(self, disturbance: Term) -> Bool { @disturbances.has(disturbance) }
 
 pub spec fn Tally.includes(self, other: Tally) -> Bool {
   every cause: Term {
@@ -63,20 +70,20 @@ pub fn Tally.new() -> Tally {
 pub fn Tally.is_empty(self) -> Bool {
   claim every cause: Term { not (result and @covers(cause)) }
 
-  @failures.is_empty() and @others.is_empty()
+  @failures.is_empty() and @disturbances.is_empty()
 }
 
-pub fn Tally.first_other(self) -> Term? {
+pub fn Tally.first_disturbance(self) -> Term? {
   claim if result is some(term) { @names(term) }
 
-  @others.first()
+  @disturbances.first()
 }
 
-// Says whether it has this failure with no size.
-pub fn Tally.has_unsized(self, failure: Term) -> Bool {
-  claim if failure.is_failure { result == @covers(failure.unsized()) }
+// Says whether it has this failure as unknown.
+pub fn Tally.has_unknown(self, failure: Term) -> Bool {
+  claim if failure.is_failure { result == @covers(failure.as_unknown()) }
 
-  @failures.has(:unknown(failure.unsized()))
+  @failures.has(:unknown(failure.as_unknown()))
 }
 
 // Returns true if that changed anything.
@@ -97,12 +104,12 @@ pub fn Tally.add(edit self, cause: Term) -> Bool {
   claim result or identical(self, old self)
 
   if not cause.is_failure {
-    if @others.has(cause) { return false }
-    at = @others.count(other => other.origin < cause.origin)
-    if at == max_others { return not replace(edit @has_more, true) }
-    @others.insert(at, cause)
-    if @others.size > max_others {
-      @others.truncate(max_others)
+    if @disturbances.has(cause) { return false }
+    at = @disturbances.count(other => other.origin < cause.origin)
+    if at == max_disturbances { return not replace(edit @has_more, true) }
+    @disturbances.insert(at, cause)
+    if @disturbances.size > max_disturbances {
+      @disturbances.truncate(max_disturbances)
       @has_more = true
     }
 
@@ -129,9 +136,9 @@ pub fn Tally.add_all(edit self, other: Tally) -> Bool {
     if @add(cause) { has_changed = true }
   }
 
-  for at, cause in other.others {
+  for at, cause in other.disturbances {
     invariant every _, done in other.failures { @covers(done) }
-    invariant every done in other.others[..at] { @covers(done) }
+    invariant every done in other.disturbances[..at] { @covers(done) }
 
     if @add(cause) { has_changed = true }
   }
@@ -146,10 +153,10 @@ pub fn Tally.terms(self) -> List<Term> {
       == result.any(term => term.stands_for(cause))
   }
 
-  // A drop or an adjustment that's left out still leaves one that's named.
+  // A disturbance that's left out still leaves one that's named.
   claim if @has_more { result.any(term => not term.is_failure) }
 
-  (@failures.values() + @others).sorted_by(term => term.rank())
+  (@failures.values() + @disturbances).sorted_by(term => term.rank())
 }
 
 // Every size is known, and their sum is within the margin.

@@ -33,14 +33,14 @@ def pins_beside_micrometers():
     assert report == "Of 182,650 jobs, 0 to recall and 0 to review.\n"
 
 
-def balances(count, days, mishap="adjust"):
+def balances(count, days, disturbance="adjust"):
     """They're checked yearly, and zeroed before each of five uses a day."""
     for n in range(days):
         for g in range(count):
             if n % 365 == 0:
                 yield f"{day(n)} 07:00,S{g},pass,0..200 g"
             for u in range(5):
-                yield f"{day(n)} 1{u}:00,S{g},{mishap}"
+                yield f"{day(n)} 1{u}:00,S{g},{disturbance}"
                 yield f"{day(n)} 1{u}:05,S{g},use,10 g,,J{n}-{g}-{u},,0.01 g"
 
 

@@ -26,12 +26,12 @@ spec fn expected_term(log: Logbook, origin: EntryId, unsound: Set<EntryId>) -> T
 
 // The use has the failure, with its size or with none.
 spec fn has_failure(reaches: Reaches, use: EntryId, term: Term) -> Bool {
-  covers(reaches, use, term) or covers(reaches, use, term.unsized())
+  covers(reaches, use, term) or covers(reaches, use, term.as_unknown())
 }
 
 // The same, but if it lacks the size, it's one of these uses.
-spec fn has_added(reaches: Reaches, unsized_uses: Set<EntryId>, use: EntryId, term: Term) -> Bool {
-  covers(reaches, use, term) or (unsized_uses.has(use) and covers(reaches, use, term.unsized()))
+spec fn has_added(reaches: Reaches, unknown_uses: Set<EntryId>, use: EntryId, term: Term) -> Bool {
+  covers(reaches, use, term) or (unknown_uses.has(use) and covers(reaches, use, term.as_unknown()))
 }
 
 spec fn misses(reaches: Reaches, log: Logbook, unsound: Set<EntryId>, link: Link) -> Bool {
@@ -56,7 +56,7 @@ spec fn is_found(log: Logbook, band: Band, spread: Spread, use: EntryId) -> Bool
 // Every other use that this period of the term's gauge leads to has the term.
 spec fn has_left(
   reaches: Reaches,
-  unsized_uses: Set<EntryId>,
+  unknown_uses: Set<EntryId>,
   log: Logbook,
   band: Band,
   period: Size,
@@ -64,7 +64,7 @@ spec fn has_left(
 ) -> Bool {
   every use: EntryId {
     if is_use_in(log, band, use) and band.leads_to(log, term.gauge, period, log.entries[use]) {
-      covers(reaches, use, term) or unsized_uses.has(use)
+      covers(reaches, use, term) or unknown_uses.has(use)
     }
   }
 }

@@ -296,25 +296,25 @@ proof fn a_measured_drop(
 }
 
 // This step of the gauge's history has no size in a period that leads to the use.
-pub spec fn Band.links_unsized(self, log: Logbook, gauge: GaugeId, step: Size, use: Entry) -> Bool {
+pub spec fn Band.links_unknown(self, log: Logbook, gauge: GaugeId, step: Size, use: Entry) -> Bool {
   @histories.items.get(Int(gauge)) is some(history) and any period: Size {
-    measuring.is_unsized_in(history.roles, step, period) and @leads_to(log, gauge, period, use)
+    measuring.is_unknown_in(history.roles, step, period) and @leads_to(log, gauge, period, use)
   }
 }
 
 // A cause that has no size in the log's terms has none in the band's.
-pub proof fn what_is_unsized_is_linked(
+pub proof fn what_is_unknown_is_linked(
   band: Band,
   log: Logbook,
   cause: EntryId,
   use: EntryId,
   value: Edge,
 ) {
-  require band.is_ready(log), band.range.has(value), chains.is_unsized_at(log, cause, use, value)
+  require band.is_ready(log), band.range.has(value), chains.is_unknown_at(log, cause, use, value)
   require log.entries.get(Int(use)) is some(row) and band.lineage.has(row.gauge)
   claim log.entries.get(Int(cause)) is some(origin)
     and band.step_of(log, cause) is some(step)
-    and band.links_unsized(log, origin.gauge, step, log.entries[use])
+    and band.links_unknown(log, origin.gauge, step, log.entries[use])
 
   what_counts_is_linked(band, log, cause, use, value)
   if log.entries[cause].event == :failed {
@@ -327,7 +327,7 @@ pub proof fn what_is_unsized_is_linked(
             and chains.is_unmeasured_adjustment(log, cause, adjustment, value)
             and chains.lasts_until(log, adjustment, log.entries[rows[1]].when, value) {
           band.step_of(log, cause) is some(step)
-            and band.links_unsized(log, log.entries[cause].gauge, step, log.entries[use])
+            and band.links_unknown(log, log.entries[cause].gauge, step, log.entries[use])
         }
       }
     } by {
@@ -350,7 +350,7 @@ proof fn a_chain_after_an_adjustment(
     chains.is_unmeasured_adjustment(log, rows[0], adjustment, value)
   require chains.lasts_until(log, adjustment, log.entries[rows[1]].when, value)
   claim band.step_of(log, rows[0]) is some(step)
-    and band.links_unsized(log, log.entries[rows[0]].gauge, step, log.entries[rows[rows.size - 1]])
+    and band.links_unknown(log, log.entries[rows[0]].gauge, step, log.entries[rows[rows.size - 1]])
 
   (gauge, work) = (log.entries[rows[0]].gauge, log.entries[rows[1]].when)
   a_chain_is_a_link(band, log, rows, value)

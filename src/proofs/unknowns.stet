@@ -1,8 +1,8 @@
 // The invariants and lemmas behind unknowns.stet's claims.
 part of causes
 
-spec fn misses_unsized(reaches: Reaches, log: Logbook, link: Link) -> Bool {
-  chains.is_unsized_at(log, link.cause, link.use, link.value)
+spec fn misses_unknown(reaches: Reaches, log: Logbook, link: Link) -> Bool {
+  chains.is_unknown_at(log, link.cause, link.use, link.value)
     and not covers(reaches, link.use, unknown_term(log, link.cause))
 }
 
@@ -35,7 +35,7 @@ spec fn has_failure_starts(log: Logbook, history: History, starts: Map<Size, Tal
   every step: Size {
     every period: Size {
       if history.roles.get(step) == :failure
-          and measuring.is_unsized_in(history.roles, step, period) {
+          and measuring.is_unknown_in(history.roles, step, period) {
         any from in step..period { has_start(log, history, starts, step, from) }
       }
     }
@@ -60,7 +60,7 @@ spec fn are_starts(log: Logbook, history: History, starts: Map<Size, Tally>) -> 
     and every step: Size {
       every period: Size {
         if history.roles.get(step) == :drop
-            and measuring.is_unsized_in(history.roles, step, period) {
+            and measuring.is_unknown_in(history.roles, step, period) {
           has_start(log, history, starts, step, step)
         }
       }
@@ -74,7 +74,7 @@ spec fn goes_back(roles: [Role], step: Int, period: Int) -> Bool {
     and every at in period..step { roles[at] is not :good_pass | :adjustment }
 }
 
-// Each drop or adjustment that the tally names is in this history, and reaches this period.
+// Each disturbance that the tally names is in this history, and reaches this period.
 spec fn names_causes_of(history: History, tally: Tally, period: Int) -> Bool {
   every term: Term {
     if tally.names(term) {
@@ -96,7 +96,7 @@ spec fn names_own_causes(band: Band, own: ByPeriod) -> Bool {
 spec fn has_own_unknowns(log: Logbook, band: Band, own: ByPeriod, gauge: GaugeId) -> Bool {
   band.histories.items.get(Int(gauge)) is some(history) and every step, origin in history.entries {
     every period: Size {
-      if measuring.is_unsized_in(history.roles, step, period) {
+      if measuring.is_unknown_in(history.roles, step, period) {
         Int(origin) < log.entries.size
           and flows.covers(own, gauge, period, unknown_term(log, origin))
       }
@@ -141,7 +141,7 @@ proof fn own_cause_has_a_chain(
   claim is_chain_to(log, chain, use)
 }
 
-proof fn what_is_unsized_is_carried(
+proof fn what_is_unknown_is_carried(
   reaches: Reaches,
   log: Logbook,
   band: Band,
@@ -159,10 +159,10 @@ proof fn what_is_unsized_is_carried(
     }
   }
 
-  claim not misses_unsized(reaches, log, link)
+  claim not misses_unknown(reaches, log, link)
 
-  if chains.is_unsized_at(log, link.cause, link.use, link.value) {
-    bands.what_is_unsized_is_linked(band, log, link.cause, link.use, link.value)
+  if chains.is_unknown_at(log, link.cause, link.use, link.value) {
+    bands.what_is_unknown_is_linked(band, log, link.cause, link.use, link.value)
     (gauge, use) = (log.entries[link.cause].gauge, log.entries[link.use])
     term = unknown_term(log, link.cause)
     prove any period: Size {
