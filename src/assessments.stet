@@ -4,7 +4,7 @@ import ./chains
 import ./logbook { EntryId, JobId, Logbook }
 import ./recalls { Evidence, Findings, Recall }
 import ./verdicts { Scope }
-import ./weighing { Term }
+import ./weighing { Figures, Term }
 
 // The cause is a failure with an error. The use has a term for that gauge that's at least as large.
 spec fn is_allowed_for(log: Logbook, cause: EntryId, terms: [Term]) -> Bool {
@@ -18,15 +18,15 @@ spec fn is_allowed_for(log: Logbook, cause: EntryId, terms: [Term]) -> Bool {
 
 // Each use in doubt has known terms that add up to no more than its margin. They allow for every
 // cause that counts at any of the job's uses, and none of those came by an unmeasured adjustment.
-spec fn is_safe(log: Logbook, recall: Recall, terms: Map<EntryId, List<Term>>) -> Bool {
+spec fn is_safe(log: Logbook, recall: Recall, figures: Map<EntryId, Figures>) -> Bool {
   (every use, _ in recall.measurements {
-    terms.get(use) is some(own) and weighing.is_borne(own, log.margins.get(use))
+    figures.get(use) is some(own) and weighing.is_borne(own.terms, log.margins.get(use))
   })
     and every link: Link {
       if chains.counts_at(log, link.cause, link.use, link.value)
           and log.entries[link.use].job == recall.job {
         recall.measurements.has(link.use)
-          and is_allowed_for(log, link.cause, terms[link.use])
+          and is_allowed_for(log, link.cause, figures[link.use].terms)
           and not chains.follows_unmeasured(log, link.cause, link.use, link.value)
       }
     }
@@ -43,8 +43,8 @@ pub fn assess(log: Logbook, scope: Scope) -> Findings {
     causes.is_chain_to(log, recall.evidence.chain, recall.evidence.use)
   }
 
-  claim result.terms is some(terms) and every recall in result.recalls {
-    if recall.evidence.verdict == :accept { is_safe(log, recall, terms) }
+  claim result.figures is some(figures) and every recall in result.recalls {
+    if recall.evidence.verdict == :accept { is_safe(log, recall, figures) }
   }
 
   chosen = recalls.investigate(log, scope)
@@ -52,14 +52,14 @@ pub fn assess(log: Logbook, scope: Scope) -> Findings {
   if scope.is_narrowed() { listed = without_scope(log, listed) }
 
   reaches = causes.by_use(log)
-  terms = terms_by_use(reaches)
+  figures = figures_by_use(reaches)
 
   // If all of a use's terms have sizes, so does every cause that counts there.
   prove every link: Link {
     if chains.counts_at(log, link.cause, link.use, link.value)
-        and terms.get(link.use) is some(own)
-        and every term in own { term.size is not none } {
-      is_allowed_for(log, link.cause, own)
+        and figures.get(link.use) is some(own)
+        and every term in own.terms { term.size is not none } {
+      is_allowed_for(log, link.cause, own.terms)
         and not chains.follows_unmeasured(log, link.cause, link.use, link.value)
     }
   }
@@ -73,16 +73,15 @@ pub fn assess(log: Logbook, scope: Scope) -> Findings {
     }
 
     invariant every done in listed[..at] {
-      is_weighed(log, terms, done.measurements.keys(), done.evidence)
+      is_weighed(log, figures, done.measurements.keys(), done.evidence)
     }
 
-    recall.evidence = weigh(log, reaches, terms, recall.measurements.keys())
+    recall.evidence = weigh(log, reaches, figures, recall.measurements.keys())
   }
 
   prove jobs_of(listed) == jobs_of(unweighed)
   listed.sort_by(recall => (Int(recall.evidence.verdict), recall.job))
-  shortened = Set.of(reaches.keys().filter(use => reaches[use].tally.has_more))
-  Findings { doubtful_periods: chosen.doubtful_periods, recalls: listed, terms, shortened }
+  Findings { doubtful_periods: chosen.doubtful_periods, recalls: listed, figures }
 }
 
 // Returns the same jobs, with the uses and values that any cause puts in doubt.
@@ -95,30 +94,32 @@ fn without_scope(log: Logbook, chosen: [Recall]) -> List<Recall> {
   chosen.map(recall => by_job.get(recall.job) else panic("following more causes loses no job"))
 }
 
-fn terms_by_use(reaches: Reaches) -> Map<EntryId, List<Term>> {
+fn figures_by_use(reaches: Reaches) -> Map<EntryId, Figures> {
   claim every use: EntryId {
     every cause: Term {
       if causes.covers(reaches, use, cause) {
-        result.get(use) is some(terms)
-          and terms.any(term => term.stands_for(cause) or not (cause.is_failure or term.is_failure))
+        result.get(use) is some(own)
+          and own.terms.any(
+            term => term.stands_for(cause) or not (cause.is_failure or term.is_failure)
+          )
       }
     }
   }
 
-  var terms = Map<EntryId, List<Term>>()
-  for use, reach in reaches { terms[use] = reach.tally.terms() }
-  terms
+  var figures = Map<EntryId, Figures>()
+  for use, reach in reaches { figures[use] = reach.tally.figures() }
+  figures
 }
 
 spec fn is_weighed(
   log: Logbook,
-  terms: Map<EntryId, List<Term>>,
+  figures: Map<EntryId, Figures>,
   uses: [EntryId],
   evidence: Evidence,
 ) -> Bool {
   causes.is_chain_to(log, evidence.chain, evidence.use)
     and (evidence.verdict == :accept) == every use in uses {
-      terms.get(use) is some(own) and weighing.is_borne(own, log.margins.get(use))
+      figures.get(use) is some(own) and weighing.is_borne(own.terms, log.margins.get(use))
     }
 }
 
@@ -126,15 +127,15 @@ spec fn is_weighed(
 fn weigh(
   log: Logbook,
   reaches: Reaches,
-  terms: Map<EntryId, List<Term>>,
+  figures: Map<EntryId, Figures>,
   uses: [EntryId],
 ) -> Evidence {
   proved require causes.have_real_chains(log, reaches)
-  claim is_weighed(log, terms, uses, result)
+  claim is_weighed(log, figures, uses, result)
 
   weighed = uses.map(use => {
-    own = terms.get(use) else panic("a use in doubt has a cause that counts")
-    (weighing.verdict_for(own, log.margins.get(use)), use)
+    own = figures.get(use) else panic("a use in doubt has a cause that counts")
+    (weighing.verdict_for(own.terms, log.margins.get(use)), use)
   })
 
   (verdict, use) = weighed.min_by(

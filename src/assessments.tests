@@ -103,7 +103,7 @@ test "a scope chooses recall's jobs and table, and changes no job's entry" (seed
   expect found.recalls.map(recall => recall.job).sorted()
     == recalled.recalls.map(recall => recall.job).sorted()
   expect found.doubtful_periods == recalled.doubtful_periods
-  expect found.terms == whole.terms
+  expect found.figures == whole.figures
   expect found.recalls
     == whole.recalls.filter(recall => found.recalls.any(other => other.job == recall.job))
 }

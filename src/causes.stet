@@ -108,7 +108,7 @@ pub fn by_use(log: Logbook) -> Reaches {
 // Returns each failure that's the first at some use.
 fn first_failures(reaches: Reaches) -> Set<EntryId> {
   Set.of(reaches.filter_map((_, reach) => {
-    reach.tally.terms().first_where(term => term.is_failure)?.origin
+    reach.tally.figures().terms.first_where(term => term.is_failure)?.origin
   }))
 }
 

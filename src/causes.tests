@@ -35,7 +35,7 @@ test "the unsound failures match a plain model" (seed: u64) {
 
 // Describes each term by its line and its size.
 fn terms_of(log: Logbook, reach: Reach) -> List<Text> {
-  reach.tally.terms().map(term => {
+  reach.tally.figures().terms.map(term => {
     "{log.entries[term.origin].line}: {term.size.map(size => ranges.amount_text(size)) else "?"}"
   })
 }
@@ -93,8 +93,8 @@ test "each use's terms match a plain model, and its leads are the first of them"
     expect terms_of(log, reach)
       == expected.map(((cause, size)) => "{cause.number}: {size.map(units => "{units}") else "?"}")
 
-    expect reach.tally.has_more == has_more
-    terms = reach.tally.terms()
+    expect reach.tally.figures().has_more == has_more
+    terms = reach.tally.figures().terms
     expect reach.first_failure?.term == terms.first_where(term => term.is_failure)
     expect reach.first_disturbance?.term == terms.first_where(term => not term.is_failure)
   }

@@ -8,7 +8,7 @@ import ./logbook { EntryId, GaugeId, JobId, Logbook }
 import ./periods { RangedPeriod }
 import ./ranges { Edge, Range }
 import ./verdicts { Scope, Verdict }
-import ./weighing { Term }
+import ./weighing { Figures }
 
 // A use of a gauge, and the chain that put the gauge in doubt.
 pub data Evidence { verdict: Verdict, use: EntryId, chain: Chain }
@@ -136,8 +136,7 @@ fn Collector.finish(self) -> List<Recall> {
 pub data Findings {
   doubtful_periods: List<RangedPeriod>,
   recalls: List<Recall>,
-  terms: Map<EntryId, List<Term>>? = none,  // for each use in doubt, if the jobs were weighed
-  shortened: Set<EntryId> = Set(),  // the uses whose terms leave out some drops or adjustments
+  figures: Map<EntryId, Figures>? = none,  // for each use in doubt, if the jobs were weighed
 }
 
 pub fn investigate(log: Logbook, scope: Scope) -> Findings {

@@ -8,7 +8,7 @@ import ./ranges { Amount, Range }
 import ./recalls { Evidence, Findings, Recall }
 import ./rows { Event }
 import ./verdicts { Scope, Verdict }
-import ./weighing { Term }
+import ./weighing { Figures }
 
 fn range_text(log: Logbook, gauge: GaugeId, range: Range) -> Text {
   if gauge.extent is some(extent) and range != ranges.whole_scale {
@@ -138,7 +138,8 @@ fn amount_text(log: Logbook, gauge: GaugeId, amount: Amount) -> Text {
   "{ranges.amount_text(amount)} {unit}"
 }
 
-fn figures_text(log: Logbook, use: EntryId, terms: [Term], has_more: Bool) -> Text {
+fn figures_text(log: Logbook, use: EntryId, figures: Figures) -> Text {
+  Figures { terms, has_more } = figures
   var errors = terms.map(term => {
     size = term.size.map(amount => amount_text(log, term.gauge, amount)) else "unknown"
     "{size} (line {term.origin.line})"
@@ -158,10 +159,8 @@ fn measurement_lines(log: Logbook, findings: Findings, recall: Recall) -> List<T
   recall.measurements.entry_list().sorted_by(use => log.place_in_time(use.key)).map(use => {
     entry = log.entries[use.key]
     values = use.value.map(range => range_text(log, entry.gauge, range)).join(" and ")
-    has_more = findings.shortened.has(use.key)
-    figures = findings.terms.map(
-      terms => ": {figures_text(log, use.key, terms[use.key], has_more)}"
-    ) else ""
+    figures =
+      findings.figures.map(by_use => ": {figures_text(log, use.key, by_use[use.key])}") else ""
     "{values} with {entry.gauge.name} on {entry.when} (line {entry.line}){figures}"
   })
 }
@@ -192,7 +191,7 @@ pub fn findings_text(log: Logbook, scope: Scope, findings: Findings) -> Text {
 
   for recall in findings.recalls { sections.push(recall_text(log, findings, recall)) }
 
-  is_weighed = findings.terms is not none
+  is_weighed = findings.figures is not none
   (to_recall, to_review) = (count_text(findings, :recall), count_text(findings, :review))
   jobs = log.jobs.size.with_noun("job", "jobs")
   var summary = if is_weighed {

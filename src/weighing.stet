@@ -37,8 +37,8 @@ const max_disturbances = 3
 // Collects the causes that reach one use, in any order and any number of times.
 pub type Tally {
   failures: Map<Slot, Term> = Map(),
-  disturbances: List<Term> = [],        // the first few, in the log's order
-  pub readonly has_more: Bool = false,  // whether any of those were left out
+  disturbances: List<Term> = [],  // the first few, in the log's order
+  has_more: Bool = false,         // whether any of those were left out
 }
   claim every slot, term in @failures { term.slot() == slot and term.is_failure }
   claim every term in @disturbances { not term.is_failure }
@@ -147,16 +147,21 @@ pub fn Tally.add_all(edit self, other: Tally) -> Bool {
   has_changed
 }
 
-pub fn Tally.terms(self) -> List<Term> {
+// What a report gives for one use: its terms by rank, and whether any disturbance was left out.
+pub data Figures { terms: List<Term>, has_more: Bool }
+
+pub fn Tally.figures(self) -> Figures {
   claim every cause: Term {
     (if cause.is_failure { @covers(cause) } else { @names(cause) })
-      == result.any(term => term.stands_for(cause))
+      == result.terms.any(term => term.stands_for(cause))
   }
 
   // A disturbance that's left out still leaves one that's named.
-  claim if @has_more { result.any(term => not term.is_failure) }
+  claim result.has_more == @has_more
+  claim if @has_more { result.terms.any(term => not term.is_failure) }
 
-  (@failures.values() + @disturbances).sorted_by(term => term.rank())
+  terms = (@failures.values() + @disturbances).sorted_by(term => term.rank())
+  Figures { terms, has_more: @has_more }
 }
 
 // Every size is known, and their sum is within the margin.

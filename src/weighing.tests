@@ -15,7 +15,7 @@ test "the unknown come first, then each gauge's largest, with ties in the log's 
   var rng = random.new(seed), tally = Tally.new()
   rng.shuffle(edit causes)
   for cause in causes { _ = tally.add(cause) }
-  expect tally.terms() == kept
+  expect tally.figures().terms == kept
 }
 
 test "a tally names its first three drops and adjustments, and every failure" (seed: u64) {
@@ -31,7 +31,8 @@ test "a tally names its first three drops and adjustments, and every failure" (s
   }
 
   _ = tally.add_all(other)
-  expect tally.terms() == expected.sorted_by(term => term.origin) and tally.has_more == (drops > 3)
+  expect tally.figures()
+    == Figures { terms: expected.sorted_by(term => term.origin), has_more: drops > 3 }
   expect not tally.add_all(other)
 }
 
