@@ -1,6 +1,6 @@
-// Finds the drops and blind adjustments that reach each use, and the failures that may reach it
-// from after an unmeasured adjustment. Such a failure's error says nothing of the gauge as it then
-// was.
+// The first pass of causes.stet. It finds the disturbances that reach each use, and the failures
+// that may reach it from after an unmeasured adjustment. Such a failure's error says nothing of the
+// gauge as it then was.
 part of causes
 
 fn unknowns_by_use(log: Logbook, groups: [Group]) -> Reaches {
