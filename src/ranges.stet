@@ -31,7 +31,7 @@ pub fn Range.parse(text: Str) -> Range? {
   if text.contains("...") { return none }  // "0...5" could mean 0 to 5, or 0 to .5.
   (first, last) = text.cut_text("..")
   low = try parse_units(first)
-  high = try parse_units(last else first)
+  high = if last is some(end) { try parse_units(end) } else { low }
   if low <= high { Range { low: 2 * low, high: 2 * high + 1 } } else { none }
 }
 
