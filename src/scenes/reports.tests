@@ -7,6 +7,21 @@ import ./tool { csv_of, csv_row, lab, recall_csv, with_tool }
 const lab_periods: Str = embed "../../test/expected/periods.txt"
 const lab_recall: Str = embed "../../test/expected/recall.txt"
 
+fn indented(text: Str) -> Text {
+  text.lines().map(line => if line.is_empty() { "\n" } else { "    {line}\n" }).join("")
+}
+
+const readme: Str = embed "../../README.md"
+const short_log: Str = embed "../../examples/short.csv"
+
+test "the first run in README.md goes as shown" with scenarios {
+  with_tool(() => {
+    result = run_command("recall -", input: short_log)
+    expect result.exit_code == 0 and result.stderr.is_empty()
+    for shown in [short_log, result.stdout] { expect readme.contains("\n\n{indented(shown)}\n") }
+  })
+}
+
 test "periods lists the example's service periods, from a file or standard input" with scenarios {
   with_tool(() => {
     expect run_command("periods lab.csv") == CommandResult { stdout: lab_periods }
