@@ -64,6 +64,8 @@ pub fn assess(log: Logbook, scope: Scope) -> Findings {
     }
   }
 
+  // Weighing changes only a job's evidence, so the job still lists every use that a cause counts
+  // at.
   prove every recall in listed { recall.has_every_use(log) }
   spec unweighed = listed
   for at, edit recall in listed {

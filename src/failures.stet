@@ -26,7 +26,6 @@ fn add_failures(edit reaches: Reaches, log: Logbook, groups: [Group]) {
 
   failures = list_failures(log, unsound_failures(log), reaches)
   for at, group in groups {
-    invariant have_real_chains(log, reaches) and keeps(old reaches, reaches)
     invariant every link: Link {
       if misses(reaches, log, failures, link) {
         every done in groups[..at] { not link.is_with(log, done.judged) }
@@ -61,8 +60,6 @@ fn list_failures(log: Logbook, unsound: Set<EntryId>, unknowns: Reaches) -> Fail
     invariant every done: EntryId {
       failures.has(done) == (Int(done) < origin and log.entries[done].event == :failed)
     }
-
-    invariant every done, failure in failures { expected_term(log, done, unsound) == failure.term }
 
     if row.event != :failed { continue }
     size = if unsound.has(origin) { none } else { log.errors.get(origin) }
@@ -110,7 +107,6 @@ fn add_gauge(edit reaches: Reaches, log: Logbook, band: Band, failures: Failures
   own = own_failures(log, band, failures, gauge)
   var larger = Followed {}
   for at, (step, failure) in own {
-    invariant have_real_chains(log, reaches) and keeps(old reaches, reaches)
     invariant every done in own[..at] { has_followed(reaches, log, band, done.0, done.1.term) }
     invariant every later in at..own.size {
       larger.stand_in_for(reaches, log, band, own[later].1.term)

@@ -196,10 +196,19 @@ pub fn investigate(log: Logbook, scope: Scope) -> Findings {
   }
 
   listed = jobs.finish()
-  prove every recall in listed {
-    if not scope.is_narrowed() { recall.has_every_use(log) }
+  prove if not scope.is_narrowed() {
+    every recall in listed { recall.has_every_use(log) }
   } by {
-    lists_every_use(log, scope, listed, recall)
+    // Nothing that's due is missing, and with no scope, every use that a cause counts at is due.
+    prove every finding: Finding {
+      if is_due(log, scope, finding.verdict, finding.use, finding.value) {
+        any recall in listed { recall.answers(finding.verdict, finding.use, finding.value) }
+      }
+    }
+
+    prove every recall in listed { recall.has_every_use(log) } by {
+      lists_every_use(log, scope, listed, recall)
+    }
   }
 
   Findings { doubtful_periods: doubtful.finish(log), recalls: listed }
