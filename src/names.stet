@@ -8,6 +8,9 @@ pub type NameKey = distinct Text
 // Names are typed and pasted, so a key leaves out case, and what a reader of the log can't see:
 // invisible characters, the kind and number of spaces in a gap, and the kind of a dash.
 pub fn key(name: Str) -> NameKey {
+  // Most names have nothing to leave out but their case.
+  if name.bytes.all(byte => byte is '!'..='~') { return NameKey(unicode.name_key(name)) }
+
   var plain = ""
   for char in name.chars {
     if unicode.is_default_ignorable(char) { continue }
